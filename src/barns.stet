@@ -1,0 +1,52 @@
+// The barns' sizes and the ratings of their equipment.
+import csv
+import unicode
+import ./sheet { Invalid }
+
+// These ranges are far wider than any real barn needs. They keep the model's arithmetic finite.
+pub type Cows = Int where 0 <= it <= 100_000
+pub type HourlyLiters = Int where 0 <= it <= 1_000_000
+pub type Rating = F64 where 0.0 <= it <= 1_000_000.0, "must be 0 to 1000000"
+pub type Measure = F64 where 0.1 <= it <= 1_000_000.0, "must be 0.1 to 1000000"
+pub type Name = Text where is_name(it), "can't be blank or hold control characters"
+
+// Air is drawn along the barn, through a cross-section of its width by its height.
+pub data Barn {
+  name: Name,
+  cows: Cows,
+  width_m: Measure,
+  height_m: Measure,
+  fan_m3_per_s: Measure,
+  mist_l_per_h: Rating,
+  soak_l_per_h: Rating,
+}
+
+Barn is csv.Csv
+
+// This is below even winter ventilation. The model loses no heat through walls, so with less air
+// its temperatures would be absurd.
+pub const min_m3_per_s_per_cow = 0.02
+
+fn is_name(text: Str) -> Bool {
+  not text.is_blank() and not text.chars.any(c => c.is_unsafe_to_print() or c is '\n' | '\t')
+}
+
+pub fn parse(text: Str) -> List<Barn> {
+  barns = sheet.rows<Barn>(text)
+  if barns.is_empty() { fail Invalid { message: "there are no barns" } }
+
+  var names = Set<Text>()
+  for barn in barns {
+    key = unicode.name_key(barn.name)
+    if names.has(key) { fail Invalid { message: "barn {barn.name} is listed twice" } }
+    names.add(key)
+
+    if barn.fan_m3_per_s < F64(barn.cows) * min_m3_per_s_per_cow {
+      fail Invalid {
+        message: "barn {barn.name}'s fans move less than {min_m3_per_s_per_cow} m3/s for each cow",
+      }
+    }
+  }
+
+  barns
+}

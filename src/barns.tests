@@ -1,0 +1,36 @@
+const header = "name,cows,width_m,height_m,fan_m3_per_s,mist_l_per_h,soak_l_per_h\n"
+
+fn refusal(rows: Str) -> Text {
+  _ = parse("{header}{rows}") catch e { return e.message }
+  "accepted"
+}
+
+test "a barn is read" {
+  expect parse("{header}North, 400, 30, 4.5, 280, 3000.5, 0") == [
+    Barn {
+      name: "North",
+      cows: 400,
+      width_m: 30.0,
+      height_m: 4.5,
+      fan_m3_per_s: 280.0,
+      mist_l_per_h: 3000.5,
+      soak_l_per_h: 0.0,
+    },
+  ]
+}
+
+test "barns that make no sense are refused" {
+  expect refusal("") == "there are no barns"
+  expect refusal("A,1,1,1,1,1,1\na,1,1,1,1,1,1") == "barn a is listed twice"
+  expect refusal("A,100,1,1,2,1,1") == "accepted"
+  expect refusal("A,101,1,1,2,1,1") == "barn A's fans move less than 0.02 m3/s for each cow"
+}
+
+test "a bad cell is refused with its place" {
+  expect refusal(" ,1,1,1,1,1,1") == "name: can't be blank or hold control characters, on line 2"
+  expect refusal("A\u{1b},1,1,1,1,1,1")
+    == "name: can't be blank or hold control characters, on line 2"
+  expect refusal("A,-1,1,1,1,1,1") == "cows: must be 0 to 100000, on line 2"
+  expect refusal("A,1,0,1,1,1,1") == "width_m: must be 0.1 to 1000000, on line 2"
+  expect refusal("A,1,1,1,1,NaN,1") == "mist_l_per_h: must be 0 to 1000000, on line 2"
+}
