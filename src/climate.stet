@@ -1,0 +1,148 @@
+// Works out the air in a barn under each cooling mode, for all of a day's hours side by side.
+//
+// Each hour is a steady state. Outdoor air is misted as it comes in, and then takes up the cows'
+// heat and moisture. Here "moisture" is kilograms of vapor for each kilogram of dry air, and a
+// liter of water is a kilogram.
+import ./barns { Barn }
+import ./hours { Hourly, all_day, hours_per_day }
+
+// The fans run in every mode.
+pub type Mode = fans | misting | soaking
+
+const air_pressure = 101.325     // kPa
+const air_density = 1.15         // kg/m³
+const air_specific_heat = 1.006  // kJ/kg for each °C
+const latent_heat = 2430.0       // kJ to evaporate a liter
+const vapor_to_air_weight = 0.622
+
+const cow_heat = 1800.0        // kJ/h given to the air, which is 500 W
+const cow_vapor = 1.3          // L/h, as breath and sweat
+const cow_conductance = 360.0  // kJ/h that she would shed in air that's 1 °C cooler
+const full_soak = 12.0         // L/h that keep a cow's coat wet
+const coat_moisture = 0.0366   // of saturated air at her skin's 35 °C
+const coat_airflow = 45.0      // kg/h of air that a wet coat saturates
+
+// When enough mist is sprayed to saturate the air, this share falls without evaporating.
+const max_mist_loss = 0.3
+
+// `spare_moisture` is what evaporation can add to the air before it's saturated.
+pub type Outdoors { temperature: Hourly, moisture: Hourly, spare_moisture: Hourly }
+
+// `temperature` is what the cows feel: the air's, less the cooling of a wet coat.
+pub data Climate {
+  temperature: Hourly = all_day(0.0),
+  humidity: Hourly = all_day(0.0),
+  liters: Hourly = all_day(0.0),
+}
+
+pub simd fn Outdoors.new(temperature: Hourly, humidity: Hourly) -> Outdoors {
+  var moisture = all_day(0.0)
+  for hour in 0..hours_per_day {
+    moisture[hour] = moisture_at(saturation_pressure(temperature[hour]) * humidity[hour] / 100.0)
+  }
+
+  // Newton's method finds the wet-bulb temperature. Every lane takes as many steps as the hottest,
+  // driest air needs.
+  var wet_bulb = copy temperature
+  for _ in 0..7 {
+    for hour in 0..hours_per_day {
+      wet_bulb[hour] = better_wet_bulb(wet_bulb[hour], temperature[hour], moisture[hour])
+    }
+  }
+
+  var spare_moisture = all_day(0.0)
+  for hour in 0..hours_per_day {
+    depression = positive_part(temperature[hour] - wet_bulb[hour])
+    spare_moisture[hour] = depression * (air_specific_heat / latent_heat)
+  }
+
+  Outdoors { temperature, moisture, spare_moisture }
+}
+
+// In m/s.
+pub fn wind(barn: Barn) -> F64 { barn.fan_m3_per_s / (barn.width_m * barn.height_m) }
+
+pub simd fn inside(barn: Barn, mode: Mode, outdoors: Outdoors) -> Climate {
+  airflow = barn.fan_m3_per_s * air_density * 3600.0  // kg/h
+  crowding = F64(barn.cows) / airflow
+  herd_warming = crowding * cow_heat / air_specific_heat
+  herd_moisture = crowding * cow_vapor
+  mist_rating = if mode is :misting { barn.mist_l_per_h } else { 0.0 }
+  soak_rating = if mode is :soaking { barn.soak_l_per_h } else { 0.0 }
+
+  // Wet coats make the barn more humid, which in turn slows their drying.
+  wet_airflow = coat_airflow * wet_share(barn.cows, soak_rating)
+  drying_airflow = wet_airflow / (1.0 + crowding * wet_airflow)
+
+  var climate = Climate {}
+  for hour in 0..hours_per_day {
+    // Misters are cycled so as to spray no more than would saturate the air.
+    saturating = outdoors.spare_moisture[hour] * airflow
+    sprayed = if mist_rating < saturating { mist_rating } else { saturating }
+    fullness = if mist_rating < saturating { mist_rating / saturating } else { 1.0 }
+    mist_moisture = sprayed * (1.0 - max_mist_loss * fullness) * (1.0 / airflow)
+
+    mist_cooling = mist_moisture * (latent_heat / air_specific_heat)
+    air_temperature = outdoors.temperature[hour] - mist_cooling + herd_warming
+    moisture = outdoors.moisture[hour] + mist_moisture + herd_moisture
+    coat_vapor = drying_airflow * positive_part(coat_moisture - moisture)
+
+    climate.temperature[hour] = air_temperature - coat_vapor * (latent_heat / cow_conductance)
+    climate.humidity[hour] = relative_humidity(air_temperature, moisture + crowding * coat_vapor)
+    climate.liters[hour] = sprayed + soak_rating
+  }
+
+  climate
+}
+
+// Returns the share of the time that soakers of this rating keep the cows wet.
+fn wet_share(cows: Int, soak_rating: F64) -> F64 {
+  if cows == 0 { 0.0 } else { min(1.0, soak_rating / (F64(cows) * full_soak)) }
+}
+
+// The coefficients of the Magnus formula, from Alduchov and Eskridge (1996).
+const magnus_pressure = 0.61094
+const magnus_slope = 17.625
+const magnus_offset = 243.04
+
+inline fn saturation_pressure(temperature: F64) -> F64 {
+  magnus_pressure * vector_exp(magnus_slope * temperature / (temperature + magnus_offset))
+}
+
+// Works out e^x as (e^(x/64))^64, with no call or branch that would keep a loop scalar. It's good
+// to 10 digits from -11 to 11, which covers every temperature that the inputs' ranges allow.
+inline fn vector_exp(x: F64) -> F64 {
+  y = x * (1.0 / 64.0)
+  tail = 1.0 / 120.0 + y * (1.0 / 720.0 + y * (1.0 / 5040.0 + y * (1.0 / 40320.0)))
+  var power = 1.0 + y * (1.0 + y * (1.0 / 2.0 + y * (1.0 / 6.0 + y * (1.0 / 24.0 + y * tail))))
+  for _ in 0..6 { power *= power }
+  power
+}
+
+inline fn moisture_at(vapor_pressure: F64) -> F64 {
+  vapor_to_air_weight * vapor_pressure / (air_pressure - vapor_pressure)
+}
+
+// Moisture beyond saturation condenses, so this stops at 100.
+inline fn relative_humidity(temperature: F64, moisture: F64) -> F64 {
+  percent = 100.0 * air_pressure * moisture
+    / ((vapor_to_air_weight + moisture) * saturation_pressure(temperature))
+  if percent > 100.0 { 100.0 } else { percent }
+}
+
+// At the wet-bulb temperature, the heat that the air has lost evaporates just enough water to
+// saturate it.
+inline fn better_wet_bulb(guess: F64, temperature: F64, moisture: F64) -> F64 {
+  pressure = saturation_pressure(guess)
+  saturated = moisture_at(pressure)
+  imbalance = latent_heat * (saturated - moisture) - air_specific_heat * (temperature - guess)
+
+  shifted = guess + magnus_offset
+  saturated_slope = saturated * (air_pressure * magnus_slope * magnus_offset)
+    / ((air_pressure - pressure) * shifted * shifted)
+  guess - imbalance / (latent_heat * saturated_slope + air_specific_heat)
+}
+
+inline fn positive_part(x: F64) -> F64 {
+  if x < 0.0 { 0.0 } else { x }
+}

@@ -1,0 +1,40 @@
+// Barns and weather for the tests.
+import random
+import time
+import ./barns { Barn }
+import ./weather { Day }
+
+pub const north = Barn {
+  name: "North",
+  cows: 400,
+  width_m: 30.0,
+  height_m: 4.5,
+  fan_m3_per_s: 280.0,
+  mist_l_per_h: 6000.0,
+  soak_l_per_h: 4000.0,
+}
+
+// Some of these are empty, or lack misters or soakers.
+pub fn barn(edit rng: random.Rng) -> Barn {
+  Barn {
+    name: "Barn {rng.next()}",
+    cows: if rng.chance(0.1) { 0 } else { rng.between(1, 900) },
+    width_m: 15.0 + 25.0 * rng.float(),
+    height_m: 3.0 + 3.0 * rng.float(),
+    fan_m3_per_s: 20.0 + 500.0 * rng.float(),
+    mist_l_per_h: if rng.chance(0.1) { 0.0 } else { 9000.0 * rng.float() },
+    soak_l_per_h: if rng.chance(0.1) { 0.0 } else { 9000.0 * rng.float() },
+  }
+}
+
+pub fn day(edit rng: random.Rng, hours: [time.Hour]) -> Day {
+  var sample = Day { date: time.Date { year: 2026, month: 7, day: 14 }, hours }
+  for hour in hours {
+    sample.temperature[hour] = 10.0 + 40.0 * rng.float()
+    sample.humidity[hour] = if rng.chance(0.1) { 100.0 } else { 100.0 * rng.float() }
+  }
+
+  sample
+}
+
+pub const every_hour: List<time.Hour> = List.filled_by(24, hour => time.Hour(hour))
