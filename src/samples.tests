@@ -38,3 +38,6 @@ pub fn day(edit rng: random.Rng, hours: [time.Hour]) -> Day {
 }
 
 pub const every_hour: List<time.Hour> = List.filled_by(24, hour => time.Hour(hour))
+
+// The temperature-humidity index, less a point for each m/s of wind.
+pub const index_formula = "1.8*t + 32 - (0.55 - 0.0055*rh) * (1.8*t - 26) - wind"

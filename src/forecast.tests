@@ -1,0 +1,64 @@
+import random
+import ./plain
+import ./samples { north }
+
+// This is the tolerance that README.md states. All but a millionth of it is rounding.
+const tolerance = 0.005_001
+
+table Index            | source: Str {
+  temperature_humidity | samples.index_formula
+  apparent_temperature | "t + 0.33 * rh/100 * 6.105 * exp(17.27*t / (237.7 + t)) - 0.7*wind - 4"
+  steep                | "max(0, t + 0.1*rh - 3*sqrt(wind) - 20)^2"
+}
+
+fn Index.plain_stress(self, air: plain.Hour) -> F64 {
+  (t, rh, wind) = (air.temperature, air.humidity, air.wind)
+  match self {
+    :temperature_humidity => 1.8 * t + 32.0 - (0.55 - 0.0055 * rh) * (1.8 * t - 26.0) - wind
+    :apparent_temperature => {
+      t + 0.33 * rh / 100.0 * 6.105 * (17.27 * t / (237.7 + t)).exp() - 0.7 * wind - 4.0
+    }
+    :steep => max(0.0, t + 0.1 * rh - 3.0 * wind.sqrt() - 20.0).powi(2)
+  }
+}
+
+test "every barn, hour and mode matches the plain version" (seed: u64, index: Index) {
+  var rng = random.new(seed)
+  herd = [samples.barn(edit rng), samples.barn(edit rng)]
+  hours = samples.every_hour.filter(_ => rng.chance(0.7))
+  day = samples.day(edit rng, hours)
+
+  all = slots(herd, day, formula.parse(index.source))
+  expect all.map(slot => (Int(slot.barn), slot.hour))
+    == [0, 1].flat_map(barn => hours.map(hour => (barn, hour)))
+
+  for slot in all {
+    expect slot.cows == herd[slot.barn].cows
+    for mode in Mode.all {
+      fast = slot.under(mode)
+      slow = plain.hour(herd[slot.barn], mode, day.temperature[slot.hour], day.humidity[slot.hour])
+      expect F64(fast.stress).is_near(index.plain_stress(slow), tolerance)
+      expect fast.temperature.is_near(slow.temperature, 1e-6)
+      expect fast.humidity.is_near(slow.humidity, 1e-6)
+      expect slow.liters - 0.001 <= F64(fast.liters) < slow.liters + 1.001
+    }
+  }
+}
+
+test "a stress that's missing or out of range is refused" {
+  var rng = random.new(1)
+  source = each("1/0", "sqrt(-1)", "1000000.01", "-1000000.01")
+  expect slots([north], samples.day(edit rng, [7]), formula.parse(source)) fails BadStress {
+    barn: "North",
+    hour: 7,
+    mode: :fans,
+    ..,
+  }
+}
+
+test "hours with no weather can't make the formula fail" {
+  var rng = random.new(1)
+  day = samples.day(edit rng, [7])
+  empty = Barn { ..north, cows: 0 }
+  expect slots([empty], day, formula.parse("ln(rh)")).size == 1
+}
