@@ -34,6 +34,13 @@ pub fn Slot.under(self, mode: Mode) -> Outcome {
 // The formula has no value here, or one that's outside Stress's range.
 pub data BadStress { barn: Text, date: time.Date, hour: time.Hour, mode: Mode, value: F64 }
 
+pub BadStress is Shown {
+  fn text(self) -> Text {
+    "the formula gives {@value} for barn {@barn} with {@mode.name} in hour {@hour} of {@date}, but "
+      + "stress must be {-max_stress} to {max_stress}"
+  }
+}
+
 // Returns a slot for each barn and hour, with each barn's hours together and in order.
 pub fn slots(barns: [Barn], day: Day, formula: Formula) -> List<Slot> {
   outdoors = Outdoors(day.temperature, day.humidity)

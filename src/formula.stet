@@ -97,7 +97,10 @@ fn Parser.operand(edit self) {
   }
 
   name = @input.eat_while(name_chars)
-  if name.is_empty() { fail @input.error("expected a number, a name or (") }
+  if name.is_empty() {
+    fail @input.error("expected a number, a name or a parenthesis")
+  }
+
   step = step_named(name.lower_ascii())
     else fail @input.error_at(start, "{name} isn't t, rh, wind, abs, sqrt, exp, ln, min or max")
 

@@ -26,7 +26,7 @@ test "min and max don't hide a missing value" {
 }
 
 test "a mistake is reported with its column" {
-  expect refusal("") == "1: expected a number, a name or ("
+  expect refusal("") == "1: expected a number, a name or a parenthesis"
   expect refusal("t + 1.2.3") == "5: 1.2.3 isn't a number"
   expect refusal("2 * temp") == "5: temp isn't t, rh, wind, abs, sqrt, exp, ln, min or max"
   expect refusal("(".repeat(1000)) == "201: the formula is nested too deeply"

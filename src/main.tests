@@ -1,0 +1,93 @@
+// These tests run the real main on a simulated machine.
+import server/scenarios { CommandResult, run_command, write_file }
+
+const barns_file = """
+  name,cows,width_m,height_m,fan_m3_per_s,mist_l_per_h,soak_l_per_h
+  North,400,30,4.5,280,6000,4000
+  """
+
+// A dry afternoon, a humid night and a cool morning.
+const weather_file = """
+  date,hour,temperature_c,humidity_pct
+  2026-07-14,15,43,10
+  2026-07-14,23,30,85
+  2026-07-15,5,15,40
+  """
+
+const limits = "--comfort 25 --danger 35"
+const usual = "barns weather --stress t+rh/10-wind {limits}"
+
+fn with_tool(scene: fn()) {
+  files = [("barns", barns_file.bytes), ("weather", weather_file.bytes)]
+  scenarios.run(main, autostart: false, files: files, scene)
+}
+
+fn refused(message: Str) -> CommandResult {
+  CommandResult { exit_code: 2, stderr: "dairy: {message}\n" }
+}
+
+test "with plenty of water, dry air is misted and a humid night is soaked" with scenarios {
+  stdout = """
+    2026-07-14: 10,000 of 50,000 liters
+
+    Barn   Hour   Mode     Liters  Temp C  RH %  Stress
+    North  15:00  misting   6,000    33.2    32   34.29
+    North  23:00  soaking   4,000    27.3    84   33.65
+
+    No dangerous hours on 2026-07-14.
+
+    2026-07-15: 0 of 50,000 liters
+
+    Barn   Hour   Mode  Liters  Temp C  RH %  Stress
+    North  05:00  fans       0    15.6    43   17.79
+
+    No dangerous hours on 2026-07-15.
+
+    """
+  with_tool(() => {
+    expect run_command("{usual} --water 50000") == CommandResult { stdout }
+  })
+}
+
+test "with too little water, the dangerous hours are listed" with scenarios {
+  stdout = """
+    2026-07-14: 4,000 of 4,000 liters
+
+    Barn   Hour   Mode     Liters  Temp C  RH %  Stress
+    North  15:00  soaking   4,000    35.9    11   34.97
+    North  16:00  fans          0    45.6    39   47.49  DANGER
+    North  23:00  fans          0    30.6    84   36.90  DANGER
+
+    2 dangerous barn-hours on 2026-07-14:
+    North  16:00-17:00  peak 47.49  no mode cools enough
+    North  23:00-24:00  peak 36.90  more water would fix it
+
+    """
+  with_tool(() => {
+    write_file("weather", weather_file.replace("2026-07-15,5,15,40", "2026-07-14,16,45,40"))
+    expect run_command("{usual} --water 4000") == CommandResult { stdout }
+  })
+}
+
+test "bad input is refused, and no schedule is printed" with scenarios {
+  with_tool(() => {
+    expect run_command("{usual} --water -1").exit_code == 2
+    expect run_command("{usual} --water 1.5").exit_code == 2
+    expect run_command("barns weather --water 1 --stress t --comfort 80 --danger 80").stderr
+      .contains("--comfort must be below --danger")
+    expect run_command("barns nowhere --water 1 --stress t {limits}")
+      == refused("nowhere: no such file or folder")
+    expect run_command("barns weather --water 1 --stress t+ {limits}")
+      == refused("--stress: expected a number, a name or a parenthesis, on line 1, column 3")
+
+    // Only the second day is cool enough to break this formula.
+    expect run_command("barns weather --water 1 --stress 'sqrt(t-20)' {limits}") == refused(
+      "--stress: the formula gives NaN for barn North with fans in hour 5 of 2026-07-15, but "
+        + "stress must be -1000000 to 1000000"
+    )
+
+    write_file("weather", weather_file.replace(",43,", ",109,"))
+    expect run_command("{usual} --water 1")
+      == refused("weather: temperature_c: must be -90 to 60, on line 2")
+  })
+}
