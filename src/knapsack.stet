@@ -79,6 +79,7 @@ type Search {
   price: Move,  // the first upgrade that didn't fit
   spare: Int,   // the liters that the greedy picks left
   best: State = State {},
+  max_regret: i128 = i128.max_value(),
 
   // These rise in both liters and relief. One may be over the allowance, since a later move can
   // give water back.
@@ -91,10 +92,34 @@ fn Search.regret(self, liters: Int, relief: i128) -> i128 {
   i128(@price.relief) * liters - relief * @price.liters
 }
 
-// Returns the most regret that a state can have and still beat the best one, either by more relief
-// from the spare water or by the same relief from less.
-fn Search.max_regret(self) -> i128 {
-  max(@regret(@spare, @best.relief + 1), @regret(@best.liters - 1, @best.relief))
+// Lowers `max_regret` to the most that a state can have and still beat the best one, either by more
+// relief from the spare water or by the same relief from less.
+//
+// Equipment is often sized by the cow, so that many moves tie and all are multiples of one amount.
+// Without their common divisors, the search would try every sum of them for a fit that can't exist.
+fn Search.tighten(edit self, candidates: [Candidate]) {
+  var liter_step = 0, relief_step = 0
+  for candidate in candidates {
+    if candidate.least_regret > @max_regret { break }
+    for move in candidate.moves {
+      if @regret(move.liters, move.relief) > @max_regret { continue }
+      liter_step = liter_step.gcd(move.liters)
+      relief_step = relief_step.gcd(move.relief)
+    }
+  }
+
+  if liter_step == 0 { return }  // No move is affordable, so the search is over.
+
+  // The best state may hold a move that's no longer affordable, so its totals needn't be multiples.
+  more_relief = (@best.relief.floor_div(relief_step) + 1) * relief_step
+  less_water = (@best.liters - 1).floor_div(liter_step) * liter_step
+  most_water = @spare.floor_div(liter_step) * liter_step
+  lower = max(@regret(most_water, more_relief), @regret(less_water, @best.relief))
+  if lower < @max_regret {
+    // Fewer moves are affordable now, and they may have larger divisors.
+    @max_regret = lower
+    @tighten(candidates)
+  }
 }
 
 // One group's moves away from its greedy pick.
@@ -119,19 +144,22 @@ fn Search.candidates(self, groups: [List<Option>], picks: [Size]) -> List<Candid
 }
 
 fn Search.run(edit self, groups: [List<Option>], picks: [Size]) {
-  for candidate in @candidates(groups, picks) {
+  candidates = @candidates(groups, picks)
+  @tighten(candidates)
+  for candidate in candidates {
     // Every state has been compared with the best, so it's only of use if it can make another move.
-    limit = @max_regret()
+    leeway = @max_regret - candidate.least_regret
     var states = replace(edit @states, [])
-    states.retain(state => @regret(state.liters, state.relief) + candidate.least_regret <= limit)
+    states.retain(state => @regret(state.liters, state.relief) <= leeway)
     if states.is_empty() { return }
 
     var next = copy states
-    for move in candidate.moves { next = @merge_moved(next, states, move, limit) }
+    for move in candidate.moves { next = @merge_moved(next, states, move) }
 
     if next.last_where(state => state.liters <= @spare) is some(state)
         and (state.relief, -state.liters) > (@best.relief, -@best.liters) {
       @best = state
+      @tighten(candidates)
     }
 
     @states = next
@@ -139,19 +167,13 @@ fn Search.run(edit self, groups: [List<Option>], picks: [Size]) {
 }
 
 // Returns `kept` merged with the states that `move` makes from `sources`. It leaves out any state
-// that uses more water than another for no more relief, and new ones whose regret is over `limit`.
-fn Search.merge_moved(
-  self,
-  kept: [State],
-  sources: [State],
-  move: Move,
-  limit: i128,
-) -> List<State> {
+// that uses more water than another for no more relief, and new ones with too much regret.
+fn Search.merge_moved(self, kept: [State], sources: [State], move: Move) -> List<State> {
   var merged = List<State>(), at = 0
   for source in sources {
     liters = source.liters + move.liters
     relief = source.relief + move.relief
-    if @regret(liters, relief) > limit { continue }
+    if @regret(liters, relief) > @max_regret { continue }
 
     while at < kept.size and (kept[at].liters, -kept[at].relief) <= (liters, -relief) {
       if adds_relief(merged, kept[at].relief) { merged.push(kept[at]) }

@@ -38,18 +38,20 @@ fn relief_by_allowance(groups: [List<Option>], allowance: Size) -> List<Int> {
 }
 
 // How relief follows water. The closer it does, the more ties the search meets.
-type Pattern = unrelated | coarse | nearly_proportional | proportional
+type Pattern = unrelated | coarse | nearly_proportional | proportional | mostly_multiples
 
 fn random_group(edit rng: random.Rng, pattern: Pattern) -> List<Option> {
   var paid = List<(Int, Int)>(), liters = 0, relief = 0
   for _ in 0..rng.below(4) {
-    more = rng.between(1, 30)
+    is_multiple = pattern is :mostly_multiples and rng.chance(0.85)
+    more = if is_multiple { 6 * rng.between(1, 5) } else { rng.between(1, 30) }
     liters += more
     relief += match pattern {
       :unrelated => rng.between(1, 1000)
       :coarse => rng.between(1, 3)
       :nearly_proportional => 10 * more + rng.below(3)
       :proportional => 7 * more
+      :mostly_multiples => if is_multiple { 5 * more } else { rng.between(1, 200) }
     }
 
     paid.push((liters, relief))
@@ -58,20 +60,52 @@ fn random_group(edit rng: random.Rng, pattern: Pattern) -> List<Option> {
   group_of(paid)
 }
 
-test "the picks give the most relief, for the least water" (seed: u64, pattern: Pattern) {
-  var rng = random.new(seed), groups = List<List<Option>>()
-  for _ in 0..rng.between(1, 20) { groups.push(random_group(edit rng, pattern)) }
-  most = relief_by_allowance(groups, 25 * groups.size)
-
-  for _ in 0..5 {
-    allowance = rng.below(most.size)
-    var liters = 0, relief = 0
-    for group, pick in solve(groups, allowance) {
-      liters += groups[group][pick].liters
-      relief += groups[group][pick].relief
-    }
-
-    expect relief == most[allowance]
-    expect most.find(relief) == liters
+fn expect_best_picks(groups: [List<Option>], allowance: Size) {
+  var liters = 0, relief = 0
+  for group, pick in solve(groups, allowance) {
+    liters += groups[group][pick].liters
+    relief += groups[group][pick].relief
   }
+
+  most = relief_by_allowance(groups, allowance)
+  expect relief == most[allowance]
+  expect most.find(relief) == liters
+}
+
+test "the picks give the most relief, for the least water" (seed: u64, pattern: Pattern) {
+  var rng = random.new(seed)
+  groups = List.filled_by(rng.between(1, 20), _ => random_group(edit rng, pattern))
+  for _ in 0..5 { expect_best_picks(groups, rng.between(0, 25 * groups.size)) }
+}
+
+// With few groups, the moves often have common divisors by chance.
+test "many small problems are solved exactly" {
+  set_time_limit(120s)
+  var rng = random.new(1)
+  for _ in 0..50_000 {
+    groups = List.filled_by(rng.between(2, 4), _ => {
+      pattern = Pattern.all[rng.below(Pattern.all.size)]
+      random_group(edit rng, pattern)
+    })
+
+    expect_best_picks(groups, rng.below(60))
+  }
+}
+
+test "a best state that's off the divisors' grid doesn't hide a better one" {
+  groups = [group_of([(22, 2), (51, 4)]), group_of([(2, 1), (28, 3), (46, 6)])]
+  expect solve(groups, 29) == [1, 1]
+}
+
+// Trying every sum here would take billions of steps.
+test "the search stops when no closer fit can exist" {
+  var rng = random.new(1), groups = List<List<Option>>()
+  for _ in 0..2400 {
+    cows = rng.between(1000, 9000)
+    groups.push(group_of([(10 * cows, 613 * cows)]))
+  }
+
+  var liters = 0
+  for group, pick in solve(groups, 40_000_007) { liters += groups[group][pick].liters }
+  expect liters == 40_000_000
 }
