@@ -2,6 +2,7 @@
 import cli
 import io
 import system
+import ./allowances
 import ./barns
 import ./forecast { Stress }
 import ./formula
@@ -15,6 +16,7 @@ data Options {
   barns: cli.File,  // CSV: name, cows, width_m, height_m, fan_m3_per_s, mist_l_per_h, soak_l_per_h
   weather: cli.File,  // CSV: date, hour, temperature_c, humidity_pct
   water: Liters,  // each day's allowance
+  allowances: cli.File?,  // CSV: date, liters, for days whose allowance isn't --water
   stress: Text,  // heat stress, from t (Celsius), rh (percent) and wind (m/s)
   comfort: Stress,  // cows at or below this stress need no cooling
   danger: Stress,  // an hour at or above this stress is dangerous
@@ -24,6 +26,7 @@ Options is cli.Cli {
   barns as "BARNS",
   weather as "WEATHER",
   water as "--water LITERS",
+  allowances as "--allowances FILE",
   stress as "--stress FORMULA",
   comfort as "--comfort STRESS",
   danger as "--danger STRESS"
@@ -39,11 +42,16 @@ fn run(options: Options) -> Text {
   stress = formula.parse(options.stress) catch e { fail Invalid { message: "--stress: {e}" } }
   herd = load(options.barns, barns.parse)
   days = load(options.weather, weather.parse)
+  exceptions: allowances.ByDate = if options.allowances is some(file) {
+    load(file, allowances.parse)
+  } else {
+    Map()
+  }
 
   var output = ""
   for day in days {
     slots = forecast.slots(herd, day, stress) catch e { fail Invalid { message: "--stress: {e}" } }
-    plan = Schedule(slots, options.comfort, options.water)
+    plan = Schedule(slots, options.comfort, exceptions.get(day.date) else options.water)
     if not output.is_empty() { output += "\n" }
     output += report.day_text(day.date, herd, plan, options.danger)
   }

@@ -91,3 +91,17 @@ test "bad input is refused, and no schedule is printed" with scenarios {
       == refused("weather: temperature_c: must be -90 to 60, on line 2")
   })
 }
+
+test "each day has its own allowance, and unused water isn't carried over" with scenarios {
+  with_tool(() => {
+    write_file("weather", weather_file.replace(",15,40", ",43,10"))
+    write_file("days", "date,liters\n2026-07-15,3999\n2026-08-01,0\n")
+    stdout = run_command("{usual} --water 50000 --allowances days").stdout
+    expect stdout.lines().filter(line => line.ends_with("liters"))
+      == ["2026-07-14: 10,000 of 50,000 liters", "2026-07-15: 0 of 3,999 liters"]
+
+    write_file("days", "date,liters\n2026-07-15,1\n2026-07-15,2\n")
+    expect run_command("{usual} --water 1 --allowances days")
+      == refused("days: 2026-07-15 is listed twice")
+  })
+}
