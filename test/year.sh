@@ -1,0 +1,47 @@
+#!/bin/sh
+# Runs the built program on a year of 100 barns, and checks the rules against what it prints.
+set -e
+
+awk 'BEGIN {
+  print "name,cows,width_m,height_m,fan_m3_per_s,mist_l_per_h,soak_l_per_h"
+  for (i = 1; i <= 100; i++)
+    printf "B%d,%d,30,4.5,%d,%d.5,%d\n", i, 100 + i * 37 % 800, 90 + i * 53 % 400, i * 971 % 9000, i * 617 % 8000
+}' > barns.csv
+
+awk 'BEGIN {
+  print "date,hour,temperature_c,humidity_pct"
+  split("31 28 31 30 31 30 31 31 30 31 30 31", days)
+  for (month = 1; month <= 12; month++)
+    for (day = 1; day <= days[month]; day++)
+      for (hour = 0; hour < 24; hour++) {
+        sun = sin((hour - 9) * 0.2618)
+        celsius = 25 + 11 * sin((month - 4) * 0.5236) + 8 * sun + day % 5 * 0.7
+        printf "2026-%02d-%02d,%d,%.1f,%d\n", month, day, hour, celsius, 28 - 22 * sun + day
+      }
+}' > weather.csv
+
+"$PROGRAM" barns.csv weather.csv --water 3000007 --comfort 68 --danger 80 \
+  --stress '1.8*t + 32 - (0.55 - 0.0055*rh) * (1.8*t - 26) - wind' > schedule
+
+tr -d , < schedule | awk '
+  function check(holds, problem) { if (!holds) { print "line " NR ": " problem; failed = 1; exit 1 } }
+  / liters$/ { stated = $2; liters = 0; flagged = 0; days++ }
+  $3 ~ /^(fans|misting|soaking)$/ {
+    rows++
+    liters += $4
+    check(($7 >= 80) == ($8 == "DANGER"), "an hour is wrongly marked")
+    if ($8 == "DANGER") { flagged++; all_flagged++ }
+  }
+  / dangerous / {
+    check(liters == stated, "the rows do not add up to the total")
+    check(liters <= 3000007, "the day is over its allowance")
+    check($1 + 0 == flagged, "the dangerous hours are miscounted")
+    if (liters > 2990000) tight_days++
+  }
+  $3 == "peak" { listed += substr($2, 7, 2) - substr($2, 1, 2) }
+  END {
+    if (failed) exit 1
+    check(days == 365 && rows == 365 * 24 * 100, "hours are missing")
+    check(listed == all_flagged, "dangerous hours are missing from the lists")
+    check(tight_days > 100 && listed > 0, "water was never short")
+  }'
