@@ -1,7 +1,11 @@
 import random
 import ./forecast
 import ./formula
+import ./barns { Barn }
+import ./plain_report
+import ./plain_schedule
 import ./samples
+import ./weather { Day }
 
 test "the spells cover exactly the dangerous hours" (seed: u64) {
   var rng = random.new(seed)
@@ -23,4 +27,62 @@ test "the spells cover exactly the dangerous hours" (seed: u64) {
   }
 
   expect at == dangerous.size
+}
+
+// Between them, these give stresses of every sign and width.
+table Scale | source: Str           | comfort: Stress | danger: Stress {
+  index     | samples.index_formula | 68              | 80
+  coarse    | "t / 500"             | 0.04            | 0.07
+  signed    | "t - 30 - wind"       | -20             | -0.5
+  wide      | "(t - 30)^3 * 0.3"    | -900            | 1000
+  huge      | "t * 8000"            | -1_000_000      | 200_000
+}
+
+const names: List<Text> = [
+  "A",
+  "Old shed",
+  "牛舎",
+  "e\u{301}",
+  "Étable du nord, côté forêt et rivière",
+]
+
+fn expect_plain_text(herd: [Barn], day: Day, scale: Scale, allowance: Int) {
+  stress = formula.parse(scale.source)
+  plan = Schedule(forecast.slots(herd, day, stress), scale.comfort, allowance)
+  entries =
+    plain_schedule.entries(plain_schedule.slots(herd, day, stress), scale.comfort, allowance)
+  expect day_text(day.date, herd, plan, scale.danger)
+    == plain_report.day_text(day.date, herd, entries, allowance, scale.danger)
+}
+
+test "a day is printed as the plain version prints it" (seed: u64, scale: Scale) {
+  var rng = random.new(seed)
+  herd = List.filled_by(rng.between(1, 4), _ => {
+    Barn { ..samples.barn(edit rng), name: names[rng.below(names.size)] }
+  })
+
+  hours = samples.every_hour.filter(hour => hour == 7 or rng.chance(0.8))
+  expect_plain_text(herd, samples.day(edit rng, hours), scale, rng.below(200_000))
+}
+
+test "barns that are sized by the cow get the plain version's schedule" (seed: u8) {
+  var rng = random.new(u64(seed))
+  soak_per_cow = if rng.chance(0.5) { 11.0 } else { 0.0 }
+  herd = List.filled_by(8, _ => samples.barn_for(rng.between(100, 900), soak_per_cow))
+  expect_plain_text(herd, samples.day(edit rng, samples.every_hour), :index, rng.below(600_000))
+}
+
+test "the ends of every range are printed as the plain version prints them" {
+  var rng = random.new(1), day = samples.day(edit rng, samples.every_hour)
+  for hour in day.hours {
+    day.temperature[hour] = [-90.0, -0.04, 0.15, 0.25, 34.95, 60.0][hour / 4]
+    day.humidity[hour] = [0.0, 0.5, 50.0, 100.0][hour % 4]
+  }
+
+  herd = [
+    Barn { ..samples.north, cows: 0 },
+    Barn { ..samples.north, cows: 14_000 },
+    Barn { ..samples.barn_for(100_000, 10.0), fan_m3_per_s: 1_000_000.0 },
+  ]
+  expect_plain_text(herd, day, each(Scale.all), each(0, 3_000_000, Int.max_value()))
 }

@@ -27,6 +27,17 @@ pub fn barn(edit rng: random.Rng) -> Barn {
   }
 }
 
+// Such barns cool their cows alike, so many of their choices tie.
+pub fn barn_for(cows: Int, soak_per_cow: F64) -> Barn {
+  Barn {
+    ..north,
+    cows,
+    fan_m3_per_s: 0.6 * F64(cows),
+    mist_l_per_h: 9.0 * F64(cows),
+    soak_l_per_h: soak_per_cow * F64(cows),
+  }
+}
+
 pub fn day(edit rng: random.Rng, hours: [time.Hour]) -> Day {
   var sample = Day { date: time.Date { year: 2026, month: 7, day: 14 }, hours }
   for hour in hours {

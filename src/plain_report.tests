@@ -1,0 +1,93 @@
+// The plain version of the report, which has the library format every cell and table.
+import time
+import unicode
+import ./barns { Barn }
+import ./climate { Mode }
+import ./forecast { Stress }
+import ./plain_schedule { Entry }
+
+table Danger       | remedy: Str {
+  short_of_water   | "more water would fix it"
+  beyond_equipment | "no mode cools enough"
+}
+
+fn danger(entry: Entry, threshold: Stress) -> Danger? {
+  if entry.slot.under(entry.mode).stress < threshold { return none }
+  can_be_safe = Mode.all.any(mode => entry.slot.under(mode).stress < threshold)
+  if can_be_safe { :short_of_water } else { :beyond_equipment }
+}
+
+// Hours in a row, up to but not including `end`, in which one barn is in the same danger.
+type Spell { barn: Size, start: Int, end: Int, danger: Danger, peak: Stress }
+
+fn dangerous_spells(entries: [Entry], threshold: Stress) -> List<Spell> {
+  var spells = List<Spell>()
+  for entry in entries {
+    kind = danger(entry, threshold) else continue
+    (barn, hour) = (entry.slot.barn, entry.slot.hour)
+    stress = entry.slot.under(entry.mode).stress
+    if edit spells.last() is some(last)
+        and last.barn == barn
+        and last.end == hour
+        and last.danger == kind {
+      last.end += 1
+      last.peak = max(last.peak, stress)
+    } else {
+      spells.push(Spell { barn, start: hour, end: hour + 1, danger: kind, peak: stress })
+    }
+  }
+
+  spells
+}
+
+pub fn day_text(
+  date: time.Date,
+  barns: [Barn],
+  entries: [Entry],
+  allowance: Int,
+  threshold: Stress,
+) -> Text {
+  liters = entries.sum(entry => entry.slot.under(entry.mode).liters)
+  var text = "{date}: {liters.with_commas()} of {allowance.with_commas()} liters\n\n"
+  text += schedule_table(barns, entries, threshold)
+  text += "\n"
+
+  spells = dangerous_spells(entries, threshold)
+  if spells.is_empty() { return text + "No dangerous hours on {date}.\n" }
+
+  count = spells.sum(spell => spell.end - spell.start)
+  text += "{count.with_noun("dangerous barn-hour", "dangerous barn-hours")} on {date}:\n"
+  text + spell_table(barns, spells)
+}
+
+fn schedule_table(barns: [Barn], entries: [Entry], threshold: Stress) -> Text {
+  var rows: List<List<Text>> = [["Barn", "Hour", "Mode", "Liters", "Temp C", "RH %", "Stress"]]
+  for entry in entries {
+    outcome = entry.slot.under(entry.mode)
+    var row: List<Text> = [
+      barns[entry.slot.barn].name,
+      clock(entry.slot.hour),
+      entry.mode.name,
+      outcome.liters.with_commas(),
+      outcome.temperature.to_fixed(1),
+      outcome.humidity.to_fixed(0),
+      outcome.stress.text(),
+    ]
+    if danger(entry, threshold) is not none { row.push("DANGER") }
+    rows.push(row)
+  }
+
+  unicode.format_table(rows, [:left, :left, :left, :right, :right, :right, :right])
+}
+
+fn spell_table(barns: [Barn], spells: [Spell]) -> Text {
+  var rows = List<List<Text>>()
+  for spell in spells {
+    hours = "{clock(spell.start)}-{clock(spell.end)}"
+    rows.push([barns[spell.barn].name, hours, "peak {spell.peak}", spell.danger.remedy])
+  }
+
+  unicode.format_table(rows, [])
+}
+
+fn clock(hour: Int) -> Text { "{hour.zero_pad(2)}:00" }
