@@ -5,7 +5,7 @@ import ./sheet { Invalid }
 
 // These ranges are far wider than any real barn needs. They keep the model's arithmetic finite.
 pub type Cows = Int where 0 <= it <= 100_000
-pub type HourlyLiters = Int where 0 <= it <= 1_000_000
+pub type HourlyLiters = i32 where 0 <= it <= 1_000_000
 pub type Rating = F64 where 0.0 <= it <= 1_000_000.0, "must be 0 to 1000000"
 pub type Measure = F64 where 0.1 <= it <= 1_000_000.0, "must be 0.1 to 1000000"
 pub type Name = Text where is_name(it), "can't be blank or hold control characters"

@@ -28,12 +28,9 @@ const max_mist_loss = 0.3
 // `spare_moisture` is what evaporation can add to the air before it's saturated.
 pub type Outdoors { temperature: Hourly, moisture: Hourly, spare_moisture: Hourly }
 
-// `temperature` is what the cows feel: the air's, less the cooling of a wet coat.
-pub data Climate {
-  temperature: Hourly = all_day(0.0),
-  humidity: Hourly = all_day(0.0),
-  liters: Hourly = all_day(0.0),
-}
+// A barn's air under one mode. `temperature` is what the cows feel: the air's, less the cooling of
+// a wet coat.
+pub data Air { temperature: Hourly = all_day(0.0), humidity: Hourly = all_day(0.0) }
 
 pub simd fn Outdoors.new(temperature: Hourly, humidity: Hourly) -> Outdoors {
   var moisture = all_day(0.0)
@@ -59,40 +56,69 @@ pub simd fn Outdoors.new(temperature: Hourly, humidity: Hourly) -> Outdoors {
   Outdoors { temperature, moisture, spare_moisture }
 }
 
-// In m/s.
-pub fn wind(barn: Barn) -> F64 { barn.fan_m3_per_s / (barn.width_m * barn.height_m) }
+// What the model needs of a barn, which is the same every day.
+pub type Model {
+  pub readonly wind: F64,  // m/s
+  airflow: F64,            // kg/h
+  inverse_airflow: F64,
+  crowding: F64,
+  herd_warming: F64,
+  herd_moisture: F64,
+  drying_airflow: F64,
+  mist_rating: F64,
+}
 
-pub simd fn inside(barn: Barn, mode: Mode, outdoors: Outdoors) -> Climate {
-  airflow = barn.fan_m3_per_s * air_density * 3600.0  // kg/h
+pub fn Model.new(barn: Barn) -> Model {
+  airflow = barn.fan_m3_per_s * air_density * 3600.0
   crowding = F64(barn.cows) / airflow
-  herd_warming = crowding * cow_heat / air_specific_heat
-  herd_moisture = crowding * cow_vapor
-  mist_rating = if mode is :misting { barn.mist_l_per_h } else { 0.0 }
-  soak_rating = if mode is :soaking { barn.soak_l_per_h } else { 0.0 }
+  wet_airflow = coat_airflow * wet_share(barn.cows, barn.soak_l_per_h)
+  Model {
+    wind: barn.fan_m3_per_s / (barn.width_m * barn.height_m),
+    airflow,
+    inverse_airflow: 1.0 / airflow,
+    crowding,
+    herd_warming: crowding * cow_heat / air_specific_heat,
+    herd_moisture: crowding * cow_vapor,
+    // Wet coats make the barn more humid, which in turn slows their drying.
+    drying_airflow: wet_airflow / (1.0 + crowding * wet_airflow),
+    mist_rating: barn.mist_l_per_h,
+  }
+}
 
-  // Wet coats make the barn more humid, which in turn slows their drying.
-  wet_airflow = coat_airflow * wet_share(barn.cows, soak_rating)
-  drying_airflow = wet_airflow / (1.0 + crowding * wet_airflow)
+// Soaking doesn't change the air's temperature, so it shares the fans' saturation pressure.
+pub simd fn Model.fans_and_soaking(self, outdoors: Outdoors, edit fans: Air, edit soaking: Air) {
+  for hour in 0..hours_per_day {
+    temperature = outdoors.temperature[hour] + @herd_warming
+    moisture = outdoors.moisture[hour] + @herd_moisture
+    saturation = saturation_pressure(temperature)
+    fans.temperature[hour] = temperature
+    fans.humidity[hour] = relative_humidity(saturation, moisture)
 
-  var climate = Climate {}
+    coat_vapor = @drying_airflow * positive_part(coat_moisture - moisture)
+    soaking.temperature[hour] = temperature - coat_vapor * (latent_heat / cow_conductance)
+    soaking.humidity[hour] = relative_humidity(saturation, moisture + @crowding * coat_vapor)
+  }
+}
+
+// Returns the liters that are sprayed.
+pub simd fn Model.misting(self, outdoors: Outdoors, edit air: Air) -> Hourly {
+  var liters = all_day(0.0)
   for hour in 0..hours_per_day {
     // Misters are cycled so as to spray no more than would saturate the air.
-    saturating = outdoors.spare_moisture[hour] * airflow
-    sprayed = if mist_rating < saturating { mist_rating } else { saturating }
-    fullness = if mist_rating < saturating { mist_rating / saturating } else { 1.0 }
-    mist_moisture = sprayed * (1.0 - max_mist_loss * fullness) * (1.0 / airflow)
+    saturating = outdoors.spare_moisture[hour] * @airflow
+    sprayed = if @mist_rating < saturating { @mist_rating } else { saturating }
+    fullness = if @mist_rating < saturating { @mist_rating / saturating } else { 1.0 }
+    mist_moisture = sprayed * (1.0 - max_mist_loss * fullness) * @inverse_airflow
 
     mist_cooling = mist_moisture * (latent_heat / air_specific_heat)
-    air_temperature = outdoors.temperature[hour] - mist_cooling + herd_warming
-    moisture = outdoors.moisture[hour] + mist_moisture + herd_moisture
-    coat_vapor = drying_airflow * positive_part(coat_moisture - moisture)
-
-    climate.temperature[hour] = air_temperature - coat_vapor * (latent_heat / cow_conductance)
-    climate.humidity[hour] = relative_humidity(air_temperature, moisture + crowding * coat_vapor)
-    climate.liters[hour] = sprayed + soak_rating
+    temperature = outdoors.temperature[hour] - mist_cooling + @herd_warming
+    moisture = outdoors.moisture[hour] + mist_moisture + @herd_moisture
+    air.temperature[hour] = temperature
+    air.humidity[hour] = relative_humidity(saturation_pressure(temperature), moisture)
+    liters[hour] = sprayed
   }
 
-  climate
+  liters
 }
 
 // Returns the share of the time that soakers of this rating keep the cows wet.
@@ -124,9 +150,8 @@ inline fn moisture_at(vapor_pressure: F64) -> F64 {
 }
 
 // Moisture beyond saturation condenses, so this stops at 100.
-inline fn relative_humidity(temperature: F64, moisture: F64) -> F64 {
-  percent = 100.0 * air_pressure * moisture
-    / ((vapor_to_air_weight + moisture) * saturation_pressure(temperature))
+inline fn relative_humidity(saturation: F64, moisture: F64) -> F64 {
+  percent = 100.0 * air_pressure * moisture / ((vapor_to_air_weight + moisture) * saturation)
   if percent > 100.0 { 100.0 } else { percent }
 }
 

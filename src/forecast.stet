@@ -2,8 +2,9 @@
 // exact numbers, so that the schedule's rules hold for the figures that are printed.
 import time
 import ./barns { Barn, Cows, HourlyLiters }
-import ./climate { Mode, Outdoors }
+import ./climate { Air, Mode, Model, Outdoors }
 import ./formula { Formula }
+import ./hours { HourSet, Hourly, hours_per_day, whole_day }
 import ./weather { Day }
 
 // The range keeps a herd's load within an Int.
@@ -11,24 +12,39 @@ pub const max_stress = 1_000_000
 pub type Points = Decimal(2)
 pub type Stress = Points where -max_stress <= it <= max_stress
 
-pub data Outcome { temperature: F64, humidity: F64, stress: Stress, liters: HourlyLiters }
+// This is a Stress as a vector's lane holds it.
+pub type Hundredths = i32 where -100 * max_stress <= it <= 100 * max_stress
 
-// One hour in one barn, which is a position in the list of barns.
-pub data Slot {
-  barn: Size,
-  cows: Cows,
-  hour: time.Hour,
-  fans: Outcome,
-  misting: Outcome,
-  soaking: Outcome,
-} where fans.liters == 0
+pub fn hundredths(stress: Stress) -> Hundredths { i32(stress.units) }
 
-pub fn Slot.under(self, mode: Mode) -> Outcome {
+pub data Outcome { air: Air = Air {}, stress: [Hundredths; hours_per_day] = [0; hours_per_day] }
+
+// One day in one barn. An hour with no weather has no stress under any mode.
+pub data Forecast {
+  cows: Cows = 0,
+  fans: Outcome = Outcome {},
+  misting: Outcome = Outcome {},
+  soaking: Outcome = Outcome {},
+  misting_liters: [HourlyLiters; hours_per_day] = [0; hours_per_day],
+  soaking_liters: HourlyLiters = 0,
+}
+
+pub inline fn Forecast.under(self, mode: Mode) -> read Outcome {
   match mode {
     :fans => @fans
     :misting => @misting
     :soaking => @soaking
   }
+}
+
+pub inline fn Forecast.stress(self, mode: Mode, hour: time.Hour) -> Hundredths {
+  (fans, misting, soaking) = (@fans.stress[hour], @misting.stress[hour], @soaking.stress[hour])
+  if mode is :fans { fans } else if mode is :misting { misting } else { soaking }
+}
+
+pub inline fn Forecast.liters(self, mode: Mode, hour: time.Hour) -> HourlyLiters {
+  (misting, soaking) = (@misting_liters[hour], @soaking_liters)
+  if mode is :fans { 0 } else if mode is :misting { misting } else { soaking }
 }
 
 // The formula has no value here, or one that's outside Stress's range.
@@ -41,50 +57,63 @@ pub BadStress is Shown {
   }
 }
 
-// Returns a slot for each barn and hour, with each barn's hours together and in order.
-pub fn slots(barns: [Barn], day: Day, formula: Formula) -> List<Slot> {
+// Forecasts one day after another, in the same memory.
+pub type Forecaster {
+  barns: [Barn],
+  formula: read Formula,
+  models: List<Model>,
+  pub readonly forecasts: List<Forecast>,  // one for each barn
+}
+
+pub fn Forecaster.new(barns: [Barn], formula: Formula) -> Forecaster {
+  forecasts =
+    barns.map(barn => Forecast { cows: barn.cows, soaking_liters: whole_liters(barn.soak_l_per_h) })
+
+  Forecaster { barns, formula, models: barns.map(barn => Model(barn)), forecasts }
+}
+
+pub simd fn Forecaster.run(edit self, day: Day) {
   outdoors = Outdoors(day.temperature, day.humidity)
-  var all = List<Slot>()
-  for index, barn in barns {
-    fans = outcomes(barn, :fans, day, outdoors, formula)
-    misting = outcomes(barn, :misting, day, outdoors, formula)
-    soaking = outcomes(barn, :soaking, day, outdoors, formula)
-    for at, hour in day.hours {
-      all.push(Slot {
-        barn: index,
-        cows: barn.cows,
-        hour,
-        fans: fans[at],
-        misting: misting[at],
-        soaking: soaking[at],
-      })
+  for at, barn in @barns {
+    model = @models[at]
+    edit forecast = @forecasts[at]
+    model.fans_and_soaking(outdoors, edit forecast.fans.air, edit forecast.soaking.air)
+    rate(@formula, barn, model.wind, day, :fans, edit forecast.fans)
+
+    // Without its equipment, a mode comes to the same as fans.
+    if barn.mist_l_per_h > 0.0 {
+      sprayed = model.misting(outdoors, edit forecast.misting.air)
+      for hour in 0..hours_per_day { forecast.misting_liters[hour] = whole_liters(sprayed[hour]) }
+      rate(@formula, barn, model.wind, day, :misting, edit forecast.misting)
+    } else {
+      forecast.misting = forecast.fans
+    }
+
+    if barn.soak_l_per_h > 0.0 {
+      rate(@formula, barn, model.wind, day, :soaking, edit forecast.soaking)
+    } else {
+      forecast.soaking.stress = forecast.fans.stress
+    }
+  }
+}
+
+// Water is rounded up, so that fractions of a liter can't add up to more than the allowance.
+inline fn whole_liters(liters: F64) -> HourlyLiters {
+  i32(liters.ceil().to_int(0, 1_000_000) else panic("water use is within its rating"))
+}
+
+// Works out an outcome's stress from its air.
+simd fn rate(formula: Formula, barn: Barn, wind: F64, day: Day, mode: Mode, edit outcome: Outcome) {
+  var stress = formula.evaluate(outcome.air.temperature, outcome.air.humidity, wind)
+  if day.hours != whole_day {
+    for hour in 0..hours_per_day {
+      if not day.hours.has(hour) { stress[hour] = 0.0 }
     }
   }
 
-  all
-}
-
-fn outcomes(
-  barn: Barn,
-  mode: Mode,
-  day: Day,
-  outdoors: Outdoors,
-  formula: Formula,
-) -> List<Outcome> {
-  air = climate.inside(barn, mode, outdoors)
-  stress = formula.evaluate(air.temperature, air.humidity, climate.wind(barn))
-
-  day.hours.map(hour => {
-    hundredths = (stress[hour] * 100.0).round().to_int(-100 * max_stress, 100 * max_stress)
+  for hour in 0..hours_per_day {
+    rounded = (stress[hour] * 100.0).round().to_int(-100 * max_stress, 100 * max_stress)
       else fail BadStress { barn: barn.name, date: day.date, hour, mode, value: stress[hour] }
-
-    // Water is rounded up, so that fractions of a liter can't add up to more than the allowance.
-    liters = air.liters[hour].ceil().to_int() else panic("water use is within its rating")
-    Outcome {
-      temperature: air.temperature[hour],
-      humidity: air.humidity[hour],
-      stress: Points.units(hundredths),
-      liters,
-    }
-  })
+    outcome.stress[hour] = i32(rounded)
+  }
 }

@@ -28,27 +28,34 @@ test "every barn, hour and mode matches the plain version" (seed: u64, index: In
   hours = samples.every_hour.filter(_ => rng.chance(0.7))
   day = samples.day(edit rng, hours)
 
-  all = slots(herd, day, formula.parse(index.source))
-  expect all.map(slot => (Int(slot.barn), slot.hour))
-    == [0, 1].flat_map(barn => hours.map(hour => (barn, hour)))
-
-  for slot in all {
-    expect slot.cows == herd[slot.barn].cows
-    for mode in Mode.all {
-      fast = slot.under(mode)
-      slow = plain.hour(herd[slot.barn], mode, day.temperature[slot.hour], day.humidity[slot.hour])
-      expect F64(fast.stress).is_near(index.plain_stress(slow), tolerance)
-      expect fast.temperature.is_near(slow.temperature, 1e-6)
-      expect fast.humidity.is_near(slow.humidity, 1e-6)
-      expect slow.liters - 0.001 <= F64(fast.liters) < slow.liters + 1.001
+  all = samples.forecasts(herd, day, index.source)
+  expect all.map(forecast => forecast.cows) == herd.map(barn => barn.cows)
+  for barn, forecast in all {
+    for hour in hours {
+      for mode in Mode.all {
+        fast = forecast.under(mode)
+        slow = plain.hour(herd[barn], mode, day.temperature[hour], day.humidity[hour])
+        expect forecast.stress(mode, hour) == fast.stress[hour]
+        expect (F64(fast.stress[hour]) / 100.0).is_near(index.plain_stress(slow), tolerance)
+        expect fast.air.temperature[hour].is_near(slow.temperature, 1e-6)
+        expect fast.air.humidity[hour].is_near(slow.humidity, 1e-6)
+        expect slow.liters - 0.001 <= F64(forecast.liters(mode, hour)) < slow.liters + 1.001
+      }
     }
   }
+}
+
+test "fans use no water, and the others no more than their ratings" {
+  var rng = random.new(1), day = samples.day(edit rng, [7])
+  (day.temperature[7], day.humidity[7]) = (43.0, 10.0)
+  forecast = samples.forecasts([north], day, "t")[0]
+  expect Mode.all.map(mode => Int(forecast.liters(mode, 7))) == [0, 6000, 4000]
 }
 
 test "a stress that's missing or out of range is refused" {
   var rng = random.new(1)
   source = each("1/0", "sqrt(-1)", "1000000.01", "-1000000.01")
-  expect slots([north], samples.day(edit rng, [7]), formula.parse(source)) fails BadStress {
+  expect samples.forecasts([north], samples.day(edit rng, [7]), source) fails BadStress {
     barn: "North",
     hour: 7,
     mode: :fans,
@@ -60,5 +67,5 @@ test "hours with no weather can't make the formula fail" {
   var rng = random.new(1)
   day = samples.day(edit rng, [7])
   empty = Barn { ..north, cows: 0 }
-  expect slots([empty], day, formula.parse("ln(rh)")).size == 1
+  expect samples.forecasts([empty], day, "ln(rh)").size == 1
 }

@@ -1,4 +1,5 @@
-// The vector that the SIMD loops work on: one lane for each hour of a day.
+// The vectors that the SIMD loops work on: one lane for each hour of a day.
+import time
 
 pub const hours_per_day = 24
 
@@ -6,3 +7,18 @@ pub const hours_per_day = 24
 pub type Hourly = [F64; hours_per_day]
 
 pub inline fn all_day(value: F64) -> Hourly { [value; hours_per_day] }
+
+// Some of a day's hours, with a bit for each.
+pub data HourSet { bits: u32 = 0 }
+
+pub const whole_day = HourSet { bits: (1 << hours_per_day) - 1 }
+
+pub inline fn HourSet.has(self, hour: time.Hour) -> Bool { (@bits >> hour) & 1 == 1 }
+
+pub inline fn HourSet.add(edit self, hour: time.Hour) { @bits |= u32(1) << hour }
+
+pub inline fn HourSet.count(self) -> Int { @bits.count_ones() }
+
+pub fn HourSet.list(self) -> List<time.Hour> {
+  List.filled_by(hours_per_day, hour => time.Hour(hour)).filter(hour => @has(hour))
+}

@@ -6,6 +6,51 @@
 // At that price, every move away from the greedy picks loses something, which is its *regret*. A
 // better answer can afford very little regret, so the search only has to combine a few moves.
 
+import ./barns { Cows, HourlyLiters }
+import ./hours { HourSet, hours_per_day }
+
+pub type Gain = i32 where 0 <= it <= 200_000_000
+
+// A group for each hour, whose options are a free one, a low one and a high one. Each uses more
+// water and gains more than the one before, except that a group with fewer options repeats its
+// last. An option's relief is its gain times the weight.
+pub data Row {
+  weight: Cows,
+  low_liters: [HourlyLiters; hours_per_day] = [0; hours_per_day],
+  low_gain: [Gain; hours_per_day] = [0; hours_per_day],
+  high_liters: [HourlyLiters; hours_per_day] = [0; hours_per_day],
+  high_gain: [Gain; hours_per_day] = [0; hours_per_day],
+}
+
+// 0 is the free option, 1 the low one and 2 the high one.
+pub type Pick = i32 where 0 <= it <= 2
+pub type Picks = [Pick; hours_per_day]
+
+// Of the picks with the most relief, these use the least water. Groups outside `hours` have only
+// their free option.
+pub fn solve(rows: [Row], hours: HourSet, allowance: Int) -> List<Picks> {
+  listed = hours.list()
+  var groups = List<List<Option>>()
+  for row in rows {
+    for hour in listed {
+      var options: List<Option> = [
+        Option { liters: 0, relief: 0 },
+        Option { liters: row.low_liters[hour], relief: row.weight * row.low_gain[hour] },
+        Option { liters: row.high_liters[hour], relief: row.weight * row.high_gain[hour] },
+      ]
+      options.dedup()
+      groups.push(options)
+    }
+  }
+
+  var picks = List<Picks>.filled(rows.size, [0; hours_per_day])
+  for group, pick in solve_groups(groups, allowance) {
+    picks[group / listed.size][listed[group % listed.size]] = i32(pick)
+  }
+
+  picks
+}
+
 pub data Option { liters: Int, relief: Int }
 
 // The first option is free, and each later one uses more water and gives more relief.
@@ -16,7 +61,7 @@ pub fn is_group(options: [Option]) -> Bool {
 }
 
 // Returns a position in each group. Of the picks with the most relief, they use the least water.
-pub fn solve(groups: [List<Option>], allowance: Int) -> List<Size> {
+fn solve_groups(groups: [List<Option>], allowance: Int) -> List<Size> {
   require allowance >= 0, groups.all(group => is_group(group))
 
   var picks: List<Size> = List.filled(groups.size, 0), spare = allowance

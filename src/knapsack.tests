@@ -8,18 +8,19 @@ fn group_of(paid: [(Int, Int)]) -> List<Option> {
 
 test "no water buys nothing, and plenty buys the best of each group" {
   groups = [group_of([(1, 5), (9, 6)]), group_of([]), group_of([(4, 1)])]
-  expect solve(groups, 0) == [0, 0, 0]
-  expect solve(groups, 12) == [1, 0, 1]  // [2, 0, 0] relieves as much, with more water.
-  expect solve(groups, each(13, Int.max_value())) == [2, 0, 1]
-  expect solve([], 5).is_empty()
+  expect solve_groups(groups, 0) == [0, 0, 0]
+  expect solve_groups(groups, 12) == [1, 0, 1]  // [2, 0, 0] relieves as much, with more water.
+  expect solve_groups(groups, each(13, Int.max_value())) == [2, 0, 1]
+  expect solve_groups([], 5).is_empty()
 }
 
 test "the most efficient option is given up when two others fit better" {
-  expect solve([group_of([(6, 70)]), group_of([(5, 50)]), group_of([(5, 50)])], 10) == [0, 1, 1]
+  expect solve_groups([group_of([(6, 70)]), group_of([(5, 50)]), group_of([(5, 50)])], 10)
+    == [0, 1, 1]
 }
 
 test "an inefficient option is picked when it's all that fits" {
-  expect solve([group_of([(5, 1), (10, 100)])], 9) == [1]
+  expect solve_groups([group_of([(5, 1), (10, 100)])], 9) == [1]
 }
 
 // Returns the most relief for each allowance from 0 up, by the textbook table.
@@ -62,7 +63,7 @@ fn random_group(edit rng: random.Rng, pattern: Pattern) -> List<Option> {
 
 fn expect_best_picks(groups: [List<Option>], allowance: Size) {
   var liters = 0, relief = 0
-  for group, pick in solve(groups, allowance) {
+  for group, pick in solve_groups(groups, allowance) {
     liters += groups[group][pick].liters
     relief += groups[group][pick].relief
   }
@@ -94,7 +95,7 @@ test "many small problems are solved exactly" {
 
 test "a best state that's off the divisors' grid doesn't hide a better one" {
   groups = [group_of([(22, 2), (51, 4)]), group_of([(2, 1), (28, 3), (46, 6)])]
-  expect solve(groups, 29) == [1, 1]
+  expect solve_groups(groups, 29) == [1, 1]
 }
 
 // Trying every sum here would take billions of steps.
@@ -106,6 +107,6 @@ test "the search stops when no closer fit can exist" {
   }
 
   var liters = 0
-  for group, pick in solve(groups, 40_000_007) { liters += groups[group][pick].liters }
+  for group, pick in solve_groups(groups, 40_000_007) { liters += groups[group][pick].liters }
   expect liters == 40_000_000
 }

@@ -4,7 +4,7 @@ import io
 import system
 import ./allowances
 import ./barns
-import ./forecast { Stress }
+import ./forecast { Forecaster, Stress }
 import ./formula
 import ./report
 import ./schedule { Liters, Schedule }
@@ -48,10 +48,15 @@ fn run(options: Options) -> Text {
     Map()
   }
 
-  var output = ""
+  var output = "", forecaster = Forecaster(herd, stress)
   for day in days {
-    slots = forecast.slots(herd, day, stress) catch e { fail Invalid { message: "--stress: {e}" } }
-    plan = Schedule(slots, options.comfort, exceptions.get(day.date) else options.water)
+    forecaster.run(day) catch e { fail Invalid { message: "--stress: {e}" } }
+    plan = Schedule(
+      forecaster.forecasts,
+      day.hours,
+      options.comfort,
+      exceptions.get(day.date) else options.water,
+    )
     if not output.is_empty() { output += "\n" }
     output += report.day_text(day.date, herd, plan, options.danger)
   }

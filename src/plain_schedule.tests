@@ -1,6 +1,6 @@
 // The plain version of a day's schedule, with a record for each hour in each barn.
 import ./barns { Barn }
-import ./climate { Mode, Outdoors }
+import ./climate { Air, Mode, Model, Outdoors }
 import ./forecast { Points, Stress }
 import ./formula { Formula }
 import ./plain_knapsack
@@ -20,14 +20,18 @@ pub fn slots(barns: [Barn], day: Day, formula: Formula) -> List<Slot> {
   outdoors = Outdoors(day.temperature, day.humidity)
   var all = List<Slot>()
   for index, barn in barns {
-    airs = Mode.all.map(mode => climate.inside(barn, mode, outdoors))
-    stresses = airs.map(air => formula.evaluate(air.temperature, air.humidity, climate.wind(barn)))
-    for hour in day.hours {
+    model = Model(barn)
+    var fans = Air {}, misting = Air {}, soaking = Air {}
+    model.fans_and_soaking(outdoors, edit fans, edit soaking)
+    sprayed = model.misting(outdoors, edit misting)
+    airs = [fans, misting, soaking]
+    stresses = airs.map(air => formula.evaluate(air.temperature, air.humidity, model.wind))
+    for hour in day.hours.list() {
       outcomes = List.filled_by(airs.size, mode => Outcome {
         temperature: airs[mode].temperature[hour],
         humidity: airs[mode].humidity[hour],
         stress: Points.units(whole((stresses[mode][hour] * 100.0).round())),
-        liters: whole(airs[mode].liters[hour].ceil()),
+        liters: whole([0.0, sprayed[hour], barn.soak_l_per_h][mode].ceil()),
       })
 
       all.push(Slot { barn: index, cows: barn.cows, hour, outcomes })

@@ -3,21 +3,37 @@ import time
 import unicode
 import ./barns { Barn }
 import ./climate { Mode }
-import ./forecast { Stress }
-import ./schedule { Entry, Schedule }
+import ./forecast { Forecast, Points, Stress }
+import ./schedule { Schedule }
 
 table Danger       | remedy: Str {
   short_of_water   | "more water would fix it"
   beyond_equipment | "no mode cools enough"
 }
 
-fn danger(entry: Entry, threshold: Stress) -> Danger? {
-  claim (result is none) == (entry.slot.under(entry.mode).stress < threshold)
-  claim (result is some(:beyond_equipment))
-    == every mode: Mode { entry.slot.under(mode).stress >= threshold }
+type Entry { barn: Size, hour: time.Hour, mode: Mode, forecast: read Forecast }
 
-  if entry.slot.under(entry.mode).stress < threshold { return none }
-  can_be_safe = Mode.all.any(mode => entry.slot.under(mode).stress < threshold)
+fn Entry.stress(self) -> Stress { Points.units(@forecast.stress(@mode, @hour)) }
+
+fn entries_of(plan: Schedule) -> List<Entry> {
+  hours = plan.hours.list()
+  var entries = List<Entry>()
+  for barn, modes in plan.modes {
+    for hour in hours {
+      entries.push(Entry { barn, hour, mode: modes[hour], forecast: plan.forecasts[barn] })
+    }
+  }
+
+  entries
+}
+
+fn danger(entry: Entry, threshold: Stress) -> Danger? {
+  tested claim (result is none) == (entry.stress() < threshold)
+  tested claim (result is some(:beyond_equipment))
+    == every mode: Mode { entry.forecast.stress(mode, entry.hour) >= threshold.units }
+
+  if entry.stress() < threshold { return none }
+  can_be_safe = Mode.all.any(mode => entry.forecast.stress(mode, entry.hour) < threshold.units)
   if can_be_safe { :short_of_water } else { :beyond_equipment }
 }
 
@@ -28,8 +44,8 @@ fn dangerous_spells(entries: [Entry], threshold: Stress) -> List<Spell> {
   var spells = List<Spell>()
   for entry in entries {
     kind = danger(entry, threshold) else continue
-    (barn, hour) = (entry.slot.barn, entry.slot.hour)
-    stress = entry.slot.under(entry.mode).stress
+    (barn, hour) = (entry.barn, entry.hour)
+    stress = entry.stress()
     if edit spells.last() is some(last)
         and last.barn == barn
         and last.end == hour
@@ -45,12 +61,12 @@ fn dangerous_spells(entries: [Entry], threshold: Stress) -> List<Spell> {
 }
 
 pub fn day_text(date: time.Date, barns: [Barn], plan: Schedule, threshold: Stress) -> Text {
-  liters = schedule.liters_of(plan.entries)
-  var text = "{date}: {liters.with_commas()} of {plan.allowance.with_commas()} liters\n\n"
-  text += schedule_table(barns, plan.entries, threshold)
+  entries = entries_of(plan)
+  var text = "{date}: {plan.liters.with_commas()} of {plan.allowance.with_commas()} liters\n\n"
+  text += schedule_table(barns, entries, threshold)
   text += "\n"
 
-  spells = dangerous_spells(plan.entries, threshold)
+  spells = dangerous_spells(entries, threshold)
   if spells.is_empty() { return text + "No dangerous hours on {date}.\n" }
 
   count = spells.sum(spell => spell.end - spell.start)
@@ -61,15 +77,15 @@ pub fn day_text(date: time.Date, barns: [Barn], plan: Schedule, threshold: Stres
 fn schedule_table(barns: [Barn], entries: [Entry], threshold: Stress) -> Text {
   var rows: List<List<Text>> = [["Barn", "Hour", "Mode", "Liters", "Temp C", "RH %", "Stress"]]
   for entry in entries {
-    outcome = entry.slot.under(entry.mode)
+    air = entry.forecast.under(entry.mode).air
     var row: List<Text> = [
-      barns[entry.slot.barn].name,
-      clock(entry.slot.hour),
+      barns[entry.barn].name,
+      clock(entry.hour),
       entry.mode.name,
-      outcome.liters.with_commas(),
-      outcome.temperature.to_fixed(1),
-      outcome.humidity.to_fixed(0),
-      outcome.stress.text(),
+      Int(entry.forecast.liters(entry.mode, entry.hour)).with_commas(),
+      air.temperature[entry.hour].to_fixed(1),
+      air.humidity[entry.hour].to_fixed(0),
+      entry.stress().text(),
     ]
     if danger(entry, threshold) is not none { row.push("DANGER") }
     rows.push(row)

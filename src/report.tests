@@ -1,5 +1,4 @@
 import random
-import ./forecast
 import ./formula
 import ./barns { Barn }
 import ./plain_report
@@ -11,18 +10,20 @@ test "the spells cover exactly the dangerous hours" (seed: u64) {
   var rng = random.new(seed)
   herd = [samples.barn(edit rng), samples.barn(edit rng)]
   hours = samples.every_hour.filter(_ => rng.chance(0.8))
-  slots = forecast.slots(herd, samples.day(edit rng, hours), formula.parse(samples.index_formula))
-  plan = Schedule(slots, 68, rng.below(100_000))
-  dangerous = plan.entries.filter(entry => entry.slot.under(entry.mode).stress >= 80)
+  day = samples.day(edit rng, hours)
+  forecasts = samples.forecasts(herd, day, samples.index_formula)
+  plan = Schedule(forecasts, day.hours, 68, rng.below(100_000))
+  entries = entries_of(plan)
+  dangerous = entries.filter(entry => entry.stress() >= 80)
 
   var at = 0
-  for spell in dangerous_spells(plan.entries, 80) {
+  for spell in dangerous_spells(entries, 80) {
     covered = dangerous[at..at + spell.end - spell.start]
     for offset, entry in covered {
-      expect entry.slot.barn == spell.barn and entry.slot.hour == spell.start + offset
+      expect entry.barn == spell.barn and entry.hour == spell.start + offset
     }
 
-    expect covered.map(entry => entry.slot.under(entry.mode).stress).max() == spell.peak
+    expect covered.map(entry => entry.stress()).max() == spell.peak
     at += covered.size
   }
 
@@ -48,7 +49,8 @@ const names: List<Text> = [
 
 fn expect_plain_text(herd: [Barn], day: Day, scale: Scale, allowance: Int) {
   stress = formula.parse(scale.source)
-  plan = Schedule(forecast.slots(herd, day, stress), scale.comfort, allowance)
+  forecasts = samples.forecasts(herd, day, scale.source)
+  plan = Schedule(forecasts, day.hours, scale.comfort, allowance)
   entries =
     plain_schedule.entries(plain_schedule.slots(herd, day, stress), scale.comfort, allowance)
   expect day_text(day.date, herd, plan, scale.danger)
@@ -74,7 +76,7 @@ test "barns that are sized by the cow get the plain version's schedule" (seed: u
 
 test "the ends of every range are printed as the plain version prints them" {
   var rng = random.new(1), day = samples.day(edit rng, samples.every_hour)
-  for hour in day.hours {
+  for hour in day.hours.list() {
     day.temperature[hour] = [-90.0, -0.04, 0.15, 0.25, 34.95, 60.0][hour / 4]
     day.humidity[hour] = [0.0, 0.5, 50.0, 100.0][hour % 4]
   }

@@ -2,6 +2,8 @@
 import random
 import time
 import ./barns { Barn }
+import ./forecast { Forecast, Forecaster }
+import ./formula
 import ./weather { Day }
 
 pub const north = Barn {
@@ -39,8 +41,9 @@ pub fn barn_for(cows: Int, soak_per_cow: F64) -> Barn {
 }
 
 pub fn day(edit rng: random.Rng, hours: [time.Hour]) -> Day {
-  var sample = Day { date: time.Date { year: 2026, month: 7, day: 14 }, hours }
+  var sample = Day { date: time.Date { year: 2026, month: 7, day: 14 } }
   for hour in hours {
+    sample.hours.add(hour)
     sample.temperature[hour] = 10.0 + 40.0 * rng.float()
     sample.humidity[hour] = if rng.chance(0.1) { 100.0 } else { 100.0 * rng.float() }
   }
@@ -52,3 +55,10 @@ pub const every_hour: List<time.Hour> = List.filled_by(24, hour => time.Hour(hou
 
 // The temperature-humidity index, less a point for each m/s of wind.
 pub const index_formula = "1.8*t + 32 - (0.55 - 0.0055*rh) * (1.8*t - 26) - wind"
+
+pub fn forecasts(barns: [Barn], weather: Day, source: Str) -> List<Forecast> {
+  stress = formula.parse(source)
+  var forecaster = Forecaster(barns, stress)
+  forecaster.run(weather)
+  forecaster.forecasts
+}

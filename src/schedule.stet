@@ -1,80 +1,162 @@
 // Chooses a day's cooling modes, and states the rules that every schedule keeps.
+import time
+import ./barns { HourlyLiters }
 import ./climate { Mode }
-import ./forecast { Slot, Stress }
-import ./knapsack
+import ./forecast { Forecast, Hundredths, Stress, hundredths }
+import ./hours { HourSet, hours_per_day }
+import ./knapsack { Gain, Pick, Row }
 
-pub data Entry { slot: Slot, mode: Mode }
+pub type Modes = [Mode; hours_per_day]
 
-pub type Schedule { pub readonly allowance: Liters, pub readonly entries: List<Entry> }
+// `forecasts` and `modes` each have an item for every barn.
+pub type Schedule {
+  pub readonly allowance: Liters,
+  pub readonly liters: Int,
+  pub readonly hours: HourSet,
+  pub readonly forecasts: [Forecast],
+  pub readonly modes: List<Modes>,
+}
+  tested claim @modes.size == @forecasts.size
   // The day's water never exceeds its allowance.
-  claim @entries.sum(entry => entry.slot.under(entry.mode).liters) <= @allowance
+  tested claim @liters
+    == range_list(0, @modes.size).sum(barn => water(@forecasts[barn], @modes[barn]))
+  tested claim @liters <= @allowance
   // A mode is never chosen when a cheaper one cools at least as well.
-  claim every entry in @entries { not is_wasteful(entry.slot, entry.mode) }
+  tested claim every barn, modes in @modes {
+    every hour, mode in modes { not is_wasteful(@forecasts[barn], hour, mode) }
+  }
   // No cows are left worse off than with fans alone.
-  claim every entry in @entries {
-    entry.slot.under(entry.mode).stress <= entry.slot.fans.stress
+  tested claim every barn, modes in @modes {
+    every hour, mode in modes {
+      @forecasts[barn].stress(mode, hour) <= @forecasts[barn].fans.stress[hour]
+    }
   }
 
 pub type Liters = Int where it >= 0
 
-spec fn is_wasteful(slot: Slot, mode: Mode) -> Bool {
+spec fn water(forecast: Forecast, modes: Modes) -> Int {
+  range_list(0, hours_per_day).sum(hour => Int(forecast.liters(modes[hour], hour)))
+}
+
+spec fn is_wasteful(forecast: Forecast, hour: time.Hour, mode: Mode) -> Bool {
   any other: Mode {
-    slot.under(other).liters < slot.under(mode).liters
-      and slot.under(other).stress <= slot.under(mode).stress
+    forecast.liters(other, hour) < forecast.liters(mode, hour)
+      and forecast.stress(other, hour) <= forecast.stress(mode, hour)
   }
 }
 
 // Spends the allowance so as to leave the least heat load.
-pub fn Schedule.new(slots: [Slot], comfort: Stress, allowance: Liters) -> Schedule {
-  claim result.allowance == allowance
-  claim result.entries.size == slots.size
-  claim every at, entry in result.entries { identical(entry.slot, slots[at]) }
+pub fn Schedule.new(
+  forecasts: [Forecast],
+  hours: HourSet,
+  comfort: Stress,
+  allowance: Liters,
+) -> Schedule {
+  tested claim result.allowance == allowance and result.hours == hours
+  tested claim identical(result.forecasts, forecasts)
 
   // No water goes to an empty barn, or to cows that fans keep comfortable.
-  claim every entry in result.entries {
-    if entry.slot.cows == 0 or entry.slot.fans.stress <= comfort {
-      entry.slot.under(entry.mode).liters == 0
+  tested claim every barn, modes in result.modes {
+    every hour, mode in modes {
+      if forecasts[barn].cows == 0 or forecasts[barn].fans.stress[hour] <= comfort.units {
+        forecasts[barn].liters(mode, hour) == 0
+      }
     }
   }
 
-  menus = slots.map(slot => useful_modes(slot, comfort))
-  groups = List.filled_by(slots.size, at => menus[at].map(mode => option(slots[at], mode, comfort)))
-  picks = knapsack.solve(groups, allowance)
-  entries = List.filled_by(slots.size, at => Entry { slot: slots[at], mode: menus[at][picks[at]] })
+  level = hundredths(comfort)
+  picks = knapsack.solve(forecasts.map(each => row_for(each, level)), hours, allowance)
+  modes = List.filled_by(forecasts.size, barn => modes_for(forecasts[barn], level, picks[barn]))
+  var liters = 0
+  for barn in 0..modes.size { liters += liters_for(forecasts[barn], modes[barn]) }
 
   // The search isn't proved, so its answer is checked.
-  if liters_of(entries) > allowance { panic("the search overspent the allowance") }
+  if liters > allowance { panic("the search overspent the allowance") }
 
-  Schedule { allowance, entries }
+  Schedule { allowance, liters, hours, forecasts, modes }
 }
 
-pub fn liters_of(entries: [Entry]) -> Int {
-  entries.sum(entry => Int(entry.slot.under(entry.mode).liters))
-}
-
-// Returns the stress above comfort, added up over the barn's cows, in hundredths of a point.
-pub fn heat_load(slot: Slot, mode: Mode, comfort: Stress) -> Int {
-  slot.cows * max(slot.under(mode).stress.units - comfort.units, 0)
-}
-
-fn option(slot: Slot, mode: Mode, comfort: Stress) -> knapsack.Option {
-  knapsack.Option {
-    liters: slot.under(mode).liters,
-    relief: heat_load(slot, :fans, comfort) - heat_load(slot, mode, comfort),
+simd fn row_for(forecast: Forecast, comfort: Hundredths) -> Row {
+  var row = Row { weight: forecast.cows }
+  for hour in 0..hours_per_day {
+    (free, low, high) = useful_choices(forecast, hour, comfort)
+    row.low_liters[hour] = low.liters
+    row.low_gain[hour] = free.excess - low.excess
+    row.high_liters[hour] = high.liters
+    row.high_gain[hour] = free.excess - high.excess
   }
+
+  row
 }
 
-// Returns the modes that no other one beats, from the cheapest up.
-fn useful_modes(slot: Slot, comfort: Stress) -> List<Mode> {
-  var modes = Mode.all.filter(mode => not Mode.all.any(other => beats(slot, other, mode, comfort)))
-  modes.sort_by(mode => slot.under(mode).liters)
+simd fn modes_for(forecast: Forecast, comfort: Hundredths, picks: [Pick; hours_per_day]) -> Modes {
+  var modes: Modes = [:fans; hours_per_day]
+  for hour in 0..hours_per_day {
+    (free, low, high) = useful_choices(forecast, hour, comfort)
+    modes[hour] = if picks[hour] == 0 {
+      free.mode
+    } else if picks[hour] == 1 {
+      low.mode
+    } else {
+      high.mode
+    }
+  }
+
   modes
 }
 
-// One mode beats another if it leaves no more heat load and is cheaper. At the same cost the cooler
-// one wins, and then the one that's declared first.
-fn beats(slot: Slot, mode: Mode, other: Mode, comfort: Stress) -> Bool {
-  (ours, theirs) = (slot.under(mode), slot.under(other))
-  heat_load(slot, mode, comfort) <= heat_load(slot, other, comfort)
-    and (ours.liters, ours.stress, Int(mode)) < (theirs.liters, theirs.stress, Int(other))
+simd fn liters_for(forecast: Forecast, modes: Modes) -> Int {
+  var liters: i32 = 0
+  for hour in 0..hours_per_day { liters += forecast.liters(modes[hour], hour) }
+  liters
+}
+
+// `excess` is each cow's stress above comfort, and is 0 in an empty barn.
+type Choice { mode: Mode, liters: HourlyLiters, stress: Hundredths, excess: Gain }
+
+inline fn Choice.new(
+  forecast: Forecast,
+  hour: time.Hour,
+  mode: Mode,
+  comfort: Hundredths,
+) -> Choice {
+  stress = forecast.stress(mode, hour)
+  excess = if forecast.cows == 0 { 0 } else { max(stress - comfort, 0) }
+  Choice { mode, liters: forecast.liters(mode, hour), stress, excess }
+}
+
+// Returns the modes that no other one beats, from the cheapest up, and repeats the last if there
+// are fewer than three. One mode beats another if it leaves no more heat load and is cheaper. At
+// the same cost the cooler one wins, and then the one that's declared first.
+inline fn useful_choices(
+  forecast: Forecast,
+  hour: time.Hour,
+  comfort: Hundredths,
+) -> (Choice, Choice, Choice) {
+  fans = Choice(forecast, hour, :fans, comfort)
+  misting = Choice(forecast, hour, :misting, comfort)
+  soaking = Choice(forecast, hour, :soaking, comfort)
+  is_misting_first = (misting.liters < soaking.liters)
+    | ((misting.liters == soaking.liters) & (misting.stress <= soaking.stress))
+  first = either(is_misting_first, misting, soaking)
+  second = either(is_misting_first, soaking, misting)
+
+  free = either((first.liters == 0) & (first.stress < fans.stress), first, fans)
+  is_first_useful = first.excess < free.excess
+  high = either(
+    second.excess < min(first.excess, free.excess),
+    second,
+    either(is_first_useful, first, free),
+  )
+  (free, either(is_first_useful, first, high), high)
+}
+
+// Chooses field by field, which vector lanes can do without a branch.
+inline fn either(condition: Bool, yes: Choice, no: Choice) -> Choice {
+  Choice {
+    mode: if condition { yes.mode } else { no.mode },
+    liters: if condition { yes.liters } else { no.liters },
+    stress: if condition { yes.stress } else { no.stress },
+    excess: if condition { yes.excess } else { no.excess },
+  }
 }

@@ -1,23 +1,18 @@
-import ./forecast { Outcome, Points }
+const noon = 12
+const only_noon = HourSet { bits: 1 << noon }
 
-fn outcome(stress: Int, liters: Int) -> Outcome {
-  Outcome { temperature: 30.0, humidity: 40.0, stress: Points(stress), liters }
+// A barn's forecast for one hour. Misting and soaking are each given as their stress and liters.
+fn slot_of(cows: Int, fans: Int, misting: (Int, Int), soaking: (Int, Int)) -> Forecast {
+  var slot = Forecast { cows, soaking_liters: i32(soaking.1) }
+  slot.fans.stress[noon] = i32(100 * fans)
+  slot.misting.stress[noon] = i32(100 * misting.0)
+  slot.soaking.stress[noon] = i32(100 * soaking.0)
+  slot.misting_liters[noon] = i32(misting.1)
+  slot
 }
 
-// Misting and soaking are each given as their stress and liters.
-fn slot_of(cows: Int, fans: Int, misting: (Int, Int), soaking: (Int, Int)) -> Slot {
-  Slot {
-    barn: 0,
-    cows,
-    hour: 12,
-    fans: outcome(fans, 0),
-    misting: outcome(misting.0, misting.1),
-    soaking: outcome(soaking.0, soaking.1),
-  }
-}
-
-fn modes(slots: [Slot], allowance: Liters) -> List<Mode> {
-  Schedule(slots, 68, allowance).entries.map(entry => entry.mode)
+fn modes(slots: [Forecast], allowance: Liters) -> List<Mode> {
+  Schedule(slots, only_noon, 68, allowance).modes.map(day => day[noon])
 }
 
 test "an allowance is spent to the last liter, and not one more" {
@@ -46,8 +41,7 @@ test "cooling below comfort isn't worth water" {
 
 test "the largest herds, ratings and stresses don't overflow" {
   slot = slot_of(100_000, 1_000_000, (0, 600_001), (-1_000_000, 1_000_000))
-  schedule = Schedule(List.filled(100, slot), -1_000_000, 50_700_000)
-  expect liters_of(schedule.entries) == 50_600_001
+  expect Schedule(List.filled(100, slot), only_noon, -1_000_000, 50_700_000).liters == 50_600_001
 }
 
 // These ranges are small, so that ties are common.
@@ -61,13 +55,13 @@ data Sketch {
   soaking: (NearComfort, Few),
 }
 
-fn load_and_liters(slot: Slot, mode: Mode) -> (Int, Int) {
-  excess = slot.under(mode).stress.units - 6800
-  (if excess > 0 { excess * slot.cows } else { 0 }, slot.under(mode).liters)
+fn load_and_liters(slot: Forecast, mode: Mode) -> (Int, Int) {
+  excess = Int(slot.stress(mode, noon)) - 6800
+  (if excess > 0 { excess * slot.cows } else { 0 }, slot.liters(mode, noon))
 }
 
 // Tries every schedule, and returns the least heat load with the least water that gives it.
-fn best_by_trying(slots: [Slot], allowance: Int) -> (Int, Int) {
+fn best_by_trying(slots: [Forecast], allowance: Int) -> (Int, Int) {
   [slot, ..] = slots else return (0, 0)
   var best = (Int.max_value(), 0)
   for mode in Mode.all {
@@ -82,8 +76,8 @@ fn best_by_trying(slots: [Slot], allowance: Int) -> (Int, Int) {
 
 test "no schedule within the allowance is better" (sketches: [Sketch; 5], thirds: Few) {
   slots = sketches.map(each => slot_of(each.cows, each.fans, each.misting, each.soaking))
-  chosen =
-    Schedule(slots, 68, 3 * thirds).entries.map(each => load_and_liters(each.slot, each.mode))
+  picked = modes(slots, 3 * thirds)
+  chosen = List.filled_by(slots.size, at => load_and_liters(slots[at], picked[at]))
   expect (chosen.sum(each => each.0), chosen.sum(each => each.1))
     == best_by_trying(slots, 3 * thirds)
 }

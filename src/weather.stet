@@ -1,7 +1,7 @@
 // The outdoor weather, gathered into days.
 import csv
 import time
-import ./hours { Hourly, all_day }
+import ./hours { HourSet, Hourly, all_day }
 import ./sheet { Invalid }
 
 // This covers all weather on record, and catches a summer that's given in Fahrenheit.
@@ -12,11 +12,11 @@ data Reading { date: time.Date, hour: time.Hour, temperature_c: Celsius, humidit
 
 Reading is csv.Csv
 
-// `hours` lists the hours that have a reading, in order. The other hours' lanes hold zeros, which
+// `hours` holds the hours that have a reading. The other hours' lanes hold zeros, which
 // go through the SIMD loops too, but whose results are never read.
 pub data Day {
   date: time.Date,
-  hours: List<time.Hour> = [],
+  hours: HourSet = HourSet {},
   temperature: Hourly = all_day(0.0),
   humidity: Hourly = all_day(0.0),
 }
@@ -31,11 +31,11 @@ pub fn parse(text: Str) -> List<Day> {
   for same_date in readings.chunks_by(reading => reading.date) {
     var day = Day { date: same_date[0].date }
     for reading in same_date {
-      if day.hours.last() == reading.hour {
+      if day.hours.has(reading.hour) {
         fail Invalid { message: "hour {reading.hour} of {day.date} is listed twice" }
       }
 
-      day.hours.push(reading.hour)
+      day.hours.add(reading.hour)
       day.temperature[reading.hour] = reading.temperature_c
       day.humidity[reading.hour] = reading.humidity_pct
     }

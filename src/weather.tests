@@ -7,7 +7,8 @@ fn refusal(rows: Str) -> Text {
 
 test "unsorted rows with gaps are gathered into days" {
   days = parse("{header}9999-12-31,0,20,60\n2026-07-14,23,31.5,70\n2026-07-14,2,28,45")
-  expect days.map(day => "{day.date} {day.hours}") == ["2026-07-14 [2, 23]", "9999-12-31 [0]"]
+  expect days.map(day => "{day.date} {day.hours.list()}")
+    == ["2026-07-14 [2, 23]", "9999-12-31 [0]"]
   expect (days[0].temperature[2], days[0].humidity[2]) == (28.0, 45.0)
   expect (days[0].temperature[23], days[0].humidity[23]) == (31.5, 70.0)
   expect (days[1].temperature[0], days[1].humidity[0]) == (20.0, 60.0)
