@@ -29,22 +29,30 @@ pub data Forecast {
   soaking_liters: HourlyLiters = 0,
 }
 
-pub inline fn Forecast.under(self, mode: Mode) -> read Outcome {
-  match mode {
-    :fans => @fans
-    :misting => @misting
-    :soaking => @soaking
-  }
-}
-
-pub inline fn Forecast.stress(self, mode: Mode, hour: time.Hour) -> Hundredths {
-  (fans, misting, soaking) = (@fans.stress[hour], @misting.stress[hour], @soaking.stress[hour])
+// Every figure is loaded before one is chosen, so that vector lanes need no branch.
+inline fn by_mode<T: Plain>(mode: Mode, fans: T, misting: T, soaking: T) -> T {
   if mode is :fans { fans } else if mode is :misting { misting } else { soaking }
 }
 
+pub inline fn Forecast.temperature(self, mode: Mode, hour: time.Hour) -> F64 {
+  by_mode(
+    mode,
+    @fans.air.temperature[hour],
+    @misting.air.temperature[hour],
+    @soaking.air.temperature[hour],
+  )
+}
+
+pub inline fn Forecast.humidity(self, mode: Mode, hour: time.Hour) -> F64 {
+  by_mode(mode, @fans.air.humidity[hour], @misting.air.humidity[hour], @soaking.air.humidity[hour])
+}
+
+pub inline fn Forecast.stress(self, mode: Mode, hour: time.Hour) -> Hundredths {
+  by_mode(mode, @fans.stress[hour], @misting.stress[hour], @soaking.stress[hour])
+}
+
 pub inline fn Forecast.liters(self, mode: Mode, hour: time.Hour) -> HourlyLiters {
-  (misting, soaking) = (@misting_liters[hour], @soaking_liters)
-  if mode is :fans { 0 } else if mode is :misting { misting } else { soaking }
+  by_mode<HourlyLiters>(mode, 0, @misting_liters[hour], @soaking_liters)
 }
 
 // The formula has no value here, or one that's outside Stress's range.

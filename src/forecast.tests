@@ -33,12 +33,13 @@ test "every barn, hour and mode matches the plain version" (seed: u64, index: In
   for barn, forecast in all {
     for hour in hours {
       for mode in Mode.all {
-        fast = forecast.under(mode)
         slow = plain.hour(herd[barn], mode, day.temperature[hour], day.humidity[hour])
-        expect forecast.stress(mode, hour) == fast.stress[hour]
-        expect (F64(fast.stress[hour]) / 100.0).is_near(index.plain_stress(slow), tolerance)
-        expect fast.air.temperature[hour].is_near(slow.temperature, 1e-6)
-        expect fast.air.humidity[hour].is_near(slow.humidity, 1e-6)
+        expect (F64(forecast.stress(mode, hour)) / 100.0).is_near(
+          index.plain_stress(slow),
+          tolerance,
+        )
+        expect forecast.temperature(mode, hour).is_near(slow.temperature, 1e-6)
+        expect forecast.humidity(mode, hour).is_near(slow.humidity, 1e-6)
         expect slow.liters - 0.001 <= F64(forecast.liters(mode, hour)) < slow.liters + 1.001
       }
     }

@@ -13,6 +13,15 @@ pub data HourSet { bits: u32 = 0 }
 
 pub const whole_day = HourSet { bits: (1 << hours_per_day) - 1 }
 
+pub inline fn HourSet.where_true(test: fn(time.Hour) -> Bool) -> HourSet {
+  var bits: u32 = 0
+  for hour in 0..hours_per_day {
+    bits |= if test(hour) { u32(1) << hour } else { 0 }
+  }
+
+  HourSet { bits }
+}
+
 pub inline fn HourSet.has(self, hour: time.Hour) -> Bool { (@bits >> hour) & 1 == 1 }
 
 pub inline fn HourSet.add(edit self, hour: time.Hour) { @bits |= u32(1) << hour }

@@ -6,7 +6,7 @@ import ./allowances
 import ./barns
 import ./forecast { Forecaster, Stress }
 import ./formula
-import ./report
+import ./report { Report }
 import ./schedule { Liters, Schedule }
 import ./sheet { Invalid }
 import ./weather
@@ -38,7 +38,7 @@ fn load<T: Owned>(file: cli.File, parse: fn(Str) -> T fails Invalid) -> T {
 }
 
 // Returns the whole output, so that a mistake on a late day leaves no partial schedule.
-fn run(options: Options) -> Text {
+fn run(options: Options) -> List<u8> {
   stress = formula.parse(options.stress) catch e { fail Invalid { message: "--stress: {e}" } }
   herd = load(options.barns, barns.parse)
   days = load(options.weather, weather.parse)
@@ -48,7 +48,8 @@ fn run(options: Options) -> Text {
     Map()
   }
 
-  var output = "", forecaster = Forecaster(herd, stress)
+  report = Report(herd, options.danger)
+  var output = List<u8>(), forecaster = Forecaster(herd, stress)
   for day in days {
     forecaster.run(day) catch e { fail Invalid { message: "--stress: {e}" } }
     plan = Schedule(
@@ -57,8 +58,8 @@ fn run(options: Options) -> Text {
       options.comfort,
       exceptions.get(day.date) else options.water,
     )
-    if not output.is_empty() { output += "\n" }
-    output += report.day_text(day.date, herd, plan, options.danger)
+    if not output.is_empty() { output.push('\n') }
+    report.add_day(edit output, day.date, plan)
   }
 
   output

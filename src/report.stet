@@ -1,107 +1,386 @@
 // Writes a day's schedule, and the hours that it leaves dangerous.
 import time
 import unicode
-import ./barns { Barn }
+import ./barns { Barn, HourlyLiters }
+import ./cells { Block, Halves, block, block_of, clock }
 import ./climate { Mode }
-import ./forecast { Forecast, Points, Stress }
-import ./schedule { Schedule }
+import ./forecast { Forecast, Hundredths, Points, Stress, hundredths }
+import ./hours { HourSet, Hourly, hours_per_day }
+import ./schedule { Modes, Schedule }
 
-table Danger       | remedy: Str {
-  short_of_water   | "more water would fix it"
-  beyond_equipment | "no mode cools enough"
+// A barn's name, and then enough spaces to fill the widest name's column in whole blocks.
+type Name { blocks: List<Block>, size: Size, width: Int }
+
+fn Name.new(name: Str, column_width: Int) -> Name {
+  padded = name + " ".repeat(column_width + gap)
+  blocks = padded.bytes.chunks(block).map(part => {
+    var bytes: Block = [' '; block]
+    bytes[..part.size].copy_from(part)
+    bytes
+  })
+
+  Name { blocks, size: name.size, width: unicode.display_width(name) }
 }
 
-type Entry { barn: Size, hour: time.Hour, mode: Mode, forecast: read Forecast }
+// Returns the bytes that it takes in a column, with the gap after it.
+fn Name.size_in(self, column_width: Int) -> Size { @size + column_width - @width + gap }
 
-fn Entry.stress(self) -> Stress { Points.units(@forecast.stress(@mode, @hour)) }
+inline fn Name.write(self, edit out: [u8], at: Size, size: Size) {
+  out[at..at + block].copy_from(@blocks[0])
+  var done = block
+  while done < size {
+    out[at + done..at + done + block].copy_from(@blocks[done / block])
+    done += block
+  }
+}
 
-fn entries_of(plan: Schedule) -> List<Entry> {
-  hours = plan.hours.list()
-  var entries = List<Entry>()
-  for barn, modes in plan.modes {
-    for hour in hours {
-      entries.push(Entry { barn, hour, mode: modes[hour], forecast: plan.forecasts[barn] })
+const gap = 2
+
+pub type Report { names: List<Name>, name_width: Int, threshold: Hundredths }
+
+pub fn Report.new(barns: [Barn], danger: Stress) -> Report {
+  var name_width = "Barn".size
+  for barn in barns {
+    name_width = max(name_width, unicode.display_width(barn.name))
+  }
+
+  Report {
+    names: barns.map(barn => Name(barn.name, name_width)),
+    name_width,
+    threshold: hundredths(danger),
+  }
+}
+
+pub fn Report.add_day(self, edit out: List<u8>, date: time.Date, plan: Schedule) {
+  chosen = List.filled_by(
+    plan.modes.size,
+    barn => Chosen(plan.forecasts[barn], plan.modes[barn], plan.hours, @threshold),
+  )
+  layout = Layout(chosen)
+  day = date.text()
+  out.extend("{day}: {plan.liters.with_commas()} of {plan.allowance.with_commas()} liters\n\n")
+  out.extend(
+    layout.line(
+      "Barn".pad_end(@name_width + gap),
+      "Hour ",
+      "Mode",
+      "Liters",
+      "Temp C",
+      "RH %",
+      "Stress",
+    )
+  )
+  out.push('\n')
+  for barn, name in @names {
+    size = name.size_in(@name_width)
+    if layout.fits_cells {
+      add_rows(
+        edit out,
+        name,
+        size,
+        layout,
+        plan.hours,
+        plan.forecasts[barn],
+        plan.modes[barn],
+        chosen[barn],
+      )
+    } else {
+      add_wide_rows(
+        edit out,
+        name,
+        size,
+        layout,
+        plan.hours,
+        plan.forecasts[barn],
+        plan.modes[barn],
+        chosen[barn],
+      )
     }
   }
 
-  entries
+  count = chosen.sum(each => each.dangerous.count())
+  if count == 0 {
+    out.extend("\nNo dangerous hours on {day}.\n")
+  } else {
+    out.extend("\n{count.with_noun("dangerous barn-hour", "dangerous barn-hours")} on {day}:\n")
+    add_spells(edit out, @names, dangerous_spells(chosen))
+  }
 }
 
-fn danger(entry: Entry, threshold: Stress) -> Danger? {
-  tested claim (result is none) == (entry.stress() < threshold)
-  tested claim (result is some(:beyond_equipment))
-    == every mode: Mode { entry.forecast.stress(mode, entry.hour) >= threshold.units }
+// One barn's figures under the modes that were chosen for it.
+type Chosen {
+  liters: [HourlyLiters; hours_per_day] = [0; hours_per_day],
+  stress: [Hundredths; hours_per_day] = [0; hours_per_day],
+  watered: HourSet = HourSet {},
+  dangerous: HourSet = HourSet {},
+  beyond_equipment: HourSet = HourSet {},
+}
 
-  if entry.stress() < threshold { return none }
-  can_be_safe = Mode.all.any(mode => entry.forecast.stress(mode, entry.hour) < threshold.units)
-  if can_be_safe { :short_of_water } else { :beyond_equipment }
+simd fn Chosen.new(
+  forecast: Forecast,
+  modes: Modes,
+  hours: HourSet,
+  threshold: Hundredths,
+) -> Chosen {
+  tested claim every hour: time.Hour {
+    result.dangerous.has(hour)
+      == (hours.has(hour) and forecast.stress(modes[hour], hour) >= threshold)
+  }
+
+  tested claim every hour: time.Hour {
+    result.beyond_equipment.has(hour)
+      == every mode: Mode { forecast.stress(mode, hour) >= threshold }
+  }
+
+  var chosen = Chosen {}
+  for hour in 0..hours_per_day {
+    chosen.liters[hour] = forecast.liters(modes[hour], hour)
+    chosen.stress[hour] = forecast.stress(modes[hour], hour)
+  }
+
+  chosen.watered = HourSet.where_true(hour => modes[hour] is not :fans)
+  chosen.dangerous = HourSet {
+    bits: hours.bits & HourSet.where_true(hour => chosen.stress[hour] >= threshold).bits,
+  }
+
+  chosen.beyond_equipment = HourSet.where_true(hour => {
+    min(
+      forecast.fans.stress[hour],
+      min(forecast.misting.stress[hour], forecast.soaking.stress[hour]),
+    ) >= threshold
+  })
+
+  chosen
+}
+
+type Width = Int where 4 <= it <= 11
+
+// The widths of the columns that vary. No temperature or humidity is wider than its heading.
+type Layout { mode: Width, liters: Width, stress: Width, fits_cells: Bool }
+
+simd fn Layout.new(chosen: [Chosen]) -> Layout {
+  var liters: [HourlyLiters; hours_per_day] = [0; hours_per_day], is_watered = false
+  var lows: [Hundredths; hours_per_day] = [0; hours_per_day]
+  var highs: [Hundredths; hours_per_day] = [0; hours_per_day]
+  for each in chosen {
+    is_watered |= each.watered.bits != 0
+    for hour in 0..hours_per_day {
+      liters[hour] = max(liters[hour], each.liters[hour])
+      lows[hour] = min(lows[hour], each.stress[hour])
+      highs[hour] = max(highs[hour], each.stress[hour])
+    }
+  }
+
+  var most = 0, low: Hundredths = 0, high: Hundredths = 0
+  for hour in 0..hours_per_day {
+    (most, low, high) = (max(most, liters[hour]), min(low, lows[hour]), max(high, highs[hour]))
+  }
+
+  Layout {
+    mode: if is_watered { "misting".size } else { "fans".size },
+    liters: max("Liters".size, most.with_commas().size),
+    stress: max("Stress".size, max(stress_width(low), stress_width(high))),
+    fits_cells: most <= cells.max_liters and max(-low, high) <= cells.max_hundredths,
+  }
+}
+
+inline fn stress_width(stress: Hundredths) -> Width {
+  Int(max(stress.abs(), 100)).ilog10() + 2 + Int(stress < 0)
+}
+
+fn Layout.line(
+  self,
+  name: Str,
+  hour: Str,
+  mode: Str,
+  liters: Str,
+  temperature: Str,
+  humidity: Str,
+  stress: Str,
+) -> Text {
+  "{name}{hour}  {mode.pad_end(@mode)}  {liters.pad_start(@liters)}  {temperature.pad_start(6)}  "
+    + "{humidity.pad_start(4)}  {stress.pad_start(@stress)}"
+}
+
+const hours_and_modes: List<Block> =
+  List.filled_by(3 * hours_per_day, at => { block_of("{clock(at / 3)}  {Mode.all[at % 3].name}") })
+
+const endings: [u64; 2] = [cells.word("\n       "), cells.word("  DANGER")]
+
+// This is more than a row stores after its name.
+const row_room = 72
+
+// The cells are stored from left to right, and each overwrites any padding after the one before.
+simd fn add_rows(
+  edit out: List<u8>,
+  name: Name,
+  name_size: Size,
+  layout: Layout,
+  hours: HourSet,
+  forecast: Forecast,
+  modes: Modes,
+  chosen: Chosen,
+) {
+  var liters = Halves {}, stress = Halves {}
+  for hour in 0..hours_per_day {
+    (liters.first[hour], liters.second[hour]) = cells.liters(chosen.liters[hour])
+    (stress.first[hour], stress.second[hour]) = cells.stress(chosen.stress[hour])
+  }
+
+  var temperatures: [cells.Temperature; hours_per_day] = [0; hours_per_day]
+  var percents: [cells.Percent; hours_per_day] = [0; hours_per_day]
+  for hour in 0..hours_per_day {
+    celsius = forecast.temperature(modes[hour], hour)
+    temperatures[hour] =
+      i32(cells.temperature(celsius).to_int(0, 2047) else panic("no barn is that hot or cold"))
+  }
+
+  for hour in 0..hours_per_day {
+    percent = forecast.humidity(modes[hour], hour).round()
+    percents[hour] = i32(percent.to_int(0, 100) else panic("humidity is a percentage"))
+  }
+
+  liters_end = "00:00".size + gap + layout.mode + gap + layout.liters
+  stress_end = liters_end + 14 + gap + layout.stress
+  var at = out.size
+  out.grow_by(hours_per_day * (name_size + stress_end + 9) + row_room, 0)
+  edit bytes = out[..]
+  for hour in 0..hours_per_day {
+    if not hours.has(hour) { continue }
+    name.write(edit bytes, at, name_size)
+    at += name_size
+
+    is_dangerous = Int(chosen.dangerous.has(hour))
+    edit row = bytes[at..at + row_room]
+    row[..block].copy_from(hours_and_modes[3 * hour + Int(modes[hour])])
+    row.store_le32(liters_end - 8, cells.text_of(liters.first[hour]))
+    row.store_le32(liters_end - 4, cells.text_of(liters.second[hour]))
+    row.store_le64(liters_end, cells.temperatures[temperatures[hour]])
+    row.store_le64(liters_end + 8, cells.percents[percents[hour]])
+    row.store_le32(stress_end - 7, cells.text_of(stress.first[hour]))
+    row.store_le32(stress_end - 3, cells.text_of(stress.second[hour]))
+    row.store_le64(stress_end, endings[is_dangerous])
+    row[stress_end + 8] = '\n'
+    at += stress_end + 1 + 8 * is_dangerous
+  }
+
+  out.truncate(at)
+}
+
+// This is for a day with a figure that's too large for the tables of cells.
+fn add_wide_rows(
+  edit out: List<u8>,
+  name: Name,
+  name_size: Size,
+  layout: Layout,
+  hours: HourSet,
+  forecast: Forecast,
+  modes: Modes,
+  chosen: Chosen,
+) {
+  for hour, mode in modes {
+    if not hours.has(hour) { continue }
+    at = out.size
+    out.grow_by(name_size + block, 0)
+    name.write(edit out, at, name_size)
+    out.truncate(at + name_size)
+    out.extend(
+      layout.line(
+        "",
+        clock(hour),
+        mode.name,
+        Int(chosen.liters[hour]).with_commas(),
+        forecast.temperature(mode, hour).to_fixed(1),
+        forecast.humidity(mode, hour).to_fixed(0),
+        Points.units(chosen.stress[hour]).text(),
+      )
+    )
+    out.extend(if chosen.dangerous.has(hour) { "  DANGER\n" } else { "\n" })
+  }
 }
 
 // Hours in a row, up to but not including `end`, in which one barn is in the same danger.
-type Spell { barn: Size, start: Int, end: Int, danger: Danger, peak: Stress }
+type Spell { barn: Size, start: time.Hour, end: Int, is_beyond_equipment: Bool, peak: Hundredths }
 
-fn dangerous_spells(entries: [Entry], threshold: Stress) -> List<Spell> {
+simd fn dangerous_spells(chosen: [Chosen]) -> List<Spell> {
   var spells = List<Spell>()
-  for entry in entries {
-    kind = danger(entry, threshold) else continue
-    (barn, hour) = (entry.barn, entry.hour)
-    stress = entry.stress()
-    if edit spells.last() is some(last)
-        and last.barn == barn
-        and last.end == hour
-        and last.danger == kind {
-      last.end += 1
-      last.peak = max(last.peak, stress)
-    } else {
-      spells.push(Spell { barn, start: hour, end: hour + 1, danger: kind, peak: stress })
+  for barn, each in chosen {
+    (dangerous, beyond) = (each.dangerous.bits, each.beyond_equipment.bits)
+    continued = dangerous & (dangerous <<% 1) & ~(beyond ^ (beyond <<% 1))
+    var starts = dangerous & ~continued
+    while starts != 0 {
+      start = starts.trailing_zeros()
+      starts &= starts - 1
+      end = start + 1 + (~continued >> (start + 1)).trailing_zeros()
+
+      var peak = each.stress[start]
+      for hour in 0..hours_per_day {
+        peak = max(
+          peak,
+          if (i32(start) <= i32(hour)) & (i32(hour) < i32(end)) {
+            each.stress[hour]
+          } else {
+            -100_000_000
+          },
+        )
+      }
+
+      spells.push(Spell {
+        barn,
+        start,
+        end,
+        is_beyond_equipment: each.beyond_equipment.has(start),
+        peak,
+      })
     }
   }
 
   spells
 }
 
-pub fn day_text(date: time.Date, barns: [Barn], plan: Schedule, threshold: Stress) -> Text {
-  entries = entries_of(plan)
-  var text = "{date}: {plan.liters.with_commas()} of {plan.allowance.with_commas()} liters\n\n"
-  text += schedule_table(barns, entries, threshold)
-  text += "\n"
+const spell_starts: List<u64> =
+  List.filled_by(hours_per_day, hour => cells.word("{clock(hour)}-  "))
 
-  spells = dangerous_spells(entries, threshold)
-  if spells.is_empty() { return text + "No dangerous hours on {date}.\n" }
+const spell_ends: List<Block> =
+  List.filled_by(hours_per_day + 1, hour => block_of("{clock(hour)}  peak"))
 
-  count = spells.sum(spell => spell.end - spell.start)
-  text += "{count.with_noun("dangerous barn-hour", "dangerous barn-hours")} on {date}:\n"
-  text + spell_table(barns, spells)
-}
+const remedies: [Str; 2] = ["more water would fix it\n", "no mode cools enough\n   "]
 
-fn schedule_table(barns: [Barn], entries: [Entry], threshold: Stress) -> Text {
-  var rows: List<List<Text>> = [["Barn", "Hour", "Mode", "Liters", "Temp C", "RH %", "Stress"]]
-  for entry in entries {
-    air = entry.forecast.under(entry.mode).air
-    var row: List<Text> = [
-      barns[entry.barn].name,
-      clock(entry.hour),
-      entry.mode.name,
-      Int(entry.forecast.liters(entry.mode, entry.hour)).with_commas(),
-      air.temperature[entry.hour].to_fixed(1),
-      air.humidity[entry.hour].to_fixed(0),
-      entry.stress().text(),
-    ]
-    if danger(entry, threshold) is not none { row.push("DANGER") }
-    rows.push(row)
-  }
-
-  unicode.format_table(rows, [:left, :left, :left, :right, :right, :right, :right])
-}
-
-fn spell_table(barns: [Barn], spells: [Spell]) -> Text {
-  var rows = List<List<Text>>()
+fn add_spells(edit out: List<u8>, names: [Name], spells: [Spell]) {
+  var name_width = 0, peak_width = 0
   for spell in spells {
-    hours = "{clock(spell.start)}-{clock(spell.end)}"
-    rows.push([barns[spell.barn].name, hours, "peak {spell.peak}", spell.danger.remedy])
+    name_width = max(name_width, names[spell.barn].width)
+    peak_width = max(peak_width, stress_width(spell.peak))
   }
 
-  unicode.format_table(rows, [])
-}
+  const_peak = "00:00-00:00  peak ".size
+  remedy_at = const_peak + peak_width + gap
+  var at = out.size
+  out.grow_by(
+    spells.sum(spell => names[spell.barn].size_in(name_width) + remedy_at + 24) + row_room,
+    ' ',
+  )
+  edit bytes = out[..]
+  for spell in spells {
+    name = names[spell.barn]
+    name.write(edit bytes, at, name.size_in(name_width))
+    at += name.size_in(name_width)
 
-fn clock(hour: Int) -> Text { "{hour.zero_pad(2)}:00" }
+    edit row = bytes[at..at + row_room]
+    row.store_le64(0, spell_starts[spell.start])
+    row[6..6 + block].copy_from(spell_ends[spell.end])
+    width = stress_width(spell.peak)
+    if spell.peak.abs() <= cells.max_hundredths {
+      (whole, decimals) = cells.stress(spell.peak)
+      text = u64(cells.text_of(whole)) | (u64(cells.text_of(decimals)) << 32)
+      row.store_le64(const_peak, text.rotate_right(8 * (7 - width)))
+    } else {
+      row[const_peak..const_peak + width].copy_from(Points.units(spell.peak).text().bytes)
+    }
+
+    row[remedy_at..remedy_at + 24].copy_from(remedies[Int(spell.is_beyond_equipment)].bytes[..24])
+    at += remedy_at + if spell.is_beyond_equipment { 21 } else { 24 }
+  }
+
+  out.truncate(at)
+}

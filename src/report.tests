@@ -13,17 +13,20 @@ test "the spells cover exactly the dangerous hours" (seed: u64) {
   day = samples.day(edit rng, hours)
   forecasts = samples.forecasts(herd, day, samples.index_formula)
   plan = Schedule(forecasts, day.hours, 68, rng.below(100_000))
-  entries = entries_of(plan)
-  dangerous = entries.filter(entry => entry.stress() >= 80)
+  chosen =
+    List.filled_by(herd.size, barn => Chosen(forecasts[barn], plan.modes[barn], day.hours, 8000))
+  dangerous = [0, 1]
+    .flat_map(barn => hours.map(hour => (barn, Int(hour), chosen[barn].stress[hour])))
+    .filter(((_, _, stress)) => stress >= 8000)
 
   var at = 0
-  for spell in dangerous_spells(entries, 80) {
+  for spell in dangerous_spells(chosen) {
     covered = dangerous[at..at + spell.end - spell.start]
-    for offset, entry in covered {
-      expect entry.barn == spell.barn and entry.hour == spell.start + offset
+    for offset, (barn, hour, _) in covered {
+      expect barn == spell.barn and hour == spell.start + offset
     }
 
-    expect covered.map(entry => entry.stress()).max() == spell.peak
+    expect covered.map(((_, _, stress)) => stress).max() == spell.peak
     at += covered.size
   }
 
@@ -53,7 +56,9 @@ fn expect_plain_text(herd: [Barn], day: Day, scale: Scale, allowance: Int) {
   plan = Schedule(forecasts, day.hours, scale.comfort, allowance)
   entries =
     plain_schedule.entries(plain_schedule.slots(herd, day, stress), scale.comfort, allowance)
-  expect day_text(day.date, herd, plan, scale.danger)
+  var text = List<u8>()
+  Report(herd, scale.danger).add_day(edit text, day.date, plan)
+  expect text.utf8_lossy()
     == plain_report.day_text(day.date, herd, entries, allowance, scale.danger)
 }
 
