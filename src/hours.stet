@@ -26,6 +26,13 @@ pub inline fn HourSet.has(self, hour: time.Hour) -> Bool { (@bits >> hour) & 1 =
 
 pub inline fn HourSet.add(edit self, hour: time.Hour) { @bits |= u32(1) << hour }
 
+pub inline fn HourSet.pop_first(edit self) -> time.Hour? {
+  if @bits == 0 { return none }
+  hour = @bits.trailing_zeros()
+  @bits &= @bits - 1
+  hour
+}
+
 pub inline fn HourSet.count(self) -> Int { @bits.count_ones() }
 
 pub fn HourSet.list(self) -> List<time.Hour> {

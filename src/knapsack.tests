@@ -1,4 +1,36 @@
 import random
+import ./hours { whole_day }
+import ./plain_knapsack { Option }
+
+// Lays the groups out over some of each row's hours, and returns a position in each.
+fn solve_in_rows(groups: [List<Option>], hours: HourSet, allowance: Int) -> List<Size> {
+  listed = hours.list()
+  var rows = List.filled(groups.size.ceil_div(listed.size), Row { weight: 1 })
+  for at, options in groups {
+    edit row = rows[at / listed.size]
+    hour = listed[at % listed.size]
+    (low, high) = (options[min(1, options.size - 1)], options[options.size - 1])
+    (row.low_liters[hour], row.low_gain[hour]) = (i32(low.liters), i32(low.relief))
+    (row.high_liters[hour], row.high_gain[hour]) = (i32(high.liters), i32(high.relief))
+  }
+
+  picks = solve(rows, hours, allowance)
+  List.filled_by(groups.size, at => {
+    min(Int(picks[at / listed.size][listed[at % listed.size]]), groups[at].size - 1)
+  })
+}
+
+// Also checks that the picks are the plain version's, even where others are as good. Only that
+// version takes a group of more than three options, which no barn has.
+fn solve_groups(groups: [List<Option>], allowance: Int) -> List<Size> {
+  picks = plain_knapsack.solve(groups, allowance)
+  if groups.all(options => options.size <= 3) {
+    hours = if allowance % 2 == 0 { whole_day } else { HourSet { bits: 0b1000_0110 } }
+    expect solve_in_rows(groups, hours, allowance) == picks
+  }
+
+  picks
+}
 
 fn group_of(paid: [(Int, Int)]) -> List<Option> {
   var options: List<Option> = [Option { liters: 0, relief: 0 }]
@@ -41,9 +73,9 @@ fn relief_by_allowance(groups: [List<Option>], allowance: Size) -> List<Int> {
 // How relief follows water. The closer it does, the more ties the search meets.
 type Pattern = unrelated | coarse | nearly_proportional | proportional | mostly_multiples
 
-fn random_group(edit rng: random.Rng, pattern: Pattern) -> List<Option> {
+fn random_group(edit rng: random.Rng, pattern: Pattern, max_paid: Int = 3) -> List<Option> {
   var paid = List<(Int, Int)>(), liters = 0, relief = 0
-  for _ in 0..rng.below(4) {
+  for _ in 0..rng.below(max_paid + 1) {
     is_multiple = pattern is :mostly_multiples and rng.chance(0.85)
     more = if is_multiple { 6 * rng.between(1, 5) } else { rng.between(1, 30) }
     liters += more
@@ -75,7 +107,8 @@ fn expect_best_picks(groups: [List<Option>], allowance: Size) {
 
 test "the picks give the most relief, for the least water" (seed: u64, pattern: Pattern) {
   var rng = random.new(seed)
-  groups = List.filled_by(rng.between(1, 20), _ => random_group(edit rng, pattern))
+  max_paid = each(2, 3)
+  groups = List.filled_by(rng.between(1, 20), _ => random_group(edit rng, pattern, max_paid))
   for _ in 0..5 { expect_best_picks(groups, rng.between(0, 25 * groups.size)) }
 }
 
@@ -96,6 +129,28 @@ test "many small problems are solved exactly" {
 test "a best state that's off the divisors' grid doesn't hide a better one" {
   groups = [group_of([(22, 2), (51, 4)]), group_of([(2, 1), (28, 3), (46, 6)])]
   expect solve_groups(groups, 29) == [1, 1]
+}
+
+test "larger problems get the plain version's picks" (seed: u64, pattern: Pattern) {
+  var rng = random.new(seed)
+  groups = List.filled_by(rng.between(20, 150), _ => random_group(edit rng, pattern, 2))
+  for _ in 0..5 { _ = solve_groups(groups, rng.between(0, 18 * groups.size)) }
+}
+
+// Regrets here are far beyond what a float holds exactly.
+test "near ties among the largest figures get the plain version's picks" (seed: u64) {
+  var rng = random.new(seed), row = Row { weight: 100_000 }, groups = List<List<Option>>()
+  for hour in 0..12 {
+    liters = 1_000_000 - rng.below(40)
+    gain = 200 * liters - rng.below(3)
+    (row.low_liters[hour], row.high_liters[hour]) = (i32(liters), i32(liters))
+    (row.low_gain[hour], row.high_gain[hour]) = (i32(gain), i32(gain))
+    groups.push(group_of([(liters, row.weight * gain)]))
+  }
+
+  allowance = rng.between(1, 11) * 1_000_000 - rng.below(200)
+  expect solve([row], whole_day, allowance)[0][..12].map(pick => min(Int(pick), 1))
+    == plain_knapsack.solve(groups, allowance).map(pick => Int(pick))
 }
 
 // Trying every sum here would take billions of steps.
