@@ -1,8 +1,8 @@
-// Lists the groups in the order that the search tries changing them.
+// Lists the moves away from the greedy picks, in the order that the search tries them.
 //
-// At the price that the greedy pass set, every move away from its picks loses something, which is
-// the move's *regret*. A search seldom gets past the few groups with the least, so the others are
-// only sorted when it does.
+// At the price that the greedy pass set, every such move loses something, which is its *regret*. A
+// search seldom gets past the few groups with the least, so the others are only sorted when it
+// does.
 import time
 import ./hours { HourSet, hours_per_day }
 import ./knapsack { Move, Pick, Picks, Row }
@@ -13,9 +13,14 @@ pub inline fn regret(price: Move, liters: Int, relief: Int) -> i128 {
   i128(price.relief) * liters - i128(relief) * price.liters
 }
 
-// `distance` settles ties. The groups before the price's were upgraded and those after it weren't,
-// so working outward alternates giving water and taking it, which finds a close fit early.
-pub data Candidate { least_regret: i128, distance: Int, row: Size, hour: time.Hour }
+// A group's two candidates are listed together, from the least water up. `least_regret` is the
+// smaller of their regrets.
+pub data Candidate { move: Move, regret: i128, least_regret: i128, group: Size }
+
+// Groups are tried in order of their least regret, and `distance` settles ties. The groups before
+// the price's were upgraded and those after it weren't, so working outward alternates giving water
+// and taking it, which finds a close fit early.
+type Group { least_regret: i128, distance: Int, row: Size, hour: time.Hour }
 
 pub type Candidates {
   rows: [Row],
@@ -24,17 +29,14 @@ pub type Candidates {
   price: Move,
   // These are never above a group's least regret, and are infinite if it has no move.
   estimates: List<[F32; hours_per_day]>,
-  // `listed` has every group whose estimate is within `reach`. The first `ready` are those whose
-  // exact regret is too, so no other group can come before them.
+  // Every group whose estimate is within `reach` is either waiting or listed.
   reach: F32 = -F32.infinity(),
-  listed: List<Candidate> = [],
-  ready: Size = 0,
+  waiting: List<Group> = [],
+  pub readonly listed: List<Candidate> = [],
 }
 
 pub fn Candidates.new(rows: [Row], picks: [Picks], hours: HourSet, price: Move) -> Candidates {
-  var candidates = Candidates { rows, picks, hours, price, estimates: estimate(rows, picks, price) }
-  candidates.extend_to(F32(price.relief) * F32(price.liters) / 256.0)
-  candidates
+  Candidates { rows, picks, hours, price, estimates: estimate(rows, picks, price) }
 }
 
 simd fn estimate(rows: [Row], picks: [Picks], price: Move) -> List<[F32; hours_per_day]> {
@@ -73,41 +75,43 @@ inline fn underestimate(liters: i32, gain: i32, liter_worth: F32, gain_worth: F3
   if liters == 0 { F32.infinity() } else { cost - worth - (cost + worth).abs() * 1e-6 }
 }
 
-// Returns the candidate at a position, unless it has more regret than `max_regret`.
-pub fn Candidates.get(edit self, at: Size, max_regret: i128) -> Candidate? {
-  while at >= @ready and F64(@reach) < F64(max_regret) * 1.001 { @extend_to(@reach * 4.0) }
-  if at < @ready and @listed[at].least_regret <= max_regret { @listed[at] } else { none }
-}
-
-// Returns every candidate within `max_regret` and perhaps more, or none if some aren't listed yet.
-pub fn Candidates.all_within(self, max_regret: i128) -> [Candidate]? {
-  if F64(@reach) >= F64(max_regret) * 1.001 { @listed[..@ready] } else { none }
-}
-
-simd fn Candidates.extend_to(edit self, reach: F32) {
-  (before, price_at) = (@reach, @position(@price.row, @price.hour))
+// Lists the groups whose least regret is within `max_regret`, which may only rise from call to
+// call.
+pub simd fn Candidates.list_up_to(edit self, max_regret: i128) {
+  (before, reach) = (@reach, F32(F64(max_regret) * 1.000_001))
+  price_at = @position(@price.row, @price.hour)
   for row, estimates in @estimates {
     var found = HourSet.where_true(hour => (before < estimates[hour]) & (estimates[hour] <= reach))
     while found.pop_first() is some(hour) {
       var least_regret = i128.max_value()
-      @each_move(row, hour, move => {
+      each_move(@rows, row, hour, @picks[row][hour], move => {
         least_regret = min(least_regret, regret(@price, move.liters, move.relief))
       })
 
       offset = @position(row, hour) - price_at
-      @listed.push(Candidate {
-        least_regret,
-        distance: 2 * offset.abs() + Int(offset > 0),
-        row,
-        hour,
-      })
+      distance = 2 * offset.abs() + Int(offset > 0)
+      @waiting.push(Group { least_regret, distance, row, hour })
     }
   }
 
-  @listed[@ready..].sort_by(each => (each.least_regret, each.distance))
   @reach = reach
-  while @ready < @listed.size and F64(@listed[@ready].least_regret) <= F64(reach) * 0.9999 {
-    @ready += 1
+  var waiting = @waiting.take()
+  waiting.sort_with((a, b) => {
+    (a.least_regret < b.least_regret)
+      | ((a.least_regret == b.least_regret) & (a.distance < b.distance))
+  })
+
+  for each in waiting {
+    if each.least_regret > max_regret {
+      @waiting.push(each)
+      continue
+    }
+
+    group = @listed.size
+    each_move(@rows, each.row, each.hour, @picks[each.row][each.hour], move => {
+      lost = regret(@price, move.liters, move.relief)
+      @listed.push(Candidate { move, regret: lost, least_regret: each.least_regret, group })
+    })
   }
 }
 
@@ -117,11 +121,10 @@ inline fn Candidates.position(self, row: Size, hour: time.Hour) -> Int {
 }
 
 // Visits one group's moves away from its greedy pick, from the least water up.
-pub inline fn Candidates.each_move(self, row: Size, hour: time.Hour, visit: fn(Move)) {
-  from = @picks[row][hour]
+inline fn each_move(rows: [Row], row: Size, hour: time.Hour, from: Pick, visit: fn(Move)) {
   var last_liters = Int.min_value()
   for pick in 0..3 {
-    move = Move(@rows, row, hour, from, i32(pick))
+    move = Move(rows, row, hour, from, i32(pick))
     if move.liters != 0 and move.liters != last_liters { visit(move) }
     last_liters = move.liters
   }

@@ -133,8 +133,26 @@ test "a best state that's off the divisors' grid doesn't hide a better one" {
 
 test "larger problems get the plain version's picks" (seed: u64, pattern: Pattern) {
   var rng = random.new(seed)
-  groups = List.filled_by(rng.between(20, 150), _ => random_group(edit rng, pattern, 2))
-  for _ in 0..5 { _ = solve_groups(groups, rng.between(0, 18 * groups.size)) }
+  max_paid = each(1, 2)
+  groups = List.filled_by(rng.between(20, 150), _ => random_group(edit rng, pattern, max_paid))
+  for _ in 0..5 {
+    _ = solve_groups(groups, rng.between(0, 9 * max_paid * groups.size))
+  }
+}
+
+// Most of these tie and are multiples of 9 liters. A few with a little regret can fill the gap.
+test "misters that are sized by the cow get the plain version's picks" (seed: u64) {
+  var rng = random.new(seed)
+  groups = List.filled_by(rng.between(10, 50), _ => {
+    cows = rng.between(10, 60)
+    if rng.chance(0.2) {
+      group_of([(9 * cows + rng.below(3), 400 * cows + rng.below(90))])
+    } else {
+      group_of([(9 * cows, cows * (400 + Int(rng.chance(0.2)) - Int(rng.chance(0.2))))])
+    }
+  })
+
+  for _ in 0..5 { _ = solve_groups(groups, rng.between(0, 300 * groups.size)) }
 }
 
 // Regrets here are far beyond what a float holds exactly.

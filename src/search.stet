@@ -1,69 +1,181 @@
 // Finds the moves away from the greedy picks that give the most relief, for the least water.
 //
-// A better answer can afford very little regret, so it's made of a few moves. Each candidate's
-// moves join the shorter of two lists of states, and an answer pairs a state from each. So two
-// lists of a hundred states stand for ten thousand.
+// An answer's *loss* is the regret of its moves, plus the worth of the water that it leaves unused.
+// The search looks for an answer with a small loss, which only a few moves can be part of, and
+// doubles that limit until it finds one.
 //
-// Of equally good answers, the one whose last move came earliest wins, then its last but one, and
+// Each move joins the shorter of two lists of states, and an answer pairs a state from each, so two
+// lists of a hundred stand for ten thousand. When equipment is sized by the cow, dozens of moves
+// can have no regret at all. A bit for each of their totals then takes the second list's place.
+//
+// Of equally good answers, the one whose last move comes earliest wins, then its last but one, and
 // so on.
+import hint
 import ./candidates { Candidate, Candidates, regret }
 import ./hours { HourSet }
 import ./knapsack { Move, Picks, Row }
+import ./states { Cheapest, Prospects, State, Trail }
+import ./sums { Sums }
 
 // `price` is the first upgrade that didn't fit, and `spare` the liters that the greedy picks left.
 pub fn improve(rows: [Row], hours: HourSet, price: Move, spare: Int, edit picks: List<Picks>) {
-  for move in best_moves(rows, hours, price, spare, picks) {
+  for move in best_moves(Candidates(rows, picks, hours, price), price, spare) {
     picks[move.row][move.hour] = move.pick
   }
 }
 
-fn best_moves(rows: [Row], hours: HourSet, price: Move, spare: Int, picks: [Picks]) -> List<Move> {
-  var search = Search { price, spare, moves: [price] }
-  search.tighten(1, 1)
-  if search.max_regret < 0 { return [] }
+fn best_moves(take queue: Candidates, price: Move, spare: Int) -> List<Move> {
+  var least_loss = regret(price, spare, 0)
+  var limit = min(regret(price, price.liters, 0) / 256 + 1, least_loss)
+  var search = Search { price, spare }
+  loop {
+    queue.list_up_to(limit)
+    search.run(queue.listed, limit)
+    if search.loss() <= limit { return search.best_moves() }
 
-  var queue = Candidates(rows, picks, hours, price), at: Size = 0
-  while queue.get(at, search.max_regret) is some(candidate) {
-    search.try_candidate(queue, candidate)
-    at += 1
+    // An answer beyond the limit may not be the first of its equals, so it has to be found again.
+    least_loss = min(least_loss, search.loss())
+    limit = if least_loss <= 3 * limit { least_loss } else { 2 * limit }
   }
-
-  search.moves_in(search.best.trails).map(number => search.moves[Int(number)])
 }
 
-// A set of moves, as the number of the last one and the link that has the rest. Number 0 is no
-// move, and link 0 is the empty set.
-type Trail { last: u32 = 0, earlier: u32 = 0 }
+// `units` is the total of its moves that are in `Search.sums`, and `trails` has the others.
+type Answer {
+  liters: Int = 0,
+  relief: Int = 0,
+  units: Int = 0,
+  trails: (Trail, Trail) = (Trail {}, Trail {}),
+}
 
-// A set of moves, with the liters and relief that they add to the greedy picks. Its regret is only
-// used to drop it, so a float with a margin will do.
-type State { liters: Int = 0, relief: Int = 0, regret: F64 = 0.0, trail: Trail = Trail {} }
-
-type Answer { liters: Int = 0, relief: Int = 0, trails: (Trail, Trail) = (Trail {}, Trail {}) }
+// `taking` and `giving` cover this candidate and those after it.
+type Step { candidate: Candidate, taking: Cheapest, giving: Cheapest }
 
 type Search {
   price: Move,
   spare: Int,
-  moves: List<Move>,  // by number, in the order that they were tried
-  links: List<Trail> = [Trail {}],
+  steps: List<Step> = [],  // a trail numbers these from 1
   best: Answer = Answer {},
-  max_regret: i128 = i128.max_value(),
+  max_regret: i128 = 0,
+  max_loss: i128 = 0,
   has_used_divisors: Bool = false,
 
-  // These rise in both liters and relief. A state may be over the allowance, since another move can
-  // give water back.
-  near: List<State> = [State {}],
-  far: List<State> = [State {}],
+  // The first steps' totals, in units of their common divisor, if they have no regret.
+  sums: Sums? = none,
+  unit: State = State {},
+
+  links: List<Trail> = [],
+  near: List<State> = [],
+  far: List<State> = [],
 
   // These are kept only for their memory.
+  sources: List<State> = [],
   moved: List<State> = [],
   merged: List<State> = [],
+}
+
+fn Search.loss(self) -> i128 { regret(@price, @spare, @best.relief) }
+
+// Finds the best answer, unless its loss is above the limit.
+fn Search.run(edit self, candidates: [Candidate], limit: i128) {
+  @list_steps(candidates, limit)
+  (@best, @max_regret, @max_loss, @sums) = (Answer {}, limit, limit, none)
+  @note_improvement()
+  @links.clear()
+  @links.push(Trail {})
+  @near.clear()
+  @near.push(State {})
+  @far.clear()
+  @far.push(State {})
+
+  var at = @add_up_free_steps()
+  while at < @steps.size and @steps[at].candidate.least_regret <= @max_regret {
+    @drop_hopeless(@steps[at])
+    if @near.is_empty() or @far.is_empty() { return }
+
+    if @sums is none and @near.size > @far.size { swap(edit @near, edit @far) }
+    states.link(edit @near, edit @links)
+    if @has_sibling(at) {
+      // A group makes one move at most, so both of its moves start from the same states.
+      @sources.clear()
+      @sources.extend(@near)
+      @try_step(at, from_sources: false)
+      @try_step(at + 1, from_sources: true)
+      at += 2
+    } else {
+      @try_step(at, from_sources: false)
+      at += 1
+    }
+
+    // Divisors only repay their cost once the lists have some length.
+    if not @has_used_divisors and @near.size + @far.size > 64 { @use_divisors() }
+  }
+}
+
+fn Search.list_steps(edit self, candidates: [Candidate], limit: i128) {
+  @steps.clear()
+  var taking = Cheapest { per_liter: F64(@price.relief) }, giving = Cheapest {}
+  for candidate in reverse candidates {
+    if candidate.regret > limit { continue }
+    (each, liters) = (F64(candidate.regret), F64(candidate.move.liters))
+    edit side = if liters > 0.0 { taking } else { giving }
+    side = Cheapest {
+      each: min(side.each, each),
+      per_liter: min(side.per_liter, each / liters.abs()),
+    }
+
+    @steps.push(Step { candidate, taking, giving })
+  }
+
+  @steps.reverse()
+}
+
+inline fn Search.has_sibling(self, at: Size) -> Bool {
+  at + 1 < @steps.size and @steps[at + 1].candidate.group == @steps[at].candidate.group
+}
+
+// Beyond these, lists of states are quicker or smaller than a bit for each total.
+const min_free_steps = 6
+const max_units = 1 << 22
+
+// Puts the first steps in `sums` if enough of them have no regret, and returns how many.
+fn Search.add_up_free_steps(edit self) -> Size {
+  var count: Size = 0, unit = 0, liters = 0
+  while count < @steps.size and @steps[count].candidate.regret == 0 and not @has_sibling(count) {
+    amount = @steps[count].candidate.move.liters
+    if (liters + amount.abs()) > max_units * common_divisor(unit, amount) { break }
+    (unit, liters, count) = (common_divisor(unit, amount), liters + amount.abs(), count + 1)
+  }
+
+  if count < min_free_steps or liters / unit > 256 << min(count, 20) { return 0 }
+
+  @unit = State { liters: unit, relief: Int(i128(@price.relief) * unit / @price.liters) }
+  var sums = Sums()
+  for at in 0..count {
+    if @max_regret < 0 { break }
+
+    sums.add(@steps[at].candidate.move.liters / unit)
+    units = sums.at_most(@spare / unit) else panic("no moves at all make 0")
+    if units > @best.units {
+      @best = Answer { liters: units * unit, relief: units * @unit.relief, units }
+      @note_improvement()
+      if units == @spare / unit { @use_divisors() }
+    }
+  }
+
+  @sums = sums
+  count
+}
+
+fn Search.note_improvement(edit self) {
+  @max_loss = min(@max_loss, @loss())
+  @tighten(1, 1)
+  @has_used_divisors = false
 }
 
 // Lowers `max_regret` to the most that an answer can have and still beat the best one, either by
 // more relief from the spare water or by the same relief from less. Every move that's affordable
 // has to be a multiple of the steps.
-fn Search.tighten(edit self, liter_step: Int, relief_step: Int) {
+inline fn Search.tighten(edit self, liter_step: Int, relief_step: Int) {
   // The best answer may hold a move that's no longer affordable, so its totals needn't be
   // multiples.
   more_relief = (@best.relief.floor_div(relief_step) + 1) * relief_step
@@ -75,21 +187,18 @@ fn Search.tighten(edit self, liter_step: Int, relief_step: Int) {
 
 // Equipment is often sized by the cow, so that many moves tie and all are multiples of one amount.
 // Without their common divisors, the search would try every sum of them for a fit that can't exist.
-fn Search.use_divisors(edit self, queue: Candidates) {
+fn Search.use_divisors(edit self) {
+  @has_used_divisors = true
   loop {
     before = @max_regret
     var liter_step = 0, relief_step = 0
-    for candidate in queue.all_within(before) else return {
-      if candidate.least_regret > before or (liter_step, relief_step) == (1, 1) { break }
-      queue.each_move(candidate.row, candidate.hour, move => {
-        if regret(@price, move.liters, move.relief) <= before {
-          liter_step = common_divisor(liter_step, move.liters)
-          relief_step = common_divisor(relief_step, move.relief)
-        }
-      })
+    for step in @steps {
+      if step.candidate.least_regret > before or (liter_step, relief_step) == (1, 1) { break }
+      if step.candidate.regret > before { continue }
+      liter_step = common_divisor(liter_step, step.candidate.move.liters)
+      relief_step = common_divisor(relief_step, step.candidate.move.relief)
     }
 
-    @has_used_divisors = true
     if liter_step == 0 { return }  // No move is affordable, so the search is over.
 
     // If fewer moves are affordable after this, they may have larger divisors.
@@ -102,150 +211,116 @@ inline fn common_divisor(step: Int, amount: Int) -> Int {
   if step == 1 or (step != 0 and amount % step == 0) { step } else { step.gcd(amount) }
 }
 
-// This is `max_regret` with room for the rounding in a state's regret.
-fn Search.limit(self) -> F64 { F64(@max_regret) * (1.0 + 1e-9) }
+inline fn with_margin(limit: i128) -> F64 { F64(limit) * (1.0 + 1e-9) }
 
-fn Search.try_candidate(edit self, queue: Candidates, candidate: Candidate) {
-  // Every pair of states has been compared with the best, so a state is only of use if it can
-  // afford another move.
-  leeway = @limit() - F64(candidate.least_regret)
-  keep_within(edit @near, leeway)
-  keep_within(edit @far, leeway)
-  if @near.size > @far.size { swap(edit @near, edit @far) }
-  link(edit @near, edit @links)
-
-  first = @moves.size
-  queue.each_move(candidate.row, candidate.hour, move => {
-    if regret(@price, move.liters, move.relief) <= @max_regret { @moves.push(move) }
-  })
-
-  // A group makes one move at most, so both of its moves start from the same states.
-  sources = if @moves.size > first + 1 { copy @near } else { [] }
-  for number in first..@moves.size {
-    move = @moves[number]
-    step = State {
-      liters: move.liters,
-      relief: move.relief,
-      regret: F64(regret(@price, move.liters, move.relief)),
-      trail: Trail { last: u32(number) },
-    }
-
-    add_step(if number == first { @near[..] } else { sources[..] }, step, @limit(), edit @moved)
-    @pair_moved()
-    merge(@near, @moved, edit @merged)
-    swap(edit @near, edit @merged)
+// Every pair of states has been compared with the best, so a state is only of use if it can afford
+// another move, and can be brought close to the allowance.
+fn Search.drop_hopeless(edit self, step: Step) {
+  var prospects = Prospects {
+    max_regret: with_margin(@max_regret) - F64(step.candidate.least_regret),
+    max_loss: with_margin(@max_loss),
+    min_liters: @spare - @far[@far.size - 1].liters,
+    max_liters: @spare - @far[0].liters,
+    unused_liter: F64(@price.relief),
+    taking: step.taking,
+    giving: step.giving,
   }
 
-  // Divisors only repay their cost once the lists have some length.
-  if not @has_used_divisors and @near.size + @far.size > 64 { @use_divisors(queue) }
-}
-
-fn keep_within(edit states: List<State>, max_regret: F64) {
-  var kept: Size = 0
-  for at in 0..states.size {
-    state = states[at]
-    states[kept] = state
-    kept += Int(state.regret <= max_regret)
+  if @sums is some(sums) {
+    prospects.min_liters = @spare - sums.highest * @unit.liters
+    prospects.max_liters = @spare - sums.lowest * @unit.liters
   }
 
-  states.truncate(kept)
+  states.keep_promising(edit @near, prospects)
+  if @sums is none and not @near.is_empty() {
+    prospects.min_liters = @spare - @near[@near.size - 1].liters
+    prospects.max_liters = @spare - @near[0].liters
+    states.keep_promising(edit @far, prospects)
+  }
 }
 
-// Moves each state's last move into a link, so that it has room for another.
-fn link(edit states: [State], edit links: List<Trail>) {
-  var count = links.size
-  links.grow_by(states.size, Trail {})
-  for edit state in states {
-    trail = state.trail
-    links[count] = trail
-    state.trail = Trail { earlier: if trail.last == 0 { trail.earlier } else { u32(count) } }
-    count += Int(trail.last != 0)
+fn Search.try_step(edit self, at: Size, from_sources: Bool) {
+  Candidate { move, regret: lost, .. } = @steps[at].candidate
+  if lost > @max_regret { return }
+
+  trail = Trail { last: u32(at + 1) }
+  step = State { liters: move.liters, relief: move.relief, regret: F64(lost), trail }
+  sources = if from_sources { @sources[..] } else { @near[..] }
+  states.add_step(sources, step, with_margin(@max_regret), edit @moved)
+  if @best_pair() is some(answer) {
+    @best = answer
+    @note_improvement()
   }
 
-  links.truncate(count)
+  states.merge(@near, @moved, edit @merged)
+  swap(edit @near, edit @merged)
 }
 
-fn add_step(sources: [State], step: State, max_regret: F64, edit moved: List<State>) {
-  moved.grow_to(sources.size, State {})
-  var count: Size = 0
-  for source in sources {
-    total = source.regret + step.regret
-    moved[count] = State {
-      liters: source.liters + step.liters,
-      relief: source.relief + step.relief,
-      regret: total,
-      trail: Trail { last: step.trail.last, earlier: source.trail.earlier },
-    }
-
-    count += Int(total <= max_regret)
-  }
-
-  moved.truncate(count)
-}
-
-// Pairs each moved state with the best of the far ones that still fits.
-fn Search.pair_moved(edit self) {
-  var at = 0, end = @far.size, is_improved = false
-  while at < @moved.size and end > 0 {
-    (state, other) = (@moved[at], @far[end - 1])
-    (liters, relief) = (state.liters + other.liters, state.relief + other.relief)
-    fits = liters <= @spare
-    if fits & (relief >= @best.relief) {
-      answer = Answer { liters, relief, trails: (state.trail, other.trail) }
-      if relief > @best.relief or liters < @best.liters {
-        (@best, is_improved) = (answer, true)
-      } else if is_improved
-          and liters == @best.liters
-          and @moves_in(answer.trails) < @moves_in(@best.trails) {
-        @best = answer
+// Pairs each moved state with the most that still fits, and returns any answer that beats the best.
+fn Search.best_pair(self) -> Answer? {
+  var found: Answer? = none, relief = @best.relief
+  (moved, far, spare) = (@moved[..], @far[..], @spare)
+  if @sums is some(sums) {
+    for state in moved {
+      units = sums.at_most((spare - state.liters).floor_div(@unit.liters)) else break
+      if state.relief + units * @unit.relief >= relief {
+        relief = state.relief + units * @unit.relief
+        liters = state.liters + units * @unit.liters
+        @consider(Answer { liters, relief, units, trails: (state.trail, Trail {}) }, edit found)
       }
+    }
+
+    return found
+  }
+
+  var at = 0, end = far.size
+  while at < moved.size and end > 0 {
+    (state, other) = (moved[at], far[end - 1])
+    liters = state.liters + other.liters
+    fits = liters <= spare
+    if fits & (state.relief + other.relief >= relief) {
+      relief = state.relief + other.relief
+      @consider(Answer { liters, relief, trails: (state.trail, other.trail) }, edit found)
     }
 
     at += Int(fits)
     end -= Int(not fits)
   }
 
-  if is_improved {
-    @tighten(1, 1)
-    @has_used_divisors = false
+  found
+}
+
+// The answer has as much relief as any so far. It can only win a tie with one from the same step,
+// since the best one's last move came earlier.
+fn Search.consider(self, answer: Answer, edit found: Answer?) {
+  hint.no_inline()
+  rival = found else @best
+  if answer.relief > rival.relief or answer.liters < rival.liters {
+    found = answer
+  } else if found is not none
+      and answer.liters == rival.liters
+      and @steps_in(answer) < @steps_in(rival) {
+    found = answer
   }
 }
 
-// Leaves out any state that uses as much water as another for no more relief. In a tie, the one in
-// `kept` stays.
-fn merge(kept: [State], moved: [State], edit merged: List<State>) {
-  merged.grow_to(kept.size + moved.size, State {})
-  var a: Size = 0, b: Size = 0, count: Size = 0, most_relief = Int.min_value()
-  while a < kept.size and b < moved.size {
-    is_kept = (kept[a].liters < moved[b].liters)
-      | ((kept[a].liters == moved[b].liters) & (kept[a].relief >= moved[b].relief))
-    state = if is_kept { kept[a] } else { moved[b] }
-    merged[count] = state
-    count += Int(state.relief > most_relief)
-    most_relief = max(most_relief, state.relief)
-    a += Int(is_kept)
-    b += Int(not is_kept)
-  }
-
-  for state in if a < kept.size { kept[a..] } else { moved[b..] } {
-    merged[count] = state
-    count += Int(state.relief > most_relief)
-  }
-
-  merged.truncate(count)
-}
-
-// Returns the numbers of an answer's moves, from the last to the first.
-fn Search.moves_in(self, trails: (Trail, Trail)) -> List<u32> {
-  var numbers = List<u32>()
-  for start in [trails.0, trails.1] {
+// Returns the positions of the steps in an answer's trails, from the last to the first.
+fn Search.steps_in(self, answer: Answer) -> List<Size> {
+  var positions = List<Size>()
+  for start in [answer.trails.0, answer.trails.1] {
     var trail = start
     while trail != Trail {} {
-      if trail.last != 0 { numbers.push(trail.last) }
+      if trail.last != 0 { positions.push(Int(trail.last) - 1) }
       trail = @links[Int(trail.earlier)]
     }
   }
 
-  numbers.sort_with((a, b) => a > b)
-  numbers
+  positions.sort_with((a, b) => a > b)
+  positions
+}
+
+fn Search.best_moves(self) -> List<Move> {
+  var positions = @steps_in(@best)
+  if @sums is some(sums) { positions.append(sums.parts_of(@best.units)) }
+  positions.map(at => @steps[at].candidate.move)
 }
