@@ -62,7 +62,7 @@ pub inline fn stress(hundredths: Hundredths) -> (Group, Group) {
   (size / 100 + if hundredths < 0 { negative } else { 0 }, decimals + size % 100)
 }
 
-// The inputs' ranges keep the cows between -102 and 82 °C.
+// This is more tenths than `climate.coldest` or `climate.hottest` has.
 const below_zero = 1024
 
 pub type Temperature = i32 where 0 <= it < 2 * below_zero

@@ -25,6 +25,11 @@ const coat_airflow = 45.0      // kg/h of air that a wet coat saturates
 // When enough mist is sprayed to saturate the air, this share falls without evaporating.
 const max_mist_loss = 0.3
 
+// The inputs' ranges keep what the cows feel between these. A herd warms its air by at most 22 °C,
+// and a wet coat cools a cow by at most 12.
+pub const coldest = -102.0
+pub const hottest = 82.0
+
 // `spare_moisture` is what evaporation can add to the air before it's saturated.
 pub type Outdoors { temperature: Hourly, moisture: Hourly, spare_moisture: Hourly }
 

@@ -60,6 +60,8 @@ fn expect_plain_climate(barn: Barn, temperature: Hourly, humidity: Hourly) {
       slow = plain.hour(barn, mode, temperature[hour], humidity[hour])
       expect fast.temperature[hour].is_near(slow.temperature, tolerance)
       expect fast.humidity[hour].is_near(slow.humidity, tolerance)
+      expect coldest <= fast.temperature[hour] <= hottest
+      expect 0.0 <= fast.humidity[hour] <= 100.0
       expect fast.liters[hour].is_near(slow.liters, 0.001)
       expect Model(barn).wind.is_near(slow.wind, tolerance)
     }

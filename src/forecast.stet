@@ -1,9 +1,10 @@
 // Forecasts what each cooling mode would do in each barn and hour. Stress and water leave here as
 // exact numbers, so that the schedule's rules hold for the figures that are printed.
+import parallel
 import time
 import ./barns { Barn, Cows, HourlyLiters }
 import ./climate { Air, Mode, Model, Outdoors }
-import ./formula { Formula }
+import ./formula { Formula, Range }
 import ./hours { HourSet, Hourly, hours_per_day, whole_day }
 import ./weather { Day }
 
@@ -63,6 +64,28 @@ pub BadStress is Shown {
     "the formula gives {@value} for barn {@barn} with {@mode.name} in hour {@hour} of {@date}, but "
       + "stress must be {-max_stress} to {max_stress}"
   }
+}
+
+// Fails as forecasting every day in order would. Most formulas can be seen not to without that.
+pub fn check(barns: [Barn], days: [Day], formula: Formula) {
+  if can_never_fail(barns, formula) { return }
+
+  _ = parallel.map(days.chunks(16).list(), some_days => {
+    var forecaster = Forecaster(barns, formula)
+    for day in some_days { forecaster.run(day) }
+    true
+  })
+}
+
+fn can_never_fail(barns: [Barn], formula: Formula) -> Bool {
+  temperature = Range { low: climate.coldest, high: climate.hottest }
+  humidity = Range { low: 0.0, high: 100.0 }
+  barns.all(barn => {
+    wind = Model(barn).wind
+    formula.range(temperature, humidity, Range { low: wind, high: wind }) is some(range)
+      and F64(-max_stress) <= range.low
+      and range.high <= F64(max_stress)
+  })
 }
 
 // Forecasts one day after another, in the same memory.

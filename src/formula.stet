@@ -181,3 +181,66 @@ inline fn apply_binary(operator: Binary, edit left: Hourly, right: Hourly) {
 inline fn combine(edit left: Hourly, right: Hourly, operation: fn(F64, F64) -> F64) {
   for hour in 0..hours_per_day { left[hour] = operation(left[hour], right[hour]) }
 }
+
+// All the values from `low` to `high`.
+pub data Range { low: F64, high: F64 }
+
+// Returns a range that holds the formula's value whenever its variables are in theirs, or none if
+// it might have no value or we can't tell. Rounding never swaps the order of two results of these
+// operators, so their extremes are at the ends of their operands' ranges. The library's exp, ln and
+// pow make no such promise.
+pub fn Formula.range(self, temperature: Range, humidity: Range, wind: Range) -> Range? {
+  var stack = List<Range>()
+  for step in @steps {
+    range = match step {
+      :number(number) => Range { low: number, high: number }
+      :variable(:t) => temperature
+      :variable(:rh) => humidity
+      :variable(:wind) => wind
+      :unary(operator) => try unary_range(operator, pop(edit stack))
+      :binary(operator) => {
+        right = pop(edit stack)
+        try binary_range(operator, pop(edit stack), right)
+      }
+    }
+
+    if not (range.low.is_finite() and range.high.is_finite()) { return none }
+    stack.push(range)
+  }
+
+  pop(edit stack)
+}
+
+fn pop(edit stack: List<Range>) -> Range {
+  stack.pop() else panic("an operator follows its operands")
+}
+
+fn unary_range(operator: Unary, range: Range) -> Range? {
+  Range { low, high } = range
+  (least, most) = (max(0.0, max(low, -high)), max(-low, high))
+  match operator {
+    :negate => Range { low: -high, high: -low }
+    :square => Range { low: least * least, high: most * most }
+    :abs => Range { low: least, high: most }
+    :sqrt => Range { low: low.sqrt(), high: high.sqrt() }
+    :exp | :ln => none
+  }
+}
+
+fn binary_range(operator: Binary, left: Range, right: Range) -> Range? {
+  match operator {
+    :add => at_corners(left, right, (a, b) => a + b)
+    :subtract => at_corners(left, right, (a, b) => a - b)
+    :multiply => at_corners(left, right, (a, b) => a * b)
+    :divide if right.low > 0.0 or right.high < 0.0 => at_corners(left, right, (a, b) => a / b)
+    :min => at_corners(left, right, (a, b) => min(a, b))
+    :max => at_corners(left, right, (a, b) => max(a, b))
+    :divide | :power => none
+  }
+}
+
+fn at_corners(left: Range, right: Range, operation: fn(F64, F64) -> F64) -> Range {
+  (a, b) = (operation(left.low, right.low), operation(left.low, right.high))
+  (c, d) = (operation(left.high, right.low), operation(left.high, right.high))
+  Range { low: min(min(a, b), min(c, d)), high: max(max(a, b), max(c, d)) }
+}

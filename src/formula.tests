@@ -90,3 +90,30 @@ test "every lane matches a plain walk of the formula's tree" (tree: Tree) {
     }
   }
 }
+
+test "a formula's range holds its value in every lane" (tree: Tree, coldest: i8) {
+  var temperature = all_day(0.0), humidity = all_day(0.0)
+  for hour in 0..hours_per_day {
+    temperature[hour] = F64(coldest) + F64(hour % 5) * 10.0
+    humidity[hour] = F64(hour / 5) * 25.0
+  }
+
+  formula = parse(tree.source())
+  temperatures = Range { low: F64(coldest), high: F64(coldest) + 40.0 }
+  range = formula.range(
+    temperatures,
+    Range { low: 0.0, high: 100.0 },
+    Range { low: 0.5, high: 3.0 },
+  ) else return
+  for value in formula.evaluate(temperature, humidity, each(0.5, 1.0, 3.0)) {
+    expect range.low <= value <= range.high
+  }
+}
+
+test "a formula that might have no value has no range" {
+  around_zero = Range { low: -1.0, high: 2.0 }
+  source = each("1/t", "sqrt(t)", "ln(t)", "t^0.5", "0 * (1/0)", "min(0, sqrt(t))")
+  expect parse(source).range(around_zero, around_zero, around_zero) is none
+  expect parse("sqrt(t^2) - 3").range(around_zero, around_zero, around_zero)
+    == Range { low: -3.0, high: -1.0 }
+}

@@ -1,15 +1,16 @@
 // The command line. Only this module reads or prints.
 import cli
+import cores
 import io
 import system
 import ./allowances
-import ./barns
+import ./barns { Barn }
 import ./forecast { Forecaster, Stress }
-import ./formula
+import ./formula { Formula }
 import ./report { Report }
 import ./schedule { Liters, Schedule }
 import ./sheet { Invalid }
-import ./weather
+import ./weather { Day }
 
 // Chooses fans, misting or soaking for each barn and hour, within each day's water.
 data Options {
@@ -37,8 +38,10 @@ fn load<T: Owned>(file: cli.File, parse: fn(Str) -> T fails Invalid) -> T {
   parse(text) catch e { fail Invalid { message: "{file.text()}: {e.message}" } }
 }
 
-// Returns the whole output, so that a mistake on a late day leaves no partial schedule.
-fn run(options: Options) -> List<u8> {
+type Inputs { barns: List<Barn>, days: List<Day>, stress: Formula, exceptions: allowances.ByDate }
+
+// Every mistake is found here, so that one on a late day leaves no partial schedule.
+fn read_inputs(options: Options) -> Inputs {
   stress = formula.parse(options.stress) catch e { fail Invalid { message: "--stress: {e}" } }
   herd = load(options.barns, barns.parse)
   days = load(options.weather, weather.parse)
@@ -48,30 +51,50 @@ fn run(options: Options) -> List<u8> {
     Map()
   }
 
-  report = Report(herd, options.danger)
-  var output = List<u8>(), forecaster = Forecaster(herd, stress)
-  for day in days {
-    forecaster.run(day) catch e { fail Invalid { message: "--stress: {e}" } }
-    plan = Schedule(
-      forecaster.forecasts,
-      day.hours,
-      options.comfort,
-      exceptions.get(day.date) else options.water,
-    )
-    if not output.is_empty() { output.push('\n') }
-    report.add_day(edit output, day.date, plan)
-  }
-
-  output
+  forecast.check(herd, days, stress) catch e { fail Invalid { message: "--stress: {e}" } }
+  Inputs { barns: herd, days, stress, exceptions }
 }
+
+// A core takes about this many barn-days at a time, which print as some 200 KB.
+const batch_size = 160
+
+fn print_schedules(inputs: Inputs, options: Options) {
+  report = Report(inputs.barns, options.danger)
+  days_each = max(batch_size / inputs.barns.size, 1)
+  firsts = List.filled_by(inputs.days.size.ceil_div(days_each), batch => batch * days_each)
+  _ = cores.fold(
+    firsts,
+    :in_order,
+    0,
+    first => {
+      var text = List<u8>(), forecaster = Forecaster(inputs.barns, inputs.stress)
+      text.reserve(days_each * inputs.barns.size * 1700)
+      for at in first..min(first + days_each, inputs.days.size) {
+        day = inputs.days[at]
+        forecaster.run(day) catch _ { panic("the formula was checked") }
+        allowance = inputs.exceptions.get(day.date) else options.water
+        plan = Schedule(forecaster.forecasts, day.hours, options.comfort, allowance)
+        if at > 0 { text.push('\n') }
+        report.add_day(edit text, day.date, plan)
+      }
+
+      text
+    },
+    (edit _count, take text) => io.write_stdout(text),
+  )
+}
+
+// This is how a shell reports a program that was stopped by writing to a closed pipe.
+const closed_pipe_code = 141
 
 fn main() -> u8 {
   options = cli.read<Options>("dairy") catch e { return cli.report(e) }
-  output = run(options) catch e {
+  inputs = read_inputs(options) catch e {
     return io.report(2, "dairy: {system.unquoted_line(e.message)}")
   }
 
-  io.with_stdout(add => add(output)) catch e {
+  print_schedules(inputs, options) catch e {
+    if e.reason is :closed { return closed_pipe_code }
     return io.report(3, "dairy: the schedule is incomplete: {e}")
   }
 

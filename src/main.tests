@@ -1,4 +1,5 @@
 // These tests run the real main on a simulated machine.
+import time
 import server/scenarios { CommandResult, run_command, write_file }
 
 const barns_file = """
@@ -103,5 +104,20 @@ test "each day has its own allowance, and unused water isn't carried over" with 
     write_file("days", "date,liters\n2026-07-15,1\n2026-07-15,2\n")
     expect run_command("{usual} --water 1 --allowances days")
       == refused("days: 2026-07-15 is listed twice")
+  })
+}
+
+test "days that several cores work on are printed in order" with scenarios {
+  start = time.Date { year: 2026, month: 1, day: 1 }
+  dates = start.through(time.Date { year: 2026, month: 2, day: 10 })
+  with_tool(() => {
+    write_file("barns", barns_file + List.filled_by(29, n => "\nB{n},90,9,4,50,300,900").join(""))
+    write_file(
+      "weather",
+      weather_file.lines()[0] + dates.reversed().map(d => "\n{d},9,40,9").join(""),
+    )
+    days = run_command("{usual} --water 0").stdout.split_text("\n\n2026-")
+    expect days.map(day => "{day.trim_prefix("2026-").first_bytes(5)}")
+      == dates.map(date => "{date.text().last_bytes(5)}")
   })
 }
