@@ -6,7 +6,7 @@ import ./barns { Barn, Cows, HourlyLiters }
 import ./climate { Air, Mode, Model, Outdoors }
 import ./formula { Formula, Range }
 import ./hours { HourSet, Hourly, hours_per_day, whole_day }
-import ./weather { Day }
+import ./weather { Day, Weather }
 
 // The range keeps a herd's load within an Int.
 pub const max_stress = 1_000_000
@@ -67,13 +67,15 @@ pub BadStress is Shown {
 }
 
 // Fails as forecasting every day in order would. Most formulas can be seen not to without that.
-pub fn check(barns: [Barn], days: [Day], formula: Formula) {
+pub fn check(barns: [Barn], weather: Weather, formula: Formula) {
   if can_never_fail(barns, formula) { return }
 
-  _ = parallel.map(days.chunks(16).list(), some_days => {
+  days_each = 16
+  parallel.each_index(weather.day_count().ceil_div(days_each), batch => {
     var forecaster = Forecaster(barns, formula)
-    for day in some_days { forecaster.run(day) }
-    true
+    for at in batch * days_each..min((batch + 1) * days_each, weather.day_count()) {
+      forecaster.run(weather.day(at))
+    }
   })
 }
 

@@ -10,7 +10,7 @@ import ./formula { Formula }
 import ./report { Report }
 import ./schedule { Liters, Schedule }
 import ./sheet { Invalid }
-import ./weather { Day }
+import ./weather { Weather }
 
 // Chooses fans, misting or soaking for each barn and hour, within each day's water.
 data Options {
@@ -38,7 +38,7 @@ fn load<T: Owned>(file: cli.File, parse: fn(Str) -> T fails Invalid) -> T {
   parse(text) catch e { fail Invalid { message: "{file.text()}: {e.message}" } }
 }
 
-type Inputs { barns: List<Barn>, days: List<Day>, stress: Formula, exceptions: allowances.ByDate }
+type Inputs { barns: List<Barn>, weather: Weather, stress: Formula, exceptions: allowances.ByDate }
 
 // Every mistake is found here, so that one on a late day leaves no partial schedule.
 fn read_inputs(options: Options) -> Inputs {
@@ -52,7 +52,7 @@ fn read_inputs(options: Options) -> Inputs {
   }
 
   forecast.check(herd, days, stress) catch e { fail Invalid { message: "--stress: {e}" } }
-  Inputs { barns: herd, days, stress, exceptions }
+  Inputs { barns: herd, weather: days, stress, exceptions }
 }
 
 // A core takes about this many barn-days at a time, which print as some 200 KB.
@@ -61,7 +61,8 @@ const batch_size = 160
 fn print_schedules(inputs: Inputs, options: Options) {
   report = Report(inputs.barns, options.danger)
   days_each = max(batch_size / inputs.barns.size, 1)
-  firsts = List.filled_by(inputs.days.size.ceil_div(days_each), batch => batch * days_each)
+  firsts =
+    List.filled_by(inputs.weather.day_count().ceil_div(days_each), batch => batch * days_each)
   _ = cores.fold(
     firsts,
     :in_order,
@@ -69,8 +70,8 @@ fn print_schedules(inputs: Inputs, options: Options) {
     first => {
       var text = List<u8>(), forecaster = Forecaster(inputs.barns, inputs.stress)
       text.reserve(days_each * inputs.barns.size * 1700)
-      for at in first..min(first + days_each, inputs.days.size) {
-        day = inputs.days[at]
+      for at in first..min(first + days_each, inputs.weather.day_count()) {
+        day = inputs.weather.day(at)
         forecaster.run(day) catch _ { panic("the formula was checked") }
         allowance = inputs.exceptions.get(day.date) else options.water
         plan = Schedule(forecaster.forecasts, day.hours, options.comfort, allowance)
