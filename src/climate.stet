@@ -3,11 +3,17 @@
 // Each hour is a steady state. Outdoor air is misted as it comes in, and then takes up the cows'
 // heat and moisture. Here "moisture" is kilograms of vapor for each kilogram of dry air, and a
 // liter of water is a kilogram.
+import hint
 import ./barns { Barn }
-import ./hours { Hourly, all_day, hours_per_day }
+import ./hours { Hourly, Lanes, all_day, hours_per_day, lanes }
 
 // The fans run in every mode.
 pub type Mode = fans | misting | soaking
+
+// This is a Mode as a vector's lane holds it.
+pub type ModeNumber = i32 where 0 <= it <= 2
+
+pub inline fn Mode.number(self) -> ModeNumber { i32(Int(self)) }
 
 const air_pressure = 101.325     // kPa
 const air_density = 1.15         // kg/m³
@@ -33,22 +39,29 @@ pub const hottest = 82.0
 // `spare_moisture` is what evaporation can add to the air before it's saturated.
 pub type Outdoors { temperature: Hourly, moisture: Hourly, spare_moisture: Hourly }
 
-// A barn's air under one mode. `temperature` is what the cows feel: the air's, less the cooling of
+// The first of each mode's lanes.
+pub const fans_at = 0
+pub const misting_at = hours_per_day
+pub const soaking_at = 2 * hours_per_day
+
+// A barn's air under each mode. `temperature` is what the cows feel: the air's, less the cooling of
 // a wet coat.
-pub data Air { temperature: Hourly = all_day(0.0), humidity: Hourly = all_day(0.0) }
+pub data Air { temperature: Lanes = [0.0; lanes], humidity: Lanes = [0.0; lanes] }
 
 pub simd fn Outdoors.new(temperature: Hourly, humidity: Hourly) -> Outdoors {
-  var moisture = all_day(0.0)
+  var moisture = all_day(0.0), pressures = saturation_pressures(temperature)
   for hour in 0..hours_per_day {
-    moisture[hour] = moisture_at(saturation_pressure(temperature[hour]) * humidity[hour] / 100.0)
+    moisture[hour] = moisture_at(pressures[hour] * humidity[hour] / 100.0)
   }
 
   // Newton's method finds the wet-bulb temperature. Every lane takes as many steps as the hottest,
   // driest air needs.
   var wet_bulb = copy temperature
   for _ in 0..7 {
+    pressures = saturation_pressures(wet_bulb)
     for hour in 0..hours_per_day {
-      wet_bulb[hour] = better_wet_bulb(wet_bulb[hour], temperature[hour], moisture[hour])
+      wet_bulb[hour] =
+        better_wet_bulb(wet_bulb[hour], pressures[hour], temperature[hour], moisture[hour])
     }
   }
 
@@ -90,24 +103,10 @@ pub fn Model.new(barn: Barn) -> Model {
   }
 }
 
-// Soaking doesn't change the air's temperature, so it shares the fans' saturation pressure.
-pub simd fn Model.fans_and_soaking(self, outdoors: Outdoors, edit fans: Air, edit soaking: Air) {
-  for hour in 0..hours_per_day {
-    temperature = outdoors.temperature[hour] + @herd_warming
-    moisture = outdoors.moisture[hour] + @herd_moisture
-    saturation = saturation_pressure(temperature)
-    fans.temperature[hour] = temperature
-    fans.humidity[hour] = relative_humidity(saturation, moisture)
-
-    coat_vapor = @drying_airflow * positive_part(coat_moisture - moisture)
-    soaking.temperature[hour] = temperature - coat_vapor * (latent_heat / cow_conductance)
-    soaking.humidity[hour] = relative_humidity(saturation, moisture + @crowding * coat_vapor)
-  }
-}
-
-// Returns the liters that are sprayed.
-pub simd fn Model.misting(self, outdoors: Outdoors, edit air: Air) -> Hourly {
-  var liters = all_day(0.0)
+// Returns the liters that the misters spray.
+pub simd fn Model.inside(self, outdoors: Outdoors, edit air: Air) -> Hourly {
+  hint.no_inline()
+  var liters = all_day(0.0), moisture: Lanes = [0.0; lanes]
   for hour in 0..hours_per_day {
     // Misters are cycled so as to spray no more than would saturate the air.
     saturating = outdoors.spare_moisture[hour] * @airflow
@@ -116,11 +115,33 @@ pub simd fn Model.misting(self, outdoors: Outdoors, edit air: Air) -> Hourly {
     mist_moisture = sprayed * (1.0 - max_mist_loss * fullness) * @inverse_airflow
 
     mist_cooling = mist_moisture * (latent_heat / air_specific_heat)
-    temperature = outdoors.temperature[hour] - mist_cooling + @herd_warming
-    moisture = outdoors.moisture[hour] + mist_moisture + @herd_moisture
-    air.temperature[hour] = temperature
-    air.humidity[hour] = relative_humidity(saturation_pressure(temperature), moisture)
+    air.temperature[misting_at + hour] = outdoors.temperature[hour] - mist_cooling + @herd_warming
+    moisture[misting_at + hour] = outdoors.moisture[hour] + mist_moisture + @herd_moisture
     liters[hour] = sprayed
+  }
+
+  for hour in 0..hours_per_day {
+    temperature = outdoors.temperature[hour] + @herd_warming
+    dry_coat_moisture = outdoors.moisture[hour] + @herd_moisture
+    air.temperature[fans_at + hour] = temperature
+    moisture[fans_at + hour] = dry_coat_moisture
+
+    coat_vapor = @drying_airflow * positive_part(coat_moisture - dry_coat_moisture)
+    air.temperature[soaking_at + hour] = temperature - coat_vapor * (latent_heat / cow_conductance)
+    moisture[soaking_at + hour] = dry_coat_moisture + @crowding * coat_vapor
+  }
+
+  // Soaking doesn't change the air's temperature, so it shares the fans' saturation pressure.
+  var unsoaked = [0.0; soaking_at]
+  for lane in 0..soaking_at { unsoaked[lane] = air.temperature[lane] }
+  saturation = saturation_pressures(unsoaked)
+  for lane in 0..soaking_at {
+    air.humidity[lane] = relative_humidity(saturation[lane], moisture[lane])
+  }
+
+  for hour in 0..hours_per_day {
+    air.humidity[soaking_at + hour] =
+      relative_humidity(saturation[fans_at + hour], moisture[soaking_at + hour])
   }
 
   liters
@@ -136,18 +157,35 @@ const magnus_pressure = 0.61094
 const magnus_slope = 17.625
 const magnus_offset = 243.04
 
-inline fn saturation_pressure(temperature: F64) -> F64 {
-  magnus_pressure * vector_exp(magnus_slope * temperature / (temperature + magnus_offset))
+// Each step of this waits for the one before, so all the lanes take a step together.
+inline fn saturation_pressures<n>(temperatures: [F64; n]) -> [F64; n] {
+  var exponents = [0.0; n]
+  for lane in 0..n {
+    exponents[lane] = magnus_slope * temperatures[lane] / (temperatures[lane] + magnus_offset)
+  }
+
+  var pressures = vector_exp(exponents)
+  for lane in 0..n { pressures[lane] *= magnus_pressure }
+  pressures
 }
+
+// These are the Taylor series of e^x, from its second-highest power down.
+const coefficients = [1.0 / 5040.0, 1.0 / 720.0, 1.0 / 120.0, 1.0 / 24.0, 1.0 / 6.0, 0.5, 1.0, 1.0]
 
 // Works out e^x as (e^(x/64))^64, with no call or branch that would keep a loop scalar. It's good
 // to 10 digits from -11 to 11, which covers every temperature that the inputs' ranges allow.
-inline fn vector_exp(x: F64) -> F64 {
-  y = x * (1.0 / 64.0)
-  tail = 1.0 / 120.0 + y * (1.0 / 720.0 + y * (1.0 / 5040.0 + y * (1.0 / 40320.0)))
-  var power = 1.0 + y * (1.0 + y * (1.0 / 2.0 + y * (1.0 / 6.0 + y * (1.0 / 24.0 + y * tail))))
-  for _ in 0..6 { power *= power }
-  power
+inline fn vector_exp<n>(xs: [F64; n]) -> [F64; n] {
+  var ys = [0.0; n], powers = [1.0 / 40320.0; n]
+  for lane in 0..n { ys[lane] = xs[lane] * (1.0 / 64.0) }
+  for term in 0..8 {
+    for lane in 0..n { powers[lane] = coefficients[term] + ys[lane] * powers[lane] }
+  }
+
+  for _ in 0..6 {
+    for lane in 0..n { powers[lane] *= powers[lane] }
+  }
+
+  powers
 }
 
 inline fn moisture_at(vapor_pressure: F64) -> F64 {
@@ -162,8 +200,7 @@ inline fn relative_humidity(saturation: F64, moisture: F64) -> F64 {
 
 // At the wet-bulb temperature, the heat that the air has lost evaporates just enough water to
 // saturate it.
-inline fn better_wet_bulb(guess: F64, temperature: F64, moisture: F64) -> F64 {
-  pressure = saturation_pressure(guess)
+inline fn better_wet_bulb(guess: F64, pressure: F64, temperature: F64, moisture: F64) -> F64 {
   saturated = moisture_at(pressure)
   imbalance = latent_heat * (saturated - moisture) - air_specific_heat * (temperature - guess)
 

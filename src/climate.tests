@@ -8,17 +8,16 @@ const tolerance = 1e-6
 data Climate { temperature: Hourly, humidity: Hourly, liters: Hourly }
 
 fn inside(barn: Barn, mode: Mode, outdoors: Outdoors) -> Climate {
-  model = Model(barn)
-  var fans = Air {}, misting = Air {}, soaking = Air {}
-  model.fans_and_soaking(outdoors, edit fans, edit soaking)
-  sprayed = model.misting(outdoors, edit misting)
-  (air, liters) = match mode {
-    :fans => (fans, all_day(0.0))
-    :misting => (misting, sprayed)
-    :soaking => (soaking, all_day(barn.soak_l_per_h))
+  var air = Air {}
+  sprayed = Model(barn).inside(outdoors, edit air)
+  var climate = Climate { temperature: sprayed, humidity: sprayed, liters: sprayed }
+  for hour in 0..hours_per_day {
+    climate.temperature[hour] = air.temperature[24 * Int(mode) + hour]
+    climate.humidity[hour] = air.humidity[24 * Int(mode) + hour]
+    climate.liters[hour] = [0.0, sprayed[hour], barn.soak_l_per_h][Int(mode)]
   }
 
-  Climate { temperature: air.temperature, humidity: air.humidity, liters }
+  climate
 }
 
 fn north_in(mode: Mode, temperature: F64, humidity: F64) -> Climate {
@@ -48,7 +47,7 @@ test "the wet bulb agrees with a psychrometric chart" {
 test "the vector exp is good to 10 digits" {
   for tenths in -110..=110 {
     x = F64(tenths) / 10.0
-    expect (vector_exp(x) / x.exp()).is_near(1.0, 1e-10)
+    expect (vector_exp([x])[0] / x.exp()).is_near(1.0, 1e-10)
   }
 }
 

@@ -1,11 +1,12 @@
 // Forecasts what each cooling mode would do in each barn and hour. Stress and water leave here as
 // exact numbers, so that the schedule's rules hold for the figures that are printed.
+import hint
 import parallel
 import time
 import ./barns { Barn, Cows, HourlyLiters }
-import ./climate { Air, Mode, Model, Outdoors }
-import ./formula { Formula, Range }
-import ./hours { HourSet, Hourly, hours_per_day, whole_day }
+import ./climate { Air, Mode, ModeNumber, Model, Outdoors, fans_at, misting_at, soaking_at }
+import ./formula { Formula, Range, Stack }
+import ./hours { HourSet, Hourly, Lanes, all_day, hours_per_day, lanes, whole_day }
 import ./weather { Day, Weather }
 
 // The range keeps a herd's load within an Int.
@@ -18,41 +19,38 @@ pub type Hundredths = i32 where -100 * max_stress <= it <= 100 * max_stress
 
 pub fn hundredths(stress: Stress) -> Hundredths { i32(stress.units) }
 
-pub data Outcome { air: Air = Air {}, stress: [Hundredths; hours_per_day] = [0; hours_per_day] }
-
 // One day in one barn. An hour with no weather has no stress under any mode.
 pub data Forecast {
-  cows: Cows = 0,
-  fans: Outcome = Outcome {},
-  misting: Outcome = Outcome {},
-  soaking: Outcome = Outcome {},
+  air: Air = Air {},
+  stresses: [Hundredths; lanes] = [0; lanes],
   misting_liters: [HourlyLiters; hours_per_day] = [0; hours_per_day],
   soaking_liters: HourlyLiters = 0,
+  cows: Cows = 0,
 }
 
 // Every figure is loaded before one is chosen, so that vector lanes need no branch.
-inline fn by_mode<T: Plain>(mode: Mode, fans: T, misting: T, soaking: T) -> T {
-  if mode is :fans { fans } else if mode is :misting { misting } else { soaking }
+inline fn by_mode<T: Plain>(mode: ModeNumber, fans: T, misting: T, soaking: T) -> T {
+  watered = if mode == Mode.misting.number() { misting } else { soaking }
+  if mode == Mode.fans.number() { fans } else { watered }
 }
 
-pub inline fn Forecast.temperature(self, mode: Mode, hour: time.Hour) -> F64 {
-  by_mode(
-    mode,
-    @fans.air.temperature[hour],
-    @misting.air.temperature[hour],
-    @soaking.air.temperature[hour],
-  )
+inline fn lane_of<T: Plain>(values: [T; lanes], mode: ModeNumber, hour: time.Hour) -> T {
+  by_mode(mode, values[fans_at + hour], values[misting_at + hour], values[soaking_at + hour])
 }
 
-pub inline fn Forecast.humidity(self, mode: Mode, hour: time.Hour) -> F64 {
-  by_mode(mode, @fans.air.humidity[hour], @misting.air.humidity[hour], @soaking.air.humidity[hour])
+pub inline fn Forecast.temperature(self, mode: ModeNumber, hour: time.Hour) -> F64 {
+  lane_of(@air.temperature, mode, hour)
 }
 
-pub inline fn Forecast.stress(self, mode: Mode, hour: time.Hour) -> Hundredths {
-  by_mode(mode, @fans.stress[hour], @misting.stress[hour], @soaking.stress[hour])
+pub inline fn Forecast.humidity(self, mode: ModeNumber, hour: time.Hour) -> F64 {
+  lane_of(@air.humidity, mode, hour)
 }
 
-pub inline fn Forecast.liters(self, mode: Mode, hour: time.Hour) -> HourlyLiters {
+pub inline fn Forecast.stress(self, mode: ModeNumber, hour: time.Hour) -> Hundredths {
+  lane_of(@stresses, mode, hour)
+}
+
+pub inline fn Forecast.liters(self, mode: ModeNumber, hour: time.Hour) -> HourlyLiters {
   by_mode<HourlyLiters>(mode, 0, @misting_liters[hour], @soaking_liters)
 }
 
@@ -95,6 +93,7 @@ pub type Forecaster {
   barns: [Barn],
   formula: read Formula,
   models: List<Model>,
+  stack: Stack,
   pub readonly forecasts: List<Forecast>,  // one for each barn
 }
 
@@ -102,30 +101,27 @@ pub fn Forecaster.new(barns: [Barn], formula: Formula) -> Forecaster {
   forecasts =
     barns.map(barn => Forecast { cows: barn.cows, soaking_liters: whole_liters(barn.soak_l_per_h) })
 
-  Forecaster { barns, formula, models: barns.map(barn => Model(barn)), forecasts }
+  Forecaster {
+    barns,
+    formula,
+    models: barns.map(barn => Model(barn)),
+    stack: Stack(formula),
+    forecasts,
+  }
 }
 
 pub simd fn Forecaster.run(edit self, day: Day) {
   outdoors = Outdoors(day.temperature, day.humidity)
-  for at, barn in @barns {
-    model = @models[at]
+  for at, model in @models {
     edit forecast = @forecasts[at]
-    model.fans_and_soaking(outdoors, edit forecast.fans.air, edit forecast.soaking.air)
-    rate(@formula, barn, model.wind, day, :fans, edit forecast.fans)
+    sprayed = model.inside(outdoors, edit forecast.air)
+    round_up(sprayed, edit forecast.misting_liters)
 
-    // Without its equipment, a mode comes to the same as fans.
-    if barn.mist_l_per_h > 0.0 {
-      sprayed = model.misting(outdoors, edit forecast.misting.air)
-      for hour in 0..hours_per_day { forecast.misting_liters[hour] = whole_liters(sprayed[hour]) }
-      rate(@formula, barn, model.wind, day, :misting, edit forecast.misting)
-    } else {
-      forecast.misting = forecast.fans
-    }
-
-    if barn.soak_l_per_h > 0.0 {
-      rate(@formula, barn, model.wind, day, :soaking, edit forecast.soaking)
-    } else {
-      forecast.soaking.stress = forecast.fans.stress
+    @formula.evaluate(forecast.air.temperature, forecast.air.humidity, model.wind, edit @stack)
+    stresses = @stack.stresses()
+    if to_hundredths(stresses, day.hours, edit forecast.stresses) is some(lane) {
+      (mode, hour) = (Mode.all[lane / hours_per_day], lane % hours_per_day)
+      fail BadStress { barn: @barns[at].name, date: day.date, hour, mode, value: stresses[lane] }
     }
   }
 }
@@ -135,18 +131,34 @@ inline fn whole_liters(liters: F64) -> HourlyLiters {
   i32(liters.ceil().to_int(0, 1_000_000) else panic("water use is within its rating"))
 }
 
-// Works out an outcome's stress from its air.
-simd fn rate(formula: Formula, barn: Barn, wind: F64, day: Day, mode: Mode, edit outcome: Outcome) {
-  var stress = formula.evaluate(outcome.air.temperature, outcome.air.humidity, wind)
-  if day.hours != whole_day {
+simd fn round_up(liters: Hourly, edit whole: [HourlyLiters; hours_per_day]) {
+  hint.no_inline()
+  for hour in 0..hours_per_day { whole[hour] = whole_liters(liters[hour]) }
+}
+
+// Returns the first of the hours' lanes that has no value or is out of range, if there is one.
+simd fn to_hundredths(stresses: Lanes, hours: HourSet, edit rounded: [Hundredths; lanes]) -> Size? {
+  hint.no_inline()
+  for mode in 0..3 {
+    first = mode * hours_per_day
+    var units = all_day(0.0)
+    for hour in 0..hours_per_day { units[hour] = (stresses[first + hour] * 100.0).round() }
+
+    in_range = HourSet.where_true(hour => units[hour].abs() <= F64(100 * max_stress))
+    var bad = HourSet { bits: hours.bits & ~in_range.bits }
+    if bad.pop_first() is some(hour) { return first + hour }
+
+    // Only an hour with no weather can be clamped here, and that's about to be cleared.
     for hour in 0..hours_per_day {
-      if not day.hours.has(hour) { stress[hour] = 0.0 }
+      rounded[first + hour] = i32(units[hour].to_int_clamped(-100 * max_stress, 100 * max_stress))
     }
   }
 
-  for hour in 0..hours_per_day {
-    rounded = (stress[hour] * 100.0).round().to_int(-100 * max_stress, 100 * max_stress)
-      else fail BadStress { barn: barn.name, date: day.date, hour, mode, value: stress[hour] }
-    outcome.stress[hour] = i32(rounded)
+  if hours != whole_day {
+    for lane in 0..lanes {
+      if not hours.has(lane % hours_per_day) { rounded[lane] = 0 }
+    }
   }
+
+  none
 }

@@ -34,13 +34,15 @@ test "every barn, hour and mode matches the plain version" (seed: u64, index: In
     for hour in hours {
       for mode in Mode.all {
         slow = plain.hour(herd[barn], mode, day.temperature[hour], day.humidity[hour])
-        expect (F64(forecast.stress(mode, hour)) / 100.0).is_near(
+        expect (F64(forecast.stress(mode.number(), hour)) / 100.0).is_near(
           index.plain_stress(slow),
           tolerance,
         )
-        expect forecast.temperature(mode, hour).is_near(slow.temperature, 1e-6)
-        expect forecast.humidity(mode, hour).is_near(slow.humidity, 1e-6)
-        expect slow.liters - 0.001 <= F64(forecast.liters(mode, hour)) < slow.liters + 1.001
+        expect forecast.temperature(mode.number(), hour).is_near(slow.temperature, 1e-6)
+        expect forecast.humidity(mode.number(), hour).is_near(slow.humidity, 1e-6)
+        expect slow.liters - 0.001
+          <= F64(forecast.liters(mode.number(), hour))
+          < slow.liters + 1.001
       }
     }
   }
@@ -50,7 +52,7 @@ test "fans use no water, and the others no more than their ratings" {
   var rng = random.new(1), day = samples.day(edit rng, [7])
   (day.temperature[7], day.humidity[7]) = (43.0, 10.0)
   forecast = samples.forecasts([north], day, "t")[0]
-  expect Mode.all.map(mode => Int(forecast.liters(mode, 7))) == [0, 6000, 4000]
+  expect Mode.all.map(mode => Int(forecast.liters(mode.number(), 7))) == [0, 6000, 4000]
 }
 
 test "a stress that's missing or out of range is refused" {

@@ -1,7 +1,8 @@
 // The manager's formula for heat stress. It's compiled to steps for a stack machine whose values
-// are whole days, so that choosing a step is paid for once in 24 hours.
+// are a barn's whole day under every mode, so that choosing a step is paid for once in 72 lanes.
+import hint
 import scan
-import ./hours { Hourly, all_day, hours_per_day }
+import ./hours { Lanes, lanes }
 
 // These are the temperature that the cows feel in °C, the relative humidity in percent, and the
 // air's speed in m/s.
@@ -12,7 +13,21 @@ type Binary = add | subtract | multiply | divide | power | min | max
 type Step = number(F64) | variable(Variable) | unary(Unary) | binary(Binary)
 
 // The steps are in postfix order, and leave exactly one value on the stack.
-pub type Formula { steps: List<Step> }
+pub type Formula { steps: List<Step>, instructions: List<Instruction>, depth: Size }
+
+// Multiplies by `scale` and then adds `offset`. Each default leaves every float as it was.
+type Linear { scale: F64 = 1.0, offset: F64 = -0.0 }
+
+// The steps as they're run. Most of a stress formula is scaling and shifting, and one instruction
+// does several such steps, with the same roundings.
+type Instruction =
+  | number(F64)
+  | wind
+  | temperature(Linear)
+  | humidity(Linear)
+  | linear(Linear)
+  | unary(Unary)
+  | binary(Binary)
 
 const number_chars = ascii_set("0123456789.")
 const name_chars = ascii_set_where(c => c is 'a'..='z' | 'A'..='Z' | '0'..='9' | '_')
@@ -21,7 +36,61 @@ pub fn parse(text: Str) -> Formula {
   var parser = Parser { input: scan.new(text) }
   parser.sum() catch TooDeep(_) { fail parser.input.error("the formula is nested too deeply") }
   parser.input.expect_end()
-  Formula { steps: parser.steps }
+  compile(parser.steps)
+}
+
+fn compile(steps: [Step]) -> Formula {
+  // `starts` has the first instruction of each value on the stack.
+  var code = List<Instruction>(), starts = List<Size>(), depth: Size = 0
+  for step in steps {
+    if step is :number(_) | :variable(_) { starts.push(code.size) }
+    depth = max(depth, starts.size)
+    match step {
+      :number(number) => code.push(:number(number))
+      :variable(:t) => code.push(:temperature(Linear {}))
+      :variable(:rh) => code.push(:humidity(Linear {}))
+      :variable(:wind) => code.push(:wind)
+      :unary(operator) => code.push(:unary(operator))
+      :binary(operator) => {
+        right = pop(edit starts)
+        add_binary(edit code, operator, starts[starts.size - 1], right)
+      }
+    }
+  }
+
+  Formula { steps, instructions: code, depth }
+}
+
+// `left` and `right` are where the operands' instructions start.
+fn add_binary(edit code: List<Instruction>, operator: Binary, left: Size, right: Size) {
+  is_linear = operator is :add | :subtract | :multiply
+  if is_linear and right + 1 == code.size and code[right] is :number(number) {
+    next = linear_step(operator, if operator is :subtract { -number } else { number })
+    code.pop()
+    add_linear(edit code, next)
+  } else if is_linear and left + 1 == right and code[left] is :number(number) {
+    next = linear_step(operator, number)
+    code.remove(left)
+    if operator is :subtract { add_linear(edit code, Linear { scale: -1.0 }) }
+    add_linear(edit code, next)
+  } else {
+    code.push(:binary(operator))
+  }
+}
+
+fn linear_step(operator: Binary, number: F64) -> Linear {
+  if operator is :multiply { Linear { scale: number } } else { Linear { offset: number } }
+}
+
+// Joins it to the last instruction, where that rounds nothing differently.
+fn add_linear(edit code: List<Instruction>, next: Linear) {
+  if edit code[code.size - 1] is :temperature(last) | :humidity(last) | :linear(last)
+      and last.offset.bits() == (-0.0).bits()
+      and (last.scale.abs() == 1.0 or next.scale.abs() == 1.0) {
+    last = Linear { scale: last.scale * next.scale, offset: next.offset }
+  } else {
+    code.push(:linear(next))
+  }
 }
 
 type Parser { input: scan.Scanner, steps: List<Step> = [] }
@@ -135,51 +204,77 @@ table step_named(name: Str) -> Step? {
   else   => none
 }
 
-// Returns each hour's stress, which is NaN or infinite where the formula has no value.
-pub simd fn Formula.evaluate(self, temperature: Hourly, humidity: Hourly, wind: F64) -> Hourly {
-  var stack = List<Hourly>()
-  for step in @steps {
-    match step {
-      :number(number) => stack.push(all_day(number))
-      :variable(:t) => stack.push(temperature)
-      :variable(:rh) => stack.push(humidity)
-      :variable(:wind) => stack.push(all_day(wind))
-      :unary(operator) => apply_unary(operator, edit stack[stack.size - 1])
-      :binary(operator) => {
-        right = stack.pop() else panic("an operator follows its operands")
-        apply_binary(operator, edit stack[stack.size - 1], right)
-      }
+// The formula's working memory.
+pub type Stack { values: List<Lanes> }
+
+pub fn Stack.new(formula: Formula) -> Stack {
+  Stack { values: List.filled(formula.depth, [0.0; lanes]) }
+}
+
+// Has each lane's stress after `evaluate`, which is NaN or infinite where the formula has no value.
+pub inline fn Stack.stresses(self) -> read Lanes { @values[0] }
+
+pub simd fn Formula.evaluate(
+  self,
+  temperature: Lanes,
+  humidity: Lanes,
+  wind: F64,
+  edit stack: Stack,
+) {
+  hint.no_inline()
+  edit values = stack.values[..]
+  var size: Size = 0
+  for instruction in @instructions {
+    if instruction is :number(_) | :wind | :temperature(_) | :humidity(_) { size += 1 }
+    if instruction is :binary(_) { size -= 1 }
+    match instruction {
+      :number(number) => set(edit values[size - 1], (_, _) => number)
+      :wind => set(edit values[size - 1], (_, _) => wind)
+      :temperature(linear) => set(edit values[size - 1], (_, lane) => linear.of(temperature[lane]))
+      :humidity(linear) => set(edit values[size - 1], (_, lane) => linear.of(humidity[lane]))
+      :linear(linear) => set(edit values[size - 1], (value, _) => linear.of(value))
+      :unary(operator) => apply_unary(operator, edit values[size - 1])
+      :binary(operator) => apply_binary(operator, edit values[size - 1], values[size])
     }
   }
-
-  stack.pop() else panic("a formula leaves one value")
 }
 
-inline fn apply_unary(operator: Unary, edit values: Hourly) {
+inline fn Linear.of(self, value: F64) -> F64 { value * @scale + @offset }
+
+type Lane = Int where 0 <= it < lanes
+
+inline fn set(edit values: Lanes, value: fn(F64, Lane) -> F64) {
+  for lane in 0..lanes { values[lane] = value(values[lane], lane) }
+}
+
+simd fn apply_unary(operator: Unary, edit values: Lanes) {
+  hint.no_inline()
   match operator {
-    :negate => for edit value in values { value = -value }
-    :square => for edit value in values { value = value * value }
-    :abs => for edit value in values { value = value.abs() }
-    :sqrt => for edit value in values { value = value.sqrt() }
-    :exp => for edit value in values { value = value.exp() }
-    :ln => for edit value in values { value = value.ln() }
+    :negate => set(edit values, (value, _) => -value)
+    :square => set(edit values, (value, _) => value * value)
+    :abs => set(edit values, (value, _) => value.abs())
+    :sqrt => set(edit values, (value, _) => value.sqrt())
+    :exp => set(edit values, (value, _) => value.exp())
+    :ln => set(edit values, (value, _) => value.ln())
   }
 }
 
-inline fn apply_binary(operator: Binary, edit left: Hourly, right: Hourly) {
+inline fn apply_binary(operator: Binary, edit left: Lanes, right: Lanes) {
   match operator {
-    :add => combine(edit left, right, (a, b) => a + b)
-    :subtract => combine(edit left, right, (a, b) => a - b)
-    :multiply => combine(edit left, right, (a, b) => a * b)
-    :divide => combine(edit left, right, (a, b) => a / b)
-    :power => combine(edit left, right, (a, b) => a.pow(b))
-    :min => combine(edit left, right, (a, b) => min(a, b))
-    :max => combine(edit left, right, (a, b) => max(a, b))
+    :add => set(edit left, (value, lane) => value + right[lane])
+    :subtract => set(edit left, (value, lane) => value - right[lane])
+    :multiply => set(edit left, (value, lane) => value * right[lane])
+    :divide => set(edit left, (value, lane) => value / right[lane])
+    :power => raise(edit left, right)
+    :min => set(edit left, (value, lane) => min(value, right[lane]))
+    :max => set(edit left, (value, lane) => max(value, right[lane]))
   }
 }
 
-inline fn combine(edit left: Hourly, right: Hourly, operation: fn(F64, F64) -> F64) {
-  for hour in 0..hours_per_day { left[hour] = operation(left[hour], right[hour]) }
+// This is long, and would slow every formula down if it were inlined.
+simd fn raise(edit left: Lanes, right: Lanes) {
+  hint.no_inline()
+  set(edit left, (value, lane) => value.pow(right[lane]))
 }
 
 // All the values from `low` to `high`.
@@ -211,9 +306,7 @@ pub fn Formula.range(self, temperature: Range, humidity: Range, wind: Range) -> 
   pop(edit stack)
 }
 
-fn pop(edit stack: List<Range>) -> Range {
-  stack.pop() else panic("an operator follows its operands")
-}
+fn pop<T>(edit stack: List<T>) -> T { stack.pop() else panic("an operator follows its operands") }
 
 fn unary_range(operator: Unary, range: Range) -> Range? {
   Range { low, high } = range

@@ -1,4 +1,10 @@
-fn value_of(text: Str) -> F64 { parse(text).evaluate(all_day(30.0), all_day(50.0), 2.0)[0] }
+fn Formula.values(self, temperature: Lanes, humidity: Lanes, wind: F64) -> Lanes {
+  var stack = Stack(self)
+  @evaluate(temperature, humidity, wind, edit stack)
+  stack.stresses()
+}
+
+fn value_of(text: Str) -> F64 { parse(text).values([30.0; lanes], [50.0; lanes], 2.0)[0] }
 
 fn refusal(text: Str) -> Text {
   _ = parse(text) catch e { return "{e.column}: {e.message}" }
@@ -75,14 +81,14 @@ fn Tree.at(self, inputs: [F64; 3]) -> F64 {
 }
 
 test "every lane matches a plain walk of the formula's tree" (tree: Tree) {
-  var temperature = all_day(0.0), humidity = all_day(0.0)
-  for hour in 0..hours_per_day {
-    temperature[hour] = 2.3 * F64(hour) - 5.0
-    humidity[hour] = 100.0 - 4.1 * F64(hour)
+  var temperature = [0.0; lanes], humidity = [0.0; lanes]
+  for lane in 0..lanes {
+    temperature[lane] = 2.3 * F64(lane % 25) - 5.0
+    humidity[lane] = 100.0 - 4.1 * F64(lane % 24)
   }
 
-  for hour, fast in parse(tree.source()).evaluate(temperature, humidity, 1.7) {
-    plain = tree.at([temperature[hour], humidity[hour], 1.7])
+  for lane, fast in parse(tree.source()).values(temperature, humidity, 1.7) {
+    plain = tree.at([temperature[lane], humidity[lane], 1.7])
     if plain.is_finite() {
       expect fast.is_near(plain, 1e-12 * max(1.0, plain.abs()))
     } else {
@@ -91,11 +97,26 @@ test "every lane matches a plain walk of the formula's tree" (tree: Tree) {
   }
 }
 
+// A tree's numbers are quarters, whose products are seldom rounded.
+test "joined steps round as they would one at a time" (t: F64) {
+  (source, plain) = each(
+    ("1.8*t + 32", 1.8 * t + 32.0),
+    ("0.55 - 0.0055*t", 0.55 - 0.0055 * t),
+    ("t*0.1*0.7", t * 0.1 * 0.7),
+    ("(t + 0.1) * 0.3 - 0.7 + 0.2", (t + 0.1) * 0.3 - 0.7 + 0.2),
+    ("0.3 - (0.1 - t)", 0.3 - (0.1 - t)),
+    ("0 - t*0 - 0", 0.0 - t * 0.0 - 0.0),
+    ("(t - 0) * 0.1 + 0", (t - 0.0) * 0.1 + 0.0),
+    ("0.1 * 0.7 - t", 0.1 * 0.7 - t),
+  )
+  expect parse(source).values([t; lanes], [0.0; lanes], 0.0)[0].bits() == plain.bits()
+}
+
 test "a formula's range holds its value in every lane" (tree: Tree, coldest: i8) {
-  var temperature = all_day(0.0), humidity = all_day(0.0)
-  for hour in 0..hours_per_day {
-    temperature[hour] = F64(coldest) + F64(hour % 5) * 10.0
-    humidity[hour] = F64(hour / 5) * 25.0
+  var temperature = [0.0; lanes], humidity = [0.0; lanes]
+  for lane in 0..lanes {
+    temperature[lane] = F64(coldest) + F64(lane % 5) * 10.0
+    humidity[lane] = F64(lane / 5 % 5) * 25.0
   }
 
   formula = parse(tree.source())
@@ -105,7 +126,7 @@ test "a formula's range holds its value in every lane" (tree: Tree, coldest: i8)
     Range { low: 0.0, high: 100.0 },
     Range { low: 0.5, high: 3.0 },
   ) else return
-  for value in formula.evaluate(temperature, humidity, each(0.5, 1.0, 3.0)) {
+  for value in formula.values(temperature, humidity, each(0.5, 1.0, 3.0)) {
     expect range.low <= value <= range.high
   }
 }

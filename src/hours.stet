@@ -8,6 +8,12 @@ pub type Hourly = [F64; hours_per_day]
 
 pub inline fn all_day(value: F64) -> Hourly { [value; hours_per_day] }
 
+// A day under each of the three modes, one after another. That many lanes give the processor enough
+// independent work to hide how long a division takes.
+pub const lanes = 3 * hours_per_day
+
+pub type Lanes = [F64; lanes]
+
 // Some of a day's hours, with a bit for each.
 pub data HourSet { bits: u32 = 0 }
 

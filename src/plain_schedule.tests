@@ -2,7 +2,7 @@
 import ./barns { Barn }
 import ./climate { Air, Mode, Model, Outdoors }
 import ./forecast { Points, Stress }
-import ./formula { Formula }
+import ./formula { Formula, Stack }
 import ./plain_knapsack
 import ./weather { Day }
 
@@ -21,16 +21,15 @@ pub fn slots(barns: [Barn], day: Day, formula: Formula) -> List<Slot> {
   var all = List<Slot>()
   for index, barn in barns {
     model = Model(barn)
-    var fans = Air {}, misting = Air {}, soaking = Air {}
-    model.fans_and_soaking(outdoors, edit fans, edit soaking)
-    sprayed = model.misting(outdoors, edit misting)
-    airs = [fans, misting, soaking]
-    stresses = airs.map(air => formula.evaluate(air.temperature, air.humidity, model.wind))
+    var air = Air {}, stack = Stack(formula)
+    sprayed = model.inside(outdoors, edit air)
+    formula.evaluate(air.temperature, air.humidity, model.wind, edit stack)
+    stresses = stack.stresses()
     for hour in day.hours.list() {
-      outcomes = List.filled_by(airs.size, mode => Outcome {
-        temperature: airs[mode].temperature[hour],
-        humidity: airs[mode].humidity[hour],
-        stress: Points.units(whole((stresses[mode][hour] * 100.0).round())),
+      outcomes = List.filled_by(Mode.all.size, mode => Outcome {
+        temperature: air.temperature[24 * mode + hour],
+        humidity: air.humidity[24 * mode + hour],
+        stress: Points.units(whole((stresses[24 * mode + hour] * 100.0).round())),
         liters: whole([0.0, sprayed[hour], barn.soak_l_per_h][mode].ceil()),
       })
 

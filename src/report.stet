@@ -3,7 +3,7 @@ import time
 import unicode
 import ./barns { Barn, HourlyLiters }
 import ./cells { Block, Halves, block, block_of, clock }
-import ./climate { Mode }
+import ./climate { Mode, ModeNumber }
 import ./forecast { Forecast, Hundredths, Points, Stress, hundredths }
 import ./hours { HourSet, Hourly, hours_per_day }
 import ./schedule { Modes, Schedule }
@@ -129,7 +129,7 @@ simd fn Chosen.new(
 
   tested claim every hour: time.Hour {
     result.beyond_equipment.has(hour)
-      == every mode: Mode { forecast.stress(mode, hour) >= threshold }
+      == every mode: ModeNumber { forecast.stress(mode, hour) >= threshold }
   }
 
   var chosen = Chosen {}
@@ -138,15 +138,18 @@ simd fn Chosen.new(
     chosen.stress[hour] = forecast.stress(modes[hour], hour)
   }
 
-  chosen.watered = HourSet.where_true(hour => modes[hour] is not :fans)
+  chosen.watered = HourSet.where_true(hour => modes[hour] != Mode.fans.number())
   chosen.dangerous = HourSet {
     bits: hours.bits & HourSet.where_true(hour => chosen.stress[hour] >= threshold).bits,
   }
 
   chosen.beyond_equipment = HourSet.where_true(hour => {
     min(
-      forecast.fans.stress[hour],
-      min(forecast.misting.stress[hour], forecast.soaking.stress[hour]),
+      forecast.stress(Mode.fans.number(), hour),
+      min(
+        forecast.stress(Mode.misting.number(), hour),
+        forecast.stress(Mode.soaking.number(), hour),
+      ),
     ) >= threshold
   })
 
@@ -288,7 +291,7 @@ fn add_wide_rows(
       layout.line(
         "",
         clock(hour),
-        mode.name,
+        Mode.all[mode].name,
         Int(chosen.liters[hour]).with_commas(),
         forecast.temperature(mode, hour).to_fixed(1),
         forecast.humidity(mode, hour).to_fixed(0),

@@ -1,12 +1,12 @@
 // Chooses a day's cooling modes, and states the rules that every schedule keeps.
 import time
 import ./barns { HourlyLiters }
-import ./climate { Mode }
+import ./climate { Mode, ModeNumber }
 import ./forecast { Forecast, Hundredths, Stress, hundredths }
 import ./hours { HourSet, hours_per_day }
 import ./knapsack { Gain, Pick, Row }
 
-pub type Modes = [Mode; hours_per_day]
+pub type Modes = [ModeNumber; hours_per_day]
 
 // `forecasts` and `modes` each have an item for every barn.
 pub type Schedule {
@@ -28,7 +28,7 @@ pub type Schedule {
   // No cows are left worse off than with fans alone.
   tested claim every barn, modes in @modes {
     every hour, mode in modes {
-      @forecasts[barn].stress(mode, hour) <= @forecasts[barn].fans.stress[hour]
+      @forecasts[barn].stress(mode, hour) <= @forecasts[barn].stress(Mode.fans.number(), hour)
     }
   }
 
@@ -38,8 +38,8 @@ spec fn water(forecast: Forecast, modes: Modes) -> Int {
   range_list(0, hours_per_day).sum(hour => Int(forecast.liters(modes[hour], hour)))
 }
 
-spec fn is_wasteful(forecast: Forecast, hour: time.Hour, mode: Mode) -> Bool {
-  any other: Mode {
+spec fn is_wasteful(forecast: Forecast, hour: time.Hour, mode: ModeNumber) -> Bool {
+  any other: ModeNumber {
     forecast.liters(other, hour) < forecast.liters(mode, hour)
       and forecast.stress(other, hour) <= forecast.stress(mode, hour)
   }
@@ -58,7 +58,8 @@ pub fn Schedule.new(
   // No water goes to an empty barn, or to cows that fans keep comfortable.
   tested claim every barn, modes in result.modes {
     every hour, mode in modes {
-      if forecasts[barn].cows == 0 or forecasts[barn].fans.stress[hour] <= comfort.units {
+      if forecasts[barn].cows == 0
+          or forecasts[barn].stress(Mode.fans.number(), hour) <= comfort.units {
         forecasts[barn].liters(mode, hour) == 0
       }
     }
@@ -90,16 +91,10 @@ simd fn row_for(forecast: Forecast, comfort: Hundredths) -> Row {
 }
 
 simd fn modes_for(forecast: Forecast, comfort: Hundredths, picks: [Pick; hours_per_day]) -> Modes {
-  var modes: Modes = [:fans; hours_per_day]
+  var modes: Modes = [0; hours_per_day]
   for hour in 0..hours_per_day {
     (free, low, high) = useful_choices(forecast, hour, comfort)
-    modes[hour] = if picks[hour] == 0 {
-      free.mode
-    } else if picks[hour] == 1 {
-      low.mode
-    } else {
-      high.mode
-    }
+    modes[hour] = either(picks[hour] == 0, free, either(picks[hour] == 1, low, high)).mode
   }
 
   modes
@@ -112,12 +107,12 @@ simd fn liters_for(forecast: Forecast, modes: Modes) -> Int {
 }
 
 // `excess` is each cow's stress above comfort, and is 0 in an empty barn.
-type Choice { mode: Mode, liters: HourlyLiters, stress: Hundredths, excess: Gain }
+type Choice { mode: ModeNumber, liters: HourlyLiters, stress: Hundredths, excess: Gain }
 
 inline fn Choice.new(
   forecast: Forecast,
   hour: time.Hour,
-  mode: Mode,
+  mode: ModeNumber,
   comfort: Hundredths,
 ) -> Choice {
   stress = forecast.stress(mode, hour)
@@ -133,9 +128,9 @@ inline fn useful_choices(
   hour: time.Hour,
   comfort: Hundredths,
 ) -> (Choice, Choice, Choice) {
-  fans = Choice(forecast, hour, :fans, comfort)
-  misting = Choice(forecast, hour, :misting, comfort)
-  soaking = Choice(forecast, hour, :soaking, comfort)
+  fans = Choice(forecast, hour, Mode.fans.number(), comfort)
+  misting = Choice(forecast, hour, Mode.misting.number(), comfort)
+  soaking = Choice(forecast, hour, Mode.soaking.number(), comfort)
   is_misting_first = (misting.liters < soaking.liters)
     | ((misting.liters == soaking.liters) & (misting.stress <= soaking.stress))
   first = either(is_misting_first, misting, soaking)

@@ -1,18 +1,20 @@
+import ./climate { fans_at, misting_at, soaking_at }
+
 const noon = 12
 const only_noon = HourSet { bits: 1 << noon }
 
 // A barn's forecast for one hour. Misting and soaking are each given as their stress and liters.
 fn slot_of(cows: Int, fans: Int, misting: (Int, Int), soaking: (Int, Int)) -> Forecast {
   var slot = Forecast { cows, soaking_liters: i32(soaking.1) }
-  slot.fans.stress[noon] = i32(100 * fans)
-  slot.misting.stress[noon] = i32(100 * misting.0)
-  slot.soaking.stress[noon] = i32(100 * soaking.0)
+  slot.stresses[fans_at + noon] = i32(100 * fans)
+  slot.stresses[misting_at + noon] = i32(100 * misting.0)
+  slot.stresses[soaking_at + noon] = i32(100 * soaking.0)
   slot.misting_liters[noon] = i32(misting.1)
   slot
 }
 
 fn modes(slots: [Forecast], allowance: Liters) -> List<Mode> {
-  Schedule(slots, only_noon, 68, allowance).modes.map(day => day[noon])
+  Schedule(slots, only_noon, 68, allowance).modes.map(day => Mode.all[day[noon]])
 }
 
 test "an allowance is spent to the last liter, and not one more" {
@@ -56,8 +58,8 @@ data Sketch {
 }
 
 fn load_and_liters(slot: Forecast, mode: Mode) -> (Int, Int) {
-  excess = Int(slot.stress(mode, noon)) - 6800
-  (if excess > 0 { excess * slot.cows } else { 0 }, slot.liters(mode, noon))
+  excess = Int(slot.stress(mode.number(), noon)) - 6800
+  (if excess > 0 { excess * slot.cows } else { 0 }, slot.liters(mode.number(), noon))
 }
 
 // Tries every schedule, and returns the least heat load with the least water that gives it.
