@@ -1,8 +1,8 @@
 // Tables of ready-made text, so that a figure is printed by a load and a store. Each cell is a few
 // characters in a little-endian number.
+import arrays
 import ./barns { HourlyLiters }
 import ./forecast { Hundredths }
-import ./hours { hours_per_day }
 
 // Text is copied in blocks of this size, so a buffer needs as much room past its end.
 pub const block = 16
@@ -27,39 +27,35 @@ const negative = 2000
 const decimals = 3000
 const blank = 3100
 
-const groups: List<u32> = List.filled_by(blank + 1, at => half_word(match at / 1000 {
+pub type Group = u32 where it <= blank
+
+const groups: [u32; blank + 1] = arrays.filled_by(at => half_word(match at / 1000 {
   0 => "{at}"
   1 => ",{(at - after_comma).zero_pad(3)}"
   2 => "-{at - negative}"
   else => if at < blank { ".{(at - decimals).zero_pad(2)} " } else { "" }
 }))
 
-// The places in `groups` of the two halves of each hour's figure.
-pub data Halves {
-  first: [Group; hours_per_day] = [0; hours_per_day],
-  second: [Group; hours_per_day] = [0; hours_per_day],
-}
-
-pub type Group = u32 where it <= blank
-
-pub inline fn text_of(group: Group) -> u32 { groups[Int(group)] }
+pub inline fn text_of(group: u32) -> u32 { groups[Int(group)] }
 
 pub const max_liters = 999_999
 pub const max_hundredths = 99_999
 
 // Returns the halves of a figure such as "  12,345".
 pub inline fn liters(amount: HourlyLiters) -> (Group, Group) {
-  (thousands, rest) = (u32(amount) / 1000, u32(amount) % 1000)
+  thousands = u32(amount) / 1000
+  rest = u32(amount) % 1000
   (
     if thousands == 0 { blank } else { thousands },
     if thousands == 0 { rest } else { after_comma + rest },
   )
 }
 
-// Returns the halves of a figure such as " -12.34 ".
-pub inline fn stress(hundredths: Hundredths) -> (Group, Group) {
-  size = u32(hundredths.abs())
-  (size / 100 + if hundredths < 0 { negative } else { 0 }, decimals + size % 100)
+// Returns the halves of a figure such as " -12.34 ", which has to be within `max_hundredths`.
+pub inline fn stress(hundredths: Hundredths) -> (u32, Group) {
+  size = hundredths.abs()
+  whole = size / 100
+  (whole + if hundredths < 0 { negative } else { 0 }, decimals + size % 100)
 }
 
 // This is more tenths than `climate.coldest` or `climate.hottest` has.
@@ -67,7 +63,7 @@ const below_zero = 1024
 
 pub type Temperature = i32 where 0 <= it < 2 * below_zero
 
-pub const temperatures: List<u64> = List.filled_by(2 * below_zero, at => {
+pub const temperatures: [u64; 2 * below_zero] = arrays.filled_by(at => {
   tenths = at % below_zero
   word("{if at >= below_zero { "-" } else { "" }}{tenths / 10}.{tenths % 10}")
 })
@@ -82,4 +78,4 @@ pub inline fn temperature(celsius: F64) -> F64 {
 
 pub type Percent = i32 where 0 <= it <= 100
 
-pub const percents: List<u64> = List.filled_by(101, percent => word("{percent}  "))
+pub const percents: [u64; 101] = arrays.filled_by(percent => word("{percent}  "))

@@ -1,4 +1,4 @@
-fn spelled(halves: (Group, Group)) -> Text {
+fn spelled(halves: (u32, u32)) -> Text {
   concat([text_of(halves.0).le_bytes(), text_of(halves.1).le_bytes()]).utf8_lossy()
 }
 

@@ -6,7 +6,7 @@ import time
 import ./barns { Barn, Cows, HourlyLiters }
 import ./climate { Air, Mode, ModeNumber, Model, Outdoors, fans_at, misting_at, soaking_at }
 import ./formula { Formula, Range, Stack }
-import ./hours { HourSet, Hourly, Lanes, all_day, hours_per_day, lanes, whole_day }
+import ./hours { HourSet, Hourly, Lanes, all_day, hours_per_day, lanes, store_whole, whole_day }
 import ./weather { Day, Weather }
 
 // The range keeps a herd's load within an Int.
@@ -98,8 +98,10 @@ pub type Forecaster {
 }
 
 pub fn Forecaster.new(barns: [Barn], formula: Formula) -> Forecaster {
-  forecasts =
-    barns.map(barn => Forecast { cows: barn.cows, soaking_liters: whole_liters(barn.soak_l_per_h) })
+  forecasts = barns.map(barn => Forecast {
+    cows: barn.cows,
+    soaking_liters: i32(barn.soak_l_per_h.ceil().to_int() else panic("a rating is finite")),
+  })
 
   Forecaster {
     barns,
@@ -127,13 +129,10 @@ pub simd fn Forecaster.run(edit self, day: Day) {
 }
 
 // Water is rounded up, so that fractions of a liter can't add up to more than the allowance.
-inline fn whole_liters(liters: F64) -> HourlyLiters {
-  i32(liters.ceil().to_int(0, 1_000_000) else panic("water use is within its rating"))
-}
-
-simd fn round_up(liters: Hourly, edit whole: [HourlyLiters; hours_per_day]) {
-  hint.no_inline()
-  for hour in 0..hours_per_day { whole[hour] = whole_liters(liters[hour]) }
+inline fn round_up(liters: Hourly, edit whole: [HourlyLiters; hours_per_day]) {
+  var rounded = all_day(0.0)
+  for hour in 0..hours_per_day { rounded[hour] = liters[hour].ceil() }
+  store_whole(rounded, 0, 1_000_000, (hour, amount) => { whole[hour] = amount })
 }
 
 // Returns the first of the hours' lanes that has no value or is out of range, if there is one.

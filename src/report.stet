@@ -1,11 +1,13 @@
 // Writes a day's schedule, and the hours that it leaves dangerous.
+import arrays
+import hint
 import time
 import unicode
 import ./barns { Barn, HourlyLiters }
-import ./cells { Block, Halves, block, block_of, clock }
+import ./cells { Block, Group, block, block_of, clock }
 import ./climate { Mode, ModeNumber }
 import ./forecast { Forecast, Hundredths, Points, Stress, hundredths }
-import ./hours { HourSet, Hourly, hours_per_day }
+import ./hours { HourSet, all_day, hours_per_day, store_whole, whole_day }
 import ./schedule { Modes, Schedule }
 
 // A barn's name, and then enough spaces to fill the widest name's column in whole blocks.
@@ -52,10 +54,11 @@ pub fn Report.new(barns: [Barn], danger: Stress) -> Report {
 }
 
 pub fn Report.add_day(self, edit out: List<u8>, date: time.Date, plan: Schedule) {
-  chosen = List.filled_by(
-    plan.modes.size,
-    barn => Chosen(plan.forecasts[barn], plan.modes[barn], plan.hours, @threshold),
-  )
+  var chosen = List.filled(plan.modes.size, Chosen {})
+  for barn in 0..chosen.size {
+    chosen[barn].find(plan.forecasts[barn], plan.modes[barn], plan.hours, @threshold)
+  }
+
   layout = Layout(chosen)
   day = date.text()
   out.extend("{day}: {plan.liters.with_commas()} of {plan.allowance.with_commas()} liters\n\n")
@@ -71,19 +74,14 @@ pub fn Report.add_day(self, edit out: List<u8>, date: time.Date, plan: Schedule)
     )
   )
   out.push('\n')
+  var places = Places {}
   for barn, name in @names {
     size = name.size_in(@name_width)
     if layout.fits_cells {
-      add_rows(
-        edit out,
-        name,
-        size,
-        layout,
-        plan.hours,
-        plan.forecasts[barn],
-        plan.modes[barn],
-        chosen[barn],
-      )
+      places.find(plan.forecasts[barn], plan.modes[barn], chosen[barn])
+      start = out.size
+      out.grow_by(hours_per_day * (size + row_room), 0)
+      out.truncate(start + write_rows(edit out[start..], name, size, layout, plan.hours, places))
     } else {
       add_wide_rows(
         edit out,
@@ -116,34 +114,33 @@ type Chosen {
   beyond_equipment: HourSet = HourSet {},
 }
 
-simd fn Chosen.new(
+simd fn Chosen.find(
+  edit self,
   forecast: Forecast,
   modes: Modes,
   hours: HourSet,
   threshold: Hundredths,
-) -> Chosen {
+) {
   tested claim every hour: time.Hour {
-    result.dangerous.has(hour)
-      == (hours.has(hour) and forecast.stress(modes[hour], hour) >= threshold)
+    @dangerous.has(hour) == (hours.has(hour) and forecast.stress(modes[hour], hour) >= threshold)
   }
 
   tested claim every hour: time.Hour {
-    result.beyond_equipment.has(hour)
+    @beyond_equipment.has(hour)
       == every mode: ModeNumber { forecast.stress(mode, hour) >= threshold }
   }
 
-  var chosen = Chosen {}
   for hour in 0..hours_per_day {
-    chosen.liters[hour] = forecast.liters(modes[hour], hour)
-    chosen.stress[hour] = forecast.stress(modes[hour], hour)
+    @liters[hour] = forecast.liters(modes[hour], hour)
+    @stress[hour] = forecast.stress(modes[hour], hour)
   }
 
-  chosen.watered = HourSet.where_true(hour => modes[hour] != Mode.fans.number())
-  chosen.dangerous = HourSet {
-    bits: hours.bits & HourSet.where_true(hour => chosen.stress[hour] >= threshold).bits,
+  @watered = HourSet.where_true(hour => modes[hour] != Mode.fans.number())
+  @dangerous = HourSet {
+    bits: hours.bits & HourSet.where_true(hour => @stress[hour] >= threshold).bits,
   }
 
-  chosen.beyond_equipment = HourSet.where_true(hour => {
+  @beyond_equipment = HourSet.where_true(hour => {
     min(
       forecast.stress(Mode.fans.number(), hour),
       min(
@@ -152,8 +149,6 @@ simd fn Chosen.new(
       ),
     ) >= threshold
   })
-
-  chosen
 }
 
 type Width = Int where 4 <= it <= 11
@@ -205,69 +200,138 @@ fn Layout.line(
     + "{humidity.pad_start(4)}  {stress.pad_start(@stress)}"
 }
 
-const hours_and_modes: List<Block> =
-  List.filled_by(3 * hours_per_day, at => { block_of("{clock(at / 3)}  {Mode.all[at % 3].name}") })
+const hours_and_modes: [Block; 3 * hours_per_day] =
+  arrays.filled_by(at => { block_of("{clock(at / 3)}  {Mode.all[at % 3].name}") })
 
 const endings: [u64; 2] = [cells.word("\n       "), cells.word("  DANGER")]
 
 // This is more than a row stores after its name.
 const row_room = 72
 
+// Where a barn's cells are in their tables.
+type Places {
+  thousands: [Group; hours_per_day] = [0; hours_per_day],
+  liters: [Group; hours_per_day] = [0; hours_per_day],
+  points: [u32; hours_per_day] = [0; hours_per_day],
+  hundredths: [Group; hours_per_day] = [0; hours_per_day],
+  temperature: [cells.Temperature; hours_per_day] = [0; hours_per_day],
+  humidity: [cells.Percent; hours_per_day] = [0; hours_per_day],
+  start: [Start; hours_per_day] = [0; hours_per_day],
+  ending: [Ending; hours_per_day] = [0; hours_per_day],
+}
+
+type Start = i32 where 0 <= it < 3 * hours_per_day
+type Ending = i32 where 0 <= it <= 1
+
+simd fn Places.find(edit self, forecast: Forecast, modes: Modes, chosen: Chosen) {
+  hint.no_inline()
+  for hour in 0..hours_per_day {
+    (thousands, rest) = cells.liters(chosen.liters[hour])
+    @thousands[hour] = thousands
+    @liters[hour] = rest
+  }
+
+  for hour in 0..hours_per_day {
+    (whole, decimals) = cells.stress(chosen.stress[hour])
+    @points[hour] = whole
+    @hundredths[hour] = decimals
+  }
+
+  for hour in 0..hours_per_day {
+    @start[hour] = 3 * i32(hour) + modes[hour]
+    @ending[hour] = i32((chosen.dangerous.bits >> hour) & 1)
+  }
+
+  find_air(forecast, modes, edit @temperature, edit @humidity)
+}
+
+simd fn find_air(
+  forecast: Forecast,
+  modes: Modes,
+  edit temperatures: [cells.Temperature; hours_per_day],
+  edit percents: [cells.Percent; hours_per_day],
+) {
+  hint.no_inline()
+  var celsius = all_day(0.0), humidity = all_day(0.0)
+  for hour in 0..hours_per_day {
+    celsius[hour] = cells.temperature(forecast.temperature(modes[hour], hour))
+    humidity[hour] = forecast.humidity(modes[hour], hour).round()
+  }
+
+  store_whole(celsius, 0, 2047, (hour, place) => { temperatures[hour] = place })
+  store_whole(humidity, 0, 100, (hour, percent) => { percents[hour] = percent })
+}
+
 // The cells are stored from left to right, and each overwrites any padding after the one before.
-simd fn add_rows(
-  edit out: List<u8>,
+// Returns the size of the rows.
+simd fn write_rows(
+  edit out: [u8],
   name: Name,
   name_size: Size,
   layout: Layout,
   hours: HourSet,
-  forecast: Forecast,
-  modes: Modes,
-  chosen: Chosen,
-) {
-  var liters = Halves {}, stress = Halves {}
-  for hour in 0..hours_per_day {
-    (liters.first[hour], liters.second[hour]) = cells.liters(chosen.liters[hour])
-    (stress.first[hour], stress.second[hour]) = cells.stress(chosen.stress[hour])
-  }
+  places: Places,
+) -> Size {
+  require out.size >= hours_per_day * (name_size + row_room)
 
-  var temperatures: [cells.Temperature; hours_per_day] = [0; hours_per_day]
-  var percents: [cells.Percent; hours_per_day] = [0; hours_per_day]
-  for hour in 0..hours_per_day {
-    celsius = forecast.temperature(modes[hour], hour)
-    temperatures[hour] =
-      i32(cells.temperature(celsius).to_int(0, 2047) else panic("no barn is that hot or cold"))
-  }
+  hint.no_inline()
 
-  for hour in 0..hours_per_day {
-    percent = forecast.humidity(modes[hour], hour).round()
-    percents[hour] = i32(percent.to_int(0, 100) else panic("humidity is a percentage"))
+  // The usual shape gets a copy of the loop in which every offset is a constant.
+  if name_size <= block and hours == whole_day and layout == usual_layout {
+    first_block = name.blocks[0]
+    write_rows_with(
+      edit out,
+      name_size,
+      usual_layout,
+      whole_day,
+      places,
+      (edit bytes) => bytes[..block].copy_from(first_block),
+    )
+  } else {
+    write_rows_with(
+      edit out,
+      name_size,
+      layout,
+      hours,
+      places,
+      (edit bytes) => name.write(edit bytes, 0, name_size),
+    )
   }
+}
 
+const usual_layout = Layout { mode: 7, liters: 6, stress: 6, fits_cells: true }
+
+inline fn write_rows_with(
+  edit out: [u8],
+  name_size: Size,
+  layout: Layout,
+  hours: HourSet,
+  places: Places,
+  write_name: fn(edit [u8]),
+) -> Size {
   liters_end = "00:00".size + gap + layout.mode + gap + layout.liters
   stress_end = liters_end + 14 + gap + layout.stress
-  var at = out.size
-  out.grow_by(hours_per_day * (name_size + stress_end + 9) + row_room, 0)
-  edit bytes = out[..]
+  var at: Size = 0
   for hour in 0..hours_per_day {
     if not hours.has(hour) { continue }
-    name.write(edit bytes, at, name_size)
+    write_name(edit out[at..])
     at += name_size
 
-    is_dangerous = Int(chosen.dangerous.has(hour))
-    edit row = bytes[at..at + row_room]
-    row[..block].copy_from(hours_and_modes[3 * hour + Int(modes[hour])])
-    row.store_le32(liters_end - 8, cells.text_of(liters.first[hour]))
-    row.store_le32(liters_end - 4, cells.text_of(liters.second[hour]))
-    row.store_le64(liters_end, cells.temperatures[temperatures[hour]])
-    row.store_le64(liters_end + 8, cells.percents[percents[hour]])
-    row.store_le32(stress_end - 7, cells.text_of(stress.first[hour]))
-    row.store_le32(stress_end - 3, cells.text_of(stress.second[hour]))
-    row.store_le64(stress_end, endings[is_dangerous])
+    ending = places.ending[hour]
+    edit row = out[at..at + row_room]
+    row[..block].copy_from(hours_and_modes[places.start[hour]])
+    row.store_le32(liters_end - 8, cells.text_of(places.thousands[hour]))
+    row.store_le32(liters_end - 4, cells.text_of(places.liters[hour]))
+    row.store_le64(liters_end, cells.temperatures[places.temperature[hour]])
+    row.store_le64(liters_end + 8, cells.percents[places.humidity[hour]])
+    row.store_le32(stress_end - 7, cells.text_of(places.points[hour]))
+    row.store_le32(stress_end - 3, cells.text_of(places.hundredths[hour]))
+    row.store_le64(stress_end, endings[ending])
     row[stress_end + 8] = '\n'
-    at += stress_end + 1 + 8 * is_dangerous
+    at += stress_end + 1 + 8 * ending
   }
 
-  out.truncate(at)
+  at
 }
 
 // This is for a day with a figure that's too large for the tables of cells.

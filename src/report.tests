@@ -13,8 +13,12 @@ test "the spells cover exactly the dangerous hours" (seed: u64) {
   day = samples.day(edit rng, hours)
   forecasts = samples.forecasts(herd, day, samples.index_formula)
   plan = Schedule(forecasts, day.hours, 68, rng.below(100_000))
-  chosen =
-    List.filled_by(herd.size, barn => Chosen(forecasts[barn], plan.modes[barn], day.hours, 8000))
+  chosen = List.filled_by(herd.size, barn => {
+    var figures = Chosen {}
+    figures.find(forecasts[barn], plan.modes[barn], day.hours, 8000)
+    figures
+  })
+
   dangerous = [0, 1]
     .flat_map(barn => hours.map(hour => (barn, Int(hour), chosen[barn].stress[hour])))
     .filter(((_, _, stress)) => stress >= 8000)

@@ -66,7 +66,9 @@ pub fn Schedule.new(
   }
 
   level = hundredths(comfort)
-  picks = knapsack.solve(forecasts.map(each => row_for(each, level)), hours, allowance)
+  var rows = List.filled(forecasts.size, Row { weight: 0 })
+  for barn, forecast in forecasts { fill_row(forecast, level, edit rows[barn]) }
+  picks = knapsack.solve(rows, hours, allowance)
   modes = List.filled_by(forecasts.size, barn => modes_for(forecasts[barn], level, picks[barn]))
   var liters = 0
   for barn in 0..modes.size { liters += liters_for(forecasts[barn], modes[barn]) }
@@ -77,8 +79,8 @@ pub fn Schedule.new(
   Schedule { allowance, liters, hours, forecasts, modes }
 }
 
-simd fn row_for(forecast: Forecast, comfort: Hundredths) -> Row {
-  var row = Row { weight: forecast.cows }
+simd fn fill_row(forecast: Forecast, comfort: Hundredths, edit row: Row) {
+  row.weight = forecast.cows
   for hour in 0..hours_per_day {
     (free, low, high) = useful_choices(forecast, hour, comfort)
     row.low_liters[hour] = low.liters
@@ -86,8 +88,6 @@ simd fn row_for(forecast: Forecast, comfort: Hundredths) -> Row {
     row.high_liters[hour] = high.liters
     row.high_gain[hour] = free.excess - high.excess
   }
-
-  row
 }
 
 simd fn modes_for(forecast: Forecast, comfort: Hundredths, picks: [Pick; hours_per_day]) -> Modes {
