@@ -7,6 +7,7 @@ import ./allowances
 import ./barns { Barn }
 import ./forecast { Forecaster, Stress }
 import ./formula { Formula }
+import ./relay { Turns }
 import ./report { Report }
 import ./schedule { Liters, Schedule }
 import ./sheet { Invalid }
@@ -58,31 +59,34 @@ fn read_inputs(options: Options) -> Inputs {
 // A core takes about this many barn-days at a time, which print as some 200 KB.
 const batch_size = 160
 
+// Only one core can print at a time, so more than this would only wait.
+const max_cores = 8
+
 fn print_schedules(inputs: Inputs, options: Options) {
   report = Report(inputs.barns, options.danger)
   days_each = max(batch_size / inputs.barns.size, 1)
-  firsts =
-    List.filled_by(inputs.weather.day_count().ceil_div(days_each), batch => batch * days_each)
-  _ = cores.fold(
-    firsts,
-    :in_order,
-    0,
-    first => {
-      var text = List<u8>(), forecaster = Forecaster(inputs.barns, inputs.stress)
-      text.reserve(days_each * inputs.barns.size * 1700)
-      for at in first..min(first + days_each, inputs.weather.day_count()) {
-        day = inputs.weather.day(at)
-        forecaster.run(day) catch _ { panic("the formula was checked") }
-        allowance = inputs.exceptions.get(day.date) else options.water
-        plan = Schedule(forecaster.forecasts, day.hours, options.comfort, allowance)
-        if at > 0 { text.push('\n') }
-        report.add_day(edit text, day.date, plan)
-      }
+  day_count = inputs.weather.day_count()
+  batches = day_count.ceil_div(days_each)
+  with Turns = relay.Counts(batches) {
+    cores.each(min(batches, min(cores.count(), max_cores)), _ => {
+      var runner = relay.Runner(), forecaster = Forecaster(inputs.barns, inputs.stress)
+      while runner.next_batch() is some(batch) {
+        for at in batch * days_each..min((batch + 1) * days_each, day_count) {
+          day = inputs.weather.day(at)
+          forecaster.run(day) catch _ { panic("the formula was checked") }
+          runner.print_ready()
 
-      text
-    },
-    (edit _count, take text) => io.write_stdout(text),
-  )
+          allowance = inputs.exceptions.get(day.date) else options.water
+          plan = Schedule(forecaster.forecasts, day.hours, options.comfort, allowance)
+          runner.print_ready()
+
+          if at > 0 { runner.text.add("\n") }
+          report.add_day(edit runner.text, day.date, plan)
+          runner.print_ready()
+        }
+      }
+    })
+  }
 }
 
 // This is how a shell reports a program that was stopped by writing to a closed pipe.

@@ -4,6 +4,7 @@ import hint
 import time
 import unicode
 import ./barns { Barn, HourlyLiters }
+import ./buffer { Buffer }
 import ./cells { Block, Group, block, block_of, clock }
 import ./climate { Mode, ModeNumber }
 import ./forecast { Forecast, Hundredths, Points, Stress, hundredths }
@@ -53,7 +54,7 @@ pub fn Report.new(barns: [Barn], danger: Stress) -> Report {
   }
 }
 
-pub fn Report.add_day(self, edit out: List<u8>, date: time.Date, plan: Schedule) {
+pub fn Report.add_day(self, edit out: Buffer, date: time.Date, plan: Schedule) {
   var chosen = List.filled(plan.modes.size, Chosen {})
   for barn in 0..chosen.size {
     chosen[barn].find(plan.forecasts[barn], plan.modes[barn], plan.hours, @threshold)
@@ -61,8 +62,8 @@ pub fn Report.add_day(self, edit out: List<u8>, date: time.Date, plan: Schedule)
 
   layout = Layout(chosen)
   day = date.text()
-  out.extend("{day}: {plan.liters.with_commas()} of {plan.allowance.with_commas()} liters\n\n")
-  out.extend(
+  out.add("{day}: {plan.liters.with_commas()} of {plan.allowance.with_commas()} liters\n\n")
+  out.add(
     layout.line(
       "Barn".pad_end(@name_width + gap),
       "Hour ",
@@ -73,15 +74,15 @@ pub fn Report.add_day(self, edit out: List<u8>, date: time.Date, plan: Schedule)
       "Stress",
     )
   )
-  out.push('\n')
+  out.add("\n")
   var places = Places {}
   for barn, name in @names {
     size = name.size_in(@name_width)
     if layout.fits_cells {
       places.find(plan.forecasts[barn], plan.modes[barn], chosen[barn])
-      start = out.size
-      out.grow_by(hours_per_day * (size + row_room), 0)
-      out.truncate(start + write_rows(edit out[start..], name, size, layout, plan.hours, places))
+      out.add_with(hours_per_day * (size + row_room), (edit room) => {
+        write_rows(edit room, name, size, layout, plan.hours, places)
+      })
     } else {
       add_wide_rows(
         edit out,
@@ -98,9 +99,9 @@ pub fn Report.add_day(self, edit out: List<u8>, date: time.Date, plan: Schedule)
 
   count = chosen.sum(each => each.dangerous.count())
   if count == 0 {
-    out.extend("\nNo dangerous hours on {day}.\n")
+    out.add("\nNo dangerous hours on {day}.\n")
   } else {
-    out.extend("\n{count.with_noun("dangerous barn-hour", "dangerous barn-hours")} on {day}:\n")
+    out.add("\n{count.with_noun("dangerous barn-hour", "dangerous barn-hours")} on {day}:\n")
     add_spells(edit out, @names, dangerous_spells(chosen))
   }
 }
@@ -336,7 +337,7 @@ inline fn write_rows_with(
 
 // This is for a day with a figure that's too large for the tables of cells.
 fn add_wide_rows(
-  edit out: List<u8>,
+  edit out: Buffer,
   name: Name,
   name_size: Size,
   layout: Layout,
@@ -347,11 +348,12 @@ fn add_wide_rows(
 ) {
   for hour, mode in modes {
     if not hours.has(hour) { continue }
-    at = out.size
-    out.grow_by(name_size + block, 0)
-    name.write(edit out, at, name_size)
-    out.truncate(at + name_size)
-    out.extend(
+    out.add_with(name_size + block, (edit room) => {
+      name.write(edit room, 0, name_size)
+      name_size
+    })
+
+    out.add(
       layout.line(
         "",
         clock(hour),
@@ -362,7 +364,7 @@ fn add_wide_rows(
         Points.units(chosen.stress[hour]).text(),
       )
     )
-    out.extend(if chosen.dangerous.has(hour) { "  DANGER\n" } else { "\n" })
+    out.add(if chosen.dangerous.has(hour) { "  DANGER\n" } else { "\n" })
   }
 }
 
@@ -411,43 +413,53 @@ const spell_starts: List<u64> =
 const spell_ends: List<Block> =
   List.filled_by(hours_per_day + 1, hour => block_of("{clock(hour)}  peak"))
 
-const remedies: [Str; 2] = ["more water would fix it\n", "no mode cools enough\n   "]
+const spaces = block_of("")
 
-fn add_spells(edit out: List<u8>, names: [Name], spells: [Spell]) {
-  var name_width = 0, peak_width = 0
+// Both are copied as 24 bytes, so that the copy needs no branch.
+type Remedy { bytes: [u8; 24], size: Size }
+
+fn Remedy.new(text: Str) -> Remedy {
+  Remedy { bytes: arrays.filled_by(at => text.pad_end(24).bytes[at]), size: text.size }
+}
+
+const remedies = [Remedy("more water would fix it\n"), Remedy("no mode cools enough\n")]
+const peak_at = "00:00-00:00  peak ".size
+
+fn add_spells(edit out: Buffer, names: [Name], spells: [Spell]) {
+  var name_width = 0, peak_width: Width = 4
   for spell in spells {
     name_width = max(name_width, names[spell.barn].width)
     peak_width = max(peak_width, stress_width(spell.peak))
   }
 
-  const_peak = "00:00-00:00  peak ".size
-  remedy_at = const_peak + peak_width + gap
-  var at = out.size
-  out.grow_by(
-    spells.sum(spell => names[spell.barn].size_in(name_width) + remedy_at + 24) + row_room,
-    ' ',
-  )
-  edit bytes = out[..]
   for spell in spells {
     name = names[spell.barn]
-    name.write(edit bytes, at, name.size_in(name_width))
-    at += name.size_in(name_width)
+    size = name.size_in(name_width)
+    out.add_with(size + row_room, (edit room) => {
+      name.write(edit room, 0, size)
+      size + write_spell(edit room[size..size + row_room], spell, peak_width)
+    })
+  }
+}
 
-    edit row = bytes[at..at + row_room]
-    row.store_le64(0, spell_starts[spell.start])
-    row[6..6 + block].copy_from(spell_ends[spell.end])
-    width = stress_width(spell.peak)
-    if spell.peak.abs() <= cells.max_hundredths {
-      (whole, decimals) = cells.stress(spell.peak)
-      text = u64(cells.text_of(whole)) | (u64(cells.text_of(decimals)) << 32)
-      row.store_le64(const_peak, text.rotate_right(8 * (7 - width)))
-    } else {
-      row[const_peak..const_peak + width].copy_from(Points.units(spell.peak).text().bytes)
-    }
+// Writes what comes after the barn's name, and returns its size.
+inline fn write_spell(edit row: [u8], spell: Spell, peak_width: Width) -> Size {
+  row.store_le64(0, spell_starts[spell.start])
+  row[6..6 + block].copy_from(spell_ends[spell.end])
+  row[peak_at..peak_at + block].copy_from(spaces)
 
-    row[remedy_at..remedy_at + 24].copy_from(remedies[Int(spell.is_beyond_equipment)].bytes[..24])
-    at += remedy_at + if spell.is_beyond_equipment { 21 } else { 24 }
+  width = stress_width(spell.peak)
+  if spell.peak.abs() <= cells.max_hundredths {
+    // Rotating the cell moves its padding from the left to the right.
+    (whole, decimals) = cells.stress(spell.peak)
+    text = u64(cells.text_of(whole)) | (u64(cells.text_of(decimals)) << 32)
+    row.store_le64(peak_at, text.rotate_right(8 * (7 - width)))
+  } else {
+    row[peak_at..peak_at + width].copy_from(Points.units(spell.peak).text().bytes)
   }
 
-  out.truncate(at)
+  remedy = remedies[Int(spell.is_beyond_equipment)]
+  remedy_at = peak_at + peak_width + gap
+  row[remedy_at..remedy_at + remedy.bytes.size].copy_from(remedy.bytes)
+  remedy_at + remedy.size
 }

@@ -60,9 +60,9 @@ fn expect_plain_text(herd: [Barn], day: Day, scale: Scale, allowance: Int) {
   plan = Schedule(forecasts, day.hours, scale.comfort, allowance)
   entries =
     plain_schedule.entries(plain_schedule.slots(herd, day, stress), scale.comfort, allowance)
-  var text = List<u8>()
+  var text = Buffer()
   Report(herd, scale.danger).add_day(edit text, day.date, plan)
-  expect text.utf8_lossy()
+  expect text.bytes().utf8_lossy()
     == plain_report.day_text(day.date, herd, entries, allowance, scale.danger)
 }
 
