@@ -3,7 +3,12 @@
 
 pub type Buffer { memory: List<u8> = [], size: Size = 0 } where size <= memory.size
 
-pub fn Buffer.new() -> Buffer { Buffer {} }
+// It can grow past its capacity, but then has to move.
+pub fn Buffer.new(capacity: Size = 0) -> Buffer {
+  var buffer = Buffer {}
+  buffer.memory.reserve(capacity)
+  buffer
+}
 
 pub fn Buffer.bytes(self) -> [u8] { @memory[..@size] }
 

@@ -7,7 +7,7 @@ import ./allowances
 import ./barns { Barn }
 import ./forecast { Forecaster, Stress }
 import ./formula { Formula }
-import ./relay { Turns }
+import ./relay { Batches }
 import ./report { Report }
 import ./schedule { Liters, Schedule }
 import ./sheet { Invalid }
@@ -56,8 +56,11 @@ fn read_inputs(options: Options) -> Inputs {
   Inputs { barns: herd, weather: days, stress, exceptions }
 }
 
-// A core takes about this many barn-days at a time, which print as some 200 KB.
-const batch_size = 160
+// A core takes about this many barn-days at a time, which print as some 400 KB. Smaller writes
+// were slower, and larger ones no faster.
+const batch_size = 320
+
+const batch_bytes = 2000 * batch_size
 
 // Only one core can print at a time, so more than this would only wait.
 const max_cores = 8
@@ -67,9 +70,9 @@ fn print_schedules(inputs: Inputs, options: Options) {
   days_each = max(batch_size / inputs.barns.size, 1)
   day_count = inputs.weather.day_count()
   batches = day_count.ceil_div(days_each)
-  with Turns = relay.Counts(batches) {
+  with Batches = relay.Dealer(batches) {
     cores.each(min(batches, min(cores.count(), max_cores)), _ => {
-      var runner = relay.Runner(), forecaster = Forecaster(inputs.barns, inputs.stress)
+      var runner = relay.Runner(batch_bytes), forecaster = Forecaster(inputs.barns, inputs.stress)
       while runner.next_batch() is some(batch) {
         for at in batch * days_each..min((batch + 1) * days_each, day_count) {
           day = inputs.weather.day(at)

@@ -3,32 +3,38 @@
 // Each core prints its own batches. Having another core print them took half as long again, since
 // the text then has to move between caches, and back when its buffer is reused.
 import io
+import serving
 import tasks
 import ./buffer { Buffer }
 
 const turn_changed = tasks.Notify.new()
 
-pub locked port Turns = Counts { take_batch, is_turn_of, end_turn }
+// How many batches have been printed. Cores that wait keep looking at it, so it can't have a lock.
+const printed = serving.Counters.new(1).id(0)
 
-pub type Counts { batches: Size, taken: Size = 0, printed: Size = 0 }
+fn is_turn_of(batch: Size) -> Bool { ProcessCounters.count(printed) == batch }
 
-pub fn Counts.new(batches: Size) -> Counts { Counts { batches } }
+fn end_turn() {
+  if not ProcessCounters.take(printed, 1, Int.max_value()) { panic("the counter has no limit") }
+  ProcessCounters.keep(printed, 1)
+  turn_changed.wake_all()
+}
 
-pub fn Counts.take_batch(edit self) -> Size? {
+pub locked port Batches = Dealer { next }
+
+pub type Dealer { batches: Size, taken: Size = 0 }
+
+pub fn Dealer.new(batches: Size) -> Dealer { Dealer { batches } }
+
+pub fn Dealer.next(edit self) -> Size? {
   if @taken == @batches { return none }
   @taken += 1
   @taken - 1
 }
 
-pub fn Counts.is_turn_of(self, batch: Size) -> Bool { @printed == batch }
-
-pub fn Counts.end_turn(edit self) {
-  @printed += 1
-  turn_changed.wake_all()
-}
-
 // One core's part in the relay.
 pub type Runner {
+  batch_bytes: Size,
   pub text: Buffer = Buffer(),
   batch: Size? = none,                        // the one that `text` is for
   finished: Deque<(Size, Buffer)> = Deque(),  // waiting for their turns
@@ -39,9 +45,9 @@ pub type Runner {
 const max_finished = 2
 
 // A turn usually comes sooner than a sleeping core would wake, so it looks this many times first.
-const looks_before_sleeping = 5000
+const looks_before_sleeping = 300_000
 
-pub fn Runner.new() -> Runner { Runner {} }
+pub fn Runner.new(batch_bytes: Size) -> Runner { Runner { batch_bytes } }
 
 // Ends the batch whose output is in `text`, and starts another. Returns none once there are no more
 // and this core's have all been printed.
@@ -51,8 +57,8 @@ pub fn Runner.next_batch(edit self) -> Size? {
   @print_ready()
   if @finished.size >= max_finished and not @print_next() { return none }
 
-  @text = @spare.pop() else Buffer()
-  @batch = Turns.take_batch()
+  @text = @spare.pop() else Buffer(@batch_bytes)
+  @batch = Batches.next()
   if @batch is none {
     while @print_next() {}
   }
@@ -62,15 +68,15 @@ pub fn Runner.next_batch(edit self) -> Size? {
 
 // Prints any batch whose turn has come. The other cores may be waiting, so call this often.
 pub fn Runner.print_ready(edit self) {
-  while @finished.first() is some((batch, _)) and Turns.is_turn_of(batch) { @print_first() }
+  while @finished.first() is some((batch, _)) and is_turn_of(batch) { @print_first() }
 }
 
 // Waits for a turn and prints. Returns false if there's nothing to print, or another core failed.
 fn Runner.print_next(edit self) -> Bool {
   (batch, _) = @finished.first() else return false
   var looks = 0
-  while looks < looks_before_sleeping and not Turns.is_turn_of(batch) { looks += 1 }
-  if not turn_changed.wait_until(forever, () => Turns.is_turn_of(batch)) { return false }
+  while looks < looks_before_sleeping and not is_turn_of(batch) { looks += 1 }
+  if not turn_changed.wait_until(forever, () => is_turn_of(batch)) { return false }
 
   @print_first()
   true
@@ -79,7 +85,7 @@ fn Runner.print_next(edit self) -> Bool {
 fn Runner.print_first(edit self) {
   var text = (@finished.pop_front() else panic("a batch is finished")).1
   io.write_stdout(text.bytes())
-  Turns.end_turn()
+  end_turn()
   text.clear()
   @spare.push(text)
 }

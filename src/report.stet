@@ -255,8 +255,13 @@ simd fn find_air(
   hint.no_inline()
   var celsius = all_day(0.0), humidity = all_day(0.0)
   for hour in 0..hours_per_day {
-    celsius[hour] = cells.temperature(forecast.temperature(modes[hour], hour))
-    humidity[hour] = forecast.humidity(modes[hour], hour).round()
+    celsius[hour] = forecast.temperature(modes[hour], hour)
+    humidity[hour] = forecast.humidity(modes[hour], hour)
+  }
+
+  for hour in 0..hours_per_day {
+    celsius[hour] = cells.temperature(celsius[hour])
+    humidity[hour] = humidity[hour].round()
   }
 
   store_whole(celsius, 0, 2047, (hour, place) => { temperatures[hour] = place })

@@ -14,7 +14,7 @@ import hint
 import ./candidates { Candidate, Candidates, regret }
 import ./hours { HourSet }
 import ./knapsack { Move, Picks, Row }
-import ./states { Cheapest, Prospects, State, Trail }
+import ./states { Cheapest, Prospects, State, States, Trail, smaller }
 import ./sums { Sums }
 
 // `price` is the first upgrade that didn't fit, and `spare` the liters that the greedy picks left.
@@ -48,7 +48,13 @@ type Answer {
 }
 
 // `taking` and `giving` cover this candidate and those after it.
-type Step { candidate: Candidate, taking: Cheapest, giving: Cheapest }
+type Step {
+  candidate: Candidate,
+  regret: F64,
+  least_regret: F64,
+  taking: Cheapest,
+  giving: Cheapest,
+}
 
 type Search {
   price: Move,
@@ -57,6 +63,8 @@ type Search {
   best: Answer = Answer {},
   max_regret: i128 = 0,
   max_loss: i128 = 0,
+  rough_regret: F64 = 0.0,  // these are the same two, with a margin for rounding
+  rough_loss: F64 = 0.0,
   has_used_divisors: Bool = false,
 
   // The first steps' totals, in units of their common divisor, if they have no regret.
@@ -64,13 +72,13 @@ type Search {
   unit: State = State {},
 
   links: List<Trail> = [],
-  near: List<State> = [],
-  far: List<State> = [],
+  near: States = States(),
+  far: States = States(),
 
   // These are kept only for their memory.
-  sources: List<State> = [],
-  moved: List<State> = [],
-  merged: List<State> = [],
+  sources: States = States(),
+  moved: States = States(),
+  merged: States = States(),
 }
 
 fn Search.loss(self) -> i128 { regret(@price, @spare, @best.relief) }
@@ -82,22 +90,19 @@ fn Search.run(edit self, candidates: [Candidate], limit: i128) {
   @note_improvement()
   @links.clear()
   @links.push(Trail {})
-  @near.clear()
-  @near.push(State {})
-  @far.clear()
-  @far.push(State {})
+  @near.restart()
+  @far.restart()
 
   var at = @add_up_free_steps()
   while at < @steps.size and @steps[at].candidate.least_regret <= @max_regret {
-    @drop_hopeless(@steps[at])
-    if @near.is_empty() or @far.is_empty() { return }
+    @drop_hopeless(at)
+    if @near.size == 0 or @far.size == 0 { return }
 
     if @sums is none and @near.size > @far.size { swap(edit @near, edit @far) }
-    states.link(edit @near, edit @links)
+    @near.link(edit @links)
     if @has_sibling(at) {
       // A group makes one move at most, so both of its moves start from the same states.
-      @sources.clear()
-      @sources.extend(@near)
+      @sources.copy_of(@near)
       @try_step(at, from_sources: false)
       @try_step(at + 1, from_sources: true)
       at += 2
@@ -119,11 +124,17 @@ fn Search.list_steps(edit self, candidates: [Candidate], limit: i128) {
     (each, liters) = (F64(candidate.regret), F64(candidate.move.liters))
     edit side = if liters > 0.0 { taking } else { giving }
     side = Cheapest {
-      each: min(side.each, each),
-      per_liter: min(side.per_liter, each / liters.abs()),
+      each: smaller(side.each, each),
+      per_liter: smaller(side.per_liter, each / liters.abs()),
     }
 
-    @steps.push(Step { candidate, taking, giving })
+    @steps.push(Step {
+      candidate,
+      regret: each,
+      least_regret: F64(candidate.least_regret),
+      taking,
+      giving,
+    })
   }
 
   @steps.reverse()
@@ -168,6 +179,7 @@ fn Search.add_up_free_steps(edit self) -> Size {
 
 fn Search.note_improvement(edit self) {
   @max_loss = min(@max_loss, @loss())
+  @rough_loss = with_margin(@max_loss)
   @tighten(1, 1)
   @has_used_divisors = false
 }
@@ -183,6 +195,7 @@ inline fn Search.tighten(edit self, liter_step: Int, relief_step: Int) {
   most_water = @spare.floor_div(liter_step) * liter_step
   lower = max(regret(@price, most_water, more_relief), regret(@price, less_water, @best.relief))
   @max_regret = min(@max_regret, lower)
+  @rough_regret = with_margin(@max_regret)
 }
 
 // Equipment is often sized by the cow, so that many moves tie and all are multiples of one amount.
@@ -215,12 +228,13 @@ inline fn with_margin(limit: i128) -> F64 { F64(limit) * (1.0 + 1e-9) }
 
 // Every pair of states has been compared with the best, so a state is only of use if it can afford
 // another move, and can be brought close to the allowance.
-fn Search.drop_hopeless(edit self, step: Step) {
+fn Search.drop_hopeless(edit self, at: Size) {
+  step = @steps[at]
   var prospects = Prospects {
-    max_regret: with_margin(@max_regret) - F64(step.candidate.least_regret),
-    max_loss: with_margin(@max_loss),
-    min_liters: @spare - @far[@far.size - 1].liters,
-    max_liters: @spare - @far[0].liters,
+    max_regret: @rough_regret - step.least_regret,
+    max_loss: @rough_loss,
+    min_liters: @spare - @far.items()[@far.size - 1].liters,
+    max_liters: @spare - @far.items()[0].liters,
     unused_liter: F64(@price.relief),
     taking: step.taking,
     giving: step.giving,
@@ -231,11 +245,11 @@ fn Search.drop_hopeless(edit self, step: Step) {
     prospects.max_liters = @spare - sums.lowest * @unit.liters
   }
 
-  states.keep_promising(edit @near, prospects)
-  if @sums is none and not @near.is_empty() {
-    prospects.min_liters = @spare - @near[@near.size - 1].liters
-    prospects.max_liters = @spare - @near[0].liters
-    states.keep_promising(edit @far, prospects)
+  @near.keep_promising(prospects)
+  if @sums is none and @near.size > 0 {
+    prospects.min_liters = @spare - @near.items()[@near.size - 1].liters
+    prospects.max_liters = @spare - @near.items()[0].liters
+    @far.keep_promising(prospects)
   }
 }
 
@@ -244,22 +258,31 @@ fn Search.try_step(edit self, at: Size, from_sources: Bool) {
   if lost > @max_regret { return }
 
   trail = Trail { last: u32(at + 1) }
-  step = State { liters: move.liters, relief: move.relief, regret: F64(lost), trail }
-  sources = if from_sources { @sources[..] } else { @near[..] }
-  states.add_step(sources, step, with_margin(@max_regret), edit @moved)
+  step = State { liters: move.liters, relief: move.relief, regret: @steps[at].regret, trail }
+  if from_sources {
+    @moved.take_step(@sources, step, @rough_regret)
+  } else {
+    @moved.take_step(@near, step, @rough_regret)
+  }
+
   if @best_pair() is some(answer) {
     @best = answer
     @note_improvement()
   }
 
-  states.merge(@near, @moved, edit @merged)
-  swap(edit @near, edit @merged)
+  // Late in a search, few of these can afford yet another move.
+  @moved.keep_within(@rough_regret - @steps[at].least_regret)
+  if @moved.size > 0 {
+    @merged.merge(@near.items(), @moved.items())
+    swap(edit @near, edit @merged)
+  }
 }
 
 // Pairs each moved state with the most that still fits, and returns any answer that beats the best.
 fn Search.best_pair(self) -> Answer? {
+  hint.no_inline()
   var found: Answer? = none, relief = @best.relief
-  (moved, far, spare) = (@moved[..], @far[..], @spare)
+  (moved, far, spare) = (@moved.items(), @far.items(), @spare)
   if @sums is some(sums) {
     for state in moved {
       units = sums.at_most((spare - state.liters).floor_div(@unit.liters)) else break
@@ -273,18 +296,17 @@ fn Search.best_pair(self) -> Answer? {
     return found
   }
 
-  var at = 0, end = far.size
-  while at < moved.size and end > 0 {
-    (state, other) = (moved[at], far[end - 1])
-    liters = state.liters + other.liters
-    fits = liters <= spare
-    if fits & (state.relief + other.relief >= relief) {
+  var end = far.size
+  for state in moved {
+    end = states.count_within(far[..end], spare - state.liters)
+    if end == 0 { break }
+
+    other = far[end - 1]
+    if state.relief + other.relief >= relief {
       relief = state.relief + other.relief
+      liters = state.liters + other.liters
       @consider(Answer { liters, relief, trails: (state.trail, other.trail) }, edit found)
     }
-
-    at += Int(fits)
-    end -= Int(not fits)
   }
 
   found
