@@ -73,17 +73,23 @@ test "hours with no weather can't make the formula fail" {
   expect samples.forecasts([empty], day, "ln(rh)").size == 1
 }
 
+fn weather_of(days: [Day]) -> Weather {
+  var weather = Weather()
+  for day in days { weather.push(day) }
+  weather
+}
+
 test "the check before printing fails on the first bad day, however late" {
   var rng = random.new(1), days = List.filled_by(40, _ => samples.day(edit rng, [7]))
   stress = formula.parse(each("sqrt(t + 20)", "ln(t + 20)", "t * 15000"))
-  check([north], Weather.of(days), stress)
+  check([north], weather_of(days), stress)
 
   for at in [19, 38] {
     days[at].date = time.Date { year: 2027, month: 1, day: at / 2 }
     days[at].temperature[7] = -80.0
   }
 
-  expect check([north], Weather.of(days), stress) fails BadStress {
+  expect check([north], weather_of(days), stress) fails BadStress {
     date: time.Date { day: 9, .. },
     ..,
   }

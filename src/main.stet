@@ -11,6 +11,7 @@ import ./relay { Batches }
 import ./report { Report }
 import ./schedule { Liters, Schedule }
 import ./sheet { Invalid }
+import ./tidy_weather
 import ./weather { Weather }
 
 // Chooses fans, misting or soaking for each barn and hour, within each day's water.
@@ -39,13 +40,47 @@ fn load<T: Owned>(file: cli.File, parse: fn(Str) -> T fails Invalid) -> T {
   parse(text) catch e { fail Invalid { message: "{file.text()}: {e.message}" } }
 }
 
+const piece_bytes = 32 * 1024
+
+// Returns none if it can't, for whatever reason. `load` then reads the file again and says what's
+// wrong, so this mustn't open a pipe.
+fn read_tidy_weather(path: Path) -> Weather? {
+  whole = {
+    stat = try io.stat(path)
+    if stat.kind is not :file { return none }
+
+    file = io.open(path)
+    file.fail_if_changed(() => {
+      size = file.size()
+      cores.fold(
+        tidy_weather.pieces(size, piece_bytes),
+        :in_order,
+        Weather(size / tidy_weather.bytes_per_day),
+        piece => {
+          bytes = file.read_exact(piece.start, piece.end - piece.start) else fail Untidy {}
+          piece.parse(bytes) else fail Untidy {}
+        },
+        (edit days, take later) => {
+          if not days.append(later) { fail Untidy {} }
+        },
+      )
+    })
+  } catch _ {
+    return none
+  }
+
+  if whole.day_count() == 0 { none } else { whole }
+}
+
+type Untidy {}
+
 type Inputs { barns: List<Barn>, weather: Weather, stress: Formula, exceptions: allowances.ByDate }
 
 // Every mistake is found here, so that one on a late day leaves no partial schedule.
 fn read_inputs(options: Options) -> Inputs {
   stress = formula.parse(options.stress) catch e { fail Invalid { message: "--stress: {e}" } }
   herd = load(options.barns, barns.parse)
-  days = load(options.weather, weather.parse)
+  days = read_tidy_weather(options.weather.path()) else load(options.weather, weather.parse)
   exceptions: allowances.ByDate = if options.allowances is some(file) {
     load(file, allowances.parse)
   } else {

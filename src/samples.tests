@@ -4,7 +4,7 @@ import time
 import ./barns { Barn }
 import ./forecast { Forecast, Forecaster }
 import ./formula
-import ./weather { Day }
+import ./weather { Day, Weather }
 
 pub const north = Barn {
   name: "North",
@@ -61,4 +61,8 @@ pub fn forecasts(barns: [Barn], weather: Day, source: Str) -> List<Forecast> {
   var forecaster = Forecaster(barns, stress)
   forecaster.run(weather)
   forecaster.forecasts
+}
+
+pub fn days_in(weather: Weather) -> List<Day> {
+  List.filled_by(weather.day_count(), at => weather.day(at))
 }
