@@ -1,7 +1,7 @@
 // Lets several cores take batches of work, and print them in order.
 //
-// Each core prints its own batches. Having another core print them took half as long again, since
-// the text then has to move between caches, and back when its buffer is reused.
+// Each core prints its own batches. Handing them to another core is slower, since the text then has
+// to move between caches, and back when its buffer is reused.
 import io
 import serving
 import tasks
@@ -35,6 +35,7 @@ pub fn Dealer.next(edit self) -> Size? {
 // One core's part in the relay.
 pub type Runner {
   batch_bytes: Size,
+  max_looks: Size,
   pub text: Buffer = Buffer(),
   batch: Size? = none,                        // the one that `text` is for
   finished: Deque<(Size, Buffer)> = Deque(),  // waiting for their turns
@@ -44,10 +45,11 @@ pub type Runner {
 // A core can finish this many batches before it has to wait for the first one's turn.
 const max_finished = 2
 
-// A turn usually comes sooner than a sleeping core would wake, so it looks this many times first.
-const looks_before_sleeping = 300_000
-
-pub fn Runner.new(batch_bytes: Size) -> Runner { Runner { batch_bytes } }
+// A turn usually comes sooner than a sleeping core would wake, so a core first looks for it
+// `max_looks` times, which by default takes about a millisecond.
+pub fn Runner.new(batch_bytes: Size, max_looks: Size = 300_000) -> Runner {
+  Runner { batch_bytes, max_looks }
+}
 
 // Ends the batch whose output is in `text`, and starts another. Returns none once there are no more
 // and this core's have all been printed.
@@ -75,7 +77,7 @@ pub fn Runner.print_ready(edit self) {
 fn Runner.print_next(edit self) -> Bool {
   (batch, _) = @finished.first() else return false
   var looks = 0
-  while looks < looks_before_sleeping and not is_turn_of(batch) { looks += 1 }
+  while looks < @max_looks and not is_turn_of(batch) { looks += 1 }
   if not turn_changed.wait_until(forever, () => is_turn_of(batch)) { return false }
 
   @print_first()

@@ -60,7 +60,7 @@ pub fn States.copy_of(edit self, other: States) {
 }
 
 inline fn States.refill(edit self, most: Size, fill: fn(edit [State]) -> Size) {
-  if @room.size < most { @room.grow_to(most + most / 2 + 16, State {}) }
+  if @room.size < most { @room.grow_to(most + 16, State {}) }
   @size = fill(edit @room[..most])
 }
 

@@ -20,8 +20,25 @@ awk 'BEGIN {
       }
 }' > weather.csv
 
-"$PROGRAM" barns.csv weather.csv --water 3000007 --comfort 68 --danger 80 \
-  --stress '1.8*t + 32 - (0.55 - 0.0055*rh) * (1.8*t - 26) - wind' > schedule
+schedule_from() {
+  "$PROGRAM" barns.csv "$1" --water 3000007 --comfort 68 --danger 80 \
+    --stress '1.8*t + 32 - (0.55 - 0.0055*rh) * (1.8*t - 26) - wind'
+}
+
+schedule_from weather.csv > schedule
+
+# The cores and the quick reader change nothing. Spaces send a file to the CSV library.
+(STET_CORES=1 && export STET_CORES && schedule_from weather.csv) | cmp - schedule
+sed 's/,/, /g' weather.csv > spaced.csv
+schedule_from spaced.csv | cmp - schedule
+
+# Every core stops when output is lost.
+{ schedule_from weather.csv || echo $? > code; } | head -n 1 > /dev/null
+test "$(cat code)" = 141
+if [ -w /dev/full ]; then
+  schedule_from weather.csv > /dev/full 2> /dev/null || echo $? > code
+  test "$(cat code)" = 3
+fi
 
 tr -d , < schedule | awk '
   function check(holds, problem) { if (!holds) { print "line " NR ": " problem; failed = 1; exit 1 } }
