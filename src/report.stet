@@ -122,11 +122,11 @@ simd fn Chosen.find(
   hours: HourSet,
   threshold: Hundredths,
 ) {
-  tested claim every hour: time.Hour {
+  claim every hour: time.Hour {
     @dangerous.has(hour) == (hours.has(hour) and forecast.stress(modes[hour], hour) >= threshold)
   }
 
-  tested claim every hour: time.Hour {
+  claim every hour: time.Hour {
     @beyond_equipment.has(hour)
       == every mode: ModeNumber { forecast.stress(mode, hour) >= threshold }
   }

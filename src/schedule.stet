@@ -16,17 +16,16 @@ pub type Schedule {
   pub readonly forecasts: [Forecast],
   pub readonly modes: List<Modes>,
 }
-  tested claim @modes.size == @forecasts.size
+  claim @modes.size == @forecasts.size
   // The day's water never exceeds its allowance.
-  tested claim @liters
-    == range_list(0, @modes.size).sum(barn => water(@forecasts[barn], @modes[barn]))
-  tested claim @liters <= @allowance
+  claim @liters == range_list(0, @modes.size).sum(barn => water(@forecasts[barn], @modes[barn]))
+  claim @liters <= @allowance
   // A mode is never chosen when a cheaper one cools at least as well.
-  tested claim every barn, modes in @modes {
+  claim every barn, modes in @modes {
     every hour, mode in modes { not is_wasteful(@forecasts[barn], hour, mode) }
   }
   // No cows are left worse off than with fans alone.
-  tested claim every barn, modes in @modes {
+  claim every barn, modes in @modes {
     every hour, mode in modes {
       @forecasts[barn].stress(mode, hour) <= @forecasts[barn].stress(Mode.fans.number(), hour)
     }
@@ -52,11 +51,11 @@ pub fn Schedule.new(
   comfort: Stress,
   allowance: Liters,
 ) -> Schedule {
-  tested claim result.allowance == allowance and result.hours == hours
-  tested claim identical(result.forecasts, forecasts)
+  claim result.allowance == allowance and result.hours == hours
+  claim identical(result.forecasts, forecasts)
 
   // No water goes to an empty barn, or to cows that fans keep comfortable.
-  tested claim every barn, modes in result.modes {
+  claim every barn, modes in result.modes {
     every hour, mode in modes {
       if forecasts[barn].cows == 0
           or forecasts[barn].stress(Mode.fans.number(), hour) <= comfort.units {
@@ -71,7 +70,11 @@ pub fn Schedule.new(
   picks = knapsack.solve(rows, hours, allowance)
   modes = List.filled_by(forecasts.size, barn => modes_for(forecasts[barn], level, picks[barn]))
   var liters = 0
-  for barn in 0..modes.size { liters += liters_for(forecasts[barn], modes[barn]) }
+  for barn in 0..modes.size {
+    invariant liters == range_list(0, barn).sum(each => water(forecasts[each], modes[each]))
+
+    liters += liters_for(forecasts[barn], modes[barn])
+  }
 
   // The search isn't proved, so its answer is checked.
   if liters > allowance { panic("the search overspent the allowance") }
@@ -101,8 +104,15 @@ simd fn modes_for(forecast: Forecast, comfort: Hundredths, picks: [Pick; hours_p
 }
 
 simd fn liters_for(forecast: Forecast, modes: Modes) -> Int {
+  claim result == water(forecast, modes)
+
   var liters: i32 = 0
-  for hour in 0..hours_per_day { liters += forecast.liters(modes[hour], hour) }
+  for hour in 0..hours_per_day {
+    invariant liters == range_list(0, hour).sum(each => Int(forecast.liters(modes[each], each)))
+
+    liters += forecast.liters(modes[hour], hour)
+  }
+
   liters
 }
 
