@@ -172,6 +172,7 @@ inline fn liters_above_in_part(upgrades: [Upgrades], efficiency: Efficiency) -> 
 
   var sums = [i32(0); hours_per_day]
   for at, each in upgrades {
+    // This is why a part has 1,000 rows, and it spares the vector code its overflow guards.
     invariant every hour in 0..hours_per_day { 0 <= sums[hour] <= 2_000_000 * at }
 
     for hour in 0..hours_per_day {

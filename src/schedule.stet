@@ -107,11 +107,7 @@ simd fn liters_for(forecast: Forecast, modes: Modes) -> Int {
   claim result == water(forecast, modes)
 
   var liters: i32 = 0
-  for hour in 0..hours_per_day {
-    invariant liters == range_list(0, hour).sum(each => Int(forecast.liters(modes[each], each)))
-
-    liters += forecast.liters(modes[hour], hour)
-  }
+  for hour in 0..hours_per_day { liters += forecast.liters(modes[hour], hour) }
 
   liters
 }
