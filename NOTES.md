@@ -16,6 +16,7 @@
 ## Other rules
 - Each barn-hour's water is rounded up to a whole liter.
 - Stress is rounded to hundredths before anything is compared, so a formula with a very small scale should be multiplied up.
+- Among schedules that relieve as much with as little water, the choice is fixed by the input, and doesn't depend on the number of cores.
 - Water that a day doesn't use isn't carried over.
 - Weather rows may come in any order and skip hours. Only the hours that are given are scheduled, and a partial day has its whole allowance.
 - A repeated hour is refused, so weather that spans a clock change has to be in standard time. A repeated allowance date or barn name is refused too, and names are compared ignoring case.

@@ -50,7 +50,13 @@ The barn model is a steady balance of heat and moisture at sea level. Its consta
 - **Misting** cools the incoming air toward its wet-bulb temperature. No more is sprayed than would saturate the air, so where an hour's liters are below the misters' rating, cycle them to use just that much.
 - **Soaking** uses the soakers' full rating. The drying coat cools the cow herself, which is counted as a lower `t`.
 
-The model and the formula run in SIMD loops, with a lane for each hour of a day. A year of 100 barns takes about a second. The search for the best schedule is exact, so it slows down when many choices nearly tie: the slowest such year that we tried took about 10 seconds.
+## Speed
+The model and the formula run in SIMD loops, with a lane for each hour and mode of a barn's day. Days are shared among up to 8 cores and printed as they're ready, after every check of the input, so bad input leaves no partial schedule. To use fewer cores, set `STET_CORES`.
+
+On four cores, ten years of 40 barns take about 0.1 seconds and 10 MB, and most of that time is the kernel writing the 190 MB schedule. `python3 bench/load.py tmp/dairy` times it. These cost more:
+- A weather file is quickest if it has just the four columns in the order above, dates in order, and no spaces, quotes or blank lines.
+- A formula that might have no value in range, or that uses `exp`, `ln` or a power other than 2, is first tried on every day.
+- The search for the best schedule is exact, so it slows down when many choices nearly tie. The slowest such ten years that we tried took about a second and 40 MB.
 
 ## What's proved and what's tested
 **Proved,** for whatever stress and water figures the model gives:
@@ -60,9 +66,11 @@ The model and the formula run in SIMD loops, with a lane for each hour of a day.
 - Each barn-hour that's forecast gets exactly one mode.
 - An hour counts as dangerous exactly when its stress reaches `--danger`, and as "no mode cools enough" exactly when every mode's does.
 
-**Checked on every run:** a day's water, in whole liters, never exceeds its allowance. It's proved that no schedule can get past this check, which would stop the program. That the search always passes it is only tested.
+**Checked on every run:** a day's water, in whole liters, never exceeds its allowance. It's proved that no schedule can get past this check, which would stop the program, though earlier days may have been printed by then. That the search always passes it is only tested.
 
 **Only tested:**
 - Stress figures are within **0.005001** of a plain scalar version's, of which 0.005 is rounding to hundredths. That's tested with three formulas. Temperature and humidity are within 0.000001 out to the ends of their inputs' ranges, so another formula is off by only as much as it magnifies that.
-- No other schedule is better, by comparison with brute force and with a textbook knapsack table.
-- Reading the files and the formula, forecasting every barn and hour, and printing the schedule and its dangerous hours.
+- No other schedule is better, by comparison with brute force and with a textbook knapsack table. Among equally good ones, it picks the one that a plain version does.
+- Reading the files and the formula, and forecasting every barn and hour.
+- A formula with no value for some hour is refused before anything is printed.
+- Grouping the dangerous hours, and printing the days in order, with the same bytes as a plain version.
