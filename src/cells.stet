@@ -1,6 +1,5 @@
 // Tables of ready-made text, so that a figure is printed by a load and a store. Each cell is a few
 // characters in a little-endian number.
-import arrays
 import ./barns { HourlyLiters }
 import ./forecast { Hundredths }
 
@@ -19,6 +18,13 @@ pub fn word(text: Str) -> u64 { text.pad_start(8).bytes.load_le64(0) }
 
 fn half_word(text: Str) -> u32 { text.pad_start(4).bytes.load_le32(0) }
 
+// An array's size is part of its type, so indexing it by a ranged number needs no guard.
+pub fn table_of<T: Plain, n>(cell: fn(Int) -> T) -> [T; n] {
+  var cells = [cell(0); n]
+  for at in 1..n { cells[at] = cell(at) }
+  cells
+}
+
 pub fn clock(hour: Int) -> Text { "{hour.zero_pad(2)}:00" }
 
 // A figure's digits are printed in groups of three. These say where each kind starts in `groups`.
@@ -29,7 +35,7 @@ const blank = 3100
 
 pub type Group = u32 where it <= blank
 
-const groups: [u32; blank + 1] = arrays.filled_by(at => half_word(match at / 1000 {
+const groups: [u32; blank + 1] = table_of(at => half_word(match at / 1000 {
   0 => "{at}"
   1 => ",{(at - after_comma).zero_pad(3)}"
   2 => "-{at - negative}"
@@ -63,7 +69,7 @@ const below_zero = 1024
 
 pub type Temperature = i32 where 0 <= it < 2 * below_zero
 
-pub const temperatures: [u64; 2 * below_zero] = arrays.filled_by(at => {
+pub const temperatures: [u64; 2 * below_zero] = table_of(at => {
   tenths = at % below_zero
   word("{if at >= below_zero { "-" } else { "" }}{tenths / 10}.{tenths % 10}")
 })
@@ -78,4 +84,4 @@ pub inline fn temperature(celsius: F64) -> F64 {
 
 pub type Percent = i32 where 0 <= it <= 100
 
-pub const percents: [u64; 101] = arrays.filled_by(percent => word("{percent}  "))
+pub const percents: [u64; 101] = table_of(percent => word("{percent}  "))

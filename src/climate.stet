@@ -3,7 +3,6 @@
 // Each hour is a steady state. Outdoor air is misted as it comes in, and then takes up the cows'
 // heat and moisture. Here "moisture" is kilograms of vapor for each kilogram of dry air, and a
 // liter of water is a kilogram.
-import hint
 import ./barns { Barn }
 import ./hours { Hourly, Lanes, all_day, hours_per_day, lanes }
 
@@ -105,7 +104,6 @@ pub fn Model.new(barn: Barn) -> Model {
 
 // Returns the liters that the misters spray.
 pub simd fn Model.inside(self, outdoors: Outdoors, edit air: Air) -> Hourly {
-  hint.no_inline()
   var liters = all_day(0.0), moisture: Lanes = [0.0; lanes]
   for hour in 0..hours_per_day {
     // Misters are cycled so as to spray no more than would saturate the air.

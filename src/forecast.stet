@@ -1,6 +1,5 @@
 // Forecasts what each cooling mode would do in each barn and hour. Stress and water leave here as
 // exact numbers, so that the schedule's rules hold for the figures that are printed.
-import hint
 import parallel
 import time
 import ./barns { Barn, Cows, HourlyLiters }
@@ -137,7 +136,6 @@ inline fn round_up(liters: Hourly, edit whole: [HourlyLiters; hours_per_day]) {
 
 // Returns the first of the hours' lanes that has no value or is out of range, if there is one.
 simd fn to_hundredths(stresses: Lanes, hours: HourSet, edit rounded: [Hundredths; lanes]) -> Size? {
-  hint.no_inline()
   for mode in 0..3 {
     first = mode * hours_per_day
     var units = all_day(0.0)

@@ -1,6 +1,5 @@
 // The manager's formula for heat stress. It's compiled to steps for a stack machine whose values
 // are a barn's whole day under every mode, so that choosing a step is paid for once in 72 lanes.
-import hint
 import scan
 import ./hours { Lanes, lanes }
 
@@ -221,7 +220,6 @@ pub simd fn Formula.evaluate(
   wind: F64,
   edit stack: Stack,
 ) {
-  hint.no_inline()
   edit values = stack.values[..]
   var size: Size = 0
   for instruction in @instructions {
@@ -248,7 +246,6 @@ inline fn set(edit values: Lanes, value: fn(F64, Lane) -> F64) {
 }
 
 simd fn apply_unary(operator: Unary, edit values: Lanes) {
-  hint.no_inline()
   match operator {
     :negate => set(edit values, (value, _) => -value)
     :square => set(edit values, (value, _) => value * value)
@@ -271,9 +268,8 @@ inline fn apply_binary(operator: Binary, edit left: Lanes, right: Lanes) {
   }
 }
 
-// This is long, and would slow every formula down if it were inlined.
+// This is long, so it's kept out of the loop that every formula runs.
 simd fn raise(edit left: Lanes, right: Lanes) {
-  hint.no_inline()
   set(edit left, (value, lane) => value.pow(right[lane]))
 }
 

@@ -1,6 +1,4 @@
 // Writes a day's schedule, and the hours that it leaves dangerous.
-import arrays
-import hint
 import time
 import unicode
 import ./barns { Barn, HourlyLiters }
@@ -202,7 +200,7 @@ fn Layout.line(
 }
 
 const hours_and_modes: [Block; 3 * hours_per_day] =
-  arrays.filled_by(at => { block_of("{clock(at / 3)}  {Mode.all[at % 3].name}") })
+  cells.table_of(at => { block_of("{clock(at / 3)}  {Mode.all[at % 3].name}") })
 
 const endings: [u64; 2] = [cells.word("\n       "), cells.word("  DANGER")]
 
@@ -225,7 +223,6 @@ type Start = i32 where 0 <= it < 3 * hours_per_day
 type Ending = i32 where 0 <= it <= 1
 
 simd fn Places.find(edit self, forecast: Forecast, modes: Modes, chosen: Chosen) {
-  hint.no_inline()
   for hour in 0..hours_per_day {
     (thousands, rest) = cells.liters(chosen.liters[hour])
     @thousands[hour] = thousands
@@ -252,7 +249,6 @@ simd fn find_air(
   edit temperatures: [cells.Temperature; hours_per_day],
   edit percents: [cells.Percent; hours_per_day],
 ) {
-  hint.no_inline()
   var celsius = all_day(0.0), humidity = all_day(0.0)
   for hour in 0..hours_per_day {
     celsius[hour] = forecast.temperature(modes[hour], hour)
@@ -279,8 +275,6 @@ simd fn write_rows(
   places: Places,
 ) -> Size {
   require out.size >= hours_per_day * (name_size + row_room)
-
-  hint.no_inline()
 
   // The usual shape gets a copy of the loop in which every offset is a constant.
   if name_size <= block and hours == whole_day and layout == usual_layout {
@@ -424,7 +418,7 @@ const spaces = block_of("")
 type Remedy { bytes: [u8; 24], size: Size }
 
 fn Remedy.new(text: Str) -> Remedy {
-  Remedy { bytes: arrays.filled_by(at => text.pad_end(24).bytes[at]), size: text.size }
+  Remedy { bytes: cells.table_of(at => text.pad_end(24).bytes[at]), size: text.size }
 }
 
 const remedies = [Remedy("more water would fix it\n"), Remedy("no mode cools enough\n")]

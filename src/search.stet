@@ -10,7 +10,6 @@
 //
 // Of equally good answers, the one whose last move comes earliest wins, then its last but one, and
 // so on.
-import hint
 import ./candidates { Candidate, Candidates, regret }
 import ./hours { HourSet }
 import ./knapsack { Move, Picks, Row }
@@ -280,7 +279,6 @@ fn Search.try_step(edit self, at: Size, from_sources: Bool) {
 
 // Pairs each moved state with the most that still fits, and returns any answer that beats the best.
 fn Search.best_pair(self) -> Answer? {
-  hint.no_inline()
   var found: Answer? = none, relief = @best.relief
   (moved, far, spare) = (@moved.items(), @far.items(), @spare)
   if @sums is some(sums) {
@@ -315,7 +313,6 @@ fn Search.best_pair(self) -> Answer? {
 // The answer has as much relief as any so far. It can only win a tie with one from the same step,
 // since the best one's last move came earlier.
 fn Search.consider(self, answer: Answer, edit found: Answer?) {
-  hint.no_inline()
   rival = found else @best
   if answer.relief > rival.relief or answer.liters < rival.liters {
     found = answer

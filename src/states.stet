@@ -2,8 +2,6 @@
 // and relief. These loops are the search's hot ones, and their choices are as good as random, so
 // they're written without branches.
 
-import hint
-
 // A set of moves, as the number of the last one and the link that has the rest. Number 0 is no
 // move, and link 0 is the empty set.
 pub data Trail { last: u32 = 0, earlier: u32 = 0 }
@@ -65,7 +63,6 @@ inline fn States.refill(edit self, most: Size, fill: fn(edit [State]) -> Size) {
 }
 
 pub fn States.keep_promising(edit self, prospects: Prospects) {
-  hint.no_inline()
   Prospects { max_regret, max_loss, min_liters, max_liters, unused_liter, taking, giving } =
     prospects
   edit items = @room[..@size]
@@ -98,7 +95,6 @@ inline fn keep_if_within(edit items: [State], at: Size, edit kept: Size, max_reg
 }
 
 pub fn States.keep_within(edit self, max_regret: F64) {
-  hint.no_inline()
   edit items = @room[..@size]
   var kept: Size = 0
   for at in 0..items.size { keep_if_within(edit items, at, edit kept, max_regret) }
@@ -107,7 +103,6 @@ pub fn States.keep_within(edit self, max_regret: F64) {
 
 // Fills this with the states that one more move makes from the sources, if they can afford it.
 pub fn States.take_step(edit self, sources: States, step: State, max_regret: F64) {
-  hint.no_inline()
   @refill(sources.size, (edit room) => {
     var count: Size = 0
     for source in sources.items() {
@@ -128,7 +123,6 @@ pub fn States.take_step(edit self, sources: States, step: State, max_regret: F64
 
 // Moves each state's last move into a link, so that it has room for another.
 pub fn States.link(edit self, edit links: List<Trail>) {
-  hint.no_inline()
   var count = u32(links.size)
   links.grow_by(@size, Trail {})
   edit room = links[..]
@@ -145,12 +139,10 @@ pub fn States.link(edit self, edit links: List<Trail>) {
 // Leaves out any state that uses as much water as another for no more relief. In a tie, the one in
 // `kept` stays.
 pub fn States.merge(edit self, kept: [State], moved: [State]) {
-  hint.no_inline()
   @refill(kept.size + moved.size, (edit room) => {
     var a: Size = 0, b: Size = 0, count: Size = 0, most_relief = Int.min_value()
     while a < kept.size and b < moved.size {
       is_kept = if kept[a].liters == moved[b].liters {
-        hint.cold_path()
         kept[a].relief >= moved[b].relief
       } else {
         kept[a].liters < moved[b].liters
