@@ -1,4 +1,6 @@
+import random
 import ./climate { fans_at, misting_at, soaking_at }
+import ./samples
 
 const noon = 12
 const only_noon = HourSet { bits: 1 << noon }
@@ -82,4 +84,97 @@ test "no schedule within the allowance is better" (sketches: [Sketch; 5], thirds
   chosen = List.filled_by(slots.size, at => load_and_liters(slots[at], picked[at]))
   expect (chosen.sum(each => each.0), chosen.sum(each => each.1))
     == best_by_trying(slots, 3 * thirds)
+}
+
+// What each mode would leave and use in one barn and hour, as its heat load and its liters.
+type Outcomes = List<(Int, Int)>
+
+// Reads the lanes themselves, and not through the methods that the schedule and its claims use.
+fn outcomes_of(forecast: Forecast, hour: time.Hour, comfort: Stress) -> Outcomes {
+  liters = [0, Int(forecast.misting_liters[hour]), Int(forecast.soaking_liters)]
+  List.filled_by(3, mode => {
+    (forecast.cows * max(forecast.stresses[24 * mode + hour] - comfort.units, 0), liters[mode])
+  })
+}
+
+// Returns the least heat load that each allowance from 0 to `most` can leave, by a textbook table.
+fn least_loads(slots: [Outcomes], most: Size) -> List<Int> {
+  var least = List.filled(most + 1, 0)
+  for outcomes in slots {
+    least = List.filled_by(most + 1, allowance => {
+      var best = Int.max_value()
+      for (load, liters) in outcomes {
+        if liters <= allowance { best = min(best, load + least[allowance - liters]) }
+      }
+
+      best
+    })
+  }
+
+  least
+}
+
+// Tries some allowances, from none up to one that buys everything.
+fn expect_best_schedules(edit rng: random.Rng, day: [Forecast], hours: HourSet, comfort: Stress) {
+  slots = day.flat_map(forecast => hours.list().map(hour => outcomes_of(forecast, hour, comfort)))
+  plenty = slots.sum(outcomes => max(outcomes[1].1, outcomes[2].1))
+  least = least_loads(slots, plenty)
+  for allowance in [0, plenty] + List.filled_by(12, _ => rng.between(0, rng.between(0, plenty))) {
+    plan = Schedule(day, hours, comfort, allowance)
+    picked = plan.modes.flat_map(barn => hours.list().map(hour => barn[hour]))
+    chosen = List.filled_by(slots.size, at => slots[at][picked[at]])
+    expect chosen.sum(each => each.0) == least[allowance]
+    expect chosen.sum(each => each.1) == least.find(least[allowance])
+    expect chosen.sum(each => each.1) == plan.liters
+  }
+}
+
+fn some_hours(edit rng: random.Rng) -> List<time.Hour> {
+  rng.sample(samples.every_hour, min(rng.between(1, 32), 24))
+}
+
+// How far the stresses are from comfort, in hundredths. The closer they are, the more ties.
+table Spread | units: Int {
+  tied       | 2
+  close      | 30
+  wide       | 5000
+}
+
+test "no schedule for a day of several barns is better" (seed: u64, spread: Spread) {
+  var rng = random.new(seed), hours = HourSet {}
+  for hour in some_hours(edit rng) { hours.add(hour) }
+  day = List.filled_by(rng.between(1, 5), _ => {
+    var forecast = Forecast { cows: rng.below(7), soaking_liters: i32(rng.below(12)) }
+    for hour in hours.list() {
+      forecast.misting_liters[hour] = i32(rng.below(12))
+      for first in [fans_at, misting_at, soaking_at] {
+        forecast.stresses[first + hour] = i32(6800 + rng.between(-spread.units / 2, spread.units))
+      }
+    }
+
+    forecast
+  })
+
+  expect_best_schedules(edit rng, day, hours, 68)
+}
+
+// The herds are small, to keep the table short. Those that are sized by the cow give many ties.
+test "no schedule for the model's own forecasts is better" (seed: u64) {
+  var rng = random.new(seed)
+  weather = samples.day(edit rng, some_hours(edit rng))
+  soak_per_cow = if rng.chance(0.5) { 11.0 } else { 0.0 }
+  herd = List.filled_by(rng.between(2, 4), _ => {
+    barn = samples.barn_for(rng.between(1, 6), soak_per_cow)
+    if rng.chance(0.5) { barn } else { barns.Barn { ..barn, mist_l_per_h: 60.0 * rng.float() } }
+  })
+
+  day = samples.forecasts(herd, weather, samples.index_formula)
+  expect_best_schedules(edit rng, day, weather.hours, Stress(rng.between(55, 85)))
+}
+
+test "the table agrees with trying every schedule" (sketches: [Sketch; 5], thirds: Few) {
+  slots = sketches.map(each => slot_of(each.cows, each.fans, each.misting, each.soaking))
+  least = least_loads(slots.map(slot => outcomes_of(slot, noon, 68)), 3 * thirds)
+  (load, liters) = best_by_trying(slots, 3 * thirds)
+  expect least[3 * thirds] == load and least.find(load) == liters
 }
