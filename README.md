@@ -69,7 +69,7 @@ On four cores, ten years of 40 barns take about 0.1 seconds and 10 MB, and most 
 **Checked on every run:** a day's water, in whole liters, never exceeds its allowance. It's proved that no schedule can get past this check, which would stop the program, though earlier days may have been printed by then. That the search always passes it is only tested.
 
 **Only tested:**
-- Stress figures are within **0.005001** of a plain scalar version's, of which 0.005 is rounding to hundredths. That's tested with three formulas. Temperature and humidity are within 0.000001 out to the ends of their inputs' ranges, so another formula is off by only as much as it magnifies that.
+- Stress figures are within **0.005001** of a plain scalar version's, of which 0.005 is rounding to hundredths. The rest allows for a formula that magnifies the model's error up to 100 times, since temperature and humidity are within 0.00000001 out to the ends of their inputs' ranges. A steeper formula is off by only as much as it magnifies that. This is tested from the files to the printed figure, with random formulas, barns and weather.
 - No other schedule is better, by comparison with brute force and with a textbook knapsack table. Among equally good ones, it picks the one that a plain version does.
 - Reading the files and the formula, and forecasting every barn and hour.
 - A formula with no value for some hour is refused before anything is printed.

@@ -3,7 +3,7 @@ import ./barns
 import ./plain
 import ./samples { north }
 
-const tolerance = 1e-6
+const tolerance = 1e-8
 
 data Climate { temperature: Hourly, humidity: Hourly, liters: Hourly }
 
@@ -62,7 +62,7 @@ fn expect_plain_climate(barn: Barn, temperature: Hourly, humidity: Hourly) {
       expect coldest <= fast.temperature[hour] <= hottest
       expect 0.0 <= fast.humidity[hour] <= 100.0
       expect fast.liters[hour].is_near(slow.liters, 0.001)
-      expect Model(barn).wind.is_near(slow.wind, tolerance)
+      expect Model(barn).wind.is_near(slow.wind, 1e-15 * slow.wind)
     }
   }
 }
@@ -71,6 +71,12 @@ test "every lane matches the plain version" (seed: u64) {
   var rng = random.new(seed)
   day = samples.day(edit rng, samples.every_hour)
   expect_plain_climate(samples.barn(edit rng), day.temperature, day.humidity)
+}
+
+test "so does any barn in any weather" (seed: u64) {
+  var rng = random.new(seed)
+  day = samples.odd_day(edit rng, samples.every_hour)
+  expect_plain_climate(samples.odd_barn(edit rng), day.temperature, day.humidity)
 }
 
 test "the ends of every range match the plain version" {

@@ -1,6 +1,12 @@
 // These tests run the real main on a simulated machine.
+import random
 import time
 import server/scenarios { CommandResult, run_command, write_file }
+import ./climate { Mode }
+import ./plain
+import ./plain_formula { Estimate, Tree }
+import ./samples
+import ./weather { Day }
 
 const barns_file = """
   name,cows,width_m,height_m,fan_m3_per_s,mist_l_per_h,soak_l_per_h
@@ -120,4 +126,119 @@ test "days that several cores work on are printed in order" with scenarios {
     expect days.map(day => "{day.trim_prefix("2026-").first_bytes(5)}")
       == dates.map(date => "{date.text().last_bytes(5)}")
   })
+}
+
+// README.md states these: how far the model may be from the plain one, and what rounding adds.
+const model_error = 1e-8
+const rounding = 0.005
+
+type Farm { herd: List<Barn>, days: List<Day> }
+
+fn any_farm(edit rng: random.Rng) -> Farm {
+  is_odd = rng.chance(0.4)
+  herd = List.filled_by(2, at => {
+    Barn {
+      ..if is_odd { samples.odd_barn(edit rng) } else { samples.barn(edit rng) },
+      name: "B{at}",
+    }
+  })
+
+  days = List.filled_by(2, at => {
+    hours = rng.sample(samples.every_hour, [1, 3, 24][rng.below(3)])
+    day = if is_odd { samples.odd_day(edit rng, hours) } else { samples.day(edit rng, hours) }
+    Day { ..day, date: time.Date { year: 2026, month: 7, day: at + 1 } }
+  })
+
+  Farm { herd, days }
+}
+
+fn Farm.write_files(self) {
+  var barn_rows = "{barns_file.lines()[0]}\n", weather_rows = "{weather_file.lines()[0]}\n"
+  for barn in @herd {
+    barn_rows += "{barn.name},{barn.cows},{barn.width_m},{barn.height_m},{barn.fan_m3_per_s},"
+    barn_rows += "{barn.mist_l_per_h},{barn.soak_l_per_h}\n"
+  }
+
+  for day in @days {
+    for hour in day.hours.list() {
+      weather_rows += "{day.date},{hour},{day.temperature[hour]},{day.humidity[hour]}\n"
+    }
+  }
+
+  write_file("barns", barn_rows)
+  write_file("weather", weather_rows)
+}
+
+// What the plain versions give for one row of the schedule, under each mode.
+type PlainRow { barn: Text, hour: Int, airs: List<plain.Hour>, stresses: List<Estimate> }
+
+fn Farm.plain_rows(self, tree: Tree) -> List<PlainRow> {
+  @days.flat_map(day => @herd.flat_map(barn => day.hours.list().map(hour => {
+    airs = Mode.all.map(mode => plain.hour(barn, mode, day.temperature[hour], day.humidity[hour]))
+    stresses = airs.map(air => tree.at(air.temperature, air.humidity, air.wind, model_error))
+    PlainRow { barn: barn.name, hour, airs, stresses }
+  })))
+}
+
+fn figure(word: Str) -> F64 { word.replace(",", "").to_float() else panic("it's a number") }
+
+fn expect_plain_figures(stdout: Str, rows: [PlainRow]) {
+  printed = stdout.lines().filter(line => Mode.all.any(mode => line.contains(":00  {mode.name} ")))
+  expect printed.size == rows.size
+  for at, row in rows {
+    words = printed[at].words().list()
+    expect words[0] == row.barn and words[1] == "{row.hour.zero_pad(2)}:00"
+
+    mode = Mode.from_name(words[2]) else panic("it's a mode")
+    (air, stress) = (row.airs[Int(mode)], row.stresses[Int(mode)])
+    expect air.liters - 0.001 <= figure(words[3]) < air.liters + 1.001
+    expect figure(words[4]).is_near(air.temperature, 0.05 + model_error)
+    expect figure(words[5]).is_near(air.humidity, 0.5 + model_error)
+    if stress.error.is_finite() {
+      // The last term is for reading a figure of up to a million as a float.
+      expect figure(words[6]).is_near(stress.value, rounding + stress.error + 1e-9)
+    }
+  }
+}
+
+test "any formula's figures match the plain version's, or nothing is printed" (seed: u64)
+    with scenarios {
+  var rng = random.new(seed)
+  with_tool(() => {
+    for _ in 0..6 {
+      (farm, tree) = (any_farm(edit rng), plain_formula.tree(edit rng, rng.between(1, 5)))
+      farm.write_files()
+      trace(tree.source())
+      water = [0, 30_000, 999_999_999][rng.below(3)]
+      run = run_command(
+        "barns weather --water {water} '--stress={tree.source()}' --comfort=-1000000 --danger 80"
+      )
+
+      rows = farm.plain_rows(tree)
+      stresses = rows.flat_map(row => row.stresses)
+      if run.exit_code == 0 {
+        expect_plain_figures(run.stdout, rows)
+        expect stresses.all(each => {
+          not each.error.is_finite() or each.value.abs() - each.error <= 1_000_000.0 + rounding
+        })
+      } else {
+        expect run.exit_code == 2 and run.stdout == ""
+        expect run.stderr.starts_with("dairy: --stress: the formula gives ")
+        expect not stresses.all(each => each.value.abs() + each.error <= 1_000_000.0)
+      }
+    }
+  })
+}
+
+// Otherwise the test above could pass without comparing much.
+test "most random formulas' figures are held to a tolerance of 0.005001" {
+  var rng = random.new(1), tight = 0
+  for _ in 0..200 {
+    rows = any_farm(edit rng).plain_rows(plain_formula.tree(edit rng, rng.between(1, 5)))
+    tight += Int(
+      rows.all(row => row.stresses.all(each => each.value.abs() < 1e6 and each.error < 1e-6))
+    )
+  }
+
+  expect tight >= 100
 }

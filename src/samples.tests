@@ -29,6 +29,35 @@ pub fn barn(edit rng: random.Rng) -> Barn {
   }
 }
 
+// Each of its figures is anywhere in its range, and often at one end.
+pub fn odd_barn(edit rng: random.Rng) -> Barn {
+  cows = Int(anywhere(edit rng, 0.0, 100_000.0))
+  Barn {
+    name: "Barn {rng.next()}",
+    cows,
+    width_m: anywhere(edit rng, 0.1, 1_000_000.0),
+    height_m: anywhere(edit rng, 0.1, 1_000_000.0),
+    fan_m3_per_s: anywhere(edit rng, max(0.1, 0.02 * F64(cows)), 1_000_000.0),
+    mist_l_per_h: anywhere(edit rng, 0.0, 1_000_000.0),
+    soak_l_per_h: anywhere(edit rng, 0.0, 1_000_000.0),
+  }
+}
+
+fn anywhere(edit rng: random.Rng, low: F64, high: F64) -> F64 {
+  [low, high, low + (high - low) * rng.float(), low + (high - low) * rng.float().powi(9)][rng.below(
+    4
+  )]
+}
+
+pub fn odd_day(edit rng: random.Rng, hours: [time.Hour]) -> Day {
+  var sample = day(edit rng, [])
+  for hour in hours {
+    sample.add(hour, anywhere(edit rng, -90.0, 60.0), anywhere(edit rng, 0.0, 100.0))
+  }
+
+  sample
+}
+
 // Such barns cool their cows alike, so many of their choices tie.
 pub fn barn_for(cows: Int, soak_per_cow: F64) -> Barn {
   Barn {
