@@ -4,6 +4,8 @@
 // A table with a cell for each liter would be too slow, as an allowance runs to millions. So a
 // greedy pass buys the most efficient upgrades until one doesn't fit, which sets a price for water.
 // Then search.stet looks for the few changes that make better use of what's left.
+part proofs/knapsack
+
 import time
 import ./barns { Cows, HourlyLiters }
 import ./hours { HourSet, hours_per_day }
@@ -48,10 +50,38 @@ pub inline fn Move.new(rows: [Row], row: Size, hour: time.Hour, from: Pick, pick
   Move { row, hour, pick, liters, relief: options.weight * gain }
 }
 
+pub spec fn row_liters(row: Row, picks: Picks) -> Int {
+  range_list(0, hours_per_day).sum(hour => Int(row.liters(hour, picks[hour])))
+}
+
+// The water that some picks use in all.
+pub spec fn spent(rows: [Row], picks: [Picks]) -> Int {
+  require picks.size == rows.size
+
+  range_list(0, rows.size).sum(row => row_liters(rows[row], picks[row]))
+}
+
+// The move is to a group that exists, and its liters are what it would add to these picks.
+pub spec fn is_move_from(rows: [Row], picks: [Picks], move: Move) -> Bool {
+  move.row < rows.size == picks.size
+    and move.liters
+      == rows[move.row].liters(move.hour, move.pick)
+        - rows[move.row].liters(move.hour, picks[move.row][move.hour])
+}
+
+pub inline fn make(rows: [Row], move: Move, edit picks: List<Picks>) {
+  proved require is_move_from(rows, picks, move)
+  claim picks.size == rows.size and spent(rows, picks) == spent(rows, old picks) + move.liters
+
+  picks[move.row][move.hour] = move.pick
+  proof one_pick_changed(rows, old picks, picks, move.row, move.hour)
+}
+
 // Of the picks with the most relief, these use the least water. Groups outside `hours` have only
 // their free option.
 pub fn solve(rows: [Row], hours: HourSet, allowance: Int) -> List<Picks> {
   require allowance >= 0
+  tested claim result.size == rows.size and spent(rows, result) <= allowance
 
   wanted = most_liters(rows)
   if wanted <= allowance { return List<Picks>.filled(rows.size, [2; hours_per_day]) }
@@ -59,22 +89,28 @@ pub fn solve(rows: [Row], hours: HourSet, allowance: Int) -> List<Picks> {
   upgrades = upgrades_of(rows)
   (low, high) = bracket_price(upgrades, wanted, allowance)
   var picks = picks_above(upgrades, high), spare = allowance - liters_above(upgrades, high)
+  proof picks_are_paid_for(rows, upgrades, picks, high)
   var marginal = upgrades_between(rows, upgrades, low, high)
   marginal.sort_with((a, b) => i128(a.relief) * b.liters > i128(b.relief) * a.liters)
   for upgrade in marginal {
-    if upgrade.liters > spare {
-      search.improve(rows, hours, upgrade, spare, edit picks)
+    invariant picks.size == rows.size and 0 <= spare <= allowance - spent(rows, picks)
+
+    move = Move(rows, upgrade.row, upgrade.hour, picks[upgrade.row][upgrade.hour], upgrade.pick)
+    if move.liters > spare {
+      search.improve(rows, hours, move, spare, edit picks)
       return picks
     }
 
-    picks[upgrade.row][upgrade.hour] = upgrade.pick
-    spare -= upgrade.liters
+    make(rows, move, edit picks)
+    spare -= move.liters
   }
 
   panic("the upgrades above the bracket's low end don't all fit")
 }
 
 simd fn most_liters(rows: [Row]) -> Int {
+  claim result == range_list(0, rows.size).sum(at => row_liters(rows[at], [2; hours_per_day]))
+
   var total = 0
   for row in rows {
     var liters: i32 = 0
@@ -98,6 +134,11 @@ type Upgrades {
 }
 
 simd fn upgrades_of(rows: [Row]) -> List<Upgrades> {
+  claim result.size == rows.size
+  claim every at, row in rows {
+    every hour: time.Hour { pays_for(result[at], row, hour) }
+  }
+
   var all = List.filled(rows.size, Upgrades {})
   for at, row in rows {
     edit upgrades = all[at]
@@ -111,10 +152,10 @@ simd fn upgrades_of(rows: [Row]) -> List<Upgrades> {
       first_gain = if has_two { low_gain } else { high_gain }
       last_liters = if has_two { high_liters - low_liters } else { high_liters }
       last_gain = if has_two { high_gain - low_gain } else { high_gain }
-      upgrades.first[hour] =
-        F32(weight * first_gain / if first_liters > 1.0 { first_liters } else { 1.0 })
-      upgrades.second[hour] =
-        F32(weight * last_gain / if last_liters > 1.0 { last_liters } else { 1.0 })
+      first = F32(weight * first_gain / if first_liters > 1.0 { first_liters } else { 1.0 })
+      last = F32(weight * last_gain / if last_liters > 1.0 { last_liters } else { 1.0 })
+      upgrades.first[hour] = first
+      upgrades.second[hour] = if has_two & (last < first) { last } else { first }
       upgrades.first_liters[hour] = if has_two {
         row.low_liters[hour]
       } else {
@@ -139,8 +180,20 @@ simd fn bracket_price(
   wanted: Int,
   allowance: Int,
 ) -> (Efficiency, Efficiency) {
+  proved require allowance >= 0
+  proved require every each in upgrades {
+    every hour: time.Hour { each.second[hour] <= each.first[hour] }
+  }
+
+  claim all_above(upgrades, result.1) <= allowance
+
   var highs = [F32(0); hours_per_day]
-  for each in upgrades {
+  for at, each in upgrades {
+    invariant every hour: time.Hour {
+      highs[hour] >= 0.0
+        and every before in 0..at { not upgrades[before].first[hour] > highs[hour] }
+    }
+
     for hour in 0..hours_per_day {
       highs[hour] = if each.first[hour] > highs[hour] { each.first[hour] } else { highs[hour] }
     }
@@ -148,7 +201,14 @@ simd fn bracket_price(
 
   var low = F32(0), high = highs.max() else panic("a day has hours")
   var above_low = wanted, above_high = 0
+  prove every each in upgrades {
+    every hour: time.Hour { group_above(each, hour, high) == 0 }
+  }
+
+  prove every each in upgrades { row_above(each, high) == 0 }
   while (above_low - above_high) * upgrades.size * 4 > wanted and high > low * 1.0005 {
+    invariant all_above(upgrades, high) <= allowance
+
     middle = (low + high) / 2.0
     liters = liters_above(upgrades, middle)
     if liters > allowance {
@@ -162,6 +222,8 @@ simd fn bracket_price(
 }
 
 simd fn liters_above(upgrades: [Upgrades], efficiency: Efficiency) -> Int {
+  claim result == all_above(upgrades, efficiency)
+
   var total = 0
   for part in upgrades.chunks(1000) { total += liters_above_in_part(part, efficiency) }
   total
@@ -169,13 +231,19 @@ simd fn liters_above(upgrades: [Upgrades], efficiency: Efficiency) -> Int {
 
 inline fn liters_above_in_part(upgrades: [Upgrades], efficiency: Efficiency) -> Int {
   require upgrades.size <= 1000
+  claim result == all_above(upgrades, efficiency)
 
   var sums = [i32(0); hours_per_day]
   for at, each in upgrades {
     // This is why a part has 1,000 rows, and it spares the vector code its overflow guards.
     invariant every hour in 0..hours_per_day { 0 <= sums[hour] <= 2_000_000 * at }
+    invariant sums.sum() == all_above(upgrades[..at], efficiency)
 
+    spec before = sums
     for hour in 0..hours_per_day {
+      invariant sums.sum()
+        == before.sum() + range_list(0, hour).sum(done => group_above(each, done, efficiency))
+
       first = if each.first[hour] > efficiency { each.first_liters[hour] } else { 0 }
       second = if each.second[hour] > efficiency { each.second_liters[hour] } else { 0 }
       sums[hour] += first + second
@@ -188,6 +256,11 @@ inline fn liters_above_in_part(upgrades: [Upgrades], efficiency: Efficiency) -> 
 }
 
 simd fn picks_above(upgrades: [Upgrades], efficiency: Efficiency) -> List<Picks> {
+  claim result.size == upgrades.size
+  claim every at, each in upgrades {
+    every hour: time.Hour { result[at][hour] == pick_above(each, hour, efficiency) }
+  }
+
   var picks = List<Picks>.filled(upgrades.size, [0; hours_per_day])
   for at, each in upgrades {
     edit row = picks[at]

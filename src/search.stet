@@ -12,12 +12,15 @@
 // so on.
 import ./candidates { Candidate, Candidates, regret }
 import ./hours { HourSet }
-import ./knapsack { Move, Picks, Row }
+import ./knapsack { Move, Picks, Row, spent }
 import ./states { Cheapest, Prospects, State, States, Trail, smaller }
 import ./sums { Sums }
 
 // `price` is the first upgrade that didn't fit, and `spare` the liters that the greedy picks left.
 pub fn improve(rows: [Row], hours: HourSet, price: Move, spare: Int, edit picks: List<Picks>) {
+  proved require picks.size == rows.size and spare >= 0
+  tested claim picks.size == rows.size and spent(rows, picks) <= spent(rows, old picks) + spare
+
   for move in best_moves(Candidates(rows, picks, hours, price), price, spare) {
     picks[move.row][move.hour] = move.pick
   }
