@@ -50,6 +50,10 @@ pub inline fn Move.new(rows: [Row], row: Size, hour: time.Hour, from: Pick, pick
   Move { row, hour, pick, liters, relief: options.weight * gain }
 }
 
+pub inline fn Move.shares_group(self, other: Move) -> Bool {
+  @row == other.row and @hour == other.hour
+}
+
 pub spec fn row_liters(row: Row, picks: Picks) -> Int {
   range_list(0, hours_per_day).sum(hour => Int(row.liters(hour, picks[hour])))
 }

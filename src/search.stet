@@ -143,7 +143,7 @@ fn Search.list_steps(edit self, candidates: [Candidate], limit: i128) {
 }
 
 inline fn Search.has_sibling(self, at: Size) -> Bool {
-  at + 1 < @steps.size and @steps[at + 1].candidate.group == @steps[at].candidate.group
+  at + 1 < @steps.size and @steps[at].candidate.move.shares_group(@steps[at + 1].candidate.move)
 }
 
 // Beyond these, lists of states are quicker or smaller than a bit for each total.
