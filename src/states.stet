@@ -11,6 +11,21 @@ pub data Trail { last: u32 = 0, earlier: u32 = 0 }
 // will do, and the limits that it's compared with leave a margin for rounding.
 pub data State { liters: Int = 0, relief: Int = 0, regret: F64 = 0.0, trail: Trail = Trail {} }
 
+// Some state in the list has these moves and liters.
+pub spec fn has_state(states: [State], trail: Trail, liters: Int) -> Bool {
+  any state in states { state.trail == trail and state.liters == liters }
+}
+
+pub spec fn are_among(some_states: [State], states: [State]) -> Bool {
+  every state in some_states { has_state(states, state.trail, state.liters) }
+}
+
+pub spec fn rises(states: [State]) -> Bool {
+  every later in 0..states.size {
+    every at in 0..later { states[at].liters <= states[later].liters }
+  }
+}
+
 // The least regret of the moves that are still to come and go one way, and the least for a liter.
 pub data Cheapest { each: F64 = 1e30, per_liter: F64 = 1e30 }
 
@@ -44,6 +59,8 @@ pub inline fn States.items(self) -> [State] { @room[..@size] }
 
 // Leaves only the state with no moves.
 pub fn States.restart(edit self) {
+  claim @size == 1 and @items()[0].trail == Trail {} and @items()[0].liters == 0
+
   @refill(1, (edit room) => {
     room[0] = State {}
     1
@@ -51,6 +68,8 @@ pub fn States.restart(edit self) {
 }
 
 pub fn States.copy_of(edit self, other: States) {
+  claim identical(@items(), other.items())
+
   @refill(other.size, (edit room) => {
     room.copy_from(other.items())
     room.size
@@ -63,11 +82,16 @@ inline fn States.refill(edit self, most: Size, fill: fn(edit [State]) -> Size) {
 }
 
 pub fn States.keep_promising(edit self, prospects: Prospects) {
+  proved require rises(@items())
+  claim rises(@items()) and are_among(@items(), (old self).items())
+
   Prospects { max_regret, max_loss, min_liters, max_liters, unused_liter, taking, giving } =
     prospects
   edit items = @room[..@size]
   var at: Size = 0, kept: Size = 0
   while at < items.size and items[at].liters < min_liters {
+    invariant is_sifted(old @room[..old @size], items, at, kept)
+
     short = F64(min_liters - items[at].liters)
     filling = smaller(short * unused_liter, larger(taking.each, short * taking.per_liter))
     keep_if_within(edit items, at, edit kept, smaller(max_regret, max_loss - filling))
@@ -75,17 +99,29 @@ pub fn States.keep_promising(edit self, prospects: Prospects) {
   }
 
   while at < items.size and items[at].liters <= max_liters {
+    invariant is_sifted(old @room[..old @size], items, at, kept)
+
     keep_if_within(edit items, at, edit kept, max_regret)
     at += 1
   }
 
   while at < items.size {
+    invariant is_sifted(old @room[..old @size], items, at, kept)
+
     emptying = larger(giving.each, F64(items[at].liters - max_liters) * giving.per_liter)
     keep_if_within(edit items, at, edit kept, smaller(max_regret, max_loss - emptying))
     at += 1
   }
 
   @size = kept
+}
+
+// The first `kept` items are some of those that were before `at`, and the rest are untouched.
+spec fn is_sifted(before: [State], items: [State], at: Int, kept: Int) -> Bool {
+  0 <= kept <= at <= items.size == before.size
+    and identical(items[at..], before[at..])
+    and rises(items[..kept])
+    and are_among(items[..kept], before[..at])
 }
 
 inline fn keep_if_within(edit items: [State], at: Size, edit kept: Size, max_regret: F64) {
@@ -95,17 +131,41 @@ inline fn keep_if_within(edit items: [State], at: Size, edit kept: Size, max_reg
 }
 
 pub fn States.keep_within(edit self, max_regret: F64) {
+  proved require rises(@items())
+  claim rises(@items()) and are_among(@items(), (old self).items())
+
   edit items = @room[..@size]
   var kept: Size = 0
-  for at in 0..items.size { keep_if_within(edit items, at, edit kept, max_regret) }
+  for at in 0..items.size {
+    invariant is_sifted(old @room[..old @size], items, at, kept)
+
+    keep_if_within(edit items, at, edit kept, max_regret)
+  }
+
   @size = kept
+}
+
+pub spec fn follows(state: State, source: State, step: State) -> Bool {
+  state.liters == source.liters + step.liters
+    and state.trail == Trail { last: step.trail.last, earlier: source.trail.earlier }
 }
 
 // Fills this with the states that one more move makes from the sources, if they can afford it.
 pub fn States.take_step(edit self, sources: States, step: State, max_regret: F64) {
+  proved require rises(sources.items())
+  claim rises(@items())
+  claim every state in @items() {
+    any source in sources.items() { follows(state, source, step) }
+  }
+
   @refill(sources.size, (edit room) => {
     var count: Size = 0
-    for source in sources.items() {
+    for at, source in sources.items() {
+      invariant count <= at and rises(room[..count])
+      invariant every i in 0..count {
+        any before in 0..at { follows(room[i], sources.items()[before], step) }
+      }
+
       total = source.regret + step.regret
       room[count] = State {
         liters: source.liters + step.liters,
@@ -121,12 +181,39 @@ pub fn States.take_step(edit self, sources: States, step: State, max_regret: F64
   })
 }
 
+// The state has the moves that it had before, but they're all in links.
+pub spec fn is_relinked(state: State, before: State, links: [Trail], first_new: Int) -> Bool {
+  state.liters == before.liters
+    and state.trail.last == 0
+    and if before.trail.last == 0 {
+      state.trail == before.trail
+    } else {
+      first_new <= state.trail.earlier < links.size
+        and links[Int(state.trail.earlier)] == before.trail
+    }
+}
+
 // Moves each state's last move into a link, so that it has room for another.
 pub fn States.link(edit self, edit links: List<Trail>) {
+  proved require every state in @items() { state.trail.earlier < links.size }
+  claim @size == old @size and (old links).is_prefix_of(links)
+  claim every at in old links.size..links.size { links[at].earlier < at }
+  claim every at, state in @items() {
+    is_relinked(state, (old self).items()[at], links, old links.size)
+  }
+
   var count = u32(links.size)
   links.grow_by(@size, Trail {})
   edit room = links[..]
-  for edit state in @room[..@size] {
+  for at, edit state in @room[..@size] {
+    invariant old links.size <= count <= old links.size + at and room[..old links.size] == old links
+    invariant every link in old links.size..Int(count) { room[link].earlier < old links.size }
+    invariant every done in 0..at {
+      is_relinked(@room[done], old @room[done], room[..Int(count)], old links.size)
+    }
+
+    invariant every later in at..@size { identical(@room[later], old @room[later]) }
+
     trail = state.trail
     room[Int(count)] = trail
     state.trail = Trail { earlier: if trail.last == 0 { trail.earlier } else { count } }
@@ -139,9 +226,23 @@ pub fn States.link(edit self, edit links: List<Trail>) {
 // Leaves out any state that uses as much water as another for no more relief. In a tie, the one in
 // `kept` stays.
 pub fn States.merge(edit self, kept: [State], moved: [State]) {
+  proved require rises(kept) and rises(moved)
+  claim rises(@items())
+  claim every state in @items() {
+    has_state(kept, state.trail, state.liters) or has_state(moved, state.trail, state.liters)
+  }
+
   @refill(kept.size + moved.size, (edit room) => {
     var a: Size = 0, b: Size = 0, count: Size = 0, most_relief = Int.min_value()
     while a < kept.size and b < moved.size {
+      invariant count <= a + b and rises(room[..count])
+      invariant every i in 0..count {
+        (has_state(kept, room[i].trail, room[i].liters)
+            or has_state(moved, room[i].trail, room[i].liters))
+          and (a >= kept.size or room[i].liters <= kept[a].liters)
+          and (b >= moved.size or room[i].liters <= moved[b].liters)
+      }
+
       is_kept = if kept[a].liters == moved[b].liters {
         kept[a].relief >= moved[b].relief
       } else {
@@ -168,6 +269,9 @@ pub fn States.merge(edit self, kept: [State], moved: [State]) {
 
 // Counts the states with at most so many liters. It's quickest if only the last few have more.
 pub inline fn count_within(states: [State], liters: Int) -> Size {
+  proved require rises(states)
+  claim result <= states.size and (result == 0 or states[result - 1].liters <= liters)
+
   var end = states.size
   while end >= 6 {
     var over = 0
