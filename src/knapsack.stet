@@ -85,7 +85,7 @@ pub inline fn make(rows: [Row], move: Move, edit picks: List<Picks>) {
 // their free option.
 pub fn solve(rows: [Row], hours: HourSet, allowance: Int) -> List<Picks> {
   require allowance >= 0
-  tested claim result.size == rows.size and spent(rows, result) <= allowance
+  claim result.size == rows.size and spent(rows, result) <= allowance
 
   wanted = most_liters(rows)
   if wanted <= allowance { return List<Picks>.filled(rows.size, [2; hours_per_day]) }

@@ -4,7 +4,7 @@ import ./barns { HourlyLiters }
 import ./climate { Mode, ModeNumber }
 import ./forecast { Forecast, Hundredths, Stress, hundredths }
 import ./hours { HourSet, hours_per_day }
-import ./knapsack { Gain, Pick, Row }
+import ./knapsack { Gain, Pick, Row, row_liters }
 
 pub type Modes = [ModeNumber; hours_per_day]
 
@@ -66,7 +66,12 @@ pub fn Schedule.new(
 
   level = hundredths(comfort)
   var rows = List.filled(forecasts.size, Row { weight: 0 })
-  for barn, forecast in forecasts { fill_row(forecast, level, edit rows[barn]) }
+  for barn, forecast in forecasts {
+    invariant every done in 0..barn { offers(rows[done], forecasts[done], level) }
+
+    fill_row(forecast, level, edit rows[barn])
+  }
+
   picks = knapsack.solve(rows, hours, allowance)
   modes = List.filled_by(forecasts.size, barn => modes_for(forecasts[barn], level, picks[barn]))
   var liters = 0
@@ -76,13 +81,30 @@ pub fn Schedule.new(
     liters += liters_for(forecasts[barn], modes[barn])
   }
 
-  // The search isn't proved, so its answer is checked.
-  if liters > allowance { panic("the search overspent the allowance") }
+  prove every barn, row in rows {
+    water(forecasts[barn], modes[barn]) == row_liters(row, picks[barn])
+  }
 
   Schedule { allowance, liters, hours, forecasts, modes }
 }
 
+spec fn choice(forecast: Forecast, hour: time.Hour, comfort: Hundredths, pick: Pick) -> Choice {
+  (free, low, high) = useful_choices(forecast, hour, comfort)
+  if pick == 0 { free } else if pick == 1 { low } else { high }
+}
+
+// Each of the row's options has the liters of the mode that it stands for.
+spec fn offers(row: Row, forecast: Forecast, comfort: Hundredths) -> Bool {
+  every hour: time.Hour {
+    every pick: Pick {
+      row.liters(hour, pick) == forecast.liters(choice(forecast, hour, comfort, pick).mode, hour)
+    }
+  }
+}
+
 simd fn fill_row(forecast: Forecast, comfort: Hundredths, edit row: Row) {
+  claim offers(row, forecast, comfort)
+
   row.weight = forecast.cows
   for hour in 0..hours_per_day {
     (free, low, high) = useful_choices(forecast, hour, comfort)
@@ -94,6 +116,10 @@ simd fn fill_row(forecast: Forecast, comfort: Hundredths, edit row: Row) {
 }
 
 simd fn modes_for(forecast: Forecast, comfort: Hundredths, picks: [Pick; hours_per_day]) -> Modes {
+  claim every hour: time.Hour {
+    result[hour] == choice(forecast, hour, comfort, picks[hour]).mode
+  }
+
   var modes: Modes = [0; hours_per_day]
   for hour in 0..hours_per_day {
     (free, low, high) = useful_choices(forecast, hour, comfort)

@@ -10,27 +10,49 @@
 //
 // Of equally good answers, the one whose last move comes earliest wins, then its last but one, and
 // so on.
-import ./candidates { Candidate, Candidates, regret }
+part proofs/search
+
+import ./candidates { Candidate, Candidates, is_grouped, regret }
 import ./hours { HourSet }
-import ./knapsack { Move, Picks, Row, spent }
-import ./states { Cheapest, Prospects, State, States, Trail, smaller }
+import ./knapsack { Move, Picks, Row, is_move_from, spent }
+import ./states { Cheapest, Prospects, State, States, Trail, are_among, rises, smaller }
 import ./sums { Sums }
 
 // `price` is the first upgrade that didn't fit, and `spare` the liters that the greedy picks left.
 pub fn improve(rows: [Row], hours: HourSet, price: Move, spare: Int, edit picks: List<Picks>) {
   proved require picks.size == rows.size and spare >= 0
-  tested claim picks.size == rows.size and spent(rows, picks) <= spent(rows, old picks) + spare
+  claim picks.size == rows.size and spent(rows, picks) <= spent(rows, old picks) + spare
 
-  for move in best_moves(Candidates(rows, picks, hours, price), price, spare) {
-    picks[move.row][move.hour] = move.pick
+  moves = best_moves(Candidates(rows, picks, hours, price), price, spare)
+  for at, move in moves {
+    invariant picks.size == rows.size
+    invariant spent(rows, picks) == spent(rows, old picks) + moves[..at].sum(each => each.liters)
+    invariant every later in at..moves.size { is_move_from(rows, picks, moves[later]) }
+
+    knapsack.make(rows, move, edit picks)
+  }
+}
+
+// No group moves twice, so the moves' liters add up to what they'd really use.
+spec fn can_afford(moves: [Move], spare: Int) -> Bool {
+  moves.sum(move => move.liters) <= spare and every later in 0..moves.size {
+    every at in 0..later { not moves[at].shares_group(moves[later]) }
   }
 }
 
 fn best_moves(take queue: Candidates, price: Move, spare: Int) -> List<Move> {
+  proved require spare >= 0
+  claim can_afford(result, spare)
+  claim every move in result { is_move_from(queue.rows, queue.picks, move) }
+
   var least_loss = regret(price, spare, 0)
   var limit = min(regret(price, price.liters, 0) / 256 + 1, least_loss)
   var search = Search { price, spare }
   loop {
+    invariant search.spare == spare
+      and queue.rows == (old queue).rows
+      and queue.picks == (old queue).picks
+
     queue.list_up_to(limit)
     search.run(queue.listed, limit)
     if search.loss() <= limit { return search.best_moves() }
@@ -87,6 +109,9 @@ fn Search.loss(self) -> i128 { regret(@price, @spare, @best.relief) }
 
 // Finds the best answer, unless its loss is above the limit.
 fn Search.run(edit self, candidates: [Candidate], limit: i128) {
+  proved require is_grouped(candidates) and @spare >= 0
+  claim @is_sound() and come_from(@steps, candidates)
+
   @list_steps(candidates, limit)
   (@best, @max_regret, @max_loss, @sums) = (Answer {}, limit, limit, none)
   @note_improvement()
@@ -95,13 +120,21 @@ fn Search.run(edit self, candidates: [Candidate], limit: i128) {
   @near.restart()
   @far.restart()
 
+  proof empty_pair(@steps, @links, 0, @steps.size)
   var at = @add_up_free_steps()
+  proof empty_pair(@steps, @links, @free_steps(), at)
   while at < @steps.size and @steps[at].candidate.least_regret <= @max_regret {
+    invariant @is_sound() and @has_sound_lists(at) and is_first_for_group(@steps, at, at)
+
     @drop_hopeless(at)
     if @near.size == 0 or @far.size == 0 { return }
 
+    proof lists_swap(@steps, @links, @free_steps(), at, @near.items(), @far.items())
     if @sums is none and @near.size > @far.size { swap(edit @near, edit @far) }
+    spec before = self
+    proof trails_are_linked(self, at)
     @near.link(edit @links)
+    proof linking_keeps_moves(before, self, at)
     if @has_sibling(at) {
       // A group makes one move at most, so both of its moves start from the same states.
       @sources.copy_of(@near)
@@ -119,9 +152,21 @@ fn Search.run(edit self, candidates: [Candidate], limit: i128) {
 }
 
 fn Search.list_steps(edit self, candidates: [Candidate], limit: i128) {
+  proved require is_grouped(candidates)
+  claim are_grouped(@steps) and come_from(@steps, candidates)
+
   @steps.clear()
   var taking = Cheapest { per_liter: F64(@price.relief) }, giving = Cheapest {}
-  for candidate in reverse candidates {
+  for at, candidate in reverse candidates {
+    invariant are_grouped(@steps) and come_from(@steps, candidates)
+    invariant every listed, step in @steps {
+      every left in 0..at {
+        if step.candidate.move.shares_group(candidates[left].move) {
+          listed == @steps.size - 1 and left == at - 1
+        }
+      }
+    }
+
     if candidate.regret > limit { continue }
     (each, liters) = (F64(candidate.regret), F64(candidate.move.liters))
     edit side = if liters > 0.0 { taking } else { giving }
@@ -152,10 +197,21 @@ const max_units = 1 << 22
 
 // Puts the first steps in `sums` if enough of them have no regret, and returns how many.
 fn Search.add_up_free_steps(edit self) -> Size {
+  proved require @is_sound() and @sums is none and @best == Answer {} and @spare >= 0
+  claim @is_sound()
+    and @free_steps() <= result <= @steps.size
+    and is_first_for_group(@steps, result, result)
+
   var count: Size = 0, unit = 0, liters = 0
   while count < @steps.size and @steps[count].candidate.regret == 0 and not @has_sibling(count) {
+    invariant count <= @steps.size and unit >= 0
+    invariant every at in 0..count {
+      not clash(@steps, at, at + 1) and divides(unit, liters_at(@steps, at))
+    }
+
     amount = @steps[count].candidate.move.liters
     if (liters + amount.abs()) > max_units * common_divisor(unit, amount) { break }
+    proof divisor_divides_all(@steps, count, unit, common_divisor(unit, amount))
     (unit, liters, count) = (common_divisor(unit, amount), liters + amount.abs(), count + 1)
   }
 
@@ -164,6 +220,10 @@ fn Search.add_up_free_steps(edit self) -> Size {
   @unit = State { liters: unit, relief: Int(i128(@price.relief) * unit / @price.liters) }
   var sums = Sums()
   for at in 0..count {
+    invariant sums.amounts.size == at
+    invariant every done in 0..at { sums.amounts[done] * unit == liters_at(@steps, done) }
+    invariant @best.trails == (Trail {}, Trail {}) and @best.liters == @best.units * unit <= @spare
+
     if @max_regret < 0 { break }
 
     sums.add(@steps[at].candidate.move.liters / unit)
@@ -176,6 +236,7 @@ fn Search.add_up_free_steps(edit self) -> Size {
   }
 
   @sums = sums
+  proof empty_pair(@steps, @links, @free_steps(), @steps.size)
   count
 }
 
@@ -223,6 +284,8 @@ fn Search.use_divisors(edit self) {
 }
 
 inline fn common_divisor(step: Int, amount: Int) -> Int {
+  claim divides(result, step) and divides(result, amount) and (step < 0 or result >= 0)
+
   if step == 1 or (step != 0 and amount % step == 0) { step } else { step.gcd(amount) }
 }
 
@@ -231,6 +294,9 @@ inline fn with_margin(limit: i128) -> F64 { F64(limit) * (1.0 + 1e-9) }
 // Every pair of states has been compared with the best, so a state is only of use if it can afford
 // another move, and can be brought close to the allowance.
 fn Search.drop_hopeless(edit self, at: Size) {
+  proved require @has_sound_lists(at)
+  claim @has_sound_lists(at)
+
   step = @steps[at]
   var prospects = Prospects {
     max_regret: @rough_regret - step.least_regret,
@@ -256,7 +322,17 @@ fn Search.drop_hopeless(edit self, at: Size) {
 }
 
 fn Search.try_step(edit self, at: Size, from_sources: Bool) {
+  spec start = at - Int(from_sources)
+  spec base = if from_sources { (old @sources).items() } else { (old @near).items() }
+  proved require @is_sound() and @has_sound_lists(at) and is_first_for_group(@steps, start, at)
+  proved require @free_steps() <= start
+    and rises(base)
+    and every state in base { state.trail.last == 0 }
+  proved require all_pair(@steps, @links, @free_steps(), start, base, @far.items())
+  claim @is_sound() and @has_sound_lists(at + 1)
+
   Candidate { move, regret: lost, .. } = @steps[at].candidate
+  proof lists_widen(@steps, @links, @free_steps(), at, at + 1, @near.items(), @far.items())
   if lost > @max_regret { return }
 
   trail = Trail { last: u32(at + 1) }
@@ -267,6 +343,26 @@ fn Search.try_step(edit self, at: Size, from_sources: Bool) {
     @moved.take_step(@near, step, @rough_regret)
   }
 
+  proof step_keeps_pairs(
+    @steps,
+    @links,
+    @free_steps(),
+    start,
+    at,
+    step,
+    base,
+    @moved.items(),
+    @far.items(),
+  )
+  proof lists_widen(
+    @steps,
+    @links,
+    @free_steps(),
+    at + 1,
+    @steps.size,
+    @moved.items(),
+    @far.items(),
+  )
   if @best_pair() is some(answer) {
     @best = answer
     @note_improvement()
@@ -282,10 +378,16 @@ fn Search.try_step(edit self, at: Size, from_sources: Bool) {
 
 // Pairs each moved state with the most that still fits, and returns any answer that beats the best.
 fn Search.best_pair(self) -> Answer? {
+  proved require @is_sound() and @has_sound_far()
+  proved require all_pair(@steps, @links, @free_steps(), @steps.size, @moved.items(), @far.items())
+  claim if result is some(answer) { @is_affordable(answer) }
+
   var found: Answer? = none, relief = @best.relief
   (moved, far, spare) = (@moved.items(), @far.items(), @spare)
   if @sums is some(sums) {
     for state in moved {
+      invariant if found is some(answer) { @is_affordable(answer) }
+
       units = sums.at_most((spare - state.liters).floor_div(@unit.liters)) else break
       if state.relief + units * @unit.relief >= relief {
         relief = state.relief + units * @unit.relief
@@ -299,6 +401,8 @@ fn Search.best_pair(self) -> Answer? {
 
   var end = far.size
   for state in moved {
+    invariant if found is some(answer) { @is_affordable(answer) }
+
     end = states.count_within(far[..end], spare - state.liters)
     if end == 0 { break }
 
@@ -316,6 +420,8 @@ fn Search.best_pair(self) -> Answer? {
 // The answer has as much relief as any so far. It can only win a tie with one from the same step,
 // since the best one's last move came earlier.
 fn Search.consider(self, answer: Answer, edit found: Answer?) {
+  claim found == old found or found == answer
+
   rival = found else @best
   if answer.relief > rival.relief or answer.liters < rival.liters {
     found = answer
@@ -328,21 +434,49 @@ fn Search.consider(self, answer: Answer, edit found: Answer?) {
 
 // Returns the positions of the steps in an answer's trails, from the last to the first.
 fn Search.steps_in(self, answer: Answer) -> List<Size> {
-  var positions = List<Size>()
-  for start in [answer.trails.0, answer.trails.1] {
-    var trail = start
-    while trail != Trail {} {
-      if trail.last != 0 { positions.push(Int(trail.last) - 1) }
-      trail = @links[Int(trail.earlier)]
-    }
+  claim if are_ordered(@links) {
+    is_permutation(result, path(@links, answer.trails.0) + path(@links, answer.trails.1))
   }
 
+  var positions = List<Size>()
+  add_steps(@links, answer.trails.0, edit positions)
+  add_steps(@links, answer.trails.1, edit positions)
   positions.sort_with((a, b) => a > b)
   positions
 }
 
+fn add_steps(links: [Trail], start: Trail, edit positions: List<Size>) {
+  claim if are_ordered(links) { positions == old positions + path(links, start) }
+
+  var trail = start
+  while trail != Trail {} {
+    invariant if are_ordered(links) {
+      positions + path(links, trail) == old positions + path(links, start)
+    }
+
+    proof path_follows_link(links, trail)
+    if trail.last != 0 { positions.push(Int(trail.last) - 1) }
+    trail = links[Int(trail.earlier)]
+  }
+}
+
 fn Search.best_moves(self) -> List<Move> {
+  proved require @is_sound()
+  claim can_afford(result, @spare)
+  claim every move in result {
+    any step in @steps { step.candidate.move == move }
+  }
+
   var positions = @steps_in(@best)
-  if @sums is some(sums) { positions.append(sums.parts_of(@best.units)) }
-  positions.map(at => @steps[at].candidate.move)
+  proof sorting_keeps_choice(self, positions)
+  if @sums is some(sums) {
+    parts = sums.parts_of(@best.units)
+    proof parts_join_choice(self, sums.amounts, positions, parts)
+    positions.append(parts)
+  }
+
+  prove is_choice(@steps, 0, @steps.size, positions, @best.liters)
+  moves = positions.map(at => @steps[at].candidate.move)
+  proof choice_is_affordable(@steps, positions, moves, @best.liters)
+  moves
 }
