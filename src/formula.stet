@@ -1,5 +1,7 @@
 // The manager's formula for heat stress. It's compiled to steps for a stack machine whose values
 // are a barn's whole day under every mode, so that choosing a step is paid for once in 72 lanes.
+part proofs/formula
+
 import scan
 import ./hours { Lanes, lanes }
 
@@ -11,8 +13,16 @@ type Unary = negate | square | abs | sqrt | exp | ln
 type Binary = add | subtract | multiply | divide | power | min | max
 type Step = number(F64) | variable(Variable) | unary(Unary) | binary(Binary)
 
-// The steps are in postfix order, and leave exactly one value on the stack.
-pub type Formula { steps: List<Step>, instructions: List<Instruction>, depth: Size }
+// The instructions are in postfix order, and leave exactly one value on the stack.
+pub type Formula { instructions: List<Instruction>, depth: Size } where instructions.size > 0
+
+// A value for each variable.
+pub spec data Point { t: F64, rh: F64, wind: F64 }
+
+// What the formula gives for one hour, worked out one instruction at a time.
+pub spec fn Formula.value(self, point: Point) -> F64 {
+  stack_after(@instructions, point).first() else F64.nan()
+}
 
 // Multiplies by `scale` and then adds `offset`. Each default leaves every float as it was.
 type Linear { scale: F64 = 1.0, offset: F64 = -0.0 }
@@ -57,7 +67,7 @@ fn compile(steps: [Step]) -> Formula {
     }
   }
 
-  Formula { steps, instructions: code, depth }
+  Formula { instructions: code, depth }
 }
 
 // `left` and `right` are where the operands' instructions start.
@@ -220,9 +230,28 @@ pub simd fn Formula.evaluate(
   wind: F64,
   edit stack: Stack,
 ) {
+  claim stack.values.size > 0
+  claim every lane in 0..lanes {
+    identical(stack.stresses()[lane], @value(Point {
+      t: temperature[lane],
+      rh: humidity[lane],
+      wind,
+    }))
+  }
+
   edit values = stack.values[..]
   var size: Size = 0
-  for instruction in @instructions {
+  for at, instruction in @instructions {
+    invariant size <= values.size and (at == 0 or size > 0)
+    invariant every lane in 0..lanes {
+      is_in_lane(values[..size], lane, stack_after(@instructions[..at], Point {
+        t: temperature[lane],
+        rh: humidity[lane],
+        wind,
+      }))
+    }
+
+    spec before = values[..size]
     if instruction is :number(_) | :wind | :temperature(_) | :humidity(_) { size += 1 }
     if instruction is :binary(_) { size -= 1 }
     match instruction {
@@ -234,6 +263,8 @@ pub simd fn Formula.evaluate(
       :unary(operator) => apply_unary(operator, edit values[size - 1])
       :binary(operator) => apply_binary(operator, edit values[size - 1], values[size])
     }
+
+    proof lanes_take_step(@instructions, at, before, values[..size], temperature, humidity, wind)
   }
 }
 
@@ -246,6 +277,8 @@ inline fn set(edit values: Lanes, value: fn(F64, Lane) -> F64) {
 }
 
 simd fn apply_unary(operator: Unary, edit values: Lanes) {
+  claim every lane in 0..lanes { identical(values[lane], operator.of(old values[lane])) }
+
   match operator {
     :negate => set(edit values, (value, _) => -value)
     :square => set(edit values, (value, _) => value * value)
@@ -257,6 +290,10 @@ simd fn apply_unary(operator: Unary, edit values: Lanes) {
 }
 
 inline fn apply_binary(operator: Binary, edit left: Lanes, right: Lanes) {
+  claim every lane in 0..lanes {
+    identical(left[lane], operator.of(old left[lane], right[lane]))
+  }
+
   match operator {
     :add => set(edit left, (value, lane) => value + right[lane])
     :subtract => set(edit left, (value, lane) => value - right[lane])
@@ -270,46 +307,106 @@ inline fn apply_binary(operator: Binary, edit left: Lanes, right: Lanes) {
 
 // This is long, so it's kept out of the loop that every formula runs.
 simd fn raise(edit left: Lanes, right: Lanes) {
+  claim every lane in 0..lanes { identical(left[lane], (old left[lane]).pow(right[lane])) }
+
   set(edit left, (value, lane) => value.pow(right[lane]))
 }
 
 // All the values from `low` to `high`.
 pub data Range { low: F64, high: F64 }
+pub spec fn Range.has(self, value: F64) -> Bool { @low <= value <= @high }
+
+pub spec fn Point.is_in(self, temperature: Range, humidity: Range, wind: Range) -> Bool {
+  temperature.has(@t) and humidity.has(@rh) and wind.has(@wind)
+}
+
+fn Range.is_finite(self) -> Bool { @low.is_finite() and @high.is_finite() }
 
 // Returns a range that holds the formula's value whenever its variables are in theirs, or none if
 // it might have no value or we can't tell. Rounding never swaps the order of two results of these
 // operators, so their extremes are at the ends of their operands' ranges. The library's exp, ln and
 // pow make no such promise.
 pub fn Formula.range(self, temperature: Range, humidity: Range, wind: Range) -> Range? {
-  var stack = List<Range>()
-  for step in @steps {
-    range = match step {
-      :number(number) => Range { low: number, high: number }
-      :variable(:t) => temperature
-      :variable(:rh) => humidity
-      :variable(:wind) => wind
-      :unary(operator) => try unary_range(operator, pop(edit stack))
-      :binary(operator) => {
-        right = pop(edit stack)
-        try binary_range(operator, pop(edit stack), right)
-      }
+  claim if result is some(range) {
+    every point: Point {
+      if point.is_in(temperature, humidity, wind) { range.has(@value(point)) }
     }
-
-    if not (range.low.is_finite() and range.high.is_finite()) { return none }
-    stack.push(range)
   }
 
-  pop(edit stack)
+  var stack = List<Range>()
+  for at, instruction in @instructions {
+    invariant holds_every_stack(stack, @instructions[..at], temperature, humidity, wind)
+
+    spec before = stack
+    range = try next_range(instruction, stack, temperature, humidity, wind)
+    if not range.is_finite() { return none }
+    stack.truncate(stack.size - instruction.operands())
+    stack.push(range)
+    proof ranges_take_step(@instructions, at, before, range, stack, temperature, humidity, wind)
+  }
+
+  stack[0]
+}
+
+table Instruction.operands(self) -> Size {
+  :binary(_)              => 2
+  :linear(_) or :unary(_) => 1
+  else                    => 0
+}
+
+fn next_range(
+  instruction: Instruction,
+  stack: [Range],
+  temperature: Range,
+  humidity: Range,
+  wind: Range,
+) -> Range? {
+  claim stack.size >= instruction.operands()
+  claim if result is some(range) and range.is_finite() {
+    holds_result(range, instruction, stack, temperature, humidity, wind)
+  }
+
+  match instruction {
+    :number(number) => Range { low: number, high: number }
+    :wind => wind
+    :temperature(linear) => linear_range(linear, temperature)
+    :humidity(linear) => linear_range(linear, humidity)
+    :linear(linear) => linear_range(linear, stack[stack.size - 1])
+    :unary(operator) => unary_range(operator, stack[stack.size - 1])
+    :binary(operator) => binary_range(operator, stack[stack.size - 2], stack[stack.size - 1])
+  }
+}
+
+fn linear_range(linear: Linear, range: Range) -> Range {
+  claim if result.is_finite() {
+    every x: F64 {
+      if range.has(x) { result.has(linear.of(x)) }
+    }
+  }
+
+  (a, b) = (linear.of(range.low), linear.of(range.high))
+  Range { low: min(a, b), high: max(a, b) }
 }
 
 fn pop<T>(edit stack: List<T>) -> T { stack.pop() else panic("an operator follows its operands") }
 
 fn unary_range(operator: Unary, range: Range) -> Range? {
+  claim if result is some(found) and found.is_finite() and range.is_finite() {
+    every x: F64 {
+      if range.has(x) { found.has(operator.of(x)) }
+    }
+  } by {
+    cases operator
+  }
+
   Range { low, high } = range
   (least, most) = (max(0.0, max(low, -high)), max(-low, high))
   match operator {
     :negate => Range { low: -high, high: -low }
-    :square => Range { low: least * least, high: most * most }
+    :square => {
+      proof squares_rise(least, most)
+      Range { low: least * least, high: most * most }
+    }
     :abs => Range { low: least, high: most }
     :sqrt => Range { low: low.sqrt(), high: high.sqrt() }
     :exp | :ln => none
@@ -317,6 +414,21 @@ fn unary_range(operator: Unary, range: Range) -> Range? {
 }
 
 fn binary_range(operator: Binary, left: Range, right: Range) -> Range? {
+  claim every a: F64 {
+    every b: F64 {
+      if result is some(found)
+          and left.is_finite()
+          and right.is_finite()
+          and left.has(a)
+          and right.has(b) {
+        not found.is_finite() or found.has(operator.of(a, b))
+      }
+    }
+  } by {
+    is_between_corners(operator, left, right, a, b)
+    cases operator
+  }
+
   match operator {
     :add => at_corners(left, right, (a, b) => a + b)
     :subtract => at_corners(left, right, (a, b) => a - b)
