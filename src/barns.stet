@@ -27,11 +27,19 @@ Barn is csv.Csv
 // its temperatures would be absurd.
 pub const min_m3_per_s_per_cow = 0.02
 
+pub spec fn has_enough_air(barn: Barn) -> Bool {
+  barn.fan_m3_per_s >= F64(barn.cows) * min_m3_per_s_per_cow
+}
+
 fn is_name(text: Str) -> Bool {
   not text.is_blank() and not text.chars.any(c => c.is_unsafe_to_print() or c is '\n' | '\t')
 }
 
 pub fn parse(text: Str) -> List<Barn> {
+  claim if succeeds {
+    every barn in result { has_enough_air(barn) }
+  }
+
   barns = sheet.rows<Barn>(text)
   if barns.is_empty() { fail Invalid { message: "there are no barns" } }
 

@@ -3,8 +3,11 @@
 // Each hour is a steady state. Outdoor air is misted as it comes in, and then takes up the cows'
 // heat and moisture. Here "moisture" is kilograms of vapor for each kilogram of dry air, and a
 // liter of water is a kilogram.
-import ./barns { Barn }
+part proofs/climate
+
+import ./barns { Barn, has_enough_air }
 import ./hours { Hourly, Lanes, all_day, hours_per_day, lanes }
+import ./weather
 
 // The fans run in every mode.
 pub type Mode = fans | misting | soaking
@@ -35,8 +38,18 @@ const max_mist_loss = 0.3
 pub const coldest = -102.0
 pub const hottest = 82.0
 
+// No wet bulb is this cold. Stopping there means that the bounds above don't rest on how well
+// Newton's method does.
+const coldest_wet_bulb = -100.0
+
 // `spare_moisture` is what evaporation can add to the air before it's saturated.
 pub type Outdoors { temperature: Hourly, moisture: Hourly, spare_moisture: Hourly }
+  claim every hour in 0..hours_per_day {
+    -90.0 <= @temperature[hour] <= 60.0
+      and 0.0 <= @moisture[hour] <= 1.0
+      and 0.0 <= @spare_moisture[hour] <= 1.0
+      and @spare_moisture[hour] * (latent_heat / air_specific_heat) <= @temperature[hour] + 101.0
+  }
 
 // The first of each mode's lanes.
 pub const fans_at = 0
@@ -47,7 +60,15 @@ pub const soaking_at = 2 * hours_per_day
 // a wet coat.
 pub data Air { temperature: Lanes = [0.0; lanes], humidity: Lanes = [0.0; lanes] }
 
+pub spec fn Air.is_in_range(self) -> Bool {
+  every lane in 0..lanes {
+    coldest <= @temperature[lane] <= hottest and 0.0 <= @humidity[lane] <= 100.0
+  }
+}
+
 pub simd fn Outdoors.new(temperature: Hourly, humidity: Hourly) -> Outdoors {
+  proved require weather.are_in_range(temperature, humidity)
+
   var moisture = all_day(0.0), pressures = saturation_pressures(temperature)
   for hour in 0..hours_per_day {
     moisture[hour] = moisture_at(pressures[hour] * humidity[hour] / 100.0)
@@ -66,7 +87,8 @@ pub simd fn Outdoors.new(temperature: Hourly, humidity: Hourly) -> Outdoors {
 
   var spare_moisture = all_day(0.0)
   for hour in 0..hours_per_day {
-    depression = positive_part(temperature[hour] - wet_bulb[hour])
+    bulb = if wet_bulb[hour] > coldest_wet_bulb { wet_bulb[hour] } else { coldest_wet_bulb }
+    depression = positive_part(temperature[hour] - bulb)
     spare_moisture[hour] = depression * (air_specific_heat / latent_heat)
   }
 
@@ -84,8 +106,15 @@ pub type Model {
   drying_airflow: F64,
   mist_rating: F64,
 }
+  claim 400.0 <= @airflow <= 5e9 and identical(@inverse_airflow, 1.0 / @airflow)
+  claim 0.0 <= @crowding <= 0.0121
+    and 0.0 <= @herd_warming <= 21.9
+    and 0.0 <= @herd_moisture <= 0.02
+  claim 0.0 <= @drying_airflow <= 45.1 and 0.0 <= @mist_rating <= 1_000_000.0
 
 pub fn Model.new(barn: Barn) -> Model {
+  proved require has_enough_air(barn)
+
   airflow = barn.fan_m3_per_s * air_density * 3600.0
   crowding = F64(barn.cows) / airflow
   wet_airflow = coat_airflow * wet_share(barn.cows, barn.soak_l_per_h)
@@ -104,8 +133,16 @@ pub fn Model.new(barn: Barn) -> Model {
 
 // Returns the liters that the misters spray.
 pub simd fn Model.inside(self, outdoors: Outdoors, edit air: Air) -> Hourly {
+  claim air.is_in_range()
+  claim every liters in result { 0.0 <= liters <= 1_000_000.0 }
+
   var liters = all_day(0.0), moisture: Lanes = [0.0; lanes]
   for hour in 0..hours_per_day {
+    invariant every done in 0..hour {
+      is_bounded(air.temperature[misting_at + done], moisture[misting_at + done])
+        and 0.0 <= liters[done] <= 1_000_000.0
+    }
+
     // Misters are cycled so as to spray no more than would saturate the air.
     saturating = outdoors.spare_moisture[hour] * @airflow
     sprayed = if @mist_rating < saturating { @mist_rating } else { saturating }
@@ -113,12 +150,20 @@ pub simd fn Model.inside(self, outdoors: Outdoors, edit air: Air) -> Hourly {
     mist_moisture = sprayed * (1.0 - max_mist_loss * fullness) * @inverse_airflow
 
     mist_cooling = mist_moisture * (latent_heat / air_specific_heat)
+    prove 0.0 <= fullness <= 1.0 and 0.0 <= sprayed <= saturating
+    prove 0.0 <= mist_moisture <= outdoors.spare_moisture[hour] + 1e-9
     air.temperature[misting_at + hour] = outdoors.temperature[hour] - mist_cooling + @herd_warming
     moisture[misting_at + hour] = outdoors.moisture[hour] + mist_moisture + @herd_moisture
     liters[hour] = sprayed
   }
 
   for hour in 0..hours_per_day {
+    invariant every lane in 0..lanes {
+      if lane < hour or misting_at <= lane < soaking_at + hour {
+        is_bounded(air.temperature[lane], moisture[lane])
+      }
+    }
+
     temperature = outdoors.temperature[hour] + @herd_warming
     dry_coat_moisture = outdoors.moisture[hour] + @herd_moisture
     air.temperature[fans_at + hour] = temperature
@@ -147,6 +192,8 @@ pub simd fn Model.inside(self, outdoors: Outdoors, edit air: Air) -> Hourly {
 
 // Returns the share of the time that soakers of this rating keep the cows wet.
 fn wet_share(cows: Int, soak_rating: F64) -> F64 {
+  claim if cows >= 0 and 0.0 <= soak_rating <= 1_000_000.0 { 0.0 <= result <= 1.0 }
+
   if cows == 0 { 0.0 } else { min(1.0, soak_rating / (F64(cows) * full_soak)) }
 }
 
@@ -157,6 +204,14 @@ const magnus_offset = 243.04
 
 // Each step of this waits for the one before, so all the lanes take a step together.
 inline fn saturation_pressures<n>(temperatures: [F64; n]) -> [F64; n] {
+  claim every lane in 0..n {
+    if coldest <= temperatures[lane] <= hottest { 1e-9 <= result[lane] <= 100.0 }
+  }
+
+  claim every lane in 0..n {
+    if coldest <= temperatures[lane] <= 60.0 { result[lane] <= 50.0 }
+  }
+
   var exponents = [0.0; n]
   for lane in 0..n {
     exponents[lane] = magnus_slope * temperatures[lane] / (temperatures[lane] + magnus_offset)
@@ -173,13 +228,19 @@ const coefficients = [1.0 / 5040.0, 1.0 / 720.0, 1.0 / 120.0, 1.0 / 24.0, 1.0 / 
 // Works out e^x as (e^(x/64))^64, with no call or branch that would keep a loop scalar. It's good
 // to 10 digits from -11 to 11, which covers every temperature that the inputs' ranges allow.
 inline fn vector_exp<n>(xs: [F64; n]) -> [F64; n] {
+  claim every lane in 0..n { identical(result[lane], lane_exp(xs[lane])) }
+
   var ys = [0.0; n], powers = [1.0 / 40320.0; n]
   for lane in 0..n { ys[lane] = xs[lane] * (1.0 / 64.0) }
   for term in 0..8 {
+    invariant every lane in 0..n { identical(powers[lane], series(ys[lane], term)) }
+
     for lane in 0..n { powers[lane] = coefficients[term] + ys[lane] * powers[lane] }
   }
 
-  for _ in 0..6 {
+  for done in 0..6 {
+    invariant every lane in 0..n { identical(powers[lane], squared(series(ys[lane], 8), done)) }
+
     for lane in 0..n { powers[lane] *= powers[lane] }
   }
 
@@ -192,6 +253,8 @@ inline fn moisture_at(vapor_pressure: F64) -> F64 {
 
 // Moisture beyond saturation condenses, so this stops at 100.
 inline fn relative_humidity(saturation: F64, moisture: F64) -> F64 {
+  claim if 1e-9 <= saturation <= 100.0 and 0.0 <= moisture <= 3.0 { 0.0 <= result <= 100.0 }
+
   percent = 100.0 * air_pressure * moisture / ((vapor_to_air_weight + moisture) * saturation)
   if percent > 100.0 { 100.0 } else { percent }
 }

@@ -2,9 +2,9 @@
 // exact numbers, so that the schedule's rules hold for the figures that are printed.
 import parallel
 import time
-import ./barns { Barn, Cows, HourlyLiters }
+import ./barns { Barn, Cows, HourlyLiters, has_enough_air }
 import ./climate { Air, Mode, ModeNumber, Model, Outdoors, fans_at, misting_at, soaking_at }
-import ./formula { Formula, Range, Stack }
+import ./formula { Formula, Point, Range, Stack }
 import ./hours { HourSet, Hourly, Lanes, all_day, hours_per_day, lanes, store_whole, whole_day }
 import ./weather { Day, Weather }
 
@@ -65,6 +65,8 @@ pub BadStress is Shown {
 
 // Fails as forecasting every day in order would. Most formulas can be seen not to without that.
 pub fn check(barns: [Barn], weather: Weather, formula: Formula) {
+  proved require every barn in barns { has_enough_air(barn) }
+
   if can_never_fail(barns, formula) { return }
 
   days_each = 16
@@ -77,6 +79,8 @@ pub fn check(barns: [Barn], weather: Weather, formula: Formula) {
 }
 
 fn can_never_fail(barns: [Barn], formula: Formula) -> Bool {
+  proved require every barn in barns { has_enough_air(barn) }
+
   temperature = Range { low: climate.coldest, high: climate.hottest }
   humidity = Range { low: 0.0, high: 100.0 }
   barns.all(barn => {
@@ -97,6 +101,8 @@ pub type Forecaster {
 }
 
 pub fn Forecaster.new(barns: [Barn], formula: Formula) -> Forecaster {
+  proved require every barn in barns { has_enough_air(barn) }
+
   forecasts = barns.map(barn => Forecast {
     cows: barn.cows,
     soaking_liters: i32(barn.soak_l_per_h.ceil().to_int() else panic("a rating is finite")),
@@ -112,6 +118,8 @@ pub fn Forecaster.new(barns: [Barn], formula: Formula) -> Forecaster {
 }
 
 pub simd fn Forecaster.run(edit self, day: Day) {
+  proved require day.is_in_range()
+
   outdoors = Outdoors(day.temperature, day.humidity)
   for at, model in @models {
     edit forecast = @forecasts[at]

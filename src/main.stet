@@ -75,6 +75,7 @@ fn read_tidy_weather(path: Path) -> Weather? {
 type Untidy {}
 
 type Inputs { barns: List<Barn>, weather: Weather, stress: Formula, exceptions: allowances.ByDate }
+  claim every barn in @barns { barns.has_enough_air(barn) }
 
 // Every mistake is found here, so that one on a late day leaves no partial schedule.
 fn read_inputs(options: Options) -> Inputs {

@@ -21,6 +21,14 @@ pub data Day {
   humidity: Hourly = all_day(0.0),
 }
 
+pub spec fn are_in_range(temperature: Hourly, humidity: Hourly) -> Bool {
+  every hour: time.Hour {
+    -90.0 <= temperature[hour] <= 60.0 and 0.0 <= humidity[hour] <= 100.0
+  }
+}
+
+pub spec fn Day.is_in_range(self) -> Bool { are_in_range(@temperature, @humidity) }
+
 pub inline fn Day.add(edit self, hour: time.Hour, celsius: F64, percent: F64) {
   @hours.add(hour)
   @temperature[hour] = celsius
@@ -30,10 +38,19 @@ pub inline fn Day.add(edit self, hour: time.Hour, celsius: F64, percent: F64) {
 // The days in order of date. Readings nearly always have at most two decimals, and a day of those
 // is kept in a quarter of the memory.
 pub type Weather { days: List<Stored> = [], unpacked: List<Day> = [] }
+  claim every day in @unpacked { day.is_in_range() }
+  claim every day in @days { is_packed_in_range(day) }
 
 type Packed = [i16; hours_per_day]  // in hundredths
 
 type Stored = packed(date: i32, HourSet, temperature: Packed, humidity: Packed) | unpacked(u32)
+
+spec fn is_packed_in_range(day: Stored) -> Bool {
+  :packed(_, _, temperature, humidity) = day else return true
+  every hour: time.Hour {
+    -9000 <= temperature[hour] <= 6000 and 0 <= humidity[hour] <= 10_000
+  }
+}
 
 pub fn Weather.new(expected_days: Size = 0) -> Weather {
   var weather = Weather {}
@@ -44,6 +61,8 @@ pub fn Weather.new(expected_days: Size = 0) -> Weather {
 pub fn Weather.day_count(self) -> Size { @days.size }
 
 pub simd fn Weather.day(self, at: Size) -> Day {
+  claim result.is_in_range()
+
   match @days[at] {
     :packed(date, hours, temperature, humidity) => Day {
       date: time.Date.from_day_number(date),
@@ -57,6 +76,8 @@ pub simd fn Weather.day(self, at: Size) -> Day {
 
 // The day has to come after the others.
 pub simd fn Weather.push(edit self, day: Day) {
+  proved require day.is_in_range()
+
   if pack(day.temperature) is some(temperature) and pack(day.humidity) is some(humidity) {
     @days.push(:packed(i32(day.date.day_number()), day.hours, temperature, humidity))
   } else {
@@ -67,6 +88,10 @@ pub simd fn Weather.push(edit self, day: Day) {
 
 // Returns none unless unpacking gives the same readings back.
 inline fn pack(readings: Hourly) -> Packed? {
+  claim if result is some(packed) {
+    every hour: time.Hour { F64(i32(packed[hour])) / 100.0 == readings[hour] }
+  }
+
   var packed: Packed = [0; hours_per_day]
   for hour in 0..hours_per_day {
     packed[hour] = i16((readings[hour] * 100.0).round().to_int_clamped(-10_000, 10_000))
@@ -77,6 +102,8 @@ inline fn pack(readings: Hourly) -> Packed? {
 }
 
 inline fn unpack(packed: Packed) -> Hourly {
+  claim every hour: time.Hour { identical(result[hour], F64(i32(packed[hour])) / 100.0) }
+
   var readings = all_day(0.0)
   for hour in 0..hours_per_day { readings[hour] = F64(i32(packed[hour])) / 100.0 }
   readings
