@@ -131,12 +131,12 @@ pub fn Model.new(barn: Barn) -> Model {
   }
 }
 
-// Returns the liters that the misters spray.
-pub simd fn Model.inside(self, outdoors: Outdoors, edit air: Air) -> Hourly {
-  claim air.is_in_range()
-  claim every liters in result { 0.0 <= liters <= 1_000_000.0 }
+// Also returns the liters that the misters spray.
+pub simd fn Model.inside(self, outdoors: Outdoors) -> (Air, Hourly) {
+  claim result.0.is_in_range()
+  claim every liters in result.1 { 0.0 <= liters <= 1_000_000.0 }
 
-  var liters = all_day(0.0), moisture: Lanes = [0.0; lanes]
+  var air = Air {}, liters = all_day(0.0), moisture: Lanes = [0.0; lanes]
   for hour in 0..hours_per_day {
     invariant every done in 0..hour {
       is_bounded(air.temperature[misting_at + done], moisture[misting_at + done])
@@ -187,7 +187,7 @@ pub simd fn Model.inside(self, outdoors: Outdoors, edit air: Air) -> Hourly {
       relative_humidity(saturation[fans_at + hour], moisture[soaking_at + hour])
   }
 
-  liters
+  (air, liters)
 }
 
 // Returns the share of the time that soakers of this rating keep the cows wet.

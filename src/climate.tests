@@ -8,8 +8,7 @@ const tolerance = 1e-8
 data Climate { temperature: Hourly, humidity: Hourly, liters: Hourly }
 
 fn inside(barn: Barn, mode: Mode, outdoors: Outdoors) -> Climate {
-  var air = Air {}
-  sprayed = Model(barn).inside(outdoors, edit air)
+  (air, sprayed) = Model(barn).inside(outdoors)
   var climate = Climate { temperature: sprayed, humidity: sprayed, liters: sprayed }
   for hour in 0..hours_per_day {
     climate.temperature[hour] = air.temperature[24 * Int(mode) + hour]

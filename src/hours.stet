@@ -49,6 +49,7 @@ pub inline fn HourSet.has(self, hour: time.Hour) -> Bool { (@bits >> hour) & 1 =
 pub inline fn HourSet.add(edit self, hour: time.Hour) { @bits |= u32(1) << hour }
 
 pub inline fn HourSet.pop_first(edit self) -> time.Hour? {
+  claim if result is none { old @bits == 0 }
   claim if result is some(first) { (old self).has(first) }
   claim every hour: time.Hour { @has(hour) == ((old self).has(hour) and result != hour) }
 

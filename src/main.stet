@@ -76,6 +76,9 @@ type Untidy {}
 
 type Inputs { barns: List<Barn>, weather: Weather, stress: Formula, exceptions: allowances.ByDate }
   claim every barn in @barns { barns.has_enough_air(barn) }
+  // Nothing is printed without an Inputs, so a formula can't turn out bad partway through a
+  // schedule.
+  claim forecast.can_forecast_days(@barns, @stress, @weather, 0, @weather.day_count())
 
 // Every mistake is found here, so that one on a late day leaves no partial schedule.
 fn read_inputs(options: Options) -> Inputs {
@@ -112,7 +115,7 @@ fn print_schedules(inputs: Inputs, options: Options) {
       while runner.next_batch() is some(batch) {
         for at in batch * days_each..min((batch + 1) * days_each, day_count) {
           day = inputs.weather.day(at)
-          forecaster.run(day) catch _ { panic("the formula was checked") }
+          forecaster.run_checked(day)
           runner.print_ready()
 
           allowance = inputs.exceptions.get(day.date) else options.water

@@ -1,6 +1,6 @@
 // The plain version of a day's schedule, with a record for each hour in each barn.
 import ./barns { Barn }
-import ./climate { Air, Mode, Model, Outdoors }
+import ./climate { Mode, Model, Outdoors }
 import ./forecast { Points, Stress }
 import ./formula { Formula, Stack }
 import ./plain_knapsack
@@ -21,8 +21,8 @@ pub fn slots(barns: [Barn], day: Day, formula: Formula) -> List<Slot> {
   var all = List<Slot>()
   for index, barn in barns {
     model = Model(barn)
-    var air = Air {}, stack = Stack(formula)
-    sprayed = model.inside(outdoors, edit air)
+    var stack = Stack(formula)
+    (air, sprayed) = model.inside(outdoors)
     formula.evaluate(air.temperature, air.humidity, model.wind, edit stack)
     stresses = stack.stresses()
     for hour in day.hours.list() {
