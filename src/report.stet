@@ -113,6 +113,24 @@ type Chosen {
   beyond_equipment: HourSet = HourSet {},
 }
 
+spec fn Chosen.describes(
+  self,
+  forecast: Forecast,
+  modes: Modes,
+  hours: HourSet,
+  threshold: Hundredths,
+) -> Bool {
+  @dangerous.bits <= whole_day.bits and every hour: time.Hour {
+    @liters[hour] == forecast.liters(modes[hour], hour)
+      and @stress[hour] == forecast.stress(modes[hour], hour)
+      and @watered.has(hour) == (modes[hour] != Mode.fans.number())
+      and @dangerous.has(hour)
+        == (hours.has(hour) and forecast.stress(modes[hour], hour) >= threshold)
+      and @beyond_equipment.has(hour)
+        == every mode: ModeNumber { forecast.stress(mode, hour) >= threshold }
+  }
+}
+
 simd fn Chosen.find(
   edit self,
   forecast: Forecast,
@@ -120,14 +138,7 @@ simd fn Chosen.find(
   hours: HourSet,
   threshold: Hundredths,
 ) {
-  claim every hour: time.Hour {
-    @dangerous.has(hour) == (hours.has(hour) and forecast.stress(modes[hour], hour) >= threshold)
-  }
-
-  claim every hour: time.Hour {
-    @beyond_equipment.has(hour)
-      == every mode: ModeNumber { forecast.stress(mode, hour) >= threshold }
-  }
+  claim @describes(forecast, modes, hours, threshold)
 
   for hour in 0..hours_per_day {
     @liters[hour] = forecast.liters(modes[hour], hour)
@@ -370,40 +381,131 @@ fn add_wide_rows(
 // Hours in a row, up to but not including `end`, in which one barn is in the same danger.
 type Spell { barn: Size, start: time.Hour, end: Int, is_beyond_equipment: Bool, peak: Hundredths }
 
+// All of its hours are dangerous for the reason that it gives, and its peak is the worst of them.
+spec fn Spell.is_true_of(self, chosen: Chosen) -> Bool {
+  @start < @end <= hours_per_day
+    and (every hour in @start..@end {
+      chosen.dangerous.has(hour)
+        and chosen.beyond_equipment.has(hour) == @is_beyond_equipment
+        and chosen.stress[hour] <= @peak
+    })
+    and any hour in @start..@end { chosen.stress[hour] == @peak }
+}
+
+spec fn is_listed(spells: [Spell], barn: Int, hour: Int) -> Bool {
+  any spell in spells { spell.barn == barn and spell.start <= hour < spell.end }
+}
+
+// The spells are true, and are in order, so that no hour is in two.
+spec fn are_true(spells: [Spell], chosen: [Chosen]) -> Bool {
+  (every spell in spells {
+    spell.barn < chosen.size and spell.is_true_of(chosen[spell.barn])
+  }) and every at in 1..spells.size { spells[at - 1].ends_by(spells[at].barn, spells[at].start) }
+}
+
+spec fn Spell.ends_by(self, barn: Int, hour: Int) -> Bool {
+  @barn < barn or (@barn == barn and @end <= hour)
+}
+
+spec fn list_every_danger(spells: [Spell], chosen: [Chosen]) -> Bool {
+  every barn, each in chosen {
+    every hour: time.Hour {
+      if each.dangerous.has(hour) { is_listed(spells, barn, hour) }
+    }
+  }
+}
+
 simd fn dangerous_spells(chosen: [Chosen]) -> List<Spell> {
+  proved require every each in chosen { each.dangerous.bits <= whole_day.bits }
+  claim are_true(result, chosen) and list_every_danger(result, chosen)
+
   var spells = List<Spell>()
   for barn, each in chosen {
-    (dangerous, beyond) = (each.dangerous.bits, each.beyond_equipment.bits)
-    continued = dangerous & (dangerous <<% 1) & ~(beyond ^ (beyond <<% 1))
-    var starts = dangerous & ~continued
-    while starts != 0 {
-      start = starts.trailing_zeros()
-      starts &= starts - 1
-      end = start + 1 + (~continued >> (start + 1)).trailing_zeros()
+    invariant are_true(spells, chosen) and list_every_danger(spells, chosen[..barn])
+    invariant if spells.last() is some(last) { last.barn < barn }
 
-      var peak = each.stress[start]
-      for hour in 0..hours_per_day {
-        peak = max(
-          peak,
-          if (i32(start) <= i32(hour)) & (i32(hour) < i32(end)) {
-            each.stress[hour]
-          } else {
-            -100_000_000
-          },
-        )
+    var left = each.dangerous
+    while left.bits != 0 {
+      invariant are_true(spells, chosen) and list_every_danger(spells, chosen[..barn])
+      invariant left.bits & ~each.dangerous.bits == 0
+      invariant every hour: time.Hour {
+        if each.dangerous.has(hour) and not left.has(hour) { is_listed(spells, barn, hour) }
       }
 
+      invariant if spells.last() is some(last) {
+        last.barn <= barn and every hour: time.Hour {
+          if left.has(hour) { last.ends_by(barn, hour) }
+        }
+      }
+
+      (start, end) = pop_spell(each, edit left)
+      is_beyond_equipment = each.beyond_equipment.has(start)
       spells.push(Spell {
         barn,
         start,
         end,
-        is_beyond_equipment: each.beyond_equipment.has(start),
-        peak,
+        is_beyond_equipment,
+        peak: peak_of(each.stress, start, end),
       })
     }
   }
 
   spells
+}
+
+// Removes the first of the dangerous hours that are left, and those after it with the same reason.
+inline fn pop_spell(chosen: Chosen, edit left: HourSet) -> (time.Hour, Int) {
+  proved require left.bits != 0
+    and left.bits & ~chosen.dangerous.bits == 0
+    and chosen.dangerous.bits <= whole_day.bits
+  claim result.0 < result.1 <= hours_per_day and left.bits & ~chosen.dangerous.bits == 0
+  claim every hour: time.Hour {
+    if hour < result.0 {
+      not (old left).has(hour) and not left.has(hour)
+    } else if hour < result.1 {
+      chosen.dangerous.has(hour)
+        and not left.has(hour)
+        and chosen.beyond_equipment.has(hour) == chosen.beyond_equipment.has(result.0)
+    } else {
+      left.has(hour) == (old left).has(hour)
+    }
+  }
+
+  (dangerous, beyond) = (chosen.dangerous.bits, chosen.beyond_equipment.bits)
+  continued = dangerous & (dangerous <<% 1) & ~(beyond ^ (beyond <<% 1))
+  start = left.bits.trailing_zeros()
+  end = start + 1 + (~continued >> (start + 1)).trailing_zeros()
+  left.bits &= u32.max_value() <<% end
+  prove every hour in start + 1..end {
+    hour < hours_per_day
+      and chosen.beyond_equipment.has(hour) == chosen.beyond_equipment.has(hour - 1)
+  }
+
+  proof run_is_alike(chosen.beyond_equipment, start, end)
+  (start, end)
+}
+
+proof fn run_is_alike(hours: HourSet, start: time.Hour, end: Int) {
+  require end <= hours_per_day,
+    every hour in start + 1..end { hours.has(hour) == hours.has(hour - 1) }
+  claim every hour in start..end { hours.has(hour) == hours.has(start) }
+  decreases end
+
+  if end > start + 1 { run_is_alike(hours, start, end - 1) }
+}
+
+inline fn peak_of(stresses: [Hundredths; hours_per_day], start: time.Hour, end: Int) -> Hundredths {
+  proved require start < end <= hours_per_day
+  claim every hour in start..end { stresses[hour] <= result }
+  claim any hour in start..end { stresses[hour] == result }
+
+  var peak = stresses[start]
+  for hour in 0..hours_per_day {
+    is_inside = (i32(start) <= i32(hour)) & (i32(hour) < i32(end))
+    peak = max(peak, if is_inside { stresses[hour] } else { -100_000_000 })
+  }
+
+  peak
 }
 
 const spell_starts: List<u64> =
