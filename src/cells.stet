@@ -1,7 +1,10 @@
 // Tables of ready-made text, so that a figure is printed by a load and a store. Each cell is a few
 // characters in a little-endian number.
+part proofs/cells
+
 import ./barns { HourlyLiters }
-import ./forecast { Hundredths }
+import ./climate
+import ./forecast { Hundredths, Points }
 
 // Text is copied in blocks of this size, so a buffer needs as much room past its end.
 pub const block = 16
@@ -44,11 +47,31 @@ const groups: [u32; blank + 1] = table_of(at => half_word(match at / 1000 {
 
 pub inline fn text_of(group: u32) -> u32 { groups[Int(group)] }
 
+pub spec fn right_aligned(text: [u8], width: Int) -> [u8] {
+  repeated_byte(' ', width - text.size) + text
+}
+
+pub spec fn spelling(first: u32, second: u32) -> [u8] {
+  if first <= blank and second <= blank {
+    groups[Int(first)].le_bytes() + groups[Int(second)].le_bytes()
+  } else {
+    []
+  }
+}
+
+pub spec fn stress_text(hundredths: Int) -> [u8] { fixed_point_text(hundredths, 2) }
+
 pub const max_liters = 999_999
 pub const max_hundredths = 99_999
 
 // Returns the halves of a figure such as "  12,345".
 pub inline fn liters(amount: HourlyLiters) -> (Group, Group) {
+  claim if amount <= max_liters {
+    spelling(result.0, result.1) == right_aligned(decimal_with_commas(amount), 8)
+  } by {
+    liters_are_spelled(amount)
+  }
+
   thousands = u32(amount) / 1000
   rest = u32(amount) % 1000
   (
@@ -59,6 +82,12 @@ pub inline fn liters(amount: HourlyLiters) -> (Group, Group) {
 
 // Returns the halves of a figure such as " -12.34 ", which has to be within `max_hundredths`.
 pub inline fn stress(hundredths: Hundredths) -> (u32, Group) {
+  claim if hundredths.abs() <= max_hundredths {
+    spelling(result.0, result.1) == right_aligned(stress_text(hundredths), 7) + " "
+  } by {
+    stress_is_spelled(hundredths)
+  }
+
   size = hundredths.abs()
   whole = size / 100
   (whole + if hundredths < 0 { negative } else { 0 }, decimals + size % 100)
@@ -69,16 +98,43 @@ const below_zero = 1024
 
 pub type Temperature = i32 where 0 <= it < 2 * below_zero
 
-pub const temperatures: [u64; 2 * below_zero] = table_of(at => {
-  tenths = at % below_zero
-  word("{if at >= below_zero { "-" } else { "" }}{tenths / 10}.{tenths % 10}")
-})
+pub fn temperature_text(place: Int) -> Text {
+  tenths = place % below_zero
+  "{if place >= below_zero { "-" } else { "" }}{tenths / 10}.{tenths % 10}"
+}
+
+pub const temperatures: [u64; 2 * below_zero] = table_of(place => word(temperature_text(place)))
+
+// The number that a place's text stands for.
+pub spec fn celsius_at(place: Int) -> F64 {
+  if place >= below_zero { -F64(place - below_zero) / 10.0 } else { F64(place) / 10.0 }
+}
 
 // Returns the place in `temperatures` of what `to_fixed(1)` prints.
 pub inline fn temperature(celsius: F64) -> F64 {
+  claim if climate.coldest <= celsius <= climate.hottest {
+    0.0 <= result <= 2047.0
+      and (celsius_at(result.to_int_clamped(0, 2047)) - celsius).abs() <= 0.050_000_001
+  }
+
   // Multiplying by 10 can round up to a tie, which the exact difference shows.
   tenths = (celsius.abs() * 10.0 + 0.5).floor()
   exact = if celsius.abs().mul_add(10.0, 0.5 - tenths) < 0.0 { tenths - 1.0 } else { tenths }
+  proof {
+    if celsius.abs() <= 102.0 {
+      prove 0.0 <= tenths <= 1021.0
+      rounded = tenths.to_int_clamped(0, 2047)
+      prove F64(rounded) == tenths
+      adds_exactly(tenths, rounded)
+      place = if exact == tenths { rounded } else { rounded - 1 }
+      prove 0 <= place <= 1021 and F64(place) == exact
+      prove (exact / 10.0 - celsius.abs()).abs() <= 0.050_000_000_5
+      adds_exactly(exact, place)
+      prove exact.to_int_clamped(0, 2047) == place
+        and (exact + F64(below_zero)).to_int_clamped(0, 2047) == place + below_zero
+    }
+  }
+
   if celsius < 0.0 { exact + F64(below_zero) } else { exact }
 }
 
