@@ -21,6 +21,8 @@ pub inline fn Buffer.add_with(edit self, room: Size, write: fn(edit [u8]) -> Siz
 }
 
 pub fn Buffer.add(edit self, text: [u8]) {
+  claim @bytes() == (old self).bytes() + text
+
   @add_with(text.size, (edit room) => {
     room.copy_from(text)
     text.size

@@ -51,6 +51,10 @@ pub spec fn right_aligned(text: [u8], width: Int) -> [u8] {
   repeated_byte(' ', width - text.size) + text
 }
 
+pub spec fn left_aligned(text: [u8], width: Int) -> [u8] {
+  text + repeated_byte(' ', width - text.size)
+}
+
 pub spec fn spelling(first: u32, second: u32) -> [u8] {
   if first <= blank and second <= blank {
     groups[Int(first)].le_bytes() + groups[Int(second)].le_bytes()

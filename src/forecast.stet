@@ -5,7 +5,7 @@ import time
 import ./barns { Barn, Cows, HourlyLiters, has_enough_air }
 import ./climate { Air, Mode, ModeNumber, Model, Outdoors, fans_at, misting_at, soaking_at }
 import ./formula { Formula, Point, Range, Stack }
-import ./hours { HourSet, Hourly, Lanes, all_day, hours_per_day, lanes, store_whole, whole_day }
+import ./hours { HourSet, Hourly, Lanes, all_day, hours_per_day, lanes, to_whole, whole_day }
 import ./weather { Day, Weather }
 
 // The range keeps a herd's load within an Int.
@@ -248,9 +248,10 @@ fn unreachable() -> never {
 
 // Water is rounded up, so that fractions of a liter can't add up to more than the allowance.
 inline fn round_up(liters: Hourly, edit whole: [HourlyLiters; hours_per_day]) {
-  var rounded = all_day(0.0)
-  for hour in 0..hours_per_day { rounded[hour] = liters[hour].ceil() }
-  store_whole(rounded, 0, 1_000_000, (hour, amount) => { whole[hour] = amount })
+  proved require every amount in liters { 0.0 <= amount <= 1_000_000.0 }
+  claim every hour: time.Hour { F64(whole[hour]) >= liters[hour] }
+
+  for hour in 0..hours_per_day { whole[hour] = to_whole(liters[hour].ceil(), 0, 1_000_000) }
 }
 
 // Returns the first of the hours' lanes that has no value or is out of range, if there is one.

@@ -8,20 +8,13 @@ pub type Hourly = [F64; hours_per_day]
 
 pub inline fn all_day(value: F64) -> Hourly { [value; hours_per_day] }
 
-// Passes each lane's whole number to `store`, and panics unless they're all from `low` to `high`.
-// Testing them together, and not as each is converted, keeps this in vectors.
-pub inline fn store_whole(values: Hourly, low: i32, high: i32, store: fn(time.Hour, i32)) {
-  require i32.min_value() < low <= high < i32.max_value()
+// Converts a whole number that's proved to be in range. The clamp only spares vector code a guard.
+pub inline fn to_whole(value: F64, low: i32, high: i32) -> i32 {
+  require low <= high
+  proved require F64(low) <= value <= F64(high)
+  claim low <= result <= high
 
-  var outside: i32 = 0
-  for hour in 0..hours_per_day {
-    whole = i32(values[hour].to_int_clamped(low - 1, high + 1))
-    inside = max(low, min(whole, high))
-    outside |= whole ^ inside
-    store(hour, inside)
-  }
-
-  if outside != 0 { panic("the model's figures are within their ranges") }
+  i32(value.to_int_clamped(low, high))
 }
 
 // A day under each of the three modes, one after another. That many lanes give the processor enough

@@ -1,36 +1,43 @@
 // Writes a day's schedule, and the hours that it leaves dangerous.
+part report_text, proofs/report
+
 import time
 import unicode
 import ./barns { Barn, HourlyLiters }
 import ./buffer { Buffer }
-import ./cells { Block, Group, block, block_of, clock }
+import ./cells { Block, Group, block, block_of, clock, left_aligned, right_aligned, stress_text }
 import ./climate { Mode, ModeNumber }
 import ./forecast { Forecast, Hundredths, Points, Stress, hundredths }
-import ./hours { HourSet, all_day, hours_per_day, store_whole, whole_day }
+import ./hours { HourSet, all_day, hours_per_day, to_whole, whole_day }
 import ./schedule { Modes, Schedule }
 
 // A barn's name, and then enough spaces to fill the widest name's column in whole blocks.
-type Name { blocks: List<Block>, size: Size, width: Int }
+type Name { bytes: List<u8>, size: Size, width: Int }
+  claim @size <= @bytes.size and every at in @size..@bytes.size { @bytes[at] == ' ' }
+
+spec fn Name.text(self) -> [u8] { @bytes[..@size] }
 
 fn Name.new(name: Str, column_width: Int) -> Name {
-  padded = name + " ".repeat(column_width + gap)
-  blocks = padded.bytes.chunks(block).map(part => {
-    var bytes: Block = [' '; block]
-    bytes[..part.size].copy_from(part)
-    bytes
-  })
+  claim result.text() == name and result.width == unicode.display_width(name)
 
-  Name { blocks, size: name.size, width: unicode.display_width(name) }
+  var bytes = copy name.bytes
+  bytes.grow_to((name.size + column_width + gap).round_up(block), ' ')
+  Name { bytes, size: name.size, width: unicode.display_width(name) }
 }
 
 // Returns the bytes that it takes in a column, with the gap after it.
 fn Name.size_in(self, column_width: Int) -> Size { @size + column_width - @width + gap }
 
-inline fn Name.write(self, edit out: [u8], at: Size, size: Size) {
-  out[at..at + block].copy_from(@blocks[0])
+inline fn Name.write(self, edit out: [u8], size: Size) {
+  proved require size >= @size
+  claim size <= out.size and out[..size] == left_aligned(@text(), size)
+
+  out[..block].copy_from(@bytes[..block])
   var done = block
   while done < size {
-    out[at + done..at + done + block].copy_from(@blocks[done / block])
+    invariant done <= out.size and done <= @bytes.size and out[..done] == @bytes[..done]
+
+    out[done..done + block].copy_from(@bytes[done..done + block])
     done += block
   }
 }
@@ -38,8 +45,12 @@ inline fn Name.write(self, edit out: [u8], at: Size, size: Size) {
 const gap = 2
 
 pub type Report { names: List<Name>, name_width: Int, threshold: Hundredths }
+  claim every name in @names { name.width <= @name_width }
 
 pub fn Report.new(barns: [Barn], danger: Stress) -> Report {
+  claim result.threshold == danger.units and result.names.size == barns.size
+  claim every at, barn in barns { result.names[at].text() == barn.name }
+
   var name_width = "Barn".size
   for barn in barns {
     name_width = max(name_width, unicode.display_width(barn.name))
@@ -53,8 +64,12 @@ pub fn Report.new(barns: [Barn], danger: Stress) -> Report {
 }
 
 pub fn Report.add_day(self, edit out: Buffer, date: time.Date, plan: Schedule) {
+  proved require every forecast in plan.forecasts { forecast.air.is_in_range() }
+
   var chosen = List.filled(plan.modes.size, Chosen {})
   for barn in 0..chosen.size {
+    invariant chosen.size == plan.modes.size and @describe(chosen[..barn], plan)
+
     chosen[barn].find(plan.forecasts[barn], plan.modes[barn], plan.hours, @threshold)
   }
 
@@ -73,27 +88,7 @@ pub fn Report.add_day(self, edit out: Buffer, date: time.Date, plan: Schedule) {
     )
   )
   out.add("\n")
-  var places = Places {}
-  for barn, name in @names {
-    size = name.size_in(@name_width)
-    if layout.fits_cells {
-      places.find(plan.forecasts[barn], plan.modes[barn], chosen[barn])
-      out.add_with(hours_per_day * (size + row_room), (edit room) => {
-        write_rows(edit room, name, size, layout, plan.hours, places)
-      })
-    } else {
-      add_wide_rows(
-        edit out,
-        name,
-        size,
-        layout,
-        plan.hours,
-        plan.forecasts[barn],
-        plan.modes[barn],
-        chosen[barn],
-      )
-    }
-  }
+  @add_table(edit out, plan, chosen, layout)
 
   count = chosen.sum(each => each.dangerous.count())
   if count == 0 {
@@ -101,6 +96,42 @@ pub fn Report.add_day(self, edit out: Buffer, date: time.Date, plan: Schedule) {
   } else {
     out.add("\n{count.with_noun("dangerous barn-hour", "dangerous barn-hours")} on {day}:\n")
     add_spells(edit out, @names, dangerous_spells(chosen))
+  }
+}
+
+fn Report.add_table(self, edit out: Buffer, plan: Schedule, chosen: [Chosen], layout: Layout) {
+  proved require every forecast in plan.forecasts { forecast.air.is_in_range() }
+  proved require chosen.size == plan.modes.size
+    and @describe(chosen, plan)
+    and layout.fits_all(chosen)
+  claim @names.size <= plan.modes.size
+    and out.bytes() == (old out).bytes() + @table_text(plan, layout, @names.size)
+
+  var places = Places {}
+  for barn, name in @names {
+    invariant barn <= plan.modes.size
+      and out.bytes() == (old out).bytes() + @table_text(plan, layout, barn)
+
+    (forecast, modes) = (plan.forecasts[barn], plan.modes[barn])
+    size = name.size_in(@name_width)
+    places.find(forecast, modes, chosen[barn])
+    if layout.fits_cells {
+      add_rows(edit out, name, size, layout, plan.hours, places)
+    } else {
+      add_wide_rows(edit out, name, size, layout, plan.hours, modes, chosen[barn], places)
+    }
+
+    proof rows_show_figures(
+      left_aligned(name.text(), size),
+      layout,
+      plan.hours,
+      forecast,
+      modes,
+      @threshold,
+      chosen[barn],
+      places,
+      hours_per_day,
+    )
   }
 }
 
@@ -167,10 +198,19 @@ type Width = Int where 4 <= it <= 11
 type Layout { mode: Width, liters: Width, stress: Width, fits_cells: Bool }
 
 simd fn Layout.new(chosen: [Chosen]) -> Layout {
+  claim result.fits_all(chosen)
+
   var liters: [HourlyLiters; hours_per_day] = [0; hours_per_day], is_watered = false
   var lows: [Hundredths; hours_per_day] = [0; hours_per_day]
   var highs: [Hundredths; hours_per_day] = [0; hours_per_day]
-  for each in chosen {
+  for at, each in chosen {
+    invariant every done in 0..at {
+      (is_watered or chosen[done].watered.bits == 0) and every hour: time.Hour {
+        chosen[done].liters[hour] <= liters[hour]
+          and lows[hour] <= chosen[done].stress[hour] <= highs[hour]
+      }
+    }
+
     is_watered |= each.watered.bits != 0
     for hour in 0..hours_per_day {
       liters[hour] = max(liters[hour], each.liters[hour])
@@ -181,9 +221,15 @@ simd fn Layout.new(chosen: [Chosen]) -> Layout {
 
   var most = 0, low: Hundredths = 0, high: Hundredths = 0
   for hour in 0..hours_per_day {
+    invariant 0 <= most <= 1_000_000 and low <= 0 <= high
+    invariant every done in 0..hour {
+      liters[done] <= most and low <= lows[done] and highs[done] <= high
+    }
+
     (most, low, high) = (max(most, liters[hour]), min(low, lows[hour]), max(high, highs[hour]))
   }
 
+  proof { widths_rise(most, low, high) }
   Layout {
     mode: if is_watered { "misting".size } else { "fans".size },
     liters: max("Liters".size, most.with_commas().size),
@@ -193,6 +239,8 @@ simd fn Layout.new(chosen: [Chosen]) -> Layout {
 }
 
 inline fn stress_width(stress: Hundredths) -> Width {
+  claim result == stress_text(stress).size
+
   Int(max(stress.abs(), 100)).ilog10() + 2 + Int(stress < 0)
 }
 
@@ -206,8 +254,29 @@ fn Layout.line(
   humidity: Str,
   stress: Str,
 ) -> Text {
-  "{name}{hour}  {mode.pad_end(@mode)}  {liters.pad_start(@liters)}  {temperature.pad_start(6)}  "
-    + "{humidity.pad_start(4)}  {stress.pad_start(@stress)}"
+  claim result
+    == name
+      + hour
+      + "  "
+      + left_aligned(mode, @mode)
+      + "  "
+      + right_aligned(liters, @liters)
+      + "  "
+      + right_aligned(temperature, 6)
+      + "  "
+      + right_aligned(humidity, 4)
+      + "  "
+      + right_aligned(stress, @stress)
+
+  "{name}{hour}  {mode}{padding(mode, @mode)}  {padding(liters, @liters)}{liters}  "
+    + "{padding(temperature, 6)}{temperature}  {padding(humidity, 4)}{humidity}  "
+    + "{padding(stress, @stress)}{stress}"
+}
+
+fn padding(text: Str, width: Int) -> Text {
+  claim result == repeated_byte(' ', width - text.size)
+
+  "".pad_end(width - text.size)
 }
 
 const hours_and_modes: [Block; 3 * hours_per_day] =
@@ -234,6 +303,11 @@ type Start = i32 where 0 <= it < 3 * hours_per_day
 type Ending = i32 where 0 <= it <= 1
 
 simd fn Places.find(edit self, forecast: Forecast, modes: Modes, chosen: Chosen) {
+  proved require forecast.air.is_in_range()
+  claim every hour: time.Hour {
+    @hold(hour, modes[hour], chosen) and @hold_air(hour, forecast, modes[hour])
+  }
+
   for hour in 0..hours_per_day {
     (thousands, rest) = cells.liters(chosen.liters[hour])
     @thousands[hour] = thousands
@@ -260,6 +334,12 @@ simd fn find_air(
   edit temperatures: [cells.Temperature; hours_per_day],
   edit percents: [cells.Percent; hours_per_day],
 ) {
+  proved require forecast.air.is_in_range()
+  claim every hour: time.Hour {
+    temperatures[hour] == place_of(forecast.temperature(modes[hour], hour))
+      and percents[hour] == percent_of(forecast.humidity(modes[hour], hour))
+  }
+
   var celsius = all_day(0.0), humidity = all_day(0.0)
   for hour in 0..hours_per_day {
     celsius[hour] = forecast.temperature(modes[hour], hour)
@@ -267,15 +347,33 @@ simd fn find_air(
   }
 
   for hour in 0..hours_per_day {
-    celsius[hour] = cells.temperature(celsius[hour])
-    humidity[hour] = humidity[hour].round()
-  }
+    invariant every done in 0..hour {
+      temperatures[done] == place_of(celsius[done]) and percents[done] == percent_of(humidity[done])
+    }
 
-  store_whole(celsius, 0, 2047, (hour, place) => { temperatures[hour] = place })
-  store_whole(humidity, 0, 100, (hour, percent) => { percents[hour] = percent })
+    temperatures[hour] = to_whole(cells.temperature(celsius[hour]), 0, 2047)
+    percents[hour] = to_whole(humidity[hour].round(), 0, 100)
+  }
 }
 
-// The cells are stored from left to right, and each overwrites any padding after the one before.
+inline fn add_rows(
+  edit out: Buffer,
+  name: Name,
+  name_size: Size,
+  layout: Layout,
+  hours: HourSet,
+  places: Places,
+) {
+  proved require name_size >= name.size and layout.is_narrow()
+  claim out.bytes()
+    == (old out).bytes()
+      + stored_rows(left_aligned(name.text(), name_size), layout, hours, places, hours_per_day)
+
+  out.add_with(hours_per_day * (name_size + row_room), (edit room) => {
+    write_rows(edit room, name, name_size, layout, hours, places)
+  })
+}
+
 // Returns the size of the rows.
 simd fn write_rows(
   edit out: [u8],
@@ -286,27 +384,16 @@ simd fn write_rows(
   places: Places,
 ) -> Size {
   require out.size >= hours_per_day * (name_size + row_room)
+  proved require name_size >= name.size and layout.is_narrow()
+  claim result <= out.size
+    and out[..result]
+      == stored_rows(left_aligned(name.text(), name_size), layout, hours, places, hours_per_day)
 
   // The usual shape gets a copy of the loop in which every offset is a constant.
   if name_size <= block and hours == whole_day and layout == usual_layout {
-    first_block = name.blocks[0]
-    write_rows_with(
-      edit out,
-      name_size,
-      usual_layout,
-      whole_day,
-      places,
-      (edit bytes) => bytes[..block].copy_from(first_block),
-    )
+    write_rows_with(edit out, name, name_size, usual_layout, whole_day, places, is_name_short: true)
   } else {
-    write_rows_with(
-      edit out,
-      name_size,
-      layout,
-      hours,
-      places,
-      (edit bytes) => name.write(edit bytes, 0, name_size),
-    )
+    write_rows_with(edit out, name, name_size, layout, hours, places, is_name_short: false)
   }
 }
 
@@ -314,35 +401,61 @@ const usual_layout = Layout { mode: 7, liters: 6, stress: 6, fits_cells: true }
 
 inline fn write_rows_with(
   edit out: [u8],
+  name: Name,
   name_size: Size,
   layout: Layout,
   hours: HourSet,
   places: Places,
-  write_name: fn(edit [u8]),
+  is_name_short: Bool,
 ) -> Size {
-  liters_end = "00:00".size + gap + layout.mode + gap + layout.liters
-  stress_end = liters_end + 14 + gap + layout.stress
-  var at: Size = 0
-  for hour in 0..hours_per_day {
-    if not hours.has(hour) { continue }
-    write_name(edit out[at..])
-    at += name_size
+  proved require not is_name_short or name_size <= block
+  proved require name_size >= name.size and layout.is_narrow()
+  claim result <= out.size
+    and out[..result]
+      == stored_rows(left_aligned(name.text(), name_size), layout, hours, places, hours_per_day)
 
-    ending = places.ending[hour]
-    edit row = out[at..at + row_room]
-    row[..block].copy_from(hours_and_modes[places.start[hour]])
-    row.store_le32(liters_end - 8, cells.text_of(places.thousands[hour]))
-    row.store_le32(liters_end - 4, cells.text_of(places.liters[hour]))
-    row.store_le64(liters_end, cells.temperatures[places.temperature[hour]])
-    row.store_le64(liters_end + 8, cells.percents[places.humidity[hour]])
-    row.store_le32(stress_end - 7, cells.text_of(places.points[hour]))
-    row.store_le32(stress_end - 3, cells.text_of(places.hundredths[hour]))
-    row.store_le64(stress_end, endings[ending])
-    row[stress_end + 8] = '\n'
-    at += stress_end + 1 + 8 * ending
+  var first_block: Block = [0; block], at: Size = 0
+  first_block.copy_from(name.bytes[..block])
+  spec label = left_aligned(name.text(), name_size)
+  for hour in 0..hours_per_day {
+    invariant at <= out.size and out[..at] == stored_rows(label, layout, hours, places, hour)
+
+    if not hours.has(hour) { continue }
+    spec earlier = out[..at]
+    if is_name_short {
+      out[at..at + block].copy_from(first_block)
+    } else {
+      name.write(edit out[at..], name_size)
+    }
+
+    at += name_size
+    prove if at <= out.size { out[..at] == earlier + label }
+    at += write_row(edit out[at..at + row_room], layout, places, hour)
+    prove out[..at] == earlier + label + stored_row(layout, places, hour)
   }
 
   at
+}
+
+// The cells are stored from left to right, and each overwrites any padding after the one before.
+// Returns the size of what comes after the barn's name.
+inline fn write_row(edit row: [u8], layout: Layout, places: Places, hour: time.Hour) -> Size {
+  proved require layout.is_narrow() and row.size == row_room
+  claim result <= row.size and row[..result] == stored_row(layout, places, hour)
+
+  liters_end = "00:00".size + gap + layout.mode + gap + layout.liters
+  stress_end = liters_end + 14 + gap + layout.stress
+  ending = places.ending[hour]
+  row[..block].copy_from(hours_and_modes[places.start[hour]])
+  row.store_le32(liters_end - 8, cells.text_of(places.thousands[hour]))
+  row.store_le32(liters_end - 4, cells.text_of(places.liters[hour]))
+  row.store_le64(liters_end, cells.temperatures[places.temperature[hour]])
+  row.store_le64(liters_end + 8, cells.percents[places.humidity[hour]])
+  row.store_le32(stress_end - 7, cells.text_of(places.points[hour]))
+  row.store_le32(stress_end - 3, cells.text_of(places.hundredths[hour]))
+  row.store_le64(stress_end, endings[ending])
+  row[stress_end + 8] = '\n'
+  stress_end + 1 + 8 * ending
 }
 
 // This is for a day with a figure that's too large for the tables of cells.
@@ -352,30 +465,56 @@ fn add_wide_rows(
   name_size: Size,
   layout: Layout,
   hours: HourSet,
-  forecast: Forecast,
   modes: Modes,
   chosen: Chosen,
+  places: Places,
 ) {
-  for hour, mode in modes {
-    if not hours.has(hour) { continue }
-    out.add_with(name_size + block, (edit room) => {
-      name.write(edit room, 0, name_size)
-      name_size
-    })
+  spec label = left_aligned(name.text(), name_size)
+  proved require name_size >= name.size
+  claim out.bytes()
+    == (old out).bytes() + wide_rows(label, layout, hours, modes, chosen, places, hours_per_day)
 
-    out.add(
-      layout.line(
-        "",
-        clock(hour),
-        Mode.all[mode].name,
-        Int(chosen.liters[hour]).with_commas(),
-        forecast.temperature(mode, hour).to_fixed(1),
-        forecast.humidity(mode, hour).to_fixed(0),
-        Points.units(chosen.stress[hour]).text(),
-      )
-    )
-    out.add(if chosen.dangerous.has(hour) { "  DANGER\n" } else { "\n" })
+  for hour, mode in modes {
+    invariant out.bytes()
+      == (old out).bytes() + wide_rows(label, layout, hours, modes, chosen, places, hour)
+
+    if not hours.has(hour) { continue }
+    add_name(edit out, name, name_size)
+    out.add(wide_row(layout, hour, mode, chosen, places))
   }
+}
+
+fn add_name(edit out: Buffer, name: Name, size: Size) {
+  proved require size >= name.size
+  claim out.bytes() == (old out).bytes() + left_aligned(name.text(), size)
+
+  out.add_with(size + block, (edit room) => {
+    name.write(edit room, size)
+    size
+  })
+}
+
+fn wide_row(
+  layout: Layout,
+  hour: time.Hour,
+  mode: ModeNumber,
+  chosen: Chosen,
+  places: Places,
+) -> Text {
+  claim result == layout.row_text(hour, held_figures(hour, mode, chosen, places))
+
+  line = layout.line(
+    "",
+    clock(hour),
+    Mode.all[mode].name,
+    Int(chosen.liters[hour]).with_commas(),
+    cells.temperature_text(places.temperature[hour]),
+    "{places.humidity[hour]}",
+    Points.units(chosen.stress[hour]).text(),
+  )
+  prove clock(hour) == clock_text(hour) and Mode.all[mode].name == mode_text(mode)
+  proof unfold layout.row_text(hour, held_figures(hour, mode, chosen, places))
+  line + if chosen.dangerous.has(hour) { "  DANGER\n" } else { "\n" }
 }
 
 // Hours in a row, up to but not including `end`, in which one barn is in the same danger.
@@ -537,7 +676,7 @@ fn add_spells(edit out: Buffer, names: [Name], spells: [Spell]) {
     name = names[spell.barn]
     size = name.size_in(name_width)
     out.add_with(size + row_room, (edit room) => {
-      name.write(edit room, 0, size)
+      name.write(edit room, size)
       size + write_spell(edit room[size..size + row_room], spell, peak_width)
     })
   }
