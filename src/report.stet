@@ -47,6 +47,8 @@ const gap = 2
 pub type Report { names: List<Name>, name_width: Int, threshold: Hundredths }
   claim every name in @names { name.width <= @name_width }
 
+pub spec fn Report.barn_count(self) -> Int { @names.size }
+
 pub fn Report.new(barns: [Barn], danger: Stress) -> Report {
   claim result.threshold == danger.units and result.names.size == barns.size
   claim every at, barn in barns { result.names[at].text() == barn.name }
@@ -66,6 +68,10 @@ pub fn Report.new(barns: [Barn], danger: Stress) -> Report {
 pub fn Report.add_day(self, edit out: Buffer, date: time.Date, plan: Schedule) {
   proved require every forecast in plan.forecasts { forecast.air.is_in_range() }
 
+  proved require @barn_count() == plan.modes.size
+  claim (old out).bytes().is_prefix_of(out.bytes())
+  claim @is_day_text(out.bytes()[(old out).bytes().size..], date, plan)
+
   var chosen = List.filled(plan.modes.size, Chosen {})
   for barn in 0..chosen.size {
     invariant chosen.size == plan.modes.size and @describe(chosen[..barn], plan)
@@ -74,29 +80,38 @@ pub fn Report.add_day(self, edit out: Buffer, date: time.Date, plan: Schedule) {
   }
 
   layout = Layout(chosen)
-  day = date.text()
-  out.add("{day}: {plan.liters.with_commas()} of {plan.allowance.with_commas()} liters\n\n")
-  out.add(
-    layout.line(
-      "Barn".pad_end(@name_width + gap),
-      "Hour ",
-      "Mode",
-      "Liters",
-      "Temp C",
-      "RH %",
-      "Stress",
-    )
-  )
-  out.add("\n")
+  spells = dangerous_spells(chosen)
+  widths = SpellWidths(@names, spells)
+  out.add(@heading(date, plan, layout))
   @add_table(edit out, plan, chosen, layout)
+  out.add(spells_heading(date, spells.sum(spell => spell.end - spell.start)))
+  add_spells(edit out, @names, spells, widths)
+  proof day_is_written(
+    self,
+    out.bytes()[(old out).bytes().size..],
+    date,
+    plan,
+    chosen,
+    layout,
+    spells,
+    widths,
+  )
+}
 
-  count = chosen.sum(each => each.dangerous.count())
-  if count == 0 {
-    out.add("\nNo dangerous hours on {day}.\n")
-  } else {
-    out.add("\n{count.with_noun("dangerous barn-hour", "dangerous barn-hours")} on {day}:\n")
-    add_spells(edit out, @names, dangerous_spells(chosen))
-  }
+fn Report.heading(self, date: time.Date, plan: Schedule, layout: Layout) -> Text {
+  claim result == @heading_text(date, plan, layout)
+
+  barn = "Barn{padding("Barn", @name_width + gap)}"
+  "{date.text()}: {plan.liters.with_commas()} of {plan.allowance.with_commas()} liters\n\n"
+    + layout.line(barn, "Hour ", "Mode", "Liters", "Temp C", "RH %", "Stress")
+    + "\n"
+}
+
+fn spells_heading(date: time.Date, hours: Int) -> Text {
+  claim result == spells_heading_text(date, hours)
+
+  if hours == 0 { return "\nNo dangerous hours on {date.text()}.\n" }
+  "\n{hours.with_noun("dangerous barn-hour", "dangerous barn-hours")} on {date.text()}:\n"
 }
 
 fn Report.add_table(self, edit out: Buffer, plan: Schedule, chosen: [Chosen], layout: Layout) {
@@ -665,41 +680,84 @@ fn Remedy.new(text: Str) -> Remedy {
 const remedies = [Remedy("more water would fix it\n"), Remedy("no mode cools enough\n")]
 const peak_at = "00:00-00:00  peak ".size
 
-fn add_spells(edit out: Buffer, names: [Name], spells: [Spell]) {
-  var name_width = 0, peak_width: Width = 4
-  for spell in spells {
-    name_width = max(name_width, names[spell.barn].width)
-    peak_width = max(peak_width, stress_width(spell.peak))
+type SpellWidths { name: Int, peak: Width }
+
+spec fn SpellWidths.fit(self, names: [Name], spells: [Spell]) -> Bool {
+  every spell in spells {
+    spell.barn < names.size
+      and names[spell.barn].width <= @name
+      and stress_text(spell.peak).size <= @peak
+  }
+}
+
+fn SpellWidths.new(names: [Name], spells: [Spell]) -> SpellWidths {
+  claim result.fit(names, spells)
+
+  var widths = SpellWidths { name: 0, peak: 4 }
+  for at, spell in spells {
+    invariant widths.fit(names, spells[..at])
+
+    widths.name = max(widths.name, names[spell.barn].width)
+    widths.peak = max(widths.peak, stress_width(spell.peak))
   }
 
-  for spell in spells {
-    name = names[spell.barn]
-    size = name.size_in(name_width)
-    out.add_with(size + row_room, (edit room) => {
-      name.write(edit room, size)
-      size + write_spell(edit room[size..size + row_room], spell, peak_width)
-    })
+  widths
+}
+
+fn add_spells(edit out: Buffer, names: [Name], spells: [Spell], widths: SpellWidths) {
+  proved require widths.fit(names, spells)
+  claim out.bytes() == (old out).bytes() + spells_text(names, spells, widths)
+
+  for at, spell in spells {
+    invariant out.bytes() == (old out).bytes() + spells_text(names, spells[..at], widths)
+
+    add_spell(edit out, names[spell.barn], spell, widths)
   }
+}
+
+inline fn add_spell(edit out: Buffer, name: Name, spell: Spell, widths: SpellWidths) {
+  proved require name.width <= widths.name and stress_text(spell.peak).size <= widths.peak
+  claim out.bytes() == (old out).bytes() + name.label(widths.name) + spell.text(widths.peak)
+
+  size = name.size_in(widths.name)
+  out.add_with(size + row_room, (edit room) => {
+    name.write(edit room, size)
+    size + write_spell(edit room[size..size + row_room], spell, widths.peak)
+  })
 }
 
 // Writes what comes after the barn's name, and returns its size.
 inline fn write_spell(edit row: [u8], spell: Spell, peak_width: Width) -> Size {
+  proved require row.size == row_room and stress_text(spell.peak).size <= peak_width
+  claim result <= row.size and row[..result] == spell.text(peak_width)
+
   row.store_le64(0, spell_starts[spell.start])
   row[6..6 + block].copy_from(spell_ends[spell.end])
-  row[peak_at..peak_at + block].copy_from(spaces)
-
-  width = stress_width(spell.peak)
-  if spell.peak.abs() <= cells.max_hundredths {
-    // Rotating the cell moves its padding from the left to the right.
-    (whole, decimals) = cells.stress(spell.peak)
-    text = u64(cells.text_of(whole)) | (u64(cells.text_of(decimals)) << 32)
-    row.store_le64(peak_at, text.rotate_right(8 * (7 - width)))
-  } else {
-    row[peak_at..peak_at + width].copy_from(Points.units(spell.peak).text().bytes)
-  }
+  proof hours_are_spelled(spell.start, spell.end)
+  spec hours = clock_text(spell.start) + "-" + clock_text(spell.end) + "  peak "
+  prove row[..peak_at] == hours
+  write_peak(edit row[peak_at..peak_at + block], spell.peak)
 
   remedy = remedies[Int(spell.is_beyond_equipment)]
   remedy_at = peak_at + peak_width + gap
   row[remedy_at..remedy_at + remedy.bytes.size].copy_from(remedy.bytes)
+  prove row[..remedy_at] == hours + left_aligned(stress_text(spell.peak), peak_width) + "  "
+  prove row[remedy_at..remedy_at + remedy.size] == remedy_text(spell.is_beyond_equipment)
   remedy_at + remedy.size
+}
+
+inline fn write_peak(edit out: [u8], peak: Hundredths) {
+  claim out == left_aligned(stress_text(peak), block)
+
+  out.copy_from(spaces)
+  width = stress_width(peak)
+  if peak.abs() <= cells.max_hundredths {
+    // Rotating the cell moves its padding from the left to the right.
+    (whole, decimals) = cells.stress(peak)
+    text = u64(cells.text_of(whole)) | (u64(cells.text_of(decimals)) << 32)
+    proof rotates_bytes(cells.text_of(whole), cells.text_of(decimals), 7 - width)
+    out.store_le64(0, text.rotate_right(8 * (7 - width)))
+  } else {
+    out[..width].copy_from(Points.units(peak).text().bytes)
+  }
 }

@@ -1,6 +1,83 @@
 // What a day's text has to be. The code in report.stet is proved to write just these bytes.
 part of report
 
+// The columns' widths are left open, since they change no figure.
+spec fn Report.is_day_text(self, text: [u8], date: time.Date, plan: Schedule) -> Bool {
+  any layout: Layout {
+    any spells: List<Spell> {
+      any widths: SpellWidths {
+        @are_the_dangers(spells, plan) and text == @day_text(date, plan, layout, spells, widths)
+      }
+    }
+  }
+}
+
+spec fn Report.day_text(
+  self,
+  date: time.Date,
+  plan: Schedule,
+  layout: Layout,
+  spells: [Spell],
+  widths: SpellWidths,
+) -> [u8] {
+  @heading_text(date, plan, layout)
+    + @table_text(plan, layout, plan.modes.size)
+    + spells_heading_text(date, spells.sum(spell => spell.end - spell.start))
+    + spells_text(@names, spells, widths)
+}
+
+// Every dangerous hour is in just one spell, and every spell is true.
+spec fn Report.are_the_dangers(self, spells: [Spell], plan: Schedule) -> Bool {
+  (every spell in spells { @is_true(spell, plan) })
+    and (every at in 1..spells.size { spells[at - 1].ends_by(spells[at].barn, spells[at].start) })
+    and every barn in 0..plan.modes.size {
+      every hour: time.Hour {
+        if @is_dangerous(plan, barn, hour) { is_listed(spells, barn, hour) }
+      }
+    }
+}
+
+spec fn Report.is_true(self, spell: Spell, plan: Schedule) -> Bool {
+  spell.barn < min(@names.size, plan.modes.size)
+    and spell.start < spell.end <= hours_per_day
+    and (every hour in spell.start..spell.end {
+      @is_dangerous(plan, spell.barn, hour)
+        and stress_in(plan, spell.barn, hour) <= spell.peak
+        and spell.is_beyond_equipment
+          == every mode: ModeNumber { plan.forecasts[spell.barn].stress(mode, hour) >= @threshold }
+    })
+    and any hour in spell.start..spell.end { stress_in(plan, spell.barn, hour) == spell.peak }
+}
+
+spec fn Report.is_dangerous(self, plan: Schedule, barn: Size, hour: time.Hour) -> Bool {
+  require barn < plan.modes.size
+
+  plan.hours.has(hour) and stress_in(plan, barn, hour) >= @threshold
+}
+
+spec fn stress_in(plan: Schedule, barn: Size, hour: time.Hour) -> Int {
+  require barn < plan.modes.size
+
+  plan.forecasts[barn].stress(plan.modes[barn][hour], hour)
+}
+
+spec fn Report.heading_text(self, date: time.Date, plan: Schedule, layout: Layout) -> [u8] {
+  date.text()
+    + ": "
+    + decimal_with_commas(plan.liters)
+    + " of "
+    + decimal_with_commas(plan.allowance)
+    + " liters\n\n"
+    + left_aligned("Barn", @name_width + gap)
+    + "Hour   "
+    + left_aligned("Mode", layout.mode)
+    + "  "
+    + right_aligned("Liters", layout.liters)
+    + "  Temp C  RH %  "
+    + right_aligned("Stress", layout.stress)
+    + "\n"
+}
+
 // What a row of the table shows. `temperature` is a place in the table of temperatures.
 spec data Figures {
   mode: ModeNumber,
@@ -93,4 +170,35 @@ spec fn Report.table_text(self, plan: Schedule, layout: Layout, count: Int) -> [
     @threshold,
     hours_per_day,
   )
+}
+
+spec fn spells_heading_text(date: time.Date, hours: Int) -> [u8] {
+  if hours == 0 { return "\nNo dangerous hours on " + date.text() + ".\n" }
+  noun: [u8] = if hours == 1 { " dangerous barn-hour" } else { " dangerous barn-hours" }
+  "\n" + decimal_with_commas(hours) + noun + " on " + date.text() + ":\n"
+}
+
+spec fn spells_text(names: [Name], spells: [Spell], widths: SpellWidths) -> [u8] {
+  last = spells.last() else return []
+  name = names.get(last.barn) else return []
+  spells_text(names, spells[..spells.size - 1], widths)
+    + name.label(widths.name)
+    + last.text(widths.peak)
+}
+
+// What comes after the barn's name.
+spec fn Spell.text(self, peak_width: Int) -> [u8] {
+  opaque
+
+  clock_text(@start)
+    + "-"
+    + clock_text(@end)
+    + "  peak "
+    + left_aligned(stress_text(@peak), peak_width)
+    + "  "
+    + remedy_text(@is_beyond_equipment)
+}
+
+spec fn remedy_text(is_beyond_equipment: Bool) -> [u8] {
+  if is_beyond_equipment { "no mode cools enough\n" } else { "more water would fix it\n" }
 }

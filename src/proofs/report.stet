@@ -187,3 +187,42 @@ proof fn rows_show_figures(
     }
   }
 }
+
+proof fn hours_are_spelled(start: time.Hour, end: Int) {
+  require 0 <= end <= hours_per_day
+  claim spell_starts[start].le_bytes()[..6] == clock_text(start) + "-"
+  claim spell_ends[end][..12] == clock_text(end) + "  peak "
+
+  prove clock_text(start) == [u8('0' + start / 10), u8('0' + start % 10), ':', '0', '0']
+  prove clock_text(end) == [u8('0' + end / 10), u8('0' + end % 10), ':', '0', '0']
+}
+
+proof fn rotates_bytes(low: u32, high: u32, count: Int) {
+  spec bytes = low.le_bytes() + high.le_bytes()
+
+  require 0 <= count <= 3
+
+  claim (u64(low) | (u64(high) << 32)).rotate_right(8 * count).le_bytes()
+      == bytes[count..] + bytes[..count] by {
+    cases count
+  }
+}
+
+proof fn day_is_written(
+  report: Report,
+  text: [u8],
+  date: time.Date,
+  plan: Schedule,
+  chosen: [Chosen],
+  layout: Layout,
+  spells: List<Spell>,
+  widths: SpellWidths,
+) {
+  require chosen.size == plan.modes.size == report.names.size, report.describe(chosen, plan)
+  require are_true(spells, chosen), list_every_danger(spells, chosen)
+  require text == report.day_text(date, plan, layout, spells, widths)
+  claim report.is_day_text(text, date, plan)
+
+  prove every spell in spells { report.is_true(spell, plan) }
+  prove report.are_the_dangers(spells, plan)
+}
