@@ -53,6 +53,12 @@ pub inline fn Forecast.liters(self, mode: ModeNumber, hour: time.Hour) -> Hourly
   by_mode<HourlyLiters>(mode, 0, @misting_liters[hour], @soaking_liters)
 }
 
+pub spec fn Forecast.is_only_for(self, hours: HourSet) -> Bool {
+  every hour: time.Hour {
+    every mode: ModeNumber { hours.has(hour) or @stress(mode, hour) == 0 }
+  }
+}
+
 // The formula has no value here, or one that's outside Stress's range.
 pub data BadStress { barn: Text, date: time.Date, hour: time.Hour, mode: Mode, value: F64 }
 
@@ -101,19 +107,30 @@ pub spec fn can_forecast_days(
   }
 }
 
+// No less water is counted than the misters spray.
+spec fn counts_mist(forecast: Forecast, barn: Barn, day: Day) -> Bool {
+  require has_enough_air(barn), day.is_in_range()
+
+  (_, sprayed) = Model(barn).inside(Outdoors(day.temperature, day.humidity))
+  every hour: time.Hour { F64(forecast.misting_liters[hour]) >= sprayed[hour] }
+}
+
 // The figure is the value to the nearest hundredth.
 spec fn is_rounded(figure: Hundredths, value: F64) -> Bool {
   (F64(figure) / 100.0 - value).abs() <= 0.005_000_001
 }
 
 spec fn is_forecast_of(forecast: Forecast, barn: Barn, formula: Formula, day: Day) -> Bool {
-  has_stresses(barn, formula, day) and forecast.air.is_in_range() and every lane in 0..lanes {
-    if has_weather(day.hours, lane) {
-      is_rounded(forecast.stresses[lane], exact_stress(barn, formula, day, lane))
-    } else {
-      forecast.stresses[lane] == 0
+  has_stresses(barn, formula, day)
+    and counts_mist(forecast, barn, day)
+    and forecast.air.is_in_range()
+    and every lane in 0..lanes {
+      if has_weather(day.hours, lane) {
+        is_rounded(forecast.stresses[lane], exact_stress(barn, formula, day, lane))
+      } else {
+        forecast.stresses[lane] == 0
+      }
     }
-  }
 }
 
 // Fails as forecasting every day in order would. Most formulas can be seen not to without that.
@@ -179,6 +196,9 @@ pub type Forecaster {
 }
   claim @models.size == @barns.size == @forecasts.size
   claim every at, barn in @barns { has_enough_air(barn) and identical(@models[at], Model(barn)) }
+  claim every at, barn in @barns {
+    @forecasts[at].cows == barn.cows and F64(@forecasts[at].soaking_liters) >= barn.soak_l_per_h
+  }
 
 pub fn Forecaster.new(barns: [Barn], formula: Formula) -> Forecaster {
   proved require every barn in barns { has_enough_air(barn) }

@@ -20,6 +20,10 @@ pub type Schedule {
   // The day's water never exceeds its allowance.
   claim @liters == range_list(0, @modes.size).sum(barn => water(@forecasts[barn], @modes[barn]))
   claim @liters <= @allowance
+  // All of it goes to hours that have weather, so the rows that are printed add up to it.
+  claim every barn, modes in @modes {
+    every hour, mode in modes { @hours.has(hour) or @forecasts[barn].liters(mode, hour) == 0 }
+  }
   // A mode is never chosen when a cheaper one cools at least as well.
   claim every barn, modes in @modes {
     every hour, mode in modes { not is_wasteful(@forecasts[barn], hour, mode) }
@@ -51,6 +55,7 @@ pub fn Schedule.new(
   comfort: Stress,
   allowance: Liters,
 ) -> Schedule {
+  proved require every forecast in forecasts { forecast.is_only_for(hours) }
   claim result.allowance == allowance and result.hours == hours
   claim identical(result.forecasts, forecasts)
 
@@ -102,8 +107,35 @@ spec fn offers(row: Row, forecast: Forecast, comfort: Hundredths) -> Bool {
   }
 }
 
+spec fn heat_load(
+  forecast: Forecast,
+  hour: time.Hour,
+  mode: ModeNumber,
+  comfort: Hundredths,
+) -> Int {
+  forecast.cows * max(forecast.stress(mode, hour) - comfort, 0)
+}
+
+// The knapsack is given the right problem. An option's relief is the heat load that its mode
+// removes, and any mode that's left out is matched by an option that uses no more water.
+spec fn loses_nothing(row: Row, forecast: Forecast, hour: time.Hour, comfort: Hundredths) -> Bool {
+  unrelieved = heat_load(forecast, hour, choice(forecast, hour, comfort, 0).mode, comfort)
+  (every pick: Pick {
+    row.weight * row.gain(hour, pick)
+      == unrelieved - heat_load(forecast, hour, choice(forecast, hour, comfort, pick).mode, comfort)
+  })
+    and every mode: ModeNumber {
+      any pick in 0..3 {
+        row.liters(hour, i32(pick)) <= forecast.liters(mode, hour)
+          and row.weight * row.gain(hour, i32(pick))
+            >= unrelieved - heat_load(forecast, hour, mode, comfort)
+      }
+    }
+}
+
 simd fn fill_row(forecast: Forecast, comfort: Hundredths, edit row: Row) {
   claim offers(row, forecast, comfort)
+  claim every hour: time.Hour { loses_nothing(row, forecast, hour, comfort) }
 
   row.weight = forecast.cows
   for hour in 0..hours_per_day {
