@@ -32,6 +32,29 @@ schedule_from weather.csv > schedule
 sed 's/,/, /g' weather.csv > spaced.csv
 schedule_from spaced.csv | cmp - schedule
 
+# So does a pipe, which can only be read once.
+cat weather.csv | schedule_from /dev/stdin | cmp - schedule
+
+# A piece of the file can be in order by itself, and still overlap the one before. The quick reader
+# starts a piece at the first line break after each 32 KB.
+rows=$(($(head -c 32768 weather.csv | wc -l) + 1))
+{ head -n "$rows" weather.csv; tail -n "+$rows" weather.csv; } > repeated.csv
+schedule_from repeated.csv > refused 2> why || echo $? > code
+test "$(cat code)" = 2
+test ! -s refused
+grep -q 'is listed twice' why
+
+# A formula that has no value in just the year's last hour prints nothing.
+sed '$s/,23,[^,]*,/,23,-80,/' weather.csv > cold.csv
+for stress in 'sqrt(t + 60)' 'ln(t + 60)' 't * 13000'; do
+  rm code
+  "$PROGRAM" barns.csv cold.csv --water 1 --comfort 0 --danger 1 --stress "$stress" \
+    > refused 2> why || echo $? > code
+  test "$(cat code)" = 2
+  test ! -s refused
+  grep -q 'in hour 23 of 2026-12-31' why
+done
+
 # Every core stops when output is lost.
 { schedule_from weather.csv || echo $? > code; } | head -n 1 > /dev/null
 test "$(cat code)" = 141
