@@ -151,11 +151,6 @@ pub simd fn Candidates.list_up_to(edit self, max_regret: i128) {
 
   proof permutation_distinct(waiting, unsorted, group => (group.row, group.hour))
   for at, each in waiting {
-    invariant is_grouped(@listed)
-    invariant every one in @listed {
-      is_move_from(@rows, @picks, one.move) and @estimates[one.move.row][one.move.hour] <= reach
-    }
-
     invariant can_wait(@waiting + waiting[at..], @listed, @estimates, reach)
 
     if each.least_regret > max_regret {

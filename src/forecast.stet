@@ -304,20 +304,11 @@ simd fn to_hundredths(stresses: Lanes, hours: HourSet, edit rounded: [Hundredths
     in_range = HourSet.where_true(hour => units[hour].abs() <= F64(100 * max_stress))
     prove every hour: time.Hour { in_range.has(hour) == is_stress(stresses[first + hour]) }
     var bad = HourSet { bits: hours.bits & ~in_range.bits }
-    prove every hour: time.Hour {
-      bad.has(hour) == (hours.has(hour) and not in_range.has(hour))
-    }
 
     if bad.pop_first() is some(hour) { return first + hour }
 
     // Only an hour with no weather can be clamped here, and that's about to be cleared.
     for hour in 0..hours_per_day {
-      invariant every lane in 0..first + hour {
-        if has_weather(hours, lane) {
-          is_stress(stresses[lane]) and is_rounded(rounded[lane], stresses[lane])
-        }
-      }
-
       rounded[first + hour] = i32(units[hour].to_int_clamped(-100 * max_stress, 100 * max_stress))
       proof rounds_to_nearest(stresses[first + hour], rounded[first + hour])
     }

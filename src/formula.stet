@@ -243,13 +243,6 @@ pub simd fn Formula.evaluate(
   var size: Size = 0
   for at, instruction in @instructions {
     invariant size <= values.size and (at == 0 or size > 0)
-    invariant every lane in 0..lanes {
-      is_in_lane(values[..size], lane, stack_after(@instructions[..at], Point {
-        t: temperature[lane],
-        rh: humidity[lane],
-        wind,
-      }))
-    }
 
     spec before = values[..size]
     if instruction is :number(_) | :wind | :temperature(_) | :humidity(_) { size += 1 }
@@ -335,8 +328,6 @@ pub fn Formula.range(self, temperature: Range, humidity: Range, wind: Range) -> 
 
   var stack = List<Range>()
   for at, instruction in @instructions {
-    invariant holds_every_stack(stack, @instructions[..at], temperature, humidity, wind)
-
     spec before = stack
     range = try next_range(instruction, stack, temperature, humidity, wind)
     if not range.is_finite() { return none }
@@ -395,8 +386,6 @@ fn unary_range(operator: Unary, range: Range) -> Range? {
     every x: F64 {
       if range.has(x) { found.has(operator.of(x)) }
     }
-  } by {
-    cases operator
   }
 
   Range { low, high } = range

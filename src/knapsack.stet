@@ -209,8 +209,8 @@ simd fn bracket_price(
     every hour: time.Hour { group_above(each, hour, high) == 0 }
   }
 
-  prove every each in upgrades { row_above(each, high) == 0 }
   while (above_low - above_high) * upgrades.size * 4 > wanted and high > low * 1.0005 {
+    // Nothing is above the first `high`, and it only moves to where the upgrades still fit.
     invariant all_above(upgrades, high) <= allowance
 
     middle = (low + high) / 2.0

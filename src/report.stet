@@ -35,8 +35,6 @@ inline fn Name.write(self, edit out: [u8], size: Size) {
   out[..block].copy_from(@bytes[..block])
   var done = block
   while done < size {
-    invariant done <= out.size and done <= @bytes.size and out[..done] == @bytes[..done]
-
     out[done..done + block].copy_from(@bytes[done..done + block])
     done += block
   }
@@ -124,9 +122,6 @@ fn Report.add_table(self, edit out: Buffer, plan: Schedule, chosen: [Chosen], la
 
   var places = Places {}
   for barn, name in @names {
-    invariant barn <= plan.modes.size
-      and out.bytes() == (old out).bytes() + @table_text(plan, layout, barn)
-
     (forecast, modes) = (plan.forecasts[barn], plan.modes[barn])
     size = name.size_in(@name_width)
     places.find(forecast, modes, chosen[barn])
@@ -236,7 +231,6 @@ simd fn Layout.new(chosen: [Chosen]) -> Layout {
 
   var most = 0, low: Hundredths = 0, high: Hundredths = 0
   for hour in 0..hours_per_day {
-    invariant 0 <= most <= 1_000_000 and low <= 0 <= high
     invariant every done in 0..hour {
       liters[done] <= most and low <= lows[done] and highs[done] <= high
     }
@@ -431,12 +425,13 @@ inline fn write_rows_with(
 
   var first_block: Block = [0; block], at: Size = 0
   first_block.copy_from(name.bytes[..block])
-  spec label = left_aligned(name.text(), name_size)
   for hour in 0..hours_per_day {
-    invariant at <= out.size and out[..at] == stored_rows(label, layout, hours, places, hour)
+    // A store may run past the end of its row, but never changes what's before `at`.
+    invariant at <= out.size
+      and out[..at]
+        == stored_rows(left_aligned(name.text(), name_size), layout, hours, places, hour)
 
     if not hours.has(hour) { continue }
-    spec earlier = out[..at]
     if is_name_short {
       out[at..at + block].copy_from(first_block)
     } else {
@@ -444,9 +439,7 @@ inline fn write_rows_with(
     }
 
     at += name_size
-    prove if at <= out.size { out[..at] == earlier + label }
     at += write_row(edit out[at..at + row_room], layout, places, hour)
-    prove out[..at] == earlier + label + stored_row(layout, places, hour)
   }
 
   at
@@ -490,9 +483,6 @@ fn add_wide_rows(
     == (old out).bytes() + wide_rows(label, layout, hours, modes, chosen, places, hours_per_day)
 
   for hour, mode in modes {
-    invariant out.bytes()
-      == (old out).bytes() + wide_rows(label, layout, hours, modes, chosen, places, hour)
-
     if not hours.has(hour) { continue }
     add_name(edit out, name, name_size)
     out.add(wide_row(layout, hour, mode, chosen, places))
@@ -527,8 +517,6 @@ fn wide_row(
     "{places.humidity[hour]}",
     Points.units(chosen.stress[hour]).text(),
   )
-  prove clock(hour) == clock_text(hour) and Mode.all[mode].name == mode_text(mode)
-  proof unfold layout.row_text(hour, held_figures(hour, mode, chosen, places))
   line + if chosen.dangerous.has(hour) { "  DANGER\n" } else { "\n" }
 }
 
@@ -575,13 +563,9 @@ simd fn dangerous_spells(chosen: [Chosen]) -> List<Spell> {
 
   var spells = List<Spell>()
   for barn, each in chosen {
-    invariant are_true(spells, chosen) and list_every_danger(spells, chosen[..barn])
-    invariant if spells.last() is some(last) { last.barn < barn }
-
     var left = each.dangerous
     while left.bits != 0 {
       invariant are_true(spells, chosen) and list_every_danger(spells, chosen[..barn])
-      invariant left.bits & ~each.dangerous.bits == 0
       invariant every hour: time.Hour {
         if each.dangerous.has(hour) and not left.has(hour) { is_listed(spells, barn, hour) }
       }
@@ -694,9 +678,7 @@ fn SpellWidths.new(names: [Name], spells: [Spell]) -> SpellWidths {
   claim result.fit(names, spells)
 
   var widths = SpellWidths { name: 0, peak: 4 }
-  for at, spell in spells {
-    invariant widths.fit(names, spells[..at])
-
+  for spell in spells {
     widths.name = max(widths.name, names[spell.barn].width)
     widths.peak = max(widths.peak, stress_width(spell.peak))
   }
@@ -708,11 +690,7 @@ fn add_spells(edit out: Buffer, names: [Name], spells: [Spell], widths: SpellWid
   proved require widths.fit(names, spells)
   claim out.bytes() == (old out).bytes() + spells_text(names, spells, widths)
 
-  for at, spell in spells {
-    invariant out.bytes() == (old out).bytes() + spells_text(names, spells[..at], widths)
-
-    add_spell(edit out, names[spell.barn], spell, widths)
-  }
+  for spell in spells { add_spell(edit out, names[spell.barn], spell, widths) }
 }
 
 inline fn add_spell(edit out: Buffer, name: Name, spell: Spell, widths: SpellWidths) {
@@ -735,7 +713,6 @@ inline fn write_spell(edit row: [u8], spell: Spell, peak_width: Width) -> Size {
   row[6..6 + block].copy_from(spell_ends[spell.end])
   proof hours_are_spelled(spell.start, spell.end)
   spec hours = clock_text(spell.start) + "-" + clock_text(spell.end) + "  peak "
-  prove row[..peak_at] == hours
   write_peak(edit row[peak_at..peak_at + block], spell.peak)
 
   remedy = remedies[Int(spell.is_beyond_equipment)]

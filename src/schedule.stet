@@ -71,11 +71,7 @@ pub fn Schedule.new(
 
   level = hundredths(comfort)
   var rows = List.filled(forecasts.size, Row { weight: 0 })
-  for barn, forecast in forecasts {
-    invariant every done in 0..barn { offers(rows[done], forecasts[done], level) }
-
-    fill_row(forecast, level, edit rows[barn])
-  }
+  for barn, forecast in forecasts { fill_row(forecast, level, edit rows[barn]) }
 
   picks = knapsack.solve(rows, hours, allowance)
   modes = List.filled_by(forecasts.size, barn => modes_for(forecasts[barn], level, picks[barn]))

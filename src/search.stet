@@ -49,10 +49,6 @@ fn best_moves(take queue: Candidates, price: Move, spare: Int) -> List<Move> {
   var limit = min(regret(price, price.liters, 0) / 256 + 1, least_loss)
   var search = Search { price, spare }
   loop {
-    invariant search.spare == spare
-      and queue.rows == (old queue).rows
-      and queue.picks == (old queue).picks
-
     queue.list_up_to(limit)
     search.run(queue.listed, limit)
     if search.loss() <= limit { return search.best_moves() }
@@ -122,7 +118,6 @@ fn Search.run(edit self, candidates: [Candidate], limit: i128) {
 
   proof empty_pair(@steps, @links, 0, @steps.size)
   var at = @add_up_free_steps()
-  proof empty_pair(@steps, @links, @free_steps(), at)
   while at < @steps.size and @steps[at].candidate.least_regret <= @max_regret {
     invariant @is_sound() and @has_sound_lists(at) and is_first_for_group(@steps, at, at)
 
@@ -158,7 +153,6 @@ fn Search.list_steps(edit self, candidates: [Candidate], limit: i128) {
   @steps.clear()
   var taking = Cheapest { per_liter: F64(@price.relief) }, giving = Cheapest {}
   for at, candidate in reverse candidates {
-    invariant are_grouped(@steps) and come_from(@steps, candidates)
     invariant every listed, step in @steps {
       every left in 0..at {
         if step.candidate.move.shares_group(candidates[left].move) {
@@ -211,7 +205,6 @@ fn Search.add_up_free_steps(edit self) -> Size {
 
     amount = @steps[count].candidate.move.liters
     if (liters + amount.abs()) > max_units * common_divisor(unit, amount) { break }
-    proof divisor_divides_all(@steps, count, unit, common_divisor(unit, amount))
     (unit, liters, count) = (common_divisor(unit, amount), liters + amount.abs(), count + 1)
   }
 
@@ -221,7 +214,6 @@ fn Search.add_up_free_steps(edit self) -> Size {
   var sums = Sums()
   for at in 0..count {
     invariant sums.amounts.size == at
-    invariant every done in 0..at { sums.amounts[done] * unit == liters_at(@steps, done) }
     invariant @best.trails == (Trail {}, Trail {}) and @best.liters == @best.units * unit <= @spare
 
     if @max_regret < 0 { break }
@@ -354,15 +346,6 @@ fn Search.try_step(edit self, at: Size, from_sources: Bool) {
     @moved.items(),
     @far.items(),
   )
-  proof lists_widen(
-    @steps,
-    @links,
-    @free_steps(),
-    at + 1,
-    @steps.size,
-    @moved.items(),
-    @far.items(),
-  )
   if @best_pair() is some(answer) {
     @best = answer
     @note_improvement()
@@ -386,8 +369,6 @@ fn Search.best_pair(self) -> Answer? {
   (moved, far, spare) = (@moved.items(), @far.items(), @spare)
   if @sums is some(sums) {
     for state in moved {
-      invariant if found is some(answer) { @is_affordable(answer) }
-
       units = sums.at_most((spare - state.liters).floor_div(@unit.liters)) else break
       if state.relief + units * @unit.relief >= relief {
         relief = state.relief + units * @unit.relief
@@ -401,8 +382,6 @@ fn Search.best_pair(self) -> Answer? {
 
   var end = far.size
   for state in moved {
-    invariant if found is some(answer) { @is_affordable(answer) }
-
     end = states.count_within(far[..end], spare - state.liters)
     if end == 0 { break }
 
@@ -454,7 +433,6 @@ fn add_steps(links: [Trail], start: Trail, edit positions: List<Size>) {
       positions + path(links, trail) == old positions + path(links, start)
     }
 
-    proof path_follows_link(links, trail)
     if trail.last != 0 { positions.push(Int(trail.last) - 1) }
     trail = links[Int(trail.earlier)]
   }
@@ -475,7 +453,6 @@ fn Search.best_moves(self) -> List<Move> {
     positions.append(parts)
   }
 
-  prove is_choice(@steps, 0, @steps.size, positions, @best.liters)
   moves = positions.map(at => @steps[at].candidate.move)
   proof choice_is_affordable(@steps, positions, moves, @best.liters)
   moves

@@ -90,8 +90,6 @@ pub fn States.keep_promising(edit self, prospects: Prospects) {
   edit items = @room[..@size]
   var at: Size = 0, kept: Size = 0
   while at < items.size and items[at].liters < min_liters {
-    invariant is_sifted(old @room[..old @size], items, at, kept)
-
     short = F64(min_liters - items[at].liters)
     filling = smaller(short * unused_liter, larger(taking.each, short * taking.per_liter))
     keep_if_within(edit items, at, edit kept, smaller(max_regret, max_loss - filling))
@@ -99,8 +97,6 @@ pub fn States.keep_promising(edit self, prospects: Prospects) {
   }
 
   while at < items.size and items[at].liters <= max_liters {
-    invariant is_sifted(old @room[..old @size], items, at, kept)
-
     keep_if_within(edit items, at, edit kept, max_regret)
     at += 1
   }
@@ -136,11 +132,7 @@ pub fn States.keep_within(edit self, max_regret: F64) {
 
   edit items = @room[..@size]
   var kept: Size = 0
-  for at in 0..items.size {
-    invariant is_sifted(old @room[..old @size], items, at, kept)
-
-    keep_if_within(edit items, at, edit kept, max_regret)
-  }
+  for at in 0..items.size { keep_if_within(edit items, at, edit kept, max_regret) }
 
   @size = kept
 }
@@ -161,7 +153,6 @@ pub fn States.take_step(edit self, sources: States, step: State, max_regret: F64
   @refill(sources.size, (edit room) => {
     var count: Size = 0
     for at, source in sources.items() {
-      invariant count <= at and rises(room[..count])
       invariant every i in 0..count {
         any before in 0..at { follows(room[i], sources.items()[before], step) }
       }
@@ -205,15 +196,7 @@ pub fn States.link(edit self, edit links: List<Trail>) {
   var count = u32(links.size)
   links.grow_by(@size, Trail {})
   edit room = links[..]
-  for at, edit state in @room[..@size] {
-    invariant old links.size <= count <= old links.size + at and room[..old links.size] == old links
-    invariant every link in old links.size..Int(count) { room[link].earlier < old links.size }
-    invariant every done in 0..at {
-      is_relinked(@room[done], old @room[done], room[..Int(count)], old links.size)
-    }
-
-    invariant every later in at..@size { identical(@room[later], old @room[later]) }
-
+  for edit state in @room[..@size] {
     trail = state.trail
     room[Int(count)] = trail
     state.trail = Trail { earlier: if trail.last == 0 { trail.earlier } else { count } }

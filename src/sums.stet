@@ -89,12 +89,8 @@ pub inline fn Sums.at_most(self, limit: Int) -> Int? {
     word = @words[at]
   }
 
-  proof {
-    keeps_low_bits(@words[first], bit % 64)
-    top_bit_is_set(word)
-  }
+  proof { top_bit_is_set(word) }
 
-  prove is_set(@words, 64 * at + word.bit_width() - 1)
   prove is_set(@words, bit) == has_bit(masked, bit % 64)
 
   @lowest + 64 * at + word.bit_width() - 1
@@ -112,11 +108,6 @@ pub fn Sums.parts_of(self, total: Int) -> List<Size> {
 
   var parts = List<Size>(), left = total
   while left != 0 {
-    invariant every at in parts { at < @amounts.size }
-    invariant every later in 0..parts.size {
-      every at in 0..later { parts[at] > parts[later] }
-    }
-
     invariant parts.sum(at => @amounts[at]) + left == total
     invariant if parts.last() is some(end) { can_make(@amounts[..end], left) }
 

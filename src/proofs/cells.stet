@@ -109,5 +109,4 @@ proof fn adds_exactly(x: F64, n: Int) {
   claim x - 1.0 == F64(n - 1) and x + F64(below_zero) == F64(n + below_zero)
 
   prove F64(n) - 1.0 == F64(n - 1) and F64(n) + F64(below_zero) == F64(n + below_zero)
-  prove n == 0 or identical(x, F64(n))
 }

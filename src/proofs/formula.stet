@@ -85,8 +85,6 @@ proof fn lanes_take_step(
 
   claim every lane in 0..lanes {
     is_in_lane(after, lane, stack_after(code[..at + 1], Point { t: t[lane], rh: rh[lane], wind }))
-  } by {
-    unfold stack_after(code[..at + 1], Point { t: t[lane], rh: rh[lane], wind })
   }
 }
 
@@ -145,16 +143,6 @@ proof fn ranges_take_step(
   require holds_every_stack(before, code[..at], temperature, humidity, wind)
   require holds_result(range, code[at], before, temperature, humidity, wind)
   claim holds_every_stack(after, code[..at + 1], temperature, humidity, wind)
-
-  prove every point: Point {
-    if point.is_in(temperature, humidity, wind) {
-      holds_stack(after, stack_after(code[..at + 1], point))
-    }
-  } by {
-    stack = stack_after(code[..at], point)
-    prove holds_stack(before, stack)
-    prove range.has(code[at].of(from_top(stack, 2), from_top(stack, 1), point))
-  }
 }
 
 proof fn square_rises(a: F64, b: F64) {
@@ -171,7 +159,6 @@ proof fn squares_rise(least: F64, most: F64) {
     }
   } by {
     square_rises(least, x.abs())
-    square_rises(x.abs(), most)
     if x < 0.0 { prove x * x == -x * -x } else { prove x * x == x * x.abs() }
   }
 }

@@ -46,12 +46,6 @@ proof fn picks_are_paid_for(
 
   prove every at, row in rows {
     row_liters(row, picks[at]) <= row_above(upgrades[at], efficiency)
-  } by {
-    sum_le(
-      range_list(0, hours_per_day),
-      hour => Int(row.liters(hour, picks[at][hour])),
-      hour => group_above(upgrades[at], hour, efficiency),
-    )
   }
 }
 

@@ -181,10 +181,6 @@ proof fn rows_show_figures(
     hour = end - 1
     rows_show_figures(label, layout, hours, forecast, modes, threshold, chosen, places, hour)
     if layout.fits_cells { row_shows_figures(layout, hour, modes[hour], chosen, places) }
-    prove if hours.has(hour) {
-      held_figures(hour, modes[hour], chosen, places)
-        == figures_of(forecast, modes[hour], hour, threshold)
-    }
   }
 }
 
@@ -192,9 +188,6 @@ proof fn hours_are_spelled(start: time.Hour, end: Int) {
   require 0 <= end <= hours_per_day
   claim spell_starts[start].le_bytes()[..6] == clock_text(start) + "-"
   claim spell_ends[end][..12] == clock_text(end) + "  peak "
-
-  prove clock_text(start) == [u8('0' + start / 10), u8('0' + start % 10), ':', '0', '0']
-  prove clock_text(end) == [u8('0' + end / 10), u8('0' + end % 10), ':', '0', '0']
 }
 
 proof fn rotates_bytes(low: u32, high: u32, count: Int) {
@@ -223,6 +216,19 @@ proof fn day_is_written(
   require text == report.day_text(date, plan, layout, spells, widths)
   claim report.is_day_text(text, date, plan)
 
-  prove every spell in spells { report.is_true(spell, plan) }
+  // This step is only here to make the proof quicker.
+  prove every spell in spells { report.is_true(spell, plan) } by {
+    each = chosen[spell.barn]
+    prove spell.is_true_of(each)
+    prove each.describes(
+      plan.forecasts[spell.barn],
+      plan.modes[spell.barn],
+      plan.hours,
+      report.threshold,
+    )
+    prove every hour: time.Hour { each.stress[hour] == stress_in(plan, spell.barn, hour) }
+    prove any hour in spell.start..spell.end { stress_in(plan, spell.barn, hour) == spell.peak }
+  }
+
   prove report.are_the_dangers(spells, plan)
 }

@@ -129,59 +129,9 @@ spec fn divides(unit: Int, amount: Int) -> Bool {
   if unit == 0 { amount == 0 } else { amount % unit == 0 }
 }
 
-proof fn division_chains(a: Int, b: Int, c: Int) {
-  require divides(a, b), divides(b, c)
-  claim divides(a, c)
-
-  if a != 0 and b != 0 { prove c == (c / b) * (b / a) * a }
-}
-
-proof fn divisor_divides_all(steps: [Step], count: Int, unit: Int, smaller_unit: Int) {
-  require divides(smaller_unit, unit), every at in 0..count { divides(unit, liters_at(steps, at)) }
-  claim every at in 0..count { divides(smaller_unit, liters_at(steps, at)) } by {
-    division_chains(smaller_unit, unit, liters_at(steps, at))
-  }
-}
-
 proof fn empty_pair(steps: [Step], links: [Trail], from: Int, to: Int) {
   require links.size > 0
   claim is_pair(steps, links, from, to, Trail {}, Trail {}, 0)
-}
-
-proof fn path_ignores_later_links(links: [Trail], longer: [Trail], trail: Trail) {
-  require links.is_prefix_of(longer), trail.earlier < links.size
-  claim path(longer, trail) == path(links, trail)
-
-  prove longer[..Int(trail.earlier)] == links[..Int(trail.earlier)]
-}
-
-proof fn path_follows_link(links: [Trail], trail: Trail) {
-  claim if are_ordered(links) and trail.earlier < links.size {
-    path(links, trail) == last_step(trail) + path(links, links[Int(trail.earlier)])
-  }
-
-  if are_ordered(links) and 0 < trail.earlier < links.size {
-    path_ignores_later_links(links[..Int(trail.earlier)], links, links[Int(trail.earlier)])
-  }
-}
-
-proof fn pair_swaps(
-  steps: [Step],
-  links: [Trail],
-  from: Int,
-  to: Int,
-  a: Trail,
-  b: Trail,
-  liters: Int,
-) {
-  require is_pair(steps, links, from, to, a, b, liters)
-  claim is_pair(steps, links, from, to, b, a, liters)
-
-  permutation_distinct(
-    path(links, a) + path(links, b),
-    path(links, b) + path(links, a),
-    at => group_at(steps, at),
-  )
 }
 
 proof fn lists_swap(
@@ -199,8 +149,6 @@ proof fn lists_swap(
     every a in near {
       is_pair(steps, links, from, to, b.trail, a.trail, b.liters + a.liters)
     }
-  } by {
-    pair_swaps(steps, links, from, to, a.trail, b.trail, a.liters + b.liters)
   }
 }
 
@@ -219,18 +167,7 @@ proof fn lists_widen(
 
 proof fn trails_are_linked(search: Search, at: Int) {
   require search.has_sound_lists(at), search.far.size > 0
-  claim every state in search.near.items() { state.trail.earlier < search.links.size } by {
-    other = search.far.items()[0]
-    prove is_pair(
-      search.steps,
-      search.links,
-      search.free_steps(),
-      at,
-      state.trail,
-      other.trail,
-      state.liters + other.liters,
-    )
-  }
+  claim every state in search.near.items() { state.trail.earlier < search.links.size }
 }
 
 proof fn pair_relinks(
@@ -252,11 +189,6 @@ proof fn pair_relinks(
       and relinked.earlier < longer.size
       and longer[Int(relinked.earlier)] == a)
   claim is_pair(steps, longer, from, to, relinked, b, liters)
-
-  path_ignores_later_links(links, longer, a)
-  path_ignores_later_links(links, longer, b)
-  path_follows_link(longer, relinked)
-  prove path(longer, relinked) == path(links, a)
 }
 
 proof fn linking_keeps_moves(before: Search, after: Search, at: Int) {
@@ -272,11 +204,6 @@ proof fn linking_keeps_moves(before: Search, after: Search, at: Int) {
   claim after.is_sound() and after.has_sound_lists(at)
 
   (steps, from, best) = (before.steps, before.free_steps(), before.best)
-  rest = best.liters - if before.sums is none { 0 } else { best.units * before.unit.liters }
-  pair_relinks(
-    steps, before.links, after.links, from, steps.size, best.trails.0, best.trails.0, best.trails.1,
-    rest,
-  )
   prove every i, a in after.near.items() {
     every b in after.far.items() {
       is_pair(steps, after.links, from, at, a.trail, b.trail, a.liters + b.liters)
@@ -373,10 +300,6 @@ proof fn sorting_keeps_choice(search: Search, positions: [Int]) {
     search.best.liters
       - if search.sums is none { 0 } else { search.best.units * search.unit.liters },
   )
-
-  permutation_distinct(positions, both, at => group_at(search.steps, at))
-  permutation_sum(positions, both, at => liters_at(search.steps, at))
-  permutation_all(positions, both, at => search.free_steps() <= at < search.steps.size)
 }
 
 proof fn parts_join_choice(search: Search, amounts: [Int], positions: [Int], parts: [Int]) {
@@ -397,12 +320,7 @@ proof fn parts_join_choice(search: Search, amounts: [Int], positions: [Int], par
 
   claim is_choice(steps, 0, steps.size, positions + parts, best.liters)
 
-  prove every free in 0..amounts.size {
-    every later in free + 1..steps.size { not clash(steps, free, later) }
-  }
-
   sum_same(parts, at => liters_at(steps, at), at => amounts[at] * unit)
-  prove parts.sum(at => amounts[at] * unit) == parts.sum(at => amounts[at]) * unit
 }
 
 proof fn choice_is_affordable(steps: [Step], positions: [Int], moves: [Move], liters: Int) {

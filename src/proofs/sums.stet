@@ -16,13 +16,6 @@ spec fn shifted(words: [u64], shift: Int, at: Int) -> u64 {
   (word_at(words, at) <<% shift) | ((word_at(words, at - 1) >> 1) >> (63 - shift))
 }
 
-proof fn shifts_bits(base: u64, word: u64, below: u64, shift: Int, bit: Int) {
-  require 0 <= shift < 64, 0 <= bit < 64
-  claim has_bit(base | ((word <<% shift) | ((below >> 1) >> (63 - shift))), bit)
-    == (has_bit(base, bit)
-      or if bit >= shift { has_bit(word, bit - shift) } else { has_bit(below, bit + 64 - shift) })
-}
-
 proof fn shifts_by_words(from: [u64], padded: [u64], to: [u64], skip: Int, shift: Int, bit: Int) {
   require 0 <= shift < 64, skip >= 0, padded.size == from.size + skip + 1, to.size == padded.size
   require 0 <= bit < 64 * to.size, padded[bit / 64] == word_at(from, bit / 64)
@@ -34,10 +27,6 @@ proof fn shifts_by_words(from: [u64], padded: [u64], to: [u64], skip: Int, shift
     }
 
   claim is_set(to, bit) == (is_set(from, bit) or is_set(from, bit - 64 * skip - shift))
-
-  at = bit / 64
-  zero_has_no_bits()
-  shifts_bits(padded[at], word_at(from, at - skip), word_at(from, at - skip - 1), shift, bit % 64)
 }
 
 proof fn adds_totals(amounts: [Int], amount: Int, lowest: Int, before: [u64], after: [u64]) {
@@ -53,18 +42,6 @@ proof fn adds_totals(amounts: [Int], amount: Int, lowest: Int, before: [u64], af
 
   claim every bit in 0..64 * after.size {
     is_set(after, bit) == can_make(amounts + [amount], lowest + min(amount, 0) + bit)
-  } by {
-    prove is_set(before, bit) == can_make(amounts, lowest + bit)
-    prove is_set(before, bit - max(amount, -amount))
-      == can_make(amounts, lowest + bit - max(amount, -amount))
-    prove (amounts + [amount])[..amounts.size] == amounts
-  }
-}
-
-proof fn keeps_low_bits(word: u64, top: Int) {
-  require 0 <= top < 64
-  claim every bit in 0..64 {
-    has_bit(word & (u64.max_value() >> (63 - top)), bit) == (bit <= top and has_bit(word, bit))
   }
 }
 
