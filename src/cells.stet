@@ -103,6 +103,11 @@ const below_zero = 1024
 pub type Temperature = i32 where 0 <= it < 2 * below_zero
 
 pub fn temperature_text(place: Int) -> Text {
+  claim if 0 <= place < below_zero { result == fixed_point_text(place, 1) }
+  claim if below_zero <= place < 2 * below_zero {
+    result == "-" + fixed_point_text(place - below_zero, 1)
+  }
+
   tenths = place % below_zero
   "{if place >= below_zero { "-" } else { "" }}{tenths / 10}.{tenths % 10}"
 }

@@ -115,7 +115,7 @@ spec fn counts_mist(forecast: Forecast, barn: Barn, day: Day) -> Bool {
   every hour: time.Hour { F64(forecast.misting_liters[hour]) >= sprayed[hour] }
 }
 
-// The figure is the value to the nearest hundredth.
+// The figure is the value to the nearest hundredth. The billionth allows for the floats' rounding.
 spec fn is_rounded(figure: Hundredths, value: F64) -> Bool {
   (F64(figure) / 100.0 - value).abs() <= 0.005_000_001
 }

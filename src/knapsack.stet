@@ -158,6 +158,9 @@ simd fn upgrades_of(rows: [Row]) -> List<Upgrades> {
       last_gain = if has_two { high_gain - low_gain } else { high_gain }
       first = F32(weight * first_gain / if first_liters > 1.0 { first_liters } else { 1.0 })
       last = F32(weight * last_gain / if last_liters > 1.0 { last_liters } else { 1.0 })
+
+      // `last` is never the greater. Choosing it this way shows that without following the
+      // rounding.
       upgrades.first[hour] = first
       upgrades.second[hour] = if has_two & (last < first) { last } else { first }
       upgrades.first_liters[hour] = if has_two {
