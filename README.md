@@ -59,18 +59,26 @@ On four cores, ten years of 40 barns take about 0.1 seconds and 10 MB, and most 
 - The search for the best schedule is exact, so it slows down when many choices nearly tie. The slowest such ten years that we tried took about a second and 40 MB.
 
 ## What's proved and what's tested
-**Proved,** for whatever stress and water figures the model gives:
+**Proved** of the schedule, for whatever stress and water figures the model gives:
+- A day's water, in whole liters, never exceeds the allowance that it's given. That covers the greedy pass and the search, and needs no check at run time. A barn-hour is never counted as less than the misters spray or the soakers' rating.
 - A mode is never chosen when one that uses less water leaves the stress as low or lower.
 - No cows are left more stressed than with fans alone.
-- No water goes to an empty barn, or to cows that fans keep comfortable.
-- Each barn-hour that's forecast gets exactly one mode.
-- An hour counts as dangerous exactly when its stress reaches `--danger`, and as "no mode cools enough" exactly when every mode's does.
+- No water goes to an empty barn, to cows that fans keep comfortable, or to an hour with no weather.
+- The search is given each mode's true water and relief, and a mode is left out only if another is as good for no more water.
 
-**Checked on every run:** a day's water, in whole liters, never exceeds its allowance. It's proved that no schedule can get past this check, which would stop the program, though earlier days may have been printed by then. That the search always passes it is only tested.
+**Proved** of the figures, for any barns and weather that are accepted:
+- The cows feel from -102 to 82 °C, and the humidity is from 0 to 100%.
+- The run is refused before any day is printed if the formula has no value, or one beyond ±1,000,000, for some barn, hour and mode. No other formula fails that check, and one that passes can't fail later. That holds whether it's cleared by its range or tried on every day.
+- Each stress is the formula's value for the model's air, to the nearest hundredth. The SIMD lanes give exactly the value that the formula's instructions do for one hour at a time.
+
+**Proved** of a day's text, byte for byte apart from the widths of its columns (src/report_text.stet):
+- There's one row for each barn and hour of that day's weather, with the chosen mode's liters and stress, its temperature to the nearest tenth and its humidity to the nearest percent. The day's total is the sum of those liters.
+- A row says DANGER exactly when its stress reaches `--danger`.
+- The list below has every dangerous hour once, and no other, with each spell's peak. It says "no mode cools enough" exactly when every mode's stress reaches `--danger`.
 
 **Only tested:**
 - Stress figures are within **0.005001** of a plain scalar version's, of which 0.005 is rounding to hundredths. The rest allows for a formula that magnifies the model's error up to 100 times, since temperature and humidity are within 0.00000001 out to the ends of their inputs' ranges. A steeper formula is off by only as much as it magnifies that. This is tested from the files to the printed figure, with random formulas, barns and weather.
-- No other schedule is better, by comparison with brute force and with a textbook knapsack table. Among equally good ones, it picks the one that a plain version does.
-- Reading the files and the formula, and forecasting every barn and hour.
-- A formula with no value for some hour is refused before anything is printed.
-- Grouping the dangerous hours, and printing the days in order, with the same bytes as a plain version.
+- No other schedule is better, by comparison with brute force, and with a textbook knapsack table for whole days of several barns. Among equally good ones, it picks the one that a plain version does. The proofs above would allow a search that spent nothing.
+- Reading the files, turning the formula's text into instructions, finding each mode's lanes, and giving each day its own weather and allowance.
+- Joining dangerous hours into the longest spells, lining up the columns, and printing every day once and in order.
+- That the program never panics. The proofs are about what it returns and writes, so a bug such as a bad index could still stop it after earlier days had been printed.
