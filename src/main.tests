@@ -113,6 +113,15 @@ test "each day has its own allowance, and unused water isn't carried over" with 
   })
 }
 
+test "a second file of allowances isn't taken in place of the first" with scenarios {
+  with_tool(() => {
+    write_file("july", "date,liters\n2026-07-14,5\n")
+    write_file("august", "date,liters\n2026-08-14,5\n")
+    expect run_command("{usual} --water 50000 --allowances july --allowances august")
+      == refused("--allowances was given twice (see --help)")
+  })
+}
+
 test "days that several cores work on are printed in order" with scenarios {
   start = time.Date { year: 2026, month: 1, day: 1 }
   dates = start.through(time.Date { year: 2026, month: 2, day: 10 })
