@@ -20,6 +20,7 @@
 - Water that a day doesn't use isn't carried over.
 - Weather rows may come in any order and skip hours. Only the hours that are given are scheduled, and a partial day has its whole allowance.
 - A repeated hour is refused, so weather that spans a clock change has to be in standard time. A repeated allowance date or barn name is refused too, and names are compared ignoring case.
+- An option that's given twice is refused, so every day's allowance has to be in one file.
 - An allowance for a date with no weather is ignored.
 - If the formula has no value, or one beyond ±1,000,000, for any barn, hour and mode, the run is refused and no schedule is printed. So is a formula that's nested more than 200 deep.
 - Weather is from -90 to 60 °C. A barn has up to 100,000 cows, and fans that move at least 0.02 m³/s for each. Its width, height and airflow are from 0.1 to 1,000,000, and its water ratings from 0 to 1,000,000.

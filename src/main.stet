@@ -135,7 +135,7 @@ fn print_schedules(inputs: Inputs, options: Options) {
 const closed_pipe_code = 141
 
 fn main() -> u8 {
-  options = cli.read<Options>("dairy") catch e { return cli.report(e) }
+  options = cli.read<Options>("dairy", reject_repeats: true) catch e { return cli.report(e) }
   inputs = read_inputs(options) catch e {
     return io.report(2, "dairy: {system.unquoted_line(e.message)}")
   }
