@@ -76,6 +76,24 @@ test "with too little water, the dangerous hours are listed" with scenarios {
   })
 }
 
+test "an empty barn isn't in danger" with scenarios {
+  stdout = """
+    2026-07-14: 6,000 of 50,000 liters
+
+    Barn   Hour   Mode     Liters  Temp C  RH %  Stress
+    North  15:00  misting   6,000    33.2    32   34.29
+    Empty  15:00  fans          0    43.0    10   41.93
+
+    No dangerous hours on 2026-07-14.
+
+    """
+  with_tool(() => {
+    write_file("barns", barns_file + "\nEmpty,0,30,4.5,280,6000,4000")
+    write_file("weather", weather_file.lines()[..2].join("\n"))
+    expect run_command("{usual} --water 50000") == CommandResult { stdout }
+  })
+}
+
 test "bad input is refused, and no schedule is printed" with scenarios {
   with_tool(() => {
     expect run_command("{usual} --water -1").exit_code == 2
