@@ -269,3 +269,32 @@ test "most random formulas' figures are held to a tolerance of 0.005001" {
 
   expect tight >= 100
 }
+
+// Returns the date, barn and hour of each hour in the listed spells whose lines have this ending.
+fn listed_hours(stdout: Str, ending: Str) -> List<(Text, Text, Int)> {
+  var listed = List<(Text, Text, Int)>(), date = ""
+  for line in stdout.lines() {
+    if line.ends_with(" liters") { date = line.first_bytes(10) }
+    [barn, times, "peak", ..] = line.words().list() else continue
+    if not line.ends_with(ending) { continue }
+    for hour in clock_hour(times[..2])..clock_hour(times[6..8]) { listed.push((date, barn, hour)) }
+  }
+
+  listed
+}
+
+fn clock_hour(digits: Str) -> Int { digits.to_int() else panic("it's an hour") }
+
+test "more water fixes just the hours that it's said to" (seed: u64) with scenarios {
+  var rng = random.new(seed)
+  danger = rng.between(15, 45)
+  levels = "--comfort {danger - rng.between(1, 10)} --danger {danger}"
+  command = "barns weather --stress t+rh/10 {levels}"
+  with_tool(() => {
+    any_farm(edit rng).write_files()
+    short = run_command("{command} --water {[0, rng.below(100_000)][rng.below(2)]}")
+    plenty = run_command("{command} --water 999999999")
+    expect short.exit_code == 0 and plenty.exit_code == 0
+    expect listed_hours(plenty.stdout, "") == listed_hours(short.stdout, "no mode cools enough")
+  })
+}
