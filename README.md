@@ -35,7 +35,7 @@ It exits with 0 once it has printed a schedule, even one with dangerous hours, w
 | `--allowances` | Optional CSV with `date` and `liters`, for days whose allowance is different. |
 | `--stress` | A formula in `t` (°C, as the cows feel it), `rh` (percent) and `wind` (m/s). It can use decimal numbers, `+ - * / ^`, parentheses, `abs`, `sqrt`, `exp`, `ln`, `min(a, b)` and `max(a, b)`. |
 | `--comfort` | Cows at or below this stress need no cooling. |
-| `--danger` | An hour at or above this stress is dangerous. |
+| `--danger` | An hour at or above this stress is dangerous, unless the barn is empty. |
 
 ## How it chooses
 A barn's *heat load* for an hour is its cows times their stress above comfort. The schedule leaves the least total load for the day, and uses the least water that achieves that.
@@ -73,12 +73,13 @@ On four cores, ten years of 40 barns take about 0.1 seconds and 10 MB, and most 
 
 **Proved** of a day's text, byte for byte apart from the widths of its columns (src/report_text.stet):
 - There's one row for each barn and hour of that day's weather, with the chosen mode's liters and stress, its temperature to the nearest tenth and its humidity to the nearest percent. The day's total is the sum of those liters.
-- A row says DANGER exactly when its stress reaches `--danger`.
+- A row says DANGER exactly when its barn has cows and its stress reaches `--danger`.
 - The list below has every dangerous hour once, and no other, with each spell's peak. It says "no mode cools enough" exactly when every mode's stress reaches `--danger`.
 
 **Only tested:**
 - Stress figures are within **0.005001** of a plain scalar version's, of which 0.005 is rounding to hundredths. The rest allows for a formula that magnifies the model's error up to 100 times, since temperature and humidity are within 0.00000001 out to the ends of their inputs' ranges. A steeper formula is off by only as much as it magnifies that. This is tested from the files to the printed figure, with random formulas, barns and weather.
 - No other schedule is better, by comparison with brute force, and with a textbook knapsack table for whole days of several barns. Among equally good ones, it picks the one that a plain version does. The proofs above would allow a search that spent nothing.
 - Reading the files, turning the formula's text into instructions, finding each mode's lanes, and giving each day its own weather and allowance.
+- That more water would fix the hours that are said to need it.
 - Joining dangerous hours into the longest spells, lining up the columns, and printing every day once and in order.
 - That the program never panics. The proofs are about what it returns and writes, so a bug such as a bad index could still stop it after earlier days had been printed.

@@ -12,7 +12,7 @@ table Danger       | remedy: Str {
 }
 
 fn danger(entry: Entry, threshold: Stress) -> Danger? {
-  if entry.slot.under(entry.mode).stress < threshold { return none }
+  if entry.slot.cows == 0 or entry.slot.under(entry.mode).stress < threshold { return none }
   can_be_safe = Mode.all.any(mode => entry.slot.under(mode).stress < threshold)
   if can_be_safe { :short_of_water } else { :beyond_equipment }
 }

@@ -166,7 +166,7 @@ spec fn Chosen.describes(
       and @stress[hour] == forecast.stress(modes[hour], hour)
       and @watered.has(hour) == (modes[hour] != Mode.fans.number())
       and @dangerous.has(hour)
-        == (hours.has(hour) and forecast.stress(modes[hour], hour) >= threshold)
+        == (hours.has(hour) and endangers_cows(forecast, modes[hour], hour, threshold))
       and @beyond_equipment.has(hour)
         == every mode: ModeNumber { forecast.stress(mode, hour) >= threshold }
   }
@@ -187,9 +187,8 @@ simd fn Chosen.find(
   }
 
   @watered = HourSet.where_true(hour => modes[hour] != Mode.fans.number())
-  @dangerous = HourSet {
-    bits: hours.bits & HourSet.where_true(hour => @stress[hour] >= threshold).bits,
-  }
+  too_hot = HourSet.where_true(hour => @stress[hour] >= threshold)
+  @dangerous = HourSet { bits: if forecast.cows == 0 { 0 } else { hours.bits & too_hot.bits } }
 
   @beyond_equipment = HourSet.where_true(hour => {
     min(

@@ -21,7 +21,7 @@ test "the spells cover exactly the dangerous hours" (seed: u64) {
 
   dangerous = [0, 1]
     .flat_map(barn => hours.map(hour => (barn, Int(hour), chosen[barn].stress[hour])))
-    .filter(((_, _, stress)) => stress >= 8000)
+    .filter(((barn, _, stress)) => herd[barn].cows > 0 and stress >= 8000)
 
   var at = 0
   for spell in dangerous_spells(chosen) {

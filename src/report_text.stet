@@ -52,7 +52,17 @@ spec fn Report.is_true(self, spell: Spell, plan: Schedule) -> Bool {
 spec fn Report.is_dangerous(self, plan: Schedule, barn: Size, hour: time.Hour) -> Bool {
   require barn < plan.modes.size
 
-  plan.hours.has(hour) and stress_in(plan, barn, hour) >= @threshold
+  plan.hours.has(hour)
+    and endangers_cows(plan.forecasts[barn], plan.modes[barn][hour], hour, @threshold)
+}
+
+spec fn endangers_cows(
+  forecast: Forecast,
+  mode: ModeNumber,
+  hour: time.Hour,
+  threshold: Int,
+) -> Bool {
+  forecast.cows > 0 and forecast.stress(mode, hour) >= threshold
 }
 
 spec fn stress_in(plan: Schedule, barn: Size, hour: time.Hour) -> Int {
@@ -100,7 +110,7 @@ spec fn figures_of(
     temperature: place_of(forecast.temperature(mode, hour)),
     humidity: percent_of(forecast.humidity(mode, hour)),
     stress: forecast.stress(mode, hour),
-    is_dangerous: forecast.stress(mode, hour) >= threshold,
+    is_dangerous: endangers_cows(forecast, mode, hour, threshold),
   }
 }
 
