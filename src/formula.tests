@@ -31,6 +31,11 @@ test "min and max don't hide a missing value" {
   expect value_of(each("max(0, sqrt(-1))", "min(ln(-1), 0)")).is_nan()
 }
 
+test "a power doesn't hide a missing value" {
+  expect value_of(each("sqrt(t - 35)^0", "max(1, rh/60)^sqrt(t - 35)")).is_nan()
+  expect value_of(each("t^0", "1^t", "0^0")) == 1.0
+}
+
 test "a mistake is reported with its column" {
   expect refusal("") == "1: expected a number, a name or a parenthesis"
   expect refusal("t + 1.2.3") == "5: 1.2.3 isn't a number"
