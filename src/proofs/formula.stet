@@ -26,6 +26,10 @@ spec fn Binary.of(self, a: F64, b: F64) -> F64 {
 
 // `top` is the last value on the stack, and `under` is the one before it.
 spec fn Instruction.of(self, under: F64, top: F64, point: Point) -> F64 {
+  // If a part of the formula has no value, neither has the whole.
+  claim if @operands() >= 1 and top.is_nan() { result.is_nan() }
+  claim if @operands() == 2 and under.is_nan() { result.is_nan() }
+
   match self {
     :number(number) => number
     :wind => point.wind
