@@ -300,9 +300,14 @@ inline fn apply_binary(operator: Binary, edit left: Lanes, right: Lanes) {
 
 // This is long, so it's kept out of the loop that every formula runs.
 simd fn raise(edit left: Lanes, right: Lanes) {
-  claim every lane in 0..lanes { identical(left[lane], (old left[lane]).pow(right[lane])) }
+  claim every lane in 0..lanes {
+    identical(left[lane], Binary.power.of(old left[lane], right[lane]))
+  }
 
-  set(edit left, (value, lane) => value.pow(right[lane]))
+  // The library gives 1 for NaN^0 and 1^NaN, which would hide a missing value.
+  set(edit left, (value, lane) => {
+    if value.is_nan() or right[lane].is_nan() { F64.nan() } else { value.pow(right[lane]) }
+  })
 }
 
 // All the values from `low` to `high`.

@@ -31,6 +31,8 @@ test "min and max don't hide a missing value" {
   expect value_of(each("max(0, sqrt(-1))", "min(ln(-1), 0)")).is_nan()
 }
 
+test "exp doesn't hide a missing value" { expect value_of("exp(sqrt(-1))").is_nan() }
+
 test "a power doesn't hide a missing value" {
   expect value_of(each("sqrt(t - 35)^0", "max(1, rh/60)^sqrt(t - 35)")).is_nan()
   expect value_of(each("t^0", "1^t", "0^0")) == 1.0
@@ -79,7 +81,10 @@ fn Tree.at(self, inputs: [F64; 3]) -> F64 {
     :binary(:subtract, a, b) => a.at(inputs) - b.at(inputs)
     :binary(:multiply, a, b) => a.at(inputs) * b.at(inputs)
     :binary(:divide, a, b) => a.at(inputs) / b.at(inputs)
-    :binary(:power, a, b) => a.at(inputs).pow(b.at(inputs))
+    :binary(:power, a, b) => {
+      (base, exponent) = (a.at(inputs), b.at(inputs))
+      if base.is_nan() or exponent.is_nan() { F64.nan() } else { base.pow(exponent) }
+    }
     :binary(:min, a, b) => min(a.at(inputs), b.at(inputs))
     :binary(:max, a, b) => max(a.at(inputs), b.at(inputs))
   }

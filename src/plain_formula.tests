@@ -127,7 +127,7 @@ fn Operator.of(self, a: F64, b: F64) -> F64 {
     :subtract => a - b
     :multiply => a * b
     :divide => a / b
-    :power => a.pow(b)
+    :power => if a.is_nan() or b.is_nan() { F64.nan() } else { a.pow(b) }
     :min => min(a, b)
     :max => max(a, b)
   }
