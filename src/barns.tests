@@ -26,6 +26,10 @@ test "barns that make no sense are refused" {
   expect refusal("A,101,1,1,2,1,1") == "barn A's fans move less than 0.02 m3/s for each cow"
 }
 
+test "fans that move exactly the least air are accepted" {
+  expect refusal("A,35,1,1,0.7,1,1") == "accepted"
+}
+
 test "a bad cell is refused with its place" {
   expect refusal(" ,1,1,1,1,1,1") == "name: can't be blank or hold control characters, on line 2"
   expect refusal("A\u{1b},1,1,1,1,1,1")
