@@ -30,6 +30,17 @@ test "fans that move exactly the least air are accepted" {
   expect refusal("A,35,1,1,0.7,1,1") == "accepted"
 }
 
+// Fewer cows would need less than the smallest fan that's accepted.
+type Herd = Int where 6 <= it <= 100_000
+
+fn thousandths(count: Int) -> Text { "{count / 1000}.{(count % 1000).zero_pad(3)}" }
+
+test "every herd's least air is 0.02 m3/s for each cow, as that's written" (cows: Herd) {
+  expect refusal("A,{cows},1,1,{thousandths(20 * cows)},1,1") == "accepted"
+  expect refusal("A,{cows},1,1,{thousandths(20 * cows - 1)},1,1")
+    == "barn A's fans move less than 0.02 m3/s for each cow"
+}
+
 test "a bad cell is refused with its place" {
   expect refusal(" ,1,1,1,1,1,1") == "name: can't be blank or hold control characters, on line 2"
   expect refusal("A\u{1b},1,1,1,1,1,1")
