@@ -24,12 +24,11 @@ pub data Barn {
 Barn is csv.Csv
 
 // This is below even winter ventilation. The model loses no heat through walls, so with less air
-// its temperatures would be absurd.
-pub const min_m3_per_s_per_cow = 0.02
+// its temperatures would be absurd. Dividing gives the same float as reading the exact figure does,
+// which multiplying by 0.02 doesn't.
+pub fn least_m3_per_s(cows: Cows) -> F64 { F64(cows) / 50.0 }
 
-pub spec fn has_enough_air(barn: Barn) -> Bool {
-  barn.fan_m3_per_s >= F64(barn.cows) * min_m3_per_s_per_cow
-}
+pub spec fn has_enough_air(barn: Barn) -> Bool { barn.fan_m3_per_s >= F64(barn.cows) / 50.0 }
 
 fn is_name(text: Str) -> Bool {
   not text.is_blank() and not text.chars.any(c => c.is_unsafe_to_print() or c is '\n' | '\t')
@@ -49,9 +48,9 @@ pub fn parse(text: Str) -> List<Barn> {
     if names.has(key) { fail Invalid { message: "barn {barn.name} is listed twice" } }
     names.add(key)
 
-    if barn.fan_m3_per_s < F64(barn.cows) * min_m3_per_s_per_cow {
+    if barn.fan_m3_per_s < least_m3_per_s(barn.cows) {
       fail Invalid {
-        message: "barn {barn.name}'s fans move less than {min_m3_per_s_per_cow} m3/s for each cow",
+        message: "barn {barn.name}'s fans move less than {least_m3_per_s(1)} m3/s for each cow",
       }
     }
   }

@@ -87,7 +87,7 @@ test "the ends of every range match the plain version" {
 
   cows = each(0, 1, 100_000)
   rating = each(0.0, 0.001, 1_000_000.0)
-  fan_m3_per_s = each(max(0.1, F64(cows) * barns.min_m3_per_s_per_cow), 1_000_000.0)
+  fan_m3_per_s = each(max(0.1, barns.least_m3_per_s(cows)), 1_000_000.0)
   barn = Barn { ..north, cows, fan_m3_per_s, mist_l_per_h: rating, soak_l_per_h: rating }
   expect_plain_climate(barn, temperature, humidity)
 }

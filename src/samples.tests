@@ -37,7 +37,7 @@ pub fn odd_barn(edit rng: random.Rng) -> Barn {
     cows,
     width_m: anywhere(edit rng, 0.1, 1_000_000.0),
     height_m: anywhere(edit rng, 0.1, 1_000_000.0),
-    fan_m3_per_s: anywhere(edit rng, max(0.1, 0.02 * F64(cows)), 1_000_000.0),
+    fan_m3_per_s: anywhere(edit rng, max(0.1, barns.least_m3_per_s(cows)), 1_000_000.0),
     mist_l_per_h: anywhere(edit rng, 0.0, 1_000_000.0),
     soak_l_per_h: anywhere(edit rng, 0.0, 1_000_000.0),
   }
