@@ -56,7 +56,7 @@ The model and the formula run in SIMD loops, with a lane for each hour and mode 
 On four cores, ten years of 40 barns take about 0.1 seconds and 10 MB, and most of that time is the kernel writing the 190 MB schedule. `python3 bench/load.py tmp/dairy` times it. These cost more:
 - A weather file is quickest if it has just the four columns in the order above, dates in order, and no spaces, quotes or blank lines.
 - A formula that might have no value in range, or that uses `exp`, `ln` or a power other than 2, is first tried on every day.
-- The search for the best schedule is exact, so it slows down when many choices nearly tie. The slowest such ten years that we tried took about a second and 40 MB.
+- The search for the best schedule is exact, so it slows down when many choices nearly tie. That happens when many barns have the same equipment for each cow, and is worse with steady weather or a formula that's multiplied up. A year of 100 such barns takes a few seconds. With 300 barns, or 40 of several thousand cows each, one week can take a minute or more on one core, and up to 500 MB.
 
 ## What's proved and what's tested
 **Proved** of the schedule, for whatever stress and water figures the model gives:
@@ -69,6 +69,7 @@ On four cores, ten years of 40 barns take about 0.1 seconds and 10 MB, and most 
 **Proved** of the figures, for any barns and weather that are accepted:
 - The cows feel from -102 to 82 °C, and the humidity is from 0 to 100%.
 - The run is refused before any day is printed if the formula has no value, or one beyond ±1,000,000, for some barn, hour and mode. No other formula fails that check, and one that passes can't fail later. That holds whether it's cleared by its range or tried on every day.
+- If part of a formula has no value, such as the root of a negative number, neither has the whole. For `exp` that's only tested. Dividing by 0 and `ln(0)` count as infinite, so `min(90, t/0)` is accepted as 90 when `t` is positive.
 - Each stress is the formula's value for the model's air, to the nearest hundredth. The SIMD lanes give exactly the value that the formula's instructions do for one hour at a time.
 
 **Proved** of a day's text, byte for byte apart from the widths of its columns (src/report_text.stet):
@@ -80,6 +81,7 @@ On four cores, ten years of 40 barns take about 0.1 seconds and 10 MB, and most 
 - Stress figures are within **0.005001** of a plain scalar version's, of which 0.005 is rounding to hundredths. The rest allows for a formula that magnifies the model's error up to 100 times, since temperature and humidity are within 0.00000001 out to the ends of their inputs' ranges. A steeper formula is off by only as much as it magnifies that. This is tested from the files to the printed figure, with random formulas, barns and weather.
 - No other schedule is better, by comparison with brute force, and with a textbook knapsack table for whole days of several barns. Among equally good ones, it picks the one that a plain version does. The proofs above would allow a search that spent nothing.
 - Reading the files, turning the formula's text into instructions, finding each mode's lanes, and giving each day its own weather and allowance.
+- That the temperature and humidity in a row are the model's, and that its water is rounded up by less than a liter.
 - That more water would fix the hours that are said to need it.
 - Joining dangerous hours into the longest spells, lining up the columns, and printing every day once and in order.
 - That the program never panics. The proofs are about what it returns and writes, so a bug such as a bad index could still stop it after earlier days had been printed.
