@@ -94,6 +94,124 @@ test "an empty barn isn't in danger" with scenarios {
   })
 }
 
+// These are from README.md's example.
+const north = "North,400,30,4.5,280,6000,4000"
+const south = "South,250,24,4,140,3000,0"
+const example_weather: [u8] = embed "../example/weather.csv"
+const example = "barns weather --comfort 68 --danger 80 --stress '{samples.index_formula}'"
+
+fn example_rows(hours: [Int]) -> List<Text> {
+  hours.map(hour => "{example_weather.utf8_lossy().lines()[hour + 1]}")
+}
+
+fn write_rows(barn_rows: [Text], weather_rows: [Text]) {
+  write_file("barns", "{barns_file.lines()[0]}\n{barn_rows.join("\n")}\n")
+  write_file("weather", "{weather_file.lines()[0]}\n{weather_rows.join("\n")}\n")
+}
+
+const all_hours: List<Int> = List.filled_by(24, hour => hour)
+
+test "a day whose weather stops early isn't given an all-clear" with scenarios {
+  stdout = """
+    2026-07-14: 20,000 of 20,000 liters
+
+    Barn   Hour   Mode     Liters  Temp C  RH %  Stress
+    North  00:00  fans          0    31.6    48   77.97
+    North  01:00  fans          0    30.6    52   77.32
+    North  02:00  soaking   4,000    24.6    56   69.80
+    North  03:00  soaking   4,000    24.2    59   69.53
+    North  04:00  soaking   4,000    23.7    61   69.04
+    North  05:00  soaking   4,000    23.3    63   68.53
+    North  06:00  soaking   4,000    23.7    61   69.04
+    North  07:00  fans          0    30.6    52   77.32
+    North  08:00  fans          0    33.1    42   78.81
+
+    No dangerous hours on 2026-07-14.
+    Not checked: no weather for 09:00-24:00.
+
+    """
+  with_tool(() => {
+    write_rows([north], example_rows(all_hours[..9]))
+    expect run_command("{example} --water 20000") == CommandResult { stdout }
+  })
+}
+
+test "a missing hour is named after its day's dangers, and not on a whole day" with scenarios {
+  stdout = """
+    2026-07-14: 29,823 of 30,000 liters
+
+    Barn   Hour   Mode     Liters  Temp C  RH %  Stress
+    South  00:00  misting   2,062    25.8    79   74.60
+    South  01:00  misting   1,837    25.4    81   74.25
+    South  02:00  misting   1,687    25.4    83   74.30
+    South  03:00  misting   1,543    25.3    84   74.30
+    South  04:00  misting   1,445    25.1    85   74.04
+    South  05:00  misting   1,349    24.8    86   73.76
+    South  06:00  misting   1,445    25.1    85   74.04
+    South  07:00  misting   1,837    25.4    81   74.25
+    South  08:00  misting   2,427    26.2    76   74.95
+    South  09:00  misting   3,000    26.9    71   75.43
+    South  10:00  fans          0    38.3    26   82.03  DANGER
+    South  11:00  fans          0    40.3    21   82.92  DANGER
+    South  12:00  fans          0    42.3    17   83.87  DANGER
+    South  14:00  misting   3,000    34.4    34   79.45
+    South  15:00  misting   3,000    34.8    32   79.57
+    South  16:00  misting   3,000    34.4    34   79.45
+    South  17:00  fans          0    43.8    14   84.49  DANGER
+    South  18:00  fans          0    41.8    18   83.65  DANGER
+    South  19:00  fans          0    36.8    38   82.99  DANGER
+    South  20:00  fans          0    32.8    63   82.82  DANGER
+    South  21:00  misting     863    28.8    90   80.92  DANGER
+    South  22:00  misting     704    28.7    92   81.05  DANGER
+    South  23:00  misting     624    28.5    92   80.69  DANGER
+
+    10 dangerous barn-hours on 2026-07-14:
+    South  10:00-13:00  peak 83.87  more water would fix it
+    South  17:00-20:00  peak 84.49  more water would fix it
+    South  20:00-24:00  peak 82.82  no mode cools enough
+    Not checked: no weather for 13:00-14:00.
+
+    2026-07-15: 29,823 of 30,000 liters
+
+    Barn   Hour   Mode     Liters  Temp C  RH %  Stress
+    South  00:00  misting   2,062    25.8    79   74.60
+    South  01:00  misting   1,837    25.4    81   74.25
+    South  02:00  misting   1,687    25.4    83   74.30
+    South  03:00  misting   1,543    25.3    84   74.30
+    South  04:00  misting   1,445    25.1    85   74.04
+    South  05:00  misting   1,349    24.8    86   73.76
+    South  06:00  misting   1,445    25.1    85   74.04
+    South  07:00  misting   1,837    25.4    81   74.25
+    South  08:00  misting   2,427    26.2    76   74.95
+    South  09:00  misting   3,000    26.9    71   75.43
+    South  10:00  fans          0    38.3    26   82.03  DANGER
+    South  11:00  fans          0    40.3    21   82.92  DANGER
+    South  12:00  fans          0    42.3    17   83.87  DANGER
+    South  13:00  fans          0    43.8    14   84.49  DANGER
+    South  14:00  misting   3,000    34.4    34   79.45
+    South  15:00  misting   3,000    34.8    32   79.57
+    South  16:00  misting   3,000    34.4    34   79.45
+    South  17:00  fans          0    43.8    14   84.49  DANGER
+    South  18:00  fans          0    41.8    18   83.65  DANGER
+    South  19:00  fans          0    36.8    38   82.99  DANGER
+    South  20:00  fans          0    32.8    63   82.82  DANGER
+    South  21:00  misting     863    28.8    90   80.92  DANGER
+    South  22:00  misting     704    28.7    92   81.05  DANGER
+    South  23:00  misting     624    28.5    92   80.69  DANGER
+
+    11 dangerous barn-hours on 2026-07-15:
+    South  10:00-14:00  peak 84.49  more water would fix it
+    South  17:00-20:00  peak 84.49  more water would fix it
+    South  20:00-24:00  peak 82.82  no mode cools enough
+
+    """
+  with_tool(() => {
+    next_day = example_rows(all_hours).map(row => row.replace("07-14", "07-15"))
+    write_rows([south], example_rows(all_hours.filter(hour => hour != 13)) + next_day)
+    expect run_command("{example} --water 30000") == CommandResult { stdout }
+  })
+}
+
 test "bad input is refused, and no schedule is printed" with scenarios {
   with_tool(() => {
     expect run_command("{usual} --water -1").exit_code == 2
