@@ -416,3 +416,33 @@ test "more water fixes just the hours that it's said to" (seed: u64) with scenar
     expect listed_hours(plenty.stdout, "") == listed_hours(short.stdout, "no mode cools enough")
   })
 }
+
+// Returns what follows the prefix in each of the lines that has it, without the full stop.
+fn named_after(prefix: Str, lines: [Str]) -> List<Text> {
+  lines
+    .filter(line => line.starts_with(prefix))
+    .map(line => "{line.trim_prefix(prefix).trim_suffix(".")}")
+}
+
+test "whatever a day doesn't check, it names" (seed: u64) with scenarios {
+  var rng = random.new(seed)
+  farm = any_farm(edit rng)
+  with_tool(() => {
+    farm.write_files()
+    days = run_command("{usual} --water 30000").stdout.split_text("\n\n2026-").list()
+    expect days.size == farm.days.size
+    for day in days {
+      lines = day.lines()
+      unchecked = named_after("Not checked: no weather for ", lines)
+        .flat_map(spans => spans.split_text(", ").map(span => "{span}"))
+        .flat_map(span => all_hours[clock_hour(span[..2])..clock_hour(span[6..8])])
+      for barn in farm.herd {
+        rows = all_hours.filter(hour => {
+          lines.any(line => line.starts_with("{barn.name}    {hour.zero_pad(2)}:00  "))
+        })
+
+        expect (rows + unchecked).sorted() == all_hours
+      }
+    }
+  })
+}

@@ -53,11 +53,29 @@ pub fn day_text(
   text += "\n"
 
   spells = dangerous_spells(entries, threshold)
-  if spells.is_empty() { return text + "No dangerous hours on {date}.\n" }
+  if spells.is_empty() {
+    text += "No dangerous hours on {date}.\n"
+  } else {
+    count = spells.sum(spell => spell.end - spell.start)
+    text += "{count.with_noun("dangerous barn-hour", "dangerous barn-hours")} on {date}:\n"
+    text += spell_table(barns, spells)
+  }
 
-  count = spells.sum(spell => spell.end - spell.start)
-  text += "{count.with_noun("dangerous barn-hour", "dangerous barn-hours")} on {date}:\n"
-  text + spell_table(barns, spells)
+  spans = missing_spans(entries)
+  if not spans.is_empty() { text += "Not checked: no weather for {spans.join(", ")}.\n" }
+  text
+}
+
+// What lies between one hour that has a row and the next, or an end of the day.
+fn missing_spans(entries: [Entry]) -> List<Text> {
+  var spans = List<Text>(), start = 0
+  for hour in 0..=24 {
+    if hour < 24 and not entries.any(entry => entry.slot.hour == hour) { continue }
+    if start < hour { spans.push("{clock(start)}-{clock(hour)}") }
+    start = hour + 1
+  }
+
+  spans
 }
 
 fn schedule_table(barns: [Barn], entries: [Entry], threshold: Stress) -> Text {

@@ -93,6 +93,7 @@ pub fn Report.add_day(self, edit out: Buffer, date: time.Date, plan: Schedule) {
     layout,
     spells,
     widths,
+    [],
   )
 }
 
@@ -737,3 +738,6 @@ inline fn write_peak(edit out: [u8], peak: Hundredths) {
     out[..width].copy_from(Points.units(peak).text().bytes)
   }
 }
+
+// Hours in a row, up to but not including `end`, that have no weather.
+type Gap { start: time.Hour, end: Int }

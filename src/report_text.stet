@@ -6,7 +6,11 @@ spec fn Report.is_day_text(self, text: [u8], date: time.Date, plan: Schedule) ->
   any layout: Layout {
     any spells: List<Spell> {
       any widths: SpellWidths {
-        @are_the_dangers(spells, plan) and text == @day_text(date, plan, layout, spells, widths)
+        any gaps: List<Gap> {
+          @are_the_dangers(spells, plan)
+            and are_the_gaps(gaps, plan.hours)
+            and text == @day_text(date, plan, layout, spells, widths, gaps)
+        }
       }
     }
   }
@@ -19,11 +23,25 @@ spec fn Report.day_text(
   layout: Layout,
   spells: [Spell],
   widths: SpellWidths,
+  gaps: [Gap],
 ) -> [u8] {
   @heading_text(date, plan, layout)
     + @table_text(plan, layout, plan.modes.size)
     + spells_heading_text(date, spells.sum(spell => spell.end - spell.start))
     + spells_text(@names, spells, widths)
+    + gaps_line(gaps)
+}
+
+// Every hour either has weather, and so has rows, or is in a gap, and never both. The gaps are in
+// order and don't touch, so each is as long as it can be.
+spec fn are_the_gaps(gaps: [Gap], hours: HourSet) -> Bool {
+  (every hour: time.Hour { hours.has(hour) != is_in_gap(gaps, hour) })
+    and (every each in gaps { each.start < each.end <= hours_per_day })
+    and every at in 1..gaps.size { gaps[at - 1].end < gaps[at].start }
+}
+
+spec fn is_in_gap(gaps: [Gap], hour: Int) -> Bool {
+  any each in gaps { each.start <= hour < each.end }
 }
 
 // Every dangerous hour is in just one spell, and every spell is true.
@@ -211,4 +229,14 @@ spec fn Spell.text(self, peak_width: Int) -> [u8] {
 
 spec fn remedy_text(is_beyond_equipment: Bool) -> [u8] {
   if is_beyond_equipment { "no mode cools enough\n" } else { "more water would fix it\n" }
+}
+
+spec fn gaps_line(gaps: [Gap]) -> [u8] {
+  if gaps.is_empty() { [] } else { "Not checked: no weather for " + gaps_text(gaps) + ".\n" }
+}
+
+spec fn gaps_text(gaps: [Gap]) -> [u8] {
+  last = gaps.last() else return []
+  span = clock_text(last.start) + "-" + clock_text(last.end)
+  if gaps.size == 1 { span } else { gaps_text(gaps[..gaps.size - 1]) + ", " + span }
 }

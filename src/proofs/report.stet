@@ -210,10 +210,12 @@ proof fn day_is_written(
   layout: Layout,
   spells: List<Spell>,
   widths: SpellWidths,
+  gaps: List<Gap>,
 ) {
   require chosen.size == plan.modes.size == report.names.size, report.describe(chosen, plan)
   require are_true(spells, chosen), list_every_danger(spells, chosen)
-  require text == report.day_text(date, plan, layout, spells, widths)
+  require are_the_gaps(gaps, plan.hours)
+  require text == report.day_text(date, plan, layout, spells, widths, gaps)
   claim report.is_day_text(text, date, plan)
 
   // This step is only here to make the proof quicker.
