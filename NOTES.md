@@ -5,7 +5,6 @@
 - **Is water the only cost?** "Cheaper" is taken to mean fewer liters, and "cools at least as well" a stress figure that's no higher. Fans use no water, so they always run, and there's no "off".
 - **Is the barn model right for this dairy?** The spec gives no physics. The model's constants are round figures for milking cows at sea level, and haven't been compared with a real barn.
 - **Should an allowance for a date with no weather be refused?** It's ignored, so that one file can serve a whole season. But a mistyped date then leaves the intended day with `--water`, without a warning.
-- **Should a day with missing hours say so?** It gets its whole allowance, and "No dangerous hours" covers only the hours that were given.
 - **Can an empty barn be dangerous?** It's taken not to be, so a barn whose `cows` is wrongly 0 gets neither water nor a warning. It could instead be listed with a reason of its own.
 - **Should dividing by 0 always be refused?** It gives infinity, as `ln(0)` does, and is refused only if that reaches the result. So `min(100, 200/(100 - rh))` works in saturated air, but `min` or `max` can also hide a mistake.
 - **Must the schedule be exactly the best, however long that takes?** It is today, and a very large dairy of like barns can take minutes (README.md, Speed). Stopping at a nearly best one would bound that, and give up rule 3.
@@ -17,13 +16,14 @@
 4. Every barn gets one mode for every hour of weather, and every hour that stays dangerous is shown.
 5. Water is never spent to leave cows worse off than fans alone would.
 6. Stress figures match a plain version within the tolerance that README.md states.
+7. Every hour of a printed day either has its rows or is named as not checked, and never both.
 
 ## Other rules
 - Each barn-hour's water is rounded up to a whole liter.
 - Stress is rounded to hundredths before anything is compared, so a formula with a very small scale should be multiplied up.
 - Among schedules that relieve as much with as little water, the choice is fixed by the input, and doesn't depend on the number of cores.
 - Water that a day doesn't use isn't carried over.
-- Weather rows may come in any order and skip hours. Only the hours that are given are scheduled, and a partial day has its whole allowance.
+- Weather rows may come in any order and skip hours. Only the hours that are given are scheduled, and a partial day has its whole allowance. A date with no weather at all isn't printed.
 - A repeated hour is refused, so weather that spans a clock change has to be in standard time. A repeated allowance date or barn name is refused too, and names are compared ignoring case.
 - An option that's given twice is refused, so every day's allowance has to be in one file.
 - An allowance for a date with no weather is ignored.

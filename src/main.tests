@@ -42,6 +42,7 @@ test "with plenty of water, dry air is misted and a humid night is soaked" with 
     North  23:00  soaking   4,000    27.3    84   33.65
 
     No dangerous hours on 2026-07-14.
+    Not checked: no weather for 00:00-15:00, 16:00-23:00.
 
     2026-07-15: 0 of 50,000 liters
 
@@ -49,6 +50,7 @@ test "with plenty of water, dry air is misted and a humid night is soaked" with 
     North  05:00  fans       0    15.6    43   17.79
 
     No dangerous hours on 2026-07-15.
+    Not checked: no weather for 00:00-05:00, 06:00-24:00.
 
     """
   with_tool(() => {
@@ -68,6 +70,7 @@ test "with too little water, the dangerous hours are listed" with scenarios {
     2 dangerous barn-hours on 2026-07-14:
     North  16:00-17:00  peak 47.49  no mode cools enough
     North  23:00-24:00  peak 36.90  more water would fix it
+    Not checked: no weather for 00:00-15:00, 17:00-23:00.
 
     """
   with_tool(() => {
@@ -85,6 +88,7 @@ test "an empty barn isn't in danger" with scenarios {
     Empty  15:00  fans          0    43.0    10   41.93
 
     No dangerous hours on 2026-07-14.
+    Not checked: no weather for 00:00-15:00, 16:00-24:00.
 
     """
   with_tool(() => {

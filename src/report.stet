@@ -1,4 +1,4 @@
-// Writes a day's schedule, and the hours that it leaves dangerous.
+// Writes a day's schedule, the hours that it leaves dangerous, and what it couldn't check.
 part report_text, proofs/report
 
 import time
@@ -80,10 +80,12 @@ pub fn Report.add_day(self, edit out: Buffer, date: time.Date, plan: Schedule) {
   layout = Layout(chosen)
   spells = dangerous_spells(chosen)
   widths = SpellWidths(@names, spells)
+  gaps = weather_gaps(plan.hours)
   out.add(@heading(date, plan, layout))
   @add_table(edit out, plan, chosen, layout)
   out.add(spells_heading(date, spells.sum(spell => spell.end - spell.start)))
   add_spells(edit out, @names, spells, widths)
+  add_gaps(edit out, gaps)
   proof day_is_written(
     self,
     out.bytes()[(old out).bytes().size..],
@@ -93,7 +95,7 @@ pub fn Report.add_day(self, edit out: Buffer, date: time.Date, plan: Schedule) {
     layout,
     spells,
     widths,
-    [],
+    gaps,
   )
 }
 
@@ -741,3 +743,39 @@ inline fn write_peak(edit out: [u8], peak: Hundredths) {
 
 // Hours in a row, up to but not including `end`, that have no weather.
 type Gap { start: time.Hour, end: Int }
+
+fn weather_gaps(hours: HourSet) -> List<Gap> {
+  claim are_the_gaps(result, hours)
+
+  var gaps = List<Gap>()
+  for hour in 0..hours_per_day {
+    if hours.has(hour) { continue }
+    if edit gaps.last() is some(last) and last.end == hour {
+      last.end += 1
+    } else {
+      gaps.push(Gap { start: hour, end: hour + 1 })
+    }
+  }
+
+  gaps
+}
+
+const clocks: List<Text> = List.filled_by(hours_per_day + 1, hour => clock(hour))
+
+fn add_gaps(edit out: Buffer, gaps: [Gap]) {
+  claim out.bytes() == (old out).bytes() + gaps_line(gaps)
+
+  if gaps.is_empty() { return }
+  out.add("Not checked: no weather for ")
+  spec lead = out.bytes()
+  for at, each in gaps {
+    invariant out.bytes() == lead + gaps_text(gaps[..at])
+
+    if at > 0 { out.add(", ") }
+    out.add(clocks[each.start])
+    out.add("-")
+    out.add(clocks[each.end])
+  }
+
+  out.add(".\n")
+}
