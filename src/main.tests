@@ -216,6 +216,79 @@ test "a missing hour is named after its day's dangers, and not on a whole day" w
   })
 }
 
+test "a barn that's entered with no cows is named, though it isn't in danger" with scenarios {
+  stdout = """
+    2026-07-14: 0 of 30,000 liters
+
+    Barn   Hour   Mode  Liters  Temp C  RH %  Stress
+    South  00:00  fans       0    31.0    48   77.82
+    South  01:00  fans       0    30.0    52   77.15
+    South  02:00  fans       0    29.5    55   76.93
+    South  03:00  fans       0    29.0    58   76.69
+    South  04:00  fans       0    28.5    60   76.28
+    South  05:00  fans       0    28.0    62   75.84
+    South  06:00  fans       0    28.5    60   76.28
+    South  07:00  fans       0    30.0    52   77.15
+    South  08:00  fans       0    32.5    42   78.67
+    South  09:00  fans       0    35.0    33   79.91
+    South  10:00  fans       0    37.5    26   81.15
+    South  11:00  fans       0    39.5    21   82.05
+    South  12:00  fans       0    41.5    17   83.01
+    South  13:00  fans       0    43.0    14   83.63
+    South  14:00  fans       0    44.0    12   83.99
+    South  15:00  fans       0    44.5    11   84.16
+    South  16:00  fans       0    44.0    12   83.99
+    South  17:00  fans       0    43.0    14   83.63
+    South  18:00  fans       0    41.0    18   82.78
+    South  19:00  fans       0    36.0    38   82.11
+    South  20:00  fans       0    32.0    64   81.88
+    South  21:00  fans       0    30.5    76   81.63
+    South  22:00  fans       0    30.0    80   81.46
+    South  23:00  fans       0    29.5    82   80.96
+
+    No dangerous hours on 2026-07-14.
+    Not checked: no cows in South.
+
+    """
+  with_tool(() => {
+    write_rows([south.replace(",250,", ",0,")], example_rows(all_hours))
+    expect run_command("{example} --water 30000") == CommandResult { stdout }
+  })
+}
+
+test "empty barns are named in the file's order, after the missing hours" with scenarios {
+  stdout = """
+    2026-07-14: 4,000 of 4,000 liters
+
+    Barn      Hour   Mode     Liters  Temp C  RH %  Stress
+    South     00:00  fans          0    31.0    48   77.82
+    South     14:00  fans          0    44.0    12   83.99
+    South     15:00  fans          0    44.5    11   84.16
+    South     17:00  fans          0    43.0    14   83.63
+    North     00:00  soaking   4,000    26.0    49   70.82
+    North     14:00  fans          0    44.6    12   84.06  DANGER
+    North     15:00  fans          0    45.1    11   84.23  DANGER
+    North     17:00  fans          0    43.6    14   83.70  DANGER
+    Old shed  00:00  fans          0    31.0    48   78.88
+    Old shed  14:00  fans          0    44.0    12   85.05
+    Old shed  15:00  fans          0    44.5    11   85.22
+    Old shed  17:00  fans          0    43.0    14   84.69
+
+    3 dangerous barn-hours on 2026-07-14:
+    North  14:00-16:00  peak 84.23  more water would fix it
+    North  17:00-18:00  peak 83.70  more water would fix it
+    Not checked: no weather for 01:00-14:00, 16:00-17:00, 18:00-24:00.
+    Not checked: no cows in South.
+    Not checked: no cows in Old shed.
+
+    """
+  with_tool(() => {
+    herd = [south.replace(",250,", ",0,"), north, "Old shed,0,18,3.5,25,300,900"]
+    write_rows(herd, example_rows([0, 14, 15, 17]))
+    expect run_command("{example} --water 4000") == CommandResult { stdout }
+  })
+}
+
 test "bad input is refused, and no schedule is printed" with scenarios {
   with_tool(() => {
     expect run_command("{usual} --water -1").exit_code == 2
