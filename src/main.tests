@@ -510,6 +510,9 @@ test "whatever a day doesn't check, it names" (seed: u64) with scenarios {
     expect days.size == farm.days.size
     for day in days {
       lines = day.lines()
+      expect named_after("Not checked: no cows in ", lines)
+        == farm.herd.filter(barn => barn.cows == 0).map(barn => "{barn.name}")
+
       unchecked = named_after("Not checked: no weather for ", lines)
         .flat_map(spans => spans.split_text(", ").map(span => "{span}"))
         .flat_map(span => all_hours[clock_hour(span[..2])..clock_hour(span[6..8])])

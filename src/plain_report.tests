@@ -63,6 +63,10 @@ pub fn day_text(
 
   spans = missing_spans(entries)
   if not spans.is_empty() { text += "Not checked: no weather for {spans.join(", ")}.\n" }
+  for barn in barns.filter(barn => barn.cows == 0) {
+    text += "Not checked: no cows in {barn.name}.\n"
+  }
+
   text
 }
 

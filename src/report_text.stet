@@ -30,6 +30,7 @@ spec fn Report.day_text(
     + spells_heading_text(date, spells.sum(spell => spell.end - spell.start))
     + spells_text(@names, spells, widths)
     + gaps_line(gaps)
+    + @empty_barns_text(plan, plan.modes.size)
 }
 
 // Every hour either has weather, and so has rows, or is in a gap, and never both. The gaps are in
@@ -239,4 +240,13 @@ spec fn gaps_text(gaps: [Gap]) -> [u8] {
   last = gaps.last() else return []
   span = clock_text(last.start) + "-" + clock_text(last.end)
   if gaps.size == 1 { span } else { gaps_text(gaps[..gaps.size - 1]) + ", " + span }
+}
+
+// A line for each of the first `count` barns that has no cows, and for no other.
+spec fn Report.empty_barns_text(self, plan: Schedule, count: Int) -> [u8] {
+  if not (0 < count <= min(@names.size, plan.modes.size)) { return [] }
+  barn = count - 1
+  earlier = @empty_barns_text(plan, barn)
+  if plan.forecasts[barn].cows > 0 { return earlier }
+  earlier + "Not checked: no cows in " + @names[barn].text() + ".\n"
 }
