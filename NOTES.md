@@ -5,7 +5,6 @@
 - **Is water the only cost?** "Cheaper" is taken to mean fewer liters, and "cools at least as well" a stress figure that's no higher. Fans use no water, so they always run, and there's no "off".
 - **Is the barn model right for this dairy?** The spec gives no physics. The model's constants are round figures for milking cows at sea level, and haven't been compared with a real barn.
 - **Should an allowance for a date with no weather be refused?** It's ignored, so that one file can serve a whole season. But a mistyped date then leaves the intended day with `--water`, without a warning.
-- **Can an empty barn be dangerous?** It's taken not to be, so a barn whose `cows` is wrongly 0 gets neither water nor a warning. It could instead be listed with a reason of its own.
 - **Should dividing by 0 always be refused?** It gives infinity, as `ln(0)` does, and is refused only if that reaches the result. So `min(100, 200/(100 - rh))` works in saturated air, but `min` or `max` can also hide a mistake.
 - **Must the schedule be exactly the best, however long that takes?** It is today, and a very large dairy of like barns can take minutes (README.md, Speed). Stopping at a nearly best one would bound that, and give up rule 3.
 
@@ -17,6 +16,7 @@
 5. Water is never spent to leave cows worse off than fans alone would.
 6. Stress figures match a plain version within the tolerance that README.md states.
 7. Every hour of a printed day either has its rows or is named as not checked, and never both.
+8. A barn is named as not checked exactly when it has no cows.
 
 ## Other rules
 - Each barn-hour's water is rounded up to a whole liter.

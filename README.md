@@ -27,6 +27,7 @@ That prints the following, with 72 rows in the table.
 A day ends by saying what it couldn't check, since its list of dangerous hours leaves that out:
 
     Not checked: no weather for 01:00-14:00, 16:00-17:00, 18:00-24:00.
+    Not checked: no cows in Old shed.
 
 It exits with 0 once it has printed a schedule, even one with dangerous hours, with 2 for bad input, and with 3 if output was lost.
 
@@ -81,6 +82,7 @@ On four cores, ten years of 40 barns take about 0.1 seconds and 10 MB, and most 
 - A row says DANGER exactly when its barn has cows and its stress reaches `--danger`.
 - The list below has every dangerous hour once, and no other, with each spell's peak. It says "no mode cools enough" exactly when every mode's stress reaches `--danger`.
 - The next line names just the hours that have no rows, in the longest spans, earliest first. A day with all 24 hours has no such line.
+- The day ends with a line for each barn that has no cows, in the barn file's order, and for no other.
 
 **Only tested:**
 - Stress figures are within **0.005001** of a plain scalar version's, of which 0.005 is rounding to hundredths. The rest allows for a formula that magnifies the model's error up to 100 times, since temperature and humidity are within 0.00000001 out to the ends of their inputs' ranges. A steeper formula is off by only as much as it magnifies that. This is tested from the files to the printed figure, with random formulas, barns and weather.

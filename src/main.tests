@@ -89,6 +89,7 @@ test "an empty barn isn't in danger" with scenarios {
 
     No dangerous hours on 2026-07-14.
     Not checked: no weather for 00:00-15:00, 16:00-24:00.
+    Not checked: no cows in Empty.
 
     """
   with_tool(() => {

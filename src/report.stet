@@ -15,7 +15,7 @@ import ./schedule { Modes, Schedule }
 type Name { bytes: List<u8>, size: Size, width: Int }
   claim @size <= @bytes.size and every at in @size..@bytes.size { @bytes[at] == ' ' }
 
-spec fn Name.text(self) -> [u8] { @bytes[..@size] }
+fn Name.text(self) -> [u8] { @bytes[..@size] }
 
 fn Name.new(name: Str, column_width: Int) -> Name {
   claim result.text() == name and result.width == unicode.display_width(name)
@@ -86,6 +86,7 @@ pub fn Report.add_day(self, edit out: Buffer, date: time.Date, plan: Schedule) {
   out.add(spells_heading(date, spells.sum(spell => spell.end - spell.start)))
   add_spells(edit out, @names, spells, widths)
   add_gaps(edit out, gaps)
+  @add_empty_barns(edit out, plan)
   proof day_is_written(
     self,
     out.bytes()[(old out).bytes().size..],
@@ -778,4 +779,16 @@ fn add_gaps(edit out: Buffer, gaps: [Gap]) {
   }
 
   out.add(".\n")
+}
+
+fn Report.add_empty_barns(self, edit out: Buffer, plan: Schedule) {
+  proved require @barn_count() == plan.modes.size
+  claim out.bytes() == (old out).bytes() + @empty_barns_text(plan, @names.size)
+
+  for barn, name in @names {
+    if plan.forecasts[barn].cows > 0 { continue }
+    out.add("Not checked: no cows in ")
+    out.add(name.text())
+    out.add(".\n")
+  }
 }
