@@ -327,6 +327,60 @@ test "each day has its own allowance, and unused water isn't carried over" with 
   })
 }
 
+test "an allowance whose date is mistyped is warned of, and the run goes on" with scenarios {
+  stdout = """
+    2026-07-14: 8,000 of 10,000 liters
+
+    Barn   Hour   Mode     Liters  Temp C  RH %  Stress
+    North  14:00  soaking   4,000    37.3    13   77.36
+    North  15:00  soaking   4,000    37.7    12   77.51
+
+    No dangerous hours on 2026-07-14.
+    Not checked: no weather for 00:00-14:00, 16:00-24:00.
+
+    """
+  stderr = "dairy: no weather for the allowance of 2025-07-14\n"
+  with_tool(() => {
+    write_rows([north], example_rows([14, 15]))
+    write_file("days", "date,liters\n2025-07-14,5000\n")
+    expect run_command("{example} --water 10000 --allowances days")
+      == CommandResult { stdout, stderr }
+  })
+}
+
+test "several unused allowances share one warning, from the earliest to the latest" with scenarios {
+  stdout = """
+    2026-07-14: 4,000 of 5,000 liters
+
+    Barn   Hour   Mode     Liters  Temp C  RH %  Stress
+    North  14:00  fans          0    44.6    12   84.06  DANGER
+    North  15:00  soaking   4,000    37.7    12   77.51
+
+    1 dangerous barn-hour on 2026-07-14:
+    North  14:00-15:00  peak 84.06  more water would fix it
+    Not checked: no weather for 00:00-14:00, 16:00-24:00.
+
+    """
+  stderr = "dairy: no weather for 3 allowances, from 2025-07-14 to 2026-09-30\n"
+  with_tool(() => {
+    write_rows([north], example_rows([14, 15]))
+    write_file("days", "date,liters\n2026-09-30,1\n2026-07-14,5000\n2025-07-14,2\n2026-07-15,3\n")
+    expect run_command("{example} --water 10000 --allowances days")
+      == CommandResult { stdout, stderr }
+  })
+}
+
+test "a refused run says nothing of unused allowances" with scenarios {
+  with_tool(() => {
+    write_file("days", "date,liters\n2025-07-14,5000\n")
+    expect run_command("barns weather --water 1 --allowances days --stress 1/0 {limits}")
+      == refused(
+        "--stress: the formula gives Infinity for barn North with fans in hour 15 of 2026-07-14, "
+          + "but stress must be -1000000 to 1000000"
+      )
+  })
+}
+
 test "a second file of allowances isn't taken in place of the first" with scenarios {
   with_tool(() => {
     write_file("july", "date,liters\n2026-07-14,5\n")
