@@ -581,3 +581,32 @@ test "whatever a day doesn't check, it names" (seed: u64) with scenarios {
     }
   })
 }
+
+test "every allowance either heads a day or is counted in the warning" (seed: u64) with scenarios {
+  var rng = random.new(seed)
+  dates = time.Date { year: 2025, month: 12, day: 20 }.through(time.Date {
+    year: 2026,
+    month: 1,
+    day: 10,
+  })
+
+  var with_weather = rng.sample(dates, rng.between(1, dates.size))
+
+  // The two readers, and the two ways that a day is stored, all get a turn.
+  if rng.chance(0.5) { with_weather.sort() }
+  rows = with_weather.map(date => "{date},12,{if rng.chance(0.5) { "30" } else { "30.001" }},20")
+  listed = rng.sample(dates, rng.below(6))
+  with_tool(() => {
+    write_rows([north], rows)
+    write_file("days", "date,liters\n" + listed.map(date => "{date},7\n").join(""))
+    run = run_command("{usual} --water 0 --allowances days")
+    unused = listed.filter(date => not run.stdout.contains("{date}: 0 of 7 liters\n")).sorted()
+    expect run.exit_code == 0 and unused.all(date => not with_weather.has(date))
+    expect run.stderr == match unused {
+      [] => ""
+      [date] => "dairy: no weather for the allowance of {date}\n"
+      [first, .., last] =>
+        "dairy: no weather for {unused.size} allowances, from {first} to {last}\n"
+    }
+  })
+}

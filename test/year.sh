@@ -21,7 +21,7 @@ awk 'BEGIN {
 }' > weather.csv
 
 schedule_from() {
-  "$PROGRAM" barns.csv "$1" --water 3000007 --comfort 68 --danger 80 \
+  "$PROGRAM" barns.csv "$@" --water 3000007 --comfort 68 --danger 80 \
     --stress '1.8*t + 32 - (0.55 - 0.0055*rh) * (1.8*t - 26) - wind'
 }
 
@@ -34,6 +34,17 @@ schedule_from spaced.csv | cmp - schedule
 
 # So does a pipe, which can only be read once.
 cat weather.csv | schedule_from /dev/stdin | cmp - schedule
+
+# Allowances for other years get one line, ahead of every core's output, and change nothing else.
+{
+  echo date,liters
+  for year in 2031 2020 2026 2025; do
+    sed -n "s/^2026\(-..-..\),0,.*/$year\1,3000007/p" weather.csv
+  done
+} > allowances.csv
+schedule_from weather.csv --allowances allowances.csv > warned 2>&1
+{ echo 'dairy: no weather for 1,095 allowances, from 2020-01-01 to 2031-12-31'; cat schedule; } \
+  | cmp - warned
 
 # A piece of the file can be in order by itself, and still overlap the one before. The quick reader
 # starts a piece at the first line break after each 32 KB.
