@@ -42,6 +42,13 @@ It exits with 0 once it has printed a schedule, even one with dangerous hours, w
 | `--comfort` | Cows at or below this stress need no cooling. |
 | `--danger` | An hour at or above this stress is dangerous, unless the barn is empty. |
 
+One file of allowances can serve a whole season. If any of its dates have no weather, the run goes on, after one line on standard error such as these:
+
+    dairy: no weather for the allowance of 2025-07-14
+    dairy: no weather for 3 allowances, from 2025-07-14 to 2026-09-30
+
+That shows some mistyped dates, but **a slip to another date that has weather can't be noticed**.
+
 ## How it chooses
 A barn's *heat load* for an hour is its cows times their stress above comfort. The schedule leaves the least total load for the day, and uses the least water that achieves that.
 
@@ -88,6 +95,7 @@ On four cores, ten years of 40 barns take about 0.1 seconds and 10 MB, and most 
 - Stress figures are within **0.005001** of a plain scalar version's, of which 0.005 is rounding to hundredths. The rest allows for a formula that magnifies the model's error up to 100 times, since temperature and humidity are within 0.00000001 out to the ends of their inputs' ranges. A steeper formula is off by only as much as it magnifies that. This is tested from the files to the printed figure, with random formulas, barns and weather.
 - No other schedule is better, by comparison with brute force, and with a textbook knapsack table for whole days of several barns. Among equally good ones, it picks the one that a plain version does. The proofs above would allow a search that spent nothing.
 - Reading the files, turning the formula's text into instructions, finding each mode's lanes, and giving each day its own weather and allowance.
+- The warning about allowances that have no weather.
 - That the temperature and humidity in a row are the model's, and that its water is rounded up by less than a liter.
 - That more water would fix the hours that are said to need it.
 - Joining dangerous hours into the longest spells, lining up the columns, and printing every day once and in order.

@@ -3,6 +3,7 @@ import csv
 import time
 import ./schedule { Liters }
 import ./sheet { Invalid }
+import ./weather { Weather }
 
 data Allowance { date: time.Date, liters: Liters }
 
@@ -18,4 +19,14 @@ pub fn parse(text: Str) -> ByDate {
   }
 
   by_date
+}
+
+// A date with no weather may be a slip. It isn't refused, since one file can serve a whole season.
+pub fn unused_warning(by_date: ByDate, weather: Weather) -> Text? {
+  var unused = by_date.keys()
+  unused.sort_by_int(date => date.day_number())
+  unused.retain(date => not weather.has_date(date))
+  (first, last) = (try unused.first(), try unused.last())
+  if unused.size == 1 { return "no weather for the allowance of {first}" }
+  "no weather for {unused.size.with_commas()} allowances, from {first} to {last}"
 }

@@ -140,6 +140,10 @@ fn main() -> u8 {
     return io.report(2, "dairy: {system.unquoted_line(e.message)}")
   }
 
+  if allowances.unused_warning(inputs.exceptions, inputs.weather) is some(warning) {
+    io.print_error("dairy: {warning}")
+  }
+
   print_schedules(inputs, options) catch e {
     if e.reason is :closed { return closed_pipe_code }
     return io.report(3, "dairy: the schedule is incomplete: {e}")

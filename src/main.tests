@@ -561,8 +561,9 @@ test "whatever a day doesn't check, it names" (seed: u64) with scenarios {
   farm = any_farm(edit rng)
   with_tool(() => {
     farm.write_files()
-    days = run_command("{usual} --water 30000").stdout.split_text("\n\n2026-").list()
-    expect days.size == farm.days.size
+    run = run_command("barns weather --stress t+rh/10 {limits} --water 30000")
+    days = run.stdout.split_text("\n\n2026-").list()
+    expect run.exit_code == 0 and days.size == farm.days.size
     for day in days {
       lines = day.lines()
       expect named_after("Not checked: no cows in ", lines)

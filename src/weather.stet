@@ -74,6 +74,19 @@ pub simd fn Weather.day(self, at: Size) -> Day {
   }
 }
 
+pub fn Weather.has_date(self, date: time.Date) -> Bool {
+  number = date.day_number()
+  at = @days.partition_point(day => @day_number_of(day) < number)
+  @days.get(at) is some(day) and @day_number_of(day) == number
+}
+
+fn Weather.day_number_of(self, day: Stored) -> Int {
+  match day {
+    :packed(date, _, _, _) => date
+    :unpacked(position) => @unpacked[Int(position)].date.day_number()
+  }
+}
+
 // The day has to come after the others.
 pub simd fn Weather.push(edit self, day: Day) {
   proved require day.is_in_range()
