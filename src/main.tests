@@ -290,6 +290,25 @@ test "empty barns are named in the file's order, after the missing hours" with s
   })
 }
 
+test "a temperature just below zero prints as 0.0" with scenarios {
+  stdout = """
+    2027-01-08: 0 of 0 liters
+
+    Barn   Hour   Mode  Liters  Temp C  RH %  Stress
+    North  04:00  fans       0    -0.1    60   35.56
+    North  05:00  fans       0     0.0    60   35.64
+    North  06:00  fans       0     0.0    60   35.72
+
+    No dangerous hours on 2027-01-08.
+    Not checked: no weather for 00:00-04:00, 07:00-24:00.
+
+    """
+  with_tool(() => {
+    write_rows([north], ["2027-01-08,4,-0.7,50", "2027-01-08,5,-0.65,50", "2027-01-08,6,-0.6,50"])
+    expect run_command("{example} --water 0") == CommandResult { stdout }
+  })
+}
+
 test "bad input is refused, and no schedule is printed" with scenarios {
   with_tool(() => {
     expect run_command("{usual} --water -1").exit_code == 2
