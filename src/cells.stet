@@ -102,11 +102,13 @@ const below_zero = 1024
 
 pub type Temperature = i32 where 0 <= it < 2 * below_zero
 
+// The tenths of a degree that a place stands for. Both 0 and `below_zero` stand for zero.
+spec fn tenths_at(place: Int) -> Int {
+  if place >= below_zero { below_zero - place } else { place }
+}
+
 pub fn temperature_text(place: Int) -> Text {
-  claim if 0 <= place < below_zero { result == fixed_point_text(place, 1) }
-  claim if below_zero <= place < 2 * below_zero {
-    result == "-" + fixed_point_text(place - below_zero, 1)
-  }
+  claim if 0 <= place < 2 * below_zero { result == fixed_point_text(tenths_at(place), 1) }
 
   tenths = place % below_zero
   "{if place >= below_zero { "-" } else { "" }}{tenths / 10}.{tenths % 10}"
@@ -115,9 +117,7 @@ pub fn temperature_text(place: Int) -> Text {
 pub const temperatures: [u64; 2 * below_zero] = table_of(place => word(temperature_text(place)))
 
 // The number that a place's text stands for.
-pub spec fn celsius_at(place: Int) -> F64 {
-  if place >= below_zero { -F64(place - below_zero) / 10.0 } else { F64(place) / 10.0 }
-}
+pub spec fn celsius_at(place: Int) -> F64 { F64(tenths_at(place)) / 10.0 }
 
 // Returns the place in `temperatures` of what `to_fixed(1)` prints.
 pub inline fn temperature(celsius: F64) -> F64 {

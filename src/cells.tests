@@ -1,3 +1,5 @@
+import ./plain_report
+
 fn spelled(halves: (u32, u32)) -> Text {
   concat([text_of(halves.0).le_bytes(), text_of(halves.1).le_bytes()]).utf8_lossy()
 }
@@ -12,12 +14,12 @@ test "liters and stresses are spelled as the library spells them" {
   }
 }
 
-test "temperatures at and beside every tie are rounded as to_fixed rounds them" {
+test "temperatures at and beside every tie are printed as the plain version prints them" {
   for twentieths in -2040..=2040 {
     tie = F64(twentieths) / 20.0
     for celsius in [tie.nextafter(-200.0), tie, tie.nextafter(200.0)] {
       at = temperature(celsius).to_int() else panic("it's whole")
-      expect temperatures[at] == word(celsius.to_fixed(1))
+      expect temperatures[at] == word(plain_report.temperature_text(celsius))
     }
   }
 }

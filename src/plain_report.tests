@@ -91,7 +91,7 @@ fn schedule_table(barns: [Barn], entries: [Entry], threshold: Stress) -> Text {
       clock(entry.slot.hour),
       entry.mode.name,
       outcome.liters.with_commas(),
-      outcome.temperature.to_fixed(1),
+      temperature_text(outcome.temperature),
       outcome.humidity.to_fixed(0),
       outcome.stress.text(),
     ]
@@ -100,6 +100,11 @@ fn schedule_table(barns: [Barn], entries: [Entry], threshold: Stress) -> Text {
   }
 
   unicode.format_table(rows, [:left, :left, :left, :right, :right, :right, :right])
+}
+
+pub fn temperature_text(celsius: F64) -> Text {
+  text = celsius.to_fixed(1)
+  if text == "-0.0" { "0.0" } else { text }
 }
 
 fn spell_table(barns: [Barn], spells: [Spell]) -> Text {
