@@ -85,7 +85,7 @@ On four cores, ten years of 40 barns take about 0.1 seconds and 10 MB, and most 
 - Each stress is the formula's value for the model's air, to the nearest hundredth. The SIMD lanes give exactly the value that the formula's instructions do for one hour at a time.
 
 **Proved** of a day's text, byte for byte apart from the widths of its columns (src/report_text.stet):
-- There's one row for each barn and hour of that day's weather, with the chosen mode's liters and stress, its temperature to the nearest tenth and its humidity to the nearest percent. The day's total is the sum of those liters.
+- There's one row for each barn and hour of that day's weather, with the chosen mode's liters and stress, its temperature to the nearest tenth and its humidity to the nearest percent. No figure is printed as minus zero. The day's total is the sum of those liters.
 - A row says DANGER exactly when its barn has cows and its stress reaches `--danger`.
 - The list below has every dangerous hour once, and no other, with each spell's peak. It says "no mode cools enough" exactly when every mode's stress reaches `--danger`.
 - The next line names just the hours that have no rows, in the longest spans, earliest first. A day with all 24 hours has no such line.

@@ -111,7 +111,7 @@ pub fn temperature_text(place: Int) -> Text {
   claim if 0 <= place < 2 * below_zero { result == fixed_point_text(tenths_at(place), 1) }
 
   tenths = place % below_zero
-  "{if place >= below_zero { "-" } else { "" }}{tenths / 10}.{tenths % 10}"
+  "{if place > below_zero { "-" } else { "" }}{tenths / 10}.{tenths % 10}"
 }
 
 pub const temperatures: [u64; 2 * below_zero] = table_of(place => word(temperature_text(place)))
@@ -119,7 +119,7 @@ pub const temperatures: [u64; 2 * below_zero] = table_of(place => word(temperatu
 // The number that a place's text stands for.
 pub spec fn celsius_at(place: Int) -> F64 { F64(tenths_at(place)) / 10.0 }
 
-// Returns the place in `temperatures` of what `to_fixed(1)` prints.
+// Returns the place in `temperatures` of the nearest tenth, rounded as `to_fixed(1)` rounds it.
 pub inline fn temperature(celsius: F64) -> F64 {
   claim if climate.coldest <= celsius <= climate.hottest {
     0.0 <= result <= 2047.0

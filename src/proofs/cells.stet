@@ -89,11 +89,9 @@ pub proof fn temperatures_are_spelled(place: Temperature) {
 
   tenths = place % below_zero
   prove temperature_text(place)
-    == (if place >= below_zero { "-" } else { "" }) + digits(tenths / 10) + ['.', digit(tenths)]
+    == (if place > below_zero { "-" } else { "" }) + digits(tenths / 10) + ['.', digit(tenths)]
   prove temperatures[place].le_bytes()
-    == "  "
-      + led_by(if place >= below_zero { '-' } else { ' ' }, tenths / 10)
-      + ['.', digit(tenths)]
+    == "  " + led_by(if place > below_zero { '-' } else { ' ' }, tenths / 10) + ['.', digit(tenths)]
 }
 
 pub proof fn percents_are_spelled(percent: Percent) {
