@@ -3,17 +3,15 @@ part of report
 
 // The columns' widths are left open, since they change no figure.
 spec fn Report.is_day_text(self, text: [u8], date: time.Date, plan: Schedule) -> Bool {
-  any layout: Layout {
-    any spells: List<Spell> {
-      any widths: SpellWidths {
-        any gaps: List<Gap> {
-          @are_the_dangers(spells, plan)
-            and are_the_gaps(gaps, plan.hours)
-            and text == @day_text(date, plan, layout, spells, widths, gaps)
-        }
-      }
-    }
-  }
+  any parts: Parts { @is_made_of(parts, text, date, plan) }
+}
+
+spec data Parts { layout: Layout, spells: List<Spell>, widths: SpellWidths, gaps: List<Gap> }
+
+spec fn Report.is_made_of(self, parts: Parts, text: [u8], date: time.Date, plan: Schedule) -> Bool {
+  @are_the_dangers(parts.spells, plan)
+    and are_the_gaps(parts.gaps, plan.hours)
+    and text == @day_text(date, plan, parts.layout, parts.spells, parts.widths, parts.gaps)
 }
 
 spec fn Report.day_text(

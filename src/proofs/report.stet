@@ -232,5 +232,5 @@ proof fn day_is_written(
     prove any hour in spell.start..spell.end { stress_in(plan, spell.barn, hour) == spell.peak }
   }
 
-  prove report.are_the_dangers(spells, plan)
+  prove report.is_made_of(Parts { layout, spells, widths, gaps }, text, date, plan)
 }
