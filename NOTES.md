@@ -1,16 +1,12 @@
 # Notes
 
 ## Open questions
-- **Should a dangerous hour come first?** The spec says to relieve the most stress, so a point of stress counts the same for every cow, however hot she is. A day can keep a dangerous hour that another use of its water would have removed. A formula that rises more steeply shifts water to the worst hours.
-- **Is water the only cost?** "Cheaper" is taken to mean fewer liters, and "cools at least as well" a stress figure that's no higher. Fans use no water, so they always run, and there's no "off".
-- **Is the barn model right for this dairy?** The spec gives no physics. The model's constants are round figures for milking cows at sea level, and haven't been compared with a real barn.
-- **Should dividing by 0 always be refused?** It gives infinity, as `ln(0)` does, and is refused only if that reaches the result. So `min(100, 200/(100 - rh))` works in saturated air, but `min` or `max` can also hide a mistake.
-- **Must the schedule be exactly the best, however long that takes?** It is today, and a very large dairy of like barns can take minutes (README.md, Speed). Stopping at a nearly best one would bound that, and give up rule 3.
+There are none.
 
 ## Rules that must always hold
 1. A day's scheduled water, counted in whole liters, never exceeds its allowance.
 2. A mode is never chosen when a cheaper one cools at least as well.
-3. No other schedule within a day's allowance relieves more stress.
+3. No other schedule within a day's allowance relieves more stress, however long the search takes. Every point of stress counts the same, dangerous or not.
 4. Every barn gets one mode for every hour of weather, and every hour that stays dangerous is shown.
 5. Water is never spent to leave cows worse off than fans alone would.
 6. Stress figures match a plain version within the tolerance that README.md states.
@@ -18,6 +14,7 @@
 8. A barn is named as not checked exactly when it has no cows.
 
 ## Other rules
+- Water is the only cost, so "cheaper" means fewer liters, and fans always run. "Cools at least as well" means a stress figure that's no higher.
 - Each barn-hour's water is rounded up to a whole liter.
 - Stress is rounded to hundredths before anything is compared, so a formula with a very small scale should be multiplied up.
 - Among schedules that relieve as much with as little water, the choice is fixed by the input, and doesn't depend on the number of cores.
@@ -25,5 +22,6 @@
 - Weather rows may come in any order and skip hours. Only the hours that are given are scheduled, and a partial day has its whole allowance. A date with no weather at all isn't printed.
 - A repeated hour is refused, so weather that spans a clock change has to be in standard time. A repeated allowance date or barn name is refused too, and names are compared ignoring case.
 - An option that's given twice is refused, so every day's allowance has to be in one file.
+- A refused run prints only its error, and no warning about unused allowances.
 - If the formula has no value, or one beyond ±1,000,000, for any barn, hour and mode, the run is refused and no schedule is printed. So is a formula that's nested 200 or more deep.
 - Weather is from -90 to 60 °C. A barn has up to 100,000 cows, and fans that move at least 0.02 m³/s for each. Its width, height and airflow are from 0.1 to 1,000,000, and its water ratings from 0 to 1,000,000.
