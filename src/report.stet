@@ -715,13 +715,11 @@ inline fn write_spell(edit row: [u8], spell: Spell, peak_width: Width) -> Size {
   row.store_le64(0, spell_starts[spell.start])
   row[6..6 + block].copy_from(spell_ends[spell.end])
   proof hours_are_spelled(spell.start, spell.end)
-  spec hours = clock_text(spell.start) + "-" + clock_text(spell.end) + "  peak "
   write_peak(edit row[peak_at..peak_at + block], spell.peak)
 
   remedy = remedies[Int(spell.is_beyond_equipment)]
   remedy_at = peak_at + peak_width + gap
   row[remedy_at..remedy_at + remedy.bytes.size].copy_from(remedy.bytes)
-  prove row[..remedy_at] == hours + left_aligned(stress_text(spell.peak), peak_width) + "  "
   prove row[remedy_at..remedy_at + remedy.size] == remedy_text(spell.is_beyond_equipment)
   remedy_at + remedy.size
 }

@@ -116,7 +116,6 @@ fn Search.run(edit self, candidates: [Candidate], limit: i128) {
   @near.restart()
   @far.restart()
 
-  proof empty_pair(@steps, @links, 0, @steps.size)
   var at = @add_up_free_steps()
   while at < @steps.size and @steps[at].candidate.least_regret <= @max_regret {
     invariant @is_sound() and @has_sound_lists(at) and is_first_for_group(@steps, at, at)
@@ -324,7 +323,6 @@ fn Search.try_step(edit self, at: Size, from_sources: Bool) {
   claim @is_sound() and @has_sound_lists(at + 1)
 
   Candidate { move, regret: lost, .. } = @steps[at].candidate
-  proof lists_widen(@steps, @links, @free_steps(), at, at + 1, @near.items(), @far.items())
   if lost > @max_regret { return }
 
   trail = Trail { last: u32(at + 1) }

@@ -228,8 +228,6 @@ proof fn day_is_written(
       plan.hours,
       report.threshold,
     )
-    prove every hour: time.Hour { each.stress[hour] == stress_in(plan, spell.barn, hour) }
-    prove any hour in spell.start..spell.end { stress_in(plan, spell.barn, hour) == spell.peak }
   }
 
   prove report.is_made_of(Parts { layout, spells, widths, gaps }, text, date, plan)

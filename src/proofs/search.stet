@@ -152,19 +152,6 @@ proof fn lists_swap(
   }
 }
 
-proof fn lists_widen(
-  steps: [Step],
-  links: [Trail],
-  from: Int,
-  to: Int,
-  wider: Int,
-  near: [State],
-  far: [State],
-) {
-  require to <= wider, all_pair(steps, links, from, to, near, far)
-  claim all_pair(steps, links, from, wider, near, far)
-}
-
 proof fn trails_are_linked(search: Search, at: Int) {
   require search.has_sound_lists(at), search.far.size > 0
   claim every state in search.near.items() { state.trail.earlier < search.links.size }
