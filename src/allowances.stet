@@ -23,9 +23,7 @@ pub fn parse(text: Str) -> ByDate {
 
 // A date with no weather may be a slip. It isn't refused, since one file can serve a whole season.
 pub fn unused_warning(by_date: ByDate, weather: Weather) -> Text? {
-  var unused = by_date.keys()
-  unused.sort_by_int(date => date.day_number())
-  unused.retain(date => not weather.has_date(date))
+  unused = weather.missing(by_date.keys())
   (first, last) = (try unused.first(), try unused.last())
   if unused.size == 1 { return "no weather for the allowance of {first}" }
   "no weather for {unused.size.with_commas()} allowances, from {first} to {last}"

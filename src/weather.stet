@@ -74,14 +74,21 @@ pub simd fn Weather.day(self, at: Size) -> Day {
   }
 }
 
-pub fn Weather.has_date(self, date: time.Date) -> Bool {
-  number = date.day_number()
-  at = @days.partition_point(day => @day_number_of(day) < number)
-  @days.get(at) is some(day) and @day_number_of(day) == number
+// Returns those of the dates that have no weather, earliest first.
+pub fn Weather.missing(self, take dates: List<time.Date>) -> List<time.Date> {
+  dates.sort_by_int(date => date.day_number())
+  var missing = List<time.Date>(), at: Size = 0
+  for date in dates {
+    number = date.day_number()
+    while at < @days.size and @day_number(at) < number { at += 1 }
+    if at == @days.size or @day_number(at) != number { missing.push(date) }
+  }
+
+  missing
 }
 
-fn Weather.day_number_of(self, day: Stored) -> Int {
-  match day {
+fn Weather.day_number(self, at: Size) -> Int {
+  match @days[at] {
     :packed(date, _, _, _) => date
     :unpacked(position) => @unpacked[Int(position)].date.day_number()
   }
