@@ -6,18 +6,22 @@ There are none.
 ## Rules that must always hold
 1. A day's scheduled water, counted in whole liters, never exceeds its allowance.
 2. A mode is never chosen when a cheaper one cools at least as well.
-3. No other schedule within a day's allowance relieves more stress, however long the search takes. Every point of stress counts the same, dangerous or not.
+3. Without `--danger-first`, no other schedule within a day's allowance relieves more stress, however long the search takes. Every point of stress counts the same, dangerous or not.
 4. Every barn gets one mode for every hour of weather, and every hour that stays dangerous is shown.
 5. Water is never spent to leave cows worse off than fans alone would.
 6. Stress figures match a plain version within the tolerance that README.md states.
 7. Every hour of a printed day either has its rows or is named as not checked, and never both.
 8. A barn is named as not checked exactly when it has no cows.
+9. With `--danger-first`, no other schedule within a day's allowance leaves less danger load. Of those that leave as little, none leaves less heat load, and none leaves the same with less water.
+10. With `--danger-first`, a day that's given its need has no dangerous hour that another mode would cool further. With a liter less, it has one.
+11. Without `--danger-first`, danger load changes no mode, liter or stress figure.
 
 ## Other rules
 - Water is the only cost, so "cheaper" means fewer liters, and fans always run. "Cools at least as well" means a stress figure that's no higher.
 - Each barn-hour's water is rounded up to a whole liter.
 - Stress is rounded to hundredths before anything is compared, so a formula with a very small scale should be multiplied up.
 - Among schedules that relieve as much with as little water, the choice is fixed by the input, and doesn't depend on the number of cores.
+- If every day of a season needs 0 liters, its last line names the first day.
 - Water that a day doesn't use isn't carried over.
 - Weather rows may come in any order and skip hours. Only the hours that are given are scheduled, and a partial day has its whole allowance. A date with no weather at all isn't printed.
 - A repeated hour is refused, so weather that spans a clock change has to be in standard time. A repeated allowance date or barn name is refused too, and names are compared ignoring case.
