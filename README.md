@@ -21,8 +21,10 @@ That prints the following, with 72 rows in the table.
     South     10:00-13:00  peak 83.87  more water would fix it
     South     17:00-20:00  peak 84.49  more water would fix it
     South     20:00-24:00  peak 81.05  no mode cools enough
-    Old shed  13:00-18:00  peak 83.65  no mode cools enough
+    Old shed  13:00-18:00  peak 83.65  no mode cools enough, but more water would lower the peak to 80.67
     Old shed  19:00-21:00  peak 82.37  more water would fix it
+
+Where no mode cools enough, the line also gives the peak that the coolest mode in each hour would leave, if that's lower.
 
 A day ends by saying what it couldn't check, since its list of dangerous hours leaves that out:
 

@@ -68,7 +68,7 @@ test "with too little water, the dangerous hours are listed" with scenarios {
     North  23:00  fans          0    30.6    84   36.90  DANGER
 
     2 dangerous barn-hours on 2026-07-14:
-    North  16:00-17:00  peak 47.49  no mode cools enough
+    North  16:00-17:00  peak 47.49  no mode cools enough, but more water would lower the peak to 41.82
     North  23:00-24:00  peak 36.90  more water would fix it
     Not checked: no weather for 00:00-15:00, 17:00-23:00.
 
@@ -173,7 +173,7 @@ test "a missing hour is named after its day's dangers, and not on a whole day" w
     10 dangerous barn-hours on 2026-07-14:
     South  10:00-13:00  peak 83.87  more water would fix it
     South  17:00-20:00  peak 84.49  more water would fix it
-    South  20:00-24:00  peak 82.82  no mode cools enough
+    South  20:00-24:00  peak 82.82  no mode cools enough, but more water would lower the peak to 81.05
     Not checked: no weather for 13:00-14:00.
 
     2026-07-15: 29,823 of 30,000 liters
@@ -207,7 +207,7 @@ test "a missing hour is named after its day's dangers, and not on a whole day" w
     11 dangerous barn-hours on 2026-07-15:
     South  10:00-14:00  peak 84.49  more water would fix it
     South  17:00-20:00  peak 84.49  more water would fix it
-    South  20:00-24:00  peak 82.82  no mode cools enough
+    South  20:00-24:00  peak 82.82  no mode cools enough, but more water would lower the peak to 81.05
 
     """
   with_tool(() => {
@@ -306,6 +306,43 @@ test "a temperature just below zero prints as 0.0" with scenarios {
   with_tool(() => {
     write_rows([north], ["2027-01-08,4,-0.7,50", "2027-01-08,5,-0.65,50", "2027-01-08,6,-0.6,50"])
     expect run_command("{example} --water 0") == CommandResult { stdout }
+  })
+}
+
+test "a spell's peak is only said to fall if more water would lower its worst hour" with scenarios {
+  stdout = """
+    2026-07-14: 2,246 of 2,300 liters
+
+    Barn   Hour   Mode     Liters  Temp C  RH %  Stress
+    South  20:00  misting   1,383    28.7    86   80.26  DANGER
+    South  21:00  misting     863    28.8    90   80.92  DANGER
+    South  22:00  fans          0    30.8    78   82.45  DANGER
+
+    3 dangerous barn-hours on 2026-07-14:
+    South  20:00-23:00  peak 82.45  no mode cools enough, but more water would lower the peak to 81.05
+    Not checked: no weather for 00:00-20:00, 23:00-24:00.
+
+    2026-07-15: 1,527 of 1,600 liters
+
+    Barn   Hour   Mode     Liters  Temp C  RH %  Stress
+    South  20:00  misting   1,527    30.3    85   82.73  DANGER
+    South  21:00  fans          0    29.0    90   81.27  DANGER
+
+    2 dangerous barn-hours on 2026-07-15:
+    South  20:00-22:00  peak 82.73  no mode cools enough
+    Not checked: no weather for 00:00-20:00, 22:00-24:00.
+
+    """
+  with_tool(() => {
+    write_rows(
+      [south],
+      [
+        "2026-07-14,20,32,64", "2026-07-14,21,30.5,76", "2026-07-14,22,30,80",
+        "2026-07-15,20,34,62", "2026-07-15,21,28.2,92",
+      ],
+    )
+    write_file("days", "date,liters\n2026-07-15,1600\n")
+    expect run_command("{example} --water 2300 --allowances days") == CommandResult { stdout }
   })
 }
 
@@ -539,13 +576,13 @@ test "most random formulas' figures are held to a tolerance of 0.005001" {
   expect tight >= 100
 }
 
-// Returns the date, barn and hour of each hour in the listed spells whose lines have this ending.
-fn listed_hours(stdout: Str, ending: Str) -> List<(Text, Text, Int)> {
+// Returns the date, barn and hour of each hour in the listed spells whose lines have these words.
+fn listed_hours(stdout: Str, words: Str) -> List<(Text, Text, Int)> {
   var listed = List<(Text, Text, Int)>(), date = ""
   for line in stdout.lines() {
     if line.ends_with(" liters") { date = line.first_bytes(10) }
     [barn, times, "peak", ..] = line.words().list() else continue
-    if not line.ends_with(ending) { continue }
+    if not line.contains(words) { continue }
     for hour in clock_hour(times[..2])..clock_hour(times[6..8]) { listed.push((date, barn, hour)) }
   }
 
@@ -565,6 +602,28 @@ test "more water fixes just the hours that it's said to" (seed: u64) with scenar
     plenty = run_command("{command} --water 999999999")
     expect short.exit_code == 0 and plenty.exit_code == 0
     expect listed_hours(plenty.stdout, "") == listed_hours(short.stdout, "no mode cools enough")
+  })
+}
+
+// Returns the barn, hours and last figure of each spell that no mode cools enough.
+fn lowest_peaks(stdout: Str) -> List<(Text, Text, Text)> {
+  stdout.lines().filter(line => line.contains("no mode cools enough")).map(line => {
+    words = line.words().list()
+    peak = if line.ends_with("enough") { words[3] } else { words[words.size - 1] }
+    ("{words[0]}", "{words[1]}", "{peak}")
+  })
+}
+
+test "more water lowers a peak to just the figure that's given" (seed: u64) with scenarios {
+  var rng = random.new(seed)
+  command = "barns weather --stress t+rh/10 --comfort 10 --danger {rng.between(15, 45)}"
+  with_tool(() => {
+    any_farm(edit rng).write_files()
+    short = run_command("{command} --water {[0, rng.below(100_000)][rng.below(2)]}")
+    plenty = run_command("{command} --water 999999999")
+    expect short.exit_code == 0 and plenty.exit_code == 0
+    expect not plenty.stdout.contains("more water")
+    expect lowest_peaks(short.stdout) == lowest_peaks(plenty.stdout)
   })
 }
 

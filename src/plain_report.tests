@@ -18,7 +18,7 @@ fn danger(entry: Entry, threshold: Stress) -> Danger? {
 }
 
 // Hours in a row, up to but not including `end`, in which one barn is in the same danger.
-type Spell { barn: Size, start: Int, end: Int, danger: Danger, peak: Stress }
+type Spell { barn: Size, start: Int, end: Int, danger: Danger, peak: Stress, least_peak: Stress }
 
 fn dangerous_spells(entries: [Entry], threshold: Stress) -> List<Spell> {
   var spells = List<Spell>()
@@ -26,14 +26,23 @@ fn dangerous_spells(entries: [Entry], threshold: Stress) -> List<Spell> {
     kind = danger(entry, threshold) else continue
     (barn, hour) = (entry.slot.barn, entry.slot.hour)
     stress = entry.slot.under(entry.mode).stress
+    coolest = entry.slot.outcomes.map(each => each.stress).min() else panic("there are modes")
     if edit spells.last() is some(last)
         and last.barn == barn
         and last.end == hour
         and last.danger == kind {
       last.end += 1
       last.peak = max(last.peak, stress)
+      last.least_peak = max(last.least_peak, coolest)
     } else {
-      spells.push(Spell { barn, start: hour, end: hour + 1, danger: kind, peak: stress })
+      spells.push(Spell {
+        barn,
+        start: hour,
+        end: hour + 1,
+        danger: kind,
+        peak: stress,
+        least_peak: coolest,
+      })
     }
   }
 
@@ -111,7 +120,12 @@ fn spell_table(barns: [Barn], spells: [Spell]) -> Text {
   var rows = List<List<Text>>()
   for spell in spells {
     hours = "{clock(spell.start)}-{clock(spell.end)}"
-    rows.push([barns[spell.barn].name, hours, "peak {spell.peak}", spell.danger.remedy])
+    var remedy = "{spell.danger.remedy}"
+    if spell.danger is :beyond_equipment and spell.least_peak < spell.peak {
+      remedy += ", but more water would lower the peak to {spell.least_peak}"
+    }
+
+    rows.push([barns[spell.barn].name, hours, "peak {spell.peak}", remedy])
   }
 
   unicode.format_table(rows, [])

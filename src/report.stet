@@ -153,6 +153,7 @@ fn Report.add_table(self, edit out: Buffer, plan: Schedule, chosen: [Chosen], la
 type Chosen {
   liters: [HourlyLiters; hours_per_day] = [0; hours_per_day],
   stress: [Hundredths; hours_per_day] = [0; hours_per_day],
+  coolest: [Hundredths; hours_per_day] = [0; hours_per_day],  // the least stress of any mode
   watered: HourSet = HourSet {},
   dangerous: HourSet = HourSet {},
   beyond_equipment: HourSet = HourSet {},
@@ -168,6 +169,7 @@ spec fn Chosen.describes(
   @dangerous.bits <= whole_day.bits and every hour: time.Hour {
     @liters[hour] == forecast.liters(modes[hour], hour)
       and @stress[hour] == forecast.stress(modes[hour], hour)
+      and @coolest[hour] == least_stress(forecast, hour)
       and @watered.has(hour) == (modes[hour] != Mode.fans.number())
       and @dangerous.has(hour)
         == (hours.has(hour) and endangers_cows(forecast, modes[hour], hour, threshold))
@@ -188,21 +190,19 @@ simd fn Chosen.find(
   for hour in 0..hours_per_day {
     @liters[hour] = forecast.liters(modes[hour], hour)
     @stress[hour] = forecast.stress(modes[hour], hour)
-  }
-
-  @watered = HourSet.where_true(hour => modes[hour] != Mode.fans.number())
-  too_hot = HourSet.where_true(hour => @stress[hour] >= threshold)
-  @dangerous = HourSet { bits: if forecast.cows == 0 { 0 } else { hours.bits & too_hot.bits } }
-
-  @beyond_equipment = HourSet.where_true(hour => {
-    min(
+    @coolest[hour] = min(
       forecast.stress(Mode.fans.number(), hour),
       min(
         forecast.stress(Mode.misting.number(), hour),
         forecast.stress(Mode.soaking.number(), hour),
       ),
-    ) >= threshold
-  })
+    )
+  }
+
+  @watered = HourSet.where_true(hour => modes[hour] != Mode.fans.number())
+  too_hot = HourSet.where_true(hour => @stress[hour] >= threshold)
+  @dangerous = HourSet { bits: if forecast.cows == 0 { 0 } else { hours.bits & too_hot.bits } }
+  @beyond_equipment = HourSet.where_true(hour => @coolest[hour] >= threshold)
 }
 
 type Width = Int where 4 <= it <= 11
@@ -524,7 +524,14 @@ fn wide_row(
 }
 
 // Hours in a row, up to but not including `end`, in which one barn is in the same danger.
-type Spell { barn: Size, start: time.Hour, end: Int, is_beyond_equipment: Bool, peak: Hundredths }
+type Spell {
+  barn: Size,
+  start: time.Hour,
+  end: Int,
+  is_beyond_equipment: Bool,
+  peak: Hundredths,
+  least_peak: Hundredths,  // with the coolest mode in each hour
+}
 
 // All of its hours are dangerous for the reason that it gives, and its peak is the worst of them.
 spec fn Spell.is_true_of(self, chosen: Chosen) -> Bool {
@@ -533,8 +540,10 @@ spec fn Spell.is_true_of(self, chosen: Chosen) -> Bool {
       chosen.dangerous.has(hour)
         and chosen.beyond_equipment.has(hour) == @is_beyond_equipment
         and chosen.stress[hour] <= @peak
+        and chosen.coolest[hour] <= @least_peak
     })
-    and any hour in @start..@end { chosen.stress[hour] == @peak }
+    and (any hour in @start..@end { chosen.stress[hour] == @peak })
+    and any hour in @start..@end { chosen.coolest[hour] == @least_peak }
 }
 
 spec fn is_listed(spells: [Spell], barn: Int, hour: Int) -> Bool {
@@ -587,6 +596,7 @@ simd fn dangerous_spells(chosen: [Chosen]) -> List<Spell> {
         end,
         is_beyond_equipment,
         peak: peak_of(each.stress, start, end),
+        least_peak: peak_of(each.coolest, start, end),
       })
     }
   }
@@ -665,7 +675,11 @@ fn Remedy.new(text: Str) -> Remedy {
 }
 
 const remedies = [Remedy("more water would fix it\n"), Remedy("no mode cools enough\n")]
+const partial_remedy = "no mode cools enough, but more water would lower the peak to "
 const peak_at = "00:00-00:00  peak ".size
+
+// This is more than a spell stores after its name.
+const spell_room = 112
 
 type SpellWidths { name: Int, peak: Width }
 
@@ -701,15 +715,15 @@ inline fn add_spell(edit out: Buffer, name: Name, spell: Spell, widths: SpellWid
   claim out.bytes() == (old out).bytes() + name.label(widths.name) + spell.text(widths.peak)
 
   size = name.size_in(widths.name)
-  out.add_with(size + row_room, (edit room) => {
+  out.add_with(size + spell_room, (edit room) => {
     name.write(edit room, size)
-    size + write_spell(edit room[size..size + row_room], spell, widths.peak)
+    size + write_spell(edit room[size..size + spell_room], spell, widths.peak)
   })
 }
 
 // Writes what comes after the barn's name, and returns its size.
 inline fn write_spell(edit row: [u8], spell: Spell, peak_width: Width) -> Size {
-  proved require row.size == row_room and stress_text(spell.peak).size <= peak_width
+  proved require row.size == spell_room and stress_text(spell.peak).size <= peak_width
   claim result <= row.size and row[..result] == spell.text(peak_width)
 
   row.store_le64(0, spell_starts[spell.start])
@@ -717,11 +731,26 @@ inline fn write_spell(edit row: [u8], spell: Spell, peak_width: Width) -> Size {
   proof hours_are_spelled(spell.start, spell.end)
   write_peak(edit row[peak_at..peak_at + block], spell.peak)
 
-  remedy = remedies[Int(spell.is_beyond_equipment)]
   remedy_at = peak_at + peak_width + gap
-  row[remedy_at..remedy_at + remedy.bytes.size].copy_from(remedy.bytes)
-  prove row[remedy_at..remedy_at + remedy.size] == remedy_text(spell.is_beyond_equipment)
-  remedy_at + remedy.size
+  remedy_at + write_remedy(edit row[remedy_at..], spell)
+}
+
+// Writes the end of a spell's line, and returns its size.
+inline fn write_remedy(edit out: [u8], spell: Spell) -> Size {
+  proved require out.size >= partial_remedy.size + block
+  claim result <= out.size and out[..result] == spell.remedy_text()
+
+  if spell.is_beyond_equipment and spell.least_peak < spell.peak {
+    out[..partial_remedy.size].copy_from(partial_remedy)
+    write_peak(edit out[partial_remedy.size..partial_remedy.size + block], spell.least_peak)
+    end = partial_remedy.size + stress_width(spell.least_peak)
+    out[end] = '\n'
+    return end + 1
+  }
+
+  remedy = remedies[Int(spell.is_beyond_equipment)]
+  out[..remedy.bytes.size].copy_from(remedy.bytes)
+  remedy.size
 }
 
 inline fn write_peak(edit out: [u8], peak: Hundredths) {

@@ -60,10 +60,20 @@ spec fn Report.is_true(self, spell: Spell, plan: Schedule) -> Bool {
     and (every hour in spell.start..spell.end {
       @is_dangerous(plan, spell.barn, hour)
         and stress_in(plan, spell.barn, hour) <= spell.peak
+        and least_stress(plan.forecasts[spell.barn], hour) <= spell.least_peak
         and spell.is_beyond_equipment
           == every mode: ModeNumber { plan.forecasts[spell.barn].stress(mode, hour) >= @threshold }
     })
-    and any hour in spell.start..spell.end { stress_in(plan, spell.barn, hour) == spell.peak }
+    and (any hour in spell.start..spell.end { stress_in(plan, spell.barn, hour) == spell.peak })
+    and any hour in spell.start..spell.end {
+      least_stress(plan.forecasts[spell.barn], hour) == spell.least_peak
+    }
+}
+
+spec fn least_stress(forecast: Forecast, hour: time.Hour) -> Int {
+  claim every mode: ModeNumber { result <= forecast.stress(mode, hour) }
+
+  min(forecast.stress(0, hour), min(forecast.stress(1, hour), forecast.stress(2, hour)))
 }
 
 spec fn Report.is_dangerous(self, plan: Schedule, barn: Size, hour: time.Hour) -> Bool {
@@ -223,11 +233,13 @@ spec fn Spell.text(self, peak_width: Int) -> [u8] {
     + "  peak "
     + left_aligned(stress_text(@peak), peak_width)
     + "  "
-    + remedy_text(@is_beyond_equipment)
+    + @remedy_text()
 }
 
-spec fn remedy_text(is_beyond_equipment: Bool) -> [u8] {
-  if is_beyond_equipment { "no mode cools enough\n" } else { "more water would fix it\n" }
+spec fn Spell.remedy_text(self) -> [u8] {
+  if not @is_beyond_equipment { return "more water would fix it\n" }
+  if @least_peak >= @peak { return "no mode cools enough\n" }
+  "no mode cools enough, but more water would lower the peak to " + stress_text(@least_peak) + "\n"
 }
 
 spec fn gaps_line(gaps: [Gap]) -> [u8] {
