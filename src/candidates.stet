@@ -188,7 +188,7 @@ inline fn position(hours: HourSet, row: Size, hour: time.Hour) -> Int {
 }
 
 // Visits one group's moves away from its greedy pick, from the least water up.
-inline fn each_move(rows: [Row], row: Size, hour: time.Hour, from: Pick, visit: fn(Move)) {
+pub inline fn each_move(rows: [Row], row: Size, hour: time.Hour, from: Pick, visit: fn(Move)) {
   var last_liters = Int.min_value()
   for pick in 0..3 {
     move = Move(rows, row, hour, from, i32(pick))

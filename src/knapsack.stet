@@ -90,6 +90,20 @@ pub fn solve(rows: [Row], hours: HourSet, allowance: Int) -> List<Picks> {
   wanted = most_liters(rows)
   if wanted <= allowance { return List<Picks>.filled(rows.size, [2; hours_per_day]) }
 
+  var start = Greedy(rows, wanted, allowance)
+  search.improve(rows, hours, start.price, start.spare, edit start.picks)
+  start.picks
+}
+
+// `price` is the first upgrade that didn't fit, and `spare` the liters that the picks left.
+pub data Greedy { picks: List<Picks>, price: Move, spare: Int }
+
+// `wanted` is the rows' `most_liters`.
+pub fn Greedy.new(rows: [Row], wanted: Int, allowance: Int) -> Greedy {
+  require 0 <= allowance < wanted
+  claim result.picks.size == rows.size
+    and 0 <= result.spare <= allowance - spent(rows, result.picks)
+
   upgrades = upgrades_of(rows)
   (low, high) = bracket_price(upgrades, wanted, allowance)
   var picks = picks_above(upgrades, high), spare = allowance - liters_above(upgrades, high)
@@ -100,10 +114,7 @@ pub fn solve(rows: [Row], hours: HourSet, allowance: Int) -> List<Picks> {
     invariant picks.size == rows.size and 0 <= spare <= allowance - spent(rows, picks)
 
     move = Move(rows, upgrade.row, upgrade.hour, picks[upgrade.row][upgrade.hour], upgrade.pick)
-    if move.liters > spare {
-      search.improve(rows, hours, move, spare, edit picks)
-      return picks
-    }
+    if move.liters > spare { return Greedy { picks, price: move, spare } }
 
     make(rows, move, edit picks)
     spare -= move.liters
@@ -112,7 +123,7 @@ pub fn solve(rows: [Row], hours: HourSet, allowance: Int) -> List<Picks> {
   panic("the upgrades above the bracket's low end don't all fit")
 }
 
-simd fn most_liters(rows: [Row]) -> Int {
+pub simd fn most_liters(rows: [Row]) -> Int {
   claim result == range_list(0, rows.size).sum(at => row_liters(rows[at], [2; hours_per_day]))
 
   var total = 0
@@ -308,4 +319,24 @@ simd fn upgrades_between(
   }
 
   moves
+}
+
+// The water that some picks use in all, and the relief that they give.
+pub data Totals { liters: Int, relief: i128 }
+
+pub fn totals(rows: [Row], picks: [Picks]) -> Totals {
+  claim if picks.size == rows.size { result.liters == spent(rows, picks) }
+
+  var liters = 0, relief: i128 = 0
+  for at, row in rows {
+    var gain = 0
+    for hour, pick in picks[at] {
+      liters += row.liters(hour, pick)
+      gain += row.gain(hour, pick)
+    }
+
+    relief += row.weight * gain
+  }
+
+  Totals { liters, relief }
 }

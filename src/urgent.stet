@@ -1,0 +1,111 @@
+// The knapsack problem in which some of the relief is urgent, and no amount of the rest outweighs
+// any of that.
+//
+// Weighting the urgent relief would overflow, so it takes stages. The usual search finds the most
+// urgent relief that there can be, and ties.stet finds the other ways to get as much. Each of those
+// is topped up with the water that it leaves, and the best one wins.
+import time
+import ./hours { HourSet, hours_per_day }
+import ./knapsack { Gain, Greedy, Pick, Picks, Row, row_liters, spent }
+import ./search
+import ./ties
+
+// How much of each group's gain is urgent. An option's gain beyond that is ordinary.
+pub type Urgency = [Gain; hours_per_day]
+
+// The cheapest pick that has all the urgent gain there is.
+pub inline fn enough(row: Row, urgency: Urgency, hour: time.Hour) -> Pick {
+  most = min(urgency[hour], row.high_gain[hour])
+  if most == 0 { 0 } else if row.low_gain[hour] >= most { 1 } else { 2 }
+}
+
+// Returns the picks, and the least allowance that would buy all the urgent relief. Of the picks
+// with the most urgent relief, they have the most relief in all, and then use the least water.
+pub fn solve(
+  rows: [Row],
+  urgencies: [Urgency],
+  hours: HourSet,
+  allowance: Int,
+) -> (List<Picks>, Int) {
+  require allowance >= 0, urgencies.size == rows.size
+
+  urgent = List.filled_by(rows.size, at => urgent_part(rows[at], urgencies[at]))
+  need = knapsack.most_liters(urgent)
+  if need <= allowance {
+    highest = List<Picks>.filled(rows.size, [2; hours_per_day])
+    return (top_up(rows, hours, at_most_enough(rows, urgencies, highest), allowance), need)
+  }
+
+  var greedy = Greedy(urgent, need, allowance)
+  greedy.picks = at_most_enough(rows, urgencies, greedy.picks)
+  var found = copy greedy.picks
+  search.improve(urgent, hours, greedy.price, greedy.spare, edit found)
+  found = at_most_enough(rows, urgencies, found)
+
+  var best = top_up(rows, hours, found, allowance)
+  for rival in ties.rivals(rows, urgent, hours, greedy, found) {
+    picks = top_up(rows, hours, rival, allowance)
+    (ours, theirs) = (knapsack.totals(rows, best), knapsack.totals(rows, picks))
+    if (theirs.relief, -theirs.liters) > (ours.relief, -ours.liters) { best = picks }
+  }
+
+  (best, need)
+}
+
+// The same groups with only their urgent gain, and without the options that add none.
+fn urgent_part(row: Row, urgency: Urgency) -> Row {
+  var part = Row { weight: row.weight }
+  for hour in 0..hours_per_day {
+    high = enough(row, urgency, hour)
+    low = min(high, 1)
+    part.low_liters[hour] = row.liters(hour, low)
+    part.low_gain[hour] = min(row.gain(hour, low), urgency[hour])
+    part.high_liters[hour] = row.liters(hour, high)
+    part.high_gain[hour] = min(row.gain(hour, high), urgency[hour])
+  }
+
+  part
+}
+
+// An urgent part repeats its last option, where the whole row may have a dearer one. Lowering the
+// picks makes them mean the same in both.
+fn at_most_enough(rows: [Row], urgencies: [Urgency], picks: [Picks]) -> List<Picks> {
+  var lowered = List<Picks>.filled(rows.size, [0; hours_per_day])
+  for at, row in rows {
+    for hour in 0..hours_per_day {
+      lowered[at][hour] = min(picks[at][hour], enough(row, urgencies[at], hour))
+    }
+  }
+
+  lowered
+}
+
+// Spends what the picks leave of the allowance on the most relief, and lowers none of them.
+fn top_up(rows: [Row], hours: HourSet, picks: [Picks], allowance: Int) -> List<Picks> {
+  left = allowance - knapsack.totals(rows, picks).liters
+  if left < 0 { panic("the picks are within the allowance") }
+
+  upgrades = List.filled_by(rows.size, at => part_above(rows[at], picks[at]))
+  more = knapsack.solve(upgrades, hours, left)
+  List.filled_by(rows.size, at => raised(picks[at], more[at]))
+}
+
+// What each group has to offer beyond its pick, which becomes its free option.
+fn part_above(row: Row, picks: Picks) -> Row {
+  var part = Row { weight: row.weight }
+  for hour, pick in picks {
+    low = min(pick + 1, 2)
+    part.low_liters[hour] = row.liters(hour, low) - row.liters(hour, pick)
+    part.low_gain[hour] = row.gain(hour, low) - row.gain(hour, pick)
+    part.high_liters[hour] = row.high_liters[hour] - row.liters(hour, pick)
+    part.high_gain[hour] = row.high_gain[hour] - row.gain(hour, pick)
+  }
+
+  part
+}
+
+fn raised(picks: Picks, more: Picks) -> Picks {
+  var sums = picks
+  for hour in 0..hours_per_day { sums[hour] = min(picks[hour] + more[hour], 2) }
+  sums
+}
