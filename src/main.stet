@@ -23,6 +23,7 @@ data Options {
   stress: Text,  // heat stress, from t (Celsius), rh (percent) and wind (m/s)
   comfort: Stress,  // cows at or below this stress need no cooling
   danger: Stress,  // an hour at or above this stress is dangerous
+  danger_first: Bool,  // relieve danger before comfort, and print the water that it needs
 } where comfort < danger, "--comfort must be below --danger"
 
 Options is cli.Cli {
@@ -33,6 +34,19 @@ Options is cli.Cli {
   stress as "--stress FORMULA",
   comfort as "--comfort STRESS",
   danger as "--danger STRESS"
+}
+
+fn read_options() -> Options {
+  options = cli.read<Options>("dairy", reject_repeats: true)
+
+  // `reject_repeats` only covers the options that take a value.
+  words = Env.args()
+  operands_at = words.find_where(word => word == "--") else words.size
+  if words[..operands_at].count(word => word == "--danger-first") > 1 {
+    fail cli.invalid("dairy", "--danger-first was given twice")
+  }
+
+  options
 }
 
 fn load<T: Owned>(file: cli.File, parse: fn(Str) -> T fails Invalid) -> T {
@@ -106,6 +120,7 @@ const max_cores = 8
 
 fn print_schedules(inputs: Inputs, options: Options) {
   report = Report(inputs.barns, options.danger)
+  danger = if options.danger_first { some(options.danger) } else { none }
   days_each = max(batch_size / inputs.barns.size, 1)
   day_count = inputs.weather.day_count()
   batches = day_count.ceil_div(days_each)
@@ -119,7 +134,7 @@ fn print_schedules(inputs: Inputs, options: Options) {
           runner.print_ready()
 
           allowance = inputs.exceptions.get(day.date) else options.water
-          plan = Schedule(forecaster.forecasts, day.hours, options.comfort, allowance)
+          plan = Schedule(forecaster.forecasts, day.hours, options.comfort, allowance, danger)
           runner.print_ready()
 
           if at > 0 { runner.text.add("\n") }
@@ -135,7 +150,7 @@ fn print_schedules(inputs: Inputs, options: Options) {
 const closed_pipe_code = 141
 
 fn main() -> u8 {
-  options = cli.read<Options>("dairy", reject_repeats: true) catch e { return cli.report(e) }
+  options = read_options() catch e { return cli.report(e) }
   inputs = read_inputs(options) catch e {
     return io.report(2, "dairy: {system.unquoted_line(e.message)}")
   }

@@ -104,9 +104,20 @@ fn Report.heading(self, date: time.Date, plan: Schedule, layout: Layout) -> Text
   claim result == @heading_text(date, plan, layout)
 
   barn = "Barn{padding("Barn", @name_width + gap)}"
-  "{date.text()}: {plan.liters.with_commas()} of {plan.allowance.with_commas()} liters\n\n"
+  "{date.text()}: {plan.liters.with_commas()} of {plan.allowance.with_commas()} liters\n"
+    + need_line(plan)
+    + "\n"
     + layout.line(barn, "Hour ", "Mode", "Liters", "Temp C", "RH %", "Stress")
     + "\n"
+}
+
+fn need_line(plan: Schedule) -> Text {
+  claim result == need_text(plan)
+
+  need = plan.need else return ""
+  verdict = if need > plan.allowance { "short" } else { "to spare" }
+  difference = (need - plan.allowance).abs()
+  "Danger needs {need.with_commas()} liters: {difference.with_commas()} {verdict}.\n"
 }
 
 fn spells_heading(date: time.Date, hours: Int) -> Text {

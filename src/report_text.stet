@@ -104,7 +104,9 @@ spec fn Report.heading_text(self, date: time.Date, plan: Schedule, layout: Layou
     + decimal_with_commas(plan.liters)
     + " of "
     + decimal_with_commas(plan.allowance)
-    + " liters\n\n"
+    + " liters\n"
+    + need_text(plan)
+    + "\n"
     + left_aligned("Barn", @name_width + gap)
     + "Hour   "
     + left_aligned("Mode", layout.mode)
@@ -113,6 +115,18 @@ spec fn Report.heading_text(self, date: time.Date, plan: Schedule, layout: Layou
     + "  Temp C  RH %  "
     + right_aligned("Stress", layout.stress)
     + "\n"
+}
+
+spec fn need_text(plan: Schedule) -> [u8] {
+  need = plan.need else return []
+  "Danger needs "
+    + decimal_with_commas(need)
+    + " liters: "
+    + if plan.allowance < need {
+      decimal_with_commas(need - plan.allowance) + " short.\n"
+    } else {
+      decimal_with_commas(plan.allowance - need) + " to spare.\n"
+    }
 }
 
 // What a row of the table shows. `temperature` is a place in the table of temperatures.

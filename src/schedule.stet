@@ -4,7 +4,8 @@ import ./barns { HourlyLiters }
 import ./climate { Mode, ModeNumber }
 import ./forecast { Forecast, Hundredths, Stress, hundredths }
 import ./hours { HourSet, hours_per_day }
-import ./knapsack { Gain, Pick, Row, row_liters }
+import ./knapsack { Gain, Pick, Picks, Row, row_liters }
+import ./urgent { Urgency }
 
 pub type Modes = [ModeNumber; hours_per_day]
 
@@ -12,6 +13,7 @@ pub type Modes = [ModeNumber; hours_per_day]
 pub type Schedule {
   pub readonly allowance: Liters,
   pub readonly liters: Int,
+  pub readonly need: Liters?,  // if danger came first, the least allowance that does all it can
   pub readonly hours: HourSet,
   pub readonly forecasts: [Forecast],
   pub readonly modes: List<Modes>,
@@ -48,13 +50,16 @@ spec fn is_wasteful(forecast: Forecast, hour: time.Hour, mode: ModeNumber) -> Bo
   }
 }
 
-// Spends the allowance so as to leave the least heat load.
+// Spends the allowance so as to leave the least heat load. If `danger` is given, leaving the least
+// danger load comes before that.
 pub fn Schedule.new(
   forecasts: [Forecast],
   hours: HourSet,
   comfort: Stress,
   allowance: Liters,
+  danger: Stress? = none,
 ) -> Schedule {
+  require if danger is some(level) { comfort < level }
   proved require every forecast in forecasts { forecast.is_only_for(hours) }
   claim result.allowance == allowance and result.hours == hours
   claim identical(result.forecasts, forecasts)
@@ -73,7 +78,14 @@ pub fn Schedule.new(
   var rows = List.filled(forecasts.size, Row { weight: 0 })
   for barn, forecast in forecasts { fill_row(forecast, level, edit rows[barn]) }
 
-  picks = knapsack.solve(rows, hours, allowance)
+  var picks = List<Picks>(), need: Liters? = none
+  if danger is some(threshold) {
+    urgencies = forecasts.map(forecast => urgency_of(forecast, level, hundredths(threshold)))
+    (picks, need) = urgent.solve(rows, urgencies, hours, allowance)
+  } else {
+    picks = knapsack.solve(rows, hours, allowance)
+  }
+
   modes = List.filled_by(forecasts.size, barn => modes_for(forecasts[barn], level, picks[barn]))
   var liters = 0
   for barn in 0..modes.size {
@@ -86,7 +98,7 @@ pub fn Schedule.new(
     water(forecasts[barn], modes[barn]) == row_liters(row, picks[barn])
   }
 
-  Schedule { allowance, liters, hours, forecasts, modes }
+  Schedule { allowance, liters, need, hours, forecasts, modes }
 }
 
 spec fn choice(forecast: Forecast, hour: time.Hour, comfort: Hundredths, pick: Pick) -> Choice {
@@ -141,6 +153,19 @@ simd fn fill_row(forecast: Forecast, comfort: Hundredths, edit row: Row) {
     row.high_liters[hour] = high.liters
     row.high_gain[hour] = free.excess - high.excess
   }
+}
+
+// Cooling is urgent until it reaches the highest safe stress, which is a hundredth below danger.
+simd fn urgency_of(forecast: Forecast, comfort: Hundredths, danger: Hundredths) -> Urgency {
+  require comfort < danger
+
+  var urgency: Urgency = [0; hours_per_day]
+  for hour in 0..hours_per_day {
+    (free, _, _) = useful_choices(forecast, hour, comfort)
+    urgency[hour] = max(free.stress - (danger - 1), 0)
+  }
+
+  urgency
 }
 
 simd fn modes_for(forecast: Forecast, comfort: Hundredths, picks: [Pick; hours_per_day]) -> Modes {

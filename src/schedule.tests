@@ -140,8 +140,8 @@ table Spread | units: Int {
   wide       | 5000
 }
 
-test "no schedule for a day of several barns is better" (seed: u64, spread: Spread) {
-  var rng = random.new(seed), hours = HourSet {}
+fn made_up_day(edit rng: random.Rng, spread: Spread) -> (List<Forecast>, HourSet) {
+  var hours = HourSet {}
   for hour in some_hours(edit rng) { hours.add(hour) }
   day = List.filled_by(rng.between(1, 5), _ => {
     var forecast = Forecast { cows: rng.below(7), soaking_liters: i32(rng.below(12)) }
@@ -155,12 +155,17 @@ test "no schedule for a day of several barns is better" (seed: u64, spread: Spre
     forecast
   })
 
+  (day, hours)
+}
+
+test "no schedule for a day of several barns is better" (seed: u64, spread: Spread) {
+  var rng = random.new(seed)
+  (day, hours) = made_up_day(edit rng, spread)
   expect_best_schedules(edit rng, day, hours, 68)
 }
 
 // The herds are small, to keep the table short. Those that are sized by the cow give many ties.
-test "no schedule for the model's own forecasts is better" (seed: u64) {
-  var rng = random.new(seed)
+fn modeled_day(edit rng: random.Rng) -> (List<Forecast>, HourSet) {
   weather = samples.day(edit rng, some_hours(edit rng))
   soak_per_cow = if rng.chance(0.5) { 11.0 } else { 0.0 }
   herd = List.filled_by(rng.between(2, 4), _ => {
@@ -168,8 +173,13 @@ test "no schedule for the model's own forecasts is better" (seed: u64) {
     if rng.chance(0.5) { barn } else { barns.Barn { ..barn, mist_l_per_h: 60.0 * rng.float() } }
   })
 
-  day = samples.forecasts(herd, weather, samples.index_formula)
-  expect_best_schedules(edit rng, day, weather.hours, Stress(rng.between(55, 85)))
+  (samples.forecasts(herd, weather, samples.index_formula), weather.hours)
+}
+
+test "no schedule for the model's own forecasts is better" (seed: u64) {
+  var rng = random.new(seed)
+  (day, hours) = modeled_day(edit rng)
+  expect_best_schedules(edit rng, day, hours, Stress(rng.between(55, 85)))
 }
 
 test "the table agrees with trying every schedule" (sketches: [Sketch; 5], thirds: Few) {
@@ -177,4 +187,85 @@ test "the table agrees with trying every schedule" (sketches: [Sketch; 5], third
   least = least_loads(slots.map(slot => outcomes_of(slot, noon, 68)), 3 * thirds)
   (load, liters) = best_by_trying(slots, 3 * thirds)
   expect least[3 * thirds] == load and least.find(load) == liters
+}
+
+// What one mode leaves and uses: its danger load, its heat load and its liters.
+type Loads = (Int, Int, Int)
+
+fn loads_of(forecast: Forecast, hour: time.Hour, comfort: Stress, danger: Stress) -> List<Loads> {
+  (dangers, heats) =
+    (outcomes_of(forecast, hour, danger - 0.01), outcomes_of(forecast, hour, comfort))
+  List.filled_by(3, mode => (dangers[mode].0, heats[mode].0, heats[mode].1))
+}
+
+// Returns the least loads that each allowance from 0 to `most` can leave, by a textbook table.
+fn least_danger_first(slots: [List<Loads>], most: Size) -> List<Loads> {
+  var least = List<Loads>.filled(most + 1, (0, 0, 0))
+  for modes in slots {
+    least = List.filled_by(most + 1, allowance => {
+      var best = (Int.max_value(), 0, 0)
+      for (danger, heat, liters) in modes {
+        if liters > allowance { continue }
+        rest = least[allowance - liters]
+        loads = (danger + rest.0, heat + rest.1, liters + rest.2)
+        if loads < best { best = loads }
+      }
+
+      best
+    })
+  }
+
+  least
+}
+
+fn expect_danger_first(
+  edit rng: random.Rng,
+  day: [Forecast],
+  hours: HourSet,
+  comfort: Stress,
+  danger: Stress,
+) {
+  slots = day.flat_map(each => hours.list().map(hour => loads_of(each, hour, comfort, danger)))
+  plenty = slots.sum(modes => max(modes[1].2, modes[2].2))
+  least = least_danger_first(slots, plenty)
+  need = least.find_where(loads => loads.0 == least[plenty].0) else panic("plenty is enough")
+  for allowance in [0, max(need - 1, 0), need, rng.between(need, plenty), plenty]
+      + List.filled_by(8, _ => rng.between(0, need)) {
+    plan = Schedule(day, hours, comfort, allowance, danger)
+    picked = plan.modes.flat_map(barn => hours.list().map(hour => barn[hour]))
+    chosen = List.filled_by(slots.size, at => slots[at][picked[at]])
+    expect (chosen.sum(each => each.0), chosen.sum(each => each.1), chosen.sum(each => each.2))
+      == least[allowance]
+    expect plan.need == need
+  }
+}
+
+test "with danger first, no schedule for several barns is better" (seed: u64, spread: Spread) {
+  var rng = random.new(seed)
+  (day, hours) = made_up_day(edit rng, spread)
+  danger = forecast.Points.units(6800 + rng.between(1, spread.units))
+  expect_danger_first(edit rng, day, hours, 68, danger)
+}
+
+test "with danger first, no schedule for the model's own forecasts is better" (seed: u64) {
+  var rng = random.new(seed)
+  (day, hours) = modeled_day(edit rng)
+  comfort = rng.between(55, 80)
+  expect_danger_first(edit rng, day, hours, Stress(comfort), Stress(comfort + rng.between(1, 15)))
+}
+
+test "with danger first, the largest herds, ratings and stresses don't overflow" {
+  slots = List.filled(100, slot_of(100_000, 1_000_000, (0, 600_001), (-1_000_000, 1_000_000)))
+  for (danger, liters, need) in [
+    (Stress(-999_999), 50_600_001, 100_000_000),
+    (Stress(1_000_000), 50_400_084, 60_000_100),
+  ] {
+    plan = Schedule(slots, only_noon, -1_000_000, 50_700_000, danger)
+    expect plan.liters == liters and plan.need == need
+  }
+}
+
+// Every stress is 0 in an hour with no weather, and here that's above danger.
+test "an hour with no weather needs no water" {
+  expect Schedule([slot_of(10, -5, (-20, 7), (-30, 9))], only_noon, -40, 0, -10).need == 7
 }
