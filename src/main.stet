@@ -10,6 +10,7 @@ import ./formula { Formula }
 import ./relay { Batches }
 import ./report { Report }
 import ./schedule { Liters, Schedule }
+import ./season { Needs, Season }
 import ./sheet { Invalid }
 import ./tidy_weather
 import ./weather { Weather }
@@ -124,7 +125,7 @@ fn print_schedules(inputs: Inputs, options: Options) {
   days_each = max(batch_size / inputs.barns.size, 1)
   day_count = inputs.weather.day_count()
   batches = day_count.ceil_div(days_each)
-  with Batches = relay.Dealer(batches) {
+  with Batches = relay.Dealer(batches), Needs = Season() {
     cores.each(min(batches, min(cores.count(), max_cores)), _ => {
       var runner = relay.Runner(batch_bytes), forecaster = Forecaster(inputs.barns, inputs.stress)
       while runner.next_batch() is some(batch) {
@@ -135,6 +136,7 @@ fn print_schedules(inputs: Inputs, options: Options) {
 
           allowance = inputs.exceptions.get(day.date) else options.water
           plan = Schedule(forecaster.forecasts, day.hours, options.comfort, allowance, danger)
+          if plan.need is some(need) { Needs.add(day.date, need, allowance) }
           runner.print_ready()
 
           if at > 0 { runner.text.add("\n") }
@@ -143,6 +145,8 @@ fn print_schedules(inputs: Inputs, options: Options) {
         }
       }
     })
+
+    if Needs.summary() is some(line) { io.write_stdout("\n{line}\n") }
   }
 }
 

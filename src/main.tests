@@ -546,6 +546,70 @@ test "water beyond the need goes to comfort" with scenarios {
   })
 }
 
+test "a season counts the days that are short of their own allowances" with scenarios {
+  stdout = """
+    2026-07-13: 900 of 1,000 liters
+    Danger needs 0 liters: 1,000 to spare.
+
+    Barn      Hour   Mode     Liters  Temp C  RH %  Stress
+    North     05:00  fans          0    28.6    62   76.05
+    South     05:00  fans          0    28.0    62   75.84
+    Old shed  05:00  soaking     900    24.5    63   72.01
+
+    No dangerous hours on 2026-07-13.
+    Not checked: no weather for 00:00-05:00, 06:00-24:00.
+    Not checked: no cows in South.
+
+    2026-07-14: 7,912 of 8,564 liters
+    Danger needs 8,565 liters: 1 short.
+
+    Barn      Hour   Mode     Liters  Temp C  RH %  Stress
+    North     15:00  soaking   4,000    37.7    12   77.51
+    North     20:00  misting   2,765    28.6    86   79.44
+    South     15:00  fans          0    44.5    11   84.16
+    South     20:00  fans          0    32.0    64   81.88
+    Old shed  15:00  soaking     900    38.9    13   80.67  DANGER
+    Old shed  20:00  misting     247    29.5    84   82.37  DANGER
+
+    2 dangerous barn-hours on 2026-07-14:
+    Old shed  15:00-16:00  peak 80.67  no mode cools enough
+    Old shed  20:00-21:00  peak 82.37  more water would fix it
+    Not checked: no weather for 00:00-15:00, 16:00-20:00, 21:00-24:00.
+    Not checked: no cows in South.
+
+    2026-07-15: 8,565 of 8,565 liters
+    Danger needs 8,565 liters: 0 to spare.
+
+    Barn      Hour   Mode     Liters  Temp C  RH %  Stress
+    North     15:00  soaking   4,000    37.7    12   77.51
+    North     20:00  misting   2,765    28.6    86   79.44
+    South     15:00  fans          0    44.5    11   84.16
+    South     20:00  fans          0    32.0    64   81.88
+    Old shed  15:00  soaking     900    38.9    13   80.67  DANGER
+    Old shed  20:00  soaking     900    29.6    63   79.37
+
+    1 dangerous barn-hour on 2026-07-15:
+    Old shed  15:00-16:00  peak 80.67  no mode cools enough
+    Not checked: no weather for 00:00-15:00, 16:00-20:00, 21:00-24:00.
+    Not checked: no cows in South.
+
+    Short of water on 1 of 3 days. The greatest need is 8,565 liters, on 2026-07-14.
+
+    """
+  with_tool(() => {
+    write_rows(
+      [north, "South,0,24,4,140,3000,0", old_shed],
+      [
+        "2026-07-13,5,28,62", "2026-07-14,15,44.5,11", "2026-07-14,20,32,64",
+        "2026-07-15,15,44.5,11", "2026-07-15,20,32,64",
+      ],
+    )
+    write_file("days", "date,liters\n2026-07-14,8564\n2026-07-13,1000\n")
+    expect run_command("{example} --water 8565 --allowances days --danger-first")
+      == CommandResult { stdout }
+  })
+}
+
 test "--danger-first takes no value, and can't be given twice" with scenarios {
   with_tool(() => {
     expect run_command("{usual} --water 1 --danger-first --danger-first")
@@ -897,6 +961,37 @@ test "every allowance either heads a day or is counted in the warning" (seed: u6
       [date] => "dairy: no weather for the allowance of {date}\n"
       [first, .., last] =>
         "dairy: no weather for {unused.size} allowances, from {first} to {last}\n"
+    }
+  })
+}
+
+// Returns each dangerous row's barn, hour and stress.
+fn dangerous_rows(stdout: Str) -> List<Text> {
+  stdout.lines().filter(line => line.ends_with("DANGER")).map(line => {
+    words = line.words().list()
+    "{words[0]} {words[1]} {words[6]}"
+  })
+}
+
+test "a day's need does all that water can for danger, and a liter less doesn't" (seed: u64)
+    with scenarios {
+  var rng = random.new(seed), farm = any_farm(edit rng)
+  farm.days.truncate(1)
+  danger = rng.between(15, 45)
+  command =
+    "barns weather --stress t+rh/10 --comfort {danger - rng.between(1, 10)} --danger {danger}"
+  with_tool(() => {
+    farm.write_files()
+    least = dangerous_rows(run_command("{command} --water 999999999").stdout)
+    line = "{run_command("{command} --danger-first --water 0").stdout.lines()[1]}"
+    need = line.words().list()[2].replace(",", "").to_int() else panic("it's a number")
+    enough = run_command("{command} --danger-first --water {need}").stdout
+    expect enough.lines()[1] == "Danger needs {need.with_commas()} liters: 0 to spare."
+    expect dangerous_rows(enough) == least
+    if need > 0 {
+      short = run_command("{command} --danger-first --water {need - 1}").stdout
+      expect short.lines()[1] == "Danger needs {need.with_commas()} liters: 1 short."
+      expect dangerous_rows(short) != least
     }
   })
 }
