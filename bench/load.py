@@ -1,6 +1,6 @@
 """Times builds of `dairy` on ten years of desert weather, for three dairies of 40 barns.
 
-    python3 bench/load.py PROGRAM... [--runs N]
+    python3 bench/load.py PROGRAM... [--runs N] [--water LITERS] [--danger-first]
 
 The inputs and the schedules go in tmp/load. Builds that print the same have the same checksum.
 """
@@ -65,6 +65,8 @@ def run(command):
 parser = argparse.ArgumentParser()
 parser.add_argument("programs", nargs="+")
 parser.add_argument("--runs", type=int, default=9)
+parser.add_argument("--water", type=int, default=100, help="each day's liters for a cow")
+parser.add_argument("--danger-first", action="store_true")
 options = parser.parse_args()
 
 FOLDER.mkdir(parents=True, exist_ok=True)
@@ -73,7 +75,8 @@ weather = save("weather.csv", weather_rows(rng))
 herds = [rng.randint(100, 900) for _ in range(40)]
 for dairy in ["varied", "by-the-cow", "no-soakers"]:
     arguments = [save(f"{dairy}.csv", barn_rows(rng, herds, dairy)), weather, "--stress", FORMULA]
-    arguments += ["--water", str(100 * sum(herds)), "--comfort", "68", "--danger", "80"]
+    arguments += ["--water", str(options.water * sum(herds)), "--comfort", "68", "--danger", "80"]
+    arguments += ["--danger-first"] if options.danger_first else []
     runs, checksums = {program: [] for program in options.programs}, {}
     for turn in range(options.runs):
         for program in options.programs:

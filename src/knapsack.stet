@@ -11,7 +11,8 @@ import ./barns { Cows, HourlyLiters }
 import ./hours { HourSet, hours_per_day }
 import ./search
 
-pub type Gain = i32 where 0 <= it <= 200_000_000
+pub const max_gain = 200_000_000
+pub type Gain = i32 where 0 <= it <= max_gain
 
 // A group for each hour, whose options are a free one, a low one and a high one. Each uses more
 // water and gains more than the one before, except that a group with fewer options repeats its

@@ -1,9 +1,10 @@
 // The knapsack problem in which some of the relief is urgent, and no amount of the rest outweighs
 // any of that.
 //
-// Weighting the urgent relief would overflow, so it takes stages. The usual search finds the most
-// urgent relief that there can be, and ties.stet finds the other ways to get as much. Each of those
-// is topped up with the water that it leaves, and the best one wins.
+// The usual search finds the most urgent relief that there can be. It's then run with that relief
+// weighted as heavily as a Gain allows, which is nearly always enough to get as much again. If not,
+// ties.stet finds the ways to get it. Each is topped up with the water that it leaves, and the best
+// one wins.
 import time
 import ./hours { HourSet, hours_per_day }
 import ./knapsack { Gain, Greedy, Pick, Picks, Row, row_liters, spent }
@@ -42,6 +43,12 @@ pub fn solve(
   search.improve(urgent, hours, greedy.price, greedy.spare, edit found)
   found = at_most_enough(rows, urgencies, found)
 
+  // Whatever the weight, picks that have the most urgent relief were ranked by the rest.
+  proposed = knapsack.solve(weighted(rows, urgent), hours, allowance)
+  if knapsack.totals(urgent, proposed).relief == knapsack.totals(urgent, found).relief {
+    return (proposed, need)
+  }
+
   var best = top_up(rows, hours, found, allowance)
   for rival in ties.rivals(rows, urgent, hours, greedy, found) {
     picks = top_up(rows, hours, rival, allowance)
@@ -65,6 +72,28 @@ fn urgent_part(row: Row, urgency: Urgency) -> Row {
   }
 
   part
+}
+
+// The rows with as many more times their urgent gain as every group has room for.
+fn weighted(rows: [Row], urgent: [Row]) -> List<Row> {
+  var most: Gain = 0, most_urgent: Gain = 1
+  for at, row in rows {
+    for hour in 0..hours_per_day {
+      most = max(most, row.high_gain[hour])
+      most_urgent = max(most_urgent, urgent[at].high_gain[hour])
+    }
+  }
+
+  times = (knapsack.max_gain - most) / most_urgent
+  var all = copy rows
+  for at, part in urgent {
+    for hour in 0..hours_per_day {
+      all[at].low_gain[hour] += times * part.low_gain[hour]
+      all[at].high_gain[hour] += times * part.high_gain[hour]
+    }
+  }
+
+  all
 }
 
 // An urgent part repeats its last option, where the whole row may have a dearer one. Lowering the

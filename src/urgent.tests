@@ -94,6 +94,17 @@ fn random_group(edit rng: random.Rng, pattern: Pattern) -> Group {
   Group { weight, urgency: if rng.chance(0.2) { 0 } else { urgency }, paid }
 }
 
+// Gains this large leave no room for a weight, so the ties have to be searched.
+fn magnified(groups: [Group]) -> List<Group> {
+  most = groups.flat_map(group => [group.urgency] + group.paid.map(each => each.1)).max() else 0
+  times = knapsack.max_gain / max(most, 1)
+  groups.map(group => Group {
+    ..group,
+    urgency: times * group.urgency,
+    paid: group.paid.map(((liters, gain)) => (liters, times * gain)),
+  })
+}
+
 fn expect_best_picks(edit rng: random.Rng, groups: [Group]) {
   plenty = groups.sum(group => (group.paid.last() else (0, 0)).0)
   best = best_scores(groups, plenty)
@@ -115,6 +126,7 @@ test "the picks give the most urgent relief, then the most in all, for the least
   var rng = random.new(seed)
   groups = List.filled_by(rng.between(1, 60), _ => random_group(edit rng, pattern))
   expect_best_picks(edit rng, groups)
+  expect_best_picks(edit rng, magnified(groups))
 }
 
 // With few groups, the greedy picks are often far from the best.
@@ -125,6 +137,7 @@ test "many small problems are solved exactly" {
     pattern = Pattern.all[rng.below(Pattern.all.size)]
     groups = List.filled_by(rng.between(2, 7), _ => random_group(edit rng, pattern))
     expect_best_picks(edit rng, groups)
+    expect_best_picks(edit rng, magnified(groups))
   }
 }
 
@@ -137,4 +150,15 @@ test "ties among the largest figures don't overflow" {
   expect need == 300_000_000
   expect chosen.map(each => each.1).filter(gain => gain > 0).sorted()
     == List.filled_by(100, at => 199_999_901 + at)
+}
+
+// Trying every sum here would take billions of steps.
+test "thousands of groups that tie are solved quickly" {
+  var rng = random.new(1)
+  groups = List.filled_by(2400, _ => {
+    cows = rng.between(1000, 9000)
+    Group { weight: cows, urgency: 400, paid: [(10 * cows, 613)] }
+  })
+
+  expect liters_given(groups, 40_000_007).sum() == 40_000_000
 }
