@@ -1,4 +1,6 @@
 // Chooses a day's cooling modes, and states the rules that every schedule keeps.
+part proofs/schedule
+
 import time
 import ./barns { HourlyLiters }
 import ./climate { Mode, ModeNumber }
@@ -50,6 +52,48 @@ spec fn is_wasteful(forecast: Forecast, hour: time.Hour, mode: ModeNumber) -> Bo
   }
 }
 
+spec fn danger_load(forecast: Forecast, hour: time.Hour, mode: ModeNumber, danger: Int) -> Int {
+  forecast.cows * max(forecast.stress(mode, hour) - (danger - 1), 0)
+}
+
+// No mode leaves less danger load, and none that leaves as little is cheaper.
+spec fn meets_need(forecast: Forecast, hour: time.Hour, mode: ModeNumber, danger: Int) -> Bool {
+  load = danger_load(forecast, hour, mode, danger)
+  every other: ModeNumber {
+    load <= danger_load(forecast, hour, other, danger)
+      and (load < danger_load(forecast, hour, other, danger)
+        or forecast.liters(mode, hour) <= forecast.liters(other, hour))
+  }
+}
+
+spec fn hour_need(forecast: Forecast, hour: time.Hour, danger: Int) -> Int {
+  if meets_need(forecast, hour, 0, danger) { return forecast.liters(0, hour) }
+  forecast.liters(if meets_need(forecast, hour, 1, danger) { 1 } else { 2 }, hour)
+}
+
+spec fn barn_need(forecast: Forecast, danger: Int) -> Int {
+  range_list(0, hours_per_day).sum(hour => hour_need(forecast, hour, danger))
+}
+
+spec fn day_need(forecasts: [Forecast], danger: Int) -> Int {
+  range_list(0, forecasts.size).sum(barn => barn_need(forecasts[barn], danger))
+}
+
+// The hour is dangerous, and another mode would cool it further.
+spec fn is_neglected(forecast: Forecast, hour: time.Hour, mode: ModeNumber, danger: Int) -> Bool {
+  forecast.cows > 0
+    and forecast.stress(mode, hour) >= danger
+    and any other: ModeNumber { forecast.stress(other, hour) < forecast.stress(mode, hour) }
+}
+
+spec fn neglects_none(forecasts: [Forecast], modes: [Modes], danger: Int) -> Bool {
+  modes.size == forecasts.size and every barn in 0..forecasts.size {
+    every hour: time.Hour {
+      not is_neglected(forecasts[barn], hour, modes[barn][hour], danger)
+    }
+  }
+}
+
 // Spends the allowance so as to leave the least heat load. If `danger` is given, leaving the least
 // danger load comes before that.
 pub fn Schedule.new(
@@ -59,7 +103,7 @@ pub fn Schedule.new(
   allowance: Liters,
   danger: Stress? = none,
 ) -> Schedule {
-  require if danger is some(level) { comfort < level }
+  require if danger is some(threshold) { comfort < threshold }
   proved require every forecast in forecasts { forecast.is_only_for(hours) }
   claim result.allowance == allowance and result.hours == hours
   claim identical(result.forecasts, forecasts)
@@ -74,14 +118,23 @@ pub fn Schedule.new(
     }
   }
 
+  // A day leaves no dangerous hour that another mode would cool further, just if it's given its
+  // need.
+  claim if danger is some(threshold) {
+    result.need is some(need)
+      and need == day_need(forecasts, threshold.units)
+      and (allowance >= need) == neglects_none(forecasts, result.modes, threshold.units)
+  } else {
+    result.need is none
+  }
+
   level = hundredths(comfort)
   var rows = List.filled(forecasts.size, Row { weight: 0 })
   for barn, forecast in forecasts { fill_row(forecast, level, edit rows[barn]) }
 
   var picks = List<Picks>(), need: Liters? = none
   if danger is some(threshold) {
-    urgencies = forecasts.map(forecast => urgency_of(forecast, level, hundredths(threshold)))
-    (picks, need) = urgent.solve(rows, urgencies, hours, allowance)
+    (picks, need) = danger_first(forecasts, rows, hours, level, hundredths(threshold), allowance)
   } else {
     picks = knapsack.solve(rows, hours, allowance)
   }
@@ -98,7 +151,49 @@ pub fn Schedule.new(
     water(forecasts[barn], modes[barn]) == row_liters(row, picks[barn])
   }
 
+  proof {
+    if danger is some(threshold) { too_little_neglects(forecasts, modes, threshold.units) }
+  }
+
   Schedule { allowance, liters, need, hours, forecasts, modes }
+}
+
+fn danger_first(
+  forecasts: [Forecast],
+  rows: [Row],
+  hours: HourSet,
+  comfort: Hundredths,
+  danger: Hundredths,
+  allowance: Liters,
+) -> (List<Picks>, Int) {
+  proved require comfort < danger and rows.size == forecasts.size
+  proved require every barn, row in rows { is_row_for(row, forecasts[barn], comfort) }
+  claim result.0.size == rows.size and knapsack.spent(rows, result.0) <= allowance
+  claim result.1 == day_need(forecasts, danger)
+  claim if allowance >= result.1 {
+    every barn, forecast in forecasts {
+      every hour: time.Hour {
+        not is_neglected(
+          forecast,
+          hour,
+          choice(forecast, hour, comfort, result.0[barn][hour]).mode,
+          danger,
+        )
+      }
+    }
+  }
+
+  urgencies = forecasts.map(forecast => urgency_of(forecast, comfort, danger))
+  prove every barn, forecast in forecasts {
+    urgent.row_need(rows[barn], urgencies[barn]) == barn_need(forecast, danger)
+      and every hour: time.Hour {
+        is_enough(rows[barn], urgencies[barn], forecast, hour, comfort, danger)
+      }
+  } by {
+    enough_is_need(rows[barn], urgencies[barn], forecast, comfort, danger)
+  }
+
+  urgent.solve(rows, urgencies, hours, allowance)
 }
 
 spec fn choice(forecast: Forecast, hour: time.Hour, comfort: Hundredths, pick: Pick) -> Choice {
@@ -142,7 +237,7 @@ spec fn loses_nothing(row: Row, forecast: Forecast, hour: time.Hour, comfort: Hu
 }
 
 simd fn fill_row(forecast: Forecast, comfort: Hundredths, edit row: Row) {
-  claim offers(row, forecast, comfort)
+  claim offers(row, forecast, comfort) and is_row_for(row, forecast, comfort)
   claim every hour: time.Hour { loses_nothing(row, forecast, hour, comfort) }
 
   row.weight = forecast.cows
@@ -157,7 +252,8 @@ simd fn fill_row(forecast: Forecast, comfort: Hundredths, edit row: Row) {
 
 // Cooling is urgent until it reaches the highest safe stress, which is a hundredth below danger.
 simd fn urgency_of(forecast: Forecast, comfort: Hundredths, danger: Hundredths) -> Urgency {
-  require comfort < danger
+  proved require comfort < danger
+  claim is_urgency_for(result, forecast, comfort, danger)
 
   var urgency: Urgency = [0; hours_per_day]
   for hour in 0..hours_per_day {

@@ -6,11 +6,24 @@ pub locked port Needs = Season { add, summary }
 
 type Need { liters: Liters, date: time.Date }
 
+spec fn Need.ranks_with(self, liters: Int, date: time.Date) -> Bool {
+  @liters >= liters and if @liters == liters { @date <= date }
+}
+
 pub type Season { days: Size = 0, short_days: Size = 0, greatest: Need? = none }
 
 pub fn Season.new() -> Season { Season {} }
 
 pub fn Season.add(edit self, date: time.Date, need: Liters, allowance: Liters) {
+  claim @days == old @days + 1
+  claim @short_days == old @short_days + if allowance < need { 1 } else { 0 }
+
+  // The greatest need is the old one or this day's, whichever is more, or else earlier.
+  claim @greatest is some(kept)
+    and kept.ranks_with(need, date)
+    and (kept == Need { liters: need, date } or @greatest == old @greatest)
+    and if old @greatest is some(before) { kept.ranks_with(before.liters, before.date) }
+
   @days += 1
   @short_days += Int(need > allowance)
   if @greatest is some(greatest)

@@ -62,6 +62,8 @@ fn affordable_steps(
   picks: [Picks],
   goal: Goal,
 ) -> List<Step> {
+  require picks.size == urgent.size
+
   var queue = Candidates(urgent, picks, hours, goal.price), steps = List<Step>()
   queue.list_up_to(goal.max_regret)
   for at, candidate in reverse queue.listed {

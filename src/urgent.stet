@@ -20,6 +20,10 @@ pub inline fn enough(row: Row, urgency: Urgency, hour: time.Hour) -> Pick {
   if most == 0 { 0 } else if row.low_gain[hour] >= most { 1 } else { 2 }
 }
 
+pub spec fn row_need(row: Row, urgency: Urgency) -> Int {
+  range_list(0, hours_per_day).sum(hour => Int(row.liters(hour, enough(row, urgency, hour))))
+}
+
 // Returns the picks, and the least allowance that would buy all the urgent relief. Of the picks
 // with the most urgent relief, they have the most relief in all, and then use the least water.
 pub fn solve(
@@ -29,9 +33,20 @@ pub fn solve(
   allowance: Int,
 ) -> (List<Picks>, Int) {
   require allowance >= 0, urgencies.size == rows.size
+  claim result.0.size == rows.size and spent(rows, result.0) <= allowance
+  claim result.1 == range_list(0, rows.size).sum(at => row_need(rows[at], urgencies[at]))
+  claim if allowance >= result.1 {
+    every at, row in rows {
+      every hour: time.Hour { result.0[at][hour] >= enough(row, urgencies[at], hour) }
+    }
+  }
 
   urgent = List.filled_by(rows.size, at => urgent_part(rows[at], urgencies[at]))
   need = knapsack.most_liters(urgent)
+  prove every at, row in rows {
+    row_liters(urgent[at], [2; hours_per_day]) == row_need(row, urgencies[at])
+  }
+
   if need <= allowance {
     highest = List<Picks>.filled(rows.size, [2; hours_per_day])
     return (top_up(rows, hours, at_most_enough(rows, urgencies, highest), allowance), need)
@@ -44,7 +59,12 @@ pub fn solve(
   found = at_most_enough(rows, urgencies, found)
 
   // Whatever the weight, picks that have the most urgent relief were ranked by the rest.
-  proposed = knapsack.solve(weighted(rows, urgent), hours, allowance)
+  heavier = weighted(rows, urgent)
+  proposed = knapsack.solve(heavier, hours, allowance)
+  prove every at, row in rows {
+    row_liters(heavier[at], proposed[at]) == row_liters(row, proposed[at])
+  }
+
   if knapsack.totals(urgent, proposed).relief == knapsack.totals(urgent, found).relief {
     return (proposed, need)
   }
@@ -61,6 +81,10 @@ pub fn solve(
 
 // The same groups with only their urgent gain, and without the options that add none.
 fn urgent_part(row: Row, urgency: Urgency) -> Row {
+  claim every hour: time.Hour {
+    result.high_liters[hour] == row.liters(hour, enough(row, urgency, hour))
+  }
+
   var part = Row { weight: row.weight }
   for hour in 0..hours_per_day {
     high = enough(row, urgency, hour)
@@ -76,6 +100,10 @@ fn urgent_part(row: Row, urgency: Urgency) -> Row {
 
 // The rows with as many more times their urgent gain as every group has room for.
 fn weighted(rows: [Row], urgent: [Row]) -> List<Row> {
+  claim result.size == rows.size and every at, row in rows {
+    result[at].low_liters == row.low_liters and result[at].high_liters == row.high_liters
+  }
+
   var most: Gain = 0, most_urgent: Gain = 1
   for at, row in rows {
     for hour in 0..hours_per_day {
@@ -99,6 +127,13 @@ fn weighted(rows: [Row], urgent: [Row]) -> List<Row> {
 // An urgent part repeats its last option, where the whole row may have a dearer one. Lowering the
 // picks makes them mean the same in both.
 fn at_most_enough(rows: [Row], urgencies: [Urgency], picks: [Picks]) -> List<Picks> {
+  proved require urgencies.size == picks.size == rows.size
+  claim result.size == rows.size and every at, row in rows {
+    every hour: time.Hour {
+      result[at][hour] == min(picks[at][hour], enough(row, urgencies[at], hour))
+    }
+  }
+
   var lowered = List<Picks>.filled(rows.size, [0; hours_per_day])
   for at, row in rows {
     for hour in 0..hours_per_day {
@@ -111,16 +146,34 @@ fn at_most_enough(rows: [Row], urgencies: [Urgency], picks: [Picks]) -> List<Pic
 
 // Spends what the picks leave of the allowance on the most relief, and lowers none of them.
 fn top_up(rows: [Row], hours: HourSet, picks: [Picks], allowance: Int) -> List<Picks> {
+  require picks.size == rows.size
+  claim result.size == rows.size and spent(rows, result) <= allowance
+  claim every at, each in picks {
+    every hour: time.Hour { result[at][hour] >= each[hour] }
+  }
+
   left = allowance - knapsack.totals(rows, picks).liters
-  if left < 0 { panic("the picks are within the allowance") }
+  if left < 0 { panic("the picks to top up are within the allowance") }
 
   upgrades = List.filled_by(rows.size, at => part_above(rows[at], picks[at]))
   more = knapsack.solve(upgrades, hours, left)
-  List.filled_by(rows.size, at => raised(picks[at], more[at]))
+  topped = List.filled_by(rows.size, at => raised(picks[at], more[at]))
+  prove every at, row in rows {
+    row_liters(row, topped[at]) == row_liters(row, picks[at]) + row_liters(upgrades[at], more[at])
+  }
+
+  topped
 }
 
 // What each group has to offer beyond its pick, which becomes its free option.
 fn part_above(row: Row, picks: Picks) -> Row {
+  claim every hour: time.Hour {
+    every more: Pick {
+      row.liters(hour, picks[hour]) + result.liters(hour, more)
+        == row.liters(hour, min(picks[hour] + more, 2))
+    }
+  }
+
   var part = Row { weight: row.weight }
   for hour, pick in picks {
     low = min(pick + 1, 2)
@@ -134,6 +187,8 @@ fn part_above(row: Row, picks: Picks) -> Row {
 }
 
 fn raised(picks: Picks, more: Picks) -> Picks {
+  claim every hour: time.Hour { result[hour] == min(picks[hour] + more[hour], 2) }
+
   var sums = picks
   for hour in 0..hours_per_day { sums[hour] = min(picks[hour] + more[hour], 2) }
   sums
