@@ -55,9 +55,20 @@ pub fn day_text(
   entries: [Entry],
   allowance: Int,
   threshold: Stress,
+  need: Int? = none,
 ) -> Text {
   liters = entries.sum(entry => entry.slot.under(entry.mode).liters)
-  var text = "{date}: {liters.with_commas()} of {allowance.with_commas()} liters\n\n"
+  var text = "{date}: {liters.with_commas()} of {allowance.with_commas()} liters\n"
+  if need is some(needed) {
+    text += "Danger needs {needed.with_commas()} liters: "
+    text += if allowance >= needed {
+      "{(allowance - needed).with_commas()} to spare.\n"
+    } else {
+      "{(needed - allowance).with_commas()} short.\n"
+    }
+  }
+
+  text += "\n"
   text += schedule_table(barns, entries, threshold)
   text += "\n"
 

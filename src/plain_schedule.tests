@@ -42,16 +42,45 @@ pub fn slots(barns: [Barn], day: Day, formula: Formula) -> List<Slot> {
 
 fn whole(number: F64) -> Int { number.to_int() else panic("the formula has a value") }
 
-pub fn entries(all: [Slot], comfort: Stress, allowance: Int) -> List<Entry> {
+// If `danger` is given, the least danger load counts for more than the day's whole heat load. That
+// overflows for the largest figures, and may settle a full tie differently from the fast version.
+pub fn entries(
+  all: [Slot],
+  comfort: Stress,
+  allowance: Int,
+  danger: Stress? = none,
+) -> List<Entry> {
   menus = all.map(slot => useful_modes(slot, comfort))
-  groups = List.filled_by(all.size, at => menus[at].map(mode => option(all[at], mode, comfort)))
+  var groups = List.filled_by(all.size, at => menus[at].map(mode => option(all[at], mode, comfort)))
+  if danger is some(level) {
+    weight = all.sum(slot => heat_load(slot, :fans, comfort)) + 1
+    for at, slot in all {
+      for pick, mode in menus[at] {
+        relieved = danger_load(slot, :fans, level) - danger_load(slot, mode, level)
+        groups[at][pick].relief += weight * relieved
+      }
+    }
+  }
+
   picks = plain_knapsack.solve(groups, allowance)
   List.filled_by(all.size, at => Entry { slot: all[at], mode: menus[at][picks[at]] })
 }
 
 // Returns the stress above comfort, added up over the barn's cows, in hundredths of a point.
-fn heat_load(slot: Slot, mode: Mode, comfort: Stress) -> Int {
+pub fn heat_load(slot: Slot, mode: Mode, comfort: Stress) -> Int {
   slot.cows * max(slot.under(mode).stress.units - comfort.units, 0)
+}
+
+pub fn danger_load(slot: Slot, mode: Mode, danger: Stress) -> Int {
+  slot.cows * max(slot.under(mode).stress.units - (danger - 0.01).units, 0)
+}
+
+// Each slot needs the cheapest of the modes that leave it the least danger load.
+pub fn need(all: [Slot], danger: Stress) -> Int {
+  all.sum(slot => {
+    ranked = Mode.all.map(mode => (danger_load(slot, mode, danger), slot.under(mode).liters))
+    ranked.sorted()[0].1
+  })
 }
 
 fn option(slot: Slot, mode: Mode, comfort: Stress) -> plain_knapsack.Option {

@@ -2,7 +2,7 @@ import random
 import ./formula
 import ./barns { Barn }
 import ./plain_report
-import ./plain_schedule
+import ./plain_schedule { Entry }
 import ./samples
 import ./weather { Day }
 
@@ -96,4 +96,35 @@ test "the ends of every range are printed as the plain version prints them" {
     Barn { ..samples.barn_for(100_000, 10.0), fan_m3_per_s: 1_000_000.0 },
   ]
   expect_plain_text(herd, day, each(Scale.all), each(0, 3_000_000, Int.max_value()))
+}
+
+fn loads_and_liters(entries: [Entry], scale: Scale) -> (Int, Int, Int) {
+  (
+    entries.sum(entry => plain_schedule.danger_load(entry.slot, entry.mode, scale.danger)),
+    entries.sum(entry => plain_schedule.heat_load(entry.slot, entry.mode, scale.comfort)),
+    entries.sum(entry => entry.slot.under(entry.mode).liters),
+  )
+}
+
+test "with danger first, a day is as good as the plain version's, and printed alike" (seed: u64) {
+  var rng = random.new(seed)
+  (scale, is_sized) = (each(Scale.index, :coarse, :signed), rng.chance(0.5))
+  herd = List.filled_by(rng.between(1, 6), _ => {
+    if is_sized { samples.barn_for(rng.between(100, 900), 11.0) } else { samples.barn(edit rng) }
+  })
+
+  day = samples.day(edit rng, samples.every_hour.filter(hour => hour == 7 or rng.chance(0.8)))
+  slots = plain_schedule.slots(herd, day, formula.parse(scale.source))
+  need = plain_schedule.need(slots, scale.danger)
+  allowance = rng.between(0, need + need / 2)
+  forecasts = samples.forecasts(herd, day, scale.source)
+  plan = Schedule(forecasts, day.hours, scale.comfort, allowance, scale.danger)
+  entries = slots.map(slot => Entry { slot, mode: Mode.all[plan.modes[slot.barn][slot.hour]] })
+  best = plain_schedule.entries(slots, scale.comfort, allowance, scale.danger)
+  expect loads_and_liters(entries, scale) == loads_and_liters(best, scale)
+
+  var text = Buffer()
+  Report(herd, scale.danger).add_day(edit text, day.date, plan)
+  expect text.bytes().utf8_lossy()
+    == plain_report.day_text(day.date, herd, entries, allowance, scale.danger, need)
 }

@@ -21,7 +21,7 @@ awk 'BEGIN {
 }' > weather.csv
 
 schedule_from() {
-  "$PROGRAM" barns.csv "$@" --water 3000007 --comfort 68 --danger 80 \
+  "$PROGRAM" barns.csv "$@" --water "${water:-3000007}" --comfort 68 --danger 80 \
     --stress '1.8*t + 32 - (0.55 - 0.0055*rh) * (1.8*t - 26) - wind'
 }
 
@@ -73,6 +73,38 @@ if [ -w /dev/full ]; then
   schedule_from weather.csv > /dev/full 2> /dev/null || echo $? > code
   test "$(cat code)" = 3
 fi
+
+# With danger first, the cores change nothing either, and the last line sums up the days' own lines.
+schedule_from weather.csv --danger-first > first
+(STET_CORES=1 && export STET_CORES && schedule_from weather.csv --danger-first) | cmp - first
+tr -d , < first | awk '/ liters$/ { date = substr($1, 1, 10) } /^Danger / { print date, $3 }' > needs
+awk '$2 > 3000007 { short++ } $2 > most { most = $2; date = $1 } END {
+  if (short < 30) exit 1
+  print "\nShort of water on " short " of 365 days. The greatest need is " most " liters on " date "."
+}' needs > season
+tail -n 2 first | tr -d , | cmp - season
+
+# A day's need leaves it as little danger load as plenty of water does, and a liter less doesn't.
+danger_loads() {
+  tr -d , | awk '
+    NR == FNR { split($0, fields, ","); cows[fields[1]] = fields[2]; next }
+    / liters$/ { load = 0 }
+    $8 == "DANGER" { load += cows[$1] * (int($7 * 100 + 0.5) - 7999) }
+    / dangerous / { printf "%.0f\n", load }' barns.csv -
+}
+
+loads_given_need_less() {
+  awk -v less="$1" 'BEGIN { print "date,liters" } { print $1 "," ($2 > 0 ? $2 - less : 0) }' needs \
+    > given.csv
+  schedule_from weather.csv --danger-first --allowances given.csv | danger_loads
+}
+
+(water=999999999 && schedule_from weather.csv) | danger_loads > least
+loads_given_need_less 0 | cmp - least
+loads_given_need_less 1 | paste needs least - | awk '($2 > 0) != ($4 > $3) { exit 1 }'
+danger_loads < schedule > usual
+danger_loads < first | paste usual - | awk '$2 > $1 { worse++ } $2 < $1 { better++ }
+  END { exit worse > 0 || better < 30 }'
 
 tr -d , < schedule | awk '
   function check(holds, problem) { if (!holds) { print "line " NR ": " problem; failed = 1; exit 1 } }
