@@ -43,6 +43,7 @@ It exits with 0 once it has printed a schedule, even one with dangerous hours, w
 | `--stress` | A formula in `t` (°C, as the cows feel it), `rh` (percent) and `wind` (m/s). It can use decimal numbers, `+ - * / ^`, parentheses, `abs`, `sqrt`, `exp`, `ln`, `min(a, b)` and `max(a, b)`. |
 | `--comfort` | Cows at or below this stress need no cooling. |
 | `--danger` | An hour at or above this stress is dangerous, unless the barn is empty. |
+| `--danger-first` | Optional, and takes no value. Relieves danger before comfort, and prints the water that it needs. |
 
 One file of allowances can serve a whole season. If any of its dates have no weather, the run goes on, after one line on standard error such as these:
 
@@ -54,10 +55,18 @@ That shows some mistyped dates, but **a slip to another date that has weather ca
 ## How it chooses
 A barn's *heat load* for an hour is its cows times their stress above comfort. The schedule leaves the least total load for the day, and uses the least water that achieves that.
 
-Every point of stress counts the same, so water can go to a mild hour while a dangerous one gets none. To favor the worst hours, use a steeper formula. With 90,000 liters, this one cuts the example's dangerous barn-hours from 33 to 21:
+Every point of stress counts the same, so water can go to a mild hour while a dangerous one gets none. **In a heat wave, add `--danger-first`.** With it, the example's 150,000 liters leave 9 dangerous barn-hours that peak at 81.05, and not 17 that peak at 84.49.
 
-    tmp/dairy example/barns.csv example/weather.csv --water 90000 --comfort 0 --danger 144 \
-      --stress 'max(0, 1.8*t + 32 - (0.55 - 0.0055*rh) * (1.8*t - 26) - wind - 68)^2'
+A barn's *danger load* for an hour is its cows times their stress above the highest safe figure, which is `--danger` less 0.01. With the option, the schedule leaves the least total danger load, then the least heat load, and then uses the least water. No amount of comfort outweighs any danger load. Hours that no mode can make safe count too, since their cows are at the greatest risk. So **when water is short, the option may leave more dangerous hours, but milder ones.**
+
+The option also says how much water to ask for. A day's *need* is the least allowance that leaves as little danger load as unlimited water would, in the hours that have weather. It's printed under the day's first line, with its difference from the allowance:
+
+    Danger needs 106,521 liters: 16,521 short.
+    Danger needs 106,521 liters: 43,479 to spare.
+
+A run of two or more days ends by counting those whose need is above their own allowance, and naming the earliest with the greatest need:
+
+    Short of water on 3 of 92 days. The greatest need is 106,521 liters, on 2026-07-14.
 
 The barn model is a steady balance of heat and moisture at sea level. Its constants are at the top of src/climate.stet, and **haven't been calibrated against a real barn**.
 - **Fans** run in every mode, and carry off the cows' heat and moisture.
@@ -67,18 +76,20 @@ The barn model is a steady balance of heat and moisture at sea level. Its consta
 ## Speed
 The model and the formula run in SIMD loops, with a lane for each hour and mode of a barn's day. Days are shared among up to 8 cores and printed as they're ready, after every check of the input, so bad input leaves no partial schedule. To use fewer cores, set `STET_CORES`.
 
-On four cores, ten years of 40 barns take about 0.1 seconds and 10 MB, and most of that time is the kernel writing the 190 MB schedule. `python3 bench/load.py tmp/dairy` times it. These cost more:
+On four cores, ten years of 40 barns take about 0.1 seconds and 10 MB, and most of that time is the kernel writing the 190 MB schedule. `python3 bench/load.py tmp/dairy` times it. With `--danger-first`, which that script also takes, they need 0.1 to 0.2 seconds. These cost more:
 - A weather file is quickest if it has just the four columns in the order above, dates in order, and no spaces, quotes or blank lines.
 - A formula that might have no value in range, or that uses `exp`, `ln` or a power other than 2, is first tried on every day.
 - The search for the best schedule is exact, so it slows down when many choices nearly tie. That happens when many barns have the same equipment for each cow, and is worse with steady weather or a formula that's multiplied up. A year of 100 such barns takes a few seconds. With 300 barns, or 40 of several thousand cows each, one week can take a minute or more on one core, and up to 500 MB.
+- With `--danger-first`, a day that's short of its need is searched twice, and a few such days need a third, slower search to settle their ties. Ten years of 40 barns with the same equipment for each cow took up to 2.5 seconds in varied weather. If one hard day repeats throughout, they can take 10 to 40 seconds, where a hard day without the option takes up to 25.
 
 ## What's proved and what's tested
 **Proved** of the schedule, for whatever stress and water figures the model gives:
-- A day's water, in whole liters, never exceeds the allowance that it's given. That covers the greedy pass and the search, and needs no check at run time. A barn-hour is never counted as less than the misters spray or the soakers' rating.
+- A day's water, in whole liters, never exceeds the allowance that it's given. That covers the greedy pass and the search, and needs no check at run time. With `--danger-first`, the water that goes to danger is checked against the allowance whenever the rest is then spent on comfort. A barn-hour is never counted as less than the misters spray or the soakers' rating.
 - A mode is never chosen when one that uses less water leaves the stress as low or lower.
 - No cows are left more stressed than with fans alone.
 - No water goes to an empty barn, to cows that fans keep comfortable, or to an hour with no weather.
-- The search is given each mode's true water and relief, and a mode is left out only if another is as good for no more water.
+- The search is given each mode's true water and relief of heat load, and a mode is left out only if another is as good for no more water.
+- With `--danger-first`, a day's need is the water of the cheapest mode with the least danger load, added up over its barns and hours. A day that's given at least that has no dangerous hour that another mode would cool further, and a day that's given less has one.
 
 **Proved** of the figures, for any barns and weather that are accepted:
 - The cows feel from -102 to 82 °C, and the humidity is from 0 to 100%.
@@ -88,15 +99,18 @@ On four cores, ten years of 40 barns take about 0.1 seconds and 10 MB, and most 
 
 **Proved** of a day's text, byte for byte apart from the widths of its columns (src/report_text.stet):
 - There's one row for each barn and hour of that day's weather, with the chosen mode's liters and stress, its temperature to the nearest tenth and its humidity to the nearest percent. No figure is printed as minus zero. The day's total is the sum of those liters.
+- If the schedule has a need, the second line gives it, and how far it's short or to spare.
 - A row says DANGER exactly when its barn has cows and its stress reaches `--danger`.
-- The list below has every dangerous hour once, and no other, with each spell's peak. It says "no mode cools enough" exactly when every mode's stress reaches `--danger`.
+- The list below has every dangerous hour once, and no other, with each spell's peak. It says "no mode cools enough" exactly when every mode's stress reaches `--danger`, and adds the peak with the coolest modes exactly when that's lower.
 - The next line names just the hours that have no rows, in the longest spans, earliest first. A day with all 24 hours has no such line.
 - The day ends with a line for each barn that has no cows, in the barn file's order, and for no other.
 
 **Only tested:**
 - Stress figures are within **0.005001** of a plain scalar version's, of which 0.005 is rounding to hundredths. The rest allows for a formula that magnifies the model's error up to 100 times, since temperature and humidity are within 0.00000001 out to the ends of their inputs' ranges. A steeper formula is off by only as much as it magnifies that. This is tested from the files to the printed figure, with random formulas, barns and weather.
 - No other schedule is better, by comparison with brute force, and with a textbook knapsack table for whole days of several barns. Among equally good ones, it picks the one that a plain version does. The proofs above would allow a search that spent nothing.
-- Reading the files, turning the formula's text into instructions, finding each mode's lanes, and giving each day its own weather and allowance.
+- With `--danger-first`, no other schedule leaves less danger load, or as little with less heat load or water, by comparison with a textbook table and a plain version. For a day that's short of its need, the proofs would again allow spending nothing.
+- The season's last line, though it's proved that adding a day keeps its counts and its greatest need right.
+- Reading the options and the files, turning the formula's text into instructions, finding each mode's lanes, and giving each day its own weather and allowance.
 - The warning about allowances that have no weather.
 - That the temperature and humidity in a row are the model's, and that its water is rounded up by less than a liter.
 - That more water would fix the hours that are said to need it.
