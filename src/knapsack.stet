@@ -112,6 +112,7 @@ pub fn Greedy.new(rows: [Row], wanted: Int, allowance: Int) -> Greedy {
   var marginal = upgrades_between(rows, upgrades, low, high)
   marginal.sort_with((a, b) => i128(a.relief) * b.liters > i128(b.relief) * a.liters)
   for upgrade in marginal {
+    // `spare` never counts water that the picks have already spent.
     invariant picks.size == rows.size and 0 <= spare <= allowance - spent(rows, picks)
 
     move = Move(rows, upgrade.row, upgrade.hour, picks[upgrade.row][upgrade.hour], upgrade.pick)

@@ -52,8 +52,6 @@ proof fn enough_is_need(
     is_urgency_for(urgency, forecast, comfort, danger)
   claim every hour: time.Hour { is_enough(row, urgency, forecast, hour, comfort, danger) }
   claim urgent.row_need(row, urgency) == barn_need(forecast, danger)
-
-  prove every hour: time.Hour { is_enough(row, urgency, forecast, hour, comfort, danger) }
 }
 
 proof fn too_little_neglects(forecasts: [Forecast], modes: [Modes], danger: Int) {
