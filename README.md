@@ -80,7 +80,8 @@ On four cores, ten years of 40 barns take about 0.1 seconds and 10 MB, and most 
 - A weather file is quickest if it has just the four columns in the order above, dates in order, and no spaces, quotes or blank lines.
 - A formula that might have no value in range, or that uses `exp`, `ln` or a power other than 2, is first tried on every day.
 - The search for the best schedule is exact, so it slows down when many choices nearly tie. That happens when many barns have the same equipment for each cow, and is worse with steady weather or a formula that's multiplied up. A year of 100 such barns takes a few seconds. With 300 barns, or 40 of several thousand cows each, one week can take a minute or more on one core, and up to 500 MB.
-- With `--danger-first`, a day that's short of its need is searched twice, and a few such days need a third, slower search to settle their ties. Ten years of 40 barns with the same equipment for each cow took up to 2.5 seconds in varied weather. If one hard day repeats throughout, they can take 10 to 40 seconds, where a hard day without the option takes up to 25.
+- With `--danger-first`, a day that's short of its need is searched twice, and a few such days need a third, slower search to settle their ties. Ten years of 40 barns with many ties took up to 2.5 seconds in varied weather. If one hard day repeats throughout, they can take 10 to 40 seconds, and up to 25 without the option.
+- With or without the option, the search is slow if one barn uses far more water than the others. With 20,000 cows beside 39 barns of a few hundred, a year takes nearly 2 seconds.
 
 ## What's proved and what's tested
 **Proved** of the schedule, for whatever stress and water figures the model gives:
