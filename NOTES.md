@@ -1,10 +1,10 @@
 # Notes
 
 ## Open questions
-There are none.
+- **What should happen when a day's allowance is less than its drinking water?** The ticket for `--drink` doesn't say. Counting all that the cows drink would break rule 1, and counting less would make the day look as if they had enough. So the run is refused as bad input, as it would be if the manager took that water off by hand and got a negative allowance. The cost is that one such day holds up a whole season's schedule and needs. The other way is to print that day with fans alone and say how far short it is, which needs new words.
 
 ## Rules that must always hold
-1. A day's scheduled water, counted in whole liters, never exceeds its allowance.
+1. A day's scheduled water, counted in whole liters, never exceeds its allowance. With `--drink`, that's its cooling and its drinking water together.
 2. A mode is never chosen when a cheaper one cools at least as well.
 3. Without `--danger-first`, no other schedule within a day's allowance relieves more stress, however long the search takes. Every point of stress counts the same, dangerous or not.
 4. Every barn gets one mode for every hour of weather, and every hour that stays dangerous is shown.
@@ -13,15 +13,18 @@ There are none.
 7. Every hour of a printed day either has its rows or is named as not checked, and never both.
 8. A barn is named as not checked exactly when it has no cows.
 9. With `--danger-first`, no other schedule within a day's allowance leaves less danger load. Of those that leave as little, none leaves less heat load, and none leaves the same with less water.
-10. With `--danger-first`, a day that's given its need has no dangerous hour that another mode would cool further. With a liter less, it has one.
+10. With `--danger-first`, a day that's given its need has no dangerous hour that another mode would cool further. With a liter less, it has one, unless the need is just its drinking water.
 11. Without `--danger-first`, danger load changes no mode, liter or stress figure.
+12. With `--drink`, every printed day counts all of its drinking water, and its table is the one that it would have without the option, on an allowance that's smaller by that much.
+13. Without `--drink`, drinking water changes nothing that's printed.
 
 ## Other rules
 - Water is the only cost, so "cheaper" means fewer liters, and fans always run. "Cools at least as well" means a stress figure that's no higher.
 - Each barn-hour's water is rounded up to a whole liter.
 - Stress is rounded to hundredths before anything is compared, so a formula with a very small scale should be multiplied up.
 - Among schedules that relieve as much with as little water, the choice is fixed by the input, and doesn't depend on the number of cores.
-- If every day of a season needs 0 liters, its last line names the first day.
+- If no day of a season needs any water for cooling, its last line names the first day.
+- Only a date with weather has to have enough for drinking, so `--water` may be less if every such date has its own allowance. The refusal names the earliest that hasn't enough.
 - Water that a day doesn't use isn't carried over.
 - Weather rows may come in any order and skip hours. Only the hours that are given are scheduled, and a partial day has its whole allowance. A date with no weather at all isn't printed.
 - A repeated hour is refused, so weather that spans a clock change has to be in standard time. A repeated allowance date or barn name is refused too, and names are compared ignoring case.
