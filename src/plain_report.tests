@@ -56,9 +56,12 @@ pub fn day_text(
   allowance: Int,
   threshold: Stress,
   need: Int? = none,
+  drinking: Int? = none,
 ) -> Text {
-  liters = entries.sum(entry => entry.slot.under(entry.mode).liters)
-  var text = "{date}: {liters.with_commas()} of {allowance.with_commas()} liters\n"
+  liters = entries.sum(entry => entry.slot.under(entry.mode).liters) + (drinking else 0)
+  var text = "{date}: {liters.with_commas()} of {allowance.with_commas()} liters"
+  if drinking is some(drunk) { text += ", {drunk.with_commas()} of them for drinking" }
+  text += "\n"
   if need is some(needed) {
     text += "Danger needs {needed.with_commas()} liters: "
     text += if allowance >= needed {

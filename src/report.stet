@@ -104,11 +104,20 @@ fn Report.heading(self, date: time.Date, plan: Schedule, layout: Layout) -> Text
   claim result == @heading_text(date, plan, layout)
 
   barn = "Barn{padding("Barn", @name_width + gap)}"
-  "{date.text()}: {plan.liters.with_commas()} of {plan.allowance.with_commas()} liters\n"
+  "{date.text()}: {plan.liters.with_commas()} of {plan.allowance.with_commas()} liters"
+    + drinking_words(plan)
+    + "\n"
     + need_line(plan)
     + "\n"
     + layout.line(barn, "Hour ", "Mode", "Liters", "Temp C", "RH %", "Stress")
     + "\n"
+}
+
+fn drinking_words(plan: Schedule) -> Text {
+  claim result == drinking_text(plan)
+
+  drinking = plan.drinking else return ""
+  ", {drinking.with_commas()} of them for drinking"
 }
 
 fn need_line(plan: Schedule) -> Text {

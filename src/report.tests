@@ -128,3 +128,23 @@ test "with danger first, a day is as good as the plain version's, and printed al
   expect text.bytes().utf8_lossy()
     == plain_report.day_text(day.date, herd, entries, allowance, scale.danger, need)
 }
+
+test "drinking comes first, and is printed as the plain version prints it" (seed: u64) {
+  var rng = random.new(seed)
+  (scale, is_danger_first) = (Scale.index, each(false, true))
+  herd = List.filled_by(rng.between(1, 4), _ => samples.barn(edit rng))
+  day = samples.day(edit rng, samples.every_hour.filter(hour => hour == 7 or rng.chance(0.8)))
+  slots = plain_schedule.slots(herd, day, formula.parse(scale.source))
+  forecasts = samples.forecasts(herd, day, scale.source)
+  (drinking, left) = (rng.below(3) * rng.below(100_000), rng.below(3) * rng.below(100_000))
+  danger = if is_danger_first { some(scale.danger) } else { none }
+  need = danger.map(level => drinking + plain_schedule.need(slots, level))
+
+  without = Schedule(forecasts, day.hours, scale.comfort, left, danger)
+  entries = slots.map(slot => Entry { slot, mode: Mode.all[without.modes[slot.barn][slot.hour]] })
+  plan = Schedule(forecasts, day.hours, scale.comfort, drinking + left, danger, drinking)
+  var text = Buffer()
+  Report(herd, scale.danger).add_day(edit text, day.date, plan)
+  expect text.bytes().utf8_lossy()
+    == plain_report.day_text(day.date, herd, entries, drinking + left, scale.danger, need, drinking)
+}

@@ -104,7 +104,9 @@ spec fn Report.heading_text(self, date: time.Date, plan: Schedule, layout: Layou
     + decimal_with_commas(plan.liters)
     + " of "
     + decimal_with_commas(plan.allowance)
-    + " liters\n"
+    + " liters"
+    + drinking_text(plan)
+    + "\n"
     + need_text(plan)
     + "\n"
     + left_aligned("Barn", @name_width + gap)
@@ -115,6 +117,11 @@ spec fn Report.heading_text(self, date: time.Date, plan: Schedule, layout: Layou
     + "  Temp C  RH %  "
     + right_aligned("Stress", layout.stress)
     + "\n"
+}
+
+spec fn drinking_text(plan: Schedule) -> [u8] {
+  drinking = plan.drinking else return []
+  ", " + decimal_with_commas(drinking) + " of them for drinking"
 }
 
 spec fn need_text(plan: Schedule) -> [u8] {

@@ -14,17 +14,20 @@ pub type Modes = [ModeNumber; hours_per_day]
 // `forecasts` and `modes` each have an item for every barn.
 pub type Schedule {
   pub readonly allowance: Liters,
-  pub readonly liters: Int,
-  pub readonly need: Liters?,  // if danger came first, the least allowance that does all it can
+  pub readonly liters: Int,        // for cooling and drinking together
+  pub readonly drinking: Liters?,  // if it's counted
+  pub readonly need: Liters?,      // if danger came first, the least allowance that does all it can
   pub readonly hours: HourSet,
   pub readonly forecasts: [Forecast],
   pub readonly modes: List<Modes>,
 }
   claim @modes.size == @forecasts.size
   // The day's water never exceeds its allowance.
-  claim @liters == range_list(0, @modes.size).sum(barn => water(@forecasts[barn], @modes[barn]))
+  claim @liters
+    == (@drinking else 0)
+      + range_list(0, @modes.size).sum(barn => water(@forecasts[barn], @modes[barn]))
   claim @liters <= @allowance
-  // All of it goes to hours that have weather, so the rows that are printed add up to it.
+  // All the cooling goes to hours that have weather, so the rows that are printed add up to it.
   claim every barn, modes in @modes {
     every hour, mode in modes { @hours.has(hour) or @forecasts[barn].liters(mode, hour) == 0 }
   }
@@ -94,18 +97,20 @@ spec fn neglects_none(forecasts: [Forecast], modes: [Modes], danger: Int) -> Boo
   }
 }
 
-// Spends the allowance so as to leave the least heat load. If `danger` is given, leaving the least
-// danger load comes before that.
+// Spends what drinking leaves of the allowance so as to leave the least heat load. If `danger` is
+// given, leaving the least danger load comes before that.
 pub fn Schedule.new(
   forecasts: [Forecast],
   hours: HourSet,
   comfort: Stress,
   allowance: Liters,
   danger: Stress? = none,
+  drinking: Liters? = none,
 ) -> Schedule {
   require if danger is some(threshold) { comfort < threshold }
+  require (drinking else 0) <= allowance
   proved require every forecast in forecasts { forecast.is_only_for(hours) }
-  claim result.allowance == allowance and result.hours == hours
+  claim result.allowance == allowance and result.drinking == drinking and result.hours == hours
   claim identical(result.forecasts, forecasts)
 
   // No water goes to an empty barn, or to cows that fans keep comfortable.
@@ -122,7 +127,7 @@ pub fn Schedule.new(
   // need.
   claim if danger is some(threshold) {
     result.need is some(need)
-      and need == day_need(forecasts, threshold.units)
+      and need == (drinking else 0) + day_need(forecasts, threshold.units)
       and (allowance >= need) == neglects_none(forecasts, result.modes, threshold.units)
   } else {
     result.need is none
@@ -132,11 +137,14 @@ pub fn Schedule.new(
   var rows = List.filled(forecasts.size, Row { weight: 0 })
   for barn, forecast in forecasts { fill_row(forecast, level, edit rows[barn]) }
 
+  drunk = drinking else 0
+  left = allowance - drunk
   var picks = List<Picks>(), need: Liters? = none
   if danger is some(threshold) {
-    (picks, need) = danger_first(forecasts, rows, hours, level, hundredths(threshold), allowance)
+    (chosen, cooling) = danger_first(forecasts, rows, hours, level, hundredths(threshold), left)
+    (picks, need) = (chosen, drunk + cooling)
   } else {
-    picks = knapsack.solve(rows, hours, allowance)
+    picks = knapsack.solve(rows, hours, left)
   }
 
   modes = List.filled_by(forecasts.size, barn => modes_for(forecasts[barn], level, picks[barn]))
@@ -155,7 +163,7 @@ pub fn Schedule.new(
     if danger is some(threshold) { too_little_neglects(forecasts, modes, threshold.units) }
   }
 
-  Schedule { allowance, liters, need, hours, forecasts, modes }
+  Schedule { allowance, liters: drunk + liters, drinking, need, hours, forecasts, modes }
 }
 
 fn danger_first(

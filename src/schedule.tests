@@ -26,6 +26,15 @@ test "an allowance is spent to the last liter, and not one more" {
   expect modes([slot], 300) == [:soaking]
 }
 
+test "cooling gets the last liter that drinking leaves, and not one more" {
+  slots = [slot_of(10, 85, (80, 100), (75, 300))]
+  for (allowance, liters) in [(1000, 1000), (1099, 1000), (1100, 1100), (Int.max_value(), 1300)] {
+    expect Schedule(slots, only_noon, 68, allowance, drinking: 1000).liters == liters
+    plan = Schedule(slots, only_noon, 68, allowance, 80, drinking: 1000)
+    expect plan.liters == liters and plan.need == 1300
+  }
+}
+
 test "ties go to the cheaper mode, then the cooler, then the simpler" {
   expect modes([slot_of(10, 85, (80, 101), (80, 100))], 999) == [:soaking]
   expect modes([slot_of(10, 85, (65, 100), (60, 100))], 999) == [:soaking]
