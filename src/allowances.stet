@@ -21,6 +21,24 @@ pub fn parse(text: Str) -> ByDate {
   by_date
 }
 
+pub fn liters_on(date: time.Date, by_date: ByDate, usual: Liters) -> Liters {
+  by_date.get(date) else usual
+}
+
+// No schedule can keep within an allowance that's less than the cows drink.
+pub fn check_drinking(drinking: Liters, by_date: ByDate, usual: Liters, weather: Weather) {
+  for at in 0..weather.day_count() {
+    date = weather.day(at).date
+    allowance = liters_on(date, by_date, usual)
+    if allowance < drinking {
+      fail Invalid {
+        message: "the cows drink {drinking.with_noun("liter", "liters")} a day, "
+          + "but the allowance for {date} is {allowance.with_commas()}",
+      }
+    }
+  }
+}
+
 // A date with no weather may be a slip. It isn't refused, since one file can serve a whole season.
 pub fn unused_warning(by_date: ByDate, weather: Weather) -> Text? {
   unused = weather.missing(by_date.keys())

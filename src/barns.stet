@@ -30,6 +30,11 @@ pub fn least_m3_per_s(cows: Cows) -> F64 { F64(cows) / 50.0 }
 
 pub spec fn has_enough_air(barn: Barn) -> Bool { barn.fan_m3_per_s >= F64(barn.cows) / 50.0 }
 
+// The liters that one cow drinks in a day.
+pub type Drink = Int where 0 <= it <= 1000
+
+pub fn drinking_water(barns: [Barn], drink: Drink) -> Int { drink * barns.sum(barn => barn.cows) }
+
 fn is_name(text: Str) -> Bool {
   not text.is_blank() and not text.chars.any(c => c.is_unsafe_to_print() or c is '\n' | '\t')
 }

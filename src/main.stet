@@ -4,7 +4,7 @@ import cores
 import io
 import system
 import ./allowances
-import ./barns { Barn }
+import ./barns { Barn, Drink }
 import ./forecast { Forecaster, Stress }
 import ./formula { Formula }
 import ./relay { Batches }
@@ -21,6 +21,7 @@ data Options {
   weather: cli.File,  // CSV: date, hour, temperature_c, humidity_pct
   water: Liters,  // each day's allowance
   allowances: cli.File?,  // CSV: date, liters, for days whose allowance isn't --water
+  drink: Drink?,  // what one cow drinks in a day, which comes out of the allowance first
   stress: Text,  // heat stress, from t (Celsius), rh (percent) and wind (m/s)
   comfort: Stress,  // cows at or below this stress need no cooling
   danger: Stress,  // an hour at or above this stress is dangerous
@@ -32,6 +33,7 @@ Options is cli.Cli {
   weather as "WEATHER",
   water as "--water LITERS",
   allowances as "--allowances FILE",
+  drink as "--drink LITERS",
   stress as "--stress FORMULA",
   comfort as "--comfort STRESS",
   danger as "--danger STRESS"
@@ -89,7 +91,13 @@ fn read_tidy_weather(path: Path) -> Weather? {
 
 type Untidy {}
 
-type Inputs { barns: List<Barn>, weather: Weather, stress: Formula, exceptions: allowances.ByDate }
+type Inputs {
+  barns: List<Barn>,
+  weather: Weather,
+  stress: Formula,
+  exceptions: allowances.ByDate,
+  drinking: Liters?,
+}
   claim every barn in @barns { barns.has_enough_air(barn) }
   // Nothing is printed without an Inputs, so a formula can't turn out bad partway through a
   // schedule.
@@ -106,8 +114,15 @@ fn read_inputs(options: Options) -> Inputs {
     Map()
   }
 
+  drinking = options.drink.map(drink => barns.drinking_water(herd, drink))
+  if drinking is some(liters) {
+    allowances.check_drinking(liters, exceptions, options.water, days) catch e {
+      fail Invalid { message: "--drink: {e.message}" }
+    }
+  }
+
   forecast.check(herd, days, stress) catch e { fail Invalid { message: "--stress: {e}" } }
-  Inputs { barns: herd, weather: days, stress, exceptions }
+  Inputs { barns: herd, weather: days, stress, exceptions, drinking }
 }
 
 // A core takes about this many barn-days at a time, which print as some 400 KB. Smaller writes
@@ -134,8 +149,10 @@ fn print_schedules(inputs: Inputs, options: Options) {
           forecaster.run_checked(day)
           runner.print_ready()
 
-          allowance = inputs.exceptions.get(day.date) else options.water
-          plan = Schedule(forecaster.forecasts, day.hours, options.comfort, allowance, danger)
+          allowance = allowances.liters_on(day.date, inputs.exceptions, options.water)
+          plan = Schedule(
+            forecaster.forecasts, day.hours, options.comfort, allowance, danger, inputs.drinking,
+          )
           if plan.need is some(need) { Needs.add(day.date, need, allowance) }
           runner.print_ready()
 
