@@ -1227,3 +1227,47 @@ test "a day's need does all that water can for danger, and a liter less doesn't"
     }
   })
 }
+
+fn liters_in(word: Str) -> Int { word.replace(",", "").to_int() else panic("it's a number") }
+
+// Adds the drinking water back to a line that was printed without --drink, as a manager used to.
+fn with_drinking(line: Str, drinking: Int) -> Text {
+  at = match line.words().list() {
+    [date, total, "of", allowance, "liters"] =>
+      return "{date} {(liters_in(total) + drinking).with_commas()} of "
+        + "{(liters_in(allowance) + drinking).with_commas()} liters, "
+        + "{drinking.with_commas()} of them for drinking"
+    ["Danger", "needs", ..] => 2
+    ["Short", "of", "water", ..] => 12
+    else => return line
+  }
+
+  var words = line.words().map(word => "{word}")
+  words[at] = (liters_in(words[at]) + drinking).with_commas()
+  words.join(" ")
+}
+
+test "--drink does what a manager did by hand, and never exceeds an allowance" (seed: u64)
+    with scenarios {
+  var rng = random.new(seed)
+  (farm, drink) = (any_farm(edit rng), [0, 1000, rng.between(1, 999)][rng.below(3)])
+  drinking = farm.herd.sum(barn => drink * barn.cows)
+  left =
+    List.filled_by(2, _ => [max(-1, -drinking), 0, rng.below(100_000), 99_999_999][rng.below(4)])
+  command = "barns weather --stress t+rh/10 {limits} --allowances days {each("", "--danger-first")}"
+  with_tool(() => {
+    farm.write_files()
+    write_file("days", "date,liters\n{farm.days[1].date},{left[1]}\n")
+    by_hand = run_command("{command} --water {left[0]}")
+    write_file("days", "date,liters\n{farm.days[1].date},{left[1] + drinking}\n")
+    run = run_command("{command} --water {left[0] + drinking} --drink {drink}")
+    expect run.exit_code == by_hand.exit_code
+    expect run.exit_code == if left.has(-1) { 2 } else { 0 }
+    expect run.stdout.lines().map(line => "{line}")
+      == by_hand.stdout.lines().map(line => with_drinking(line, drinking))
+    for line in run.stdout.lines() {
+      [_, total, "of", allowance, "liters,", ..] = line.words().list() else continue
+      expect drinking <= liters_in(total) <= liters_in(allowance)
+    }
+  })
+}

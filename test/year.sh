@@ -106,6 +106,24 @@ danger_loads < schedule > usual
 danger_loads < first | paste usual - | awk '$2 > $1 { worse++ } $2 < $1 { better++ }
   END { exit worse > 0 || better < 30 }'
 
+# Drinking leaves the same rows and spells as an allowance that's smaller by that much.
+drinking=$(awk -F , '{ cows += $2 } END { print 1000 * cows }' barns.csv)
+(water=$((3000007 + drinking)) && schedule_from weather.csv --danger-first --drink 1000) > drunk
+grep -v ' liters' first > rows
+grep -v ' liters' drunk | cmp - rows
+tr -d , < drunk | awk -v drinking="$drinking" '
+  / of them for drinking$/ { date = substr($1, 1, 10) }
+  /^Danger / { print date, $3 - drinking }' | cmp - needs
+
+# A liter too little to drink on just the year's last day prints nothing.
+printf 'date,liters\n2026-12-31,%d\n' $((drinking - 1)) > dry.csv
+rm code
+(water=$drinking && schedule_from weather.csv --drink 1000 --allowances dry.csv) \
+  > refused 2> why || echo $? > code
+test "$(cat code)" = 2
+test ! -s refused
+grep -q 'the allowance for 2026-12-31' why
+
 tr -d , < schedule | awk '
   function check(holds, problem) { if (!holds) { print "line " NR ": " problem; failed = 1; exit 1 } }
   / liters$/ { stated = $2; liters = 0; flagged = 0; days++ }
