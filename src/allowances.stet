@@ -25,8 +25,16 @@ pub fn liters_on(date: time.Date, by_date: ByDate, usual: Liters) -> Liters {
   by_date.get(date) else usual
 }
 
+pub spec fn are_at_least(least: Int, by_date: ByDate, usual: Liters, weather: Weather) -> Bool {
+  every at in 0..weather.day_count() {
+    if weather.day(at) returns day { least <= (by_date.get(day.date) else usual) }
+  }
+}
+
 // No schedule can keep within an allowance that's less than the cows drink.
 pub fn check_drinking(drinking: Liters, by_date: ByDate, usual: Liters, weather: Weather) {
+  claim succeeds == are_at_least(drinking, by_date, usual, weather)
+
   for at in 0..weather.day_count() {
     date = weather.day(at).date
     allowance = liters_on(date, by_date, usual)

@@ -95,6 +95,7 @@ type Inputs {
   barns: List<Barn>,
   weather: Weather,
   stress: Formula,
+  water: Liters,
   exceptions: allowances.ByDate,
   drinking: Liters?,
 }
@@ -102,6 +103,8 @@ type Inputs {
   // Nothing is printed without an Inputs, so a formula can't turn out bad partway through a
   // schedule.
   claim forecast.can_forecast_days(@barns, @stress, @weather, 0, @weather.day_count())
+  // Nor can a day turn out to have too little to drink.
+  claim allowances.are_at_least(@drinking else 0, @exceptions, @water, @weather)
 
 // Every mistake is found here, so that one on a late day leaves no partial schedule.
 fn read_inputs(options: Options) -> Inputs {
@@ -122,7 +125,7 @@ fn read_inputs(options: Options) -> Inputs {
   }
 
   forecast.check(herd, days, stress) catch e { fail Invalid { message: "--stress: {e}" } }
-  Inputs { barns: herd, weather: days, stress, exceptions, drinking }
+  Inputs { barns: herd, weather: days, stress, water: options.water, exceptions, drinking }
 }
 
 // A core takes about this many barn-days at a time, which print as some 400 KB. Smaller writes
@@ -149,7 +152,7 @@ fn print_schedules(inputs: Inputs, options: Options) {
           forecaster.run_checked(day)
           runner.print_ready()
 
-          allowance = allowances.liters_on(day.date, inputs.exceptions, options.water)
+          allowance = allowances.liters_on(day.date, inputs.exceptions, inputs.water)
           plan = Schedule(
             forecaster.forecasts, day.hours, options.comfort, allowance, danger, inputs.drinking,
           )

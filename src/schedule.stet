@@ -108,7 +108,7 @@ pub fn Schedule.new(
   drinking: Liters? = none,
 ) -> Schedule {
   require if danger is some(threshold) { comfort < threshold }
-  require (drinking else 0) <= allowance
+  proved require (drinking else 0) <= allowance
   proved require every forecast in forecasts { forecast.is_only_for(hours) }
   claim result.allowance == allowance and result.drinking == drinking and result.hours == hours
   claim identical(result.forecasts, forecasts)
