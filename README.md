@@ -40,6 +40,7 @@ It exits with 0 once it has printed a schedule, even one with dangerous hours, w
 | WEATHER | CSV with `date`, `hour` (0 to 23), `temperature_c` and `humidity_pct`. |
 | `--water` | Each day's allowance in whole liters, for all the barns together. |
 | `--allowances` | Optional CSV with `date` and `liters`, for days whose allowance is different. |
+| `--drink` | Optional. What one cow drinks in a day, in whole liters from 0 to 1,000. It comes out of each day's allowance first. |
 | `--stress` | A formula in `t` (°C, as the cows feel it), `rh` (percent) and `wind` (m/s). It can use decimal numbers, `+ - * / ^`, parentheses, `abs`, `sqrt`, `exp`, `ln`, `min(a, b)` and `max(a, b)`. |
 | `--comfort` | Cows at or below this stress need no cooling. |
 | `--danger` | An hour at or above this stress is dangerous, unless the barn is empty. |
@@ -51,6 +52,17 @@ One file of allowances can serve a whole season. If any of its dates have no wea
     dairy: no weather for 3 allowances, from 2025-07-14 to 2026-09-30
 
 That shows some mistyped dates, but **a slip to another date that has weather can't be noticed**.
+
+## Drinking water
+If the cows drink from the supply that cools them, give the whole allowance and add `--drink`. A day's *drinking water* is that figure times the cows in all the barns, even if the day has only a few hours of weather. The cows drink first, and cooling is chosen from what's left. The table lists only cooling, and the day's total has both. With `--water 224000 --drink 100`, the example has the same table as above, under this line:
+
+    2026-07-14: 223,953 of 224,000 liters, 74,000 of them for drinking
+
+With `--danger-first` as well, each need includes the drinking water, so it's the one figure to ask for. A day with no danger that water would relieve needs just its drinking water.
+
+**If any day with weather is allowed less than the cows drink, the run is refused** as bad input. The message names the earliest such day:
+
+    dairy: --drink: the cows drink 74,000 liters a day, but the allowance for 2026-07-14 is 70,000
 
 ## How it chooses
 A barn's *heat load* for an hour is its cows times their stress above comfort. The schedule leaves the least total load for the day, and uses the least water that achieves that.
@@ -85,12 +97,13 @@ On four cores, ten years of 40 barns take about 0.1 seconds and 10 MB, and most 
 
 ## What's proved and what's tested
 **Proved** of the schedule, for whatever stress and water figures the model gives:
-- A day's water, in whole liters, never exceeds the allowance that it's given. That covers the greedy pass and the search, and needs no check at run time. With `--danger-first`, the water that goes to danger is checked against the allowance whenever the rest is then spent on comfort. A barn-hour is never counted as less than the misters spray or the soakers' rating.
+- A day's water, in whole liters, never exceeds the allowance that it's given, with any drinking water counted in. That covers the greedy pass and the search, and needs no check at run time. With `--danger-first`, the water that goes to danger is checked against the allowance whenever the rest is then spent on comfort. A barn-hour is never counted as less than the misters spray or the soakers' rating.
 - A mode is never chosen when one that uses less water leaves the stress as low or lower.
 - No cows are left more stressed than with fans alone.
-- No water goes to an empty barn, to cows that fans keep comfortable, or to an hour with no weather.
+- No cooling water goes to an empty barn, to cows that fans keep comfortable, or to an hour with no weather.
 - The search is given each mode's true water and relief of heat load, and a mode is left out only if another is as good for no more water.
-- With `--danger-first`, a day's need is the water of the cheapest mode with the least danger load, added up over its barns and hours. A day that's given at least that has no dangerous hour that another mode would cool further, and a day that's given less has one.
+- With `--danger-first`, a day's need is the water of the cheapest mode with the least danger load, added up over its barns and hours, plus any drinking water. A day that's given at least that has no dangerous hour that another mode would cool further, and a day that's given less has one.
+- A run is refused before any day is printed if a day with weather is allowed less than its drinking water. No other run fails that check.
 
 **Proved** of the figures, for any barns and weather that are accepted:
 - The cows feel from -102 to 82 °C, and the humidity is from 0 to 100%.
@@ -99,7 +112,8 @@ On four cores, ten years of 40 barns take about 0.1 seconds and 10 MB, and most 
 - Each stress is the formula's value for the model's air, to the nearest hundredth. The SIMD lanes give exactly the value that the formula's instructions do for one hour at a time.
 
 **Proved** of a day's text, byte for byte apart from the widths of its columns (src/report_text.stet):
-- There's one row for each barn and hour of that day's weather, with the chosen mode's liters and stress, its temperature to the nearest tenth and its humidity to the nearest percent. No figure is printed as minus zero. The day's total is the sum of those liters.
+- There's one row for each barn and hour of that day's weather, with the chosen mode's liters and stress, its temperature to the nearest tenth and its humidity to the nearest percent. No figure is printed as minus zero. The day's total is the sum of those liters and any drinking water.
+- If the schedule counts drinking water, even 0 liters, the first line ends with it.
 - If the schedule has a need, the second line gives it, and how far it's short or to spare.
 - A row says DANGER exactly when its barn has cows and its stress reaches `--danger`.
 - The list below has every dangerous hour once, and no other, with each spell's peak. It says "no mode cools enough" exactly when every mode's stress reaches `--danger`, and adds the peak with the coolest modes exactly when that's lower.
@@ -110,6 +124,7 @@ On four cores, ten years of 40 barns take about 0.1 seconds and 10 MB, and most 
 - Stress figures are within **0.005001** of a plain scalar version's, of which 0.005 is rounding to hundredths. The rest allows for a formula that magnifies the model's error up to 100 times, since temperature and humidity are within 0.00000001 out to the ends of their inputs' ranges. A steeper formula is off by only as much as it magnifies that. This is tested from the files to the printed figure, with random formulas, barns and weather.
 - No other schedule is better, by comparison with brute force, and with a textbook knapsack table for whole days of several barns. Among equally good ones, it picks the one that a plain version does. The proofs above would allow a search that spent nothing.
 - With `--danger-first`, no other schedule leaves less danger load, or as little with less heat load or water, by comparison with a textbook table and a plain version. For a day that's short of its need, the proofs would again allow spending nothing.
+- That the drinking water is `--drink` times the cows, and that a day's table is then the one for an allowance that's smaller by that much, by comparison with runs that have it taken off by hand.
 - The season's last line, though it's proved that adding a day keeps its counts and its greatest need right.
 - Reading the options and the files, turning the formula's text into instructions, finding each mode's lanes, and giving each day its own weather and allowance.
 - The warning about allowances that have no weather.
