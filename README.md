@@ -96,39 +96,41 @@ On four cores, ten years of 40 barns take about 0.1 seconds and 10 MB, and most 
 - With or without the option, the search is slow if one barn uses far more water than the others. With 20,000 cows beside 39 barns of a few hundred, a year takes nearly 2 seconds.
 
 ## What's proved and what's tested
+The proofs start from inputs that have already been read. Reading the options, the files and the formula's text is only tested, and so is giving each day its own weather, allowance and options.
+
 **Proved** of the schedule, for whatever stress and water figures the model gives:
-- A day's water, in whole liters, never exceeds the allowance that it's given, with any drinking water counted in. That covers the greedy pass and the search, and needs no check at run time. With `--danger-first`, the water that goes to danger is checked against the allowance whenever the rest is then spent on comfort. A barn-hour is never counted as less than the misters spray or the soakers' rating.
+- A day's water, in whole liters and with any drinking water, never exceeds its allowance. With `--danger-first`, this partly rests on a check as the program runs, which would stop it rather than overspend.
+- Misting never counts less water than is sprayed, nor soaking less than the soakers' rating.
 - A mode is never chosen when one that uses less water leaves the stress as low or lower.
 - No cows are left more stressed than with fans alone.
 - No cooling water goes to an empty barn, to cows that fans keep comfortable, or to an hour with no weather.
-- The search is given each mode's true water and relief of heat load, and a mode is left out only if another is as good for no more water.
-- With `--danger-first`, a day's need is the water of the cheapest mode with the least danger load, added up over its barns and hours, plus any drinking water. A day that's given at least that has no dangerous hour that another mode would cool further, and a day that's given less has one.
-- A run is refused before any day is printed if a day with weather is allowed less than its drinking water. No other run fails that check.
+- With `--danger-first`, a day's need is exact. A day that's given at least its need has no dangerous hour that another mode would cool further, and a day that's given less has one. The need includes any drinking water.
+- If a day with weather is allowed less than its drinking water, the run is refused before anything is printed. No other run is refused for that reason.
+
+**That the schedule is the best one is only tested.** The proofs would allow one that spent nothing on cooling, unless the day has `--danger-first` and is given its need. What's proved is that each mode's water and relief of heat load are worked out correctly from those figures, and that a mode is set aside only if another is as good for no more water.
 
 **Proved** of the figures, for any barns and weather that are accepted:
 - The cows feel from -102 to 82 °C, and the humidity is from 0 to 100%.
-- The run is refused before any day is printed if the formula has no value, or one beyond ±1,000,000, for some barn, hour and mode. No other formula fails that check, and one that passes can't fail later. That holds whether it's cleared by its range or tried on every day.
+- Each stress is the formula's value for the model's temperature, humidity and wind, to the nearest hundredth. That the model works those out correctly is only tested.
+- If the formula has no value, or one beyond ±1,000,000, for some barn, hour and mode, the run is refused before anything is printed. No other run is refused for that reason.
 - If part of a formula has no value, such as the root of a negative number, neither has the whole. For `exp` that's only tested. Dividing by 0 and `ln(0)` count as infinite, so `min(90, t/0)` is accepted as 90 when `t` is positive.
-- Each stress is the formula's value for the model's air, to the nearest hundredth. The SIMD lanes give exactly the value that the formula's instructions do for one hour at a time.
 
 **Proved** of a day's text, byte for byte apart from the widths of its columns (src/report_text.stet):
-- There's one row for each barn and hour of that day's weather, with the chosen mode's liters and stress, its temperature to the nearest tenth and its humidity to the nearest percent. No figure is printed as minus zero. The day's total is the sum of those liters and any drinking water.
-- If the schedule counts drinking water, even 0 liters, the first line ends with it.
-- If the schedule has a need, the second line gives it, and how far it's short or to spare.
+- There's one row for each barn and hour of that day's weather. It has the chosen mode's liters and stress, its temperature to the nearest tenth and its humidity to the nearest percent. No figure is printed as minus zero.
+- The day's total is the sum of the rows' liters and any drinking water. With `--drink`, its line ends with the drinking water, even if that's 0.
+- With `--danger-first`, the second line gives the need, and how much is short or to spare.
 - A row says DANGER exactly when its barn has cows and its stress reaches `--danger`.
-- The list below has every dangerous hour once, and no other, with each spell's peak. It says "no mode cools enough" exactly when every mode's stress reaches `--danger`, and adds the peak with the coolest modes exactly when that's lower.
-- The next line names just the hours that have no rows, in the longest spans, earliest first. A day with all 24 hours has no such line.
-- The day ends with a line for each barn that has no cows, in the barn file's order, and for no other.
+- The list under the table has every dangerous hour once, and no other, and each line's peak is the worst of its hours.
+- A line of that list says "no mode cools enough" exactly when every mode's stress reaches `--danger`. It then adds the peak that the coolest modes would leave, exactly when that's lower.
+- "Not checked" names just the hours that have no rows, in the longest spans, earliest first. It then names just the barns that have no cows, in the barn file's order.
 
 **Only tested:**
-- Stress figures are within **0.005001** of a plain scalar version's, of which 0.005 is rounding to hundredths. The rest allows for a formula that magnifies the model's error up to 100 times, since temperature and humidity are within 0.00000001 out to the ends of their inputs' ranges. A steeper formula is off by only as much as it magnifies that. This is tested from the files to the printed figure, with random formulas, barns and weather.
-- No other schedule is better, by comparison with brute force, and with a textbook knapsack table for whole days of several barns. Among equally good ones, it picks the one that a plain version does. The proofs above would allow a search that spent nothing.
-- With `--danger-first`, no other schedule leaves less danger load, or as little with less heat load or water, by comparison with a textbook table and a plain version. For a day that's short of its need, the proofs would again allow spending nothing.
-- That the drinking water is `--drink` times the cows, and that a day's table is then the one for an allowance that's smaller by that much, by comparison with runs that have it taken off by hand.
-- The season's last line, though it's proved that adding a day keeps its counts and its greatest need right.
-- Reading the options and the files, turning the formula's text into instructions, finding each mode's lanes, and giving each day its own weather and allowance.
-- The warning about allowances that have no weather.
-- That the temperature and humidity in a row are the model's, and that its water is rounded up by less than a liter.
-- That more water would fix the hours that are said to need it.
-- Joining dangerous hours into the longest spells, lining up the columns, and printing every day once and in order.
-- That the program never panics. The proofs are about what it returns and writes, so a bug such as a bad index could still stop it after earlier days had been printed.
+- Stress figures are within **0.005001** of a plain version's, from the files to the printed figure, with random formulas, barns and weather. Of that, 0.005 is rounding to hundredths. Temperature and humidity are within 0.00000001 for any input, so the rest allows for a formula that magnifies their error up to 100 times. A steeper formula can be further off, in proportion.
+- No other schedule leaves less heat load, or as little with less water. This is compared with brute force, and with a textbook method for whole days of several barns. Among equally good schedules, it picks the one that a plain version does.
+- With `--danger-first`, no other schedule leaves less danger load, or as little with less heat load or water. This is compared with a textbook method and a plain version.
+- The drinking water is `--drink` times the cows, and a day's table is the one for an allowance that's smaller by that much.
+- Each mode is given its own figures from the model, the temperature and humidity in a row are the model's, and its water is rounded up by less than a liter.
+- More water would fix the hours that are said to need it.
+- The season's last line is right, and so is the warning about allowances that have no weather.
+- Neighboring dangerous hours are joined into the longest spans, the columns line up, and every day is printed once and in order.
+- The program doesn't crash. The proofs cover only what it returns and writes, so a bug could still stop it after earlier days had been printed.
