@@ -37,3 +37,36 @@ I left out the gaps that the owner settled in the ticket "Mend: say what wasn't 
 - About 60,000 timed weeks of up to 100 barns, which led to the bug.
 - 9,900 weather files, most of them damaged, read both as a file and through a pipe. The quick reader and the CSV library always agreed.
 - Odd options, formulas, barn names and CSV, such as a byte-order mark, stray quotes, commas in numbers and the same file twice. Also a link, the program piped into itself, and output that's closed, full or cut off in the season's last line.
+
+## 2027-01-08, a second review, at 03efc00
+I looked where the review above didn't. I found one more bug about speed, and no wrong schedule, figure or need. The code hasn't changed, so that review's bug and questions are still open.
+
+### Bug: one large barn beside small pens takes minutes, in ordinary weather
+A barn of 8,000 cows has 30 pens of 10 to 99 beside it, all with fans and misters sized by the cow. Unlike the bug above, this happens with README's own formula and the benchmark's varied weather.
+
+    python3 bench/load.py tmp/main --runs 1    # writes ten years to tmp/load/weather.csv
+    awk 'BEGIN { print "name,cows,width_m,height_m,fan_m3_per_s,mist_l_per_h,soak_l_per_h"
+      for (i = 0; i <= 30; i++) { c = i ? 10 + i * 37 % 90 : 8000
+        print "B" i "," c "," c / 10 ",4.5," c * 0.6 "," c * 15 ",0" } }' > tmp/barns.csv
+    tmp/main tmp/barns.csv tmp/load/weather.csv --water 800000 --comfort 68 --danger 80 \
+      --stress '1.8*t + 32 - (0.55 - 0.0055*rh) * (1.8*t - 26) - wind' --danger-first > /dev/null
+
+**The right answer** comes in seconds. The ticket for `--danger-first` asked for ten years of 40 barns in a few seconds at most. With the large barn entered as 16 barns of 500 cows, this run takes 0.2 seconds. README.md does warn of one large barn, but its figure is nearly 2 seconds a year, for 20,000 cows.
+
+**The program** took 230 seconds on four cores, and 154 without `--danger-first`. The first year alone took 20 seconds.
+
+README's own case can be four or five times as slow as it says. With 20,000 cows, 39 barns of `100 + i * 137 % 300`, misters of `c * 9` and `--water 1500000`, the first year took 10 seconds, and 8 without the option.
+
+It isn't rare on such farms. Of about 3,900 summer weeks with one to three barns of 2,000 to 8,000 cows beside small pens, about 180 took over a second, and one was stopped at 20 seconds. Those were timed four at once.
+
+### For the owner to decide
+**Fans that are rated in cubic feet a minute get an all-clear.** Many fans are sold that way. In README's example, give the fans as 593286, 296643 and 52972, which are the same airflows in that unit. They're accepted, as winds of up to 4,400 m/s. With `--danger-first`, the day uses no water, needs 0 liters and ends "No dangerous hours", in place of 106,521 liters and 9 hours. The rows do show stresses such as -4315.43. But with `0.8*t+rh/100*(t-14.4)+46.4`, which has no wind, the figures look ordinary, and the need falls from 119,574 to 87,400. This is within NOTES.md's limits. Should a wind that no barn could have be refused, or warned of?
+
+### What I tried
+- 33,000 random days against an exact solver of my own, of which 15,000 had 13 to 1,100 barns. Formulas were multiplied by 0.01 to 9,000, with and without `--danger-first`, and a third of the days had one large barn beside small pens. Every need matched, and no schedule could be bettered. I copied the model's arithmetic, so this checks the search and not the model. Another 171 days were too large for my solver, and on 16 I stopped the program at 5 seconds.
+- 46,000 timed weeks of up to 40 barns in varied weather. Only farms with one very large barn took over a second, which led to the bug.
+- 20,000 random formulas with few parentheses, against Python's parser. All 18,000 that Python could work out matched or were rightly refused as out of range. Also nesting at its limit, and a formula of 60,000 terms.
+- Interrupts and kills during a run, slow and non-blocking readers, `STET_CORES` from 1 to 64, and a closed or full standard error. A run that was cut short never exited with 0 or printed the season's line.
+- A weather file that was replaced or rewritten during 400 runs. Each run read one whole version, or was refused.
+- 150 long weather files with gaps and mixed decimals. Each printed the same when shuffled, and a day taken from it printed the same alone.
+- Other spellings of numbers and dates, such as `150.000`, `1e3`, `7/14/2026` and time zones, none of which was misread. Also 100,000 barns, a name of 100,000 characters, and a century of weather and allowances, each of which took under a second.
