@@ -876,6 +876,46 @@ test "bad input is refused, and no schedule is printed" with scenarios {
   })
 }
 
+const fractions = "weather: no humidity is above 1: give it in percent, such as 48 and not 0.48"
+
+test "humidity that's given as a fraction is refused" with scenarios {
+  with_tool(() => {
+    rows = example_rows(all_hours).map(row => "{row[..row.size - 2]}0.{row.last_bytes(2)}")
+    write_rows([north, south, old_shed], rows)
+    expect run_command("{example} --water 150000") == refused(fractions)
+
+    write_rows([south], ["2026-07-14,5,28,1", "2026-07-14,14,44,0.12", "2026-07-15,14,44,0"])
+    expect run_command("{example} --water 5000 --danger-first") == refused(fractions)
+  })
+}
+
+test "a very dry day is accepted if another has a humidity above 1" with scenarios {
+  stdout = """
+    2026-07-14: 3,000 of 3,000 liters
+
+    Barn   Hour   Mode     Liters  Temp C  RH %  Stress
+    South  14:00  misting   3,000    36.9    14   77.81
+    South  15:00  fans          0    48.3     2   84.53  DANGER
+
+    1 dangerous barn-hour on 2026-07-14:
+    South  15:00-16:00  peak 84.53  more water would fix it
+    Not checked: no weather for 00:00-14:00, 16:00-24:00.
+
+    2026-07-15: 3,000 of 3,000 liters
+
+    Barn   Hour   Mode     Liters  Temp C  RH %  Stress
+    South  14:00  misting   3,000    35.9    16   77.26
+
+    No dangerous hours on 2026-07-15.
+    Not checked: no weather for 00:00-14:00, 15:00-24:00.
+
+    """
+  with_tool(() => {
+    write_rows([south], ["2026-07-14,14,47,0.5", "2026-07-14,15,47.5,1", "2026-07-15,14,46,1.1"])
+    expect run_command("{example} --water 3000") == CommandResult { stdout }
+  })
+}
+
 test "each day has its own allowance, and unused water isn't carried over" with scenarios {
   with_tool(() => {
     write_file("weather", weather_file.replace(",15,40", ",43,10"))
