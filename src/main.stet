@@ -100,6 +100,8 @@ type Inputs {
   drinking: Liters?,
 }
   claim every barn in @barns { barns.has_enough_air(barn) }
+  // A figure in the wrong unit would make a dangerous day look safe.
+  claim not @weather.is_in_fractions()
   // Nothing is printed without an Inputs, so a formula can't turn out bad partway through a
   // schedule.
   claim forecast.can_forecast_days(@barns, @stress, @weather, 0, @weather.day_count())

@@ -1311,3 +1311,23 @@ test "--drink does what a manager did by hand, and never exceeds an allowance" (
     }
   })
 }
+
+test "weather is refused for its humidity just when none is above 1" (seed: u64) with scenarios {
+  var rng = random.new(seed)
+  times = [1, 2, 3].flat_map(day => all_hours.map(hour => "2026-07-0{day},{hour.zero_pad(2)}"))
+  var chosen = rng.sample(times, rng.between(1, times.size))
+
+  // The two readers, and the two ways that a day is stored, all get a turn.
+  if rng.chance(0.5) { chosen.sort() }
+  dry = ["0", "1", "1.00", "0.48", "0.999"][..rng.between(1, 5)]
+  var rows = chosen.map(at => "{at},35,{dry[rng.below(dry.size)]}")
+  with_tool(() => {
+    write_rows([north], rows)
+    expect run_command("{usual} --water 9000") == refused(fractions)
+
+    at = rng.below(rows.size)
+    rows[at] = "{chosen[at]},35,{["1.000000001", "1.01", "48", "100"][rng.below(4)]}"
+    write_rows([north], rows)
+    expect run_command("{usual} --water 9000").exit_code == 0
+  })
+}

@@ -74,6 +74,15 @@ pub simd fn Weather.day(self, at: Size) -> Day {
   }
 }
 
+// No humidity is above 1.
+pub spec fn Weather.is_in_fractions(self) -> Bool {
+  every at in 0..@day_count() {
+    if @day(at) returns day {
+      every percent in day.humidity { percent <= 1.0 }
+    }
+  }
+}
+
 // Returns those of the dates that have no weather, earliest first.
 pub fn Weather.missing(self, take dates: List<time.Date>) -> List<time.Date> {
   dates.sort_by_int(date => date.day_number())
