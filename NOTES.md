@@ -17,6 +17,7 @@
 11. Without `--danger-first`, danger load changes no mode, liter or stress figure.
 12. With `--drink`, every printed day counts all of its drinking water, and its table is the one that it would have without the option, on an allowance that's smaller by that much.
 13. Without `--drink`, drinking water changes nothing that's printed.
+14. A run is refused for its humidity exactly when no reading in the weather file is above 1, and then prints no schedule.
 
 ## Other rules
 - Water is the only cost, so "cheaper" means fewer liters, and fans always run. "Cools at least as well" means a stress figure that's no higher.

@@ -113,6 +113,10 @@ fn read_inputs(options: Options) -> Inputs {
   stress = formula.parse(options.stress) catch e { fail Invalid { message: "--stress: {e}" } }
   herd = load(options.barns, barns.parse)
   days = read_tidy_weather(options.weather.path()) else load(options.weather, weather.parse)
+  days.check_humidity() catch e {
+    fail Invalid { message: "{options.weather.text()}: {e.message}" }
+  }
+
   exceptions: allowances.ByDate = if options.allowances is some(file) {
     load(file, allowances.parse)
   } else {

@@ -1014,7 +1014,7 @@ const rounding = 0.005
 
 type Farm { herd: List<Barn>, days: List<Day> }
 
-fn any_farm(edit rng: random.Rng) -> Farm {
+fn any_farm(edit rng: random.Rng, day_count: Size = 2) -> Farm {
   is_odd = rng.chance(0.4)
   herd = List.filled_by(2, at => {
     Barn {
@@ -1023,13 +1023,14 @@ fn any_farm(edit rng: random.Rng) -> Farm {
     }
   })
 
-  days = List.filled_by(2, at => {
+  days = List.filled_by(day_count, at => {
     hours = rng.sample(samples.every_hour, [1, 3, 24][rng.below(3)])
     day = if is_odd { samples.odd_day(edit rng, hours) } else { samples.day(edit rng, hours) }
     Day { ..day, date: time.Date { year: 2026, month: 7, day: at + 1 } }
   })
 
-  Farm { herd, days }
+  is_accepted = days.any(day => day.humidity.any(percent => percent > 1.0))
+  if is_accepted { Farm { herd, days } } else { any_farm(edit rng, day_count) }
 }
 
 fn Farm.write_files(self) {
@@ -1247,8 +1248,7 @@ fn dangerous_rows(stdout: Str) -> List<Text> {
 
 test "a day's need does all that water can for danger, and a liter less doesn't" (seed: u64)
     with scenarios {
-  var rng = random.new(seed), farm = any_farm(edit rng)
-  farm.days.truncate(1)
+  var rng = random.new(seed), farm = any_farm(edit rng, day_count: 1)
   danger = rng.between(15, 45)
   command =
     "barns weather --stress t+rh/10 --comfort {danger - rng.between(1, 10)} --danger {danger}"

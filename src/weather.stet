@@ -83,6 +83,17 @@ pub spec fn Weather.is_in_fractions(self) -> Bool {
   }
 }
 
+// A desert hour can be as dry as 1%, so it takes the whole file to show the wrong unit.
+pub fn Weather.check_humidity(self) {
+  claim fails == @is_in_fractions()
+
+  for at in 0..@day_count() {
+    if @day(at).humidity.any(percent => percent > 1.0) { return }
+  }
+
+  fail Invalid { message: "no humidity is above 1: give it in percent, such as 48 and not 0.48" }
+}
+
 // Returns those of the dates that have no weather, earliest first.
 pub fn Weather.missing(self, take dates: List<time.Date>) -> List<time.Date> {
   dates.sort_by_int(date => date.day_number())
