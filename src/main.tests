@@ -916,6 +916,44 @@ test "a very dry day is accepted if another has a humidity above 1" with scenari
   })
 }
 
+fn too_windy(name: Str) -> CommandResult {
+  refused("barns: barn {name}'s fans would blow faster than 20 m/s: give them in m3/s")
+}
+
+test "fans that are rated in cubic feet a minute are refused" with scenarios {
+  with_tool(() => {
+    write_rows(
+      [north, "South,250,24,4,296643,3000,0", "Old shed,90,18,3.5,52972,300,900"],
+      example_rows([12, 13]),
+    )
+    expect run_command("{example} --water 150000 --danger-first") == too_windy("South")
+
+    write_rows([north, "Tunnel,0,4,3,240.1,600,0"], example_rows([15]))
+    expect run_command("{example} --water 600") == too_windy("Tunnel")
+  })
+}
+
+test "fans that blow at exactly 20 m/s are accepted" with scenarios {
+  stdout = """
+    2026-07-14: 600 of 600 liters
+    Danger needs 600 liters: 0 to spare.
+
+    Barn    Hour   Mode     Liters  Temp C  RH %  Stress
+    Tunnel  15:00  misting     600    43.2    13   84.77  DANGER
+
+    1 dangerous barn-hour on 2026-07-14:
+    Tunnel  15:00-16:00  peak 84.77  no mode cools enough
+    Not checked: no weather for 00:00-15:00, 16:00-24:00.
+
+    """
+  levels = "--comfort 68 --danger 80 --stress '0.8*t+rh/100*(t-14.4)+46.4'"
+  with_tool(() => {
+    write_rows(["Tunnel,100,4,3,240,600,0"], example_rows([15]))
+    expect run_command("barns weather --water 600 {levels} --danger-first")
+      == CommandResult { stdout }
+  })
+}
+
 test "each day has its own allowance, and unused water isn't carried over" with scenarios {
   with_tool(() => {
     write_file("weather", weather_file.replace(",15,40", ",43,10"))
