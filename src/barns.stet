@@ -30,6 +30,11 @@ pub fn least_m3_per_s(cows: Cows) -> F64 { F64(cows) / 50.0 }
 
 pub spec fn has_enough_air(barn: Barn) -> Bool { barn.fan_m3_per_s >= F64(barn.cows) / 50.0 }
 
+// The billionth allows for the floats' rounding.
+pub spec fn has_possible_wind(barn: Barn) -> Bool {
+  barn.fan_m3_per_s / (barn.width_m * barn.height_m) <= 20.000_000_001
+}
+
 // The liters that one cow drinks in a day.
 pub type Drink = Int where 0 <= it <= 1000
 
@@ -41,7 +46,7 @@ fn is_name(text: Str) -> Bool {
 
 pub fn parse(text: Str) -> List<Barn> {
   claim if succeeds {
-    every barn in result { has_enough_air(barn) }
+    every barn in result { has_enough_air(barn) and has_possible_wind(barn) }
   }
 
   barns = sheet.rows<Barn>(text)

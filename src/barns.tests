@@ -41,6 +41,28 @@ test "every herd's least air is 0.02 m3/s for each cow, as that's written" (cows
     == "barn A's fans move less than 0.02 m3/s for each cow"
 }
 
+const too_windy = "barn A's fans would blow faster than 20 m/s: give them in m3/s"
+
+// In hundredths of a meter. A larger barn would need more than the largest fan that's accepted.
+type Side = Int where 10 <= it <= 22_360
+
+test "every barn's most air makes a wind of 20 m/s, as that's written" (width: Side, height: Side) {
+  start = "A,{each(0, 5)},{thousandths(10 * width)},{thousandths(10 * height)}"
+  most = 2 * width * height
+  expect refusal("{start},{thousandths(most - each(0, 1))},1,1") == "accepted"
+  expect refusal("{start},{thousandths(most)}{each("1", "000001")},1,1") == too_windy
+}
+
+test "rounding doesn't move the limit on wind" {
+  expect F64(1368) / (18.0 * 3.8) > 20.0
+  expect refusal("A,1,18,3.8,1368,1,1") == "accepted"
+  expect refusal("A,1,18,3.8,1368.0000000000002,1,1") == too_windy
+  expect refusal("A,1,0.1,500000,1000000,1,1") == "accepted"
+  expect refusal("A,1,0.30000000000000004,0.30000000000000004,1.8,1,1") == "accepted"
+  expect refusal("A,1,0.9999999999999999,0.9999999999999999,20,1,1") == too_windy
+  expect refusal("A,1,0.1,0.1,1000000,1,1") == too_windy
+}
+
 test "a bad cell is refused with its place" {
   expect refusal(" ,1,1,1,1,1,1") == "name: can't be blank or hold control characters, on line 2"
   expect refusal("A\u{1b},1,1,1,1,1,1")

@@ -102,6 +102,7 @@ type Inputs {
   claim every barn in @barns { barns.has_enough_air(barn) }
   // A figure in the wrong unit would make a dangerous day look safe.
   claim not @weather.is_in_fractions()
+  claim every barn in @barns { barns.has_possible_wind(barn) }
   // Nothing is printed without an Inputs, so a formula can't turn out bad partway through a
   // schedule.
   claim forecast.can_forecast_days(@barns, @stress, @weather, 0, @weather.day_count())
