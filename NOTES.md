@@ -18,6 +18,7 @@
 12. With `--drink`, every printed day counts all of its drinking water, and its table is the one that it would have without the option, on an allowance that's smaller by that much.
 13. Without `--drink`, drinking water changes nothing that's printed.
 14. A run is refused for its humidity exactly when no reading in the weather file is above 1, and then prints no schedule.
+15. A run is refused for its wind exactly when some barn's airflow, divided by its width and height, is over 20 m/s, and then prints no schedule.
 
 ## Other rules
 - Water is the only cost, so "cheaper" means fewer liters, and fans always run. "Cools at least as well" means a stress figure that's no higher.
@@ -33,3 +34,4 @@
 - A refused run prints only its error, and no warning about unused allowances.
 - If the formula has no value, or one beyond ±1,000,000, for any barn, hour and mode, the run is refused and no schedule is printed. So is a formula that's nested 200 or more deep.
 - Weather is from -90 to 60 °C. A barn has up to 100,000 cows, and fans that move at least 0.02 m³/s for each. Its width, height and airflow are from 0.1 to 1,000,000, and its water ratings from 0 to 1,000,000.
+- The limit on wind is applied to a barn's figures as they're written in decimal, without rounding. A figure with more than 15 significant digits is first read as the nearest float.

@@ -1,4 +1,5 @@
 // The barns' sizes and the ratings of their equipment.
+import big
 import csv
 import unicode
 import ./sheet { Invalid }
@@ -30,9 +31,28 @@ pub fn least_m3_per_s(cows: Cows) -> F64 { F64(cows) / 50.0 }
 
 pub spec fn has_enough_air(barn: Barn) -> Bool { barn.fan_m3_per_s >= F64(barn.cows) / 50.0 }
 
+const max_wind = 20  // m/s
+
 // The billionth allows for the floats' rounding.
 pub spec fn has_possible_wind(barn: Barn) -> Bool {
   barn.fan_m3_per_s / (barn.width_m * barn.height_m) <= 20.000_000_001
+}
+
+fn is_too_windy(barn: Barn) -> Bool {
+  wind = barn.fan_m3_per_s / (barn.width_m * barn.height_m)
+  if (wind - F64(max_wind)).abs() > 1e-10 { return wind > F64(max_wind) }
+
+  // Floats can put a wind that's exactly at the limit on either side of it.
+  most = as_written(barn.width_m).mul(as_written(barn.height_m)).mul_int(max_wind)
+  as_written(barn.fan_m3_per_s).mul(as_written(1.0)).compare(most) > 0
+}
+
+// Returns a figure's digits to 17 decimal places, which are as many as a Measure can print with.
+fn as_written(figure: Measure) -> big.Integer {
+  text = "{figure}"
+  (whole, fraction) = text.cut('.')
+  big.Integer.parse_decimal(whole + (fraction else "").pad_end(17, '0'))
+    else panic("a measure prints with no exponent")
 }
 
 // The liters that one cow drinks in a day.
@@ -61,6 +81,12 @@ pub fn parse(text: Str) -> List<Barn> {
     if barn.fan_m3_per_s < least_m3_per_s(barn.cows) {
       fail Invalid {
         message: "barn {barn.name}'s fans move less than {least_m3_per_s(1)} m3/s for each cow",
+      }
+    }
+
+    if is_too_windy(barn) {
+      fail Invalid {
+        message: "barn {barn.name}'s fans would blow faster than {max_wind} m/s: give them in m3/s",
       }
     }
   }

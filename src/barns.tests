@@ -36,8 +36,8 @@ type Herd = Int where 6 <= it <= 100_000
 fn thousandths(count: Int) -> Text { "{count / 1000}.{(count % 1000).zero_pad(3)}" }
 
 test "every herd's least air is 0.02 m3/s for each cow, as that's written" (cows: Herd) {
-  expect refusal("A,{cows},1,1,{thousandths(20 * cows)},1,1") == "accepted"
-  expect refusal("A,{cows},1,1,{thousandths(20 * cows - 1)},1,1")
+  expect refusal("A,{cows},30,4,{thousandths(20 * cows)},1,1") == "accepted"
+  expect refusal("A,{cows},30,4,{thousandths(20 * cows - 1)},1,1")
     == "barn A's fans move less than 0.02 m3/s for each cow"
 }
 

@@ -1052,11 +1052,18 @@ const rounding = 0.005
 
 type Farm { herd: List<Barn>, days: List<Day> }
 
+fn accepted_odd_barn(edit rng: random.Rng) -> Barn {
+  loop {
+    barn = samples.odd_barn(edit rng)
+    if barn.fan_m3_per_s <= 20.0 * barn.width_m * barn.height_m { return barn }
+  }
+}
+
 fn any_farm(edit rng: random.Rng, day_count: Size = 2) -> Farm {
   is_odd = rng.chance(0.4)
   herd = List.filled_by(2, at => {
     Barn {
-      ..if is_odd { samples.odd_barn(edit rng) } else { samples.barn(edit rng) },
+      ..if is_odd { accepted_odd_barn(edit rng) } else { samples.barn(edit rng) },
       name: "B{at}",
     }
   })
