@@ -594,6 +594,7 @@ test "a season counts the days that are short of their own allowances" with scen
     Not checked: no cows in South.
 
     Short of water on 1 of 3 days. The greatest need is 8,565 liters, on 2026-07-14.
+    Not checked: hours are missing on 3 of 3 days, first on 2026-07-13, so more water may be needed.
 
     """
   with_tool(() => {
@@ -607,6 +608,46 @@ test "a season counts the days that are short of their own allowances" with scen
     write_file("days", "date,liters\n2026-07-14,8564\n2026-07-13,1000\n")
     expect run_command("{example} --water 8565 --allowances days --danger-first")
       == CommandResult { stdout }
+  })
+}
+
+fn example_rows_on(date: Str, hours: [Int]) -> List<Text> {
+  example_rows(hours).map(row => row.replace("2026-07-14", date))
+}
+
+test "a season whose days stop early isn't given an all-clear" with scenarios {
+  with_tool(() => {
+    rows = example_rows(all_hours[..9]) + example_rows_on("2026-07-15", all_hours[..9])
+    write_rows([north, south, old_shed], rows)
+    expect run_command("{example} --water 50000 --danger-first").stdout.ends_with("""
+      Short of water on 0 of 2 days. The greatest need is 1,200 liters, on 2026-07-14.
+      Not checked: hours are missing on 2 of 2 days, first on 2026-07-14, so more water may be needed.
+
+      """)
+    expect not run_command("{example} --water 50000").stdout.contains("hours are missing")
+  })
+}
+
+test "a season counts a day that lacks one hour, but not a date with no weather" with scenarios {
+  with_tool(() => {
+    write_rows(
+      [south],
+      example_rows_on("2026-07-17", [0, 1])
+        + example_rows(all_hours)
+        + example_rows_on("2026-07-15", all_hours[..23]),
+    )
+    expect run_command("{example} --water 100000 --drink 100 --danger-first").stdout.ends_with("""
+      Short of water on 0 of 3 days. The greatest need is 61,409 liters, on 2026-07-14.
+      Not checked: hours are missing on 2 of 3 days, first on 2026-07-15, so more water may be needed.
+
+      """)
+
+    write_rows([south], example_rows(all_hours) + example_rows_on("2026-07-16", all_hours))
+    write_file("days", "date,liters\n2026-07-16,0\n")
+    expect run_command("{example} --water 100000 --allowances days --danger-first").stdout
+      .ends_with(
+        "Short of water on 1 of 2 days. The greatest need is 36,409 liters, on 2026-07-14.\n"
+      )
   })
 }
 
@@ -729,6 +770,7 @@ test "a day's need includes its drinking water, and is exact to the liter" with 
     Not checked: no weather for 00:00-12:00, 13:00-19:00, 20:00-24:00.
 
     Short of water on 1 of 2 days. The greatest need is 89,635 liters, on 2026-07-14.
+    Not checked: hours are missing on 2 of 2 days, first on 2026-07-14, so more water may be needed.
 
     """
   with_tool(() => {
@@ -772,6 +814,7 @@ test "a day with no danger needs just its drinking water" with scenarios {
     Not checked: no weather for 00:00-05:00, 07:00-24:00.
 
     Short of water on 0 of 2 days. The greatest need is 340,000 liters, on 2026-04-02.
+    Not checked: hours are missing on 2 of 2 days, first on 2026-04-02, so more water may be needed.
 
     """
   with_tool(() => {
