@@ -1297,6 +1297,29 @@ test "whatever a day doesn't check, it names" (seed: u64) with scenarios {
   })
 }
 
+test "a season's line is followed by a count of the days that name missing hours" (seed: u64)
+    with scenarios {
+  var rng = random.new(seed)
+  farm = any_farm(edit rng, day_count: rng.between(1, 4))
+  command = "barns weather --stress t+rh/10 {limits} --water 30000 {each("", "--danger-first")}"
+  with_tool(() => {
+    farm.write_files()
+    run = run_command(command)
+    var date = "", partial = List<Text>(), expected = ""
+    for line in run.stdout.lines() {
+      if line.ends_with(" liters") { date = line.first_bytes(10) }
+      if line.starts_with("Not checked: no weather") { partial.push(date) }
+      if not line.contains("hours are missing") { expected += "{line}\n" }
+      if line.starts_with("Short of water") and partial.first() is some(first) {
+        expected += "Not checked: hours are missing on {partial.size} of {farm.days.size} days, "
+        expected += "first on {first}, so more water may be needed.\n"
+      }
+    }
+
+    expect run == CommandResult { stdout: expected }
+  })
+}
+
 test "every allowance either heads a day or is counted in the warning" (seed: u64) with scenarios {
   var rng = random.new(seed)
   dates = time.Date { year: 2025, month: 12, day: 20 }.through(time.Date {
