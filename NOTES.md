@@ -19,6 +19,7 @@
 13. Without `--drink`, drinking water changes nothing that's printed.
 14. A run is refused for its humidity exactly when no reading in the weather file is above 1, and then prints no schedule.
 15. A run is refused for its wind exactly when some barn's airflow, divided by its width and height, is over 20 m/s, and then prints no schedule.
+16. The season's line is followed by "Not checked" exactly when some printed day names missing hours, and it counts just those days.
 
 ## Other rules
 - Water is the only cost, so "cheaper" means fewer liters, and fans always run. "Cools at least as well" means a stress figure that's no higher.

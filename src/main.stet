@@ -163,7 +163,7 @@ fn print_schedules(inputs: Inputs, options: Options) {
           plan = Schedule(
             forecaster.forecasts, day.hours, options.comfort, allowance, danger, inputs.drinking,
           )
-          if plan.need is some(need) { Needs.add(day.date, need, allowance) }
+          if plan.need is some(need) { Needs.add(day.date, plan.hours, need, allowance) }
           runner.print_ready()
 
           if at > 0 { runner.text.add("\n") }
@@ -173,7 +173,7 @@ fn print_schedules(inputs: Inputs, options: Options) {
       }
     })
 
-    if Needs.summary() is some(line) { io.write_stdout("\n{line}\n") }
+    if Needs.summary() is some(lines) { io.write_stdout("\n{lines}\n") }
   }
 }
 

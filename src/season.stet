@@ -1,5 +1,6 @@
 // Sums up the days' needs. Cores add their days as they finish them, which is in no fixed order.
 import time
+import ./hours { HourSet, hours_per_day }
 import ./schedule { Liters }
 
 pub locked port Needs = Season { add, summary }
@@ -10,11 +11,17 @@ spec fn Need.ranks_with(self, liters: Int, date: time.Date) -> Bool {
   @liters >= liters and if @liters == liters { @date <= date }
 }
 
-pub type Season { days: Size = 0, short_days: Size = 0, greatest: Need? = none }
+pub type Season {
+  days: Size = 0,
+  short_days: Size = 0,
+  greatest: Need? = none,
+  partial_days: Size = 0,
+  first_partial: time.Date? = none,
+}
 
 pub fn Season.new() -> Season { Season {} }
 
-pub fn Season.add(edit self, date: time.Date, need: Liters, allowance: Liters) {
+pub fn Season.add(edit self, date: time.Date, hours: HourSet, need: Liters, allowance: Liters) {
   claim @days == old @days + 1
   claim @short_days == old @short_days + if allowance < need { 1 } else { 0 }
 
@@ -23,6 +30,14 @@ pub fn Season.add(edit self, date: time.Date, need: Liters, allowance: Liters) {
     and kept.ranks_with(need, date)
     and (kept == Need { liters: need, date } or @greatest == old @greatest)
     and if old @greatest is some(before) { kept.ranks_with(before.liters, before.date) }
+
+  // A day is partial just if it names an hour as not checked.
+  claim @partial_days == old @partial_days + Int(any hour: time.Hour { not hours.has(hour) })
+
+  if any hour in 0..hours_per_day { not hours.has(hour) } {
+    @partial_days += 1
+    @first_partial = min(@first_partial else date, date)
+  }
 
   @days += 1
   @short_days += Int(need > allowance)
@@ -39,6 +54,9 @@ pub fn Season.summary(self) -> Text? {
   if @days < 2 { return none }
 
   greatest = @greatest else panic("a day was added")
-  "Short of water on {@short_days.with_commas()} of {@days.with_commas()} days. "
+  line = "Short of water on {@short_days.with_commas()} of {@days.with_commas()} days. "
     + "The greatest need is {greatest.liters.with_commas()} liters, on {greatest.date}."
+  first = @first_partial else return line
+  "{line}\nNot checked: hours are missing on {@partial_days.with_commas()} of "
+    + "{@days.with_commas()} days, first on {first}, so more water may be needed."
 }
