@@ -1,8 +1,5 @@
 # Notes
 
-## Open questions
-- **What should happen when a day's allowance is less than its drinking water?** The ticket for `--drink` doesn't say. Counting all that the cows drink would break rule 1, and counting less would make the day look as if they had enough. So the run is refused as bad input, as it would be if the manager took that water off by hand and got a negative allowance. The cost is that one such day holds up a whole season's schedule and needs. The other way is to print that day with fans alone and say how far short it is, which needs new words.
-
 ## Rules that must always hold
 1. A day's scheduled water, counted in whole liters, never exceeds its allowance. With `--drink`, that's its cooling and its drinking water together.
 2. A mode is never chosen when a cheaper one cools at least as well.
@@ -31,6 +28,7 @@
 - Water that a day doesn't use isn't carried over.
 - Weather rows may come in any order and skip hours. Only the hours that are given are scheduled, and a partial day has its whole allowance. A date with no weather at all isn't printed.
 - A repeated hour is refused, so weather that spans a clock change has to be in standard time. A repeated allowance date or barn name is refused too, and names are compared ignoring case.
+- A file with no final line break is read as whole, so one that's cut off inside its last number isn't noticed.
 - An option that's given twice is refused, so every day's allowance has to be in one file.
 - A refused run prints only its error, and no warning about unused allowances.
 - If the formula has no value, or one beyond ±1,000,000, for any barn, hour and mode, the run is refused and no schedule is printed. So is a formula that's nested 200 or more deep.

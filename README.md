@@ -46,6 +46,8 @@ It exits with 0 once it has printed a schedule, even one with dangerous hours, w
 | `--danger` | An hour at or above this stress is dangerous, unless the barn is empty. |
 | `--danger-first` | Optional, and takes no value. Relieves danger before comfort, and prints the water that it needs. |
 
+Two limits catch a wrong unit that would make a dangerous day look safe. A weather file is refused if **no humidity in it is above 1**, as when 48% is given as 0.48. A barn, even an empty one, is refused if its airflow divided by its width and height is **over 20 m/s**, as when fans are rated in cubic feet a minute. **A wrong unit within those limits can't be noticed.**
+
 One file of allowances can serve a whole season. If any of its dates have no weather, the run goes on, after one line on standard error such as these:
 
     dairy: no weather for the allowance of 2025-07-14
@@ -80,6 +82,10 @@ A run of two or more days ends by counting those whose need is above their own a
 
     Short of water on 3 of 92 days. The greatest need is 106,521 liters, on 2026-07-14.
 
+If any printed day has fewer than 24 hours of weather, one more line follows. Dates with no weather at all aren't counted.
+
+    Not checked: hours are missing on 2 of 92 days, first on 2026-07-14, so more water may be needed.
+
 The barn model is a steady balance of heat and moisture at sea level. Its constants are at the top of src/climate.stet, and **haven't been calibrated against a real barn**.
 - **Fans** run in every mode, and carry off the cows' heat and moisture.
 - **Misting** cools the incoming air toward its wet-bulb temperature. No more is sprayed than would saturate the air, so where an hour's liters are below the misters' rating, cycle them to use just that much.
@@ -109,6 +115,10 @@ The proofs start from inputs that have already been read. Reading the options, t
 
 **That the schedule is the best one is only tested.** The proofs would allow one that spent nothing on cooling, unless the day has `--danger-first` and is given its need. What's proved is that each mode's water and relief of heat load are worked out correctly from those figures, and that a mode is set aside only if another is as good for no more water.
 
+**Proved** of the limits on units:
+- No schedule is printed if no humidity is above 1, and no other weather is refused for that reason.
+- No schedule is printed if a barn's wind is over 20 m/s by more than a billionth. That the limit is exact, and that no other barn is refused for its wind, are only tested.
+
 **Proved** of the figures, for any barns and weather that are accepted:
 - The cows feel from -102 to 82 °C, and the humidity is from 0 to 100%.
 - Each stress is the formula's value for the model's temperature, humidity and wind, to the nearest hundredth. That the model works those out correctly is only tested.
@@ -131,6 +141,6 @@ The proofs start from inputs that have already been read. Reading the options, t
 - The drinking water is `--drink` times the cows, and a day's table is the one for an allowance that's smaller by that much.
 - Each mode is given its own figures from the model, the temperature and humidity in a row are the model's, and its water is rounded up by less than a liter.
 - More water would fix the hours that are said to need it.
-- The season's last line is right, and so is the warning about allowances that have no weather.
+- The season's line and the "Not checked" under it are right, and so is the warning about allowances that have no weather.
 - Neighboring dangerous hours are joined into the longest spans, the columns line up, and every day is printed once and in order.
 - The program doesn't crash. The proofs cover only what it returns and writes, so a bug could still stop it after earlier days had been printed.
