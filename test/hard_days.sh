@@ -1,0 +1,62 @@
+#!/bin/sh
+# Runs the built program on farms and weather that are hard to search. Each run has ten seconds. The
+# checksums are of figures that search.stet gave by itself, with no limit on its time.
+set -e
+
+index='1.8*t + 32 - (0.55 - 0.0055*rh) * (1.8*t - 26) - wind'
+
+# This draws the same numbers in every awk.
+draw='function draw(n) { seed = (seed * 16807 + 12345) % 2147483647; return int(seed / 7) % n }'
+
+# Reads a line for each barn: its cows, and then its fans, misters and soakers for each cow.
+save_barns() {
+  awk 'BEGIN { print "name,cows,width_m,height_m,fan_m3_per_s,mist_l_per_h,soak_l_per_h" }
+    { print "B" NR "," $1 "," $1 / 10 ",4.5," $1 * $2 "," $1 * $3 "," $1 * $4 }' > barns.csv
+}
+
+# Takes a seed and a number of days.
+save_varied_weather() {
+  awk -v seed="$1" -v days="$2" "$draw"' BEGIN {
+    print "date,hour,temperature_c,humidity_pct"
+    for (day = 0; day < days; day++) {
+      tenths = 150 + draw(220)
+      percent = 22 + draw(20)
+      for (hour = 0; hour < 24; hour++) {
+        sun = (hour + 21) % 24
+        sun = sun < 12 ? sun - 6 : 18 - sun
+        printf "%d-%02d-%02d,%d,", 2016 + int(day / 336), 1 + int(day / 28) % 12, 1 + day % 28, hour
+        printf "%.1f,", (tenths + 14 * sun + draw(9)) / 10
+        print percent - 2 * sun + draw(5)
+      }
+    }
+  }' > weather.csv
+}
+
+# Takes the water, formula, comfort and danger. Adds what all the best schedules have in common to
+# `figures`: each day's water and heat load, and with --danger-first its need and danger load.
+schedule() {
+  for option in '' --danger-first; do
+    timeout 10 "$PROGRAM" barns.csv weather.csv --water "$1" --stress "$2" --comfort "$3" \
+      --danger "$4" $option > schedule || { echo "$name $option: failed or too slow"; exit 1; }
+    tr -d ,. < schedule | awk -v comfort="$3" -v danger="$4" -v option="$option" '
+      NR == FNR { split($0, fields, ","); cows[fields[1]] = fields[2]; next }
+      / liters$/ { liters = $2; heat = peril = 0 }
+      /^Danger / { need = $3 }
+      $3 ~ /^(fans|misting|soaking)$/ && $7 > 100 * comfort {
+        heat += cows[$1] * ($7 - 100 * comfort)
+        if (option && $8) peril += cows[$1] * ($7 - 100 * danger + 1)
+      }
+      / dangerous / { printf "%d %.0f %d %.0f\n", liters, heat, need, peril }' barns.csv - >> figures
+  done
+}
+
+expect_figures() {
+  test "$(cksum < figures)" = "$1" || { echo "$name: the checksum is $(cksum < figures)"; exit 1; }
+  rm figures
+}
+
+name='ten years of one large barn beside 30 pens'
+awk 'BEGIN { for (i = 0; i <= 30; i++) print i ? 10 + i * 37 % 90 : 8000, 0.6, 15, 0 }' | save_barns
+save_varied_weather 1 3650
+schedule 800000 "$index" 68 80
+expect_figures '2768710384 150046'
