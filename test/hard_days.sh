@@ -60,3 +60,17 @@ awk 'BEGIN { for (i = 0; i <= 30; i++) print i ? 10 + i * 37 % 90 : 8000, 0.6, 1
 save_varied_weather 1 3650
 schedule 800000 "$index" 68 80
 expect_figures '2768710384 150046'
+
+for seed in 1 2 3 4 5 6 7 8 9 10 11 12; do
+  name="a year of large barns beside pens, with seed $seed"
+  awk -v seed="$seed" "$draw"' BEGIN {
+    large = 1 + seed % 3
+    mist = 9 + draw(8)
+    soak = seed % 2 * (8 + draw(7))
+    for (i = 0; i < large; i++) print 3000 + draw(17000), 0.6, mist, soak
+    for (i = 20 + draw(20); i > 0; i--) print 10 + draw(200), 0.6, mist, soak
+  }' | save_barns
+  save_varied_weather "$seed" 365
+  schedule "$(awk -F , '{ cows += $2 } END { print 90 * cows }' barns.csv)" "$index" 68 80
+done
+expect_figures '4063609436 185690'
