@@ -69,8 +69,8 @@ inline fn Goal.is_in_reach(self, state: State, reach: Reach) -> Bool {
   state.liters - reach.giving <= @max_liters and state.liters + reach.taking >= @min_liters
 }
 
-// A group's steps have to be next to each other.
-pub fn find(steps: [Step], goal: Goal) -> Frontier {
+// A group's steps have to be next to each other. Returns none if the effort runs out.
+pub fn find(steps: [Step], goal: Goal, edit effort: Int) -> Frontier? {
   reach = reaches(steps)
   var links: List<Trail> = [Trail {}]
   var kept: List<State> = [State {}], sources = List<State>(), merged = List<State>()
@@ -81,6 +81,9 @@ pub fn find(steps: [Step], goal: Goal) -> Frontier {
       sources.clear()
       sources.extend(kept)
     }
+
+    effort -= kept.size
+    if effort < 0 { return none }
 
     merge_step(kept, sources, step, u32(at + 1), goal, edit links, edit merged)
     swap(edit kept, edit merged)

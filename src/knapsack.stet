@@ -3,12 +3,14 @@
 //
 // A table with a cell for each liter would be too slow, as an allowance runs to millions. So a
 // greedy pass buys the most efficient upgrades until one doesn't fit, which sets a price for water.
-// Then search.stet looks for the few changes that make better use of what's left.
+// Then search.stet looks for the few changes that make better use of what's left. If that's slow,
+// large.stet gets a turn.
 part proofs/knapsack
 
 import time
 import ./barns { Cows, HourlyLiters }
 import ./hours { HourSet, hours_per_day }
+import ./large
 import ./search
 
 pub const max_gain = 200_000_000
@@ -88,12 +90,54 @@ pub fn solve(rows: [Row], hours: HourSet, allowance: Int) -> List<Picks> {
   require allowance >= 0
   claim result.size == rows.size and spent(rows, result) <= allowance
 
+  var effort = Int.max_value()
+  solve_within(rows, hours, allowance, edit effort) else panic("that much effort never runs out")
+}
+
+// Effort is counted in visits to a state, and never by the clock, so the input alone fixes the
+// answer. The search finishes most days with less than this.
+pub const usual_effort = 20_000
+
+// Takes what it uses from `effort`, and returns none if that runs out.
+fn solve_within(rows: [Row], hours: HourSet, allowance: Int, edit effort: Int) -> List<Picks>? {
+  require allowance >= 0
+  claim if result is some(picks) { picks.size == rows.size and spent(rows, picks) <= allowance }
+
   wanted = most_liters(rows)
   if wanted <= allowance { return List<Picks>.filled(rows.size, [2; hours_per_day]) }
 
-  var start = Greedy(rows, wanted, allowance)
-  search.improve(rows, hours, start.price, start.spare, edit start.picks)
-  start.picks
+  start = Greedy(rows, wanted, allowance)
+  var picks = copy start.picks, found: List<Picks>? = none, searched = 0, next_turn = usual_effort
+  is_finished = search.improve(rows, hours, start.price, start.spare, edit picks, visits => {
+    searched += visits
+    effort -= visits
+
+    // It's hard to tell which way will be quickest, so a long search takes turns with the others.
+    if searched >= next_turn and effort >= searched {
+      next_turn = 4 * searched
+      effort -= searched
+      found = shortcut(rows, hours, start, allowance, searched)
+    }
+
+    found is not none or effort < 0
+  })
+
+  if is_finished { picks } else { found }
+}
+
+// Gives picks that are as good as the search's, or none.
+fn shortcut(
+  rows: [Row],
+  hours: HourSet,
+  start: Greedy,
+  allowance: Int,
+  effort: Int,
+) -> List<Picks>? {
+  claim if result is some(picks) { picks.size == rows.size and spent(rows, picks) <= allowance }
+
+  large.solve(rows, rows, start, allowance, effort, (small, liters, edit effort_left) => {
+    solve_within(small, hours, liters, edit effort_left)
+  })
 }
 
 // `price` is the first upgrade that didn't fit, and `spare` the liters that the picks left.

@@ -2,8 +2,8 @@ import random
 import ./hours { whole_day }
 import ./plain_knapsack { Option }
 
-// Lays the groups out over some of each row's hours, and returns a position in each.
-fn solve_in_rows(groups: [List<Option>], hours: HourSet, allowance: Int) -> List<Size> {
+// Lays the groups out over some of each row's hours.
+fn rows_for(groups: [List<Option>], hours: HourSet) -> List<Row> {
   listed = hours.list()
   var rows = List.filled(groups.size.ceil_div(listed.size), Row { weight: 1 })
   for at, options in groups {
@@ -14,7 +14,13 @@ fn solve_in_rows(groups: [List<Option>], hours: HourSet, allowance: Int) -> List
     (row.high_liters[hour], row.high_gain[hour]) = (i32(high.liters), i32(high.relief))
   }
 
-  picks = solve(rows, hours, allowance)
+  rows
+}
+
+// Returns a position in each group.
+fn solve_in_rows(groups: [List<Option>], hours: HourSet, allowance: Int) -> List<Size> {
+  listed = hours.list()
+  picks = solve(rows_for(groups, hours), hours, allowance)
   List.filled_by(groups.size, at => {
     min(Int(picks[at / listed.size][listed[at % listed.size]]), groups[at].size - 1)
   })
@@ -182,4 +188,39 @@ test "the search stops when no closer fit can exist" {
   var liters = 0
   for group, pick in solve_groups(groups, 40_000_007) { liters += groups[group][pick].liters }
   expect liters == 40_000_000
+}
+
+const three_hours = HourSet { bits: 0b111 }
+
+// `most` is the textbook table, up to the allowance.
+fn expect_best_totals(rows: [Row], picks: [Picks], most: [Int]) {
+  Totals { liters, relief } = totals(rows, picks)
+  expect Int(relief) == most.last() and liters == most.find(Int(relief))
+}
+
+test "large rows' picks are fixed first with no loss, or not at all" (seed: u64, pattern: Pattern) {
+  var rng = random.new(seed), groups = List<List<Option>>()
+  for times in [1, 130] + List.filled_by(rng.below(7), _ => [1, 1, 1, 9, 130][rng.below(5)]) {
+    groups.push(group_of([(times * 30, times * rng.between(1, 300))]))
+    for _ in 0..2 {
+      paid = random_group(edit rng, pattern, 2)
+      groups.push(paid.map(each => Option {
+        liters: times * each.liters,
+        relief: times * each.relief,
+      }))
+    }
+  }
+
+  rows = rows_for(groups, three_hours)
+  wanted = most_liters(rows)
+  most = relief_by_allowance(groups, wanted)
+  for _ in 0..8 {
+    allowance = rng.below(wanted)
+    start = Greedy(rows, wanted, allowance)
+    picks = shortcut(rows, three_hours, start, allowance, 1 << 40) else panic("some rows stand out")
+    expect_best_totals(rows, picks, most[..allowance + 1])
+    if shortcut(rows, three_hours, start, allowance, rng.below(2000)) is some(hurried) {
+      expect_best_totals(rows, hurried, most[..allowance + 1])
+    }
+  }
 }

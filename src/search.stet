@@ -19,11 +19,20 @@ import ./states { Cheapest, Prospects, State, States, Trail, are_among, rises, s
 import ./sums { Sums }
 
 // `price` is the first upgrade that didn't fit, and `spare` the liters that the greedy picks left.
-pub fn improve(rows: [Row], hours: HourSet, price: Move, spare: Int, edit picks: List<Picks>) {
+// `should_stop` is told how many states each step visits. Returns false if it stopped the search.
+pub fn improve(
+  rows: [Row],
+  hours: HourSet,
+  price: Move,
+  spare: Int,
+  edit picks: List<Picks>,
+  should_stop: fn(Int) -> Bool,
+) -> Bool {
   proved require picks.size == rows.size and spare >= 0
   claim picks.size == rows.size and spent(rows, picks) <= spent(rows, old picks) + spare
 
-  moves = best_moves(Candidates(rows, picks, hours, price), price, spare)
+  moves =
+    best_moves(Candidates(rows, picks, hours, price), price, spare, should_stop) else return false
   for at, move in moves {
     invariant picks.size == rows.size
     invariant spent(rows, picks) == spent(rows, old picks) + moves[..at].sum(each => each.liters)
@@ -31,6 +40,8 @@ pub fn improve(rows: [Row], hours: HourSet, price: Move, spare: Int, edit picks:
 
     knapsack.make(rows, move, edit picks)
   }
+
+  true
 }
 
 // No group moves twice, so the moves' liters add up to what they'd really use.
@@ -40,17 +51,23 @@ spec fn can_afford(moves: [Move], spare: Int) -> Bool {
   }
 }
 
-fn best_moves(take queue: Candidates, price: Move, spare: Int) -> List<Move> {
+fn best_moves(
+  take queue: Candidates,
+  price: Move,
+  spare: Int,
+  should_stop: fn(Int) -> Bool,
+) -> List<Move>? {
   proved require spare >= 0
-  claim can_afford(result, spare)
-  claim every move in result { is_move_from(queue.rows, queue.picks, move) }
+  claim if result is some(moves) {
+    can_afford(moves, spare) and every move in moves { is_move_from(queue.rows, queue.picks, move) }
+  }
 
   var least_loss = regret(price, spare, 0)
   var limit = min(regret(price, price.liters, 0) / 256 + 1, least_loss)
   var search = Search { price, spare }
   loop {
     queue.list_up_to(limit)
-    search.run(queue.listed, limit)
+    if not search.run(queue.listed, limit, should_stop) { return none }
     if search.loss() <= limit { return search.best_moves() }
 
     // An answer beyond the limit may not be the first of its equals, so it has to be found again.
@@ -103,8 +120,13 @@ type Search {
 
 fn Search.loss(self) -> i128 { regret(@price, @spare, @best.relief) }
 
-// Finds the best answer, unless its loss is above the limit.
-fn Search.run(edit self, candidates: [Candidate], limit: i128) {
+// Finds the best answer, unless its loss is above the limit. Returns false if it was stopped.
+fn Search.run(
+  edit self,
+  candidates: [Candidate],
+  limit: i128,
+  should_stop: fn(Int) -> Bool,
+) -> Bool {
   proved require is_grouped(candidates) and @spare >= 0
   claim @is_sound() and come_from(@steps, candidates)
 
@@ -121,7 +143,8 @@ fn Search.run(edit self, candidates: [Candidate], limit: i128) {
     invariant @is_sound() and @has_sound_lists(at) and is_first_for_group(@steps, at, at)
 
     @drop_hopeless(at)
-    if @near.size == 0 or @far.size == 0 { return }
+    if @near.size == 0 or @far.size == 0 { return true }
+    if should_stop(@near.size + @far.size) { return false }
 
     proof lists_swap(@steps, @links, @free_steps(), at, @near.items(), @far.items())
     if @sums is none and @near.size > @far.size { swap(edit @near, edit @far) }
@@ -143,6 +166,8 @@ fn Search.run(edit self, candidates: [Candidate], limit: i128) {
     // Divisors only repay their cost once the lists have some length.
     if not @has_used_divisors and @near.size + @far.size > 64 { @use_divisors() }
   }
+
+  true
 }
 
 fn Search.list_steps(edit self, candidates: [Candidate], limit: i128) {
@@ -366,8 +391,10 @@ fn Search.best_pair(self) -> Answer? {
   var found: Answer? = none, relief = @best.relief
   (moved, far, spare) = (@moved.items(), @far.items(), @spare)
   if @sums is some(sums) {
+    // Each state has less room than the last, so a long gap in the totals is only crossed once.
+    var units = sums.highest
     for state in moved {
-      units = sums.at_most((spare - state.liters).floor_div(@unit.liters)) else break
+      units = sums.at_most(min(units, (spare - state.liters).floor_div(@unit.liters))) else break
       if state.relief + units * @unit.relief >= relief {
         relief = state.relief + units * @unit.relief
         liters = state.liters + units * @unit.liters

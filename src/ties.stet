@@ -9,13 +9,15 @@ import ./knapsack { Greedy, Move, Picks, Row }
 
 // `urgent` has the urgent part of each row, and `greedy` is its greedy pass. `found` gives its most
 // relief for the least water. Any picks that give as much are matched by topping up one of these.
+// Returns none if it would take more than `effort`.
 pub fn rivals(
   rows: [Row],
   urgent: [Row],
   hours: HourSet,
   greedy: Greedy,
   found: [Picks],
-) -> List<List<Picks>> {
+  effort: Int,
+) -> List<List<Picks>>? {
   (start, end) = (knapsack.totals(urgent, greedy.picks), knapsack.totals(urgent, found))
   added = Int(end.relief - start.relief)
   goal = Goal {
@@ -26,7 +28,8 @@ pub fn rivals(
   }
 
   steps = affordable_steps(rows, urgent, hours, greedy.picks, goal)
-  ways = frontier.find(steps, goal)
+  var effort_left = effort
+  ways = try frontier.find(steps, goal, edit effort_left)
   ways.states.filter(state => state.urgent == added).map(state => ways.picks(state, greedy.picks))
 }
 

@@ -4,11 +4,11 @@
 // The usual search finds the most urgent relief that there can be. It's then run with that relief
 // weighted as heavily as a Gain allows, which is nearly always enough to get as much again. If not,
 // ties.stet finds the ways to get it. Each is topped up with the water that it leaves, and the best
-// one wins.
+// one wins. If that's slow because a few rows are far larger than the rest, large.stet takes over.
 import time
 import ./hours { HourSet, hours_per_day }
 import ./knapsack { Gain, Greedy, Pick, Picks, Row, row_liters, spent }
-import ./search
+import ./large
 import ./ties
 
 // How much of each group's gain is urgent. An option's gain beyond that is ordinary.
@@ -52,11 +52,7 @@ pub fn solve(
     return (top_up(rows, hours, at_most_enough(rows, urgencies, highest), allowance), need)
   }
 
-  var greedy = Greedy(urgent, need, allowance)
-  greedy.picks = at_most_enough(rows, urgencies, greedy.picks)
-  var found = copy greedy.picks
-  search.improve(urgent, hours, greedy.price, greedy.spare, edit found)
-  found = at_most_enough(rows, urgencies, found)
+  found = at_most_enough(rows, urgencies, knapsack.solve(urgent, hours, allowance))
 
   // Whatever the weight, picks that have the most urgent relief were ranked by the rest.
   heavier = weighted(rows, urgent)
@@ -69,14 +65,39 @@ pub fn solve(
     return (proposed, need)
   }
 
+  var greedy = Greedy(urgent, need, allowance), effort = knapsack.usual_effort
+  greedy.picks = at_most_enough(rows, urgencies, greedy.picks)
+  loop {
+    if ties.rivals(rows, urgent, hours, greedy, found, effort) is some(rivals) {
+      return (best_topped_up(rows, hours, found, rivals, allowance), need)
+    }
+
+    split = large.solve(rows, urgent, greedy, allowance, effort, (small, liters, edit _effort) => {
+      solve(small, urgencies, hours, liters).0
+    })
+
+    if split is some(picks) { return (picks, need) }
+    effort *= 4
+  }
+}
+
+fn best_topped_up(
+  rows: [Row],
+  hours: HourSet,
+  found: [Picks],
+  rivals: [List<Picks>],
+  allowance: Int,
+) -> List<Picks> {
+  claim result.size == rows.size and spent(rows, result) <= allowance
+
   var best = top_up(rows, hours, found, allowance)
-  for rival in ties.rivals(rows, urgent, hours, greedy, found) {
+  for rival in rivals {
     picks = top_up(rows, hours, rival, allowance)
     (ours, theirs) = (knapsack.totals(rows, best), knapsack.totals(rows, picks))
     if (theirs.relief, -theirs.liters) > (ours.relief, -ours.liters) { best = picks }
   }
 
-  (best, need)
+  best
 }
 
 // The same groups with only their urgent gain, and without the options that add none.

@@ -8,8 +8,10 @@ type Score = (Int, Int)
 
 fn Group.score(self, gain: Int) -> Score { (@weight * min(gain, @urgency), @weight * gain) }
 
-// Gives each group a row of its own, and returns the liters and gain that it gets, and the need.
-fn solve_groups(groups: [Group], allowance: Int) -> (List<(Int, Int)>, Int) {
+const one_hour = HourSet { bits: 1 << 5 }
+
+// Gives each group a row of its own.
+fn rows_for(groups: [Group]) -> (List<Row>, List<Urgency>) {
   var rows = List<Row>(), urgencies = List<Urgency>()
   for group in groups {
     (low, high) = (group.paid.first() else (0, 0), group.paid.last() else (0, 0))
@@ -21,7 +23,13 @@ fn solve_groups(groups: [Group], allowance: Int) -> (List<(Int, Int)>, Int) {
     urgencies.push(urgency)
   }
 
-  (picks, need) = solve(rows, urgencies, HourSet { bits: 1 << 5 }, allowance)
+  (rows, urgencies)
+}
+
+// Returns the liters and gain that each group gets, and the need.
+fn solve_groups(groups: [Group], allowance: Int) -> (List<(Int, Int)>, Int) {
+  (rows, urgencies) = rows_for(groups)
+  (picks, need) = solve(rows, urgencies, one_hour, allowance)
   chosen = List.filled_by(rows.size, at => {
     (Int(rows[at].liters(5, picks[at][5])), Int(rows[at].gain(5, picks[at][5])))
   })
@@ -138,6 +146,38 @@ test "many small problems are solved exactly" {
     groups = List.filled_by(rng.between(2, 7), _ => random_group(edit rng, pattern))
     expect_best_picks(edit rng, groups)
     expect_best_picks(edit rng, magnified(groups))
+  }
+}
+
+test "fixing the large rows' picks first settles ties as well" (seed: u64, pattern: Pattern) {
+  var rng = random.new(seed)
+  var groups: List<Group> = [
+    Group { weight: 1, urgency: 5, paid: [(1, 7)] },
+    Group { weight: 70, urgency: 5, paid: [(70, 7)] },
+  ]
+
+  for at in 0..rng.between(1, 30) {
+    (group, times) = (random_group(edit rng, pattern), if at % 5 == 0 { 70 } else { 1 })
+    paid = group.paid.map(((liters, gain)) => (times * liters, gain))
+    groups.push(Group { ..group, weight: times * group.weight, paid })
+  }
+
+  (rows, urgencies) = rows_for(groups)
+  urgent = List.filled_by(rows.size, at => urgent_part(rows[at], urgencies[at]))
+  need = knapsack.most_liters(urgent)
+  best = best_scores(groups, need)
+  for _ in 0..8 {
+    allowance = rng.below(need)
+    var greedy = Greedy(urgent, need, allowance)
+    greedy.picks = at_most_enough(rows, urgencies, greedy.picks)
+    found = large.solve(rows, urgent, greedy, allowance, 1 << 40, (small, liters, edit _effort) => {
+      solve(small, urgencies, one_hour, liters).0
+    })
+
+    picks = found else panic("some rows stand out")
+    whole = knapsack.totals(rows, picks)
+    expect (Int(knapsack.totals(urgent, picks).relief), Int(whole.relief)) == best[allowance]
+    expect whole.liters == best.find(best[allowance])
   }
 }
 
