@@ -74,3 +74,19 @@ for seed in 1 2 3 4 5 6 7 8 9 10 11 12; do
   schedule "$(awk -F , '{ cows += $2 } END { print 90 * cows }' barns.csv)" "$index" 68 80
 done
 expect_figures '4063609436 185690'
+
+# Takes the temperature and humidity of every hour in a week.
+save_steady_weather() {
+  awk -v reading="$1,$2" 'BEGIN {
+    print "date,hour,temperature_c,humidity_pct"
+    for (at = 0; at < 7 * 24; at++) print "2026-07-0" 1 + int(at / 24) "," at % 24 "," reading
+  }' > weather.csv
+}
+
+name='a steady week of 40 barns'
+save_steady_weather 41 20
+awk 'BEGIN { for (i = 1; i <= 40; i++) print 100 + i * 137 % 800, 0.7, 5, 12 }' | save_barns
+schedule 2000000 't+0.072*rh' 25 35
+awk 'BEGIN { for (i = 1; i <= 40; i++) print 100 + i * 137 % 800, 0.4, 5, 12 }' | save_barns
+schedule 4700000 '0.8*t+rh/100*(t-14.4)+46.4' 68 78
+expect_figures '3257869381 805'
