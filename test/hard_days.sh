@@ -90,3 +90,15 @@ schedule 2000000 't+0.072*rh' 25 35
 awk 'BEGIN { for (i = 1; i <= 40; i++) print 100 + i * 137 % 800, 0.4, 5, 12 }' | save_barns
 schedule 4700000 '0.8*t+rh/100*(t-14.4)+46.4' 68 78
 expect_figures '3257869381 805'
+
+# In this weather, these formulas get nearly as much from a liter of mist as from one of soaking.
+for seed in 1 2 3 4 5 6 7 8 9 10 11 12; do
+  name="a steady week, with seed $seed"
+  awk -v seed="$seed" "$draw"' BEGIN {
+    if (seed % 4 == 0) print 3000 + draw(5000), 0.7, 5, 12
+    for (i = 20 + draw(30); i > 0; i--) print 30 + draw(800), 0.7, 5, 12
+  }' | save_barns
+  water=$(awk -F , -v seed="$seed" '{ cows += $2 } END { print (40 + 17 * seed) * cows + seed }' barns.csv)
+  schedule "$water" "t+0.0$((69 + seed % 6))*rh" 25 $((35 + seed % 3))
+done
+expect_figures '2629216825 4830'
