@@ -4,13 +4,14 @@
 // A table with a cell for each liter would be too slow, as an allowance runs to millions. So a
 // greedy pass buys the most efficient upgrades until one doesn't fit, which sets a price for water.
 // Then search.stet looks for the few changes that make better use of what's left. If that's slow,
-// large.stet gets a turn.
+// remainders.stet and large.stet get turns.
 part proofs/knapsack
 
 import time
 import ./barns { Cows, HourlyLiters }
 import ./hours { HourSet, hours_per_day }
 import ./large
+import ./remainders
 import ./search
 
 pub const max_gain = 200_000_000
@@ -125,6 +126,9 @@ fn solve_within(rows: [Row], hours: HourSet, allowance: Int, edit effort: Int) -
   if is_finished { picks } else { found }
 }
 
+// Less than this seldom buys a table of remainders that's of any use.
+const least_table_effort = 300_000
+
 // Gives picks that are as good as the search's, or none.
 fn shortcut(
   rows: [Row],
@@ -134,6 +138,11 @@ fn shortcut(
   effort: Int,
 ) -> List<Picks>? {
   claim if result is some(picks) { picks.size == rows.size and spent(rows, picks) <= allowance }
+
+  if effort >= least_table_effort
+      and remainders.solve(rows, hours, start, allowance, effort) is some(picks) {
+    return picks
+  }
 
   large.solve(rows, rows, start, allowance, effort, (small, liters, edit effort_left) => {
     solve_within(small, hours, liters, edit effort_left)

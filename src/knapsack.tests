@@ -198,6 +198,13 @@ fn expect_best_totals(rows: [Row], picks: [Picks], most: [Int]) {
   expect Int(relief) == most.last() and liters == most.find(Int(relief))
 }
 
+fn large_first(rows: [Row], allowance: Int, effort: Int) -> List<Picks>? {
+  start = Greedy(rows, most_liters(rows), allowance)
+  large.solve(rows, rows, start, allowance, effort, (small, liters, edit effort_left) => {
+    solve_within(small, three_hours, liters, edit effort_left)
+  })
+}
+
 test "large rows' picks are fixed first with no loss, or not at all" (seed: u64, pattern: Pattern) {
   var rng = random.new(seed), groups = List<List<Option>>()
   for times in [1, 130] + List.filled_by(rng.below(7), _ => [1, 1, 1, 9, 130][rng.below(5)]) {
@@ -216,11 +223,66 @@ test "large rows' picks are fixed first with no loss, or not at all" (seed: u64,
   most = relief_by_allowance(groups, wanted)
   for _ in 0..8 {
     allowance = rng.below(wanted)
-    start = Greedy(rows, wanted, allowance)
-    picks = shortcut(rows, three_hours, start, allowance, 1 << 40) else panic("some rows stand out")
+    picks = large_first(rows, allowance, 1 << 40) else panic("some rows stand out")
     expect_best_totals(rows, picks, most[..allowance + 1])
-    if shortcut(rows, three_hours, start, allowance, rng.below(2000)) is some(hurried) {
+    if large_first(rows, allowance, rng.below(2000)) is some(hurried) {
       expect_best_totals(rows, hurried, most[..allowance + 1])
     }
   }
+}
+
+fn by_remainders(rows: [Row], allowance: Int, effort: Int) -> List<Picks>? {
+  remainders.solve(rows, three_hours, Greedy(rows, most_liters(rows), allowance), allowance, effort)
+}
+
+test "a table of remainders gives the best picks or none, whatever its size" (
+  seed: u64,
+  pattern: Pattern,
+) {
+  var rng = random.new(seed)
+  groups =
+    [group_of([(6, 30)])] + List.filled_by(rng.below(40), _ => random_group(edit rng, pattern, 2))
+  rows = rows_for(groups, three_hours)
+  wanted = most_liters(rows)
+  most = relief_by_allowance(groups, wanted)
+  for _ in 0..5 {
+    allowance = rng.below(wanted)
+    for doublings in 0..10 {
+      if by_remainders(rows, allowance, rng.below(4 << doublings)) is some(picks) {
+        expect_best_totals(rows, picks, most[..allowance + 1])
+      }
+    }
+
+    whole =
+      by_remainders(rows, allowance, wanted * groups.size) else panic("no totals share a cell")
+    expect_best_totals(rows, whole, most[..allowance + 1])
+  }
+}
+
+// Soaking alone leaves up to 11 liters unused, and misting is nearly as efficient.
+test "a small table of remainders settles a steady day" {
+  groups = List.filled_by(90, at => {
+    cows = 10 + at / 3 * 7 % 40
+    group_of([(5 * cows, 326 * cows), (12 * cows, 785 * cows)])
+  })
+
+  (rows, most) = (rows_for(groups, three_hours), relief_by_allowance(groups, 15_012))
+  for allowance in 15_000..15_012 {
+    picks = by_remainders(rows, allowance, 60_000) else panic("some 1,300 cells are enough")
+    expect_best_totals(rows, picks, most[..allowance + 1])
+  }
+}
+
+test "the largest figures don't overflow either shortcut" (seed: u64) {
+  var rng = random.new(seed)
+  groups = List.filled_by(9, at => {
+    liters = (if at < 3 { 1_000_000 } else { 400_000 }) - rng.below(40)
+    group_of([(liters, 200 * liters - rng.below(3))])
+  })
+
+  rows = rows_for(groups, three_hours).map(row => Row { ..row, weight: 100_000 })
+  allowance = rng.below(most_liters(rows))
+  best = totals(rows, solve(rows, three_hours, allowance))
+  expect large_first(rows, allowance, 1 << 40).map(picks => totals(rows, picks)) == best
+  if by_remainders(rows, allowance, 1_000_000) is some(picks) { expect totals(rows, picks) == best }
 }
