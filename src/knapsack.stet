@@ -100,7 +100,7 @@ pub fn solve(rows: [Row], hours: HourSet, allowance: Int) -> List<Picks> {
 pub const usual_effort = 20_000
 
 // Takes what it uses from `effort`, and returns none if that runs out.
-fn solve_within(rows: [Row], hours: HourSet, allowance: Int, edit effort: Int) -> List<Picks>? {
+pub fn solve_within(rows: [Row], hours: HourSet, allowance: Int, edit effort: Int) -> List<Picks>? {
   require allowance >= 0
   claim if result is some(picks) { picks.size == rows.size and spent(rows, picks) <= allowance }
 
@@ -110,6 +110,8 @@ fn solve_within(rows: [Row], hours: HourSet, allowance: Int, edit effort: Int) -
   start = Greedy(rows, wanted, allowance)
   var picks = copy start.picks, found: List<Picks>? = none, searched = 0, next_turn = usual_effort
   is_finished = search.improve(rows, hours, start.price, start.spare, edit picks, visits => {
+    invariant if found is some(best) { best.size == rows.size and spent(rows, best) <= allowance }
+
     searched += visits
     effort -= visits
 
@@ -144,9 +146,7 @@ fn shortcut(
     return picks
   }
 
-  large.solve(rows, rows, start, allowance, effort, (small, liters, edit effort_left) => {
-    solve_within(small, hours, liters, edit effort_left)
-  })
+  large.solve(rows, none, rows, hours, start, allowance, effort)
 }
 
 // `price` is the first upgrade that didn't fit, and `spare` the liters that the picks left.

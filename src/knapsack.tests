@@ -200,9 +200,7 @@ fn expect_best_totals(rows: [Row], picks: [Picks], most: [Int]) {
 
 fn large_first(rows: [Row], allowance: Int, effort: Int) -> List<Picks>? {
   start = Greedy(rows, most_liters(rows), allowance)
-  large.solve(rows, rows, start, allowance, effort, (small, liters, edit effort_left) => {
-    solve_within(small, three_hours, liters, edit effort_left)
-  })
+  large.solve(rows, none, rows, three_hours, start, allowance, effort)
 }
 
 test "large rows' picks are fixed first with no loss, or not at all" (seed: u64, pattern: Pattern) {

@@ -6,38 +6,40 @@
 // to fix them come close to the best.
 import ./candidates { regret }
 import ./frontier { Goal, Step }
-import ./hours { hours_per_day }
+import ./hours { HourSet, hours_per_day }
 import ./knapsack { Greedy, Picks, Row, row_liters, spent, totals }
+import ./urgent { Urgency }
 
 // The effort of a greedy pass for each row, and that of an easy search.
 const greedy_effort = 20
 const search_effort = 200
 
-// Returns none if no rows stand out, or once it has used a few times `effort`. `urgent` has the
-// part of each row that comes first, which may be all of it, and `greedy` is its greedy pass.
-// `solve_small` takes the rows with the large ones blank, an allowance and the effort that's left.
+// Does as well as `urgent.solve`, or as `knapsack.solve` if there are no urgencies. `leading` has
+// the rows' urgent parts, or else the whole rows, and `greedy` is its greedy pass. Returns none if
+// no rows stand out, or once it has used a few times `effort`.
 pub fn solve(
   rows: [Row],
-  urgent: [Row],
+  urgencies: [Urgency]?,
+  leading: [Row],
+  hours: HourSet,
   greedy: Greedy,
   allowance: Int,
   effort: Int,
-  solve_small: fn([Row], Int, edit Int) -> List<Picks>?,
 ) -> List<Picks>? {
-  require urgent.size == rows.size
+  require leading.size == rows.size
   claim if result is some(picks) { picks.size == rows.size and spent(rows, picks) <= allowance }
 
   (is_large, jump) = try find_large(rows)
-  (all, first) = (Split(rows, is_large), Split(urgent, is_large))
+  (all, first) = (Split(rows, is_large), Split(leading, is_large))
 
   // The more they stand out, the likelier this is to repay its effort.
   var effort_left = effort * min(jump, 32) / 4
 
   // A first answer limits the regret that a better one can have.
-  var best = try all.complete(greedy.picks, allowance, edit effort_left, solve_small)
-  var best_rank = rank(rows, urgent, best)
+  var best = try all.complete(greedy.picks, urgencies, hours, allowance, edit effort_left)
+  var best_rank = rank(rows, leading, best)
   fixed = totals(first.large, greedy.picks)
-  added = Int(best_rank.0 - totals(urgent, greedy.picks).relief)
+  added = Int(best_rank.0 - totals(leading, greedy.picks).relief)
   goal = Goal {
     price: greedy.price,
     min_liters: -fixed.liters,
@@ -66,18 +68,23 @@ pub fn solve(
     effort_left -= rows.size * search_effort
     if effort_left < 0 { return none }
 
-    picks =
-      try all.complete(ways.picks(state, greedy.picks), allowance, edit effort_left, solve_small)
-    ranked = rank(rows, urgent, picks)
+    picks = try all.complete(
+      ways.picks(state, greedy.picks),
+      urgencies,
+      hours,
+      allowance,
+      edit effort_left,
+    )
+    ranked = rank(rows, leading, picks)
     if ranked > best_rank { (best, best_rank) = (picks, ranked) }
   }
 
   best
 }
 
-fn rank(rows: [Row], urgent: [Row], picks: [Picks]) -> (i128, i128, Int) {
+fn rank(rows: [Row], leading: [Row], picks: [Picks]) -> (i128, i128, Int) {
   whole = totals(rows, picks)
-  (totals(urgent, picks).relief, whole.relief, -whole.liters)
+  (totals(leading, picks).relief, whole.relief, -whole.liters)
 }
 
 // No picks within the allowance give more than this.
@@ -106,11 +113,20 @@ fn find_large(rows: [Row]) -> (List<Bool>, Int)? {
 }
 
 // Each row is in one of these lists, and has a blank row in its place in the other.
-type Split { is_large: [Bool], large: List<Row>, small: List<Row> }
+type Split { rows: [Row], is_large: [Bool], large: List<Row>, small: List<Row> }
+  claim @large.size == @small.size == @is_large.size == @rows.size
+  claim every at, row in @rows {
+    (@large[at], @small[at]) == if @is_large[at] { (row, blank) } else { (blank, row) }
+  }
+
+const blank = Row { weight: 0 }
 
 fn Split.new(rows: [Row], is_large: [Bool]) -> Split {
-  blank = Row { weight: 0 }
+  require is_large.size == rows.size
+  claim result.rows == rows
+
   Split {
+    rows,
     is_large,
     large: List.filled_by(rows.size, at => if is_large[at] { rows[at] } else { blank }),
     small: List.filled_by(rows.size, at => if is_large[at] { blank } else { rows[at] }),
@@ -121,10 +137,36 @@ fn Split.new(rows: [Row], is_large: [Bool]) -> Split {
 fn Split.complete(
   self,
   picks: [Picks],
+  urgencies: [Urgency]?,
+  hours: HourSet,
   allowance: Int,
   edit effort: Int,
-  solve_small: fn([Row], Int, edit Int) -> List<Picks>?,
 ) -> List<Picks>? {
-  rest = try solve_small(@small, allowance - totals(@large, picks).liters, edit effort)
-  List.filled_by(picks.size, at => if @is_large[at] { picks[at] } else { rest[at] })
+  require picks.size == @rows.size
+  claim if result is some(all) { all.size == @rows.size and spent(@rows, all) <= allowance }
+
+  left = allowance - totals(@large, picks).liters
+  rest = if urgencies is some(each) {
+    urgent.solve(@small, each, hours, left).0
+  } else {
+    try knapsack.solve_within(@small, hours, left, edit effort)
+  }
+
+  joined = List.filled_by(picks.size, at => if @is_large[at] { picks[at] } else { rest[at] })
+  proof liters_add_up(self, picks, rest, joined)
+  joined
+}
+
+proof fn liters_add_up(split: Split, fixed: [Picks], rest: [Picks], joined: [Picks]) {
+  require fixed.size == rest.size == joined.size == split.rows.size
+  require every at, each in joined {
+    each == if split.is_large[at] { fixed[at] } else { rest[at] }
+  }
+
+  claim spent(split.rows, joined) == spent(split.large, fixed) + spent(split.small, rest)
+
+  prove every at, row in split.rows {
+    row_liters(row, joined[at])
+      == row_liters(split.large[at], fixed[at]) + row_liters(split.small[at], rest[at])
+  }
 }

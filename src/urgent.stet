@@ -72,10 +72,7 @@ pub fn solve(
       return (best_topped_up(rows, hours, found, rivals, allowance), need)
     }
 
-    split = large.solve(rows, urgent, greedy, allowance, effort, (small, liters, edit _effort) => {
-      solve(small, urgencies, hours, liters).0
-    })
-
+    split = large.solve(rows, urgencies, urgent, hours, greedy, allowance, effort)
     if split is some(picks) { return (picks, need) }
     effort *= 4
   }

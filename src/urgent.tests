@@ -170,10 +170,7 @@ test "fixing the large rows' picks first settles ties as well" (seed: u64, patte
     allowance = rng.below(need)
     var greedy = Greedy(urgent, need, allowance)
     greedy.picks = at_most_enough(rows, urgencies, greedy.picks)
-    found = large.solve(rows, urgent, greedy, allowance, 1 << 40, (small, liters, edit _effort) => {
-      solve(small, urgencies, one_hour, liters).0
-    })
-
+    found = large.solve(rows, urgencies, urgent, one_hour, greedy, allowance, 1 << 40)
     picks = found else panic("some rows stand out")
     whole = knapsack.totals(rows, picks)
     expect (Int(knapsack.totals(urgent, picks).relief), Int(whole.relief)) == best[allowance]
