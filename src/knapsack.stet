@@ -128,8 +128,8 @@ pub fn solve_within(rows: [Row], hours: HourSet, allowance: Int, edit effort: In
   if is_finished { picks } else { found }
 }
 
-// Less than this seldom buys a table of remainders that's of any use.
-const least_table_effort = 300_000
+// Less than this for each group seldom buys a table of remainders that repays listing the moves.
+const least_table_effort = 300
 
 // Gives picks that are as good as the search's, or none.
 fn shortcut(
@@ -141,7 +141,7 @@ fn shortcut(
 ) -> List<Picks>? {
   claim if result is some(picks) { picks.size == rows.size and spent(rows, picks) <= allowance }
 
-  if effort >= least_table_effort
+  if effort >= least_table_effort * rows.size * hours.count()
       and remainders.solve(rows, hours, start, allowance, effort) is some(picks) {
     return picks
   }
