@@ -34,10 +34,13 @@ save_varied_weather() {
 
 # Takes the water, formula, comfort and danger. Adds what all the best schedules have in common to
 # `figures`: each day's water and heat load, and with --danger-first its need and danger load.
+# Another number of cores has to choose the same one.
 schedule() {
   for option in '' --danger-first; do
     timeout 10 "$PROGRAM" barns.csv weather.csv --water "$1" --stress "$2" --comfort "$3" \
       --danger "$4" $option > schedule || { echo "$name $option: failed or too slow"; exit 1; }
+    STET_CORES=3 "$PROGRAM" barns.csv weather.csv --water "$1" --stress "$2" --comfort "$3" \
+      --danger "$4" $option | cmp - schedule
     tr -d ,. < schedule | awk -v comfort="$3" -v danger="$4" -v option="$option" '
       NR == FNR { split($0, fields, ","); cows[fields[1]] = fields[2]; next }
       / liters$/ { liters = $2; heat = peril = 0 }
