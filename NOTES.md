@@ -22,7 +22,7 @@
 - Water is the only cost, so "cheaper" means fewer liters, and fans always run. "Cools at least as well" means a stress figure that's no higher.
 - Each barn-hour's water is rounded up to a whole liter.
 - Stress is rounded to hundredths before anything is compared, so a formula with a very small scale should be multiplied up.
-- Among schedules that relieve as much with as little water, the choice is fixed by the input, and doesn't depend on the number of cores.
+- Among schedules that relieve as much with as little water, the choice is fixed by the input, and doesn't depend on the number of cores or their speed.
 - If no day of a season needs any water for cooling, its last line names the first day.
 - Only a date with weather has to have enough for drinking, so `--water` may be less if every such date has its own allowance. The refusal names the earliest that hasn't enough.
 - Water that a day doesn't use isn't carried over.

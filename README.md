@@ -97,9 +97,19 @@ The model and the formula run in SIMD loops, with a lane for each hour and mode 
 On four cores, ten years of 40 barns take about 0.1 seconds and 10 MB, and most of that time is the kernel writing the 190 MB schedule. `python3 bench/load.py tmp/dairy` times it. With `--danger-first`, which that script also takes, they need 0.1 to 0.2 seconds. These cost more:
 - A weather file is quickest if it has just the four columns in the order above, dates in order, and no spaces, quotes or blank lines.
 - A formula that might have no value in range, or that uses `exp`, `ln` or a power other than 2, is first tried on every day.
-- The search for the best schedule is exact, so it slows down when many choices nearly tie. That happens when many barns have the same equipment for each cow, and is worse with steady weather or a formula that's multiplied up. A year of 100 such barns takes a few seconds. With 300 barns, or 40 of several thousand cows each, one week can take a minute or more on one core, and up to 500 MB.
-- With `--danger-first`, a day that's short of its need is searched twice, and a few such days need a third, slower search to settle their ties. Ten years of 40 barns with many ties took up to 2.5 seconds in varied weather. If one hard day repeats throughout, they can take 10 to 40 seconds, and up to 25 without the option.
-- With or without the option, the search is slow if one barn uses far more water than the others. With 20,000 cows beside 39 barns of a few hundred, a year takes nearly 2 seconds.
+- With `--danger-first`, a day that's short of its need is searched twice, and a few such days need a third search to settle their ties.
+
+The search for the best schedule is exact and has no limit on its time. It slows down when a few barns use far more water than the rest, or when many choices nearly tie. Ties come from barns that have the same equipment for each cow, above all in steady weather. These times are on four cores, for farms of that kind:
+
+| Farm | Weather | Seconds | With `--danger-first` |
+|-|-|-:|-:|
+| 8,000 cows beside 30 pens | ten varied years | 0.2 | 0.3 |
+| 20,000 cows beside 39 barns of a few hundred | ten varied years | 0.3 | 0.3 |
+| 40 barns whose misting and soaking nearly tie | a steady week | 0.05 | 0.1 |
+| The same | ten steady years | 5 | 11 |
+| 300 such barns, or 40 of several thousand cows | a steady week | 0.2 | 0.4 |
+
+Other allowances took up to 15 times as long for the 40 barns' steady week, and ten years of several large barns beside pens took up to 4 seconds. Of about 14,000 random farms that were made to be hard, a few took 1 to 3 seconds for one day, and up to 300 MB. Those had steady weather with herds of very different sizes, or a formula with a cap, such as `min(…, 80)`.
 
 ## What's proved and what's tested
 The proofs start from inputs that have already been read. Reading the options, the files and the formula's text is only tested, and so is giving each day its own weather, allowance and options.
@@ -136,7 +146,7 @@ The proofs start from inputs that have already been read. Reading the options, t
 
 **Only tested:**
 - Stress figures are within **0.005001** of a plain version's, from the files to the printed figure, with random formulas, barns and weather. Of that, 0.005 is rounding to hundredths. Temperature and humidity are within 0.00000001 for any input, so the rest allows for a formula that magnifies their error up to 100 times. A steeper formula can be further off, in proportion.
-- No other schedule leaves less heat load, or as little with less water. This is compared with brute force, and with a textbook method for whole days of several barns. Among equally good schedules, it picks the one that a plain version does.
+- No other schedule leaves less heat load, or as little with less water. This is compared with brute force, and with a textbook method for whole days of several barns. Among equally good schedules, it picks the one that a plain version does, unless the day is hard to search.
 - With `--danger-first`, no other schedule leaves less danger load, or as little with less heat load or water. This is compared with a textbook method and a plain version.
 - The drinking water is `--drink` times the cows, and a day's table is the one for an allowance that's smaller by that much.
 - Each mode is given its own figures from the model, the temperature and humidity in a row are the model's, and its water is rounded up by less than a liter.
