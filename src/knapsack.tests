@@ -17,10 +17,21 @@ fn rows_for(groups: [List<Option>], hours: HourSet) -> List<Row> {
   rows
 }
 
-// Returns a position in each group.
+fn solve_without_shortcuts(rows: [Row], hours: HourSet, allowance: Int) -> List<Picks> {
+  wanted = most_liters(rows)
+  if wanted <= allowance { return solve(rows, hours, allowance) }
+
+  var start = Greedy(rows, wanted, allowance)
+  expect search.improve(rows, hours, start.price, start.spare, edit start.picks, _ => false)
+  start.picks
+}
+
+// Returns the search's position in each group. A shortcut may pick others that are just as good.
 fn solve_in_rows(groups: [List<Option>], hours: HourSet, allowance: Int) -> List<Size> {
   listed = hours.list()
-  picks = solve(rows_for(groups, hours), hours, allowance)
+  rows = rows_for(groups, hours)
+  picks = solve_without_shortcuts(rows, hours, allowance)
+  expect totals(rows, solve(rows, hours, allowance)) == totals(rows, picks)
   List.filled_by(groups.size, at => {
     min(Int(picks[at / listed.size][listed[at % listed.size]]), groups[at].size - 1)
   })
