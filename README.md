@@ -48,6 +48,8 @@ It exits with 0 once it has printed a schedule, even one with dangerous hours, w
 
 Two limits catch a wrong unit that would make a dangerous day look safe. A weather file is refused if **no humidity in it is above 1**, as when 48% is given as 0.48. A barn, even an empty one, is refused if its airflow divided by its width and height is **over 20 m/s**, as when fans are rated in cubic feet a minute. **A wrong unit within those limits can't be noticed.**
 
+A file with no final line break is read as whole, so **a file that's cut off inside its last number can't be noticed**.
+
 One file of allowances can serve a whole season. If any of its dates have no weather, the run goes on, after one line on standard error such as these:
 
     dairy: no weather for the allowance of 2025-07-14
@@ -62,7 +64,7 @@ If the cows drink from the supply that cools them, give the whole allowance and 
 
 With `--danger-first` as well, each need includes the drinking water, so it's the one figure to ask for. A day with no danger that water would relieve needs just its drinking water.
 
-**If any day with weather is allowed less than the cows drink, the run is refused** as bad input. The message names the earliest such day:
+**If any day with weather is allowed less than the cows drink, the run is refused** as bad input. So `--water` may only be less if every such day has an allowance of its own. The message names the earliest day that hasn't enough:
 
     dairy: --drink: the cows drink 74,000 liters a day, but the allowance for 2026-07-14 is 70,000
 
