@@ -2,27 +2,15 @@
 import random
 import time
 import server/scenarios { CommandResult, run_command, write_file }
+import ./end_to_end/helpers/farms { Farm, any_farm }
+import ./end_to_end/helpers/inputs {
+  all_hours, barns_file, example, example_rows, limits, north, old_shed, south, usual, weather_file,
+  write_rows,
+}
 import ./climate { Mode }
 import ./plain
 import ./plain_formula { Estimate, Tree }
 import ./samples
-import ./weather { Day }
-
-const barns_file = """
-  name,cows,width_m,height_m,fan_m3_per_s,mist_l_per_h,soak_l_per_h
-  North,400,30,4.5,280,6000,4000
-  """
-
-// A dry afternoon, a humid night and a cool morning.
-const weather_file = """
-  date,hour,temperature_c,humidity_pct
-  2026-07-14,15,43,10
-  2026-07-14,23,30,85
-  2026-07-15,5,15,40
-  """
-
-const limits = "--comfort 25 --danger 35"
-const usual = "barns weather --stress t+rh/10-wind {limits}"
 
 fn with_tool(scene: fn()) {
   files = [("barns", barns_file.bytes), ("weather", weather_file.bytes)]
@@ -98,24 +86,6 @@ test "an empty barn isn't in danger" with scenarios {
     expect run_command("{usual} --water 50000") == CommandResult { stdout }
   })
 }
-
-// These are from README.md's example.
-const north = "North,400,30,4.5,280,6000,4000"
-const south = "South,250,24,4,140,3000,0"
-const old_shed = "Old shed,90,18,3.5,25,300,900"
-const example_weather: [u8] = embed "../example/weather.csv"
-const example = "barns weather --comfort 68 --danger 80 --stress '{samples.index_formula}'"
-
-fn example_rows(hours: [Int]) -> List<Text> {
-  hours.map(hour => "{example_weather.utf8_lossy().lines()[hour + 1]}")
-}
-
-fn write_rows(barn_rows: [Text], weather_rows: [Text]) {
-  write_file("barns", "{barns_file.lines()[0]}\n{barn_rows.join("\n")}\n")
-  write_file("weather", "{weather_file.lines()[0]}\n{weather_rows.join("\n")}\n")
-}
-
-const all_hours: List<Int> = List.filled_by(24, hour => hour)
 
 test "a day whose weather stops early isn't given an all-clear" with scenarios {
   stdout = """
@@ -212,7 +182,7 @@ test "a missing hour is named after its day's dangers, and not on a whole day" w
 
     """
   with_tool(() => {
-    next_day = example_rows(all_hours).map(row => row.replace("07-14", "07-15"))
+    next_day = example_rows(all_hours, "2026-07-15")
     write_rows([south], example_rows(all_hours.filter(hour => hour != 13)) + next_day)
     expect run_command("{example} --water 30000") == CommandResult { stdout }
   })
@@ -611,13 +581,9 @@ test "a season counts the days that are short of their own allowances" with scen
   })
 }
 
-fn example_rows_on(date: Str, hours: [Int]) -> List<Text> {
-  example_rows(hours).map(row => row.replace("2026-07-14", date))
-}
-
 test "a season whose days stop early isn't given an all-clear" with scenarios {
   with_tool(() => {
-    rows = example_rows(all_hours[..9]) + example_rows_on("2026-07-15", all_hours[..9])
+    rows = example_rows(all_hours[..9]) + example_rows(all_hours[..9], "2026-07-15")
     write_rows([north, south, old_shed], rows)
     expect run_command("{example} --water 50000 --danger-first").stdout.ends_with("""
       Short of water on 0 of 2 days. The greatest need is 1,200 liters, on 2026-07-14.
@@ -632,9 +598,9 @@ test "a season counts a day that lacks one hour, but not a date with no weather"
   with_tool(() => {
     write_rows(
       [south],
-      example_rows_on("2026-07-17", [0, 1])
+      example_rows([0, 1], "2026-07-17")
         + example_rows(all_hours)
-        + example_rows_on("2026-07-15", all_hours[..23]),
+        + example_rows(all_hours[..23], "2026-07-15"),
     )
     expect run_command("{example} --water 100000 --drink 100 --danger-first").stdout.ends_with("""
       Short of water on 0 of 3 days. The greatest need is 61,409 liters, on 2026-07-14.
@@ -642,7 +608,7 @@ test "a season counts a day that lacks one hour, but not a date with no weather"
 
       """)
 
-    write_rows([south], example_rows(all_hours) + example_rows_on("2026-07-16", all_hours))
+    write_rows([south], example_rows(all_hours) + example_rows(all_hours, "2026-07-16"))
     write_file("days", "date,liters\n2026-07-16,0\n")
     expect run_command("{example} --water 100000 --allowances days --danger-first").stdout
       .ends_with(
@@ -1092,51 +1058,6 @@ test "days that several cores work on are printed in order" with scenarios {
 // README.md states these: how far the model may be from the plain one, and what rounding adds.
 const model_error = 1e-8
 const rounding = 0.005
-
-type Farm { herd: List<Barn>, days: List<Day> }
-
-fn accepted_odd_barn(edit rng: random.Rng) -> Barn {
-  loop {
-    barn = samples.odd_barn(edit rng)
-    if barn.fan_m3_per_s <= 20.0 * barn.width_m * barn.height_m { return barn }
-  }
-}
-
-fn any_farm(edit rng: random.Rng, day_count: Size = 2) -> Farm {
-  is_odd = rng.chance(0.4)
-  herd = List.filled_by(2, at => {
-    Barn {
-      ..if is_odd { accepted_odd_barn(edit rng) } else { samples.barn(edit rng) },
-      name: "B{at}",
-    }
-  })
-
-  days = List.filled_by(day_count, at => {
-    hours = rng.sample(samples.every_hour, [1, 3, 24][rng.below(3)])
-    day = if is_odd { samples.odd_day(edit rng, hours) } else { samples.day(edit rng, hours) }
-    Day { ..day, date: time.Date { year: 2026, month: 7, day: at + 1 } }
-  })
-
-  is_accepted = days.any(day => day.humidity.any(percent => percent > 1.0))
-  if is_accepted { Farm { herd, days } } else { any_farm(edit rng, day_count) }
-}
-
-fn Farm.write_files(self) {
-  var barn_rows = "{barns_file.lines()[0]}\n", weather_rows = "{weather_file.lines()[0]}\n"
-  for barn in @herd {
-    barn_rows += "{barn.name},{barn.cows},{barn.width_m},{barn.height_m},{barn.fan_m3_per_s},"
-    barn_rows += "{barn.mist_l_per_h},{barn.soak_l_per_h}\n"
-  }
-
-  for day in @days {
-    for hour in day.hours.list() {
-      weather_rows += "{day.date},{hour},{day.temperature[hour]},{day.humidity[hour]}\n"
-    }
-  }
-
-  write_file("barns", barn_rows)
-  write_file("weather", weather_rows)
-}
 
 // What the plain versions give for one row of the schedule, under each mode.
 type PlainRow { barn: Text, hour: Int, airs: List<plain.Hour>, stresses: List<Estimate> }
