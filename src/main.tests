@@ -7,6 +7,7 @@ import ./end_to_end/helpers/inputs {
   all_hours, barns_file, example, example_rows, limits, north, old_shed, south, usual, weather_file,
   write_rows,
 }
+import ./end_to_end/helpers/printed { PrintedDay, PrintedNeed, PrintedSpell }
 import ./climate { Mode }
 import ./plain
 import ./plain_formula { Estimate, Tree }
@@ -1049,9 +1050,8 @@ test "days that several cores work on are printed in order" with scenarios {
       "weather",
       weather_file.lines()[0] + dates.reversed().map(d => "\n{d},9,40,9").join(""),
     )
-    days = run_command("{usual} --water 0").stdout.split_text("\n\n2026-")
-    expect days.map(day => "{day.trim_prefix("2026-").first_bytes(5)}")
-      == dates.map(date => "{date.text().last_bytes(5)}")
+    days = printed.days(run_command("{usual} --water 0").stdout)
+    expect days.map(day => day.date) == dates.map(date => date.text())
   })
 }
 
@@ -1070,23 +1070,20 @@ fn Farm.plain_rows(self, tree: Tree) -> List<PlainRow> {
   })))
 }
 
-fn figure(word: Str) -> F64 { word.replace(",", "").to_float() else panic("it's a number") }
-
 fn expect_plain_figures(stdout: Str, rows: [PlainRow]) {
-  printed = stdout.lines().filter(line => Mode.all.any(mode => line.contains(":00  {mode.name} ")))
-  expect printed.size == rows.size
+  table_rows = printed.days(stdout).flat_map(day => day.rows)
+  expect table_rows.size == rows.size
   for at, row in rows {
-    words = printed[at].words().list()
-    expect words[0] == row.barn and words[1] == "{row.hour.zero_pad(2)}:00"
+    shown = table_rows[at]
+    expect shown.barn == row.barn and shown.hour == row.hour
 
-    mode = Mode.from_name(words[2]) else panic("it's a mode")
-    (air, stress) = (row.airs[Int(mode)], row.stresses[Int(mode)])
-    expect air.liters - 0.001 <= figure(words[3]) < air.liters + 1.001
-    expect figure(words[4]).is_near(air.temperature, 0.05 + model_error)
-    expect figure(words[5]).is_near(air.humidity, 0.5 + model_error)
+    (air, stress) = (row.airs[Int(shown.mode)], row.stresses[Int(shown.mode)])
+    expect air.liters - 0.001 <= F64(shown.liters) < air.liters + 1.001
+    expect shown.temperature.is_near(air.temperature, 0.05 + model_error)
+    expect shown.humidity.is_near(air.humidity, 0.5 + model_error)
     if stress.error.is_finite() {
       // The last term is for reading a figure of up to a million as a float.
-      expect figure(words[6]).is_near(stress.value, rounding + stress.error + 1e-9)
+      expect shown.stress.is_near(stress.value, rounding + stress.error + 1e-9)
     }
   }
 }
@@ -1133,20 +1130,17 @@ test "most random formulas' figures are held to a tolerance of 0.005001" {
   expect tight >= 100
 }
 
-// Returns the date, barn and hour of each hour in the listed spells whose lines have these words.
-fn listed_hours(stdout: Str, words: Str) -> List<(Text, Text, Int)> {
-  var listed = List<(Text, Text, Int)>(), date = ""
-  for line in stdout.lines() {
-    if line.ends_with(" liters") { date = line.first_bytes(10) }
-    [barn, times, "peak", ..] = line.words().list() else continue
-    if not line.contains(words) { continue }
-    for hour in clock_hour(times[..2])..clock_hour(times[6..8]) { listed.push((date, barn, hour)) }
+// Returns the date, barn and hour of each hour in the spells that are wanted.
+fn listed_hours(stdout: Str, is_wanted: fn(PrintedSpell) -> Bool) -> List<(Text, Text, Int)> {
+  var listed = List<(Text, Text, Int)>()
+  for day in printed.days(stdout) {
+    for spell in day.spells.filter(is_wanted) {
+      for hour in spell.hours { listed.push((day.date, spell.barn, hour)) }
+    }
   }
 
   listed
 }
-
-fn clock_hour(digits: Str) -> Int { digits.to_int() else panic("it's an hour") }
 
 test "more water fixes just the hours that it's said to" (seed: u64) with scenarios {
   var rng = random.new(seed)
@@ -1158,16 +1152,17 @@ test "more water fixes just the hours that it's said to" (seed: u64) with scenar
     short = run_command("{command} --water {[0, rng.below(100_000)][rng.below(2)]}")
     plenty = run_command("{command} --water 999999999")
     expect short.exit_code == 0 and plenty.exit_code == 0
-    expect listed_hours(plenty.stdout, "") == listed_hours(short.stdout, "no mode cools enough")
+    expect listed_hours(plenty.stdout, _ => true)
+      == listed_hours(short.stdout, spell => spell.remedy is not :more_water)
   })
 }
 
-// Returns the barn, hours and last figure of each spell that no mode cools enough.
-fn lowest_peaks(stdout: Str) -> List<(Text, Text, Text)> {
-  stdout.lines().filter(line => line.contains("no mode cools enough")).map(line => {
-    words = line.words().list()
-    peak = if line.ends_with("enough") { words[3] } else { words[words.size - 1] }
-    ("{words[0]}", "{words[1]}", "{peak}")
+// Returns the barn, hours and lowest possible peak of each spell that no mode cools enough.
+fn lowest_peaks(stdout: Str) -> List<(Text, List<Int>, F64)> {
+  printed.days(stdout).flat_map(day => day.spells).filter_map(spell => match spell.remedy {
+    :more_water => none
+    :no_mode => some((spell.barn, spell.hours, spell.peak))
+    :lower_peak(peak) => some((spell.barn, spell.hours, peak))
   })
 }
 
@@ -1184,35 +1179,19 @@ test "more water lowers a peak to just the figure that's given" (seed: u64) with
   })
 }
 
-// Returns what follows the prefix in each of the lines that has it, without the full stop.
-fn named_after(prefix: Str, lines: [Str]) -> List<Text> {
-  lines
-    .filter(line => line.starts_with(prefix))
-    .map(line => "{line.trim_prefix(prefix).trim_suffix(".")}")
-}
-
 test "whatever a day doesn't check, it names" (seed: u64) with scenarios {
   var rng = random.new(seed)
   farm = any_farm(edit rng)
   with_tool(() => {
     farm.write_files()
     run = run_command("barns weather --stress t+rh/10 {limits} --water 30000")
-    days = run.stdout.split_text("\n\n2026-").list()
+    days = printed.days(run.stdout)
     expect run.exit_code == 0 and days.size == farm.days.size
     for day in days {
-      lines = day.lines()
-      expect named_after("Not checked: no cows in ", lines)
-        == farm.herd.filter(barn => barn.cows == 0).map(barn => "{barn.name}")
-
-      unchecked = named_after("Not checked: no weather for ", lines)
-        .flat_map(spans => spans.split_text(", ").map(span => "{span}"))
-        .flat_map(span => all_hours[clock_hour(span[..2])..clock_hour(span[6..8])])
+      expect day.empty_barns == farm.herd.filter(barn => barn.cows == 0).map(barn => "{barn.name}")
       for barn in farm.herd {
-        rows = all_hours.filter(hour => {
-          lines.any(line => line.starts_with("{barn.name}    {hour.zero_pad(2)}:00  "))
-        })
-
-        expect (rows + unchecked).sorted() == all_hours
+        with_rows = day.rows.filter(row => row.barn == barn.name).map(row => row.hour)
+        expect (with_rows + day.missing_hours).sorted() == all_hours
       }
     }
   })
@@ -1226,14 +1205,13 @@ test "a season's line is followed by a count of the days that name missing hours
   with_tool(() => {
     farm.write_files()
     run = run_command(command)
-    var date = "", partial = List<Text>(), expected = ""
+    partial = printed.days(run.stdout).filter(day => not day.missing_hours.is_empty())
+    var expected = ""
     for line in run.stdout.lines() {
-      if line.ends_with(" liters") { date = line.first_bytes(10) }
-      if line.starts_with("Not checked: no weather") { partial.push(date) }
       if not line.contains("hours are missing") { expected += "{line}\n" }
       if line.starts_with("Short of water") and partial.first() is some(first) {
         expected += "Not checked: hours are missing on {partial.size} of {farm.days.size} days, "
-        expected += "first on {first}, so more water may be needed.\n"
+        expected += "first on {first.date}, so more water may be needed.\n"
       }
     }
 
@@ -1271,11 +1249,13 @@ test "every allowance either heads a day or is counted in the warning" (seed: u6
 }
 
 // Returns each dangerous row's barn, hour and stress.
-fn dangerous_rows(stdout: Str) -> List<Text> {
-  stdout.lines().filter(line => line.ends_with("DANGER")).map(line => {
-    words = line.words().list()
-    "{words[0]} {words[1]} {words[6]}"
-  })
+fn PrintedDay.dangers(self) -> List<(Text, Int, F64)> {
+  @rows.filter(row => row.is_dangerous).map(row => (row.barn, row.hour, row.stress))
+}
+
+fn only_day(command: Str) -> PrintedDay {
+  [day] = printed.days(run_command(command).stdout) else panic("one day is printed")
+  day
 }
 
 test "a day's need does all that water can for danger, and a liter less doesn't" (seed: u64)
@@ -1286,37 +1266,29 @@ test "a day's need does all that water can for danger, and a liter less doesn't"
     "barns weather --stress t+rh/10 --comfort {danger - rng.between(1, 10)} --danger {danger}"
   with_tool(() => {
     farm.write_files()
-    least = dangerous_rows(run_command("{command} --water 999999999").stdout)
-    line = "{run_command("{command} --danger-first --water 0").stdout.lines()[1]}"
-    need = line.words().list()[2].replace(",", "").to_int() else panic("it's a number")
-    enough = run_command("{command} --danger-first --water {need}").stdout
-    expect enough.lines()[1] == "Danger needs {need.with_commas()} liters: 0 to spare."
-    expect dangerous_rows(enough) == least
+    least = only_day("{command} --water 999999999").dangers()
+    need = only_day("{command} --danger-first --water 0").need?.liters else panic("it's printed")
+    enough = only_day("{command} --danger-first --water {need}")
+    expect enough.need == PrintedNeed { liters: need, verdict: :to_spare(0) }
+    expect enough.dangers() == least
     if need > 0 {
-      short = run_command("{command} --danger-first --water {need - 1}").stdout
-      expect short.lines()[1] == "Danger needs {need.with_commas()} liters: 1 short."
-      expect dangerous_rows(short) != least
+      short = only_day("{command} --danger-first --water {need - 1}")
+      expect short.need == PrintedNeed { liters: need, verdict: :short(1) }
+      expect short.dangers() != least
     }
   })
 }
 
-fn liters_in(word: Str) -> Int { word.replace(",", "").to_int() else panic("it's a number") }
-
 // Adds the drinking water back to a line that was printed without --drink, as a manager used to.
 fn with_drinking(line: Str, drinking: Int) -> Text {
-  at = match line.words().list() {
-    [date, total, "of", allowance, "liters"] =>
-      return "{date} {(liters_in(total) + drinking).with_commas()} of "
-        + "{(liters_in(allowance) + drinking).with_commas()} liters, "
-        + "{drinking.with_commas()} of them for drinking"
-    ["Danger", "needs", ..] => 2
-    ["Short", "of", "water", ..] => 12
-    else => return line
+  if printed.heading_in(line) is some(day) {
+    return "{day.date}: {(day.liters + drinking).with_commas()} of "
+      + "{(day.allowance + drinking).with_commas()} liters, "
+      + "{drinking.with_commas()} of them for drinking"
   }
 
-  var words = line.words().map(word => "{word}")
-  words[at] = (liters_in(words[at]) + drinking).with_commas()
-  words.join(" ")
+  need = printed.need_in(line) else return line
+  line.replace(" {need.with_commas()} liters", " {(need + drinking).with_commas()} liters")
 }
 
 test "--drink does what a manager did by hand, and never exceeds an allowance" (seed: u64)
@@ -1337,10 +1309,7 @@ test "--drink does what a manager did by hand, and never exceeds an allowance" (
     expect run.exit_code == if left.has(-1) { 2 } else { 0 }
     expect run.stdout.lines().map(line => "{line}")
       == by_hand.stdout.lines().map(line => with_drinking(line, drinking))
-    for line in run.stdout.lines() {
-      [_, total, "of", allowance, "liters,", ..] = line.words().list() else continue
-      expect drinking <= liters_in(total) <= liters_in(allowance)
-    }
+    for day in printed.days(run.stdout) { expect drinking <= day.liters <= day.allowance }
   })
 }
 
