@@ -1,91 +1,22 @@
-// These tests run the real main on a simulated machine.
+// The tests in end_to_end/ use these to run the real main on a simulated machine.
 import random
 import time
 import server/scenarios { CommandResult, run_command, write_file }
-import ./end_to_end/helpers/farms { Farm, any_farm }
+import ./samples
+import ./end_to_end/helpers/farms { any_farm }
 import ./end_to_end/helpers/inputs {
   all_hours, barns_file, example, example_rows, limits, north, old_shed, south, usual, weather_file,
   write_rows,
 }
-import ./end_to_end/helpers/printed { PrintedDay, PrintedNeed, PrintedSpell }
-import ./climate { Mode }
-import ./plain
-import ./plain_formula { Estimate, Tree }
-import ./samples
+import ./end_to_end/helpers/printed { PrintedDay, PrintedNeed }
 
-fn with_tool(scene: fn()) {
+pub fn with_tool(scene: fn()) {
   files = [("barns", barns_file.bytes), ("weather", weather_file.bytes)]
   scenarios.run(main, autostart: false, files: files, scene)
 }
 
-fn refused(message: Str) -> CommandResult {
+pub fn refused(message: Str) -> CommandResult {
   CommandResult { exit_code: 2, stderr: "dairy: {message}\n" }
-}
-
-test "with plenty of water, dry air is misted and a humid night is soaked" with scenarios {
-  stdout = """
-    2026-07-14: 10,000 of 50,000 liters
-
-    Barn   Hour   Mode     Liters  Temp C  RH %  Stress
-    North  15:00  misting   6,000    33.2    32   34.29
-    North  23:00  soaking   4,000    27.3    84   33.65
-
-    No dangerous hours on 2026-07-14.
-    Not checked: no weather for 00:00-15:00, 16:00-23:00.
-
-    2026-07-15: 0 of 50,000 liters
-
-    Barn   Hour   Mode  Liters  Temp C  RH %  Stress
-    North  05:00  fans       0    15.6    43   17.79
-
-    No dangerous hours on 2026-07-15.
-    Not checked: no weather for 00:00-05:00, 06:00-24:00.
-
-    """
-  with_tool(() => {
-    expect run_command("{usual} --water 50000") == CommandResult { stdout }
-  })
-}
-
-test "with too little water, the dangerous hours are listed" with scenarios {
-  stdout = """
-    2026-07-14: 4,000 of 4,000 liters
-
-    Barn   Hour   Mode     Liters  Temp C  RH %  Stress
-    North  15:00  soaking   4,000    35.9    11   34.97
-    North  16:00  fans          0    45.6    39   47.49  DANGER
-    North  23:00  fans          0    30.6    84   36.90  DANGER
-
-    2 dangerous barn-hours on 2026-07-14:
-    North  16:00-17:00  peak 47.49  no mode cools enough, but more water would lower the peak to 41.82
-    North  23:00-24:00  peak 36.90  more water would fix it
-    Not checked: no weather for 00:00-15:00, 17:00-23:00.
-
-    """
-  with_tool(() => {
-    write_file("weather", weather_file.replace("2026-07-15,5,15,40", "2026-07-14,16,45,40"))
-    expect run_command("{usual} --water 4000") == CommandResult { stdout }
-  })
-}
-
-test "an empty barn isn't in danger" with scenarios {
-  stdout = """
-    2026-07-14: 6,000 of 50,000 liters
-
-    Barn   Hour   Mode     Liters  Temp C  RH %  Stress
-    North  15:00  misting   6,000    33.2    32   34.29
-    Empty  15:00  fans          0    43.0    10   41.93
-
-    No dangerous hours on 2026-07-14.
-    Not checked: no weather for 00:00-15:00, 16:00-24:00.
-    Not checked: no cows in Empty.
-
-    """
-  with_tool(() => {
-    write_file("barns", barns_file + "\nEmpty,0,30,4.5,280,6000,4000")
-    write_file("weather", weather_file.lines()[..2].join("\n"))
-    expect run_command("{usual} --water 50000") == CommandResult { stdout }
-  })
 }
 
 test "a day whose weather stops early isn't given an all-clear" with scenarios {
@@ -259,62 +190,6 @@ test "empty barns are named in the file's order, after the missing hours" with s
     herd = [south.replace(",250,", ",0,"), north, "Old shed,0,18,3.5,25,300,900"]
     write_rows(herd, example_rows([0, 14, 15, 17]))
     expect run_command("{example} --water 4000") == CommandResult { stdout }
-  })
-}
-
-test "a temperature just below zero prints as 0.0" with scenarios {
-  stdout = """
-    2027-01-08: 0 of 0 liters
-
-    Barn   Hour   Mode  Liters  Temp C  RH %  Stress
-    North  04:00  fans       0    -0.1    60   35.56
-    North  05:00  fans       0     0.0    60   35.64
-    North  06:00  fans       0     0.0    60   35.72
-
-    No dangerous hours on 2027-01-08.
-    Not checked: no weather for 00:00-04:00, 07:00-24:00.
-
-    """
-  with_tool(() => {
-    write_rows([north], ["2027-01-08,4,-0.7,50", "2027-01-08,5,-0.65,50", "2027-01-08,6,-0.6,50"])
-    expect run_command("{example} --water 0") == CommandResult { stdout }
-  })
-}
-
-test "a spell's peak is only said to fall if more water would lower its worst hour" with scenarios {
-  stdout = """
-    2026-07-14: 2,246 of 2,300 liters
-
-    Barn   Hour   Mode     Liters  Temp C  RH %  Stress
-    South  20:00  misting   1,383    28.7    86   80.26  DANGER
-    South  21:00  misting     863    28.8    90   80.92  DANGER
-    South  22:00  fans          0    30.8    78   82.45  DANGER
-
-    3 dangerous barn-hours on 2026-07-14:
-    South  20:00-23:00  peak 82.45  no mode cools enough, but more water would lower the peak to 81.05
-    Not checked: no weather for 00:00-20:00, 23:00-24:00.
-
-    2026-07-15: 1,527 of 1,600 liters
-
-    Barn   Hour   Mode     Liters  Temp C  RH %  Stress
-    South  20:00  misting   1,527    30.3    85   82.73  DANGER
-    South  21:00  fans          0    29.0    90   81.27  DANGER
-
-    2 dangerous barn-hours on 2026-07-15:
-    South  20:00-22:00  peak 82.73  no mode cools enough
-    Not checked: no weather for 00:00-20:00, 22:00-24:00.
-
-    """
-  with_tool(() => {
-    write_rows(
-      [south],
-      [
-        "2026-07-14,20,32,64", "2026-07-14,21,30.5,76", "2026-07-14,22,30,80",
-        "2026-07-15,20,34,62", "2026-07-15,21,28.2,92",
-      ],
-    )
-    write_file("days", "date,liters\n2026-07-15,1600\n")
-    expect run_command("{example} --water 2300 --allowances days") == CommandResult { stdout }
   })
 }
 
@@ -1038,144 +913,6 @@ test "a second file of allowances isn't taken in place of the first" with scenar
     write_file("august", "date,liters\n2026-08-14,5\n")
     expect run_command("{usual} --water 50000 --allowances july --allowances august")
       == refused("--allowances was given twice (see --help)")
-  })
-}
-
-test "days that several cores work on are printed in order" with scenarios {
-  start = time.Date { year: 2026, month: 1, day: 1 }
-  dates = start.through(time.Date { year: 2026, month: 2, day: 10 })
-  with_tool(() => {
-    write_file("barns", barns_file + List.filled_by(29, n => "\nB{n},90,9,4,50,300,900").join(""))
-    write_file(
-      "weather",
-      weather_file.lines()[0] + dates.reversed().map(d => "\n{d},9,40,9").join(""),
-    )
-    days = printed.days(run_command("{usual} --water 0").stdout)
-    expect days.map(day => day.date) == dates.map(date => date.text())
-  })
-}
-
-// README.md states these: how far the model may be from the plain one, and what rounding adds.
-const model_error = 1e-8
-const rounding = 0.005
-
-// What the plain versions give for one row of the schedule, under each mode.
-type PlainRow { barn: Text, hour: Int, airs: List<plain.Hour>, stresses: List<Estimate> }
-
-fn Farm.plain_rows(self, tree: Tree) -> List<PlainRow> {
-  @days.flat_map(day => @herd.flat_map(barn => day.hours.list().map(hour => {
-    airs = Mode.all.map(mode => plain.hour(barn, mode, day.temperature[hour], day.humidity[hour]))
-    stresses = airs.map(air => tree.at(air.temperature, air.humidity, air.wind, model_error))
-    PlainRow { barn: barn.name, hour, airs, stresses }
-  })))
-}
-
-fn expect_plain_figures(stdout: Str, rows: [PlainRow]) {
-  table_rows = printed.days(stdout).flat_map(day => day.rows)
-  expect table_rows.size == rows.size
-  for at, row in rows {
-    shown = table_rows[at]
-    expect shown.barn == row.barn and shown.hour == row.hour
-
-    (air, stress) = (row.airs[Int(shown.mode)], row.stresses[Int(shown.mode)])
-    expect air.liters - 0.001 <= F64(shown.liters) < air.liters + 1.001
-    expect shown.temperature.is_near(air.temperature, 0.05 + model_error)
-    expect shown.humidity.is_near(air.humidity, 0.5 + model_error)
-    if stress.error.is_finite() {
-      // The last term is for reading a figure of up to a million as a float.
-      expect shown.stress.is_near(stress.value, rounding + stress.error + 1e-9)
-    }
-  }
-}
-
-test "any formula's figures match the plain version's, or nothing is printed" (seed: u64)
-    with scenarios {
-  var rng = random.new(seed)
-  with_tool(() => {
-    for _ in 0..6 {
-      (farm, tree) = (any_farm(edit rng), plain_formula.tree(edit rng, rng.between(1, 5)))
-      farm.write_files()
-      trace(tree.source())
-      water = [0, 30_000, 999_999_999][rng.below(3)]
-      run = run_command(
-        "barns weather --water {water} '--stress={tree.source()}' --comfort=-1000000 --danger 80"
-      )
-
-      rows = farm.plain_rows(tree)
-      stresses = rows.flat_map(row => row.stresses)
-      if run.exit_code == 0 {
-        expect_plain_figures(run.stdout, rows)
-        expect stresses.all(each => {
-          not each.error.is_finite() or each.value.abs() - each.error <= 1_000_000.0 + rounding
-        })
-      } else {
-        expect run.exit_code == 2 and run.stdout == ""
-        expect run.stderr.starts_with("dairy: --stress: the formula gives ")
-        expect not stresses.all(each => each.value.abs() + each.error <= 1_000_000.0)
-      }
-    }
-  })
-}
-
-// Otherwise the test above could pass without comparing much.
-test "most random formulas' figures are held to a tolerance of 0.005001" {
-  var rng = random.new(1), tight = 0
-  for _ in 0..200 {
-    rows = any_farm(edit rng).plain_rows(plain_formula.tree(edit rng, rng.between(1, 5)))
-    tight += Int(
-      rows.all(row => row.stresses.all(each => each.value.abs() < 1e6 and each.error < 1e-6))
-    )
-  }
-
-  expect tight >= 100
-}
-
-// Returns the date, barn and hour of each hour in the spells that are wanted.
-fn listed_hours(stdout: Str, is_wanted: fn(PrintedSpell) -> Bool) -> List<(Text, Text, Int)> {
-  var listed = List<(Text, Text, Int)>()
-  for day in printed.days(stdout) {
-    for spell in day.spells.filter(is_wanted) {
-      for hour in spell.hours { listed.push((day.date, spell.barn, hour)) }
-    }
-  }
-
-  listed
-}
-
-test "more water fixes just the hours that it's said to" (seed: u64) with scenarios {
-  var rng = random.new(seed)
-  danger = rng.between(15, 45)
-  levels = "--comfort {danger - rng.between(1, 10)} --danger {danger}"
-  command = "barns weather --stress t+rh/10 {levels}"
-  with_tool(() => {
-    any_farm(edit rng).write_files()
-    short = run_command("{command} --water {[0, rng.below(100_000)][rng.below(2)]}")
-    plenty = run_command("{command} --water 999999999")
-    expect short.exit_code == 0 and plenty.exit_code == 0
-    expect listed_hours(plenty.stdout, _ => true)
-      == listed_hours(short.stdout, spell => spell.remedy is not :more_water)
-  })
-}
-
-// Returns the barn, hours and lowest possible peak of each spell that no mode cools enough.
-fn lowest_peaks(stdout: Str) -> List<(Text, List<Int>, F64)> {
-  printed.days(stdout).flat_map(day => day.spells).filter_map(spell => match spell.remedy {
-    :more_water => none
-    :no_mode => some((spell.barn, spell.hours, spell.peak))
-    :lower_peak(peak) => some((spell.barn, spell.hours, peak))
-  })
-}
-
-test "more water lowers a peak to just the figure that's given" (seed: u64) with scenarios {
-  var rng = random.new(seed)
-  command = "barns weather --stress t+rh/10 --comfort 10 --danger {rng.between(15, 45)}"
-  with_tool(() => {
-    any_farm(edit rng).write_files()
-    short = run_command("{command} --water {[0, rng.below(100_000)][rng.below(2)]}")
-    plenty = run_command("{command} --water 999999999")
-    expect short.exit_code == 0 and plenty.exit_code == 0
-    expect not plenty.stdout.contains("more water")
-    expect lowest_peaks(short.stdout) == lowest_peaks(plenty.stdout)
   })
 }
 
