@@ -227,6 +227,20 @@ test "a run is refused if any day's allowance is less than the cows drink" with 
   })
 }
 
+test "of several days with too little to drink, the earliest is named" with scenarios {
+  with_tool(() => {
+    write_rows(
+      [south, old_shed],
+      ["2026-07-16,14,44,12", "2026-07-14,14,44,12", "2026-07-15,14,44,12"],
+    )
+    write_file("days", "date,liters\n2026-07-16,0\n2026-07-13,5\n2026-07-15,33999\n")
+    expect run_command("{example} --water 40000 --allowances days --drink 100 --danger-first")
+      == refused(
+        "--drink: the cows drink 34,000 liters a day, but the allowance for 2026-07-15 is 33,999"
+      )
+  })
+}
+
 test "an allowance that no printed day has may be less than the cows drink" with scenarios {
   with_tool(() => {
     write_file("days", "date,liters\n2026-07-13,0\n2026-07-14,40000\n2026-07-15,40001\n")
