@@ -1,21 +1,7 @@
 import random
 import ./hours { whole_day }
 import ./plain_knapsack { Option }
-
-// Lays the groups out over some of each row's hours.
-fn rows_for(groups: [List<Option>], hours: HourSet) -> List<Row> {
-  listed = hours.list()
-  var rows = List.filled(groups.size.ceil_div(listed.size), Row { weight: 1 })
-  for at, options in groups {
-    edit row = rows[at / listed.size]
-    hour = listed[at % listed.size]
-    (low, high) = (options[min(1, options.size - 1)], options[options.size - 1])
-    (row.low_liters[hour], row.low_gain[hour]) = (i32(low.liters), i32(low.relief))
-    (row.high_liters[hour], row.high_gain[hour]) = (i32(high.liters), i32(high.relief))
-  }
-
-  rows
-}
+import ./sample_groups { Pattern, group_of, random_group, relief_by_allowance, rows_for }
 
 fn solve_without_shortcuts(rows: [Row], hours: HourSet, allowance: Int) -> List<Picks> {
   wanted = most_liters(rows)
@@ -49,12 +35,6 @@ fn solve_groups(groups: [List<Option>], allowance: Int) -> List<Size> {
   picks
 }
 
-fn group_of(paid: [(Int, Int)]) -> List<Option> {
-  var options: List<Option> = [Option { liters: 0, relief: 0 }]
-  for (liters, relief) in paid { options.push(Option { liters, relief }) }
-  options
-}
-
 test "no water buys nothing, and plenty buys the best of each group" {
   groups = [group_of([(1, 5), (9, 6)]), group_of([]), group_of([(4, 1)])]
   expect solve_groups(groups, 0) == [0, 0, 0]
@@ -70,44 +50,6 @@ test "the most efficient option is given up when two others fit better" {
 
 test "an inefficient option is picked when it's all that fits" {
   expect solve_groups([group_of([(5, 1), (10, 100)])], 9) == [1]
-}
-
-// Returns the most relief for each allowance from 0 up, by the textbook table.
-fn relief_by_allowance(groups: [List<Option>], allowance: Size) -> List<Int> {
-  var most = List.filled(allowance + 1, 0)
-  for options in groups {
-    before = copy most
-    for option in options {
-      for liters in option.liters..=allowance {
-        most[liters] = max(most[liters], before[liters - option.liters] + option.relief)
-      }
-    }
-  }
-
-  most
-}
-
-// How relief follows water. The closer it does, the more ties the search meets.
-type Pattern = unrelated | coarse | nearly_proportional | proportional | mostly_multiples
-
-fn random_group(edit rng: random.Rng, pattern: Pattern, max_paid: Int = 3) -> List<Option> {
-  var paid = List<(Int, Int)>(), liters = 0, relief = 0
-  for _ in 0..rng.below(max_paid + 1) {
-    is_multiple = pattern is :mostly_multiples and rng.chance(0.85)
-    more = if is_multiple { 6 * rng.between(1, 5) } else { rng.between(1, 30) }
-    liters += more
-    relief += match pattern {
-      :unrelated => rng.between(1, 1000)
-      :coarse => rng.between(1, 3)
-      :nearly_proportional => 10 * more + rng.below(3)
-      :proportional => 7 * more
-      :mostly_multiples => if is_multiple { 5 * more } else { rng.between(1, 200) }
-    }
-
-    paid.push((liters, relief))
-  }
-
-  group_of(paid)
 }
 
 fn expect_best_picks(groups: [List<Option>], allowance: Size) {
@@ -136,7 +78,7 @@ test "many small problems are solved exactly" {
   for _ in 0..50_000 {
     groups = List.filled_by(rng.between(2, 4), _ => {
       pattern = Pattern.all[rng.below(Pattern.all.size)]
-      random_group(edit rng, pattern)
+      random_group(edit rng, pattern, 3)
     })
 
     expect_best_picks(groups, rng.below(60))
@@ -199,99 +141,4 @@ test "the search stops when no closer fit can exist" {
   var liters = 0
   for group, pick in solve_groups(groups, 40_000_007) { liters += groups[group][pick].liters }
   expect liters == 40_000_000
-}
-
-const three_hours = HourSet { bits: 0b111 }
-
-// `most` is the textbook table, up to the allowance.
-fn expect_best_totals(rows: [Row], picks: [Picks], most: [Int]) {
-  Totals { liters, relief } = totals(rows, picks)
-  expect Int(relief) == most.last() and liters == most.find(Int(relief))
-}
-
-fn large_first(rows: [Row], allowance: Int, effort: Int) -> List<Picks>? {
-  start = Greedy(rows, most_liters(rows), allowance)
-  large.solve(rows, none, rows, three_hours, start, allowance, effort)
-}
-
-test "large rows' picks are fixed first with no loss, or not at all" (seed: u64, pattern: Pattern) {
-  var rng = random.new(seed), groups = List<List<Option>>()
-  for times in [1, 130] + List.filled_by(rng.below(7), _ => [1, 1, 1, 9, 130][rng.below(5)]) {
-    groups.push(group_of([(times * 30, times * rng.between(1, 300))]))
-    for _ in 0..2 {
-      paid = random_group(edit rng, pattern, 2)
-      groups.push(paid.map(each => Option {
-        liters: times * each.liters,
-        relief: times * each.relief,
-      }))
-    }
-  }
-
-  rows = rows_for(groups, three_hours)
-  wanted = most_liters(rows)
-  most = relief_by_allowance(groups, wanted)
-  for _ in 0..8 {
-    allowance = rng.below(wanted)
-    picks = large_first(rows, allowance, 1 << 40) else panic("some rows stand out")
-    expect_best_totals(rows, picks, most[..allowance + 1])
-    if large_first(rows, allowance, rng.below(2000)) is some(hurried) {
-      expect_best_totals(rows, hurried, most[..allowance + 1])
-    }
-  }
-}
-
-fn by_remainders(rows: [Row], allowance: Int, effort: Int) -> List<Picks>? {
-  remainders.solve(rows, three_hours, Greedy(rows, most_liters(rows), allowance), allowance, effort)
-}
-
-test "a table of remainders gives the best picks or none, whatever its size" (
-  seed: u64,
-  pattern: Pattern,
-) {
-  var rng = random.new(seed)
-  groups =
-    [group_of([(6, 30)])] + List.filled_by(rng.below(40), _ => random_group(edit rng, pattern, 2))
-  rows = rows_for(groups, three_hours)
-  wanted = most_liters(rows)
-  most = relief_by_allowance(groups, wanted)
-  for _ in 0..5 {
-    allowance = rng.below(wanted)
-    for doublings in 0..10 {
-      if by_remainders(rows, allowance, rng.below(4 << doublings)) is some(picks) {
-        expect_best_totals(rows, picks, most[..allowance + 1])
-      }
-    }
-
-    whole =
-      by_remainders(rows, allowance, wanted * groups.size) else panic("no totals share a cell")
-    expect_best_totals(rows, whole, most[..allowance + 1])
-  }
-}
-
-// Soaking alone leaves up to 11 liters unused, and misting is nearly as efficient.
-test "a small table of remainders settles a steady day" {
-  groups = List.filled_by(90, at => {
-    cows = 10 + at / 3 * 7 % 40
-    group_of([(5 * cows, 326 * cows), (12 * cows, 785 * cows)])
-  })
-
-  (rows, most) = (rows_for(groups, three_hours), relief_by_allowance(groups, 15_012))
-  for allowance in 15_000..15_012 {
-    picks = by_remainders(rows, allowance, 60_000) else panic("some 1,300 cells are enough")
-    expect_best_totals(rows, picks, most[..allowance + 1])
-  }
-}
-
-test "the largest figures don't overflow either shortcut" (seed: u64) {
-  var rng = random.new(seed)
-  groups = List.filled_by(9, at => {
-    liters = (if at < 3 { 1_000_000 } else { 400_000 }) - rng.below(40)
-    group_of([(liters, 200 * liters - rng.below(3))])
-  })
-
-  rows = rows_for(groups, three_hours).map(row => Row { ..row, weight: 100_000 })
-  allowance = rng.below(most_liters(rows))
-  best = totals(rows, solve(rows, three_hours, allowance))
-  expect large_first(rows, allowance, 1 << 40).map(picks => totals(rows, picks)) == best
-  if by_remainders(rows, allowance, 1_000_000) is some(picks) { expect totals(rows, picks) == best }
 }
