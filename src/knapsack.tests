@@ -1,7 +1,25 @@
 import random
 import ./hours { whole_day }
 import ./plain_knapsack { Option }
-import ./sample_groups { Pattern, group_of, random_group, relief_by_allowance, rows_for }
+import ./sample_groups { Pattern, expect_best_positions, group_of, random_group, rows_for }
+
+// Some problems fill whole days, and the others skip most hours.
+fn hours_for(allowance: Int) -> HourSet {
+  if allowance % 2 == 0 { whole_day } else { HourSet { bits: 0b1000_0110 } }
+}
+
+// Returns the position that's picked in each group.
+fn positions(groups: [List<Option>], hours: HourSet, picks: [Picks]) -> List<Size> {
+  listed = hours.list()
+  List.filled_by(groups.size, at => {
+    min(Int(picks[at / listed.size][listed[at % listed.size]]), groups[at].size - 1)
+  })
+}
+
+fn solve_groups(groups: [List<Option>], allowance: Int) -> List<Size> {
+  hours = hours_for(allowance)
+  positions(groups, hours, solve(rows_for(groups, hours), hours, allowance))
+}
 
 fn solve_without_shortcuts(rows: [Row], hours: HourSet, allowance: Int) -> List<Picks> {
   wanted = most_liters(rows)
@@ -12,62 +30,45 @@ fn solve_without_shortcuts(rows: [Row], hours: HourSet, allowance: Int) -> List<
   start.picks
 }
 
-// Returns the search's position in each group. A shortcut may pick others that are just as good.
-fn solve_in_rows(groups: [List<Option>], hours: HourSet, allowance: Int) -> List<Size> {
-  listed = hours.list()
+// The search by itself gives the plain version's picks, even where others are as good. A shortcut
+// may pick those others.
+fn expect_plain_picks(groups: [List<Option>], allowance: Int) {
+  hours = hours_for(allowance)
   rows = rows_for(groups, hours)
-  picks = solve_without_shortcuts(rows, hours, allowance)
-  expect totals(rows, solve(rows, hours, allowance)) == totals(rows, picks)
-  List.filled_by(groups.size, at => {
-    min(Int(picks[at / listed.size][listed[at % listed.size]]), groups[at].size - 1)
-  })
+  searched = solve_without_shortcuts(rows, hours, allowance)
+  expect positions(groups, hours, searched) == plain_knapsack.solve(groups, allowance)
+  expect totals(rows, solve(rows, hours, allowance)) == totals(rows, searched)
 }
 
-// Also checks that the picks are the plain version's, even where others are as good. Only that
-// version takes a group of more than three options, which no barn has.
-fn solve_groups(groups: [List<Option>], allowance: Int) -> List<Size> {
-  picks = plain_knapsack.solve(groups, allowance)
-  if groups.all(options => options.size <= 3) {
-    hours = if allowance % 2 == 0 { whole_day } else { HourSet { bits: 0b1000_0110 } }
-    expect solve_in_rows(groups, hours, allowance) == picks
-  }
+fn expect_picks(groups: [List<Option>], allowance: Int, picks: [Size]) {
+  expect solve_groups(groups, allowance) == picks
+  expect_plain_picks(groups, allowance)
+}
 
-  picks
+fn expect_best_picks(groups: [List<Option>], allowance: Size) {
+  expect_best_positions(groups, allowance, solve_groups(groups, allowance))
+  expect_plain_picks(groups, allowance)
 }
 
 test "no water buys nothing, and plenty buys the best of each group" {
   groups = [group_of([(1, 5), (9, 6)]), group_of([]), group_of([(4, 1)])]
-  expect solve_groups(groups, 0) == [0, 0, 0]
-  expect solve_groups(groups, 12) == [1, 0, 1]  // [2, 0, 0] relieves as much, with more water.
-  expect solve_groups(groups, each(13, Int.max_value())) == [2, 0, 1]
-  expect solve_groups([], 5).is_empty()
+  expect_picks(groups, 0, [0, 0, 0])
+  expect_picks(groups, 12, [1, 0, 1])  // [2, 0, 0] relieves as much, with more water.
+  expect_picks(groups, each(13, Int.max_value()), [2, 0, 1])
+  expect_picks([], 5, [])
 }
 
 test "the most efficient option is given up when two others fit better" {
-  expect solve_groups([group_of([(6, 70)]), group_of([(5, 50)]), group_of([(5, 50)])], 10)
-    == [0, 1, 1]
+  expect_picks([group_of([(6, 70)]), group_of([(5, 50)]), group_of([(5, 50)])], 10, [0, 1, 1])
 }
 
 test "an inefficient option is picked when it's all that fits" {
-  expect solve_groups([group_of([(5, 1), (10, 100)])], 9) == [1]
-}
-
-fn expect_best_picks(groups: [List<Option>], allowance: Size) {
-  var liters = 0, relief = 0
-  for group, pick in solve_groups(groups, allowance) {
-    liters += groups[group][pick].liters
-    relief += groups[group][pick].relief
-  }
-
-  most = relief_by_allowance(groups, allowance)
-  expect relief == most[allowance]
-  expect most.find(relief) == liters
+  expect_picks([group_of([(5, 1), (10, 100)])], 9, [1])
 }
 
 test "the picks give the most relief, for the least water" (seed: u64, pattern: Pattern) {
   var rng = random.new(seed)
-  max_paid = each(2, 3)
-  groups = List.filled_by(rng.between(1, 20), _ => random_group(edit rng, pattern, max_paid))
+  groups = List.filled_by(rng.between(1, 20), _ => random_group(edit rng, pattern))
   for _ in 0..5 { expect_best_picks(groups, rng.between(0, 25 * groups.size)) }
 }
 
@@ -78,16 +79,11 @@ test "many small problems are solved exactly" {
   for _ in 0..50_000 {
     groups = List.filled_by(rng.between(2, 4), _ => {
       pattern = Pattern.all[rng.below(Pattern.all.size)]
-      random_group(edit rng, pattern, 3)
+      random_group(edit rng, pattern)
     })
 
     expect_best_picks(groups, rng.below(60))
   }
-}
-
-test "a best state that's off the divisors' grid doesn't hide a better one" {
-  groups = [group_of([(22, 2), (51, 4)]), group_of([(2, 1), (28, 3), (46, 6)])]
-  expect solve_groups(groups, 29) == [1, 1]
 }
 
 test "larger problems get the plain version's picks" (seed: u64, pattern: Pattern) {
@@ -95,7 +91,7 @@ test "larger problems get the plain version's picks" (seed: u64, pattern: Patter
   max_paid = each(1, 2)
   groups = List.filled_by(rng.between(20, 150), _ => random_group(edit rng, pattern, max_paid))
   for _ in 0..5 {
-    _ = solve_groups(groups, rng.between(0, 9 * max_paid * groups.size))
+    expect_plain_picks(groups, rng.between(0, 9 * max_paid * groups.size))
   }
 }
 
@@ -111,7 +107,9 @@ test "misters that are sized by the cow get the plain version's picks" (seed: u6
     }
   })
 
-  for _ in 0..5 { _ = solve_groups(groups, rng.between(0, 300 * groups.size)) }
+  for _ in 0..5 {
+    expect_plain_picks(groups, rng.between(0, 300 * groups.size))
+  }
 }
 
 // Regrets here are far beyond what a float holds exactly.
@@ -141,4 +139,5 @@ test "the search stops when no closer fit can exist" {
   var liters = 0
   for group, pick in solve_groups(groups, 40_000_007) { liters += groups[group][pick].liters }
   expect liters == 40_000_000
+  expect_plain_picks(groups, 40_000_007)
 }

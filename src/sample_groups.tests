@@ -68,6 +68,19 @@ pub fn relief_by_allowance(groups: [List<Option>], allowance: Size) -> List<Int>
   most
 }
 
+// The positions in the groups give the most relief, for the least water.
+pub fn expect_best_positions(groups: [List<Option>], allowance: Size, positions: [Size]) {
+  var liters = 0, relief = 0
+  for group, pick in positions {
+    liters += groups[group][pick].liters
+    relief += groups[group][pick].relief
+  }
+
+  most = relief_by_allowance(groups, allowance)
+  expect relief == most[allowance]
+  expect most.find(relief) == liters
+}
+
 // `most` is the textbook table, up to the allowance.
 pub fn expect_best_totals(rows: [Row], picks: [Picks], most: [Int]) {
   Totals { liters, relief } = totals(rows, picks)
