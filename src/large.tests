@@ -4,6 +4,9 @@ import ./plain_knapsack { Option }
 import ./sample_groups {
   Pattern, expect_best_totals, group_of, random_group, relief_by_allowance, rows_for, three_hours,
 }
+import ./sample_urgent_groups {
+  TieKind, UrgentGroup, best_scores, one_hour, random_urgent_group, rows_and_urgencies,
+}
 
 fn large_first(rows: [Row], allowance: Int, effort: Int) -> List<Picks>? {
   start = Greedy(rows, most_liters(rows), allowance)
@@ -42,4 +45,33 @@ test "the largest figures don't overflow when the large rows come first" (seed: 
   allowance = rng.below(most_liters(rows))
   best = totals(rows, knapsack.solve(rows, three_hours, allowance))
   expect large_first(rows, allowance, 1 << 40).map(picks => totals(rows, picks)) == best
+}
+
+test "fixing the large rows' picks first settles ties as well" (seed: u64, kind: TieKind) {
+  var rng = random.new(seed)
+  var groups: List<UrgentGroup> = [
+    UrgentGroup { weight: 1, urgency: 5, paid: [(1, 7)] },
+    UrgentGroup { weight: 70, urgency: 5, paid: [(70, 7)] },
+  ]
+
+  for at in 0..rng.between(1, 30) {
+    (group, times) = (random_urgent_group(edit rng, kind), if at % 5 == 0 { 70 } else { 1 })
+    paid = group.paid.map(((liters, gain)) => (times * liters, gain))
+    groups.push(UrgentGroup { ..group, weight: times * group.weight, paid })
+  }
+
+  (rows, urgencies) = rows_and_urgencies(groups)
+  parts = List.filled_by(rows.size, at => urgent.urgent_part(rows[at], urgencies[at]))
+  need = most_liters(parts)
+  best = best_scores(groups, need)
+  for _ in 0..8 {
+    allowance = rng.below(need)
+    var greedy = Greedy(parts, need, allowance)
+    greedy.picks = urgent.at_most_enough(rows, urgencies, greedy.picks)
+    found = solve(rows, urgencies, parts, one_hour, greedy, allowance, 1 << 40)
+    picks = found else panic("some rows stand out")
+    whole = totals(rows, picks)
+    expect (Int(totals(parts, picks).relief), Int(whole.relief)) == best[allowance]
+    expect whole.liters == best.find(best[allowance])
+  }
 }

@@ -98,7 +98,7 @@ fn best_topped_up(
 }
 
 // The same groups with only their urgent gain, and without the options that add none.
-fn urgent_part(row: Row, urgency: Urgency) -> Row {
+pub fn urgent_part(row: Row, urgency: Urgency) -> Row {
   claim every hour: time.Hour {
     result.high_liters[hour] == row.liters(hour, enough(row, urgency, hour))
   }
@@ -144,7 +144,7 @@ fn weighted(rows: [Row], urgent: [Row]) -> List<Row> {
 
 // An urgent part repeats its last option, where the whole row may have a dearer one. Lowering the
 // picks makes them mean the same in both.
-fn at_most_enough(rows: [Row], urgencies: [Urgency], picks: [Picks]) -> List<Picks> {
+pub fn at_most_enough(rows: [Row], urgencies: [Urgency], picks: [Picks]) -> List<Picks> {
   proved require urgencies.size == picks.size == rows.size
   claim result.size == rows.size and every at, row in rows {
     every hour: time.Hour {
