@@ -95,25 +95,32 @@ test "no schedule within the allowance is better" (sketches: [Sketch; 5], thirds
     == best_by_trying(slots, 3 * thirds)
 }
 
-// What each mode would leave and use in one barn and hour, as its heat load and its liters.
-type Outcomes = List<(Int, Int)>
+// What one mode leaves and uses: its danger load, its heat load and its liters. They compare in
+// that order, and the danger load is 0 unless danger comes first.
+type Loads = (Int, Int, Int)
 
-// Reads the lanes themselves, and not through the methods that the schedule and its claims use.
-fn outcomes_of(forecast: Forecast, hour: time.Hour, comfort: Stress) -> Outcomes {
+// Returns each mode's loads in one barn and hour. It reads the lanes themselves, and not through
+// the methods that the schedule and its claims use.
+fn loads_of(forecast: Forecast, hour: time.Hour, comfort: Stress, danger: Stress?) -> List<Loads> {
   liters = [0, Int(forecast.misting_liters[hour]), Int(forecast.soaking_liters)]
   List.filled_by(3, mode => {
-    (forecast.cows * max(forecast.stresses[24 * mode + hour] - comfort.units, 0), liters[mode])
+    stress = Int(forecast.stresses[24 * mode + hour])
+    above_safe = if danger is some(level) { max(stress - (level - 0.01).units, 0) } else { 0 }
+    (forecast.cows * above_safe, forecast.cows * max(stress - comfort.units, 0), liters[mode])
   })
 }
 
-// Returns the least heat load that each allowance from 0 to `most` can leave, by a textbook table.
-fn least_loads(slots: [Outcomes], most: Size) -> List<Int> {
-  var least = List.filled(most + 1, 0)
-  for outcomes in slots {
+// Returns the least loads that each allowance from 0 to `most` can leave, by a textbook table.
+fn least_loads(slots: [List<Loads>], most: Size) -> List<Loads> {
+  var least = List<Loads>.filled(most + 1, (0, 0, 0))
+  for modes in slots {
     least = List.filled_by(most + 1, allowance => {
-      var best = Int.max_value()
-      for (load, liters) in outcomes {
-        if liters <= allowance { best = min(best, load + least[allowance - liters]) }
+      var best = (Int.max_value(), 0, 0)
+      for (danger, heat, liters) in modes {
+        if liters > allowance { continue }
+        rest = least[allowance - liters]
+        loads = (danger + rest.0, heat + rest.1, liters + rest.2)
+        if loads < best { best = loads }
       }
 
       best
@@ -123,18 +130,34 @@ fn least_loads(slots: [Outcomes], most: Size) -> List<Int> {
   least
 }
 
-// Tries some allowances, from none up to one that buys everything.
-fn expect_best_schedules(edit rng: random.Rng, day: [Forecast], hours: HourSet, comfort: Stress) {
-  slots = day.flat_map(forecast => hours.list().map(hour => outcomes_of(forecast, hour, comfort)))
-  plenty = slots.sum(outcomes => max(outcomes[1].1, outcomes[2].1))
+// These go from no water up to enough for everything, and many are at or below the need.
+fn some_allowances(edit rng: random.Rng, need: Int, plenty: Int) -> Set<Int> {
+  var allowances = Set.of([0, max(need - 1, 0), need, rng.between(need, plenty), plenty])
+  for _ in 0..8 { allowances.add(rng.between(0, need)) }
+  for _ in 0..12 { allowances.add(rng.between(0, rng.between(0, plenty))) }
+  allowances
+}
+
+// If `danger` is given, it comes first.
+fn expect_best_schedules(
+  edit rng: random.Rng,
+  day: [Forecast],
+  hours: HourSet,
+  comfort: Stress,
+  danger: Stress? = none,
+) {
+  slots = day.flat_map(each => hours.list().map(hour => loads_of(each, hour, comfort, danger)))
+  plenty = slots.sum(modes => max(modes[1].2, modes[2].2))
   least = least_loads(slots, plenty)
-  for allowance in [0, plenty] + List.filled_by(12, _ => rng.between(0, rng.between(0, plenty))) {
-    plan = Schedule(day, hours, comfort, allowance)
+  need = least.find_where(loads => loads.0 == least[plenty].0) else panic("plenty is enough")
+  for allowance in some_allowances(edit rng, need, plenty) {
+    plan = Schedule(day, hours, comfort, allowance, danger)
     picked = plan.modes.flat_map(barn => hours.list().map(hour => barn[hour]))
     chosen = List.filled_by(slots.size, at => slots[at][picked[at]])
-    expect chosen.sum(each => each.0) == least[allowance]
-    expect chosen.sum(each => each.1) == least.find(least[allowance])
-    expect chosen.sum(each => each.1) == plan.liters
+    liters = chosen.sum(each => each.2)
+    expect (chosen.sum(each => each.0), chosen.sum(each => each.1), liters) == least[allowance]
+    expect plan.liters == liters
+    expect plan.need == danger.map(_ => need)
   }
 }
 
@@ -193,74 +216,23 @@ test "no schedule for the model's own forecasts is better" (seed: u64) {
 
 test "the table agrees with trying every schedule" (sketches: [Sketch; 5], thirds: Few) {
   slots = sketches.map(each => slot_of(each.cows, each.fans, each.misting, each.soaking))
-  least = least_loads(slots.map(slot => outcomes_of(slot, noon, 68)), 3 * thirds)
+  least = least_loads(slots.map(slot => loads_of(slot, noon, 68, none)), 3 * thirds)
   (load, liters) = best_by_trying(slots, 3 * thirds)
-  expect least[3 * thirds] == load and least.find(load) == liters
-}
-
-// What one mode leaves and uses: its danger load, its heat load and its liters.
-type Loads = (Int, Int, Int)
-
-fn loads_of(forecast: Forecast, hour: time.Hour, comfort: Stress, danger: Stress) -> List<Loads> {
-  (dangers, heats) =
-    (outcomes_of(forecast, hour, danger - 0.01), outcomes_of(forecast, hour, comfort))
-  List.filled_by(3, mode => (dangers[mode].0, heats[mode].0, heats[mode].1))
-}
-
-// Returns the least loads that each allowance from 0 to `most` can leave, by a textbook table.
-fn least_danger_first(slots: [List<Loads>], most: Size) -> List<Loads> {
-  var least = List<Loads>.filled(most + 1, (0, 0, 0))
-  for modes in slots {
-    least = List.filled_by(most + 1, allowance => {
-      var best = (Int.max_value(), 0, 0)
-      for (danger, heat, liters) in modes {
-        if liters > allowance { continue }
-        rest = least[allowance - liters]
-        loads = (danger + rest.0, heat + rest.1, liters + rest.2)
-        if loads < best { best = loads }
-      }
-
-      best
-    })
-  }
-
-  least
-}
-
-fn expect_danger_first(
-  edit rng: random.Rng,
-  day: [Forecast],
-  hours: HourSet,
-  comfort: Stress,
-  danger: Stress,
-) {
-  slots = day.flat_map(each => hours.list().map(hour => loads_of(each, hour, comfort, danger)))
-  plenty = slots.sum(modes => max(modes[1].2, modes[2].2))
-  least = least_danger_first(slots, plenty)
-  need = least.find_where(loads => loads.0 == least[plenty].0) else panic("plenty is enough")
-  for allowance in [0, max(need - 1, 0), need, rng.between(need, plenty), plenty]
-      + List.filled_by(8, _ => rng.between(0, need)) {
-    plan = Schedule(day, hours, comfort, allowance, danger)
-    picked = plan.modes.flat_map(barn => hours.list().map(hour => barn[hour]))
-    chosen = List.filled_by(slots.size, at => slots[at][picked[at]])
-    expect (chosen.sum(each => each.0), chosen.sum(each => each.1), chosen.sum(each => each.2))
-      == least[allowance]
-    expect plan.need == need
-  }
+  expect least[3 * thirds] == (0, load, liters)
 }
 
 test "with danger first, no schedule for several barns is better" (seed: u64, spread: Spread) {
   var rng = random.new(seed)
   (day, hours) = made_up_day(edit rng, spread)
   danger = forecast.Points.units(6800 + rng.between(1, spread.units))
-  expect_danger_first(edit rng, day, hours, 68, danger)
+  expect_best_schedules(edit rng, day, hours, 68, danger)
 }
 
 test "with danger first, no schedule for the model's own forecasts is better" (seed: u64) {
   var rng = random.new(seed)
   (day, hours) = modeled_day(edit rng)
   comfort = rng.between(55, 80)
-  expect_danger_first(edit rng, day, hours, Stress(comfort), Stress(comfort + rng.between(1, 15)))
+  expect_best_schedules(edit rng, day, hours, Stress(comfort), Stress(comfort + rng.between(1, 15)))
 }
 
 test "with danger first, the largest herds, ratings and stresses don't overflow" {
