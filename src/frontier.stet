@@ -15,7 +15,7 @@ pub data State { liters: Int = 0, urgent: Int = 0, relief: Int = 0, link: u32 = 
 // Which states are wanted. The price and the regret are those of urgent relief.
 pub data Goal { price: Move, min_liters: Int, max_liters: Int, max_regret: i128 }
 
-pub type Frontier { steps: [Step], links: List<Trail>, pub readonly states: List<State> }
+pub type Frontier { steps: List<Step>, links: List<Trail>, pub readonly states: List<State> }
 
 pub fn Frontier.picks(self, state: State, greedy_picks: [Picks]) -> List<Picks> {
   var picks = copy greedy_picks, trail = @links[Int(state.link)]
@@ -70,7 +70,7 @@ inline fn Goal.is_in_reach(self, state: State, reach: Reach) -> Bool {
 }
 
 // A group's steps have to be next to each other. Returns none if the effort runs out.
-pub fn find(steps: [Step], goal: Goal, edit effort: Int) -> Frontier? {
+pub fn find(take steps: List<Step>, goal: Goal, edit effort: Int) -> Frontier? {
   reach = reaches(steps)
   var links: List<Trail> = [Trail {}]
   var kept: List<State> = [State {}], sources = List<State>(), merged = List<State>()

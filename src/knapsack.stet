@@ -1,18 +1,14 @@
-// Picks one option from each group, for the most relief that an allowance of water can buy. This is
-// the multiple-choice knapsack problem, and it's solved exactly.
+// The multiple-choice knapsack problem, which is to pick one option from each group, for the most
+// relief that an allowance of water can buy.
 //
 // A table with a cell for each liter would be too slow, as an allowance runs to millions. So a
 // greedy pass buys the most efficient upgrades until one doesn't fit, which sets a price for water.
-// Then search.stet looks for the few changes that make better use of what's left. If that's slow,
-// remainders.stet and large.stet get turns.
+// The exact methods all start from there, and solver.stet says which of them runs when.
 part proofs/knapsack
 
 import time
 import ./barns { Cows, HourlyLiters }
 import ./hours { HourSet, hours_per_day }
-import ./large
-import ./remainders
-import ./search
 
 pub const max_gain = 200_000_000
 pub type Gain = i32 where 0 <= it <= max_gain
@@ -83,70 +79,6 @@ pub inline fn make(rows: [Row], move: Move, edit picks: List<Picks>) {
 
   picks[move.row][move.hour] = move.pick
   proof one_pick_changed(rows, old picks, picks, move.row, move.hour)
-}
-
-// Of the picks with the most relief, these use the least water. Groups outside `hours` have only
-// their free option.
-pub fn solve(rows: [Row], hours: HourSet, allowance: Int) -> List<Picks> {
-  require allowance >= 0
-  claim result.size == rows.size and spent(rows, result) <= allowance
-
-  var effort = Int.max_value()
-  solve_within(rows, hours, allowance, edit effort) else panic("that much effort never runs out")
-}
-
-// Effort is counted in visits to a state, and never by the clock, so the input alone fixes the
-// answer. The search finishes most days with less than this.
-pub const usual_effort = 20_000
-
-// Takes what it uses from `effort`, and returns none if that runs out.
-pub fn solve_within(rows: [Row], hours: HourSet, allowance: Int, edit effort: Int) -> List<Picks>? {
-  require allowance >= 0
-  claim if result is some(picks) { picks.size == rows.size and spent(rows, picks) <= allowance }
-
-  wanted = most_liters(rows)
-  if wanted <= allowance { return List<Picks>.filled(rows.size, [2; hours_per_day]) }
-
-  start = Greedy(rows, wanted, allowance)
-  var picks = copy start.picks, found: List<Picks>? = none, searched = 0, next_turn = usual_effort
-  is_finished = search.improve(rows, hours, start.price, start.spare, edit picks, visits => {
-    invariant if found is some(best) { best.size == rows.size and spent(rows, best) <= allowance }
-
-    searched += visits
-    effort -= visits
-
-    // It's hard to tell which way will be quickest, so a long search takes turns with the others.
-    if searched >= next_turn and effort >= searched {
-      next_turn = 4 * searched
-      effort -= searched
-      found = shortcut(rows, hours, start, allowance, searched)
-    }
-
-    found is not none or effort < 0
-  })
-
-  if is_finished { picks } else { found }
-}
-
-// Less than this for each group seldom buys a table of remainders that repays listing the moves.
-const least_table_effort = 300
-
-// Gives picks that are as good as the search's, or none.
-fn shortcut(
-  rows: [Row],
-  hours: HourSet,
-  start: Greedy,
-  allowance: Int,
-  effort: Int,
-) -> List<Picks>? {
-  claim if result is some(picks) { picks.size == rows.size and spent(rows, picks) <= allowance }
-
-  if effort >= least_table_effort * rows.size * hours.count()
-      and remainders.solve(rows, hours, start, allowance, effort) is some(picks) {
-    return picks
-  }
-
-  large.solve(rows, none, rows, hours, start, allowance, effort)
 }
 
 // `price` is the first upgrade that didn't fit, and `spare` the liters that the picks left.

@@ -7,10 +7,12 @@ import ./sample_groups {
 import ./sample_urgent_groups {
   TieKind, UrgentGroup, best_scores, one_hour, random_urgent_group, rows_and_urgencies,
 }
+import ./solver
+import ./urgent
 
 fn large_first(rows: [Row], allowance: Int, effort: Int) -> List<Picks>? {
   start = Greedy(rows, most_liters(rows), allowance)
-  solve(rows, none, rows, three_hours, start, allowance, effort)
+  solver.large_first(rows, none, rows, three_hours, start, allowance, effort)
 }
 
 test "large rows' picks are fixed first with no loss, or not at all" (seed: u64, pattern: Pattern) {
@@ -43,7 +45,7 @@ test "the largest figures don't overflow when the large rows come first" (seed: 
   var rng = random.new(seed)
   rows = sample_groups.largest_rows(edit rng)
   allowance = rng.below(most_liters(rows))
-  best = totals(rows, knapsack.solve(rows, three_hours, allowance))
+  best = totals(rows, solver.solve(rows, three_hours, allowance))
   expect large_first(rows, allowance, 1 << 40).map(picks => totals(rows, picks)) == best
 }
 
@@ -68,7 +70,7 @@ test "fixing the large rows' picks first settles ties as well" (seed: u64, kind:
     allowance = rng.below(need)
     var greedy = Greedy(parts, need, allowance)
     greedy.picks = urgent.at_most_enough(rows, urgencies, greedy.picks)
-    found = solve(rows, urgencies, parts, one_hour, greedy, allowance, 1 << 40)
+    found = solver.large_first(rows, urgencies, parts, one_hour, greedy, allowance, 1 << 40)
     picks = found else panic("some rows stand out")
     whole = totals(rows, picks)
     expect (Int(totals(parts, picks).relief), Int(whole.relief)) == best[allowance]

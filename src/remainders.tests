@@ -3,6 +3,7 @@ import ./knapsack { most_liters, totals }
 import ./sample_groups {
   Pattern, expect_best_totals, group_of, random_group, relief_by_allowance, rows_for, three_hours,
 }
+import ./solver
 
 fn by_remainders(rows: [Row], allowance: Int, effort: Int) -> List<Picks>? {
   solve(rows, three_hours, Greedy(rows, most_liters(rows), allowance), allowance, effort)
@@ -51,6 +52,6 @@ test "the largest figures don't overflow the table" (seed: u64) {
   rows = sample_groups.largest_rows(edit rng)
   allowance = rng.below(most_liters(rows))
   if by_remainders(rows, allowance, 1_000_000) is some(picks) {
-    expect totals(rows, picks) == totals(rows, knapsack.solve(rows, three_hours, allowance))
+    expect totals(rows, picks) == totals(rows, solver.solve(rows, three_hours, allowance))
   }
 }

@@ -7,6 +7,7 @@ import ./climate { Mode, ModeNumber }
 import ./forecast { Forecast, Hundredths, Stress, hundredths }
 import ./hours { HourSet, hours_per_day }
 import ./knapsack { Gain, Pick, Picks, Row, row_liters }
+import ./solver
 import ./urgent { Urgency }
 
 pub type Modes = [ModeNumber; hours_per_day]
@@ -144,7 +145,7 @@ pub fn Schedule.new(
     (chosen, cooling) = danger_first(forecasts, rows, hours, level, hundredths(threshold), left)
     (picks, need) = (chosen, drunk + cooling)
   } else {
-    picks = knapsack.solve(rows, hours, left)
+    picks = solver.solve(rows, hours, left)
   }
 
   modes = List.filled_by(forecasts.size, barn => modes_for(forecasts[barn], level, picks[barn]))
@@ -201,7 +202,7 @@ fn danger_first(
     enough_is_need(rows[barn], urgencies[barn], forecast, comfort, danger)
   }
 
-  urgent.solve(rows, urgencies, hours, allowance)
+  solver.solve_urgent_first(rows, urgencies, hours, allowance)
 }
 
 spec fn choice(forecast: Forecast, hour: time.Hour, comfort: Hundredths, pick: Pick) -> Choice {

@@ -1,4 +1,5 @@
 import random
+import ./solver
 import ./sample_urgent_groups {
   TieKind, UrgentGroup, best_scores, one_hour, random_urgent_group, rows_and_urgencies,
 }
@@ -6,7 +7,7 @@ import ./sample_urgent_groups {
 // Returns the liters and gain that each group gets, and the need.
 fn solve_urgent_groups(groups: [UrgentGroup], allowance: Int) -> (List<(Int, Int)>, Int) {
   (rows, urgencies) = rows_and_urgencies(groups)
-  (picks, need) = solve(rows, urgencies, one_hour, allowance)
+  (picks, need) = solver.solve_urgent_first(rows, urgencies, one_hour, allowance)
   chosen = List.filled_by(rows.size, at => {
     (Int(rows[at].liters(5, picks[at][5])), Int(rows[at].gain(5, picks[at][5])))
   })
