@@ -1,26 +1,27 @@
-// Lists the sets of some moves that no other set beats, where search.stet finds only the best. One
-// set beats another if it uses no more water, and gives more urgent relief, or as much of that and
-// no less in all. The moves are combined one group at a time, in a list of states.
+// Lists the ways to change the greedy picks that no other way beats, where search.stet finds only
+// the best. One way beats another if it uses no more water, and gives more leading relief, or as
+// much of that and no less in all. The changes are combined one group at a time.
 import time
 import ./candidates { each_move, regret }
-import ./knapsack { Move, Pick, Picks, Row }
+import ./knapsack { Move, Pick, Picks }
+import ./problem { Problem }
 import ./states { Trail }
 
-// A move away from the greedy picks, with the part of its relief that's urgent.
-pub type Step { move: Move, urgent: Int }
+// A move away from the greedy picks, with the leading part of its relief.
+pub type Change { move: Move, leading: Int }
 
-// A set of steps, with what they add to the greedy picks. `link` leads to its last step.
-pub data State { liters: Int = 0, urgent: Int = 0, relief: Int = 0, link: u32 = 0 }
+// A set of changes, with what they add to the greedy picks. `link` leads to its last change.
+pub data Way { liters: Int = 0, leading: Int = 0, relief: Int = 0, link: u32 = 0 }
 
-// Which states are wanted. The price and the regret are those of urgent relief.
+// Which ways are wanted. The price and the regret are those of leading relief.
 pub data Goal { price: Move, min_liters: Int, max_liters: Int, max_regret: i128 }
 
-pub type Frontier { steps: List<Step>, links: List<Trail>, pub readonly states: List<State> }
+pub type Frontier { changes: List<Change>, links: List<Trail>, pub readonly ways: List<Way> }
 
-pub fn Frontier.picks(self, state: State, greedy_picks: [Picks]) -> List<Picks> {
-  var picks = copy greedy_picks, trail = @links[Int(state.link)]
+pub fn Frontier.picks(self, way: Way, greedy_picks: [Picks]) -> List<Picks> {
+  var picks = copy greedy_picks, trail = @links[Int(way.link)]
   while trail.last != 0 {
-    move = @steps[Int(trail.last) - 1].move
+    move = @changes[Int(trail.last) - 1].move
     picks[move.row][move.hour] = move.pick
     trail = @links[Int(trail.earlier)]
   }
@@ -28,56 +29,56 @@ pub fn Frontier.picks(self, state: State, greedy_picks: [Picks]) -> List<Picks> 
   picks
 }
 
-inline fn Goal.can_afford(self, liters: Int, urgent: Int) -> Bool {
-  regret(@price, liters, urgent) <= @max_regret
+inline fn Goal.can_afford(self, liters: Int, leading: Int) -> Bool {
+  regret(@price, liters, leading) <= @max_regret
 }
 
-// Adds those of one group's steps that the goal can afford.
-pub fn add_steps(
-  rows: [Row],
-  urgent: [Row],
+// Adds those of one group's changes that the goal can afford.
+pub fn add_changes(
+  problem: Problem,
   row: Size,
   hour: time.Hour,
   from: Pick,
   goal: Goal,
-  edit steps: List<Step>,
+  edit changes: List<Change>,
 ) {
-  each_move(rows, row, hour, from, move => {
-    step = Step { move, urgent: Move(urgent, row, hour, from, move.pick).relief }
-    if goal.can_afford(move.liters, step.urgent) { steps.push(step) }
+  leading_rows = problem.leading_rows()
+  each_move(problem.rows, row, hour, from, move => {
+    change = Change { move, leading: Move(leading_rows, row, hour, from, move.pick).relief }
+    if goal.can_afford(move.liters, change.leading) { changes.push(change) }
   })
 }
 
-// The most that some steps can do between them.
+// The most that some changes can do between them.
 type Reach { giving: Int = 0, taking: Int = 0 }
 
-// Returns the reach of the steps from each position on, and lastly that of no steps.
-fn reaches(steps: [Step]) -> List<Reach> {
-  var all = List.filled(steps.size + 1, Reach {})
-  for at, step in reverse steps {
+// Returns the reach of the changes from each position on, and lastly that of no changes.
+fn reaches(changes: [Change]) -> List<Reach> {
+  var all = List.filled(changes.size + 1, Reach {})
+  for at, change in reverse changes {
     later = all[at + 1]
     all[at] = Reach {
-      giving: later.giving + max(-step.move.liters, 0),
-      taking: later.taking + max(step.move.liters, 0),
+      giving: later.giving + max(-change.move.liters, 0),
+      taking: later.taking + max(change.move.liters, 0),
     }
   }
 
   all
 }
 
-inline fn Goal.is_in_reach(self, state: State, reach: Reach) -> Bool {
-  state.liters - reach.giving <= @max_liters and state.liters + reach.taking >= @min_liters
+inline fn Goal.is_in_reach(self, way: Way, reach: Reach) -> Bool {
+  way.liters - reach.giving <= @max_liters and way.liters + reach.taking >= @min_liters
 }
 
-// A group's steps have to be next to each other. Returns none if the effort runs out.
-pub fn find(take steps: List<Step>, goal: Goal, edit effort: Int) -> Frontier? {
-  reach = reaches(steps)
+// A group's changes have to be next to each other. Returns none if the effort runs out.
+pub fn find(take changes: List<Change>, goal: Goal, edit effort: Int) -> Frontier? {
+  reach = reaches(changes)
   var links: List<Trail> = [Trail {}]
-  var kept: List<State> = [State {}], sources = List<State>(), merged = List<State>()
-  for at, step in steps {
-    // A group takes one step at most, so both of its steps start from the same states.
-    if at == 0 or not steps[at - 1].move.shares_group(step.move) {
-      kept.retain(state => goal.is_in_reach(state, reach[at]))
+  var kept: List<Way> = [Way {}], sources = List<Way>(), merged = List<Way>()
+  for at, change in changes {
+    // A group makes one change at most, so both of its changes start from the same ways.
+    if at == 0 or not changes[at - 1].move.shares_group(change.move) {
+      kept.retain(way => goal.is_in_reach(way, reach[at]))
       sources.clear()
       sources.extend(kept)
     }
@@ -85,35 +86,35 @@ pub fn find(take steps: List<Step>, goal: Goal, edit effort: Int) -> Frontier? {
     effort -= kept.size
     if effort < 0 { return none }
 
-    merge_step(kept, sources, step, u32(at + 1), goal, edit links, edit merged)
+    merge_change(kept, sources, change, u32(at + 1), goal, edit links, edit merged)
     swap(edit kept, edit merged)
   }
 
-  Frontier { steps, links, states: kept.filter(state => goal.is_in_reach(state, Reach {})) }
+  Frontier { changes, links, ways: kept.filter(way => goal.is_in_reach(way, Reach {})) }
 }
 
-// Fills `merged` with `kept` and the states that the step makes from `sources`, from the least
+// Fills `merged` with `kept` and the ways that the change makes from `sources`, from the least
 // water up. It leaves out any that does no better than one before it.
-fn merge_step(
-  kept: [State],
-  sources: [State],
-  step: Step,
+fn merge_change(
+  kept: [Way],
+  sources: [Way],
+  change: Change,
   number: u32,
   goal: Goal,
   edit links: List<Trail>,
-  edit merged: List<State>,
+  edit merged: List<Way>,
 ) {
   merged.clear()
   var at: Size = 0
   for source in sources {
-    moved = State {
-      liters: source.liters + step.move.liters,
-      urgent: source.urgent + step.urgent,
-      relief: source.relief + step.move.relief,
+    moved = Way {
+      liters: source.liters + change.move.liters,
+      leading: source.leading + change.leading,
+      relief: source.relief + change.move.relief,
       link: u32(links.size),
     }
 
-    if not goal.can_afford(moved.liters, moved.urgent) { continue }
+    if not goal.can_afford(moved.liters, moved.leading) { continue }
     while at < kept.size and kept[at].comes_before(moved) {
       if kept[at].beats_all(merged) { merged.push(kept[at]) }
       at += 1
@@ -125,16 +126,16 @@ fn merge_step(
     }
   }
 
-  for state in kept[at..] {
-    if state.beats_all(merged) { merged.push(state) }
+  for way in kept[at..] {
+    if way.beats_all(merged) { merged.push(way) }
   }
 }
 
-inline fn State.comes_before(self, other: State) -> Bool {
-  (@liters, -@urgent, -@relief) <= (other.liters, -other.urgent, -other.relief)
+inline fn Way.comes_before(self, other: Way) -> Bool {
+  (@liters, -@leading, -@relief) <= (other.liters, -other.leading, -other.relief)
 }
 
-inline fn State.beats_all(self, merged: [State]) -> Bool {
+inline fn Way.beats_all(self, merged: [Way]) -> Bool {
   best = merged.last() else return true
-  (@urgent, @relief) > (best.urgent, best.relief)
+  (@leading, @relief) > (best.leading, best.relief)
 }

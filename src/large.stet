@@ -7,9 +7,10 @@
 part proofs/large
 
 import ./candidates { regret }
-import ./frontier { Frontier, Goal, Step }
+import ./frontier { Change, Frontier, Goal, Way }
 import ./hours { hours_per_day }
 import ./knapsack { Greedy, Picks, Row, row_liters, spent, totals }
+import ./problem { Problem, Rank }
 
 // Each row is in one of the two lists, and has a blank row in its place in the other. The least of
 // the large rows uses `jump` times as much water as any small one.
@@ -70,52 +71,52 @@ pub fn Split.join(self, fixed: [Picks], rest: [Picks]) -> List<Picks> {
 const greedy_effort = 20
 
 // A way to fix the large rows' picks, and the most leading relief that it could give in all.
-pub data Hope { most: i128, state: frontier.State }
+pub data Hope { way: Way, most: i128 }
 
-pub type Hopes { ways: Frontier, pub readonly best_first: List<Hope> }
+pub type Hopes { unbeaten: Frontier, pub readonly best_first: List<Hope> }
 
 pub fn Hopes.picks(self, hope: Hope, greedy: Greedy) -> List<Picks> {
-  @ways.picks(hope.state, greedy.picks)
+  @unbeaten.picks(hope.way, greedy.picks)
 }
 
-// Lists the ways that might do as well as an answer with `known` leading relief. Returns none if
-// the effort runs out.
+// Lists the ways that might do as well as an answer of the `known` rank. `greedy` is the greedy
+// pass for the leading relief. Returns none if the effort runs out.
 pub fn Split.hopes(
   self,
-  leading: [Row],
+  problem: Problem,
   greedy: Greedy,
-  allowance: Int,
-  known: i128,
+  known: Rank,
   edit effort: Int,
 ) -> Hopes? {
-  first = Split(leading, @is_large, @jump)
-  fixed = totals(first.large, greedy.picks)
-  added = Int(known - totals(leading, greedy.picks).relief)
+  leading = Split(problem.leading_rows(), @is_large, @jump)
+  fixed = totals(leading.large, greedy.picks)
+  added = Int(known.leading - totals(leading.rows, greedy.picks).relief)
   goal = Goal {
     price: greedy.price,
     min_liters: -fixed.liters,
-    max_liters: allowance - fixed.liters,
+    max_liters: problem.allowance - fixed.liters,
     max_regret: regret(greedy.price, greedy.spare, added),
   }
 
-  var steps = List<Step>()
+  var changes = List<Change>()
   for row, picks in greedy.picks {
+    if not @is_large[row] { continue }
     for hour, pick in picks {
-      frontier.add_steps(@large, first.large, row, hour, pick, goal, edit steps)
+      frontier.add_changes(problem, row, hour, pick, goal, edit changes)
     }
   }
 
-  ways = try frontier.find(steps, goal, edit effort)
-  effort -= ways.states.size * @rows.size * greedy_effort
+  unbeaten = try frontier.find(changes, goal, edit effort)
+  effort -= unbeaten.ways.size * @rows.size * greedy_effort
   if effort < 0 { return none }
 
-  var best_first = ways.states.map(state => {
-    from_small = most_relief(first.small, goal.max_liters - state.liters)
-    Hope { most: fixed.relief + state.urgent + from_small, state }
+  var best_first = unbeaten.ways.map(way => {
+    from_small = most_relief(leading.small, goal.max_liters - way.liters)
+    Hope { way, most: fixed.relief + way.leading + from_small }
   })
 
   best_first.sort_with((a, b) => a.most > b.most)
-  Hopes { ways, best_first }
+  Hopes { unbeaten, best_first }
 }
 
 // No picks within the allowance give more than this.

@@ -12,7 +12,7 @@ import ./urgent
 
 fn large_first(rows: [Row], allowance: Int, effort: Int) -> List<Picks>? {
   start = Greedy(rows, most_liters(rows), allowance)
-  solver.large_first(rows, none, rows, three_hours, start, allowance, effort)
+  solver.large_first(Problem { rows, hours: three_hours, allowance }, start, effort)
 }
 
 test "large rows' picks are fixed first with no loss, or not at all" (seed: u64, pattern: Pattern) {
@@ -70,8 +70,8 @@ test "fixing the large rows' picks first settles ties as well" (seed: u64, kind:
     allowance = rng.below(need)
     var greedy = Greedy(parts, need, allowance)
     greedy.picks = urgent.at_most_enough(rows, urgencies, greedy.picks)
-    found = solver.large_first(rows, urgencies, parts, one_hour, greedy, allowance, 1 << 40)
-    picks = found else panic("some rows stand out")
+    problem = Problem { rows, hours: one_hour, allowance, aim: :urgent_first(urgencies, parts) }
+    picks = solver.large_first(problem, greedy, 1 << 40) else panic("some rows stand out")
     whole = totals(rows, picks)
     expect (Int(totals(parts, picks).relief), Int(whole.relief)) == best[allowance]
     expect whole.liters == best.find(best[allowance])

@@ -3,6 +3,7 @@ import time
 import ./hours { HourSet, hours_per_day }
 import ./knapsack { Greedy, Picks, Row, most_liters, row_liters, spent, totals }
 import ./large { Split }
+import ./problem { Problem }
 import ./remainders
 import ./search
 import ./ties
@@ -69,7 +70,7 @@ fn shortcut(
     return picks
   }
 
-  large_first(rows, none, rows, hours, start, allowance, effort)
+  large_first(Problem { rows, hours, allowance }, start, effort)
 }
 
 // Returns the picks, and the least allowance that would buy all the urgent relief. Of the picks
@@ -113,28 +114,31 @@ pub fn solve_urgent_first(
 
   if totals(parts, proposed).relief == totals(parts, found).relief { return (proposed, need) }
 
-  var greedy = Greedy(parts, need, allowance), effort = usual_effort
+  var greedy = Greedy(parts, need, allowance)
   greedy.picks = urgent.at_most_enough(rows, urgencies, greedy.picks)
+  problem = Problem { rows, hours, allowance, aim: :urgent_first(urgencies, parts) }
+  (settle_ties(problem, greedy, found), need)
+}
+
+// `found` has the most urgent relief, and `greedy` is the greedy pass for that.
+fn settle_ties(problem: Problem, greedy: Greedy, found: [Picks]) -> List<Picks> {
+  claim result.size == problem.rows.size and spent(problem.rows, result) <= problem.allowance
+
+  var effort = usual_effort
   loop {
-    if ties.rivals(rows, parts, hours, greedy, found, effort) is some(rivals) {
-      return (best_topped_up(rows, hours, found, rivals, allowance), need)
+    if ties.rivals(problem, greedy, found, effort) is some(rivals) {
+      return best_topped_up(problem, found, rivals)
     }
 
-    split = large_first(rows, urgencies, parts, hours, greedy, allowance, effort)
-    if split is some(picks) { return (picks, need) }
+    if large_first(problem, greedy, effort) is some(picks) { return picks }
     effort *= 4
   }
 }
 
-fn best_topped_up(
-  rows: [Row],
-  hours: HourSet,
-  found: [Picks],
-  rivals: [List<Picks>],
-  allowance: Int,
-) -> List<Picks> {
-  claim result.size == rows.size and spent(rows, result) <= allowance
+fn best_topped_up(problem: Problem, found: [Picks], rivals: [List<Picks>]) -> List<Picks> {
+  claim result.size == problem.rows.size and spent(problem.rows, result) <= problem.allowance
 
+  Problem { rows, hours, allowance, .. } = problem
   var best = top_up(rows, hours, found, allowance)
   for rival in rivals {
     picks = top_up(rows, hours, rival, allowance)
@@ -169,68 +173,47 @@ fn top_up(rows: [Row], hours: HourSet, picks: [Picks], allowance: Int) -> List<P
 // The effort of an easy search, for each row.
 const search_effort = 200
 
-// Does as well as `solve_urgent_first`, or as `solve` if there are no urgencies. `leading` has
-// the rows' urgent parts, or else the whole rows, and `greedy` is its greedy pass. Returns none if
-// no rows stand out, or once it has used a few times `effort`.
-pub fn large_first(
-  rows: [Row],
-  urgencies: [Urgency]?,
-  leading: [Row],
-  hours: HourSet,
-  greedy: Greedy,
-  allowance: Int,
-  effort: Int,
-) -> List<Picks>? {
-  require leading.size == rows.size
-  claim if result is some(picks) { picks.size == rows.size and spent(rows, picks) <= allowance }
+// Tries each hopeful way to fix the large rows' picks, and returns the best answer. `greedy` is the
+// greedy pass for the leading relief. Returns none if no rows stand out, or once it has used a few
+// times `effort`.
+pub fn large_first(problem: Problem, greedy: Greedy, effort: Int) -> List<Picks>? {
+  claim if result is some(picks) {
+    picks.size == problem.rows.size and spent(problem.rows, picks) <= problem.allowance
+  }
 
-  split = try large.find_split(rows)
+  split = try large.find_split(problem.rows)
 
   // The more they stand out, the likelier this is to repay its effort.
   var effort_left = effort * min(split.jump, 32) / 4
 
   // A first answer limits the regret that a better one can have.
-  var best = try complete(split, greedy.picks, urgencies, hours, allowance, edit effort_left)
-  var best_rank = rank(rows, leading, best)
-  hopes = try split.hopes(leading, greedy, allowance, best_rank.0, edit effort_left)
+  var best = try complete(problem, split, greedy.picks, edit effort_left)
+  var best_rank = problem.rank(best)
+  hopes = try split.hopes(problem, greedy, best_rank, edit effort_left)
   for hope in hopes.best_first {
-    if hope.most < best_rank.0 { break }
-    effort_left -= rows.size * search_effort
+    if hope.most < best_rank.leading { break }
+    effort_left -= problem.rows.size * search_effort
     if effort_left < 0 { return none }
 
-    fixed = hopes.picks(hope, greedy)
-    picks = try complete(split, fixed, urgencies, hours, allowance, edit effort_left)
-    ranked = rank(rows, leading, picks)
-    if ranked > best_rank { (best, best_rank) = (picks, ranked) }
+    picks = try complete(problem, split, hopes.picks(hope, greedy), edit effort_left)
+    rank = problem.rank(picks)
+    if rank > best_rank { (best, best_rank) = (picks, rank) }
   }
 
   best
 }
 
-fn rank(rows: [Row], leading: [Row], picks: [Picks]) -> (i128, i128, Int) {
-  whole = totals(rows, picks)
-  (totals(leading, picks).relief, whole.relief, -whole.liters)
-}
-
-// Keeps the large rows' picks, and gives the small rows the water that those leave.
-fn complete(
-  split: Split,
-  fixed: [Picks],
-  urgencies: [Urgency]?,
-  hours: HourSet,
-  allowance: Int,
-  edit effort: Int,
-) -> List<Picks>? {
+// Keeps the large rows' picks, and solves for the small rows with the water that those leave.
+fn complete(problem: Problem, split: Split, fixed: [Picks], edit effort: Int) -> List<Picks>? {
   require fixed.size == split.rows.size
   claim if result is some(all) {
-    all.size == split.rows.size and spent(split.rows, all) <= allowance
+    all.size == split.rows.size and spent(split.rows, all) <= problem.allowance
   }
 
-  left = allowance - totals(split.large, fixed).liters
-  rest = if urgencies is some(each) {
-    solve_urgent_first(split.small, each, hours, left).0
-  } else {
-    try solve_within(split.small, hours, left, edit effort)
+  left = problem.allowance - totals(split.large, fixed).liters
+  rest = match problem.aim {
+    :most_relief => try solve_within(split.small, problem.hours, left, edit effort)
+    :urgent_first(urgencies, _) => solve_urgent_first(split.small, urgencies, problem.hours, left).0
   }
 
   split.join(fixed, rest)
