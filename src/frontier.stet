@@ -2,6 +2,7 @@
 // the best. One way beats another if it uses no more water, and gives more leading relief, or as
 // much of that and no less in all. The changes are combined one group at a time.
 import time
+import ./budget { Budget }
 import ./candidates { each_move, regret }
 import ./knapsack { Move, Pick, Picks }
 import ./problem { Problem }
@@ -70,8 +71,8 @@ inline fn Goal.is_in_reach(self, way: Way, reach: Reach) -> Bool {
   way.liters - reach.giving <= @max_liters and way.liters + reach.taking >= @min_liters
 }
 
-// A group's changes have to be next to each other. Returns none if the effort runs out.
-pub fn find(take changes: List<Change>, goal: Goal, edit effort: Int) -> Frontier? {
+// A group's changes have to be next to each other. Returns none if the budget runs out.
+pub fn find(take changes: List<Change>, goal: Goal, edit budget: Budget) -> Frontier? {
   reach = reaches(changes)
   var links: List<Trail> = [Trail {}]
   var kept: List<Way> = [Way {}], sources = List<Way>(), merged = List<Way>()
@@ -83,8 +84,8 @@ pub fn find(take changes: List<Change>, goal: Goal, edit effort: Int) -> Frontie
       sources.extend(kept)
     }
 
-    effort -= kept.size
-    if effort < 0 { return none }
+    budget.spend(kept.size)
+    if budget.is_overdrawn() { return none }
 
     merge_change(kept, sources, change, u32(at + 1), goal, edit links, edit merged)
     swap(edit kept, edit merged)

@@ -6,6 +6,7 @@
 // to fix them come close to the best.
 part proofs/large
 
+import ./budget { Budget }
 import ./candidates { regret }
 import ./frontier { Change, Frontier, Goal, Way }
 import ./hours { hours_per_day }
@@ -80,13 +81,13 @@ pub fn Hopes.picks(self, hope: Hope, greedy: Greedy) -> List<Picks> {
 }
 
 // Lists the ways that might do as well as an answer of the `known` rank. `greedy` is the greedy
-// pass for the leading relief. Returns none if the effort runs out.
+// pass for the leading relief. Returns none if the budget runs out.
 pub fn Split.hopes(
   self,
   problem: Problem,
   greedy: Greedy,
   known: Rank,
-  edit effort: Int,
+  edit budget: Budget,
 ) -> Hopes? {
   leading = Split(problem.leading_rows(), @is_large, @jump)
   fixed = totals(leading.large, greedy.picks)
@@ -106,9 +107,9 @@ pub fn Split.hopes(
     }
   }
 
-  unbeaten = try frontier.find(changes, goal, edit effort)
-  effort -= unbeaten.ways.size * @rows.size * greedy_effort
-  if effort < 0 { return none }
+  unbeaten = try frontier.find(changes, goal, edit budget)
+  budget.spend(unbeaten.ways.size * @rows.size * greedy_effort)
+  if budget.is_overdrawn() { return none }
 
   var best_first = unbeaten.ways.map(way => {
     from_small = most_relief(leading.small, goal.max_liters - way.liters)

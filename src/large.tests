@@ -10,9 +10,9 @@ import ./sample_urgent_groups {
 import ./solver
 import ./urgent
 
-fn large_first(rows: [Row], allowance: Int, effort: Int) -> List<Picks>? {
+fn large_first(rows: [Row], allowance: Int, turn: Int) -> List<Picks>? {
   start = Greedy(rows, most_liters(rows), allowance)
-  solver.large_first(Problem { rows, hours: three_hours, allowance }, start, effort)
+  solver.large_first(Problem { rows, hours: three_hours, allowance }, start, turn)
 }
 
 test "large rows' picks are fixed first with no loss, or not at all" (seed: u64, pattern: Pattern) {

@@ -4,6 +4,7 @@
 // of those totals to show that none fits better. Here the textbook table, with a cell for each
 // liter, is wrapped around so that totals with the same remainder share a cell. That can only
 // flatter an answer, so if the best one there really fits as its cell says, it's the best of all.
+import ./budget { Budget }
 import ./candidates { Candidate, Candidates, regret }
 import ./hours { HourSet }
 import ./knapsack { Greedy, Picks, Row, spent }
@@ -14,13 +15,13 @@ const cells_per_effort = 4
 // Each move takes a byte for each cell. The search goes on alone if that isn't enough.
 const max_bytes = 1 << 27
 
-// Returns none if `effort` doesn't buy a table that's large enough.
+// Returns none if the budget doesn't buy a table that's large enough.
 pub fn solve(
   rows: [Row],
   hours: HourSet,
   greedy: Greedy,
   allowance: Int,
-  effort: Int,
+  budget: Budget,
 ) -> List<Picks>? {
   require greedy.picks.size == rows.size
   claim if result is some(picks) { picks.size == rows.size and spent(rows, picks) <= allowance }
@@ -41,7 +42,7 @@ pub fn solve(
     if step.regret == 0 { unit = unit.gcd(step.move.liters) }
   }
 
-  size = min(cells_per_effort * effort, max_bytes) / steps.size / unit * unit
+  size = min(cells_per_effort * budget.left, max_bytes) / steps.size / unit * unit
   if size == 0 { return none }
 
   var cells = Cells(size, greedy.spare, Int(most))

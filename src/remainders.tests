@@ -6,7 +6,7 @@ import ./sample_groups {
 import ./solver
 
 fn by_remainders(rows: [Row], allowance: Int, effort: Int) -> List<Picks>? {
-  solve(rows, three_hours, Greedy(rows, most_liters(rows), allowance), allowance, effort)
+  solve(rows, three_hours, Greedy(rows, most_liters(rows), allowance), allowance, Budget(effort))
 }
 
 test "a table of remainders gives the best picks or none, whatever its size" (

@@ -1,5 +1,25 @@
-// Solves a day's knapsack problem exactly, and decides which method runs when.
+// Solves a day's knapsack problem exactly. This is the one place that decides which method runs
+// when.
+//
+// For the most relief, in `solve`:
+// 1. If the allowance buys everything, there's nothing to choose.
+// 2. Otherwise search.stet improves on the greedy picks, and on most days soon finishes.
+// 3. A long search takes turns with two shortcuts, since it's hard to tell which of the three will
+//    be quickest. remainders.stet suits a day of many ties, as in steady weather. large.stet suits
+//    a farm with a few large barns, and leaves the small ones as a problem that's solved here in
+//    the same way.
+//
+// For urgent relief first, in `solve_urgent_first`, which uses `solve` at each stage:
+// 1. If the allowance buys all the urgent relief, the rest of it tops that up.
+// 2. Otherwise one pass finds the most urgent relief that there can be. A second weights that
+//    relief as heavily as a Gain allows, which is nearly always enough to get as much again.
+// 3. If not, ties.stet lists the ways to get it, and each is topped up. That's slow with a few
+//    large barns, so it takes turns with large.stet.
+//
+// Every method gives an answer that's as good, but not always the same one, and the first to finish
+// wins. So a change to any figure for effort can change which schedule a hard day gets.
 import time
+import ./budget { Budget }
 import ./hours { HourSet, hours_per_day }
 import ./knapsack { Greedy, Picks, Row, most_liters, row_liters, spent, totals }
 import ./large { Split }
@@ -9,22 +29,36 @@ import ./search
 import ./ties
 import ./urgent { Urgency }
 
+// A turn is the effort that a method is offered at one time. The search finishes most days before
+// the first. Each is several times the last, so those that failed cost less in all than the one
+// that works.
+const first_turn = 20_000
+const turn_growth = 4
+
+// Less than this for each group seldom buys a table of remainders that repays listing the moves.
+const least_table_effort = 300
+
+// The more the large rows stand out, the likelier they are to be what slows the search. So their
+// budget grows with the jump in size, from half a turn if it's 2 to eight turns if it's 32.
+// Stopping there limits what a day loses if they weren't the cause.
+const jump_per_turn = 4
+const max_jump = 8 * jump_per_turn
+
+// What an easy search costs for each row, besides the states that it visits.
+const easy_search_effort = 200
+
 // Of the picks with the most relief, these use the least water. Groups outside `hours` have only
 // their free option.
 pub fn solve(rows: [Row], hours: HourSet, allowance: Int) -> List<Picks> {
   require allowance >= 0
   claim result.size == rows.size and spent(rows, result) <= allowance
 
-  var effort = Int.max_value()
-  solve_within(rows, hours, allowance, edit effort) else panic("that much effort never runs out")
+  var budget = Budget(Int.max_value())
+  solve_within(rows, hours, allowance, edit budget) else panic("that budget never runs out")
 }
 
-// Effort is counted in visits to a state, and never by the clock, so the input alone fixes the
-// answer. The search finishes most days with less than this.
-const usual_effort = 20_000
-
-// Takes what it uses from `effort`, and returns none if that runs out.
-fn solve_within(rows: [Row], hours: HourSet, allowance: Int, edit effort: Int) -> List<Picks>? {
+// Returns none if the budget runs out.
+fn solve_within(rows: [Row], hours: HourSet, allowance: Int, edit budget: Budget) -> List<Picks>? {
   require allowance >= 0
   claim if result is some(picks) { picks.size == rows.size and spent(rows, picks) <= allowance }
 
@@ -32,45 +66,36 @@ fn solve_within(rows: [Row], hours: HourSet, allowance: Int, edit effort: Int) -
   if wanted <= allowance { return List<Picks>.filled(rows.size, [2; hours_per_day]) }
 
   start = Greedy(rows, wanted, allowance)
-  var picks = copy start.picks, found: List<Picks>? = none, searched = 0, next_turn = usual_effort
+  var picks = copy start.picks, found: List<Picks>? = none, searched = 0, next_turn = first_turn
   is_finished = search.improve(rows, hours, start.price, start.spare, edit picks, visits => {
     invariant if found is some(best) { best.size == rows.size and spent(rows, best) <= allowance }
 
     searched += visits
-    effort -= visits
+    budget.spend(visits)
 
-    // It's hard to tell which way will be quickest, so a long search takes turns with the others.
-    if searched >= next_turn and effort >= searched {
-      next_turn = 4 * searched
-      effort -= searched
-      found = shortcut(rows, hours, start, allowance, searched)
+    // The shortcuts' turn is as long as the whole search so far.
+    if searched >= next_turn and budget.left >= searched {
+      next_turn = turn_growth * searched
+      budget.spend(searched)
+      found = shortcut(rows, hours, start, allowance, turn: searched)
     }
 
-    found is not none or effort < 0
+    found is not none or budget.is_overdrawn()
   })
 
   if is_finished { picks } else { found }
 }
 
-// Less than this for each group seldom buys a table of remainders that repays listing the moves.
-const least_table_effort = 300
-
-// Gives picks that are as good as the search's, or none.
-fn shortcut(
-  rows: [Row],
-  hours: HourSet,
-  start: Greedy,
-  allowance: Int,
-  effort: Int,
-) -> List<Picks>? {
+// Gives each shortcut a turn. Returns picks that are as good as the search's, or none.
+fn shortcut(rows: [Row], hours: HourSet, start: Greedy, allowance: Int, turn: Int) -> List<Picks>? {
   claim if result is some(picks) { picks.size == rows.size and spent(rows, picks) <= allowance }
 
-  if effort >= least_table_effort * rows.size * hours.count()
-      and remainders.solve(rows, hours, start, allowance, effort) is some(picks) {
+  if turn >= least_table_effort * rows.size * hours.count()
+      and remainders.solve(rows, hours, start, allowance, Budget(turn)) is some(picks) {
     return picks
   }
 
-  large_first(Problem { rows, hours, allowance }, start, effort)
+  large_first(Problem { rows, hours, allowance }, start, turn)
 }
 
 // Returns the picks, and the least allowance that would buy all the urgent relief. Of the picks
@@ -124,14 +149,14 @@ pub fn solve_urgent_first(
 fn settle_ties(problem: Problem, greedy: Greedy, found: [Picks]) -> List<Picks> {
   claim result.size == problem.rows.size and spent(problem.rows, result) <= problem.allowance
 
-  var effort = usual_effort
+  var turn = first_turn
   loop {
-    if ties.rivals(problem, greedy, found, effort) is some(rivals) {
+    if ties.rivals(problem, greedy, found, Budget(turn)) is some(rivals) {
       return best_topped_up(problem, found, rivals)
     }
 
-    if large_first(problem, greedy, effort) is some(picks) { return picks }
-    effort *= 4
+    if large_first(problem, greedy, turn) is some(picks) { return picks }
+    turn *= turn_growth
   }
 }
 
@@ -170,32 +195,26 @@ fn top_up(rows: [Row], hours: HourSet, picks: [Picks], allowance: Int) -> List<P
   topped
 }
 
-// The effort of an easy search, for each row.
-const search_effort = 200
-
 // Tries each hopeful way to fix the large rows' picks, and returns the best answer. `greedy` is the
-// greedy pass for the leading relief. Returns none if no rows stand out, or once it has used a few
-// times `effort`.
-pub fn large_first(problem: Problem, greedy: Greedy, effort: Int) -> List<Picks>? {
+// greedy pass for the leading relief. Returns none if no rows stand out, or their budget runs out.
+pub fn large_first(problem: Problem, greedy: Greedy, turn: Int) -> List<Picks>? {
   claim if result is some(picks) {
     picks.size == problem.rows.size and spent(problem.rows, picks) <= problem.allowance
   }
 
   split = try large.find_split(problem.rows)
-
-  // The more they stand out, the likelier this is to repay its effort.
-  var effort_left = effort * min(split.jump, 32) / 4
+  var budget = Budget(turn * min(split.jump, max_jump) / jump_per_turn)
 
   // A first answer limits the regret that a better one can have.
-  var best = try complete(problem, split, greedy.picks, edit effort_left)
+  var best = try complete(problem, split, greedy.picks, edit budget)
   var best_rank = problem.rank(best)
-  hopes = try split.hopes(problem, greedy, best_rank, edit effort_left)
+  hopes = try split.hopes(problem, greedy, best_rank, edit budget)
   for hope in hopes.best_first {
     if hope.most < best_rank.leading { break }
-    effort_left -= problem.rows.size * search_effort
-    if effort_left < 0 { return none }
+    budget.spend(problem.rows.size * easy_search_effort)
+    if budget.is_overdrawn() { return none }
 
-    picks = try complete(problem, split, hopes.picks(hope, greedy), edit effort_left)
+    picks = try complete(problem, split, hopes.picks(hope, greedy), edit budget)
     rank = problem.rank(picks)
     if rank > best_rank { (best, best_rank) = (picks, rank) }
   }
@@ -203,8 +222,9 @@ pub fn large_first(problem: Problem, greedy: Greedy, effort: Int) -> List<Picks>
   best
 }
 
-// Keeps the large rows' picks, and solves for the small rows with the water that those leave.
-fn complete(problem: Problem, split: Split, fixed: [Picks], edit effort: Int) -> List<Picks>? {
+// Keeps the large rows' picks, and solves for the small rows with the water that those leave. With
+// urgent relief that has no limit, and takes nothing from the budget.
+fn complete(problem: Problem, split: Split, fixed: [Picks], edit budget: Budget) -> List<Picks>? {
   require fixed.size == split.rows.size
   claim if result is some(all) {
     all.size == split.rows.size and spent(split.rows, all) <= problem.allowance
@@ -212,7 +232,7 @@ fn complete(problem: Problem, split: Split, fixed: [Picks], edit effort: Int) ->
 
   left = problem.allowance - totals(split.large, fixed).liters
   rest = match problem.aim {
-    :most_relief => try solve_within(split.small, problem.hours, left, edit effort)
+    :most_relief => try solve_within(split.small, problem.hours, left, edit budget)
     :urgent_first(urgencies, _) => solve_urgent_first(split.small, urgencies, problem.hours, left).0
   }
 

@@ -2,6 +2,7 @@
 //
 // Knowing that most fixes the regret that such picks can have, and usually few groups have a move
 // with so little.
+import ./budget { Budget }
 import ./candidates { Candidates, regret }
 import ./frontier { Change, Goal }
 import ./knapsack { Greedy, Move, Picks, totals }
@@ -9,8 +10,13 @@ import ./problem { Problem }
 
 // `greedy` is the greedy pass for the leading relief, and `found` gives the most of that for the
 // least water. Any picks that give as much are matched by topping up one of these. Returns none if
-// it would take more than `effort`.
-pub fn rivals(problem: Problem, greedy: Greedy, found: [Picks], effort: Int) -> List<List<Picks>>? {
+// the budget runs out.
+pub fn rivals(
+  problem: Problem,
+  greedy: Greedy,
+  found: [Picks],
+  take budget: Budget,
+) -> List<List<Picks>>? {
   leading_rows = problem.leading_rows()
   (start, end) = (totals(leading_rows, greedy.picks), totals(leading_rows, found))
   added = Int(end.relief - start.relief)
@@ -21,9 +27,7 @@ pub fn rivals(problem: Problem, greedy: Greedy, found: [Picks], effort: Int) -> 
     max_regret: regret(greedy.price, greedy.spare, added),
   }
 
-  var effort_left = effort
-  unbeaten =
-    try frontier.find(affordable_changes(problem, greedy.picks, goal), goal, edit effort_left)
+  unbeaten = try frontier.find(affordable_changes(problem, greedy.picks, goal), goal, edit budget)
   unbeaten.ways.filter(way => way.leading == added).map(way => unbeaten.picks(way, greedy.picks))
 }
 
