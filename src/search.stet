@@ -51,6 +51,14 @@ spec fn can_afford(moves: [Move], spare: Int) -> Bool {
   }
 }
 
+// The first limit is this fraction of the price's own relief, since most days' answers lose little.
+// A limit that's too low only costs a short run, while one that's too high lets in many more moves.
+const first_limit_divisor = 256
+
+// If an answer's loss is within this many times the limit, that loss is the next limit. A run there
+// is sure to be the last, whereas doubling might take two more.
+const max_limit_leap = 3
+
 fn best_moves(
   take queue: Candidates,
   price: Move,
@@ -63,7 +71,9 @@ fn best_moves(
   }
 
   var least_loss = regret(price, spare, 0)
-  var limit = min(regret(price, price.liters, 0) / 256 + 1, least_loss)
+
+  // Adding 1 keeps the limit from starting at 0, which doubling would never raise.
+  var limit = min(regret(price, price.liters, 0) / first_limit_divisor + 1, least_loss)
   var search = Search { price, spare }
   loop {
     queue.list_up_to(limit)
@@ -72,7 +82,7 @@ fn best_moves(
 
     // An answer beyond the limit may not be the first of its equals, so it has to be found again.
     least_loss = min(least_loss, search.loss())
-    limit = if least_loss <= 3 * limit { least_loss } else { 2 * limit }
+    limit = if least_loss <= max_limit_leap * limit { least_loss } else { 2 * limit }
   }
 }
 
@@ -211,7 +221,18 @@ inline fn Search.has_sibling(self, at: Size) -> Bool {
 
 // Beyond these, lists of states are quicker or smaller than a bit for each total.
 const min_free_steps = 6
-const max_units = 1 << 22
+const max_unit_bits = 22
+const max_units = 1 << max_unit_bits
+
+// A State takes this many bits.
+const state_bits = 256
+
+// Some steps make at most 2^count totals. A bit for each unit is too sparse if it takes more memory
+// than a list of that many states would.
+inline fn is_too_sparse(units: Int, count: Size) -> Bool {
+  // No more than `max_units` are ever asked about, so a longer shift could only overflow.
+  units > state_bits << min(count, max_unit_bits)
+}
 
 // Puts the first steps in `sums` if enough of them have no regret, and returns how many.
 fn Search.add_up_free_steps(edit self) -> Size {
@@ -232,7 +253,7 @@ fn Search.add_up_free_steps(edit self) -> Size {
     (unit, liters, count) = (common_divisor(unit, amount), liters + amount.abs(), count + 1)
   }
 
-  if count < min_free_steps or liters / unit > 256 << min(count, 20) { return 0 }
+  if count < min_free_steps or is_too_sparse(liters / unit, count) { return 0 }
 
   @unit = State { liters: unit, relief: Int(i128(@price.relief) * unit / @price.liters) }
   var sums = Sums()
