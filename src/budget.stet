@@ -3,7 +3,7 @@
 // answer.
 
 // The effort that a method may still spend. It gives up once this is overdrawn.
-pub type Budget { pub readonly left: Int }
+pub unique type Budget { pub readonly left: Int }
 
 pub fn Budget.new(effort: Int) -> Budget { Budget { left: effort } }
 

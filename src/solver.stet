@@ -30,8 +30,7 @@ import ./ties
 import ./urgent { Urgency }
 
 // A turn is the effort that a method is offered at one time. The search finishes most days before
-// the first. Each is several times the last, so those that failed cost less in all than the one
-// that works.
+// the first. Each is several times the last, so all the earlier ones add up to less than it.
 const first_turn = 20_000
 const turn_growth = 4
 
