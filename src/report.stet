@@ -72,7 +72,7 @@ pub fn Report.add_day(self, edit out: Buffer, date: time.Date, plan: Schedule) {
 
   var chosen = List.filled(plan.modes.size, Chosen {})
   for barn in 0..chosen.size {
-    invariant chosen.size == plan.modes.size and @describe(chosen[..barn], plan)
+    invariant chosen.size == plan.modes.size and @are_from_plan(chosen[..barn], plan)
 
     chosen[barn].find(plan.forecasts[barn], plan.modes[barn], plan.hours, @threshold)
   }
@@ -139,7 +139,7 @@ fn spells_heading(date: time.Date, hours: Int) -> Text {
 fn Report.add_table(self, edit out: Buffer, plan: Schedule, chosen: [Chosen], layout: Layout) {
   proved require every forecast in plan.forecasts { forecast.air.is_in_range() }
   proved require chosen.size == plan.modes.size
-    and @describe(chosen, plan)
+    and @are_from_plan(chosen, plan)
     and layout.fits_all(chosen)
   claim @names.size <= plan.modes.size
     and out.bytes() == (old out).bytes() + @table_text(plan, layout, @names.size)
@@ -177,25 +177,6 @@ type Chosen {
   watered: HourSet = HourSet {},
   dangerous: HourSet = HourSet {},
   beyond_equipment: HourSet = HourSet {},
-}
-
-spec fn Chosen.describes(
-  self,
-  forecast: Forecast,
-  modes: Modes,
-  hours: HourSet,
-  threshold: Hundredths,
-) -> Bool {
-  @dangerous.bits <= whole_day.bits and every hour: time.Hour {
-    @liters[hour] == forecast.liters(modes[hour], hour)
-      and @stress[hour] == forecast.stress(modes[hour], hour)
-      and @coolest[hour] == least_stress(forecast, hour)
-      and @watered.has(hour) == (modes[hour] != Mode.fans.number())
-      and @dangerous.has(hour)
-        == (hours.has(hour) and endangers_cows(forecast, modes[hour], hour, threshold))
-      and @beyond_equipment.has(hour)
-        == every mode: ModeNumber { forecast.stress(mode, hour) >= threshold }
-  }
 }
 
 simd fn Chosen.find(
@@ -553,42 +534,6 @@ type Spell {
   least_peak: Hundredths,  // with the coolest mode in each hour
 }
 
-// All of its hours are dangerous for the reason that it gives, and its peak is the worst of them.
-spec fn Spell.is_true_of(self, chosen: Chosen) -> Bool {
-  @start < @end <= hours_per_day
-    and (every hour in @start..@end {
-      chosen.dangerous.has(hour)
-        and chosen.beyond_equipment.has(hour) == @is_beyond_equipment
-        and chosen.stress[hour] <= @peak
-        and chosen.coolest[hour] <= @least_peak
-    })
-    and (any hour in @start..@end { chosen.stress[hour] == @peak })
-    and any hour in @start..@end { chosen.coolest[hour] == @least_peak }
-}
-
-spec fn is_listed(spells: [Spell], barn: Int, hour: Int) -> Bool {
-  any spell in spells { spell.barn == barn and spell.start <= hour < spell.end }
-}
-
-// The spells are true, and are in order, so that no hour is in two.
-spec fn are_true(spells: [Spell], chosen: [Chosen]) -> Bool {
-  (every spell in spells {
-    spell.barn < chosen.size and spell.is_true_of(chosen[spell.barn])
-  }) and every at in 1..spells.size { spells[at - 1].ends_by(spells[at].barn, spells[at].start) }
-}
-
-spec fn Spell.ends_by(self, barn: Int, hour: Int) -> Bool {
-  @barn < barn or (@barn == barn and @end <= hour)
-}
-
-spec fn list_every_danger(spells: [Spell], chosen: [Chosen]) -> Bool {
-  every barn, each in chosen {
-    every hour: time.Hour {
-      if each.dangerous.has(hour) { is_listed(spells, barn, hour) }
-    }
-  }
-}
-
 simd fn dangerous_spells(chosen: [Chosen]) -> List<Spell> {
   proved require every each in chosen { each.dangerous.bits <= whole_day.bits }
   claim are_true(result, chosen) and list_every_danger(result, chosen)
@@ -656,15 +601,6 @@ inline fn pop_spell(chosen: Chosen, edit left: HourSet) -> (time.Hour, Int) {
   (start, end)
 }
 
-proof fn run_is_alike(hours: HourSet, start: time.Hour, end: Int) {
-  require end <= hours_per_day,
-    every hour in start + 1..end { hours.has(hour) == hours.has(hour - 1) }
-  claim every hour in start..end { hours.has(hour) == hours.has(start) }
-  decreases end
-
-  if end > start + 1 { run_is_alike(hours, start, end - 1) }
-}
-
 inline fn peak_of(stresses: [Hundredths; hours_per_day], start: time.Hour, end: Int) -> Hundredths {
   proved require start < end <= hours_per_day
   claim every hour in start..end { stresses[hour] <= result }
@@ -702,14 +638,6 @@ const peak_at = "00:00-00:00  peak ".size
 const spell_room = 112
 
 type SpellWidths { name: Int, peak: Width }
-
-spec fn SpellWidths.fit(self, names: [Name], spells: [Spell]) -> Bool {
-  every spell in spells {
-    spell.barn < names.size
-      and names[spell.barn].width <= @name
-      and stress_text(spell.peak).size <= @peak
-  }
-}
 
 fn SpellWidths.new(names: [Name], spells: [Spell]) -> SpellWidths {
   claim result.fit(names, spells)

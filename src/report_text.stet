@@ -54,6 +54,14 @@ spec fn Report.are_the_dangers(self, spells: [Spell], plan: Schedule) -> Bool {
     }
 }
 
+spec fn is_listed(spells: [Spell], barn: Int, hour: Int) -> Bool {
+  any spell in spells { spell.barn == barn and spell.start <= hour < spell.end }
+}
+
+spec fn Spell.ends_by(self, barn: Int, hour: Int) -> Bool {
+  @barn < barn or (@barn == barn and @end <= hour)
+}
+
 spec fn Report.is_true(self, spell: Spell, plan: Schedule) -> Bool {
   spell.barn < min(@names.size, plan.modes.size)
     and spell.start < spell.end <= hours_per_day

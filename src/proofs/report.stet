@@ -1,7 +1,27 @@
 // Why the cells that are stored add up to the text in report_text.stet.
 part of report
 
-spec fn Report.describe(self, chosen: [Chosen], plan: Schedule) -> Bool {
+spec fn Chosen.describes(
+  self,
+  forecast: Forecast,
+  modes: Modes,
+  hours: HourSet,
+  threshold: Hundredths,
+) -> Bool {
+  @dangerous.bits <= whole_day.bits and every hour: time.Hour {
+    @liters[hour] == forecast.liters(modes[hour], hour)
+      and @stress[hour] == forecast.stress(modes[hour], hour)
+      and @coolest[hour] == least_stress(forecast, hour)
+      and @watered.has(hour) == (modes[hour] != Mode.fans.number())
+      and @dangerous.has(hour)
+        == (hours.has(hour) and endangers_cows(forecast, modes[hour], hour, threshold))
+      and @beyond_equipment.has(hour)
+        == every mode: ModeNumber { forecast.stress(mode, hour) >= threshold }
+  }
+}
+
+// These are the figures of the plan's first barns.
+spec fn Report.are_from_plan(self, chosen: [Chosen], plan: Schedule) -> Bool {
   chosen.size <= plan.modes.size and every barn, each in chosen {
     each.describes(plan.forecasts[barn], plan.modes[barn], plan.hours, @threshold)
   }
@@ -184,6 +204,51 @@ proof fn rows_show_figures(
   }
 }
 
+// All of its hours are dangerous for the reason that it gives, and its peak is the worst of them.
+spec fn Spell.is_true_of(self, chosen: Chosen) -> Bool {
+  @start < @end <= hours_per_day
+    and (every hour in @start..@end {
+      chosen.dangerous.has(hour)
+        and chosen.beyond_equipment.has(hour) == @is_beyond_equipment
+        and chosen.stress[hour] <= @peak
+        and chosen.coolest[hour] <= @least_peak
+    })
+    and (any hour in @start..@end { chosen.stress[hour] == @peak })
+    and any hour in @start..@end { chosen.coolest[hour] == @least_peak }
+}
+
+// The spells are true, and are in order, so that no hour is in two.
+spec fn are_true(spells: [Spell], chosen: [Chosen]) -> Bool {
+  (every spell in spells {
+    spell.barn < chosen.size and spell.is_true_of(chosen[spell.barn])
+  }) and every at in 1..spells.size { spells[at - 1].ends_by(spells[at].barn, spells[at].start) }
+}
+
+spec fn list_every_danger(spells: [Spell], chosen: [Chosen]) -> Bool {
+  every barn, each in chosen {
+    every hour: time.Hour {
+      if each.dangerous.has(hour) { is_listed(spells, barn, hour) }
+    }
+  }
+}
+
+proof fn run_is_alike(hours: HourSet, start: time.Hour, end: Int) {
+  require end <= hours_per_day,
+    every hour in start + 1..end { hours.has(hour) == hours.has(hour - 1) }
+  claim every hour in start..end { hours.has(hour) == hours.has(start) }
+  decreases end
+
+  if end > start + 1 { run_is_alike(hours, start, end - 1) }
+}
+
+spec fn SpellWidths.fit(self, names: [Name], spells: [Spell]) -> Bool {
+  every spell in spells {
+    spell.barn < names.size
+      and names[spell.barn].width <= @name
+      and stress_text(spell.peak).size <= @peak
+  }
+}
+
 proof fn hours_are_spelled(start: time.Hour, end: Int) {
   require 0 <= end <= hours_per_day
   claim spell_starts[start].le_bytes()[..6] == clock_text(start) + "-"
@@ -212,7 +277,7 @@ proof fn day_is_written(
   widths: SpellWidths,
   gaps: List<Gap>,
 ) {
-  require chosen.size == plan.modes.size == report.names.size, report.describe(chosen, plan)
+  require chosen.size == plan.modes.size == report.names.size, report.are_from_plan(chosen, plan)
   require are_true(spells, chosen), list_every_danger(spells, chosen)
   require are_the_gaps(gaps, plan.hours)
   require text == report.day_text(date, plan, layout, spells, widths, gaps)
