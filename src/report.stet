@@ -12,23 +12,23 @@ import ./hours { HourSet, all_day, hours_per_day, to_whole, whole_day }
 import ./schedule { Modes, Schedule }
 
 // A barn's name, and then enough spaces to fill the widest name's column in whole blocks.
-type Name { bytes: List<u8>, size: Size, width: Int }
+type NameCell { bytes: List<u8>, size: Size, width: Int }
   claim @size <= @bytes.size and every at in @size..@bytes.size { @bytes[at] == ' ' }
 
-fn Name.text(self) -> [u8] { @bytes[..@size] }
+fn NameCell.text(self) -> [u8] { @bytes[..@size] }
 
-fn Name.new(name: Str, column_width: Int) -> Name {
+fn NameCell.new(name: Str, column_width: Int) -> NameCell {
   claim result.text() == name and result.width == unicode.display_width(name)
 
   var bytes = copy name.bytes
   bytes.grow_to((name.size + column_width + gap).round_up(block), ' ')
-  Name { bytes, size: name.size, width: unicode.display_width(name) }
+  NameCell { bytes, size: name.size, width: unicode.display_width(name) }
 }
 
 // Returns the bytes that it takes in a column, with the gap after it.
-fn Name.size_in(self, column_width: Int) -> Size { @size + column_width - @width + gap }
+fn NameCell.size_in(self, column_width: Int) -> Size { @size + column_width - @width + gap }
 
-inline fn Name.write(self, edit out: [u8], size: Size) {
+inline fn NameCell.write(self, edit out: [u8], size: Size) {
   proved require size >= @size
   claim size <= out.size and out[..size] == left_aligned(@text(), size)
 
@@ -42,7 +42,7 @@ inline fn Name.write(self, edit out: [u8], size: Size) {
 
 const gap = 2
 
-pub type Report { names: List<Name>, name_width: Int, threshold: Hundredths }
+pub type Report { names: List<NameCell>, name_width: Int, threshold: Hundredths }
   claim every name in @names { name.width <= @name_width }
 
 pub spec fn Report.barn_count(self) -> Int { @names.size }
@@ -57,7 +57,7 @@ pub fn Report.new(barns: [Barn], danger: Stress) -> Report {
   }
 
   Report {
-    names: barns.map(barn => Name(barn.name, name_width)),
+    names: barns.map(barn => NameCell(barn.name, name_width)),
     name_width,
     threshold: hundredths(danger),
   }
@@ -208,7 +208,11 @@ simd fn Chosen.find(
 
 type Width = Int where 4 <= it <= 11
 
-// The widths of the columns that vary. No temperature or humidity is wider than its heading.
+// No temperature or humidity is wider than its heading.
+const temperature_width = "Temp C".size
+const humidity_width = "RH %".size
+
+// The widths of the columns that vary.
 type Layout { mode: Width, liters: Width, stress: Width, fits_cells: Bool }
 
 simd fn Layout.new(chosen: [Chosen]) -> Layout {
@@ -282,7 +286,8 @@ fn Layout.line(
       + right_aligned(stress, @stress)
 
   "{name}{hour}  {mode}{padding(mode, @mode)}  {padding(liters, @liters)}{liters}  "
-    + "{padding(temperature, 6)}{temperature}  {padding(humidity, 4)}{humidity}  "
+    + "{padding(temperature, temperature_width)}{temperature}  "
+    + "{padding(humidity, humidity_width)}{humidity}  "
     + "{padding(stress, @stress)}{stress}"
 }
 
@@ -371,7 +376,7 @@ simd fn find_air(
 
 inline fn add_rows(
   edit out: Buffer,
-  name: Name,
+  name: NameCell,
   name_size: Size,
   layout: Layout,
   hours: HourSet,
@@ -390,7 +395,7 @@ inline fn add_rows(
 // Returns the size of the rows.
 simd fn write_rows(
   edit out: [u8],
-  name: Name,
+  name: NameCell,
   name_size: Size,
   layout: Layout,
   hours: HourSet,
@@ -414,7 +419,7 @@ const usual_layout = Layout { mode: 7, liters: 6, stress: 6, fits_cells: true }
 
 inline fn write_rows_with(
   edit out: [u8],
-  name: Name,
+  name: NameCell,
   name_size: Size,
   layout: Layout,
   hours: HourSet,
@@ -456,7 +461,8 @@ inline fn write_row(edit row: [u8], layout: Layout, places: Places, hour: time.H
   claim result <= row.size and row[..result] == stored_row(layout, places, hour)
 
   liters_end = "00:00".size + gap + layout.mode + gap + layout.liters
-  stress_end = liters_end + 14 + gap + layout.stress
+  humidity_end = liters_end + gap + temperature_width + gap + humidity_width
+  stress_end = humidity_end + gap + layout.stress
   ending = places.ending[hour]
   row[..block].copy_from(hours_and_modes[places.start[hour]])
   row.store_le32(liters_end - 8, cells.text_of(places.thousands[hour]))
@@ -473,7 +479,7 @@ inline fn write_row(edit row: [u8], layout: Layout, places: Places, hour: time.H
 // This is for a day with a figure that's too large for the tables of cells.
 fn add_wide_rows(
   edit out: Buffer,
-  name: Name,
+  name: NameCell,
   name_size: Size,
   layout: Layout,
   hours: HourSet,
@@ -493,7 +499,7 @@ fn add_wide_rows(
   }
 }
 
-fn add_name(edit out: Buffer, name: Name, size: Size) {
+fn add_name(edit out: Buffer, name: NameCell, size: Size) {
   proved require size >= name.size
   claim out.bytes() == (old out).bytes() + left_aligned(name.text(), size)
 
@@ -639,7 +645,7 @@ const spell_room = 112
 
 type SpellWidths { name: Int, peak: Width }
 
-fn SpellWidths.new(names: [Name], spells: [Spell]) -> SpellWidths {
+fn SpellWidths.new(names: [NameCell], spells: [Spell]) -> SpellWidths {
   claim result.fit(names, spells)
 
   var widths = SpellWidths { name: 0, peak: 4 }
@@ -651,14 +657,14 @@ fn SpellWidths.new(names: [Name], spells: [Spell]) -> SpellWidths {
   widths
 }
 
-fn add_spells(edit out: Buffer, names: [Name], spells: [Spell], widths: SpellWidths) {
+fn add_spells(edit out: Buffer, names: [NameCell], spells: [Spell], widths: SpellWidths) {
   proved require widths.fit(names, spells)
   claim out.bytes() == (old out).bytes() + spells_text(names, spells, widths)
 
   for spell in spells { add_spell(edit out, names[spell.barn], spell, widths) }
 }
 
-inline fn add_spell(edit out: Buffer, name: Name, spell: Spell, widths: SpellWidths) {
+inline fn add_spell(edit out: Buffer, name: NameCell, spell: Spell, widths: SpellWidths) {
   proved require name.width <= widths.name and stress_text(spell.peak).size <= widths.peak
   claim out.bytes() == (old out).bytes() + name.label(widths.name) + spell.text(widths.peak)
 

@@ -218,7 +218,7 @@ spec fn barn_text(
   earlier + label + layout.row_text(hour, figures_of(forecast, modes[hour], hour, threshold))
 }
 
-spec fn Name.label(self, column_width: Int) -> [u8] {
+spec fn NameCell.label(self, column_width: Int) -> [u8] {
   @text() + repeated_byte(' ', column_width - @width + gap)
 }
 
@@ -244,7 +244,7 @@ spec fn spells_heading_text(date: time.Date, hours: Int) -> [u8] {
   "\n" + decimal_with_commas(hours) + noun + " on " + date.text() + ":\n"
 }
 
-spec fn spells_text(names: [Name], spells: [Spell], widths: SpellWidths) -> [u8] {
+spec fn spells_text(names: [NameCell], spells: [Spell], widths: SpellWidths) -> [u8] {
   last = spells.last() else return []
   name = names.get(last.barn) else return []
   spells_text(names, spells[..spells.size - 1], widths)

@@ -241,7 +241,7 @@ proof fn run_is_alike(hours: HourSet, start: time.Hour, end: Int) {
   if end > start + 1 { run_is_alike(hours, start, end - 1) }
 }
 
-spec fn SpellWidths.fit(self, names: [Name], spells: [Spell]) -> Bool {
+spec fn SpellWidths.fit(self, names: [NameCell], spells: [Spell]) -> Bool {
   every spell in spells {
     spell.barn < names.size
       and names[spell.barn].width <= @name
