@@ -1,4 +1,5 @@
-// The command line. Only this module reads or prints.
+// The command line. It reads and checks every input, and then has the cores schedule the days,
+// which relay prints in order.
 import cli
 import cores
 import io
@@ -57,40 +58,6 @@ fn load<T: Owned>(file: cli.File, parse: fn(Str) -> T fails Invalid) -> T {
   parse(text) catch e { fail Invalid { message: "{file.text()}: {e.message}" } }
 }
 
-const piece_bytes = 32 * 1024
-
-// Returns none if it can't, for whatever reason. `load` then reads the file again and says what's
-// wrong, so this mustn't open a pipe.
-fn read_tidy_weather(path: Path) -> Weather? {
-  whole = {
-    stat = try io.stat(path)
-    if stat.kind is not :file { return none }
-
-    file = io.open(path)
-    file.fail_if_changed(() => {
-      size = file.size()
-      cores.fold(
-        tidy_weather.pieces(size, piece_bytes),
-        :in_order,
-        Weather(size / tidy_weather.bytes_per_day),
-        piece => {
-          bytes = file.read_exact(piece.start, piece.end - piece.start) else fail Untidy {}
-          piece.parse(bytes) else fail Untidy {}
-        },
-        (edit days, take later) => {
-          if not days.append(later) { fail Untidy {} }
-        },
-      )
-    })
-  } catch _ {
-    return none
-  }
-
-  if whole.day_count() == 0 { none } else { whole }
-}
-
-type Untidy {}
-
 type Inputs {
   barns: List<Barn>,
   weather: Weather,
@@ -113,7 +80,7 @@ type Inputs {
 fn read_inputs(options: Options) -> Inputs {
   stress = formula.parse(options.stress) catch e { fail Invalid { message: "--stress: {e}" } }
   herd = load(options.barns, barns.parse)
-  days = read_tidy_weather(options.weather.path()) else load(options.weather, weather.parse)
+  days = tidy_weather.read_file(options.weather.path()) else load(options.weather, weather.parse)
   days.check_humidity() catch e {
     fail Invalid { message: "{options.weather.text()}: {e.message}" }
   }

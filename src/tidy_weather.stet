@@ -1,6 +1,8 @@
 // Reads the usual kind of weather file quickly, in pieces that several cores can share. Such a file
 // has just the four columns, dates in order and bare numbers. Any other gives none here, including
 // one with a mistake, and is left to `weather.parse`.
+import cores
+import io
 import time
 import ./hours { hours_per_day }
 import ./weather { Celsius, Day, Percent, Weather }
@@ -8,16 +10,52 @@ import ./weather { Celsius, Day, Percent, Weather }
 const header = "date,hour,temperature_c,humidity_pct"
 
 // A day's rows take at least this many bytes, unless it skips hours.
-pub const bytes_per_day = 400
+const bytes_per_day = 400
+
+const piece_bytes = 32 * 1024
+
+type Untidy {}
+
+// Returns none if it can't, for whatever reason. The caller then reads the file again and says
+// what's wrong, so this mustn't open a pipe.
+pub fn read_file(path: Path) -> Weather? {
+  whole = {
+    stat = try io.stat(path)
+    if stat.kind is not :file { return none }
+
+    file = io.open(path)
+    file.fail_if_changed(() => read_pieces(file))
+  } catch _ {
+    return none
+  }
+
+  if whole.day_count() == 0 { none } else { whole }
+}
+
+fn read_pieces(file: io.File) -> Weather {
+  size = file.size()
+  cores.fold(
+    pieces(size, piece_bytes),
+    :in_order,
+    Weather(size / bytes_per_day),
+    piece => {
+      bytes = file.read_exact(piece.start, piece.end - piece.start) else fail Untidy {}
+      piece.parse(bytes) else fail Untidy {}
+    },
+    (edit days, take later) => {
+      if not days.append(later) { fail Untidy {} }
+    },
+  )
+}
 
 // A piece has this much more than its share of the file, so that it can finish its last row.
 const overlap = 256
 
 // The bytes from `start` to `end`. It has the rows that follow a line break in the first `share` of
 // them, and the first piece also has the header.
-pub data Piece { start: Size, end: Size, share: Size, reaches_end: Bool }
+data Piece { start: Size, end: Size, share: Size, reaches_end: Bool }
 
-pub fn pieces(file_size: Size, share: Size) -> List<Piece> {
+fn pieces(file_size: Size, share: Size) -> List<Piece> {
   require share > 0
 
   List.filled_by(file_size.ceil_div(share), at => {
@@ -31,7 +69,7 @@ pub fn pieces(file_size: Size, share: Size) -> List<Piece> {
   })
 }
 
-pub fn Piece.parse(self, bytes: [u8]) -> Weather? {
+fn Piece.parse(self, bytes: [u8]) -> Weather? {
   require bytes.size == @end - @start, @share <= bytes.size
 
   if @start == 0 and not (bytes.starts_with("{header}\n") or bytes.starts_with("{header}\r\n")) {
