@@ -53,9 +53,22 @@ fn read_options() -> Options {
   options
 }
 
+// If the work finds a mistake, its message begins with the file or option that has it.
+fn blame<T: Owned>(source: Str, work: fn() -> T fails Invalid) -> T {
+  work() catch e { fail Invalid { message: "{source}: {e.message}" } }
+}
+
 fn load<T: Owned>(file: cli.File, parse: fn(Str) -> T fails Invalid) -> T {
   text = io.read_text(file.path()) catch e { fail Invalid { message: "{e.unquoted()}" } }
-  parse(text) catch e { fail Invalid { message: "{file.text()}: {e.message}" } }
+  blame(file.text(), () => parse(text))
+}
+
+fn load_weather(file: cli.File) -> Weather {
+  claim if succeeds { not result.is_in_fractions() }
+
+  days = tidy_weather.read_file(file.path()) else load(file, weather.parse)
+  blame(file.text(), () => days.check_humidity())
+  days
 }
 
 type Inputs {
@@ -80,11 +93,7 @@ type Inputs {
 fn read_inputs(options: Options) -> Inputs {
   stress = formula.parse(options.stress) catch e { fail Invalid { message: "--stress: {e}" } }
   herd = load(options.barns, barns.parse)
-  days = tidy_weather.read_file(options.weather.path()) else load(options.weather, weather.parse)
-  days.check_humidity() catch e {
-    fail Invalid { message: "{options.weather.text()}: {e.message}" }
-  }
-
+  days = load_weather(options.weather)
   exceptions: allowances.ByDate = if options.allowances is some(file) {
     load(file, allowances.parse)
   } else {
@@ -93,9 +102,7 @@ fn read_inputs(options: Options) -> Inputs {
 
   drinking = options.drink.map(drink => barns.drinking_water(herd, drink))
   if drinking is some(liters) {
-    allowances.check_drinking(liters, exceptions, options.water, days) catch e {
-      fail Invalid { message: "--drink: {e.message}" }
-    }
+    blame("--drink", () => allowances.check_drinking(liters, exceptions, options.water, days))
   }
 
   forecast.check(herd, days, stress) catch e { fail Invalid { message: "--stress: {e}" } }
