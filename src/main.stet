@@ -10,7 +10,7 @@ import ./forecast { Forecaster, Stress }
 import ./formula { Formula }
 import ./relay { Batches }
 import ./report { Report }
-import ./schedule { Liters, Schedule }
+import ./schedule { Liters, Priority, Schedule }
 import ./season { Needs, Season }
 import ./sheet { Invalid }
 import ./tidy_weather
@@ -120,7 +120,7 @@ const max_cores = 8
 
 fn print_schedules(inputs: Inputs, options: Options) {
   report = Report(inputs.barns, options.danger)
-  danger = if options.danger_first { some(options.danger) } else { none }
+  priority: Priority = if options.danger_first { :danger_first(options.danger) } else { :heat_load }
   days_each = max(batch_size / inputs.barns.size, 1)
   day_count = inputs.weather.day_count()
   batches = day_count.ceil_div(days_each)
@@ -135,7 +135,7 @@ fn print_schedules(inputs: Inputs, options: Options) {
 
           allowance = allowances.liters_on(day.date, inputs.exceptions, inputs.water)
           plan = Schedule(
-            forecaster.forecasts, day.hours, options.comfort, allowance, danger, inputs.drinking,
+            forecaster.forecasts, day.hours, options.comfort, allowance, priority, inputs.drinking,
           )
           if plan.need is some(need) { Needs.add(day.date, plan.hours, need, allowance) }
           runner.print_ready()

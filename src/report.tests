@@ -4,6 +4,7 @@ import ./barns { Barn }
 import ./plain_report
 import ./plain_schedule { Entry }
 import ./samples
+import ./schedule { Priority }
 import ./weather { Day }
 
 test "the spells cover exactly the dangerous hours" (seed: u64) {
@@ -118,7 +119,7 @@ test "with danger first, a day is as good as the plain version's, and printed al
   need = plain_schedule.need(slots, scale.danger)
   allowance = rng.between(0, need + need / 2)
   forecasts = samples.forecasts(herd, day, scale.source)
-  plan = Schedule(forecasts, day.hours, scale.comfort, allowance, scale.danger)
+  plan = Schedule(forecasts, day.hours, scale.comfort, allowance, :danger_first(scale.danger))
   entries = slots.map(slot => Entry { slot, mode: Mode.all[plan.modes[slot.barn][slot.hour]] })
   best = plain_schedule.entries(slots, scale.comfort, allowance, scale.danger)
   expect loads_and_liters(entries, scale) == loads_and_liters(best, scale)
@@ -137,12 +138,16 @@ test "drinking comes first, and is printed as the plain version prints it" (seed
   slots = plain_schedule.slots(herd, day, formula.parse(scale.source))
   forecasts = samples.forecasts(herd, day, scale.source)
   (drinking, left) = (rng.below(3) * rng.below(100_000), rng.below(3) * rng.below(100_000))
-  danger = if is_danger_first { some(scale.danger) } else { none }
-  need = danger.map(level => drinking + plain_schedule.need(slots, level))
+  priority: Priority = if is_danger_first { :danger_first(scale.danger) } else { :heat_load }
+  need = if is_danger_first {
+    some(drinking + plain_schedule.need(slots, scale.danger))
+  } else {
+    none
+  }
 
-  without = Schedule(forecasts, day.hours, scale.comfort, left, danger)
+  without = Schedule(forecasts, day.hours, scale.comfort, left, priority)
   entries = slots.map(slot => Entry { slot, mode: Mode.all[without.modes[slot.barn][slot.hour]] })
-  plan = Schedule(forecasts, day.hours, scale.comfort, drinking + left, danger, drinking)
+  plan = Schedule(forecasts, day.hours, scale.comfort, drinking + left, priority, drinking)
   var text = Buffer()
   Report(herd, scale.danger).add_day(edit text, day.date, plan)
   expect text.bytes().utf8_lossy()

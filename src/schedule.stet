@@ -98,17 +98,20 @@ spec fn neglects_none(forecasts: [Forecast], modes: [Modes], danger: Int) -> Boo
   }
 }
 
-// Spends what drinking leaves of the allowance so as to leave the least heat load. If `danger` is
-// given, leaving the least danger load comes before that.
+// What a schedule leaves the least of. With danger first, that's the danger load, for the stress at
+// which danger begins, and only then the heat load.
+pub type Priority = heat_load | danger_first(Stress)
+
+// Spends what drinking leaves of the allowance.
 pub fn Schedule.new(
   forecasts: [Forecast],
   hours: HourSet,
   comfort: Stress,
   allowance: Liters,
-  danger: Stress? = none,
+  priority: Priority = :heat_load,
   drinking: Liters? = none,
 ) -> Schedule {
-  require if danger is some(threshold) { comfort < threshold }
+  require if priority is :danger_first(threshold) { comfort < threshold }
   proved require (drinking else 0) <= allowance
   proved require every forecast in forecasts { forecast.is_only_for(hours) }
   claim result.allowance == allowance and result.drinking == drinking and result.hours == hours
@@ -126,7 +129,7 @@ pub fn Schedule.new(
 
   // A day leaves no dangerous hour that another mode would cool further, just if it's given its
   // need.
-  claim if danger is some(threshold) {
+  claim if priority is :danger_first(threshold) {
     result.need is some(need)
       and need == (drinking else 0) + day_need(forecasts, threshold.units)
       and (allowance >= need) == neglects_none(forecasts, result.modes, threshold.units)
@@ -141,7 +144,7 @@ pub fn Schedule.new(
   drunk = drinking else 0
   left = allowance - drunk
   var picks = List<Picks>(), need: Liters? = none
-  if danger is some(threshold) {
+  if priority is :danger_first(threshold) {
     (chosen, cooling) = danger_first(forecasts, rows, hours, level, hundredths(threshold), left)
     (picks, need) = (chosen, drunk + cooling)
   } else {
@@ -161,7 +164,9 @@ pub fn Schedule.new(
   }
 
   proof {
-    if danger is some(threshold) { too_little_neglects(forecasts, modes, threshold.units) }
+    if priority is :danger_first(threshold) {
+      too_little_neglects(forecasts, modes, threshold.units)
+    }
   }
 
   Schedule { allowance, liters: drunk + liters, drinking, need, hours, forecasts, modes }

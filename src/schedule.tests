@@ -30,7 +30,7 @@ test "cooling gets the last liter that drinking leaves, and not one more" {
   slots = [slot_of(10, 85, (80, 100), (75, 300))]
   for (allowance, liters) in [(1000, 1000), (1099, 1000), (1100, 1100), (Int.max_value(), 1300)] {
     expect Schedule(slots, only_noon, 68, allowance, drinking: 1000).liters == liters
-    plan = Schedule(slots, only_noon, 68, allowance, 80, drinking: 1000)
+    plan = Schedule(slots, only_noon, 68, allowance, :danger_first(80), drinking: 1000)
     expect plan.liters == liters and plan.need == 1300
   }
 }
@@ -101,11 +101,21 @@ type Loads = (Int, Int, Int)
 
 // Returns each mode's loads in one barn and hour. It reads the lanes themselves, and not through
 // the methods that the schedule and its claims use.
-fn loads_of(forecast: Forecast, hour: time.Hour, comfort: Stress, danger: Stress?) -> List<Loads> {
+fn loads_of(
+  forecast: Forecast,
+  hour: time.Hour,
+  comfort: Stress,
+  priority: Priority,
+) -> List<Loads> {
   liters = [0, Int(forecast.misting_liters[hour]), Int(forecast.soaking_liters)]
   List.filled_by(3, mode => {
     stress = Int(forecast.stresses[24 * mode + hour])
-    above_safe = if danger is some(level) { max(stress - (level - 0.01).units, 0) } else { 0 }
+    above_safe = if priority is :danger_first(level) {
+      max(stress - (level - 0.01).units, 0)
+    } else {
+      0
+    }
+
     (forecast.cows * above_safe, forecast.cows * max(stress - comfort.units, 0), liters[mode])
   })
 }
@@ -138,26 +148,25 @@ fn some_allowances(edit rng: random.Rng, need: Int, plenty: Int) -> Set<Int> {
   allowances
 }
 
-// If `danger` is given, it comes first.
 fn expect_best_schedules(
   edit rng: random.Rng,
   day: [Forecast],
   hours: HourSet,
   comfort: Stress,
-  danger: Stress? = none,
+  priority: Priority = :heat_load,
 ) {
-  slots = day.flat_map(each => hours.list().map(hour => loads_of(each, hour, comfort, danger)))
+  slots = day.flat_map(each => hours.list().map(hour => loads_of(each, hour, comfort, priority)))
   plenty = slots.sum(modes => max(modes[1].2, modes[2].2))
   least = least_loads(slots, plenty)
   need = least.find_where(loads => loads.0 == least[plenty].0) else panic("plenty is enough")
   for allowance in some_allowances(edit rng, need, plenty) {
-    plan = Schedule(day, hours, comfort, allowance, danger)
+    plan = Schedule(day, hours, comfort, allowance, priority)
     picked = plan.modes.flat_map(barn => hours.list().map(hour => barn[hour]))
     chosen = List.filled_by(slots.size, at => slots[at][picked[at]])
     liters = chosen.sum(each => each.2)
     expect (chosen.sum(each => each.0), chosen.sum(each => each.1), liters) == least[allowance]
     expect plan.liters == liters
-    expect plan.need == danger.map(_ => need)
+    expect plan.need == if priority is :danger_first(_) { some(need) } else { none }
   }
 }
 
@@ -216,7 +225,7 @@ test "no schedule for the model's own forecasts is better" (seed: u64) {
 
 test "the table agrees with trying every schedule" (sketches: [Sketch; 5], thirds: Few) {
   slots = sketches.map(each => slot_of(each.cows, each.fans, each.misting, each.soaking))
-  least = least_loads(slots.map(slot => loads_of(slot, noon, 68, none)), 3 * thirds)
+  least = least_loads(slots.map(slot => loads_of(slot, noon, 68, :heat_load)), 3 * thirds)
   (load, liters) = best_by_trying(slots, 3 * thirds)
   expect least[3 * thirds] == (0, load, liters)
 }
@@ -225,14 +234,15 @@ test "with danger first, no schedule for several barns is better" (seed: u64, sp
   var rng = random.new(seed)
   (day, hours) = made_up_day(edit rng, spread)
   danger = forecast.Points.units(6800 + rng.between(1, spread.units))
-  expect_best_schedules(edit rng, day, hours, 68, danger)
+  expect_best_schedules(edit rng, day, hours, 68, :danger_first(danger))
 }
 
 test "with danger first, no schedule for the model's own forecasts is better" (seed: u64) {
   var rng = random.new(seed)
   (day, hours) = modeled_day(edit rng)
   comfort = rng.between(55, 80)
-  expect_best_schedules(edit rng, day, hours, Stress(comfort), Stress(comfort + rng.between(1, 15)))
+  danger = Stress(comfort + rng.between(1, 15))
+  expect_best_schedules(edit rng, day, hours, Stress(comfort), :danger_first(danger))
 }
 
 test "with danger first, the largest herds, ratings and stresses don't overflow" {
@@ -241,12 +251,13 @@ test "with danger first, the largest herds, ratings and stresses don't overflow"
     (Stress(-999_999), 50_600_001, 100_000_000),
     (Stress(1_000_000), 50_400_084, 60_000_100),
   ] {
-    plan = Schedule(slots, only_noon, -1_000_000, 50_700_000, danger)
+    plan = Schedule(slots, only_noon, -1_000_000, 50_700_000, :danger_first(danger))
     expect plan.liters == liters and plan.need == need
   }
 }
 
 // Every stress is 0 in an hour with no weather, and here that's above danger.
 test "an hour with no weather needs no water" {
-  expect Schedule([slot_of(10, -5, (-20, 7), (-30, 9))], only_noon, -40, 0, -10).need == 7
+  expect Schedule([slot_of(10, -5, (-20, 7), (-30, 9))], only_noon, -40, 0, :danger_first(-10)).need
+    == 7
 }
