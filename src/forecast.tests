@@ -95,7 +95,8 @@ test "the check before printing fails on the first bad day, however late" {
   }
 }
 
-test "README.md's formulas need no such check" {
+// README.md says that a formula like these isn't first tried on every day.
+test "arithmetic that stays in range needs no such check, even with a square" {
   source = each(samples.index_formula, "max(0, {samples.index_formula} - 68)^2")
   expect can_never_fail([north], formula.parse(source))
 }
