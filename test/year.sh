@@ -25,6 +25,18 @@ schedule_from() {
     --stress '1.8*t + 32 - (0.55 - 0.0055*rh) * (1.8*t - 26) - wind'
 }
 
+# Takes some words and a command. The command has to exit with 2, print nothing and have those words
+# in its error.
+expect_refusal() (
+  words=$1
+  shift
+  status=0
+  "$@" > refused 2> why || status=$?
+  test "$status" = 2
+  test ! -s refused
+  grep -q "$words" why
+)
+
 schedule_from weather.csv > schedule
 
 # The cores and the quick reader change nothing. Spaces send a file to the CSV library.
@@ -50,28 +62,21 @@ schedule_from weather.csv --allowances allowances.csv > warned 2>&1
 # starts a piece at the first line break after each 32 KB.
 rows=$(($(head -c 32768 weather.csv | wc -l) + 1))
 { head -n "$rows" weather.csv; tail -n "+$rows" weather.csv; } > repeated.csv
-schedule_from repeated.csv > refused 2> why || echo $? > code
-test "$(cat code)" = 2
-test ! -s refused
-grep -q 'is listed twice' why
+expect_refusal 'is listed twice' schedule_from repeated.csv
 
 # A formula that has no value in just the year's last hour prints nothing.
 sed '$s/,23,[^,]*,/,23,-80,/' weather.csv > cold.csv
 for stress in 'sqrt(t + 60)' 'ln(t + 60)' 't * 13000'; do
-  rm code
-  "$PROGRAM" barns.csv cold.csv --water 1 --comfort 0 --danger 1 --stress "$stress" \
-    > refused 2> why || echo $? > code
-  test "$(cat code)" = 2
-  test ! -s refused
-  grep -q 'in hour 23 of 2026-12-31' why
+  expect_refusal 'in hour 23 of 2026-12-31' \
+    "$PROGRAM" barns.csv cold.csv --water 1 --comfort 0 --danger 1 --stress "$stress"
 done
 
 # Every core stops when output is lost.
-{ schedule_from weather.csv || echo $? > code; } | head -n 1 > /dev/null
-test "$(cat code)" = 141
+{ schedule_from weather.csv || echo $? > closed_status; } | head -n 1 > /dev/null
+test "$(cat closed_status)" = 141
 if [ -w /dev/full ]; then
-  schedule_from weather.csv > /dev/full 2> /dev/null || echo $? > code
-  test "$(cat code)" = 3
+  schedule_from weather.csv > /dev/full 2> /dev/null || echo $? > full_status
+  test "$(cat full_status)" = 3
 fi
 
 # With danger first, the cores change nothing either, and the last line sums up the days' own lines.
@@ -117,12 +122,11 @@ tr -d , < drunk | awk -v drinking="$drinking" '
 
 # A liter too little to drink on just the year's last day prints nothing.
 printf 'date,liters\n2026-12-31,%d\n' $((drinking - 1)) > dry.csv
-rm code
-(water=$drinking && schedule_from weather.csv --drink 1000 --allowances dry.csv) \
-  > refused 2> why || echo $? > code
-test "$(cat code)" = 2
-test ! -s refused
-grep -q 'the allowance for 2026-12-31' why
+(
+  water=$drinking
+  expect_refusal 'the allowance for 2026-12-31' \
+    schedule_from weather.csv --drink 1000 --allowances dry.csv
+)
 
 tr -d , < schedule | awk '
   function check(holds, problem) { if (!holds) { print "line " NR ": " problem; failed = 1; exit 1 } }
