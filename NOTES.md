@@ -12,11 +12,9 @@
 9. A run is refused for a wrong unit exactly when no humidity in the weather file is above 1, or some barn's airflow, divided by its width and height, is over 20 m/s. It then prints no schedule.
 
 ## Other rules
-- Water is the only cost, so "cheaper" means fewer liters, and fans always run. "Cools at least as well" means a stress figure that's no higher.
-- Each barn-hour's water is rounded up to a whole liter.
+- Water is the only cost, so "cheaper" means fewer liters. "Cools at least as well" means a stress figure that's no higher.
 - Stress is rounded to hundredths before anything is compared, so a formula with a very small scale should be multiplied up.
 - Among schedules that relieve as much with as little water, the choice is fixed by the input, and doesn't depend on the number of cores or their speed.
-- If no day of a season needs any water for cooling, its last line names the first day.
 - Water that a day doesn't use isn't carried over.
 - Weather rows may come in any order and skip hours. Only the hours that are given are scheduled, and a partial day has its whole allowance. A date with no weather at all isn't printed.
 - A repeated hour is refused, so weather that spans a clock change has to be in standard time. A repeated allowance date or barn name is refused too, and names are compared ignoring case.
