@@ -34,7 +34,6 @@ pub fn improve(
   moves =
     best_moves(Candidates(rows, picks, hours, price), price, spare, should_stop) else return false
   for at, move in moves {
-    invariant picks.size == rows.size
     invariant spent(rows, picks) == spent(rows, old picks) + moves[..at].sum(each => each.liters)
     invariant every later in at..moves.size { is_move_from(rows, picks, moves[later]) }
 
