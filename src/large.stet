@@ -1,9 +1,9 @@
-// Solves a knapsack problem in which a few rows use far more water than the rest.
+// Splits a knapsack problem in which a few rows use far more water than the rest.
 //
 // A large upgrade that doesn't fit sets a price that the small rows can't match. Every answer then
-// has a great loss, so the usual search can rule out few of their moves. Here the large rows' picks
+// has a great loss, so the usual search can rule out few of their moves. So the large rows' picks
 // are fixed first, and the small rows share the water that's left at a price of their own. Few ways
-// to fix them come close to the best.
+// to fix them come close to the best. This module lists those, and `solver.large_first` tries them.
 part proofs/large
 
 import ./budget { Budget }
